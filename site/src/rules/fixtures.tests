@@ -1,0 +1,94 @@
+// Plans for the tests of the rules.
+import random
+import ./places { Harvest, Kind, Spot }
+import ./plan { Plan }
+import ./roads { Season, Surface, Upgrade, Work }
+import ./trucks { Truck }
+import ./units { Length, PlaceId, Price, RoadId, Tenths, Tonnage, Weight }
+
+// It weighs 20 t loaded, and a kilometer of gravel costs it $4 out and back.
+pub const small = Truck {
+  name: "Small",
+  tare: 10,
+  payload: 10,
+  handling: 10,
+  sealed_rate: 1,
+  gravel_rate: 2,
+  dirt_rate: 3,
+}
+
+// It weighs 50 t loaded, and a kilometer of gravel costs it $6 out and back.
+pub const large = Truck {
+  name: "Large",
+  tare: 20,
+  payload: 30,
+  handling: 20,
+  sealed_rate: 2,
+  gravel_rate: 3,
+  dirt_rate: 5,
+}
+
+pub fn empty_plan() -> Plan { Plan.blank([small, large], 40) }
+
+pub fn add(edit plan: Plan, kind: Kind) -> PlaceId { plan.add_place(kind, Spot { x: 0, y: 0 }) }
+
+pub fn stand(tonnes: Tonnage, season: Season = :dry, mill: PlaceId? = none) -> Kind {
+  :stand(Harvest { tonnes, season, mill })
+}
+
+pub fn proposed(work: Work, price: Price) -> Upgrade { Upgrade { work, price } }
+
+pub fn connect(
+  edit plan: Plan,
+  from: PlaceId,
+  to: PlaceId,
+  length: Length,
+  surface: Surface = :gravel,
+  bridge: Weight? = none,
+  upgrades: List<Upgrade> = [],
+) -> ignorable RoadId {
+  id = plan.join(from, to, length) catch _ { panic("these places can't be joined") }
+  edit road = plan.roads[id]
+  (road.surface, road.bridge, road.upgrades) = (surface, bridge, upgrades)
+  id
+}
+
+// Two mills, three stands and a junction, with about half of the possible roads. The numbers come
+// from short lists, so that routes tie and trucks meet a bridge's limit exactly.
+pub fn random_plan(seed: u64) -> Plan {
+  var dice = random.new(seed), plan = empty_plan()
+  mills: List<PlaceId?> = [add(edit plan, :mill), add(edit plan, :mill), none, none]
+  _ = add(edit plan, :junction)
+  for _ in 0..3 {
+    tonnes = [0, 7, 30, 31, 500, 999][dice.below(6)]
+    _ = add(edit plan, stand(tonnes, Season.all[dice.below(2)], mills[dice.below(4)]))
+  }
+
+  for from in plan.places.keys() {
+    for to in plan.places.keys() {
+      if Int(from) < Int(to) and dice.below(2) == 0 {
+        add_random_road(edit plan, edit dice, from, to)
+      }
+    }
+  }
+
+  plan
+}
+
+const some_bridges: List<Weight?> = [none, none, 19.9, 20, 49.9, 50]
+
+const some_works: List<Work> = [
+  :build, :resurface(:gravel), :resurface(:sealed), :strengthen(20), :strengthen(50),
+]
+
+fn add_random_road(edit plan: Plan, edit dice: random.Rng, from: PlaceId, to: PlaceId) {
+  var upgrades = List<Upgrade>()
+  for _ in 0..dice.below(3) {
+    work = some_works[dice.below(some_works.size)]
+    upgrades.push(Upgrade { work, price: dice.below(8) * 150, is_on: dice.below(2) == 0 })
+  }
+
+  length = Tenths.units(25 * (1 + dice.below(6)))
+  (surface, bridge) = (Surface.all[dice.below(3)], some_bridges[dice.below(some_bridges.size)])
+  connect(edit plan, from, to, length, surface, bridge, upgrades)
+}

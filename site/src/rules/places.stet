@@ -1,0 +1,28 @@
+// The places that roads join.
+import json { Json }
+import ./roads { Season }
+import ./units { Name, PlaceId, Tonnage }
+
+pub const map_reach = 100_000
+
+pub type Coordinate = Int where -map_reach <= it <= map_reach
+pub data Spot is Json { x: Coordinate, y: Coordinate }
+
+// With no `mill`, the logs go to whichever is cheapest to reach.
+pub data Harvest is Json { tonnes: Tonnage, season: Season, mill: PlaceId? = none }
+
+pub type Kind = stand(Harvest) | junction | mill
+
+pub data Place is Json { name: Name, spot: Spot, kind: Kind }
+
+pub fn Place.harvest(self) -> Harvest? {
+  if @kind is :stand(harvest) { harvest } else { none }
+}
+
+pub fn Kind.label(self) -> Str {
+  match self {
+    :stand(_) => "Stand"
+    :junction => "Junction"
+    :mill => "Mill"
+  }
+}
