@@ -1,0 +1,131 @@
+// Picks a truck and a route for each stand.
+import ./paths { Leg, Paths, total_cost }
+import ./places { Harvest }
+import ./plan { Plan }
+import ./routes { Errand, are_best_routes, is_legal_route }
+import ./trucks { Truck }
+import ./units { PlaceId, RoadId }
+
+// One way to move a whole harvest. Its cost is in dollars.
+pub data Haul { truck: Truck, route: List<Leg>, loads: Int, cost: Int }
+
+// What's to be done with one stand. It has no haul if no truck can get its logs to a mill.
+pub data Dispatch { key stand: PlaceId, harvest: Harvest, haul: Haul? }
+
+pub fn Haul.uses(self, road: RoadId) -> Bool { @route.any(leg => leg.road == road) }
+
+fn errand(truck: Truck, harvest: Harvest) -> Errand {
+  Errand { truck, season: harvest.season, mill: harvest.mill }
+}
+
+// The haul follows a legal route with one of the plan's trucks, and its figures are that route's.
+spec fn is_legal_haul(plan: Plan, stand: PlaceId, harvest: Harvest, haul: Haul) -> Bool {
+  plan.trucks.has(haul.truck)
+    and is_legal_route(plan, errand(haul.truck, harvest), stand, haul.route)
+    and haul.loads == haul.truck.loads_for(harvest.tonnes)
+    and haul.cost == price(haul.truck, harvest, haul.route)
+}
+
+spec fn price(truck: Truck, harvest: Harvest, route: [Leg]) -> Int {
+  (truck.loads_for(harvest.tonnes) * (total_cost(route) + truck.handling.units * 10) + 500) / 1000
+}
+
+// If this truck has any legal route, then there's a haul, and it costs no more than that route.
+spec fn is_unbeaten_by(
+  truck: Truck,
+  plan: Plan,
+  stand: PlaceId,
+  harvest: Harvest,
+  haul: Haul?,
+) -> Bool {
+  every route: List<Leg> {
+    if is_legal_route(plan, errand(truck, harvest), stand, route) {
+      haul is some(chosen) and chosen.cost <= price(truck, harvest, route)
+    }
+  }
+}
+
+pub spec fn Dispatch.is_best(self, plan: Plan) -> Bool {
+  (if @haul is some(haul) { is_legal_haul(plan, @stand, @harvest, haul) })
+    and every truck in plan.trucks { is_unbeaten_by(truck, plan, @stand, @harvest, @haul) }
+}
+
+// The harm that must never happen: a loaded truck on a bridge or a road that can't take it, or logs
+// left over after the last load.
+pub spec fn Dispatch.is_harmless(self, plan: Plan) -> Bool {
+  haul = @haul else return true
+  haul.loads * haul.truck.payload.units >= @harvest.tonnes * 10 and every leg in haul.route {
+    plan.roads.get(leg.road) is some(road)
+      and road.is_safe(haul.truck.tare + haul.truck.payload, @harvest.season)
+  }
+}
+
+pub fn dispatch_all(plan: Plan) -> List<Dispatch> {
+  claim every one in result { one.is_best(plan) }
+  claim every one in result { one.is_harmless(plan) }
+  claim every one in result { plan.places.get(one.stand)?.kind == :stand(one.harvest) }
+  claim every id, place in plan.places {
+    if place.kind is :stand(_) {
+      any one in result { one.stand == id }
+    }
+  }
+
+  claim every j in 0..result.size {
+    every i in 0..j { result[i].stand != result[j].stand }
+  }
+
+  var atlas = Atlas(), dispatches = List<Dispatch>()
+  for stand, place in plan.places {
+    harvest = place.harvest() else continue
+    dispatches.push(dispatch(plan, stand, harvest, edit atlas))
+  }
+
+  dispatches
+}
+
+// The cheapest haul that each of the plan's trucks could make, in the trucks' order.
+pub fn haul_by_each_truck(plan: Plan, stand: PlaceId, harvest: Harvest) -> List<Haul?> {
+  var atlas = Atlas(), found = List<Haul?>()
+  for truck in plan.trucks { found.push(haul_by(truck, plan, stand, harvest, edit atlas)) }
+  found
+}
+
+// The routes that have been worked out so far. Stands that share a season and a mill share them.
+type Atlas = Map<Errand, Paths>
+
+spec fn is_atlas_of(plan: Plan, atlas: Atlas) -> Bool {
+  every job, found in atlas { are_best_routes(plan, job, found) }
+}
+
+// If two trucks cost the same, the earlier one is sent.
+fn dispatch(plan: Plan, stand: PlaceId, harvest: Harvest, edit atlas: Atlas) -> Dispatch {
+  proved require is_atlas_of(plan, atlas)
+  claim is_atlas_of(plan, atlas)
+  claim result.stand == stand and result.harvest == harvest and result.is_best(plan)
+
+  var best: Haul? = none
+  for at, truck in plan.trucks {
+    invariant is_atlas_of(plan, atlas)
+    invariant if best is some(haul) { is_legal_haul(plan, stand, harvest, haul) }
+    invariant every i in 0..at { is_unbeaten_by(plan.trucks[i], plan, stand, harvest, best) }
+
+    haul = haul_by(truck, plan, stand, harvest, edit atlas) else continue
+    if best is some(known) and known.cost <= haul.cost { continue }
+    best = haul
+  }
+
+  Dispatch { stand, harvest, haul: best }
+}
+
+fn haul_by(truck: Truck, plan: Plan, stand: PlaceId, harvest: Harvest, edit atlas: Atlas) -> Haul? {
+  proved require is_atlas_of(plan, atlas) and plan.trucks.has(truck)
+  claim is_atlas_of(plan, atlas)
+  claim if result is some(haul) { is_legal_haul(plan, stand, harvest, haul) }
+  claim is_unbeaten_by(truck, plan, stand, harvest, result)
+
+  job = errand(truck, harvest)
+  if not atlas.has(job) { atlas[job] = routes.best_routes(plan, job) }
+  path = try atlas[job].get(stand)
+  loads = truck.loads_for(harvest.tonnes)
+  Haul { truck, route: path.legs, loads, cost: truck.haul_cost(harvest.tonnes, path.cost) }
+}
