@@ -92,3 +92,15 @@ fn add_random_road(edit plan: Plan, edit dice: random.Rng, from: PlaceId, to: Pl
   (surface, bridge) = (Surface.all[dice.below(3)], some_bridges[dice.below(some_bridges.size)])
   connect(edit plan, from, to, length, surface, bridge, upgrades)
 }
+
+// Two stands of 100 t and 61 t reach the mill over one weak bridge, which $250 would strengthen.
+// Each is 10 km of gravel from the mill. The second is cut in the rains.
+pub fn shared_bridge_plan() -> Plan {
+  var plan = empty_plan()
+  (pines, gums) = (add(edit plan, stand(100)), add(edit plan, stand(61, :rains)))
+  (fork, mill) = (add(edit plan, :junction), add(edit plan, :mill))
+  connect(edit plan, pines, fork, 2)
+  connect(edit plan, gums, fork, 2)
+  connect(edit plan, fork, mill, 8, bridge: 20, upgrades: [proposed(:strengthen(50), 250)])
+  plan
+}

@@ -26,3 +26,6 @@ pub fn Kind.label(self) -> Str {
     :mill => "Mill"
   }
 }
+
+// With no season, this asks about the whole year.
+pub fn Harvest.is_in(self, season: Season?) -> Bool { season is none or season == @season }

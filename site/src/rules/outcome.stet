@@ -1,0 +1,72 @@
+// What a plan costs, and how many loads it puts on each road. Money here is in whole dollars.
+import ./hauls { Dispatch }
+import ./plan { Plan }
+import ./roads { Road, Season, Upgrade }
+import ./units { Rate, RoadId }
+
+pub type Outcome {
+  pub readonly dispatches: List<Dispatch>,
+  pub readonly haul_cost: Int,
+  pub readonly timber_lost: Int,
+  pub readonly upgrade_cost: Int,
+}
+
+pub fn Outcome.of(plan: Plan) -> Outcome {
+  claim every one in result.dispatches { one.is_harmless(plan) and one.is_best(plan) }
+  claim result.haul_cost == result.dispatches.sum(one => one.haul?.cost else 0)
+
+  // Each upgrade that's on is charged once. The stands don't come into it.
+  claim result.upgrade_cost == plan.roads.values().sum(price_of_chosen)
+
+  // However many stands share them, the upgrades never cost more than all their quotes.
+  claim 0 <= result.upgrade_cost <= plan.roads.values().sum(price_of_all)
+
+  dispatches = hauls.dispatch_all(plan)
+  haul_cost = dispatches.sum(one => one.haul?.cost else 0)
+  timber_lost = dispatches.sum(one => loss(one, plan.timber_value))
+  Outcome { dispatches, haul_cost, timber_lost, upgrade_cost: plan.roads.values().sum(bill) }
+}
+
+spec fn price_of_chosen(road: Road) -> Int {
+  road.upgrades.filter(upgrade => upgrade.is_on).sum(upgrade => upgrade.price)
+}
+
+spec fn price_of_all(road: Road) -> Int { road.upgrades.sum(upgrade => upgrade.price) }
+
+fn bill(road: Road) -> Int {
+  claim result == price_of_chosen(road)
+  claim 0 <= result <= price_of_all(road)
+
+  var total = 0
+  for upgrade in road.upgrades {
+    if upgrade.is_on { total += upgrade.price }
+  }
+
+  total
+}
+
+// Timber that can't be moved counts as lost. Otherwise the cheapest plan would be one with no
+// roads.
+pub fn loss(one: Dispatch, timber_value: Rate) -> Int {
+  if one.haul is none { (one.harvest.tonnes * timber_value.units + 50) / 100 } else { 0 }
+}
+
+pub fn Outcome.total(self) -> Int { @haul_cost + @timber_lost + @upgrade_cost }
+
+pub fn Outcome.loads(self) -> Int { @dispatches.sum(one => one.haul?.loads else 0) }
+
+pub fn Outcome.tonnes_hauled(self) -> Int {
+  @dispatches.sum(one => if one.haul is none { 0 } else { one.harvest.tonnes })
+}
+
+pub fn Outcome.tonnes_stranded(self) -> Int {
+  @dispatches.sum(one => if one.haul is none { one.harvest.tonnes } else { 0 })
+}
+
+// The loaded trips over a road, in one season or the whole year.
+pub fn Outcome.loads_on(self, road: RoadId, season: Season? = none) -> Int {
+  @dispatches.sum(one => {
+    haul = one.haul else return 0
+    if one.harvest.is_in(season) and haul.uses(road) { haul.loads } else { 0 }
+  })
+}

@@ -1,0 +1,47 @@
+import ./fixtures { empty_plan, random_plan, shared_bridge_plan }
+
+test "a bridge that two stands share is charged once" {
+  var plan = shared_bridge_plan()
+  before = Outcome.of(plan)
+  expect (before.haul_cost, before.upgrade_cost, before.total()) == (850, 0, 850)
+
+  plan.toggle(plan.upgrade_ids()[0])
+  after = Outcome.of(plan)
+  expect (after.haul_cost, after.upgrade_cost, after.total()) == (560, 250, 810)
+}
+
+test "an upgrade that's on is charged even if no truck uses it" {
+  var plan = shared_bridge_plan()
+  plan.toggle(plan.upgrade_ids()[0])
+  plan.trucks.clear()
+  expect Outcome.of(plan).upgrade_cost == 250
+}
+
+test "each stand's loads are rounded up before they're added" {
+  var plan = shared_bridge_plan()
+  plan.toggle(plan.upgrade_ids()[0])
+  outcome = Outcome.of(plan)
+
+  // Together, their 161 t would have fitted in six loads.
+  expect plan.roads.keys().map(id => outcome.loads_on(id)) == [4, 3, 7]
+  expect plan.roads.keys().map(id => outcome.loads_on(id, :rains)) == [0, 3, 3]
+  expect outcome.loads() == 7
+}
+
+test "stranded timber is counted as lost" {
+  var plan = shared_bridge_plan()
+  plan.roads[RoadId(2)].surface = :dirt
+  plan.timber_value = 40.50
+  outcome = Outcome.of(plan)
+  expect (outcome.tonnes_hauled(), outcome.tonnes_stranded()) == (100, 61)
+  expect (outcome.haul_cost, outcome.timber_lost, outcome.total()) == (500, 2471, 2971)
+}
+
+expect Outcome.of(empty_plan()).total() == 0
+
+test "the roads' counts add up to every leg of every load" (seed: u64) {
+  plan = random_plan(seed)
+  outcome = Outcome.of(plan)
+  driven = outcome.dispatches.filter_map(one => one.haul).sum(haul => haul.loads * haul.route.size)
+  expect plan.roads.keys().sum(id => outcome.loads_on(id)) == driven
+}
