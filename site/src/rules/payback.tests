@@ -1,0 +1,71 @@
+import ./fixtures { add, connect, empty_plan, proposed, random_plan, shared_bridge_plan, stand }
+
+test "a shared bridge pays from both stands' savings, whether it's on or off" {
+  var plan = shared_bridge_plan()
+  id = plan.upgrade_ids()[0]
+  if each(false, true) { plan.toggle(id) }
+
+  // The stands save $180 and $110, so neither would pay the $250 alone.
+  expect appraise_all(plan)
+    == [Appraisal { id, price: 250, saving: 290, stands: [PlaceId(1), PlaceId(2)] }]
+}
+
+test "reaching a stranded stand saves its timber, less the cost of hauling it" {
+  var plan = empty_plan()
+  (pines, mill) = (add(edit plan, stand(30)), add(edit plan, :mill))
+  connect(edit plan, pines, mill, 10, upgrades: [proposed(:build, 1000)])
+  expect appraise_all(plan).map(one => (one.saving, one.net())) == [(1200 - 80, 120)]
+}
+
+test "two weak bridges in a row pay only together" {
+  var plan = empty_plan()
+  (pines, fork) = (add(edit plan, stand(300)), add(edit plan, :junction))
+  mill = add(edit plan, :mill)
+  connect(edit plan, pines, fork, 5, bridge: 20, upgrades: [proposed(:strengthen(50), 200)])
+  connect(edit plan, fork, mill, 5, bridge: 20, upgrades: [proposed(:strengthen(50), 200)])
+  expect appraise_all(plan).map(one => one.saving) == [0, 0]
+  expect best_mix(plan, () => {}, limit: each(0, 12))
+    == Mix { upgrades: plan.upgrade_ids(), total: 1200 }
+}
+
+test "of two quotes for the same job, both pay but only the cheaper is chosen" {
+  var plan = shared_bridge_plan()
+  plan.roads[plan.upgrade_ids()[0].road].upgrades.push(proposed(:strengthen(60), 200))
+  expect appraise_all(plan).map(one => one.net()) == [40, 90]
+  expect best_mix(plan, () => {}, limit: each(0, 12)).upgrades == [plan.upgrade_ids()[1]]
+}
+
+test "an upgrade that only breaks even is left out" {
+  var plan = shared_bridge_plan()
+  id = plan.upgrade_ids()[0]
+  plan.upgrade(id).price = 290
+  expect best_mix(plan, () => {}, limit: each(0, 12)) == Mix { upgrades: [], total: 850 }
+}
+
+// Every mix of a whole random plan would take too long to try.
+fn plan_with_few_upgrades(seed: u64) -> Plan {
+  var plan = random_plan(seed), room = 5
+  for _, edit road in plan.roads {
+    road.upgrades.truncate(min(room, road.upgrades.size))
+    room -= road.upgrades.size
+  }
+
+  plan
+}
+
+test "no way of setting the switches beats the best mix" (seed: u64) {
+  set_time_limit(120s)
+  plan = plan_with_few_upgrades(seed)
+  best = best_mix(plan, () => {})
+  expect best.total <= Outcome.of(plan).total()
+  expect best.total == Outcome.of(plan.with_only(best.upgrades)).total()
+}
+
+test "in the mix that's found, just the upgrades that are on pay" (seed: u64, is_full: Bool) {
+  set_time_limit(120s)
+  plan = plan_with_few_upgrades(seed)
+  best = best_mix(plan, () => {}, limit: if is_full { 12 } else { 0 })
+  for one in appraise_all(plan.with_only(best.upgrades)) {
+    expect (one.net() > 0) == best.upgrades.has(one.id)
+  }
+}
