@@ -49,6 +49,16 @@ pub fn Plan.road_between(self, a: PlaceId, b: PlaceId) -> RoadId? {
   none
 }
 
+pub fn Plan.neighbors(self, id: PlaceId) -> List<PlaceId> {
+  var found = List<PlaceId>()
+  for _, road in @roads {
+    if road.from == id { found.push(road.to) }
+    if road.to == id { found.push(road.from) }
+  }
+
+  found
+}
+
 pub fn Plan.add_place(edit self, kind: Kind, spot: Spot) -> PlaceId {
   id = PlaceId(first_free(n => @places.has(PlaceId(n))))
   name = numbered(kind.label(), @places.values().map(place => Text(place.name)))

@@ -1,0 +1,30 @@
+.tray {
+  display: flex;
+  gap: 2px;
+  padding: 3px;
+  border: 1px solid var(--border);
+  border-radius: 0.6rem;
+  background: var(--card);
+  box-shadow: 0 2px 8px #0002;
+  pointer-events: auto;
+}
+.tray [aria-pressed="true"] { background: var(--primary); color: var(--primary-foreground) }
+
+.legend {
+  position: absolute;
+  inset: auto 4rem 0.6rem 0.75rem;
+  display: flex;
+  flex-wrap: wrap;
+  gap: 0 0.8rem;
+  width: fit-content;
+  margin: 0;
+  padding: 0.25rem 0.6rem;
+  border-radius: 0.5rem;
+  background: color-mix(in srgb, var(--land) 88%, transparent);
+  color: var(--faint-ink);
+  font-size: 0.75rem;
+  pointer-events: none;
+}
+.legend li { display: flex; align-items: center; gap: 0.3rem; margin: 0 }
+.loads { fill: #ffd27d; stroke: #8a5a0c }
+.limit { fill: white; stroke: #cc3327; stroke-width: 2.5 }

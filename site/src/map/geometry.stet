@@ -1,0 +1,74 @@
+// Points and curves on the map, in its own units.
+import extra/gestures { Placement }
+import ../rules/places { Spot }
+import ../rules/units { RoadId }
+
+pub data Point { x: F64, y: F64 }
+
+pub fn Point.at(spot: Spot) -> Point { Point { x: F64(spot.x), y: F64(spot.y) } }
+
+pub fn Point.distance_to(self, other: Point) -> F64 { (other.x - @x).hypot(other.y - @y) }
+
+fn Point.toward(self, other: Point, share: F64) -> Point {
+  Point { x: @x + (other.x - @x) * share, y: @y + (other.y - @y) * share }
+}
+
+// The line that a road is drawn along.
+pub data Curve { start: Point, control: Point, end: Point }
+
+// A road bends a little, to one side or the other by its id, so that the map looks like country.
+pub fn Curve.new(id: RoadId, start: Point, end: Point) -> Curve {
+  bend = if Int(id) % 2 == 0 { 0.09 } else { -0.09 }
+  middle = start.toward(end, 0.5)
+  control = Point { x: middle.x - (end.y - start.y) * bend, y: middle.y + (end.x - start.x) * bend }
+  Curve { start, control, end }
+}
+
+pub fn Curve.path(self) -> Text {
+  "M{@start.x} {@start.y}Q{@control.x.to_fixed(1)} {@control.y.to_fixed(1)} {@end.x} {@end.y}"
+}
+
+// The road's direction at its middle, in radians, turned so that text along it is never upside
+// down.
+fn Curve.slope(self) -> F64 {
+  (left, right) = if @start.x <= @end.x { (@start, @end) } else { (@end, @start) }
+  (right.y - left.y).atan2(right.x - left.x)
+}
+
+pub fn Curve.degrees(self) -> F64 { @slope().to_degrees() }
+
+// A point that's measured from the road's middle: along it to the right, and then square to it,
+// downward.
+pub fn Curve.beside(self, along: F64, across: F64) -> Point {
+  middle = @start.toward(@end, 0.5).toward(@control, 0.5)
+  (cos, sin) = (@slope().cos(), @slope().sin())
+  Point { x: middle.x + along * cos - across * sin, y: middle.y + along * sin + across * cos }
+}
+
+// The direction from a place, in radians, that's farthest from any of its roads. A label goes
+// there.
+pub fn clearest_direction(center: Point, neighbors: [Point]) -> F64 {
+  var angles = neighbors.map(other => (other.y - center.y).atan2(other.x - center.x)).sorted()
+  first = angles.first() else return 90.0.to_radians()
+  angles.push(first + 360.0.to_radians())
+  gaps = List.filled_by(angles.size - 1, i => (angles[i], angles[i + 1]))
+  (from, to) = gaps.max_by(gap => gap.1 - gap.0) else panic("each road has a gap after it")
+  (from + to) / 2.0
+}
+
+// Places the map so that all the points show in a frame of this size, with room for their labels
+// and for the controls along its top and bottom.
+pub fn fit(points: [Point], width: F64, height: F64) -> Placement {
+  (xs, ys) = (points.map(point => point.x), points.map(point => point.y))
+  (left, right) = ((xs.min() else 0.0) - 85.0, (xs.max() else 0.0) + 85.0)
+  (top, bottom) = ((ys.min() else 0.0) - 70.0, (ys.max() else 0.0) + 60.0)
+  scale = min(width / (right - left), (height - 110.0) / (bottom - top)).clamp(least_scale, 1.4)
+  Placement {
+    x: (width - (left + right) * scale) / 2.0,
+    y: (height - (top + bottom) * scale) / 2.0 + 8.0,
+    scale,
+  }
+}
+
+pub const least_scale = 0.05
+pub const most_scale = 4.0

@@ -1,0 +1,19 @@
+test "a fitted map shows every point" (corners: List<(i8, i8)>) {
+  points = corners.map(((x, y)) => Point { x: F64(x) * 20.0, y: F64(y) * 20.0 })
+  placed = fit(points, 800.0, 600.0)
+  for point in points {
+    expect 0.0 < placed.x + point.x * placed.scale < 800.0
+    expect 0.0 < placed.y + point.y * placed.scale < 600.0
+  }
+}
+
+test "a road's name is upright whichever way it was drawn" {
+  (west, east) = (Point { x: 0.0, y: 0.0 }, Point { x: 100.0, y: 100.0 })
+  expect Curve(RoadId(1), west, east).degrees().round() == 45.0
+  expect Curve(RoadId(1), east, west).degrees().round() == 45.0
+}
+
+test "a label goes in the widest gap between roads" {
+  roads = [Point { x: 1.0, y: 0.0 }, Point { x: 0.0, y: -1.0 }, Point { x: -1.0, y: 0.0 }]
+  expect clearest_direction(Point { x: 0.0, y: 0.0 }, roads).to_degrees().round() == 90.0
+}

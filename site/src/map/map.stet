@@ -1,0 +1,57 @@
+// The map, drawn from the bottom layer up.
+import page
+import ../rules/roads { Road }
+import ../rules/units { PlaceId, RoadId }
+import ../state/document
+import ../state/viewing
+import ./camera
+import ./controls { Legend, SeasonPicker }
+import ./geometry { Curve, Point }
+import ./place_marks { PlaceMark }
+import ./road_marks { RoadBed, RoadLine, RoadSigns }
+import ./scenery { Hills }
+
+pub view MapFrame() {
+  task follow_size {
+    camera.show_all()
+    await page.watch_rect("#map", box => if box is some(frame) {
+      camera.resize(frame.width, frame.height)
+    })
+  }
+
+  <div class="frame" class.raining={viewing.season == :rains}>
+    <div class="top"><SeasonPicker/></div>
+    <svg id="map" role="group" aria-label="Map">
+      <g transform="translate({camera.placement.x} {camera.placement.y}) scale({camera.placement.scale})">
+        <Hills/>
+        <Network/>
+      </g>
+    </svg>
+    <Legend/>
+  </div>
+}
+
+fn position(id: PlaceId) -> Point { Point.at(document.plan.places[id].spot) }
+
+fn curve_of(id: RoadId, road: Road) -> Curve { Curve(id, position(road.from), position(road.to)) }
+
+view Network() {
+  live plan = document.plan
+  live most_loads = @plan.roads.keys().map(id => document.costs.loads_on(id)).max() else 0
+
+  for id, road in @plan.roads {
+    <RoadBed id={id} road={road} curve={curve_of(id, road)} most_loads={@most_loads}/>
+  }
+  for id, road in @plan.roads { <RoadLine road={road} curve={curve_of(id, road)}/> }
+  for id, road in @plan.roads {
+    <RoadSigns id={id} road={road} curve={curve_of(id, road)}/>
+  }
+  for id, place in @plan.places {
+    <PlaceMark
+      id={id}
+      place={place}
+      at={position(id)}
+      neighbors={@plan.neighbors(id).map(other => position(other))}
+    />
+  }
+}

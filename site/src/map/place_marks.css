@@ -1,0 +1,17 @@
+.name, .detail { stroke: var(--land); stroke-width: 4; paint-order: stroke; stroke-linejoin: round }
+.name { fill: var(--ink); font: 700 17px var(--font-heading) }
+.detail { fill: var(--faint-ink); font-size: 14px }
+
+.dry { color: var(--dry) }
+.rains { color: var(--rains) }
+.stand { transition: opacity 0.3s }
+.resting { opacity: 0.4 }
+
+.ground { fill: color-mix(in srgb, currentColor 24%, var(--land)); stroke: currentColor; stroke-width: 1.2 }
+.ground.bare { fill: transparent; stroke: none }
+.ground.yard { fill: var(--paper); stroke: var(--gravel) }
+.ground.stranded { stroke: var(--stop); stroke-width: 2.5; stroke-dasharray: 6 4 }
+.junction { fill: var(--paper); stroke: var(--ink); stroke-width: 3 }
+
+.no-route rect { fill: var(--stop) }
+.no-route text { fill: var(--paper); font-size: 13px; font-weight: 700 }

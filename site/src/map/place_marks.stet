@@ -1,0 +1,55 @@
+// How stands, junctions and mills are drawn.
+import ../rules/places { Harvest, Place }
+import ../rules/units { PlaceId }
+import ../state/document
+import ../state/viewing
+import ../words
+import ./geometry { Point }
+import ./scenery { MillBuilding, Trees }
+
+pub view PlaceMark(id: PlaceId, place: Place, at: Point, neighbors: [Point]) {
+  <g
+    class="place"
+    transform="translate({at.x} {at.y})"
+    role="button"
+    aria-label="{place.name} on the map"
+  >
+    match place.kind {
+      :stand(harvest) => <Stand id={id} name={place.name} harvest={harvest}/>
+      :junction => <Junction
+        name={place.name}
+        direction={geometry.clearest_direction(at, neighbors)}
+      />
+      :mill => {
+        <circle class="ground yard" r="35"/>
+        <MillBuilding/>
+        <text class="name" y="54">{place.name}</text>
+      }
+    }
+  </g>
+}
+
+view Junction(name: Str, direction: F64) {
+  reach = 24.0 + 3.5 * F64(name.char_count())
+
+  <circle class="ground bare" r="16"/>
+  <circle class="junction" r="7"/>
+  <text class="detail" x={reach * direction.cos()} y={30.0 * direction.sin() + 5.0}>{name}</text>
+}
+
+view Stand(id: PlaceId, name: Str, harvest: Harvest) {
+  live is_stranded = document.costs.dispatches.any(one => one.stand == id and one.haul is none)
+
+  <g class="stand {harvest.season.name}" class.resting={not harvest.is_in(viewing.season)}>
+    <path class="ground" class.stranded={@is_stranded} d={scenery.ring(39.0, Int(id))}/>
+    <Trees/>
+    <text class="name" y="-61">{name}</text>
+    <text class="detail" y="-45">"{words.tonnes(harvest.tonnes)} · {harvest.season.name}"</text>
+    if @is_stranded {
+      <g class="no-route">
+        <rect x="-38" y="14" width="76" height="22" rx="11"/>
+        <text y="30">"No route"</text>
+      </g>
+    }
+  </g>
+}

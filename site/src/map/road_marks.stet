@@ -1,0 +1,76 @@
+// How roads are drawn. Each comes in three layers, so that no road covers another's signs.
+import ../rules/roads { Road }
+import ../rules/units { RoadId }
+import ../state/document
+import ../state/viewing
+import ../words
+import ./geometry { Curve }
+import ./scenery { Creek }
+
+// A bridge and the count of loads each move this far from the middle, to make room for the other.
+const bridge_offset = 27.0
+
+// What lies under a road: its creek, and a band that widens with its traffic.
+pub view RoadBed(id: RoadId, road: Road, curve: Curve, most_loads: Int) {
+  live loads = document.costs.loads_on(id, viewing.season)
+  live width = if @loads == 0 { 0.0 } else { 11.0 + 17.0 * F64(@loads) / F64(most_loads) }
+
+  if road.bridge is not none {
+    at = curve.beside(-bridge_offset, 0.0)
+    <g transform="translate({at.x} {at.y}) rotate({curve.degrees()})"><Creek/></g>
+  }
+  <path class="traffic" d={curve.path()} stroke-width={@width.round()}/>
+}
+
+pub view RoadLine(road: Road, curve: Curve) {
+  <g class="road" role="button" aria-label="{road.name} on the map">
+    <Paving path={curve.path()} surface={road.planned_surface()} is_built={road.is_built()}/>
+  </g>
+}
+
+pub view Paving(path: Str, surface: roads.Surface, is_built: Bool = true) {
+  <g class="paving {if is_built { surface.name } else { "proposed" }}">
+    <path class="edge" d={path}/>
+    <path class="middle" d={path}/>
+  </g>
+}
+
+pub view RoadSigns(id: RoadId, road: Road, curve: Curve) {
+  live loads = document.costs.loads_on(id, viewing.season)
+  live is_closed = viewing.season is some(season) and road.is_built() and road.is_closed_in(season)
+
+  label = curve.beside(0.0, -23.0)
+  count = curve.beside(if road.bridge is none { 0.0 } else { bridge_offset }, 0.0)
+
+  <g class="signs">
+    <text class="label" transform="translate({label.x} {label.y}) rotate({curve.degrees()})">
+      "{road.name} · {words.tenths(road.length)} km"
+    </text>
+    <Bridge road={road} curve={curve}/>
+    <g transform="translate({count.x} {count.y}) rotate({curve.degrees()})">
+      if @is_closed {
+        <Plate class="closed" text="Closed"/>
+      } else if @loads > 0 {
+        <Plate class="loads" text={@loads.with_commas()}/>
+      }
+    </g>
+  </g>
+}
+
+view Bridge(road: Road, curve: Curve) {
+  limit = road.planned_limit() else return
+  at = curve.beside(-bridge_offset, 0.0)
+
+  <g class="bridge" class.strengthened={limit != road.bridge} transform="translate({at.x} {at.y})">
+    <circle r="17"/>
+    <text y="4.5" class.long={words.tenths(limit).size > 2}>"{words.tenths(limit)}t"</text>
+  </g>
+}
+
+view Plate(text: Str, ...g) {
+  half = 8 + text.size * 4
+  <g ...>
+    <rect x={-half} y="-11" width={2 * half} height="22" rx="6"/>
+    <text y="5">{text}</text>
+  </g>
+}

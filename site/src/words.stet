@@ -1,0 +1,34 @@
+// How figures and upgrades are written on the page.
+import ./rules/roads { Work }
+import ./rules/units { Tenths }
+
+pub fn dollars(amount: Int) -> Text {
+  "{if amount < 0 { "−" } else { "" }}${amount.abs().with_commas()}"
+}
+
+pub fn tonnes(amount: Int) -> Text { "{amount.with_commas()} t" }
+pub fn loads(count: Int) -> Text { count.with_noun("load", "loads") }
+
+// Leaves the ".0" off a whole number.
+pub fn tenths(amount: Tenths) -> Text {
+  if amount.units % 10 == 0 { "{amount.units / 10}" } else { "{amount}" }
+}
+
+pub fn work(job: Work) -> Text {
+  match job {
+    :build => "Build"
+    :resurface(:dirt) => "Grade"
+    :resurface(:gravel) => "Gravel"
+    :resurface(:sealed) => "Seal"
+    :strengthen(limit) => "{tenths(limit)} t bridge"
+  }
+}
+
+pub fn upgrade(job: Work, road_name: Str) -> Text {
+  if job is :strengthen(_) { "{work(job)} on {road_name}" } else { "{work(job)} {road_name}" }
+}
+
+expect dollars(-1200) == "−$1,200" and dollars(0) == "$0"
+expect loads(1) == "1 load" and loads(1172) == "1,172 loads"
+expect upgrade(:strengthen(42.5), "Ford Road") == "42.5 t bridge on Ford Road"
+expect tenths(40) == "40"
