@@ -22,3 +22,5 @@
   --stop: light-dark(#bd3226, #ff8a7c);
   --chosen: light-dark(#1668d1, #74b2ff);
 }
+
+.footnote { margin: 0.75rem 0 0; color: var(--muted-foreground); font-size: 0.78rem; line-height: 1.4 }

@@ -1,8 +1,6 @@
 .app { display: flex; flex-direction: column; height: 100dvh }
-
-header { display: flex; align-items: center; gap: 0.25rem; min-height: 3rem; padding: 0 0.75rem 0 1.1rem; background: #1f3d2e }
-h1 { display: flex; flex: 1; align-items: center; gap: 0.5rem; margin: 0; font-size: 1.15rem }
-h1 :global(svg) { flex: none; color: #f2b24c }
-
 main { flex: 1; min-height: 0 }
 .board { display: flex; flex-direction: column; height: 100% }
+
+.app.stacked { height: auto }
+.stacked .board { height: max(30rem, 76svh) }

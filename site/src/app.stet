@@ -1,18 +1,46 @@
 // A planner that routes each harvest by truck, and shows which road upgrades pay for themselves.
-import icons { Icon }
+import extra/panes { Pane, Panes }
+import widgets/tooltips
 import ./map/map { MapFrame }
+import ./panels/sidebar { Sidebar }
 import ./panels/totals { Totals }
+import ./top_bar { TopBar }
+
+const layout = [Pane { label: "Map", least: 540 }, Pane { label: "Details", size: 410, least: 350 }]
 
 view Page() {
-  <div class="app">
-    <header class="dark">
-      <h1><Icon name={icons.tree_pine}/>"Timber Haul Road Planner"</h1>
-    </header>
+  var is_narrow = window_is_narrow()
+
+  task follow_window {
+    loop {
+      await Window.wait_for(["resize"])
+      @is_narrow = window_is_narrow()
+    }
+  }
+
+  <div class="app" class.stacked={@is_narrow}>
+    <TopBar/>
     <main>
-      <div class="board">
-        <Totals/>
-        <MapFrame/>
-      </div>
+      if @is_narrow {
+        <Board/>
+        <Sidebar/>
+      } else {
+        <Panes panes={layout}>
+          view pane(index) {
+            if index == 0 { <Board/> } else { <Sidebar/> }
+          }
+        </Panes>
+      }
     </main>
+    <tooltips.Tooltips/>
+  </div>
+}
+
+fn window_is_narrow() -> Bool { Window.size().0 < 920 }
+
+view Board() {
+  <div class="board">
+    <Totals/>
+    <MapFrame/>
   </div>
 }

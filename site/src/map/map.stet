@@ -10,6 +10,7 @@ import ./geometry { Curve, Point }
 import ./place_marks { PlaceMark }
 import ./road_marks { RoadBed, RoadLine, RoadSigns }
 import ./scenery { Hills }
+import ./switches { Switches }
 
 pub view MapFrame() {
   task follow_size {
@@ -53,5 +54,8 @@ view Network() {
       at={position(id)}
       neighbors={@plan.neighbors(id).map(other => position(other))}
     />
+  }
+  for id, road in @plan.roads {
+    <Switches id={id} road={road} curve={curve_of(id, road)}/>
   }
 }

@@ -1,9 +1,36 @@
 // The plan, which is saved in the browser, and what it comes to.
 import storage
+import extra/undo { History }
 import ../rules/example
 import ../rules/outcome { Outcome }
+import ../rules/plan { Plan, UpgradeId }
 
-live saved = storage.slot("timber-haul-plan", example.plantation())
+var history = History<Plan>.new(max_steps: 200)
+
+// After another tab has saved, Undo here would erase its work.
+live saved =
+  storage.slot("timber-haul-plan", example.plantation(), on.outside_change: @history.clear())
 
 pub live plan = @saved.value
 pub live costs = Outcome.of(@plan)
+pub live can_undo = @history.can_undo()
+pub live can_redo = @history.can_redo()
+
+// Every edit comes through here, as one step that can be undone.
+pub fn change(make_change: fn(edit Plan)) {
+  var next = copy @plan
+  @history.change(edit next, make_change)
+  @saved.set(next)
+}
+
+pub fn toggle(id: UpgradeId) { change(it => it.toggle(id)) }
+
+pub fn step_back() {
+  var next = copy @plan
+  if @history.undo(edit next) { @saved.set(next) }
+}
+
+pub fn step_forward() {
+  var next = copy @plan
+  if @history.redo(edit next) { @saved.set(next) }
+}

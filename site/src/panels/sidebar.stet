@@ -1,0 +1,6 @@
+// The panel beside the map.
+import ./upgrades { Upgrades }
+
+pub view Sidebar() {
+  <aside><Upgrades/></aside>
+}

@@ -1,0 +1,106 @@
+// The proposed upgrades, each with its switch and its worth, under the best mix of them.
+import icons { Icon }
+import ../rules/payback { Appraisal, Mix }
+import ../rules/plan { UpgradeId }
+import ../state/advice
+import ../state/document
+import ../words { dollars }
+
+pub view Upgrades() {
+  if advice.appraisals.is_empty() {
+    <p class="empty">
+      "Nothing is proposed yet. Pick a road on the map to price a better surface or a stronger bridge, or to mark it as not yet built."
+    </p>
+    return
+  }
+  <BestMix/>
+  <ul class="upgrades">
+    for appraisal in advice.appraisals { <UpgradeRow appraisal={appraisal}/> }
+  </ul>
+  <p class="footnote">
+    "Each saving is over the whole harvest, with the other switches left as they are. An upgrade is charged once, however many stands share it."
+  </p>
+}
+
+fn title(id: UpgradeId) -> Text {
+  words.upgrade(document.plan.upgrade(id).work, document.plan.roads[id.road].name)
+}
+
+view BestMix() {
+  live count = advice.appraisals.size
+
+  <section class="best">
+    <h2>
+      <Icon name={icons.sparkles}/>
+      if @count <= payback.most_tried_in_full {
+        "Best of all {(1 << @count).with_commas()} combinations"
+      } else {
+        "Best found (too many combinations to try them all)"
+      }
+    </h2>
+    match advice.best {
+      none => <p>"Searching…"</p>
+      some(mix) if mix.total < document.costs.total() => <Offer mix={mix}/>
+      some(_) if document.plan.switched_on().is_empty() => <p>
+        <strong>"Build nothing."</strong>"No combination that was tried beats today's roads."
+      </p>
+      some(_) => <p>
+        <strong>"You have it."</strong>"No combination that was tried has a lower total."
+      </p>
+    }
+  </section>
+}
+
+view Offer(mix: Mix) {
+  <p>
+    <strong>"Cut the total by {dollars(document.costs.total() - mix.total)}"</strong>
+    if mix.upgrades.is_empty() {
+      "Switch everything off"
+    } else {
+      {mix.upgrades.map(id => title(id)).join(" + ")}
+    }
+  </p>
+  <button class="primary" on.click={document.change(it => it = it.with_only(mix.upgrades))}>
+    "Use this mix"
+  </button>
+}
+
+view UpgradeRow(appraisal: Appraisal) {
+  live net = appraisal.net()
+  live most = max(max(appraisal.saving, appraisal.price), 1)
+  live stands = appraisal.stands.map(id => Text(document.plan.places[id].name)).join(", ")
+
+  <li class.pays={@net > 0}>
+    <label>
+      <input
+        type="checkbox"
+        role="switch"
+        checked={document.plan.upgrade(appraisal.id).is_on}
+        on.change={document.toggle(appraisal.id)}
+      />
+      {title(appraisal.id)}
+    </label>
+    <span class="verdict">
+      if @net > 0 {
+        "Gains {dollars(@net)}"
+      } else if @net < 0 {
+        "Loses {dollars(-@net)}"
+      } else {
+        "Breaks even"
+      }
+    </span>
+    <div class="bars">
+      <span>"Saves {dollars(appraisal.saving)}"</span>
+      <i class="saving" style.width="{max(appraisal.saving, 0) * 100 / @most}%"></i>
+      <span>"Costs {dollars(appraisal.price)}"</span>
+      <i class="price" style.width="{appraisal.price * 100 / @most}%"></i>
+    </div>
+    <small>
+      match appraisal.stands.size {
+        0 => "Helps no stand, as the others are switched"
+        1 => "For {@stands}"
+        else => "Shared by {@stands}"
+      }
+    </small>
+  </li>
+}

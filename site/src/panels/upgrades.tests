@@ -1,0 +1,62 @@
+import test_tabs { becomes_true, css, open_tab }
+import ../reading { example_totals, loads, totals }
+
+with test_tabs
+
+test "each upgrade shows what it saves, what it costs and who shares it" {
+  expect open_tab("/").texts(css(".upgrades li")) == [
+    "Gravel Saddle Track Loses $27,340 Saves $14,660 Costs $42,000 For High Saddle",
+    "Gravel Midland Track Loses $58,000 Saves $0 Costs $58,000 Helps no stand, as the others are switched",
+    "Build Skyline Link Loses $41,830 Saves $22,170 Costs $64,000 For Cloud Ridge",
+    "65 t bridge on River Road Gains $26,686 Saves $121,686 Costs $95,000 Shared by High Saddle, Owl Spur",
+    "Gravel Gully Track Gains $57,166 Saves $120,166 Costs $63,000 For Black Gully",
+    "65 t bridge on Camp Road Loses $30,875 Saves $44,125 Costs $75,000 Shared by High Saddle, Cloud Ridge",
+  ]
+}
+
+test "a stronger bridge reroutes two stands, and is charged once" {
+  tab = open_tab("/")
+  tab.click(each("65 t bridge on River Road", "65 t bridge on River Road, on the map"))
+
+  // High Saddle now costs 643 × $334.20, and Owl Spur 391 × $311.90.
+  expect totals(tab) == "$652,720 $95,000 $143,500 $891,220"
+  expect tab.is_visible("Upgrades gain $26,686")
+  expect loads(tab) == "643 518 643 391 1,034 1,034 518 329 539 728 518"
+  expect tab.texts(css(".bridge")) == ["65t", "45t"]
+  expect tab.is_checked("65 t bridge on River Road")
+  expect tab.attribute("65 t bridge on River Road, on the map", "aria-checked") == "true"
+  expect tab.texts(css(".pays label")).has("Gravel Midland Track")
+}
+
+test "the best mix replaces whatever was switched on" {
+  tab = open_tab("/")
+  tab.click("Gravel Saddle Track")
+  expect tab.is_visible("Upgrades lose $27,340")
+  expect becomes_true(5s, () => tab.is_visible("Cut the total by $141,764"))
+  expect tab.has_text(
+    css(".best"),
+    "Gravel Midland Track + 65 t bridge on River Road + Gravel Gully Track",
+  )
+  tab.click("Use this mix")
+  expect totals(tab) == "$587,482 $216,000 $0 $803,482"
+  expect tab.is_visible("You have it.") and not tab.is_checked("Gravel Saddle Track")
+}
+
+test "a switch can be undone and redone, and outlasts a reload" {
+  tab = open_tab("/")
+  expect tab.is_disabled("Undo")
+  tab.click("Build Skyline Link")
+  expect tab.count(css(".road .proposed")) == 0
+  tab.click("Undo")
+  expect totals(tab) == example_totals
+  tab.click("Redo")
+  tab.reload()
+  expect tab.is_checked("Build Skyline Link")
+}
+
+test "two tabs share the plan, and neither can undo the other's work" {
+  (first, second) = (open_tab("/"), open_tab("/"))
+  first.click("Build Skyline Link")
+  second.click("Gravel Gully Track")
+  expect first.is_visible("2 of 6 switched on") and first.is_disabled("Undo")
+}

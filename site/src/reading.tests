@@ -1,0 +1,10 @@
+// Helpers for the page tests, which read figures back and fill in fields.
+import test_tabs { BrowserTab, css }
+
+// The haul cost, the upgrades, the timber lost and the total.
+pub fn totals(tab: BrowserTab) -> Text { tab.texts(css(".totals .amount")).join(" ") }
+
+// The counts on the map, in the order of their roads.
+pub fn loads(tab: BrowserTab) -> Text { tab.texts(css(".signs .loads")).join(" ") }
+
+pub const example_totals = "$774,406 $0 $143,500 $917,906"

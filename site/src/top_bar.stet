@@ -1,0 +1,27 @@
+// The page's title, and the buttons that act on the whole plan.
+import icons { Icon }
+import ./state/document
+
+pub view TopBar() {
+  <header class="dark">
+    <h1><Icon name={icons.tree_pine}/>"Timber Haul Road Planner"</h1>
+    <button
+      class="ghost icon"
+      aria-label="Undo"
+      data-tip="Undo"
+      disabled={not document.can_undo}
+      on.click={document.step_back()}
+    >
+      <Icon name={icons.undo_2}/>
+    </button>
+    <button
+      class="ghost icon"
+      aria-label="Redo"
+      data-tip="Redo"
+      disabled={not document.can_redo}
+      on.click={document.step_forward()}
+    >
+      <Icon name={icons.redo_2}/>
+    </button>
+  </header>
+}
