@@ -8,3 +8,12 @@ pub fn totals(tab: BrowserTab) -> Text { tab.texts(css(".totals .amount")).join(
 pub fn loads(tab: BrowserTab) -> Text { tab.texts(css(".signs .loads")).join(" ") }
 
 pub const example_totals = "$774,406 $0 $143,500 $917,906"
+
+pub const the_map = css("#map")
+
+// Where a place is drawn, in pixels from the map's corner.
+pub fn middle_of(tab: BrowserTab, name: Str) -> (F64, F64) {
+  frame = tab.bounding_box(the_map)
+  box = tab.bounding_box(css("[aria-label='{name} on the map'] .ground"))
+  (box.x + box.width / 2.0 - frame.x, box.y + box.height / 2.0 - frame.y)
+}

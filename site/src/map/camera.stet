@@ -1,5 +1,5 @@
 // Which part of the map is in its frame.
-import extra/gestures { Placement }
+import extra/gestures { Motion, Placement }
 import ../state/document
 import ./geometry { Point }
 
@@ -16,4 +16,17 @@ pub fn resize(new_width: F64, new_height: F64) {
 pub fn show_all() {
   points = document.plan.places.values().map(place => Point.at(place.spot))
   @placement = geometry.fit(points, @width, @height)
+}
+
+// A scale of zero is how the zoom buttons and the keys ask for the whole map.
+pub fn follow(motion: Motion) {
+  if motion.scale == 0.0 { return show_all() }
+  @placement.follow(motion, geometry.least_scale, geometry.most_scale)
+}
+
+pub fn zoom(scale: F64) { follow(Motion { x: @width / 2.0, y: @height / 2.0, scale }) }
+
+pub fn press_key(event: KeyEvent) {
+  follow(gestures.key(event, @width, @height) else return)
+  event.prevent_default()
 }

@@ -1,11 +1,20 @@
 // Points and curves on the map, in its own units.
 import extra/gestures { Placement }
-import ../rules/places { Spot }
+import ../rules/places { Spot, map_reach }
 import ../rules/units { RoadId }
 
 pub data Point { x: F64, y: F64 }
 
 pub fn Point.at(spot: Spot) -> Point { Point { x: F64(spot.x), y: F64(spot.y) } }
+
+pub fn Point.spot(self) -> Spot {
+  Spot {
+    x: @x.round().to_int_clamped(-map_reach, map_reach),
+    y: @y.round().to_int_clamped(-map_reach, map_reach),
+  }
+}
+
+pub fn Point.moved(self, dx: F64, dy: F64) -> Point { Point { x: @x + dx, y: @y + dy } }
 
 pub fn Point.distance_to(self, other: Point) -> F64 { (other.x - @x).hypot(other.y - @y) }
 

@@ -5,3 +5,6 @@
 .top { position: absolute; inset: 0.75rem 0.75rem auto; z-index: 1; display: flex; flex-wrap: wrap; gap: 0.5rem; justify-content: space-between; pointer-events: none }
 
 .raining { --land: light-dark(#dfe9e6, #17232a); --contour: light-dark(#cddbd8, #213038) }
+
+#map { cursor: grab; outline-offset: -2px }
+#map:focus:not(:focus-visible) { outline: none }

@@ -1,5 +1,7 @@
 // The map, drawn from the bottom layer up.
 import page
+import extra/gestures
+import extra/zoomable/buttons
 import ../rules/roads { Road }
 import ../rules/units { PlaceId, RoadId }
 import ../state/document
@@ -8,6 +10,7 @@ import ./camera
 import ./controls { Legend, SeasonPicker }
 import ./geometry { Curve, Point }
 import ./place_marks { PlaceMark }
+import ./pointer { position }
 import ./road_marks { RoadBed, RoadLine, RoadSigns }
 import ./scenery { Hills }
 import ./switches { Switches }
@@ -22,17 +25,31 @@ pub view MapFrame() {
 
   <div class="frame" class.raining={viewing.season == :rains}>
     <div class="top"><SeasonPicker/></div>
-    <svg id="map" role="group" aria-label="Map">
+    <svg
+      id="map"
+      role="group"
+      aria-label="Map"
+      tabindex="0"
+      on.pointerdown={pointer.press(event)}
+      on.pointermove={pointer.move(event)}
+      on.pointerup={pointer.lift(event)}
+      on.pointercancel={pointer.cancel(event)}
+      on.wheel.prevent={camera.follow(gestures.wheel(event, always_zooms: true))}
+      on.keydown={camera.press_key(event)}
+    >
       <g transform="translate({camera.placement.x} {camera.placement.y}) scale({camera.placement.scale})">
         <Hills/>
         <Network/>
       </g>
     </svg>
     <Legend/>
+    <buttons.Buttons
+      can_zoom_in={camera.placement.scale < geometry.most_scale}
+      can_zoom_out={true}
+      on.zoom={camera.zoom(value)}
+    />
   </div>
 }
-
-fn position(id: PlaceId) -> Point { Point.at(document.plan.places[id].spot) }
 
 fn curve_of(id: RoadId, road: Road) -> Curve { Curve(id, position(road.from), position(road.to)) }
 
@@ -43,7 +60,9 @@ view Network() {
   for id, road in @plan.roads {
     <RoadBed id={id} road={road} curve={curve_of(id, road)} most_loads={@most_loads}/>
   }
-  for id, road in @plan.roads { <RoadLine road={road} curve={curve_of(id, road)}/> }
+  for id, road in @plan.roads {
+    <RoadLine id={id} road={road} curve={curve_of(id, road)}/>
+  }
   for id, road in @plan.roads {
     <RoadSigns id={id} road={road} curve={curve_of(id, road)}/>
   }

@@ -15,3 +15,7 @@
 
 .no-route rect { fill: var(--stop) }
 .no-route text { fill: var(--paper); font-size: 13px; font-weight: 700 }
+
+.place { cursor: pointer; outline: none }
+.place:hover .ground { stroke: var(--chosen); stroke-width: 2 }
+.place:is(.selected, :focus-visible) .ground { stroke: var(--chosen); stroke-width: 4 }

@@ -5,14 +5,19 @@ import ../state/document
 import ../state/viewing
 import ../words
 import ./geometry { Point }
+import ./pointer
 import ./scenery { MillBuilding, Trees }
 
 pub view PlaceMark(id: PlaceId, place: Place, at: Point, neighbors: [Point]) {
   <g
     class="place"
     transform="translate({at.x} {at.y})"
+    class.selected={viewing.selected == :place(id)}
     role="button"
+    tabindex="0"
     aria-label="{place.name} on the map"
+    on.pointerdown={pointer.note_press_on(:place(id))}
+    on.keydown={pointer.press_key_on(:place(id), event)}
   >
     match place.kind {
       :stand(harvest) => <Stand id={id} name={place.name} harvest={harvest}/>
@@ -38,7 +43,7 @@ view Junction(name: Str, direction: F64) {
 }
 
 view Stand(id: PlaceId, name: Str, harvest: Harvest) {
-  live is_stranded = document.costs.dispatches.any(one => one.stand == id and one.haul is none)
+  live is_stranded = document.costs.dispatch_of(id)?.haul is none
 
   <g class="stand {harvest.season.name}" class.resting={not harvest.is_in(viewing.season)}>
     <path class="ground" class.stranded={@is_stranded} d={scenery.ring(39.0, Int(id))}/>

@@ -29,3 +29,11 @@
 .bridge.strengthened circle { stroke: var(--proposal) }
 .bridge text { fill: #1c1c1c; font-size: 13px }
 .bridge .long { font-size: 10px }
+
+/* The verge makes a road easy to hit, and lights up when it's picked. */
+.road, .signs { cursor: pointer; outline: none }
+.verge { fill: none; stroke: var(--chosen); stroke-width: 28; stroke-linecap: round; stroke-opacity: 0; transition: stroke-opacity 0.15s }
+.road:hover .verge { stroke-opacity: 0.2 }
+.road.highlighted .verge { stroke: light-dark(#8dbcf7, #2f62a3); stroke-opacity: 1 }
+.road:focus-visible .verge { stroke: var(--chosen); stroke-opacity: 0.7 }
+.highlighted .label { fill: var(--chosen); font-weight: 600 }

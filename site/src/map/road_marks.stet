@@ -5,6 +5,7 @@ import ../state/document
 import ../state/viewing
 import ../words
 import ./geometry { Curve }
+import ./pointer
 import ./scenery { Creek }
 
 // A bridge and the count of loads each move this far from the middle, to make room for the other.
@@ -22,8 +23,17 @@ pub view RoadBed(id: RoadId, road: Road, curve: Curve, most_loads: Int) {
   <path class="traffic" d={curve.path()} stroke-width={@width.round()}/>
 }
 
-pub view RoadLine(road: Road, curve: Curve) {
-  <g class="road" role="button" aria-label="{road.name} on the map">
+pub view RoadLine(id: RoadId, road: Road, curve: Curve) {
+  <g
+    class="road"
+    role="button"
+    tabindex="0"
+    aria-label="{road.name} on the map"
+    class.highlighted={viewing.is_highlighted(id)}
+    on.pointerdown={pointer.note_press_on(:road(id))}
+    on.keydown={pointer.press_key_on(:road(id), event)}
+  >
+    <path class="verge" d={curve.path()}/>
     <Paving path={curve.path()} surface={road.planned_surface()} is_built={road.is_built()}/>
   </g>
 }
@@ -42,7 +52,11 @@ pub view RoadSigns(id: RoadId, road: Road, curve: Curve) {
   label = curve.beside(0.0, -23.0)
   count = curve.beside(if road.bridge is none { 0.0 } else { bridge_offset }, 0.0)
 
-  <g class="signs">
+  <g
+    class="signs"
+    class.highlighted={viewing.is_highlighted(id)}
+    on.pointerdown={pointer.note_press_on(:road(id))}
+  >
     <text class="label" transform="translate({label.x} {label.y}) rotate({curve.degrees()})">
       "{road.name} · {words.tenths(road.length)} km"
     </text>

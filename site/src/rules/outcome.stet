@@ -2,7 +2,7 @@
 import ./hauls { Dispatch }
 import ./plan { Plan }
 import ./roads { Road, Season, Upgrade }
-import ./units { Rate, RoadId }
+import ./units { PlaceId, Rate, RoadId }
 
 pub type Outcome {
   pub readonly dispatches: List<Dispatch>,
@@ -52,6 +52,10 @@ pub fn loss(one: Dispatch, timber_value: Rate) -> Int {
 }
 
 pub fn Outcome.total(self) -> Int { @haul_cost + @timber_lost + @upgrade_cost }
+
+pub fn Outcome.dispatch_of(self, stand: PlaceId) -> Dispatch? {
+  @dispatches.first_where(one => one.stand == stand)
+}
 
 pub fn Outcome.loads(self) -> Int { @dispatches.sum(one => one.haul?.loads else 0) }
 

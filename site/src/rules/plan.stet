@@ -16,6 +16,8 @@ pub data Plan is Json {
 // An upgrade's road, and its position in that road's list.
 pub data UpgradeId { road: RoadId, position: Size }
 
+pub type Item = place(PlaceId) | road(RoadId)
+
 pub type JoinRefusal = same_place | unknown_place | already_joined
 
 pub fn Plan.blank(take trucks: List<Truck>, timber_value: Rate) -> Plan {
@@ -35,6 +37,13 @@ pub fn Plan.is_sound(self) -> Bool {
     } else {
       true
     })
+}
+
+pub fn Plan.has(self, item: Item) -> Bool {
+  match item {
+    :place(id) => @places.has(id)
+    :road(id) => @roads.has(id)
+  }
 }
 
 pub fn Plan.is_mill(self, id: PlaceId) -> Bool {

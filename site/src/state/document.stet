@@ -3,7 +3,9 @@ import storage
 import extra/undo { History }
 import ../rules/example
 import ../rules/outcome { Outcome }
+import ../rules/places { Place }
 import ../rules/plan { Plan, UpgradeId }
+import ../rules/units { PlaceId }
 
 var history = History<Plan>.new(max_steps: 200)
 
@@ -21,6 +23,11 @@ pub fn change(make_change: fn(edit Plan)) {
   var next = copy @plan
   @history.change(edit next, make_change)
   @saved.set(next)
+}
+
+// Another tab may have removed the place in the middle of a drag, and then this does nothing.
+pub fn change_place(id: PlaceId, make_change: fn(edit Place)) {
+  change(it => if edit it.places.get(id) is some(place) { make_change(edit place) })
 }
 
 pub fn toggle(id: UpgradeId) { change(it => it.toggle(id)) }

@@ -1,0 +1,71 @@
+import test_tabs { BrowserTab, css, open_tab }
+import ../reading { example_totals, middle_of, the_map, totals }
+
+with test_tabs
+
+const quarry = "Quarry on the map"
+
+fn drag_by(tab: BrowserTab, from: (F64, F64), dx: F64, dy: F64) {
+  tab.point_at(the_map, from.0, from.1)
+  tab.pointer_down()
+  tab.point_at(the_map, from.0 + dx / 2.0, from.1 + dy / 2.0)
+  tab.point_at(the_map, from.0 + dx, from.1 + dy)
+}
+
+fn is_near(a: (F64, F64), b: (F64, F64)) -> Bool { (a.0 - b.0).hypot(a.1 - b.1) < 1.0 }
+
+test "picking a stand traces its route, and picking bare ground clears it" {
+  tab = open_tab("/")
+  tab.click("Owl Spur on the map")
+  expect tab.texts(css(".signs.highlighted .label"))
+    == ["Spur Road · 10.5 km", "River Road · 9 km", "Mill Road · 7 km"]
+  drag_by(tab, (20.0, 450.0), 0.0, 0.0)
+  tab.pointer_up()
+  expect tab.count(css(".highlighted")) == 0
+}
+
+test "a dragged place follows the pointer, changes no cost, and is one step to undo" {
+  tab = open_tab("/")
+  (x, y) = middle_of(tab, "Quarry")
+  drag_by(tab, (x, y), 40.0, -60.0)
+  tab.pointer_up()
+  expect is_near(middle_of(tab, "Quarry"), (x + 40.0, y - 60.0))
+  expect totals(tab) == example_totals
+  tab.click("Undo")
+  expect middle_of(tab, "Quarry") == (x, y) and tab.is_disabled("Undo")
+}
+
+test "a drag that's interrupted puts the place back" {
+  tab = open_tab("/")
+  (x, y) = middle_of(tab, "Quarry")
+  tab.finger_down(the_map, x, y)
+  tab.finger_move(the_map, x + 50.0, y)
+  expect tab.attribute(quarry, "transform") != "translate(740 430)"
+  if each(false, true) {
+    tab.cancel_touch()
+  } else {
+    tab.finger_down(the_map, 20.0, 450.0, finger: 2)
+    tab.finger_up()
+    tab.finger_up(finger: 2)
+  }
+
+  expect tab.attribute(quarry, "transform") == "translate(740 430)" and tab.is_disabled("Undo")
+}
+
+test "dragging bare ground pans the map, and leaves the plan alone" {
+  tab = open_tab("/")
+  (x, y) = middle_of(tab, "Quarry")
+  drag_by(tab, (20.0, 450.0), 30.0, -50.0)
+  tab.pointer_up()
+  expect is_near(middle_of(tab, "Quarry"), (x + 30.0, y - 50.0)) and tab.is_disabled("Undo")
+  tab.click("Zoom in")
+  tab.click("Show all")
+  expect middle_of(tab, "Quarry") == (x, y)
+}
+
+test "the arrow keys move a place that has the focus" {
+  tab = open_tab("/")
+  tab.press_in(quarry, "left")
+  tab.press("down")
+  expect tab.attribute(quarry, "transform") == "translate(730 440)"
+}
