@@ -1,5 +1,6 @@
 // A planner that routes each harvest by truck, and shows which road upgrades pay for themselves.
 import extra/panes { Pane, Panes }
+import widgets/toasts
 import widgets/tooltips
 import ./map/map { MapFrame }
 import ./panels/sidebar { Sidebar }
@@ -32,6 +33,7 @@ view Page() {
         </Panes>
       }
     </main>
+    <toasts.ToastList/>
     <tooltips.Tooltips/>
   </div>
 }

@@ -17,3 +17,8 @@ pub fn middle_of(tab: BrowserTab, name: Str) -> (F64, F64) {
   box = tab.bounding_box(css("[aria-label='{name} on the map'] .ground"))
   (box.x + box.width / 2.0 - frame.x, box.y + box.height / 2.0 - frame.y)
 }
+
+pub fn enter(tab: BrowserTab, field: Str, text: Str) {
+  tab.type(field, text)
+  tab.press("enter")
+}

@@ -1,5 +1,6 @@
 // How figures and upgrades are written on the page.
-import ./rules/roads { Work }
+import ./rules/obstacles { Obstacle }
+import ./rules/roads { Road, Work }
 import ./rules/units { Tenths }
 
 pub fn dollars(amount: Int) -> Text {
@@ -26,6 +27,23 @@ pub fn work(job: Work) -> Text {
 
 pub fn upgrade(job: Work, road_name: Str) -> Text {
   if job is :strengthen(_) { "{work(job)} on {road_name}" } else { "{work(job)} {road_name}" }
+}
+
+// A road's surface and bridge, with the upgrades that are switched on.
+pub fn condition(road: Road) -> Text {
+  surface = if road.is_built() { road.planned_surface().label } else { "Not built" }
+  limit = road.planned_limit() else return surface
+  "{surface} · {tenths(limit)} t bridge"
+}
+
+pub fn obstacle(found: Obstacle) -> Text {
+  match found {
+    :no_mill => "There's no mill on the map."
+    :no_road => "No road leads to the mill."
+    :unbuilt(road) => "{road} isn't built."
+    :closed(road) => "{road} is closed in the rains."
+    :weak_bridge(road, limit) => "The bridge on {road} holds only {tenths(limit)} t."
+  }
 }
 
 expect dollars(-1200) == "−$1,200" and dollars(0) == "$0"

@@ -4,7 +4,7 @@ import ./places { Harvest }
 import ./plan { Plan }
 import ./routes { Errand, are_best_routes, is_legal_route }
 import ./trucks { Truck }
-import ./units { PlaceId, RoadId }
+import ./units { PlaceId, RoadId, Tenths }
 
 // One way to move a whole harvest. Its cost is in dollars.
 pub data Haul { truck: Truck, route: List<Leg>, loads: Int, cost: Int }
@@ -14,7 +14,12 @@ pub data Dispatch { key stand: PlaceId, harvest: Harvest, haul: Haul? }
 
 pub fn Haul.uses(self, road: RoadId) -> Bool { @route.any(leg => leg.road == road) }
 
-fn errand(truck: Truck, harvest: Harvest) -> Errand {
+pub fn Haul.mill(self) -> PlaceId { @route.last()?.to else panic("a stand isn't a mill") }
+
+// One way, in kilometers.
+pub fn Haul.length(self, plan: Plan) -> Tenths { @route.sum(leg => plan.roads[leg.road].length) }
+
+pub fn errand(truck: Truck, harvest: Harvest) -> Errand {
   Errand { truck, season: harvest.season, mill: harvest.mill }
 }
 

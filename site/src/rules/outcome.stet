@@ -1,5 +1,5 @@
 // What a plan costs, and how many loads it puts on each road. Money here is in whole dollars.
-import ./hauls { Dispatch }
+import ./hauls { Dispatch, Haul }
 import ./plan { Plan }
 import ./roads { Road, Season, Upgrade }
 import ./units { PlaceId, Rate, RoadId }
@@ -55,6 +55,10 @@ pub fn Outcome.total(self) -> Int { @haul_cost + @timber_lost + @upgrade_cost }
 
 pub fn Outcome.dispatch_of(self, stand: PlaceId) -> Dispatch? {
   @dispatches.first_where(one => one.stand == stand)
+}
+
+pub fn Outcome.whose_haul(self, matches: fn(Haul) -> Bool) -> List<Dispatch> {
+  @dispatches.filter(one => one.haul is some(haul) and matches(haul))
 }
 
 pub fn Outcome.loads(self) -> Int { @dispatches.sum(one => one.haul?.loads else 0) }

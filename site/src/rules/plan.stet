@@ -75,8 +75,15 @@ pub fn Plan.add_place(edit self, kind: Kind, spot: Spot) -> PlaceId {
   id
 }
 
+pub fn Plan.remove(edit self, item: Item) {
+  match item {
+    :place(id) => @remove_place(id)
+    :road(id) => @roads.retain((other, _) => other != id)
+  }
+}
+
 // Its roads go too, and a stand that was bound for it may go to any mill.
-pub fn Plan.remove_place(edit self, id: PlaceId) {
+fn Plan.remove_place(edit self, id: PlaceId) {
   @places.retain((other, _) => other != id)
   @roads.retain((_, road) => road.from != id and road.to != id)
   for _, edit place in @places {

@@ -17,6 +17,11 @@ pub data Truck is Json {
 // A bridge has to hold the truck as well as its logs.
 pub fn Truck.loaded_weight(self) -> Tenths { @tare + @payload }
 
+// How many stacks of logs it's drawn with.
+pub fn Truck.bunks(self) -> Int {
+  if @payload < 20 { 1 } else if @payload < 35 { 2 } else { 3 }
+}
+
 pub fn Truck.loads_for(self, tonnes: Tonnage) -> Int {
   // The loads carry the whole harvest, and one load fewer wouldn't.
   claim result * @payload.units >= tonnes * 10

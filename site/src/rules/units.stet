@@ -5,7 +5,7 @@ import json { Json }
 pub type Tenths = Decimal(1)
 pub type Cents = Decimal(2)
 
-pub type Name = Text where 1 <= it.size <= 120, "Give it a short name."
+pub type Name = Text where not it.is_blank() and it.size <= 120, "Give it a short name."
 
 // A harvest, in whole tonnes.
 pub type Tonnage = Int where 0 <= it <= 1_000_000, "Enter whole tonnes, from 0 to 1,000,000."

@@ -1,0 +1,93 @@
+// How a stand's logs get to the mill, and which stands use a road or a place.
+import ../rules/hauls { Dispatch, Haul }
+import ../rules/obstacles
+import ../rules/outcome { loss }
+import ../rules/trucks { Truck }
+import ../state/document
+import ../state/viewing
+import ../words { dollars, tenths }
+import ./parts { TruckPicture }
+
+pub view HaulReport(dispatch: Dispatch) {
+  live plan = document.plan
+  live options = hauls.haul_by_each_truck(@plan, dispatch.stand, dispatch.harvest)
+  live sent = @options.find_where(option => option is not none and option == dispatch.haul)
+
+  if dispatch.haul is none {
+    <p class="alert danger">
+      "No truck can get these logs to a mill, so {dollars(loss(dispatch, @plan.timber_value))} of timber is lost."
+    </p>
+  }
+  <h3>"Each truck at its cheapest"</h3>
+  <ul class="options">
+    for i, option in @options key i {
+      <TruckOption
+        truck={@plan.trucks[i]}
+        option={option}
+        dispatch={dispatch}
+        is_sent={@sent == i}
+      />
+    }
+  </ul>
+  if dispatch.haul is some(haul) { <Route haul={haul}/> }
+}
+
+view TruckOption(truck: Truck, option: Haul?, dispatch: Dispatch, is_sent: Bool) {
+  <li class.sent={is_sent} class.barred={option is none}>
+    <TruckPicture truck={truck}/>
+    <div>
+      <b>{truck.name}</b>
+      <span class="muted">" {tenths(truck.loaded_weight())} t loaded"</span>
+      if option is some(haul) {
+        <small>"{words.loads(haul.loads)} · {tenths(haul.length(document.plan))} km"</small>
+      } else {
+        errand = hauls.errand(truck, dispatch.harvest)
+        for i, obstacle in obstacles.in_the_way(document.plan, errand, dispatch.stand) key i {
+          <small class="danger">{words.obstacle(obstacle)}</small>
+        }
+      }
+    </div>
+    if option is some(haul) {
+      <div class="figure">
+        {dollars(haul.cost)} if is_sent { <small>"Sent"</small> }
+      </div>
+    }
+  </li>
+}
+
+view Route(haul: Haul) {
+  <h3>"Route to {document.plan.places[haul.mill()].name}"</h3>
+  <ol class="route">
+    for i, leg in haul.route key i {
+      road = document.plan.roads[leg.road]
+      <li>
+        <div>
+          <button class="link" on.click={viewing.select(:road(leg.road))}>{road.name}</button>
+          <small>{words.condition(road)}</small>
+        </div>
+        <div class="figure">"{tenths(road.length)} km"</div>
+      </li>
+    }
+  </ol>
+}
+
+pub view HaulList(title: Str, dispatches: [Dispatch]) {
+  <h3>"{title}: {words.loads(dispatches.sum(one => one.haul?.loads else 0))}"</h3>
+  <ul class="hauls">
+    for one in dispatches {
+      haul = one.haul else continue
+      <li>
+        <TruckPicture truck={haul.truck}/>
+        <div>
+          <button class="link" on.click={viewing.select(:place(one.stand))}>
+            {document.plan.places[one.stand].name}
+          </button>
+          <small>
+            "{haul.truck.name} · {words.tonnes(one.harvest.tonnes)} · {one.harvest.season.name}"
+          </small>
+        </div>
+        <div class="figure">{words.loads(haul.loads)}</div>
+      </li>
+    }
+  </ul>
+}

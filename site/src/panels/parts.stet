@@ -1,0 +1,52 @@
+// The small pieces that several panels are made of.
+import icons { Icon }
+import ../rules/trucks { Truck }
+import ../state/editing
+import ../state/viewing
+
+// A labeled field, with its unit beside it.
+pub view Measure(label: Str, unit: Str, children: view()) {
+  <label>{label}<span class="input">children()<span aria-hidden="true">{unit}</span></span></label>
+}
+
+// The top of the panel for whatever is selected.
+pub view Heading(kind: Str, name: Str) {
+  <header>
+    <button
+      class="ghost icon"
+      aria-label="Back to the plan"
+      data-tip="Back to the plan"
+      on.click={viewing.select(none)}
+    >
+      <Icon name={icons.arrow_left}/>
+    </button>
+    <hgroup><p>{kind}</p><h2>{name}</h2></hgroup>
+    <RemoveButton label="Delete {name}" on.click={editing.delete_selected()}/>
+  </header>
+}
+
+pub view RemoveButton(label: Str, ...button) {
+  <button class="ghost icon" aria-label={label} data-tip={label} ...>
+    <Icon name={icons.trash_2}/>
+  </button>
+}
+
+// A truck from the side, with more bunks of logs for a larger payload.
+pub view TruckPicture(truck: Truck) {
+  bunks = truck.bunks()
+
+  <svg class="truck" viewBox="0 0 84 26" aria-hidden="true">
+    <path class="cab" d="M1 20V11L5 4H15V20Z"/>
+    <path class="glass" d="M4 11 6.5 6.5H11V11Z"/>
+    <rect x="14" y="17" width={22 * bunks + 2} height="2.5"/>
+    <circle cx="8" cy="21" r="3.6"/>
+    for bunk in 0..bunks {
+      <g transform="translate({17 + 22 * bunk} 0)">
+        for log in 0..3 {
+          <rect class="log" y={4 + 4 * log} width="20" height="3.4" rx="1.7"/>
+        }
+        <circle cx="14" cy="21" r="3.6"/>
+      </g>
+    }
+  </svg>
+}

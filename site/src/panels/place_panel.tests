@@ -1,0 +1,91 @@
+import test_tabs { css, open_tab }
+import ../reading { enter, example_totals, totals }
+
+with test_tabs
+
+test "a stand shows what each truck would cost, and the route of the one that's sent" {
+  tab = open_tab("/")
+  tab.click("High Saddle on the map")
+
+  // The Rigid would cross the weak bridge, at 1,286 × (45 + 2 × (19.5 × 3 + 9 × 2.40 + 7 × 1.90)).
+  expect tab.texts(css(".options li")) == [
+    "Rigid 24 t loaded 1,286 loads · 35.5 km $298,095",
+    "Semi 43 t loaded 643 loads · 56 km $264,916 Sent",
+    "B-double 63 t loaded The bridge on River Road holds only 25 t.",
+  ]
+  expect tab.is_visible("Route to Kestrel Sawmill")
+  expect tab.texts(css(".route li")) == [
+    "Saddle Track Dirt 9.5 km",
+    "Camp Road Gravel · 45 t bridge 9 km",
+    "Flat Road Gravel 9.5 km",
+    "Valley Highway Sealed 28 km",
+  ]
+}
+
+test "a stranded stand says why, and gets out if it's cut in the dry season" {
+  tab = open_tab("/")
+  tab.click("Black Gully on the map")
+  expect tab.has_text(css("aside .alert"), "so $143,500 of timber is lost")
+  expect tab.count(css(".options li"), showing: "Gully Track is closed in the rains.") == 3
+  tab.type("Cut in", "Dry season")
+
+  // That's 147 × (70 + 2 × (10.5 × 4.40 + 7 × 2.50)).
+  expect tab.texts(css(".sent")) == ["Semi 43 t loaded 147 loads · 17.5 km $29,018 Sent"]
+  expect totals(tab) == "$803,424 $0 $0 $803,424"
+}
+
+test "one tonne over a whole load takes another truck" {
+  tab = open_tab("/")
+  tab.click("Owl Spur on the map")
+  enter(tab, "Harvest", "140")
+  expect tab.texts(css(".sent")) == ["Rigid 24 t loaded 10 loads · 26.5 km $1,652 Sent"]
+  enter(tab, "Harvest", "141")
+  expect tab.texts(css(".sent")) == ["Rigid 24 t loaded 11 loads · 26.5 km $1,817 Sent"]
+}
+
+test "a stand can be bound for one mill, and freed again" {
+  tab = open_tab("/")
+  tab.click("Long Flat on the map")
+  tab.type("Deliver to", "Kestrel Sawmill")
+  expect tab.texts(css(".route button")) == ["Valley Highway"]
+  tab.type("Deliver to", "Whichever mill is cheapest to reach")
+  tab.click("Alder Pulp Mill on the map")
+  expect tab.is_visible("Delivered here: 539 loads")
+  expect tab.texts(css(".hauls li")) == [
+    "Fern Hollow Semi · 9,200 t · dry 329 loads",
+    "Long Flat B-double · 8,800 t · rains 210 loads",
+  ]
+}
+
+test "an entry that makes no sense changes nothing" {
+  tab = open_tab("/")
+  tab.click("Owl Spur on the map")
+  for entry in ["-5", "lots", "", "2000000"] { enter(tab, "Harvest", entry) }
+  enter(tab, "Name", "  ")
+  expect totals(tab) == example_totals and tab.is_disabled("Undo")
+}
+
+test "an entry that's left half done goes to its own stand" {
+  tab = open_tab("/")
+  tab.click("Owl Spur on the map")
+  tab.type("Harvest", "700")
+  if each(false, true) {
+    tab.tap("Long Flat on the map")
+  } else {
+    tab.click("Long Flat on the map")
+  }
+
+  expect tab.value("Harvest") == "8800"
+  expect tab.has_text("Owl Spur on the map", "700 t · dry")
+}
+
+test "deleting a junction takes its roads, and Undo brings them back" {
+  tab = open_tab("/")
+  tab.press_in("Old Camp on the map", "enter")
+  expect tab.is_visible("Passing through: 1,700 loads")
+  tab.click("Delete Old Camp")
+  expect tab.is_visible("Deleted Old Camp and 4 roads.")
+  expect tab.count(css(".road")) == 9 and tab.count(css(".upgrades li")) == 5
+  tab.click("Undo")
+  expect totals(tab) == example_totals
+}
