@@ -2,6 +2,7 @@
 import ../state/document
 import ../state/viewing
 import ./place_panel { PlacePanel }
+import ./road_panel { RoadPanel }
 import ./upgrades { Upgrades }
 
 pub view Sidebar() {
@@ -9,7 +10,8 @@ pub view Sidebar() {
   <aside key={viewing.selected}>
     match viewing.selected {
       some(:place(id)) => <PlacePanel id={id} place={document.plan.places[id]}/>
-      else => <Upgrades/>
+      some(:road(id)) => <RoadPanel id={id} road={document.plan.roads[id]}/>
+      none => <Upgrades/>
     }
   </aside>
 }

@@ -65,7 +65,7 @@ view Offer(mix: Mix) {
   </button>
 }
 
-view UpgradeRow(appraisal: Appraisal) {
+pub view UpgradeRow(appraisal: Appraisal, children: view()) {
   live net = appraisal.net()
   live most = max(max(appraisal.saving, appraisal.price), 1)
   live stands = appraisal.stands.map(id => Text(document.plan.places[id].name)).join(", ")
@@ -102,5 +102,6 @@ view UpgradeRow(appraisal: Appraisal) {
         else => "Shared by {@stands}"
       }
     </small>
+    children()
   </li>
 }

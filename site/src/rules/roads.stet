@@ -34,6 +34,12 @@ pub fn Road.joins(self, a: PlaceId, b: PlaceId) -> Bool {
   (@from == a and @to == b) or (@from == b and @to == a)
 }
 
+// Its proposals go too, so that nobody is charged for strengthening a bridge that isn't there.
+pub fn Road.remove_bridge(edit self) {
+  @bridge = none
+  @upgrades.retain(upgrade => upgrade.work is not :strengthen(_))
+}
+
 pub fn Road.is_built(self) -> Bool {
   @upgrades.all(upgrade => upgrade.is_on or upgrade.work is not :build)
 }

@@ -5,7 +5,8 @@ import ../rules/example
 import ../rules/outcome { Outcome }
 import ../rules/places { Place }
 import ../rules/plan { Plan, UpgradeId }
-import ../rules/units { PlaceId }
+import ../rules/roads { Road }
+import ../rules/units { PlaceId, RoadId }
 
 var history = History<Plan>.new(max_steps: 200)
 
@@ -28,6 +29,10 @@ pub fn change(make_change: fn(edit Plan)) {
 // Another tab may have removed the place in the middle of a drag, and then this does nothing.
 pub fn change_place(id: PlaceId, make_change: fn(edit Place)) {
   change(it => if edit it.places.get(id) is some(place) { make_change(edit place) })
+}
+
+pub fn change_road(id: RoadId, make_change: fn(edit Road)) {
+  change(it => make_change(edit it.roads[id]))
 }
 
 pub fn toggle(id: UpgradeId) { change(it => it.toggle(id)) }
