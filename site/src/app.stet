@@ -1,7 +1,9 @@
 // A planner that routes each harvest by truck, and shows which road upgrades pay for themselves.
 import extra/panes { Pane, Panes }
+import widgets/shortcuts
 import widgets/toasts
 import widgets/tooltips
+import ./commands
 import ./map/map { MapFrame }
 import ./panels/sidebar { Sidebar }
 import ./panels/totals { Totals }
@@ -11,6 +13,7 @@ const layout = [Pane { label: "Map", least: 540 }, Pane { label: "Details", size
 
 view Page() {
   var is_narrow = window_is_narrow()
+  var keys = shortcuts.Listener()
 
   task follow_window {
     loop {
@@ -19,7 +22,11 @@ view Page() {
     }
   }
 
-  <div class="app" class.stacked={@is_narrow}>
+  <div
+    class="app"
+    class.stacked={@is_narrow}
+    on.keydown={if @keys.press(event, commands.all) is some(chosen) { commands.run(chosen) }}
+  >
     <TopBar/>
     <main>
       if @is_narrow {

@@ -22,3 +22,9 @@ pub fn enter(tab: BrowserTab, field: Str, text: Str) {
   tab.type(field, text)
   tab.press("enter")
 }
+
+pub fn click_at(tab: BrowserTab, x: F64, y: F64) {
+  tab.point_at(the_map, x, y)
+  tab.pointer_down()
+  tab.pointer_up()
+}

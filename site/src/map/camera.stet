@@ -30,3 +30,8 @@ pub fn press_key(event: KeyEvent) {
   follow(gestures.key(event, @width, @height) else return)
   event.prevent_default()
 }
+
+pub fn point_under(x: F64, y: F64) -> Point {
+  found = @placement.point_under(x, y)
+  Point { x: found.0, y: found.1 }
+}

@@ -8,7 +8,7 @@
   box-shadow: 0 2px 8px #0002;
   pointer-events: auto;
 }
-.tray [aria-pressed="true"] { background: var(--primary); color: var(--primary-foreground) }
+.tray :global([aria-pressed="true"]) { background: var(--primary); color: var(--primary-foreground) }
 
 .legend {
   position: absolute;

@@ -3,6 +3,11 @@ import icons { Icon }
 import ../rules/roads { Season, Surface }
 import ../state/viewing
 import ./road_marks { Paving }
+import ./toolbox { ToolButtons }
+
+pub view ToolPicker() {
+  <div class="tray" role="group" aria-label="Tools"><ToolButtons/></div>
+}
 
 pub view SeasonPicker() {
   <div class="tray" role="group" aria-label="Season on the map">

@@ -8,3 +8,5 @@
 
 #map { cursor: grab; outline-offset: -2px }
 #map:focus:not(:focus-visible) { outline: none }
+#map.drawing { cursor: crosshair }
+.sketch { stroke: var(--chosen); stroke-width: 4; stroke-dasharray: 8 6; pointer-events: none }

@@ -5,15 +5,17 @@ import extra/zoomable/buttons
 import ../rules/roads { Road }
 import ../rules/units { PlaceId, RoadId }
 import ../state/document
+import ../state/editing
 import ../state/viewing
 import ./camera
-import ./controls { Legend, SeasonPicker }
+import ./controls { Legend, SeasonPicker, ToolPicker }
 import ./geometry { Curve, Point }
 import ./place_marks { PlaceMark }
 import ./pointer { position }
 import ./road_marks { RoadBed, RoadLine, RoadSigns }
 import ./scenery { Hills }
 import ./switches { Switches }
+import ./toolbox { Hint }
 
 pub view MapFrame() {
   task follow_size {
@@ -24,9 +26,10 @@ pub view MapFrame() {
   }
 
   <div class="frame" class.raining={viewing.season == :rains}>
-    <div class="top"><SeasonPicker/></div>
+    <div class="top"><ToolPicker/><SeasonPicker/><Hint/></div>
     <svg
       id="map"
+      class.drawing={editing.tool is not :select}
       role="group"
       aria-label="Map"
       tabindex="0"
@@ -35,7 +38,7 @@ pub view MapFrame() {
       on.pointerup={pointer.lift(event)}
       on.pointercancel={pointer.cancel(event)}
       on.wheel.prevent={camera.follow(gestures.wheel(event, always_zooms: true))}
-      on.keydown={camera.press_key(event)}
+      on.keydown={pointer.press_key(event)}
     >
       <g transform="translate({camera.placement.x} {camera.placement.y}) scale({camera.placement.scale})">
         <Hills/>
@@ -65,6 +68,15 @@ view Network() {
   }
   for id, road in @plan.roads {
     <RoadSigns id={id} road={road} curve={curve_of(id, road)}/>
+  }
+  if editing.road_start is some(id) {
+    <line
+      class="sketch"
+      x1={position(id).x}
+      y1={position(id).y}
+      x2={pointer.cursor.x}
+      y2={pointer.cursor.y}
+    />
   }
   for id, place in @plan.places {
     <PlaceMark

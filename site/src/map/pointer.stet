@@ -3,7 +3,7 @@ import extra/gestures { Pointers }
 import ../rules/plan { Item }
 import ../rules/units { PlaceId }
 import ../state/document
-import ../state/viewing
+import ../state/editing
 import ./camera
 import ./geometry { Point }
 
@@ -18,6 +18,11 @@ var held: Item? = none
 // A place that's being dragged. The plan changes only when it's let go, so that's one step to undo.
 var dragged: (PlaceId, Point)? = none
 
+var is_dragging_road = false
+
+// Where the pointer last was, which a half-drawn road follows.
+pub var cursor = Point { x: 0.0, y: 0.0 }
+
 pub fn position(id: PlaceId) -> Point {
   if @dragged is some((moving, point)) and moving == id { return point }
   Point.at(document.plan.places[id].spot)
@@ -31,24 +36,30 @@ pub fn press(event: PointerEvent) {
 
   // A finger doesn't take the focus by itself, and a field keeps its entry only when it's left.
   Window.focus("map")
+  @cursor = camera.point_under(event.x, event.y)
   @pointers.press(event)
   abandon()
   if @pointers.count() == 1 { @held = target }
 }
 
 pub fn move(event: PointerEvent) {
+  @cursor = camera.point_under(event.x, event.y)
   motion = @pointers.move(event) else return
-  if @held is some(:place(id)) and document.plan.places.has(id) {
+  id = held_place() else return camera.follow(motion)
+  if editing.tool is :road {
+    @is_dragging_road = true
+    editing.start_road(id)
+  } else {
     scale = camera.placement.scale
     @dragged = (id, position(id).moved(motion.dx / scale, motion.dy / scale))
-  } else {
-    camera.follow(motion)
   }
 }
 
 pub fn lift(event: PointerEvent) {
-  if @pointers.lift(event) { viewing.select(@held) }
-  if @dragged is some((id, point)) { put(id, point) }
+  point = camera.point_under(event.x, event.y)
+  if @pointers.lift(event) { editing.use_tool(@held, point.spot()) }
+  if @is_dragging_road { editing.end_road(place_near(point)) }
+  if @dragged is some((id, dropped_at)) { put(id, dropped_at) }
   abandon()
 }
 
@@ -57,12 +68,25 @@ pub fn cancel(event: PointerEvent) {
   abandon()
 }
 
-pub fn abandon() { (@held, @dragged) = (none, none) }
+pub fn abandon() {
+  if @is_dragging_road { editing.end_road(none) }
+  (@held, @dragged, @is_dragging_road) = (none, none, false)
+}
+
+// A key on the map itself. Enter uses the tool in the middle of the frame.
+pub fn press_key(event: KeyEvent) {
+  if event.key == "Enter" and event.target_is_self {
+    editing.use_tool(none, camera.point_under(camera.width / 2.0, camera.height / 2.0).spot())
+  } else {
+    camera.press_key(event)
+  }
+}
 
 // A key on a mark that has the focus. Enter or Space picks it, and the arrows move a place.
 pub fn press_key_on(item: Item, event: KeyEvent) {
   if event.key is "Enter" | " " {
-    viewing.select(item)
+    if item is :place(id) { @cursor = position(id) }
+    editing.use_tool(item, @cursor.spot())
   } else {
     :place(id) = item else return
     (dx, dy) = arrow_step(event.key) else return
@@ -82,3 +106,13 @@ table arrow_step(key: Str) -> (F64, F64)? {
 }
 
 fn put(id: PlaceId, point: Point) { document.change_place(id, it => it.spot = point.spot()) }
+
+fn held_place() -> PlaceId? {
+  if @held is some(:place(id)) and document.plan.places.has(id) { id } else { none }
+}
+
+// A dragged road snaps to a place that's within about the width of a stand.
+fn place_near(point: Point) -> PlaceId? {
+  nearest = try document.plan.places.keys().min_by(id => position(id).distance_to(point))
+  if position(nearest).distance_to(point) < 55.0 { nearest } else { none }
+}

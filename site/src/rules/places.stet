@@ -1,12 +1,20 @@
 // The places that roads join.
 import json { Json }
 import ./roads { Season }
-import ./units { Name, PlaceId, Tonnage }
+import ./units { Length, Name, PlaceId, Tenths, Tonnage }
 
 pub const map_reach = 100_000
 
 pub type Coordinate = Int where -map_reach <= it <= map_reach
 pub data Spot is Json { x: Coordinate, y: Coordinate }
+
+const units_per_kilometer = 25.0
+
+// A first guess at a new road's length, from how long it's drawn.
+pub fn Spot.kilometers_to(self, other: Spot) -> Length {
+  kilometers = F64(other.x - @x).hypot(F64(other.y - @y)) / units_per_kilometer
+  Tenths.units((kilometers * 10.0).round().to_int_clamped(1, 10_000))
+}
 
 // With no `mill`, the logs go to whichever is cheapest to reach.
 pub data Harvest is Json { tonnes: Tonnage, season: Season, mill: PlaceId? = none }

@@ -1,5 +1,5 @@
-// The upgrades that could still be proposed for a road. Their prices are only rough starting points,
-// for the planner to replace with real quotes.
+// The upgrades that could still be proposed for a road. Their prices are only rough starting
+// points, for the planner to replace with real quotes.
 import ./roads { Road, Upgrade }
 import ./trucks { Truck }
 import ./units { Weight }

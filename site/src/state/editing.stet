@@ -1,8 +1,72 @@
 // The edits that add things to the map or take them off it.
 import widgets/toasts
+import ../rules/places { Harvest, Kind, Spot }
 import ../rules/plan { Item }
+import ../rules/units { PlaceId }
 import ./document
 import ./viewing
+
+pub table Tool | label: Str {
+  select       | "Select"
+  stand        | "Stand"
+  junction     | "Junction"
+  mill         | "Mill"
+  road         | "Road"
+}
+
+pub var tool = Tool.select
+
+var started_at: PlaceId? = none
+
+// Where the road that's being drawn begins, unless that place has since been removed.
+pub live road_start: PlaceId? = if @started_at is some(id) and document.plan.places.has(id) {
+  id
+} else {
+  none
+}
+
+pub fn take_up(next: Tool) { (@tool, @started_at) = (next, none) }
+
+// Uses the tool at a spot, where `item` is what's drawn there already.
+pub fn use_tool(item: Item?, spot: Spot) {
+  match @tool {
+    :select => viewing.select(item)
+    :stand =>
+      add_place(:stand(Harvest { tonnes: 5_000, season: viewing.season else :dry }), item, spot)
+    :junction => add_place(:junction, item, spot)
+    :mill => add_place(:mill, item, spot)
+    :road => {
+      place: PlaceId? = if item is some(:place(id)) { id } else { none }
+      if @road_start is none { start_road(place) } else { end_road(place) }
+    }
+  }
+}
+
+fn add_place(kind: Kind, under: Item?, spot: Spot) {
+  if under is not none { return viewing.select(under) }
+  document.change(it => viewing.select(:place(it.add_place(kind, spot))))
+}
+
+pub fn start_road(place: PlaceId?) { @started_at = place }
+
+// With no place to end at, the road is dropped.
+pub fn end_road(place: PlaceId?) {
+  from = @road_start else return
+  @started_at = none
+  to = place else return
+  length = document.plan.places[from].spot.kilometers_to(document.plan.places[to].spot)
+  document.change(it => {
+    id = it.join(from, to, length) catch refusal {
+      if refusal is :already_joined {
+        toasts.show("Those two are already joined. For a second way, go by a new junction.")
+      }
+
+      return
+    }
+
+    viewing.select(:road(id))
+  })
+}
 
 pub fn delete_selected() {
   item = viewing.selected else return

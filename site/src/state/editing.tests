@@ -1,0 +1,92 @@
+import test_tabs { css, open_tab }
+import ../reading { click_at, enter, example_totals, middle_of, the_map, totals }
+
+with test_tabs
+
+test "a new stand is stranded until a road is drawn to it" {
+  tab = open_tab("/")
+  tab.click("Stand")
+  click_at(tab, 800.0, 400.0)
+  enter(tab, "Harvest", "420")
+  expect tab.count(css(".options li"), showing: "No road leads to the mill.") == 3
+
+  tab.click("Road")
+  tab.click("Stand 1 on the map")
+  expect tab.is_visible("Now pick where the road from Stand 1 ends.")
+  tab.click("Kestrel Sawmill on the map")
+  enter(tab, "Length", "5")
+
+  // Ten loads by B-double cost 110 + 2 × 5 × 4.10 each.
+  expect totals(tab) == "$775,916 $0 $143,500 $919,416"
+}
+
+test "a road can be dragged out, and is dropped if it ends nowhere" {
+  tab = open_tab("/")
+  tab.press("r")
+  for (x, y) in [(800.0, 100.0), middle_of(tab, "Black Gully")] {
+    expect tab.count(css(".road")) == 13
+    tab.hover("Owl Spur on the map")
+    tab.pointer_down()
+    tab.point_at(the_map, x, y)
+    expect tab.count(css(".sketch")) == 1
+    tab.pointer_up()
+    expect tab.count(css(".sketch")) == 0
+  }
+
+  // The two are 256 of the map's units apart, at 25 to a kilometer.
+  expect tab.is_visible("Road 1 · 10.2 km") and tab.is_visible("Nothing is stranded")
+}
+
+test "a second road between two places is refused" {
+  tab = open_tab("/")
+  tab.click("Road")
+  tab.click("Black Gully on the map")
+  tab.press_in("Quarry on the map", "enter")
+  expect tab.is_visible("Those two are already joined. For a second way, go by a new junction.")
+  expect tab.is_disabled("Undo")
+}
+
+test "a half-drawn road is dropped by Escape, by bare ground, or if its start is undone" {
+  tab = open_tab("/")
+  tab.click("Mill")
+  click_at(tab, 800.0, 400.0)
+  tab.click("Road")
+  tab.click("Mill 1 on the map")
+  match each(0..3) {
+    0 => {
+      tab.press("escape")
+      tab.press("r")
+    }
+    1 => click_at(tab, 800.0, 100.0)
+    else => tab.press("ctrl+z")
+  }
+
+  tab.click("Owl Spur on the map")
+  expect tab.is_visible("Now pick where the road from Owl Spur ends.")
+    and tab.count(css(".road")) == 13
+}
+
+test "a double click adds one place" {
+  tab = open_tab("/")
+  tab.click("Junction")
+  for _ in 0..2 { click_at(tab, 800.0, 400.0) }
+  expect tab.count(css(".place")) == 13
+}
+
+test "a place can be added and deleted with the keys alone" {
+  tab = open_tab("/")
+  tab.press("s")
+  tab.press_in(the_map, "enter")
+  expect tab.value("Name") == "Stand 1"
+  tab.press("delete")
+  expect totals(tab) == example_totals
+}
+
+test "keys that are typed in a field aren't shortcuts" {
+  tab = open_tab("/")
+  tab.click("Owl Spur on the map")
+  enter(tab, "Name", "jarrah ms")
+  tab.press("delete")
+  expect tab.is_visible("jarrah ms on the map")
+    and tab.attribute("Select", "aria-pressed") == "true"
+}
