@@ -2,16 +2,14 @@
 import page
 import extra/gestures
 import extra/zoomable/buttons
-import ../rules/roads { Road }
-import ../rules/units { PlaceId, RoadId }
 import ../state/document
 import ../state/editing
 import ../state/viewing
 import ./camera
 import ./controls { Legend, SeasonPicker, ToolPicker }
-import ./geometry { Curve, Point }
+import ./geometry
 import ./place_marks { PlaceMark }
-import ./pointer { position }
+import ./pointer { curve_of, position }
 import ./road_marks { RoadBed, RoadLine, RoadSigns }
 import ./scenery { Hills }
 import ./switches { Switches }
@@ -54,20 +52,18 @@ pub view MapFrame() {
   </div>
 }
 
-fn curve_of(id: RoadId, road: Road) -> Curve { Curve(id, position(road.from), position(road.to)) }
-
 view Network() {
   live plan = document.plan
   live most_loads = @plan.roads.keys().map(id => document.costs.loads_on(id)).max() else 0
 
   for id, road in @plan.roads {
-    <RoadBed id={id} road={road} curve={curve_of(id, road)} most_loads={@most_loads}/>
+    <RoadBed id={id} road={road} curve={curve_of(id)} most_loads={@most_loads}/>
   }
   for id, road in @plan.roads {
-    <RoadLine id={id} road={road} curve={curve_of(id, road)}/>
+    <RoadLine id={id} road={road} curve={curve_of(id)}/>
   }
   for id, road in @plan.roads {
-    <RoadSigns id={id} road={road} curve={curve_of(id, road)}/>
+    <RoadSigns id={id} road={road} curve={curve_of(id)}/>
   }
   if editing.road_start is some(id) {
     <line
@@ -87,6 +83,6 @@ view Network() {
     />
   }
   for id, road in @plan.roads {
-    <Switches id={id} road={road} curve={curve_of(id, road)}/>
+    <Switches id={id} road={road} curve={curve_of(id)}/>
   }
 }

@@ -1,11 +1,11 @@
 // What a press, a drag or a key on the map does.
 import extra/gestures { Pointers }
 import ../rules/plan { Item }
-import ../rules/units { PlaceId }
+import ../rules/units { PlaceId, RoadId }
 import ../state/document
 import ../state/editing
 import ./camera
-import ./geometry { Point }
+import ./geometry { Curve, Point }
 
 var pointers = Pointers.new()
 
@@ -26,6 +26,11 @@ pub var cursor = Point { x: 0.0, y: 0.0 }
 pub fn position(id: PlaceId) -> Point {
   if @dragged is some((moving, point)) and moving == id { return point }
   Point.at(document.plan.places[id].spot)
+}
+
+pub fn curve_of(id: RoadId) -> Curve {
+  road = document.plan.roads[id]
+  Curve(id, position(road.from), position(road.to))
 }
 
 pub fn note_press_on(item: Item) { @under_press = item }
@@ -85,7 +90,11 @@ pub fn press_key(event: KeyEvent) {
 // A key on a mark that has the focus. Enter or Space picks it, and the arrows move a place.
 pub fn press_key_on(item: Item, event: KeyEvent) {
   if event.key is "Enter" | " " {
-    if item is :place(id) { @cursor = position(id) }
+    @cursor = match item {
+      :place(id) => position(id)
+      :road(id) => curve_of(id).beside(0.0, 0.0)
+    }
+
     editing.use_tool(item, @cursor.spot())
   } else {
     :place(id) = item else return

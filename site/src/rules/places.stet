@@ -10,9 +10,11 @@ pub data Spot is Json { x: Coordinate, y: Coordinate }
 
 const units_per_kilometer = 25.0
 
+pub fn Spot.distance_to(self, other: Spot) -> F64 { F64(other.x - @x).hypot(F64(other.y - @y)) }
+
 // A first guess at a new road's length, from how long it's drawn.
 pub fn Spot.kilometers_to(self, other: Spot) -> Length {
-  kilometers = F64(other.x - @x).hypot(F64(other.y - @y)) / units_per_kilometer
+  kilometers = @distance_to(other) / units_per_kilometer
   Tenths.units((kilometers * 10.0).round().to_int_clamped(1, 10_000))
 }
 

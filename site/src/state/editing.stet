@@ -2,6 +2,7 @@
 import widgets/toasts
 import ../rules/places { Harvest, Kind, Spot }
 import ../rules/plan { Item }
+import ../rules/splitting
 import ../rules/units { PlaceId }
 import ./document
 import ./viewing
@@ -42,9 +43,16 @@ pub fn use_tool(item: Item?, spot: Spot) {
   }
 }
 
+// A place that's put on a road becomes part of it.
 fn add_place(kind: Kind, under: Item?, spot: Spot) {
-  if under is not none { return viewing.select(under) }
-  document.change(it => viewing.select(:place(it.add_place(kind, spot))))
+  if under is some(:place(_)) { return viewing.select(under) }
+  document.change(it => {
+    id = it.add_place(kind, spot)
+    viewing.select(:place(id))
+    if under is some(:road(road)) and not splitting.split(edit it, road, id) {
+      toasts.show("That road is too short to divide, so the new place isn't joined to it.")
+    }
+  })
 }
 
 pub fn start_road(place: PlaceId?) { @started_at = place }

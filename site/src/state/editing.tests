@@ -90,3 +90,11 @@ test "keys that are typed in a field aren't shortcuts" {
   expect tab.is_visible("jarrah ms on the map")
     and tab.attribute("Select", "aria-pressed") == "true"
 }
+
+test "a junction that's put on a road joins it" {
+  tab = open_tab("/")
+  tab.click("Junction")
+  tab.press_in("Valley Highway on the map", "enter")
+  expect tab.is_visible("Passing through: 1,161 loads") and totals(tab) == example_totals
+  expect tab.is_visible("Valley Highway · 14 km") and tab.is_visible("Road 1 · 14 km")
+}

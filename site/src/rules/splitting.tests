@@ -1,0 +1,42 @@
+import ./fixtures { connect, empty_plan, proposed, random_plan }
+import ./outcome { Outcome }
+import ./places { Spot }
+
+test "the length and the prices are shared, and the longer part has the bridge" {
+  var plan = empty_plan()
+  west = plan.add_place(:junction, Spot { x: 0, y: 0 })
+  east = plan.add_place(:mill, Spot { x: 400, y: 0 })
+  upgrades = [proposed(:build, 1001), proposed(:strengthen(50), 70)]
+  id = connect(edit plan, west, east, 10, :dirt, bridge: 20, upgrades)
+  middle = plan.add_place(:junction, Spot { x: 300, y: 0 })
+  expect split(edit plan, id, middle)
+  expect plan.roads.values() == [
+    Road {
+      name: "Road 1",
+      from: middle,
+      to: west,
+      length: 7.5,
+      surface: :dirt,
+      bridge: 20,
+      upgrades: [proposed(:build, 751), proposed(:strengthen(50), 70)],
+    },
+    Road {
+      name: "Road 2",
+      from: east,
+      to: middle,
+      length: 2.5,
+      surface: :dirt,
+      upgrades: [proposed(:build, 250)],
+    },
+  ]
+}
+
+test "a junction on a road changes no cost" (seed: u64) {
+  var plan = random_plan(seed)
+  id = plan.roads.keys().first() else return
+  before = Outcome.of(plan)
+  junction = plan.add_place(:junction, Spot { x: 50, y: 0 })
+  expect split(edit plan, id, junction) and plan.is_sound()
+  after = Outcome.of(plan)
+  expect (after.haul_cost, after.total()) == (before.haul_cost, before.total())
+}
