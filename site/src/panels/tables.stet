@@ -1,0 +1,83 @@
+// The result in two tables, which can be sorted.
+import extra/data_table { column }
+import ../rules/report
+import ../rules/units { PlaceId, RoadId }
+import ../state/document
+import ../state/viewing
+import ../words { dollars, tenths }
+
+pub view StandTable() {
+  live columns = [
+    column("name", "Stand"),
+    column("truck", "Truck", width: 78),
+    column("loads", "Loads", width: 74),
+    column("cost", "Cost", width: 92),
+  ]
+  live rows = report.stand_rows(document.plan, document.costs)
+  live table = data_table.table(@rows, row => "{row.id}", @columns, is_paged: false)
+
+  <data_table.Table
+    table={@table}
+    label="Haul for each stand"
+    empty="There are no stands on the map yet."
+    cards={false}
+    class="results"
+  >
+    view cell(row, field) {
+      match field {
+        "name" => {
+          <button class="link" on.click={viewing.select(:place(PlaceId(row.id)))}>
+            {row.name}
+          </button>
+          <small>"{words.tonnes(row.tonnes)} · {row.season}"</small>
+        }
+        "truck" => if row.truck is some(truck) and row.distance is some(distance) {
+          {truck}
+          <small>"{tenths(distance)} km"</small>
+        } else {
+          <b class="danger">"No route"</b>
+        }
+        "loads" => "{row.loads.with_commas()}"
+        else => if row.cost is some(cost) { "{dollars(cost)}" } else { "–" }
+      }
+    }
+  </data_table.Table>
+  <p class="footnote">
+    "Each stand gets the truck and route that cost least. Its loads are rounded up."
+  </p>
+}
+
+pub view RoadTable() {
+  live columns = [
+    column("name", "Road"),
+    column("dry", "Dry", width: 62),
+    column("rains", "Rains", width: 72),
+    column("loads", "Loads", width: 76),
+  ]
+  live rows = report.road_rows(document.plan, document.costs)
+  live table =
+    data_table.table(@rows, row => "{row.id}", @columns, default_sort: "-loads", is_paged: false)
+
+  <data_table.Table
+    table={@table}
+    label="Loads on each road"
+    empty="There are no roads on the map yet."
+    cards={false}
+    class="results"
+  >
+    view cell(row, field) {
+      match field {
+        "name" => {
+          <button class="link" on.click={viewing.select(:road(RoadId(row.id)))}>{row.name}</button>
+          <small>
+            {row.surface} if row.bridge is some(limit) { " · {tenths(limit)} t bridge" }
+          </small>
+        }
+        "dry" => "{row.dry.with_commas()}"
+        "rains" => "{row.rains.with_commas()}"
+        else => <b>{row.loads.with_commas()}</b>
+      }
+    }
+  </data_table.Table>
+  <p class="footnote">"These are loaded trips. Each truck comes back empty by the same roads."</p>
+}

@@ -1,0 +1,62 @@
+// The result as rows, one for each stand and one for each road.
+import fields
+import ./outcome { Outcome }
+import ./plan { Plan }
+import ./units { Tenths }
+
+// A stranded stand has no truck, mill, distance or cost.
+pub data StandRow {
+  id: Int,
+  name: Text,
+  tonnes: Int,
+  season: Text,
+  truck: Text?,
+  mill: Text?,
+  route: Text,
+  distance: Tenths?,
+  loads: Int,
+  cost: Int?,
+}
+
+// The surface and the bridge are as they will be with the upgrades that are switched on.
+pub data RoadRow {
+  id: Int,
+  name: Text,
+  length: Tenths,
+  surface: Text,
+  bridge: Tenths?,
+  dry: Int,
+  rains: Int,
+  loads: Int,
+}
+
+pub StandRow is fields.Fields
+pub RoadRow is fields.Fields
+
+pub fn stand_rows(plan: Plan, outcome: Outcome) -> List<StandRow> {
+  outcome.dispatches.map(one => StandRow {
+    id: Int(one.stand),
+    name: plan.places[one.stand].name,
+    tonnes: one.harvest.tonnes,
+    season: one.harvest.season.name,
+    truck: one.haul.map(haul => Text(haul.truck.name)),
+    mill: one.haul.map(haul => Text(plan.places[haul.mill()].name)),
+    route: (one.haul?.route else []).map(leg => Text(plan.roads[leg.road].name)).join(" > "),
+    distance: one.haul.map(haul => haul.length(plan)),
+    loads: one.haul?.loads else 0,
+    cost: one.haul?.cost,
+  })
+}
+
+pub fn road_rows(plan: Plan, outcome: Outcome) -> List<RoadRow> {
+  plan.roads.map((id, road) => RoadRow {
+    id: Int(id),
+    name: road.name,
+    length: road.length,
+    surface: if road.is_built() { road.planned_surface().label } else { "Not built" },
+    bridge: road.planned_limit(),
+    dry: outcome.loads_on(id, :dry),
+    rains: outcome.loads_on(id, :rains),
+    loads: outcome.loads_on(id),
+  })
+}
