@@ -2,6 +2,7 @@
 import widgets/tabs
 import ../state/document
 import ../state/viewing
+import ./fleet { Fleet }
 import ./place_panel { PlacePanel }
 import ./road_panel { RoadPanel }
 import ./tables { RoadTable, StandTable }
@@ -11,6 +12,7 @@ table Tab  | label: Str {
   upgrades | "Upgrades"
   stands   | "Stands"
   roads    | "Roads"
+  trucks   | "Trucks"
 }
 
 var open_tab = Tab.upgrades
@@ -41,6 +43,7 @@ view Overview() {
       :upgrades => <Upgrades/>
       :stands => <StandTable/>
       :roads => <RoadTable/>
+      :trucks => <Fleet/>
     }
   </tabs.Panel>
 }

@@ -104,6 +104,11 @@ pub fn Plan.join(edit self, from: PlaceId, to: PlaceId, length: Length) -> RoadI
   id
 }
 
+pub fn Plan.copy_truck(edit self, position: Size) {
+  name = numbered("Truck", @trucks.map(truck => Text(truck.name)))
+  @trucks.push(Truck { ..@trucks[position], name })
+}
+
 pub fn Plan.upgrade_ids(self) -> List<UpgradeId> {
   var ids = List<UpgradeId>()
   for id, road in @roads {
@@ -124,13 +129,13 @@ pub fn Plan.switched_on(self) -> List<UpgradeId> { @upgrade_ids().filter(id => @
 
 // The same plan with just these upgrades switched on.
 pub fn Plan.with_only(self, chosen: [UpgradeId]) -> Plan {
-  var changed = self
+  var changed = copy self
   for id in @upgrade_ids() { changed.upgrade(id).is_on = chosen.has(id) }
   changed
 }
 
 // Returns a name such as "Stand 3" that isn't among `taken`.
-pub fn numbered(word: Str, taken: [Text]) -> Name {
+fn numbered(word: Str, taken: [Text]) -> Name {
   "{word} {first_free(n => taken.has("{word} {n}"))}"
 }
 
