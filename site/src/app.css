@@ -4,3 +4,4 @@ main { flex: 1; min-height: 0 }
 
 .app.stacked { height: auto }
 .stacked .board { height: max(30rem, 76svh) }
+.alert { margin: 0; border-radius: 0 }

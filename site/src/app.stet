@@ -1,5 +1,6 @@
 // A planner that routes each harvest by truck, and shows which road upgrades pay for themselves.
 import extra/panes { Pane, Panes }
+import widgets/dialog
 import widgets/shortcuts
 import widgets/toasts
 import widgets/tooltips
@@ -7,6 +8,7 @@ import ./commands
 import ./map/map { MapFrame }
 import ./panels/sidebar { Sidebar }
 import ./panels/totals { Totals }
+import ./state/document
 import ./top_bar { TopBar }
 
 const layout = [Pane { label: "Map", least: 540 }, Pane { label: "Details", size: 410, least: 350 }]
@@ -28,6 +30,9 @@ view Page() {
     on.keydown={if @keys.press(event, commands.all) is some(chosen) { commands.run(chosen) }}
   >
     <TopBar/>
+    if document.storage_problem is some(problem) {
+      <p class="alert warning" role="alert">{problem}</p>
+    }
     <main>
       if @is_narrow {
         <Board/>
@@ -40,6 +45,7 @@ view Page() {
         </Panes>
       }
     </main>
+    <dialog.ConfirmDialog/>
     <toasts.ToastList/>
     <tooltips.Tooltips/>
   </div>

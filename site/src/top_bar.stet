@@ -1,10 +1,12 @@
 // The page's title, and the buttons that act on the whole plan.
 import icons { Icon }
+import ./files { FileButtons }
 import ./state/document
 
 pub view TopBar() {
   <header class="dark">
     <h1><Icon name={icons.tree_pine}/>"Timber Haul Road Planner"</h1>
+    <FileButtons/>
     <button
       class="ghost icon"
       aria-label="Undo"

@@ -71,7 +71,10 @@ pub fn fit(points: [Point], width: F64, height: F64) -> Placement {
   (xs, ys) = (points.map(point => point.x), points.map(point => point.y))
   (left, right) = ((xs.min() else 0.0) - 85.0, (xs.max() else 0.0) + 85.0)
   (top, bottom) = ((ys.min() else 0.0) - 70.0, (ys.max() else 0.0) + 60.0)
-  scale = min(width / (right - left), (height - 110.0) / (bottom - top)).clamp(least_scale, 1.4)
+
+  // A map with next to nothing on it isn't enlarged, which leaves room to draw.
+  most = if points.size < 4 { 1.0 } else { 1.5 }
+  scale = min(width / (right - left), (height - 110.0) / (bottom - top)).clamp(least_scale, most)
   Placement {
     x: (width - (left + right) * scale) / 2.0,
     y: (height - (top + bottom) * scale) / 2.0 + 8.0,

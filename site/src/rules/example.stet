@@ -5,7 +5,7 @@ import ./roads { Road, Season, Surface, Upgrade, Work }
 import ./trucks { Truck }
 import ./units { Length, Name, PlaceId, Price, RoadId, Tonnage, Weight }
 
-pub const standard_trucks: List<Truck> = [
+const standard_trucks: List<Truck> = [
   Truck {
     name: "Rigid",
     tare: 10,
@@ -35,10 +35,8 @@ pub const standard_trucks: List<Truck> = [
   },
 ]
 
-pub fn blank() -> Plan { Plan.blank(standard_trucks, 35) }
-
 pub fn plantation() -> Plan {
-  var plan = blank()
+  var plan = Plan.blank(standard_trucks, 35)
   sawmill = place(edit plan, "Kestrel Sawmill", 860, 560, :mill)
   pulp_mill = place(edit plan, "Alder Pulp Mill", 110, 600, :mill)
   saddle = place(edit plan, "High Saddle", 130, 110, stand(18_000, :dry, sawmill))

@@ -2,6 +2,7 @@
 import storage
 import extra/undo { History }
 import ../rules/example
+import ../rules/formats
 import ../rules/outcome { Outcome }
 import ../rules/places { Place }
 import ../rules/plan { Plan, UpgradeId }
@@ -11,13 +12,26 @@ import ../rules/units { PlaceId, RoadId }
 var history = History<Plan>.new(max_steps: 200)
 
 // After another tab has saved, Undo here would erase its work.
-live saved =
-  storage.slot("timber-haul-plan", example.plantation(), on.outside_change: @history.clear())
+live saved = storage.slot(
+  "timber-haul-plan",
+  example.plantation(),
+  from_text: formats.read_plan,
+  shows_notice: false,
+  on.outside_change: @history.clear(),
+)
 
 pub live plan = @saved.value
 pub live costs = Outcome.of(@plan)
 pub live can_undo = @history.can_undo()
 pub live can_redo = @history.can_redo()
+
+pub live storage_problem: Text? = if @saved.has_failed {
+  "This browser couldn't save your changes. Download the plan to keep them."
+} else if @saved.is_unreadable {
+  "The plan that was saved in this browser couldn't be read, so this is the example."
+} else {
+  none
+}
 
 // Every edit comes through here, as one step that can be undone.
 pub fn change(make_change: fn(edit Plan)) {

@@ -1,0 +1,78 @@
+// Opening, saving and replacing the whole plan.
+import browser
+import icons { Icon }
+import uploads
+import widgets/dialog
+import widgets/menus { Menu, MenuItem }
+import widgets/toasts
+import ./map/camera
+import ./rules/example
+import ./rules/formats
+import ./rules/plan { Plan }
+import ./state/document
+import ./state/editing
+import ./state/viewing
+
+pub view FileButtons() {
+  <Menu class="ghost" aria-label="New">
+    view label() {
+      <Icon name={icons.file_plus}/><span class="wide-only">"New"</span>
+    }
+    <MenuItem on.click={start_with(Plan.blank(document.plan.trucks, document.plan.timber_value))}>
+      "Blank map"
+    </MenuItem>
+    <MenuItem on.click={start_with(example.plantation())}>"Example plantation"</MenuItem>
+  </Menu>
+  <uploads.FileButton
+    class="ghost"
+    aria-label="Open"
+    accept=".json"
+    multiple={false}
+    on.files={for file in value { open(file) }}
+  >
+    <Icon name={icons.folder_open}/><span class="wide-only">"Open"</span>
+  </uploads.FileButton>
+  <Menu class="ghost" aria-label="Download">
+    view label() {
+      <Icon name={icons.download}/><span class="wide-only">"Download"</span>
+    }
+    <MenuItem
+      on.click={Files.download(File([formats.write_plan(document.plan)], "haul-plan.json"))}
+    >
+      "The plan, to open later"
+    </MenuItem>
+    <MenuItem
+      on.click={Files.download(File([formats.write_result(document.plan)], "haul-result.csv"))}
+    >
+      "The result, as a spreadsheet"
+    </MenuItem>
+  </Menu>
+}
+
+action open(file: File) {
+  restart if running
+
+  if await Files.read_text(file) is some(text) and formats.read_plan(text) is some(plan) {
+    start_with(plan)
+  } else {
+    toasts.show("That file isn't a haul plan, so nothing has changed.", kind: :error)
+  }
+}
+
+// Undo doesn't outlast a reload, so this asks before it replaces the planner's own work.
+action start_with(plan: Plan) {
+  restart if running
+
+  is_own_work =
+    not document.plan.places.is_empty() and document.plan.with_only([]) != example.plantation()
+  detail = "Undo can bring it back, until you close or reload this page."
+  if is_own_work
+      and not await dialog.confirm("Replace your plan?", detail: detail, accept: "Replace") {
+    return
+  }
+
+  viewing.select(none)
+  editing.take_up(if plan.places.is_empty() { :stand } else { :select })
+  document.change(it => it = plan)
+  camera.show_all()
+}

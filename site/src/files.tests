@@ -1,0 +1,81 @@
+import test_tabs { css, open_blank_tab, open_tab, role }
+import ./reading { click_at, enter, example_totals, loads, totals }
+
+with test_tabs
+
+test "a plan is drawn on a blank map" {
+  tab = open_tab("/")
+  tab.click("New")
+  tab.click("Blank map")
+  expect totals(tab) == "$0 $0 $0 $0" and tab.has_text(css("aside"), "Nothing is proposed yet.")
+  tab.click(role(:tab, "Roads"))
+  expect tab.is_visible("There are no roads on the map yet.")
+
+  click_at(tab, 200.0, 300.0)
+  tab.click("Mill")
+  click_at(tab, 450.0, 300.0)
+  tab.click("Road")
+  tab.click("Stand 1 on the map")
+  tab.click("Mill 1 on the map")
+
+  // 5,000 t is 120 loads by B-double, at 110 + 2 × 10 × 4.10 each.
+  expect totals(tab) == "$23,040 $0 $0 $23,040" and loads(tab) == "120"
+}
+
+test "a downloaded plan opens in another browser" {
+  tab = open_tab("/")
+  tab.click("Gravel Gully Track")
+  for item in ["The plan, to open later", "The result, as a spreadsheet"] {
+    tab.click("Download")
+    tab.click(item)
+  }
+
+  [plan, result] = tab.downloads() else panic("both files are downloaded")
+  expect result.body.contains("797740,63000,0,860740")
+  other = open_tab("/", browser: "other")
+  other.add_file("plan.json", "application/json", plan.body)
+  other.type(css("input[type=file]"), "plan.json")
+  expect totals(other) == "$797,740 $63,000 $0 $860,740"
+}
+
+test "a file that isn't a plan changes nothing" {
+  tab = open_tab("/")
+  tab.add_file("notes.json", "application/json", `{"notes": []}`.bytes)
+  tab.type(css("input[type=file]"), "notes.json")
+  expect tab.is_visible("That file isn't a haul plan, so nothing has changed.")
+  expect totals(tab) == example_totals
+}
+
+test "the planner is asked before their work is replaced, and can still undo that" {
+  tab = open_tab("/")
+  tab.click("Owl Spur on the map")
+  enter(tab, "Name", "Home Block")
+  for answer in ["Cancel", "Replace"] {
+    expect tab.is_visible("Home Block on the map")
+    tab.click("New")
+    tab.click("Example plantation")
+    tab.click(answer)
+  }
+
+  expect tab.is_visible("Owl Spur on the map")
+  tab.click("Undo")
+  expect tab.is_visible("Home Block on the map")
+}
+
+test "the page says so if the saved plan can't be read" {
+  tab = open_blank_tab()
+  tab.store(:local, "timber-haul-plan", "damaged")
+  tab.visit("/")
+  expect tab.is_visible(
+    "The plan that was saved in this browser couldn't be read, so this is the example."
+  )
+  expect totals(tab) == example_totals
+}
+
+test "the page goes on working when the browser can't save" {
+  tab = open_tab("/")
+  tab.set_storage_full(true)
+  tab.click("Gravel Gully Track")
+  expect totals(tab) == "$797,740 $63,000 $0 $860,740"
+  expect tab.is_visible("This browser couldn't save your changes. Download the plan to keep them.")
+}

@@ -1,0 +1,78 @@
+// A plan as a file, and its result as a spreadsheet.
+import csv
+import json
+import ./outcome { Outcome }
+import ./payback
+import ./plan { Plan }
+import ./report
+import ./units { Tenths }
+import ../words
+
+pub fn write_plan(plan: Plan) -> Text { json.encode(plan) }
+
+pub fn read_plan(text: Str) -> Plan? {
+  plan = try json.try_decode<Plan>(text)
+  if plan.is_sound() { plan } else { none }
+}
+
+// Four tables, one under another. The mark at the start tells Excel that the text is UTF-8.
+pub fn write_result(plan: Plan) -> Text {
+  outcome = Outcome.of(plan)
+  var sheet = csv.Writer.for_people(',', [:words])
+  write_stands(edit sheet, plan, outcome)
+  sheet.write_row([""])
+  write_roads(edit sheet, plan, outcome)
+  sheet.write_row([""])
+  write_upgrades(edit sheet, plan)
+  sheet.write_row([""])
+  sheet.write_row(["Haul cost ($)", "Upgrades ($)", "Timber lost ($)", "Total ($)"])
+  sheet.write_row(
+    [outcome.haul_cost, outcome.upgrade_cost, outcome.timber_lost, outcome.total()].map(
+      amount => "{amount}"
+    )
+  )
+  "\u{feff}{sheet.take_text()}"
+}
+
+fn write_stands(edit sheet: csv.Writer, plan: Plan, outcome: Outcome) {
+  sheet.write_row([
+    "Stand", "Tonnes", "Season", "Truck", "Mill", "Route", "Distance (km)", "Loads", "Cost ($)",
+  ])
+  for row in report.stand_rows(plan, outcome) {
+    sheet.write_row([
+      row.name, "{row.tonnes}", row.season, row.truck else "No route", row.mill else "", row.route,
+      or_blank(row.distance), "{row.loads}", row.cost.map(cost => "{cost}") else "",
+    ])
+  }
+}
+
+fn write_roads(edit sheet: csv.Writer, plan: Plan, outcome: Outcome) {
+  sheet.write_row(["Road", "Length (km)", "Surface", "Bridge (t)", "Dry", "Rains", "Loads"])
+  for row in report.road_rows(plan, outcome) {
+    sheet.write_row([
+      row.name,
+      "{row.length}",
+      row.surface,
+      or_blank(row.bridge),
+      "{row.dry}",
+      "{row.rains}",
+      "{row.loads}",
+    ])
+  }
+}
+
+fn write_upgrades(edit sheet: csv.Writer, plan: Plan) {
+  sheet.write_row(["Upgrade", "Switch", "Saves ($)", "Costs ($)"])
+  for one in payback.appraise_all(plan) {
+    upgrade = plan.upgrade(one.id)
+    title = words.upgrade(upgrade.work, plan.roads[one.id.road].name)
+    sheet.write_row([
+      title,
+      if upgrade.is_on { "on" } else { "off" },
+      "{one.saving}",
+      "{one.price}",
+    ])
+  }
+}
+
+fn or_blank(amount: Tenths?) -> Text { amount.map(known => "{known}") else "" }
