@@ -54,6 +54,28 @@ pub fn Curve.beside(self, along: F64, across: F64) -> Point {
   Point { x: middle.x + along * cos - across * sin, y: middle.y + along * sin + across * cos }
 }
 
+pub fn Curve.span(self) -> F64 { @start.distance_to(@end) }
+
+// The point that's about this far along some curves, and the heading there in degrees.
+pub fn travel(way: [Curve], distance: F64) -> (Point, F64) {
+  var left = distance
+  for curve in way {
+    if left < curve.span() {
+      share = left / curve.span()
+      (behind, ahead) =
+        (curve.start.toward(curve.control, share), curve.control.toward(curve.end, share))
+      return (
+        behind.toward(ahead, share),
+        (ahead.y - behind.y).atan2(ahead.x - behind.x).to_degrees(),
+      )
+    }
+
+    left -= curve.span()
+  }
+
+  (way[way.size - 1].end, 0.0)
+}
+
 // The direction from a place, in radians, that's farthest from any of its roads. A label goes
 // there.
 pub fn clearest_direction(center: Point, neighbors: [Point]) -> F64 {

@@ -7,6 +7,7 @@ import ../state/editing
 import ../state/viewing
 import ./camera
 import ./controls { Legend, SeasonPicker, ToolPicker }
+import ./convoys { Convoys }
 import ./geometry
 import ./place_marks { PlaceMark }
 import ./pointer { curve_of, position }
@@ -62,6 +63,7 @@ view Network() {
   for id, road in @plan.roads {
     <RoadLine id={id} road={road} curve={curve_of(id)}/>
   }
+  <Convoys/>
   for id, road in @plan.roads {
     <RoadSigns id={id} road={road} curve={curve_of(id)}/>
   }

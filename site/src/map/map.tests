@@ -1,4 +1,4 @@
-import test_tabs { css, open_tab }
+import test_tabs { css, open_tab, wait }
 
 with test_tabs
 
@@ -35,4 +35,18 @@ test "in the rains, dirt roads are closed and only that season's loads are count
   tab.click("Dry")
   expect tab.count(css(".signs .closed")) == 0
   expect tab.texts(css(".signs .loads")).join(" ") == "643 1,172 1,172 1,172 643 329 329 643 643"
+}
+
+test "the trucks on the map have the size and the route of the one that's sent" {
+  tab = open_tab("/")
+  expect tab.count(css(".convoy")) == 5
+  tab.click("Long Flat on the map")
+
+  // It goes by B-double, west to the pulp mill.
+  expect tab.count(css(".convoy .logs")) == 3
+  before = tab.bounding_box(css(".convoy")).x
+  wait(1s)
+  expect tab.bounding_box(css(".convoy")).x < before - 20.0
+  tab.click("Dry")
+  expect tab.count(css(".convoy")) == 0
 }
