@@ -15,7 +15,7 @@
   --dirt: light-dark(#96582a, #c98b58);
   --gravel: light-dark(#84806f, #9c9a8c);
   --sealed: light-dark(#34393d, #d3d8dc);
-  --traffic: light-dark(#f6b445, #a86f17);
+  --traffic: light-dark(#f6b445, #75531a);
   --proposal: light-dark(#7442b8, #bd9af2);
   --dry: light-dark(#687f2a, #a9bf5c);
   --rains: light-dark(#1d7270, #58bdb6);
@@ -27,4 +27,5 @@
 .fields { display: grid; grid-template-columns: 1fr 1fr; gap: 0.6rem 0.75rem; align-items: end }
 .fields > .whole { grid-column: 1 / -1 }
 .fields :is(input:not([type="checkbox"]), select) { width: 100%; min-width: 0 }
-h3 { margin: 1.25rem 0 0.4rem; font-size: 1.02rem }
+h2, h3 { font-family: var(--font-heading); letter-spacing: 0 }
+h3 { margin: 1.25rem 0 0.4rem; font-size: 1.1rem }

@@ -5,6 +5,7 @@ import widgets/shortcuts
 import widgets/toasts
 import widgets/tooltips
 import ./commands
+import ./help { Help }
 import ./map/map { MapFrame }
 import ./panels/sidebar { Sidebar }
 import ./panels/totals { Totals }
@@ -15,6 +16,7 @@ const layout = [Pane { label: "Map", least: 540 }, Pane { label: "Details", size
 
 view Page() {
   var is_narrow = window_is_narrow()
+  var shows_help = false
   var keys = shortcuts.Listener()
 
   task follow_window {
@@ -29,7 +31,7 @@ view Page() {
     class.stacked={@is_narrow}
     on.keydown={if @keys.press(event, commands.all) is some(chosen) { commands.run(chosen) }}
   >
-    <TopBar/>
+    <TopBar on.help={@shows_help = true}/>
     if document.storage_problem is some(problem) {
       <p class="alert warning" role="alert">{problem}</p>
     }
@@ -45,6 +47,7 @@ view Page() {
         </Panes>
       }
     </main>
+    if @shows_help { <Help on.close={@shows_help = false}/> }
     <dialog.ConfirmDialog/>
     <toasts.ToastList/>
     <tooltips.Tooltips/>

@@ -1,4 +1,4 @@
-import test_tabs { css, open_tab }
+import test_tabs { css, open_tab, role }
 
 with test_tabs
 
@@ -9,4 +9,31 @@ test "the first visit shows what the example costs on today's roads" {
     "Timber lost $143,500 4,100 t has no route",
     "Total $917,906 On today's roads",
   ]
+}
+
+test "the help opens and closes" {
+  tab = open_tab("/")
+  tab.click("Help")
+  expect tab.is_visible("Draw roads")
+  tab.press("escape")
+  expect not tab.is_visible("Draw roads")
+}
+
+test "every panel fits a phone" {
+  tab = open_tab("/")
+  tab.resize(390, 800)
+  for name in ["Upgrades", "Stands", "Roads", "Trucks"] {
+    tab.click(role(:tab, name))
+    expect not tab.overflows_horizontally(css("html, aside, .results"))
+  }
+
+  for name in ["High Saddle", "River Road"] {
+    tab.press_in("{name} on the map", "enter")
+    expect not tab.overflows_horizontally(css("html, aside"))
+  }
+}
+
+test "the page survives random use" {
+  set_time_limit(120s)
+  open_tab("/").run_random_steps(60)
 }

@@ -3,7 +3,7 @@ import icons { Icon }
 import ./files { FileButtons }
 import ./state/document
 
-pub view TopBar() {
+pub view TopBar(on.help) {
   <header class="dark">
     <h1><Icon name={icons.tree_pine}/>"Timber Haul Road Planner"</h1>
     <FileButtons/>
@@ -24,6 +24,9 @@ pub view TopBar() {
       on.click={document.step_forward()}
     >
       <Icon name={icons.redo_2}/>
+    </button>
+    <button class="ghost icon" aria-label="Help" data-tip="Help" on.click={on.help()}>
+      <Icon name={icons.circle_question_mark}/>
     </button>
   </header>
 }

@@ -12,7 +12,7 @@
 
 .legend {
   position: absolute;
-  inset: auto 4rem 0.6rem 0.75rem;
+  inset: auto 7.5rem 0.6rem 0.75rem;
   display: flex;
   flex-wrap: wrap;
   gap: 0 0.8rem;
@@ -28,3 +28,9 @@
 .legend li { display: flex; align-items: center; gap: 0.3rem; margin: 0 }
 .loads { fill: #ffd27d; stroke: #8a5a0c }
 .limit { fill: white; stroke: #cc3327; stroke-width: 2.5 }
+
+@container (width < 460px) {
+  .tray :global(button) { padding-inline: 0.45rem }
+  .seasons :global(svg) { display: none }
+  .legend { inset-inline-start: 0.25rem; column-gap: 0.3rem; padding-inline: 0.25rem; font-size: 0.68rem }
+}

@@ -10,7 +10,7 @@ pub view ToolPicker() {
 }
 
 pub view SeasonPicker() {
-  <div class="tray" role="group" aria-label="Season on the map">
+  <div class="tray seasons" role="group" aria-label="Season on the map">
     <SeasonButton season={none}>"All year"</SeasonButton>
     <SeasonButton season={:dry}><Icon name={icons.sun}/>"Dry"</SeasonButton>
     <SeasonButton season={:rains}><Icon name={icons.cloud_rain}/>"Rains"</SeasonButton>

@@ -96,10 +96,10 @@ pub fn fit(points: [Point], width: F64, height: F64) -> Placement {
 
   // A map with next to nothing on it isn't enlarged, which leaves room to draw.
   most = if points.size < 4 { 1.0 } else { 1.5 }
-  scale = min(width / (right - left), (height - 110.0) / (bottom - top)).clamp(least_scale, most)
+  scale = min(width / (right - left), (height - 120.0) / (bottom - top)).clamp(least_scale, most)
   Placement {
     x: (width - (left + right) * scale) / 2.0,
-    y: (height - (top + bottom) * scale) / 2.0 + 8.0,
+    y: (height - (top + bottom) * scale) / 2.0 + 20.0,
     scale,
   }
 }

@@ -4,8 +4,9 @@
 
 .dry { color: var(--dry) }
 .rains { color: var(--rains) }
-.stand { transition: opacity 0.3s }
-.resting { opacity: 0.4 }
+.stand { transition: color 0.3s }
+.resting { color: light-dark(#aab0a0, #56604f) }
+.resting .name { fill: var(--faint-ink) }
 
 .ground { fill: color-mix(in srgb, currentColor 24%, var(--land)); stroke: currentColor; stroke-width: 1.2 }
 .ground.bare { fill: transparent; stroke: none }

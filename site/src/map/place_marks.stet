@@ -39,7 +39,7 @@ view Junction(name: Str, direction: F64) {
 
   <circle class="ground bare" r="16"/>
   <circle class="junction" r="7"/>
-  <text class="detail" x={reach * direction.cos()} y={30.0 * direction.sin() + 5.0}>{name}</text>
+  <text class="detail" x={reach * direction.cos()} y={36.0 * direction.sin() + 5.0}>{name}</text>
 }
 
 view Stand(id: PlaceId, name: Str, harvest: Harvest) {

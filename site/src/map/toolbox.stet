@@ -38,7 +38,8 @@ fn hint() -> Text {
   match editing.tool {
     :select if document.plan.places.is_empty() =>
       "Add a stand and a mill, then join them with a road."
-    :select => "Flip a purple switch to reroute the trucks. Pick anything to edit it."
+    :select if document.plan.upgrade_ids().is_empty() => "Pick anything to edit it."
+    :select => "Flip a purple switch to reroute. Pick anything to edit it."
     :stand | :junction | :mill => "Pick a spot on the map for the new {editing.tool.name}."
     :road if document.plan.places.size < 2 => "A road joins two places, so add those first."
     :road => "Pick the place where the road starts, or drag from one place to another."

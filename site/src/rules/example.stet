@@ -40,7 +40,7 @@ pub fn plantation() -> Plan {
   sawmill = place(edit plan, "Kestrel Sawmill", 860, 560, :mill)
   pulp_mill = place(edit plan, "Alder Pulp Mill", 110, 600, :mill)
   saddle = place(edit plan, "High Saddle", 130, 110, stand(18_000, :dry, sawmill))
-  ridge = place(edit plan, "Cloud Ridge", 420, 70, stand(14_500, :rains, sawmill))
+  ridge = place(edit plan, "Cloud Ridge", 470, 70, stand(14_500, :rains, sawmill))
   spur = place(edit plan, "Owl Spur", 670, 90, stand(16_400, :dry, sawmill))
   gully = place(edit plan, "Black Gully", 890, 220, stand(4_100, :rains, none))
   hollow = place(edit plan, "Fern Hollow", 90, 350, stand(9_200, :dry, none))
