@@ -1,4 +1,6 @@
-import test_tabs { css, open_tab, role }
+import test_tabs { becomes_true, css, open_blank_tab, open_tab, role }
+import ./rules/fixtures { grid_plan }
+import ./rules/formats
 
 with test_tabs
 
@@ -36,4 +38,16 @@ test "every panel fits a phone" {
 test "the page survives random use" {
   set_time_limit(120s)
   open_tab("/").run_random_steps(60)
+}
+
+test "a plan of a hundred places and twenty upgrades gets an answer" {
+  set_time_limit(120s)
+  tab = open_blank_tab()
+  tab.set_reduced_motion(true)
+  tab.store(:local, "timber-haul-plan", formats.write_plan(grid_plan(10, 20)))
+  tab.visit("/")
+  expect becomes_true(60s, () => tab.is_visible("Use this mix"))
+  expect tab.is_visible("Best found (too many combinations to try them all)")
+  tab.click("Use this mix")
+  expect tab.is_visible("You have it.")
 }

@@ -15,6 +15,7 @@ pub const all: List<Command<Action>> = [
   Command { id: :take_up(:road), label: "Draw roads", keys: "r" },
   Command { id: :escape, label: "Stop drawing, or go back to the plan", keys: "escape" },
   Command { id: :delete, label: "Delete what's selected", keys: "delete" },
+  Command { id: :delete, label: "Delete what's selected", keys: "backspace" },
   Command { id: :undo, label: "Undo", keys: "mod+z" },
   Command { id: :redo, label: "Redo", keys: "mod+shift+z" },
 ]

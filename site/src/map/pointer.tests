@@ -69,3 +69,11 @@ test "the arrow keys move a place that has the focus" {
   tab.press("down")
   expect tab.attribute(quarry, "transform") == "translate(730 440)"
 }
+
+test "resizing the window keeps the planner's zoom" {
+  tab = open_tab("/")
+  tab.click("Zoom in")
+  before = middle_of(tab, "Three Ways")
+  tab.resize(1400, 900)
+  expect middle_of(tab, "Three Ways") == before
+}

@@ -104,3 +104,32 @@ pub fn shared_bridge_plan() -> Plan {
   connect(edit plan, fork, mill, 8, bridge: 20, upgrades: [proposed(:strengthen(50), 250)])
   plan
 }
+
+// A square grid of places, of which every third is a stand, with a mill at two corners.
+pub fn grid_plan(side: Int, upgrade_count: Int) -> Plan {
+  var plan = empty_plan(), dice = random.new(1)
+  for n in 0..side * side {
+    kind: Kind = if n == 0 or n == side * side - 1 {
+      :mill
+    } else if n % 3 == 0 {
+      stand(5000, Season.all[dice.below(2)])
+    } else {
+      :junction
+    }
+
+    here = plan.add_place(kind, Spot { x: n % side * 240, y: n / side * 240 })
+    if n % side > 0 {
+      connect(edit plan, here, PlaceId(n), 4, Surface.all[dice.below(3)])
+    }
+
+    if n >= side {
+      connect(edit plan, here, PlaceId(n + 1 - side), 3, bridge: some_bridges[dice.below(6)])
+    }
+  }
+
+  for id in dice.sample(plan.roads.keys(), upgrade_count) {
+    plan.roads[id].upgrades.push(proposed(:resurface(:sealed), 2000))
+  }
+
+  plan
+}

@@ -30,6 +30,7 @@ pub fn take_up(next: Tool) { (@tool, @started_at) = (next, none) }
 
 // Uses the tool at a spot, where `item` is what's drawn there already.
 pub fn use_tool(item: Item?, spot: Spot) {
+  if item is some(pressed) and not document.plan.has(pressed) { return }
   match @tool {
     :select => viewing.select(item)
     :stand =>

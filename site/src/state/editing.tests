@@ -78,7 +78,7 @@ test "a place can be added and deleted with the keys alone" {
   tab.press("s")
   tab.press_in(the_map, "enter")
   expect tab.value("Name") == "Stand 1"
-  tab.press("delete")
+  tab.press(each("delete", "backspace"))
   expect totals(tab) == example_totals
 }
 
