@@ -22,6 +22,8 @@ test "each road shows its length, its bridge and its loads" {
     ].join(" ")
   expect tab.count(css(".road .dirt")) == 4 and tab.count(css(".road .proposed")) == 1
   expect tab.count(css(".traffic[stroke-width='0']")) == 3
+  expect tab.attribute(css(".traffic[stroke-width='28']"), "d")
+    == tab.attribute(css("[aria-label='Flat Road on the map'] .verge"), "d")
   expect tab.texts(css(".stand:has(.no-route) text"))
     == ["Black Gully", "4,100 t · rains", "No route"]
 }

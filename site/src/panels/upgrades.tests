@@ -1,5 +1,5 @@
 import test_tabs { becomes_true, css, open_tab }
-import ../reading { example_totals, loads, totals }
+import ../reading { enter, example_totals, loads, totals }
 
 with test_tabs
 
@@ -59,4 +59,28 @@ test "two tabs share the plan, and neither can undo the other's work" {
   first.click("Build Skyline Link")
   second.click("Gravel Gully Track")
   expect first.is_visible("2 of 6 switched on") and first.is_disabled("Undo")
+}
+
+test "the bars are in proportion to the saving and the price" {
+  tab = open_tab("/")
+  saving = tab.bounding_box(css(".upgrades li:first-child .saving")).width
+  price = tab.bounding_box(css(".upgrades li:first-child .price")).width
+
+  // The first upgrade saves $14,660 for $42,000.
+  expect (saving / price - 0.349).abs() < 0.01
+}
+
+test "when nothing pays, the advice is to build nothing" {
+  tab = open_tab("/")
+  for road in ["River Road", "Gully Track"] {
+    tab.press_in("{road} on the map", "enter")
+    enter(tab, "Price", "900000")
+  }
+
+  tab.click("Gravel Gully Track")
+  tab.click("Back to the plan")
+  expect becomes_true(5s, () => tab.is_visible("Cut the total by $779,834"))
+  expect tab.has_text(css(".best"), "Switch everything off")
+  tab.click("Use this mix")
+  expect tab.is_visible("Build nothing.") and totals(tab) == example_totals
 }
