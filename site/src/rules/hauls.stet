@@ -112,6 +112,8 @@ fn dispatch(plan: Plan, stand: PlaceId, harvest: Harvest, edit atlas: Atlas) -> 
   for at, truck in plan.trucks {
     invariant is_atlas_of(plan, atlas)
     invariant if best is some(haul) { is_legal_haul(plan, stand, harvest, haul) }
+
+    // No truck that has been tried so far could do better.
     invariant every i in 0..at { is_unbeaten_by(plan.trucks[i], plan, stand, harvest, best) }
 
     haul = haul_by(truck, plan, stand, harvest, edit atlas) else continue

@@ -64,8 +64,6 @@ pub fn cheapest_paths(legs: [Leg], ends: [PlaceId]) -> Paths {
   }
 
   loop {
-    invariant are_routes(legs, ends, paths) and ends_are_free(ends, paths)
-
     var is_settled = true
     for at, leg in legs {
       invariant are_routes(legs, ends, paths) and ends_are_free(ends, paths)
