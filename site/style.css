@@ -26,6 +26,6 @@
 .footnote { margin: 0.75rem 0 0; color: var(--muted-foreground); font-size: 0.78rem; line-height: 1.4 }
 .fields { display: grid; grid-template-columns: 1fr 1fr; gap: 0.6rem 0.75rem; align-items: end }
 .fields > .whole { grid-column: 1 / -1 }
-.fields :is(input:not([type="checkbox"]), select) { width: 100%; min-width: 0 }
+.fields select { width: 100%; min-width: 0 }
 h2, h3 { font-family: var(--font-heading); letter-spacing: 0 }
 h3 { margin: 1.25rem 0 0.4rem; font-size: 1.1rem }

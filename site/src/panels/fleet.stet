@@ -3,20 +3,20 @@ import icons { Icon }
 import ../rules/trucks { Truck }
 import ../state/document
 import ../words
-import ./parts { Measure, RemoveButton, TruckPicture }
+import ./entries { NameField, RateField, WeightField }
+import ./parts { RemoveButton, TruckPicture }
 
 pub view Fleet() {
   live plan = document.plan
 
   for i, truck in @plan.trucks key i { <TruckCard position={i} truck={truck}/> }
   <div class="fields value">
-    <Measure label="Timber is worth" unit="$/t">
-      <input
-        inputmode="decimal"
-        value={@plan.timber_value}
-        on.change={document.change(it => it.timber_value = value)}
-      />
-    </Measure>
+    <RateField
+      label="Timber is worth"
+      unit="$/t"
+      amount={@plan.timber_value}
+      on.enter={document.change(it => it.timber_value = value)}
+    />
   </div>
   <p class="footnote">
     "A stand with no route counts as lost at this price. That's how a road to it can pay for itself."
@@ -59,46 +59,36 @@ view TruckFields(position: Size, truck: Truck) {
   }
 
   <div class="fields thirds">
-    <label class="whole">
-      "Name" <input value={truck.name} on.change={change(it => it.name = value)}/>
-    </label>
-    <Measure label="Empty weight" unit="t">
-      <input inputmode="decimal" value={truck.tare} on.change={change(it => it.tare = value)}/>
-    </Measure>
-    <Measure label="Payload" unit="t">
-      <input
-        inputmode="decimal"
-        value={truck.payload}
-        on.change={change(it => it.payload = value)}
-      />
-    </Measure>
-    <Measure label="Handling" unit="$/load">
-      <input
-        inputmode="decimal"
-        value={truck.handling}
-        on.change={change(it => it.handling = value)}
-      />
-    </Measure>
-    <Measure label="On sealed" unit="$/km">
-      <input
-        inputmode="decimal"
-        value={truck.sealed_rate}
-        on.change={change(it => it.sealed_rate = value)}
-      />
-    </Measure>
-    <Measure label="On gravel" unit="$/km">
-      <input
-        inputmode="decimal"
-        value={truck.gravel_rate}
-        on.change={change(it => it.gravel_rate = value)}
-      />
-    </Measure>
-    <Measure label="On dirt" unit="$/km">
-      <input
-        inputmode="decimal"
-        value={truck.dirt_rate}
-        on.change={change(it => it.dirt_rate = value)}
-      />
-    </Measure>
+    <NameField name={truck.name} on.enter={change(it => it.name = value)}/>
+    <WeightField label="Empty weight" amount={truck.tare} on.enter={change(it => it.tare = value)}/>
+    <WeightField
+      label="Payload"
+      amount={truck.payload}
+      on.enter={change(it => it.payload = value)}
+    />
+    <RateField
+      label="Handling"
+      unit="$/load"
+      amount={truck.handling}
+      on.enter={change(it => it.handling = value)}
+    />
+    <RateField
+      label="On sealed"
+      unit="$/km"
+      amount={truck.sealed_rate}
+      on.enter={change(it => it.sealed_rate = value)}
+    />
+    <RateField
+      label="On gravel"
+      unit="$/km"
+      amount={truck.gravel_rate}
+      on.enter={change(it => it.gravel_rate = value)}
+    />
+    <RateField
+      label="On dirt"
+      unit="$/km"
+      amount={truck.dirt_rate}
+      on.enter={change(it => it.dirt_rate = value)}
+    />
   </div>
 }

@@ -3,9 +3,6 @@ hgroup { display: block; flex: 1; min-width: 0 }
 hgroup p { margin: 0; font-size: 0.7rem; letter-spacing: 0.08em; text-transform: uppercase }
 h2 { margin: 0; font-size: 1.35rem; line-height: 1.15; overflow-wrap: anywhere }
 
-label, .input { min-width: 0 }
-.input > span { white-space: nowrap }
-
 .truck { flex: none; width: 5.25rem; fill: var(--ink) }
 .cab { fill: light-dark(#2c6b49, #5fb585) }
 .glass { fill: #dff0f5 }

@@ -4,11 +4,6 @@ import ../rules/trucks { Truck }
 import ../state/editing
 import ../state/viewing
 
-// A labeled field, with its unit beside it.
-pub view Measure(label: Str, unit: Str, children: view()) {
-  <label>{label}<span class="input">children()<span aria-hidden="true">{unit}</span></span></label>
-}
-
 // The top of the panel for whatever is selected.
 pub view Heading(kind: Str, name: Str) {
   <header>

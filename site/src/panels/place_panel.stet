@@ -3,16 +3,14 @@ import ../rules/places { Harvest, Place }
 import ../rules/roads { Season }
 import ../rules/units { PlaceId }
 import ../state/document
+import ./entries { NameField, TonnageField }
 import ./haul_report { HaulList, HaulReport }
-import ./parts { Heading, Measure }
+import ./parts { Heading }
 
 pub view PlacePanel(id: PlaceId, place: Place) {
   <Heading kind={place.kind.label()} name={place.name}/>
   <div class="fields">
-    <label class="whole">
-      "Name"
-      <input value={place.name} on.change={document.change_place(id, it => it.name = value)}/>
-    </label>
+    <NameField name={place.name} on.enter={document.change_place(id, it => it.name = value)}/>
     if place.kind is :stand(harvest) { <HarvestFields id={id} harvest={harvest}/> }
   </div>
   match place.kind {
@@ -33,9 +31,7 @@ view HarvestFields(id: PlaceId, harvest: Harvest) {
     document.change_place(id, place => if edit place.kind is :stand(it) { make_change(edit it) })
   }
 
-  <Measure label="Harvest" unit="t">
-    <input inputmode="numeric" value={harvest.tonnes} on.change={change(it => it.tonnes = value)}/>
-  </Measure>
+  <TonnageField amount={harvest.tonnes} on.enter={change(it => it.tonnes = value)}/>
   <label>
     "Cut in"
     <select value={harvest.season} on.change={change(it => it.season = value)}>

@@ -61,7 +61,10 @@ test "an entry that makes no sense changes nothing" {
   tab = open_tab("/")
   tab.click("Owl Spur on the map")
   for entry in ["-5", "lots", "", "2000000"] { enter(tab, "Harvest", entry) }
+  expect tab.is_visible("Harvest: enter whole tonnes, from 0 to 1,000,000.")
   enter(tab, "Name", "  ")
+  expect tab.is_visible("Name: enter a few words.")
+  expect (tab.value("Name"), tab.value("Harvest")) == ("Owl Spur", "16400")
   expect totals(tab) == example_totals and tab.is_disabled("Undo")
 }
 

@@ -7,8 +7,9 @@ import ../rules/units { RoadId }
 import ../state/advice
 import ../state/document { change_road }
 import ../words
+import ./entries { LengthField, NameField, PriceField, WeightField }
 import ./haul_report { HaulList }
-import ./parts { Heading, Measure, RemoveButton }
+import ./parts { Heading, RemoveButton }
 import ./upgrades { UpgradeRow }
 
 pub view RoadPanel(id: RoadId, road: Road) {
@@ -41,16 +42,8 @@ pub view RoadPanel(id: RoadId, road: Road) {
 
 view RoadFields(id: RoadId, road: Road) {
   <div class="fields">
-    <label class="whole">
-      "Name" <input value={road.name} on.change={change_road(id, it => it.name = value)}/>
-    </label>
-    <Measure label="Length" unit="km">
-      <input
-        inputmode="decimal"
-        value={road.length}
-        on.change={change_road(id, it => it.length = value)}
-      />
-    </Measure>
+    <NameField name={road.name} on.enter={change_road(id, it => it.name = value)}/>
+    <LengthField amount={road.length} on.enter={change_road(id, it => it.length = value)}/>
     <label>
       "Surface"
       <select value={road.surface} on.change={change_road(id, it => it.surface = value)}>
@@ -66,13 +59,11 @@ view RoadFields(id: RoadId, road: Road) {
       "Crosses a bridge"
     </label>
     if road.bridge is some(limit) {
-      <Measure label="Bridge limit" unit="t">
-        <input
-          inputmode="decimal"
-          value={limit}
-          on.change={change_road(id, it => it.bridge = value)}
-        />
-      </Measure>
+      <WeightField
+        label="Bridge limit"
+        amount={limit}
+        on.enter={change_road(id, it => it.bridge = value)}
+      />
     }
   </div>
 }
@@ -83,21 +74,16 @@ view QuoteFields(id: UpgradeId, upgrade: Upgrade) {
   }
 
   <div class="quote">
-    <Measure label="Price" unit="$">
-      <input
-        inputmode="numeric"
-        value={upgrade.price}
-        on.change={document.change(it => it.upgrade(id).price = value)}
-      />
-    </Measure>
+    <PriceField
+      amount={upgrade.price}
+      on.enter={document.change(it => it.upgrade(id).price = value)}
+    />
     if upgrade.work is :strengthen(limit) {
-      <Measure label="New limit" unit="t">
-        <input
-          inputmode="decimal"
-          value={limit}
-          on.change={document.change(it => it.upgrade(id).work = :strengthen(value))}
-        />
-      </Measure>
+      <WeightField
+        label="New limit"
+        amount={limit}
+        on.enter={document.change(it => it.upgrade(id).work = :strengthen(value))}
+      />
     }
     if upgrade.work is :build {
       <button on.click={withdraw()}>"It's already built"</button>

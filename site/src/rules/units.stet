@@ -5,22 +5,22 @@ import json { Json }
 pub type Tenths = Decimal(1)
 pub type Cents = Decimal(2)
 
-pub type Name = Text where not it.is_blank() and it.size <= 120, "Give it a short name."
+pub type Name = Text where not it.is_blank() and it.size <= 120
 
 // A harvest, in whole tonnes.
-pub type Tonnage = Int where 0 <= it <= 1_000_000, "Enter whole tonnes, from 0 to 1,000,000."
+pub type Tonnage = Int where 0 <= it <= 1_000_000
 
 // A truck's weight or a bridge's limit, in tonnes.
-pub type Weight = Tenths where 1 <= it <= 500, "Enter a weight from 1 to 500 tonnes."
+pub type Weight = Tenths where 1 <= it <= 500
 
 // A road's length, in kilometers.
-pub type Length = Tenths where 0.1 <= it <= 1000, "Enter a length from 0.1 to 1,000 km."
+pub type Length = Tenths where 0.1 <= it <= 1000
 
 // Dollars for each kilometer, load or tonne.
-pub type Rate = Cents where 0 <= it <= 1000, "Enter an amount from $0 to $1,000."
+pub type Rate = Cents where 0 <= it <= 1000
 
 // What an upgrade costs, in whole dollars.
-pub type Price = Int where 0 <= it <= 1_000_000_000, "Enter whole dollars, from 0 to a billion."
+pub type Price = Int where 0 <= it <= 1_000_000_000
 
 pub type PlaceId = distinct Int
 pub type RoadId = distinct Int
