@@ -65,19 +65,26 @@ pub spec fn Dispatch.is_harmless(self, plan: Plan) -> Bool {
   }
 }
 
-pub fn dispatch_all(plan: Plan) -> List<Dispatch> {
-  claim every one in result { one.is_best(plan) }
-  claim every one in result { one.is_harmless(plan) }
-  claim every one in result { plan.places.get(one.stand)?.kind == :stand(one.harvest) }
-  claim every id, place in plan.places {
+// There's exactly one dispatch for each of the plan's stands, with the harvest that was entered.
+pub spec fn has_each_stand_once(plan: Plan, dispatches: [Dispatch]) -> Bool {
+  are_stands = every one in dispatches { plan.places.get(one.stand)?.kind == :stand(one.harvest) }
+  none_is_missed = every id, place in plan.places {
     if place.kind is :stand(_) {
-      any one in result { one.stand == id }
+      any one in dispatches { one.stand == id }
     }
   }
 
-  claim every j in 0..result.size {
-    every i in 0..j { result[i].stand != result[j].stand }
+  none_is_repeated = every j in 0..dispatches.size {
+    every i in 0..j { dispatches[i].stand != dispatches[j].stand }
   }
+
+  are_stands and none_is_missed and none_is_repeated
+}
+
+pub fn dispatch_all(plan: Plan) -> List<Dispatch> {
+  claim every one in result { one.is_best(plan) }
+  claim every one in result { one.is_harmless(plan) }
+  claim has_each_stand_once(plan, result)
 
   var atlas = Atlas(), dispatches = List<Dispatch>()
   for stand, place in plan.places {

@@ -12,6 +12,7 @@ pub type Outcome {
 }
 
 pub fn Outcome.of(plan: Plan) -> Outcome {
+  claim hauls.has_each_stand_once(plan, result.dispatches)
   claim every one in result.dispatches { one.is_harmless(plan) and one.is_best(plan) }
   claim result.haul_cost == result.dispatches.sum(one => one.haul?.cost else 0)
 
