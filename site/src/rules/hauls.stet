@@ -20,6 +20,8 @@ pub fn Haul.mill(self) -> PlaceId { @route.last()?.to else panic("a stand isn't 
 pub fn Haul.length(self, plan: Plan) -> Tenths { @route.sum(leg => plan.roads[leg.road].length) }
 
 pub fn errand(truck: Truck, harvest: Harvest) -> Errand {
+  claim result.truck == truck and result.season == harvest.season and result.mill == harvest.mill
+
   Errand { truck, season: harvest.season, mill: harvest.mill }
 }
 
@@ -65,6 +67,22 @@ pub spec fn Dispatch.is_harmless(self, plan: Plan) -> Bool {
   }
 }
 
+// Nor may logs be left in the forest, or taken to a mill other than the one that they're bound for.
+// This reads the plan's own fields, and calls none of the code that finds a route.
+pub spec fn Dispatch.is_delivered(self, plan: Plan) -> Bool {
+  haul = @haul else return true
+  last = haul.route.last() else return false
+  follows_roads = every i, leg in haul.route {
+    leg.from == (if i == 0 { @stand } else { haul.route[i - 1].to })
+      and plan.roads.get(leg.road) is some(road)
+      and ((leg.from, leg.to) == (road.from, road.to) or (leg.to, leg.from) == (road.from, road.to))
+  }
+
+  follows_roads
+    and plan.places.get(last.to)?.kind == :mill
+    and (@harvest.mill else last.to) == last.to
+}
+
 // There's exactly one dispatch for each of the plan's stands, with the harvest that was entered.
 pub spec fn has_each_stand_once(plan: Plan, dispatches: [Dispatch]) -> Bool {
   are_stands = every one in dispatches { plan.places.get(one.stand)?.kind == :stand(one.harvest) }
@@ -83,7 +101,7 @@ pub spec fn has_each_stand_once(plan: Plan, dispatches: [Dispatch]) -> Bool {
 
 pub fn dispatch_all(plan: Plan) -> List<Dispatch> {
   claim every one in result { one.is_best(plan) }
-  claim every one in result { one.is_harmless(plan) }
+  claim every one in result { one.is_harmless(plan) and one.is_delivered(plan) }
   claim has_each_stand_once(plan, result)
 
   var atlas = Atlas(), dispatches = List<Dispatch>()
@@ -97,6 +115,14 @@ pub fn dispatch_all(plan: Plan) -> List<Dispatch> {
 
 // The cheapest haul that each of the plan's trucks could make, in the trucks' order.
 pub fn haul_by_each_truck(plan: Plan, stand: PlaceId, harvest: Harvest) -> List<Haul?> {
+  claim result.size == plan.trucks.size
+  claim every i, truck in plan.trucks { is_unbeaten_by(truck, plan, stand, harvest, result[i]) }
+  claim every i, truck in plan.trucks {
+    if result[i] is some(haul) {
+      haul.truck == truck and is_legal_haul(plan, stand, harvest, haul)
+    }
+  }
+
   var atlas = Atlas(), found = List<Haul?>()
   for truck in plan.trucks { found.push(haul_by(truck, plan, stand, harvest, edit atlas)) }
   found
@@ -134,7 +160,10 @@ fn dispatch(plan: Plan, stand: PlaceId, harvest: Harvest, edit atlas: Atlas) -> 
 fn haul_by(truck: Truck, plan: Plan, stand: PlaceId, harvest: Harvest, edit atlas: Atlas) -> Haul? {
   proved require is_atlas_of(plan, atlas) and plan.trucks.has(truck)
   claim is_atlas_of(plan, atlas)
-  claim if result is some(haul) { is_legal_haul(plan, stand, harvest, haul) }
+  claim if result is some(haul) {
+    haul.truck == truck and is_legal_haul(plan, stand, harvest, haul)
+  }
+
   claim is_unbeaten_by(truck, plan, stand, harvest, result)
 
   job = errand(truck, harvest)

@@ -18,7 +18,7 @@ pub spec fn is_unbroken(start: PlaceId, route: [Leg]) -> Bool {
     and every i in 1..route.size { route[i].from == route[i - 1].to }
 }
 
-pub fn end_of(start: PlaceId, route: [Leg]) -> PlaceId {
+pub spec fn end_of(start: PlaceId, route: [Leg]) -> PlaceId {
   if route.is_empty() { start } else { route[route.size - 1].to }
 }
 

@@ -31,6 +31,9 @@ pub data Road is Json {
 }
 
 pub fn Road.joins(self, a: PlaceId, b: PlaceId) -> Bool {
+  // Every road can be driven both ways.
+  claim result == ((a, b) == (@from, @to) or (b, a) == (@from, @to))
+
   (@from == a and @to == b) or (@from == b and @to == a)
 }
 

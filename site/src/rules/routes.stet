@@ -17,6 +17,8 @@ pub spec fn is_legal_leg(plan: Plan, errand: Errand, leg: Leg) -> Bool {
 }
 
 pub fn takes_the_logs(plan: Plan, errand: Errand, place: PlaceId) -> Bool {
+  claim result == (plan.places.get(place)?.kind == :mill and (errand.mill else place) == place)
+
   plan.is_mill(place) and (errand.mill is none or errand.mill == place)
 }
 

@@ -34,6 +34,11 @@ pub fn Truck.loads_for(self, tonnes: Tonnage) -> Int {
 // The cost of driving a road out and back, in thousandths of a dollar. Cents times tenths of a
 // kilometer come out exactly in that unit, so routes are compared with nothing rounded.
 pub fn Truck.round_trip(self, length: Length, surface: Surface) -> Size {
+  spec driven = length.units + length.units
+  claim if surface is :dirt { result == driven * @dirt_rate.units }
+  claim if surface is :gravel { result == driven * @gravel_rate.units }
+  claim if surface is :sealed { result == driven * @sealed_rate.units }
+
   rate = match surface {
     :dirt => @dirt_rate
     :gravel => @gravel_rate
