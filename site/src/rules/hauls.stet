@@ -1,5 +1,5 @@
 // Picks a truck and a route for each stand.
-import ./paths { Leg, Paths, total_cost }
+import ./paths { Leg, Paths, has_no_loop, total_cost }
 import ./places { Harvest }
 import ./plan { Plan }
 import ./routes { Errand, are_best_routes, is_legal_route }
@@ -29,6 +29,7 @@ pub fn errand(truck: Truck, harvest: Harvest) -> Errand {
 spec fn is_legal_haul(plan: Plan, stand: PlaceId, harvest: Harvest, haul: Haul) -> Bool {
   plan.trucks.has(haul.truck)
     and is_legal_route(plan, errand(haul.truck, harvest), stand, haul.route)
+    and has_no_loop(haul.route)
     and haul.loads == haul.truck.loads_for(harvest.tonnes)
     and haul.cost == price(haul.truck, harvest, haul.route)
 }
@@ -83,6 +84,16 @@ pub spec fn Dispatch.is_delivered(self, plan: Plan) -> Bool {
     and (@harvest.mill else last.to) == last.to
 }
 
+// How many times one loaded truck drives over this road on its way to the mill.
+pub spec fn Haul.crossings(self, road: RoadId) -> Int { @route.count(leg => leg.road == road) }
+
+pub spec fn Dispatch.repeats_no_road(self) -> Bool {
+  haul = @haul else return true
+  every j in 0..haul.route.size {
+    every i in 0..j { haul.route[i].road != haul.route[j].road }
+  }
+}
+
 // There's exactly one dispatch for each of the plan's stands, with the harvest that was entered.
 pub spec fn has_each_stand_once(plan: Plan, dispatches: [Dispatch]) -> Bool {
   are_stands = every one in dispatches { plan.places.get(one.stand)?.kind == :stand(one.harvest) }
@@ -102,6 +113,7 @@ pub spec fn has_each_stand_once(plan: Plan, dispatches: [Dispatch]) -> Bool {
 pub fn dispatch_all(plan: Plan) -> List<Dispatch> {
   claim every one in result { one.is_best(plan) }
   claim every one in result { one.is_harmless(plan) and one.is_delivered(plan) }
+  claim every one in result { one.repeats_no_road() }
   claim has_each_stand_once(plan, result)
 
   var atlas = Atlas(), dispatches = List<Dispatch>()

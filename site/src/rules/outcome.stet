@@ -10,6 +10,7 @@ pub type Outcome {
   pub readonly timber_lost: Int,
   pub readonly upgrade_cost: Int,
 }
+  claim every one in @dispatches { one.repeats_no_road() and (one.haul?.loads else 0) >= 0 }
 
 pub fn Outcome.of(plan: Plan) -> Outcome {
   claim hauls.has_each_stand_once(plan, result.dispatches)
@@ -73,8 +74,23 @@ pub fn Outcome.tonnes_stranded(self) -> Int {
   @dispatches.sum(one => if one.haul is none { one.harvest.tonnes } else { 0 })
 }
 
+// What someone would count who stood by this road for a season, and noted each loaded truck.
+pub spec fn Outcome.tally(self, road: RoadId, season: Season) -> Int {
+  @dispatches.sum(one => if one.haul is some(haul) and one.harvest.season == season {
+    haul.loads * haul.crossings(road)
+  } else {
+    0
+  })
+}
+
 // The loaded trips over a road, in one season or the whole year.
 pub fn Outcome.loads_on(self, road: RoadId, season: Season? = none) -> Int {
+  claim if season is some(only) { result == @tally(road, only) }
+  claim if season is none { result == @tally(road, :dry) + @tally(road, :rains) }
+
+  // No road is credited with more loads than leave the forest.
+  claim 0 <= result <= @dispatches.sum(one => one.haul?.loads else 0)
+
   @dispatches.sum(one => {
     haul = one.haul else return 0
     if one.harvest.is_in(season) and haul.uses(road) { haul.loads } else { 0 }

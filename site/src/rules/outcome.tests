@@ -1,4 +1,4 @@
-import ./fixtures { empty_plan, random_plan, shared_bridge_plan }
+import ./fixtures { add, connect, empty_plan, random_plan, shared_bridge_plan, stand }
 
 test "a bridge that two stands share is charged once" {
   var plan = shared_bridge_plan()
@@ -44,4 +44,31 @@ test "the roads' counts add up to every leg of every load" (seed: u64) {
   outcome = Outcome.of(plan)
   driven = outcome.dispatches.filter_map(one => one.haul).sum(haul => haul.loads * haul.route.size)
   expect plan.roads.keys().sum(id => outcome.loads_on(id)) == driven
+}
+
+test "each road's count in each season is what following every truck finds" (seed: u64) {
+  plan = random_plan(seed)
+  outcome = Outcome.of(plan)
+  var seen = Map<(RoadId, Season), Int>()
+  for one in outcome.dispatches {
+    haul = one.haul else continue
+    for leg in haul.route {
+      seen.get_or_insert((leg.road, one.harvest.season), 0) += haul.loads
+    }
+  }
+
+  for id in plan.roads.keys() {
+    (dry, rains) = (seen.get((id, :dry)) else 0, seen.get((id, :rains)) else 0)
+    expect (outcome.loads_on(id, :dry), outcome.loads_on(id, :rains)) == (dry, rains)
+    expect outcome.loads_on(id) == dry + rains
+  }
+}
+
+test "the largest harvests are counted in full" {
+  var plan = empty_plan()
+  (far, near) = (add(edit plan, stand(1_000_000)), add(edit plan, stand(1_000_000, :rains)))
+  mill = add(edit plan, :mill)
+  (spur, trunk) = (connect(edit plan, far, near, 1), connect(edit plan, near, mill, 1))
+  outcome = Outcome.of(plan)
+  expect (outcome.loads_on(spur), outcome.loads_on(trunk)) == (33_334, 66_668)
 }

@@ -18,6 +18,13 @@ pub spec fn is_unbroken(start: PlaceId, route: [Leg]) -> Bool {
     and every i in 1..route.size { route[i].from == route[i - 1].to }
 }
 
+// It never comes back to a place that it has left.
+pub spec fn has_no_loop(route: [Leg]) -> Bool {
+  every j in 0..route.size {
+    every i in 0..=j { route[i].from != route[j].to }
+  }
+}
+
 pub spec fn end_of(start: PlaceId, route: [Leg]) -> PlaceId {
   if route.is_empty() { start } else { route[route.size - 1].to }
 }
@@ -52,13 +59,23 @@ pub spec fn are_cheapest(legs: [Leg], ends: [PlaceId], paths: Paths) -> Bool {
     and every leg in legs { is_no_shortcut(leg, paths) }
 }
 
+// No place along a path costs more than its start, so going back to one is never a shortcut.
+spec fn lead_downhill(paths: Paths) -> Bool {
+  every _, path in paths {
+    has_no_loop(path.legs)
+      and every leg in path.legs { paths.has(leg.to) and paths[leg.to].cost <= path.cost }
+  }
+}
+
 // This is Bellman and Ford's algorithm, which works outward from the ends until no leg helps.
 pub fn cheapest_paths(legs: [Leg], ends: [PlaceId]) -> Paths {
   claim are_cheapest(legs, ends, result)
+  claim every _, path in result { has_no_loop(path.legs) }
 
   var paths = Paths()
   for at, end in ends {
     invariant are_routes(legs, ends, paths) and ends_are_free(ends[..at], paths)
+    invariant every _, path in paths { path.legs.is_empty() }
 
     paths[end] = Path { legs: [], cost: 0 }
   }
@@ -67,6 +84,7 @@ pub fn cheapest_paths(legs: [Leg], ends: [PlaceId]) -> Paths {
     var is_settled = true
     for at, leg in legs {
       invariant are_routes(legs, ends, paths) and ends_are_free(ends, paths)
+      invariant lead_downhill(paths)
       invariant if is_settled {
         every i in 0..at { is_no_shortcut(legs[i], paths) }
       }
@@ -80,6 +98,8 @@ pub fn cheapest_paths(legs: [Leg], ends: [PlaceId]) -> Paths {
 
 // Sends a place's path along this leg if that's cheaper, and returns whether it was.
 fn take_shortcut(edit paths: Paths, leg: Leg) -> Bool {
+  claim if lead_downhill(old paths) { lead_downhill(paths) }
+
   onward = paths.get(leg.to) else return false
   cost = leg.cost + onward.cost
   if paths.get(leg.from) is some(known) and known.cost <= cost { return false }

@@ -1,5 +1,5 @@
 // The routes that one truck may take in one season.
-import ./paths { Leg, Paths, end_of, is_unbroken, total_cost }
+import ./paths { Leg, Paths, end_of, has_no_loop, is_unbroken, total_cost }
 import ./plan { Plan }
 import ./roads { Season }
 import ./trucks { Truck }
@@ -31,7 +31,9 @@ pub spec fn is_legal_route(plan: Plan, errand: Errand, start: PlaceId, route: [L
 // Every path is a legal route, and wherever there's a legal route, there's a path that's as cheap.
 pub spec fn are_best_routes(plan: Plan, errand: Errand, found: Paths) -> Bool {
   are_legal = every start, path in found {
-    is_legal_route(plan, errand, start, path.legs) and path.cost == total_cost(path.legs)
+    is_legal_route(plan, errand, start, path.legs)
+      and has_no_loop(path.legs)
+      and path.cost == total_cost(path.legs)
   }
 
   are_legal and every start: PlaceId {
