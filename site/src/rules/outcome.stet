@@ -17,12 +17,20 @@ pub fn Outcome.of(plan: Plan) -> Outcome {
   claim every one in result.dispatches { one.is_best(plan) }
   claim every one in result.dispatches { one.is_harmless(plan) and one.is_delivered(plan) }
   claim result.haul_cost == result.dispatches.sum(one => one.haul?.cost else 0)
+  claim result.timber_lost == result.dispatches.sum(one => loss(one, plan.timber_value))
 
   // Each upgrade that's on is charged once. The stands don't come into it.
   claim result.upgrade_cost == plan.roads.values().sum(price_of_chosen)
 
   // However many stands share them, the upgrades never cost more than all their quotes.
   claim 0 <= result.upgrade_cost <= plan.roads.values().sum(price_of_all)
+
+  // The total has each stand's haul or loss, each chosen upgrade's price, and nothing else.
+  claim if result.total() returns total {
+    total
+      == result.dispatches.sum(one => one.haul?.cost else loss(one, plan.timber_value))
+        + plan.roads.values().sum(price_of_chosen)
+  }
 
   dispatches = hauls.dispatch_all(plan)
   haul_cost = dispatches.sum(one => one.haul?.cost else 0)
@@ -51,12 +59,19 @@ fn bill(road: Road) -> Int {
 // Timber that can't be moved counts as lost. Otherwise the cheapest plan would be one with no
 // roads.
 pub fn loss(one: Dispatch, timber_value: Rate) -> Int {
+  // A stranded stand loses all that it's worth, to the nearest dollar, and no other loses anything.
+  spec cents = one.harvest.tonnes * timber_value.units
+  claim if one.haul is none { -50 < result * 100 - cents <= 50 } else { result == 0 }
+
   if one.haul is none { (one.harvest.tonnes * timber_value.units + 50) / 100 } else { 0 }
 }
 
 pub fn Outcome.total(self) -> Int { @haul_cost + @timber_lost + @upgrade_cost }
 
 pub fn Outcome.dispatch_of(self, stand: PlaceId) -> Dispatch? {
+  claim if result is some(one) { one.stand == stand and @dispatches.has(one) }
+  claim (result is none) == every one in @dispatches { one.stand != stand }
+
   @dispatches.first_where(one => one.stand == stand)
 }
 
@@ -64,13 +79,21 @@ pub fn Outcome.whose_haul(self, matches: fn(Haul) -> Bool) -> List<Dispatch> {
   @dispatches.filter(one => one.haul is some(haul) and matches(haul))
 }
 
-pub fn Outcome.loads(self) -> Int { @dispatches.sum(one => one.haul?.loads else 0) }
+pub fn Outcome.loads(self) -> Int {
+  claim result == @dispatches.sum(one => if one.haul is some(haul) { haul.loads } else { 0 })
+
+  @dispatches.sum(one => one.haul?.loads else 0)
+}
 
 pub fn Outcome.tonnes_hauled(self) -> Int {
+  claim result == @dispatches.filter(one => one.haul is not none).sum(one => one.harvest.tonnes)
+
   @dispatches.sum(one => if one.haul is none { 0 } else { one.harvest.tonnes })
 }
 
 pub fn Outcome.tonnes_stranded(self) -> Int {
+  claim result == @dispatches.filter(one => one.haul is none).sum(one => one.harvest.tonnes)
+
   @dispatches.sum(one => if one.haul is none { one.harvest.tonnes } else { 0 })
 }
 

@@ -34,6 +34,16 @@ pub StandRow is fields.Fields
 pub RoadRow is fields.Fields
 
 pub fn stand_rows(plan: Plan, outcome: Outcome) -> List<StandRow> {
+  claim result.size == outcome.dispatches.size
+  claim every i, one in outcome.dispatches {
+    row = result[i]
+    row.id == Int(one.stand) and row.tonnes == one.harvest.tonnes and match one.haul {
+      some(haul) =>
+        row.truck == haul.truck.name and row.loads == haul.loads and row.cost == haul.cost
+      none => row.truck is none and row.loads == 0 and row.cost is none
+    }
+  }
+
   outcome.dispatches.map(one => StandRow {
     id: Int(one.stand),
     name: plan.places[one.stand].name,
@@ -49,6 +59,16 @@ pub fn stand_rows(plan: Plan, outcome: Outcome) -> List<StandRow> {
 }
 
 pub fn road_rows(plan: Plan, outcome: Outcome) -> List<RoadRow> {
+  claim result.size == plan.roads.size
+  claim every i, id in plan.roads.keys() {
+    row = result[i]
+    row.id == Int(id)
+      and row.name == plan.roads[id].name
+      and row.dry == outcome.tally(id, :dry)
+      and row.rains == outcome.tally(id, :rains)
+      and row.loads == row.dry + row.rains
+  }
+
   plan.roads.map((id, road) => RoadRow {
     id: Int(id),
     name: road.name,
