@@ -11,6 +11,8 @@ import ../words
 pub fn write_plan(plan: Plan) -> Text { json.encode(plan) }
 
 pub fn read_plan(text: Str) -> Plan? {
+  claim if result is some(plan) { plan.fits_together() }
+
   plan = try json.try_decode<Plan>(text)
   if plan.is_sound() { plan } else { none }
 }

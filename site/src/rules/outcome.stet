@@ -38,11 +38,14 @@ pub fn Outcome.of(plan: Plan) -> Outcome {
   Outcome { dispatches, haul_cost, timber_lost, upgrade_cost: plan.roads.values().sum(bill) }
 }
 
-spec fn price_of_chosen(road: Road) -> Int {
-  road.upgrades.filter(upgrade => upgrade.is_on).sum(upgrade => upgrade.price)
+pub spec fn charged(upgrades: [Upgrade]) -> Int {
+  upgrades.filter(upgrade => upgrade.is_on).sum(upgrade => upgrade.price)
 }
 
-spec fn price_of_all(road: Road) -> Int { road.upgrades.sum(upgrade => upgrade.price) }
+pub spec fn quoted(upgrades: [Upgrade]) -> Int { upgrades.sum(upgrade => upgrade.price) }
+
+spec fn price_of_chosen(road: Road) -> Int { charged(road.upgrades) }
+spec fn price_of_all(road: Road) -> Int { quoted(road.upgrades) }
 
 fn bill(road: Road) -> Int {
   claim result == price_of_chosen(road)

@@ -1,6 +1,6 @@
 // Everything that the planner has entered, and the edits that can be made to it.
 import json { Json }
-import ./places { Kind, Place, Spot }
+import ./places { Harvest, Kind, Place, Spot }
 import ./roads { Road, Upgrade }
 import ./trucks { Truck }
 import ./units { Length, Name, PlaceId, Rate, RoadId }
@@ -21,11 +21,42 @@ pub type Item = place(PlaceId) | road(RoadId)
 pub type JoinRefusal = same_place | unknown_place | already_joined
 
 pub fn Plan.blank(take trucks: List<Truck>, timber_value: Rate) -> Plan {
+  claim result.fits_together()
+
   Plan { places: Map(), roads: Map(), trucks, timber_value }
 }
 
-// Whether the plan's parts fit together. The edits below keep that true, but a file may not.
+// Each road joins two different places that are on the map, no two roads join the same pair, and a
+// stand can be bound only for a mill.
+pub spec fn Plan.fits_together(self) -> Bool {
+  ends_exist = every _, road in @roads {
+    road.from != road.to and @places.has(road.from) and @places.has(road.to)
+  }
+
+  none_is_doubled = every id, road in @roads {
+    every other_id, other in @roads { id == other_id or not other.joins(road.from, road.to) }
+  }
+
+  mills_exist = every _, place in @places {
+    if place.kind is :stand(harvest) and harvest.mill is some(mill) {
+      @places.get(mill)?.kind == :mill
+    }
+  }
+
+  ends_exist and none_is_doubled and mills_exist
+}
+
+// The edits below keep a plan sound, but a file may not be.
 pub fn Plan.is_sound(self) -> Bool {
+  claim result == @fits_together()
+
+  // A second road between two places is noticed whichever way it was drawn.
+  prove every _, road in @roads {
+    @road_between(road.from, road.to) == @road_between(road.to, road.from)
+  } by {
+    finds_the_same_both_ways(self, road.from, road.to)
+  }
+
   @roads.all(
     (id, road) => road.from != road.to
       and @places.has(road.from)
@@ -51,11 +82,17 @@ pub fn Plan.is_mill(self, id: PlaceId) -> Bool {
 }
 
 pub fn Plan.road_between(self, a: PlaceId, b: PlaceId) -> RoadId? {
+  claim result == @roads.keys().first_where(id => @roads[id].joins(a, b))
+
   for id, road in @roads {
     if road.joins(a, b) { return id }
   }
 
   none
+}
+
+proof fn finds_the_same_both_ways(plan: Plan, a: PlaceId, b: PlaceId) {
+  claim plan.road_between(a, b) == plan.road_between(b, a)
 }
 
 pub fn Plan.neighbors(self, id: PlaceId) -> List<PlaceId> {
@@ -69,6 +106,15 @@ pub fn Plan.neighbors(self, id: PlaceId) -> List<PlaceId> {
 }
 
 pub fn Plan.add_place(edit self, kind: Kind, spot: Spot) -> PlaceId {
+  spec is_bound_well = if kind is :stand(harvest) and harvest.mill is some(mill) {
+    old @is_mill(mill)
+  }
+
+  claim if old @fits_together() and is_bound_well { @fits_together() }
+  claim not (old @places).has(result) and @places.get(result)?.kind == kind
+  claim every id: PlaceId { id == result or @places.get(id) == (old @places).get(id) }
+  claim identical(self, Plan { ..old self, places: @places })
+
   id = PlaceId(first_free(n => @places.has(PlaceId(n))))
   name = numbered(kind.label(), @places.values().map(place => Text(place.name)))
   @places[id] = Place { name, spot, kind }
@@ -76,6 +122,18 @@ pub fn Plan.add_place(edit self, kind: Kind, spot: Spot) -> PlaceId {
 }
 
 pub fn Plan.remove(edit self, item: Item) {
+  claim if old @fits_together() { @fits_together() }
+
+  // Nothing goes but the item, and the roads that end at it.
+  claim every id: PlaceId {
+    @places.has(id) == ((old @places).has(id) and item != :place(id))
+  }
+
+  claim every id, road in old @roads {
+    is_gone = item == :road(id) or item == :place(road.from) or item == :place(road.to)
+    if is_gone { not @roads.has(id) } else { @roads.get(id) == road }
+  }
+
   match item {
     :place(id) => @remove_place(id)
     :road(id) => @roads.retain((other, _) => other != id)
@@ -84,6 +142,24 @@ pub fn Plan.remove(edit self, item: Item) {
 
 // Its roads go too, and a stand that was bound for it may go to any mill.
 fn Plan.remove_place(edit self, id: PlaceId) {
+  claim every other: PlaceId {
+    was = (old @places).get(other)
+    if other != id and was is some(place) {
+      @places.get(other) == unbound(place, id)
+    } else {
+      not @places.has(other)
+    }
+  }
+
+  claim every other: RoadId {
+    was = (old @roads).get(other)
+    if was is some(road) and road.from != id and road.to != id {
+      @roads.get(other) == road
+    } else {
+      not @roads.has(other)
+    }
+  }
+
   @places.retain((other, _) => other != id)
   @roads.retain((_, road) => road.from != id and road.to != id)
   for _, edit place in @places {
@@ -91,9 +167,31 @@ fn Plan.remove_place(edit self, id: PlaceId) {
   }
 }
 
+spec fn unbound(place: Place, mill: PlaceId) -> Place {
+  if place.kind is :stand(harvest) and harvest.mill == mill {
+    Place { ..place, kind: :stand(Harvest { ..harvest, mill: none }) }
+  } else {
+    place
+  }
+}
+
 // Adds a gravel road. Two places have one road between them at most, since a second would be drawn
 // on top of the first.
 pub fn Plan.join(edit self, from: PlaceId, to: PlaceId, length: Length) -> RoadId {
+  spec are_apart = every _, road in old @roads { not road.joins(from, to) }
+  claim succeeds == (from != to and @places.has(from) and @places.has(to) and are_apart)
+  claim if old @fits_together() { @fits_together() }
+  claim if fails { identical(self, old self) }
+  claim if succeeds {
+    not (old @roads).has(result)
+      and @roads.get(result) is some(road)
+      and road == Road { name: road.name, from, to, length, surface: :gravel }
+      and @roads.size == (old @roads).size + 1
+      and every id: RoadId { id == result or @roads.get(id) == (old @roads).get(id) }
+  }
+
+  claim identical(self, Plan { ..old self, roads: @roads })
+
   if from == to { fail JoinRefusal.same_place }
   if not (@places.has(from) and @places.has(to)) { fail JoinRefusal.unknown_place }
   if @road_between(from, to) is not none { fail JoinRefusal.already_joined }
@@ -105,6 +203,8 @@ pub fn Plan.join(edit self, from: PlaceId, to: PlaceId, length: Length) -> RoadI
 }
 
 pub fn Plan.copy_truck(edit self, position: Size) {
+  claim identical(self, Plan { ..old self, trucks: @trucks })
+
   name = numbered("Truck", @trucks.map(truck => Text(truck.name)))
   @trucks.push(Truck { ..@trucks[position], name })
 }

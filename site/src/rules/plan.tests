@@ -54,10 +54,11 @@ test "a plan whose parts don't fit isn't sound" {
   var plan = empty_plan()
   (a, b) = (add(edit plan, :junction), add(edit plan, :mill))
   id = connect(edit plan, a, b, 1)
-  match each(0..4) {
+  match each(0..5) {
     0 => plan.roads[id].to = PlaceId(9)
     1 => plan.roads[id].to = a
     2 => plan.roads[RoadId(9)] = plan.roads[id]
+    3 => plan.roads[RoadId(9)] = Road { ..plan.roads[id], from: b, to: a }
     else => _ = add(edit plan, stand(10, mill: a))
   }
 

@@ -40,3 +40,18 @@ test "a junction on a road changes no cost" (seed: u64) {
   after = Outcome.of(plan)
   expect (after.haul_cost, after.total()) == (before.haul_cost, before.total())
 }
+
+test "the shortest road isn't divided, and the next shortest is" {
+  var plan = empty_plan()
+  west = plan.add_place(:junction, Spot { x: 0, y: 0 })
+  east = plan.add_place(:mill, Spot { x: 400, y: 0 })
+  id = connect(edit plan, west, east, 0.1)
+  middle = plan.add_place(:junction, Spot { x: each(0, 200, 400), y: 0 })
+  before = copy plan
+  expect not split(edit plan, id, middle)
+  expect plan == before
+
+  plan.roads[id].length = 0.2
+  expect split(edit plan, id, middle)
+  expect plan.roads.values().map(road => road.length.units) == [1, 1]
+}
