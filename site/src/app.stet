@@ -12,6 +12,9 @@ import ./panels/totals { Totals }
 import ./state/document
 import ./top_bar { TopBar }
 
+// No handler can go round the check that a plan is sound before it's saved.
+claim never uses Storage.set except [document.save]
+
 const layout = [Pane { label: "Map", least: 540 }, Pane { label: "Details", size: 410, least: 350 }]
 
 view Page() {

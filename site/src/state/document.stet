@@ -33,11 +33,19 @@ pub live storage_problem: Text? = if @saved.has_failed {
   none
 }
 
+// An unsound plan wouldn't be read back, and the planner's work would be gone. Only a bug in a
+// handler could make one, and then this stops that edit.
+fn save(next: Plan) {
+  require next.is_sound()
+
+  @saved.set(next)
+}
+
 // Every edit comes through here, as one step that can be undone.
 pub fn change(make_change: fn(edit Plan)) {
   var next = copy @plan
   @history.change(edit next, make_change)
-  @saved.set(next)
+  save(next)
 }
 
 // Another tab may have removed the place in the middle of a drag, and then this does nothing.
@@ -53,10 +61,10 @@ pub fn toggle(id: UpgradeId) { change(it => it.toggle(id)) }
 
 pub fn step_back() {
   var next = copy @plan
-  if @history.undo(edit next) { @saved.set(next) }
+  if @history.undo(edit next) { save(next) }
 }
 
 pub fn step_forward() {
   var next = copy @plan
-  if @history.redo(edit next) { @saved.set(next) }
+  if @history.redo(edit next) { save(next) }
 }

@@ -98,3 +98,13 @@ test "a junction that's put on a road joins it" {
   expect tab.is_visible("Passing through: 1,161 loads") and totals(tab) == example_totals
   expect tab.is_visible("Valley Highway · 14 km") and tab.is_visible("Road 1 · 14 km")
 }
+
+test "a plan outlasts a reload after the mill that its stands were bound for is deleted" {
+  tab = open_tab("/")
+  tab.press_in("Kestrel Sawmill on the map", "enter")
+  tab.click("Delete Kestrel Sawmill")
+  before = totals(tab)
+  tab.reload()
+  expect (tab.count(css(".place")), tab.count(css(".road"))) == (11, 11)
+  expect totals(tab) == before
+}
