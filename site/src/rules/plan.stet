@@ -209,10 +209,42 @@ pub fn Plan.copy_truck(edit self, position: Size) {
   @trucks.push(Truck { ..@trucks[position], name })
 }
 
+pub spec fn Plan.proposes(self, id: UpgradeId) -> Bool {
+  @roads.get(id.road) is some(road) and id.position < road.upgrades.size
+}
+
+pub spec fn Plan.is_on(self, id: UpgradeId) -> Bool {
+  @proposes(id) and @roads[id.road].upgrades[id.position].is_on
+}
+
+// The two plans differ at most in how their switches are set.
+pub spec fn Plan.is_like(self, other: Plan) -> Bool {
+  identical(self, Plan { ..other, roads: @roads })
+    and @roads.keys() == other.roads.keys()
+    and every id: RoadId {
+      @roads.has(id) == other.roads.has(id)
+        and if @roads.has(id) { @roads[id].is_like(other.roads[id]) }
+    }
+}
+
 pub fn Plan.upgrade_ids(self) -> List<UpgradeId> {
+  claim every id: UpgradeId { result.has(id) == @proposes(id) }
+  claim result.all_distinct(id => id)
+
   var ids = List<UpgradeId>()
   for id, road in @roads {
-    for position in 0..road.upgrades.size { ids.push(UpgradeId { road: id, position }) }
+    invariant ids.all_distinct(one => one)
+    invariant every one: UpgradeId { ids.has(one) == (@proposes(one) and not _rest.has(one.road)) }
+
+    spec earlier = ids
+    for position in 0..road.upgrades.size {
+      invariant ids.all_distinct(one => one)
+      invariant every one: UpgradeId {
+        ids.has(one) == (earlier.has(one) or (one.road == id and one.position < position))
+      }
+
+      ids.push(UpgradeId { road: id, position })
+    }
   }
 
   ids
@@ -221,6 +253,10 @@ pub fn Plan.upgrade_ids(self) -> List<UpgradeId> {
 pub fn Plan.upgrade(self, id: UpgradeId) -> edit Upgrade { @roads[id.road].upgrades[id.position] }
 
 pub fn Plan.toggle(edit self, id: UpgradeId) {
+  claim @is_like(old self)
+  claim every other: UpgradeId { @is_on(other) == ((old self).is_on(other) != (other == id)) }
+  claim if old @fits_together() { @fits_together() }
+
   edit upgrade = @upgrade(id)
   upgrade.is_on = not upgrade.is_on
 }
@@ -229,9 +265,38 @@ pub fn Plan.switched_on(self) -> List<UpgradeId> { @upgrade_ids().filter(id => @
 
 // The same plan with just these upgrades switched on.
 pub fn Plan.with_only(self, chosen: [UpgradeId]) -> Plan {
+  claim result.is_like(self)
+  claim every id: UpgradeId { result.is_on(id) == (@proposes(id) and chosen.has(id)) }
+  claim if @fits_together() { result.fits_together() }
+
   var changed = copy self
-  for id in @upgrade_ids() { changed.upgrade(id).is_on = chosen.has(id) }
+  ids = @upgrade_ids()
+  for at, id in ids {
+    invariant changed.is_like(self)
+    invariant every i in 0..at { changed.is_on(ids[i]) == chosen.has(ids[i]) }
+
+    changed.upgrade(id).is_on = chosen.has(id)
+  }
+
   changed
+}
+
+// Two ways of reaching the same switches give the same plan, and so the same costs.
+pub proof fn switches_settle_the_plan(plan: Plan, a: Plan, b: Plan) {
+  require a.is_like(plan) and b.is_like(plan)
+  require every id: UpgradeId { a.is_on(id) == b.is_on(id) }
+  claim identical(a, b)
+
+  proof maps_go_by_entries()
+  prove every id, road in a.roads { road == b.roads[id] } by {
+    prove every position, upgrade in road.upgrades {
+      upgrade == b.roads[id].upgrades[position]
+    } by {
+      prove a.is_on(UpgradeId { road: id, position }) == b.is_on(UpgradeId { road: id, position })
+    }
+  }
+
+  prove identical(a.roads.entry_list(), b.roads.entry_list())
 }
 
 // Returns a name such as "Stand 3" that isn't among `taken`.

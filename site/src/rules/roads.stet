@@ -96,6 +96,15 @@ pub fn Road.admits(self, weight: units.Tenths, season: Season) -> Bool {
   @is_built() and not @is_closed_in(season) and not @is_too_weak_for(weight)
 }
 
+// The two roads differ at most in how their switches are set.
+pub spec fn Road.is_like(self, other: Road) -> Bool {
+  self == Road { ..other, upgrades: @upgrades }
+    and @upgrades.size == other.upgrades.size
+    and every i, upgrade in @upgrades {
+      upgrade == Upgrade { ..other.upgrades[i], is_on: upgrade.is_on }
+    }
+}
+
 spec fn Road.does(self, work: Work) -> Bool {
   any upgrade in @upgrades { upgrade.is_on and upgrade.work == work }
 }
