@@ -1,7 +1,7 @@
 // What a plan costs, and how many loads it puts on each road. Money here is in whole dollars.
 import ./hauls { Dispatch, Haul }
 import ./plan { Plan }
-import ./roads { Road, Season, Upgrade }
+import ./roads { Road, Season, price_of_all, price_of_chosen }
 import ./units { PlaceId, Rate, RoadId }
 
 pub type Outcome {
@@ -37,15 +37,6 @@ pub fn Outcome.of(plan: Plan) -> Outcome {
   timber_lost = dispatches.sum(one => loss(one, plan.timber_value))
   Outcome { dispatches, haul_cost, timber_lost, upgrade_cost: plan.roads.values().sum(bill) }
 }
-
-pub spec fn charged(upgrades: [Upgrade]) -> Int {
-  upgrades.filter(upgrade => upgrade.is_on).sum(upgrade => upgrade.price)
-}
-
-pub spec fn quoted(upgrades: [Upgrade]) -> Int { upgrades.sum(upgrade => upgrade.price) }
-
-spec fn price_of_chosen(road: Road) -> Int { charged(road.upgrades) }
-spec fn price_of_all(road: Road) -> Int { quoted(road.upgrades) }
 
 fn bill(road: Road) -> Int {
   claim result == price_of_chosen(road)

@@ -1,49 +1,63 @@
 // Which upgrades pay for themselves, one at a time and together.
 import ./outcome { Outcome, loss }
 import ./plan { Plan, UpgradeId }
-import ./units { PlaceId }
-import ./hauls
+import ./units { PlaceId, Rate }
 
 // What one upgrade is worth, with all the others left as they're switched. `stands` are those whose
 // cost it changes.
 pub data Appraisal { key id: UpgradeId, price: Int, saving: Int, stands: List<PlaceId> }
 
-pub fn Appraisal.net(self) -> Int { @saving - @price }
+pub fn Appraisal.net(self) -> Int {
+  claim result + @price == @saving
 
-pub fn appraise_all(plan: Plan) -> List<Appraisal> {
-  as_switched = stand_costs(plan)
-  plan.upgrade_ids().map(id => {
-    var flipped = copy plan
-    flipped.toggle(id)
-    upgrade = plan.upgrade(id)
-    if upgrade.is_on {
-      compare(id, upgrade.price, stand_costs(flipped), as_switched)
-    } else {
-      compare(id, upgrade.price, as_switched, stand_costs(flipped))
-    }
-  })
+  @saving - @price
 }
 
-fn compare(
-  id: UpgradeId,
-  price: Int,
-  before: Map<PlaceId, Int>,
-  after: Map<PlaceId, Int>,
-) -> Appraisal {
-  saving = before.values().sum() - after.values().sum()
+// The saving is the fall in haul cost and lost timber, and the gain that's promised is just what
+// the switch does to the total. `now` is the plan's outcome, and `flipped` has this switch flipped.
+spec fn Appraisal.is_right(self, plan: Plan, now: Outcome, flipped: Outcome) -> Bool {
+  (off, on) = if plan.is_on(@id) { (flipped, now) } else { (now, flipped) }
+  plan.proposes(@id)
+    and @price == plan.roads[@id.road].upgrades[@id.position].price
+    and @saving == (off.haul_cost + off.timber_lost) - (on.haul_cost + on.timber_lost)
+    and @price == on.upgrade_cost - off.upgrade_cost
+}
+
+pub fn appraise_all(plan: Plan) -> List<Appraisal> {
+  claim result.map(one => one.id) == plan.upgrade_ids()
+  claim every one in result {
+    one.is_right(plan, Outcome.of(plan), Outcome.of(plan.toggled(one.id)))
+  }
+
+  now = Outcome.of(plan)
+  plan.upgrade_ids().map(id => appraise(plan, id, now))
+}
+
+fn appraise(plan: Plan, id: UpgradeId, now: Outcome) -> Appraisal {
+  proved require plan.proposes(id) and now.upgrade_cost == plan.price_of_chosen()
+  claim result.id == id and result.is_right(plan, now, Outcome.of(plan.toggled(id)))
+
+  flipped = Outcome.of(plan.toggled(id))
+  upgrade = plan.upgrade(id)
+  if upgrade.is_on {
+    compare(id, upgrade.price, flipped, now, plan.timber_value)
+  } else {
+    compare(id, upgrade.price, now, flipped, plan.timber_value)
+  }
+}
+
+fn compare(id: UpgradeId, price: Int, off: Outcome, on: Outcome, timber_value: Rate) -> Appraisal {
+  (before, after) = (stand_costs(off, timber_value), stand_costs(on, timber_value))
   Appraisal {
     id,
     price,
-    saving,
+    saving: (off.haul_cost - on.haul_cost) + (off.timber_lost - on.timber_lost),
     stands: before.keys().filter(stand => before[stand] != after[stand]),
   }
 }
 
-fn stand_costs(plan: Plan) -> Map<PlaceId, Int> {
-  Map.of(
-    hauls.dispatch_all(plan),
-    one => (one.stand, one.haul?.cost else loss(one, plan.timber_value)),
-  )
+fn stand_costs(outcome: Outcome, timber_value: Rate) -> Map<PlaceId, Int> {
+  Map.of(outcome.dispatches, one => (one.stand, one.haul?.cost else loss(one, timber_value)))
 }
 
 // Some upgrades, and the plan's total with just those switched on.

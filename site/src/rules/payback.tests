@@ -69,3 +69,29 @@ test "in the mix that's found, just the upgrades that are on pay" (seed: u64, is
     expect (one.net() > 0) == best.upgrades.has(one.id)
   }
 }
+
+test "an appraisal matches what flipping its switch does" (seed: u64) {
+  plan = plan_with_few_upgrades(seed)
+  for one in appraise_all(plan) {
+    others = plan.switched_on().filter(id => id != one.id)
+    off = Outcome.of(plan.with_only(others))
+    on = Outcome.of(plan.with_only(others + [one.id]))
+    expect one.net() == off.total() - on.total()
+
+    // Timber is worth $40 a tonne in these plans.
+    for i, before in off.dispatches {
+      worth = before.harvest.tonnes * 40
+      is_changed = (before.haul?.cost else worth) != (on.dispatches[i].haul?.cost else worth)
+      expect one.stands.has(before.stand) == is_changed
+    }
+  }
+}
+
+test "a surface that's dearer to drive on saves less than nothing" {
+  var plan = empty_plan()
+  for edit truck in plan.trucks { truck.sealed_rate = 4 }
+  (pines, mill) = (add(edit plan, stand(30)), add(edit plan, :mill))
+  connect(edit plan, pines, mill, 10, upgrades: [proposed(:resurface(:sealed), 0)])
+  expect appraise_all(plan).map(one => one.saving) == [-20]
+  expect best_mix(plan, () => {}, limit: each(0, 12)) == Mix { upgrades: [], total: 80 }
+}

@@ -1,7 +1,7 @@
 // Everything that the planner has entered, and the edits that can be made to it.
 import json { Json }
 import ./places { Harvest, Kind, Place, Spot }
-import ./roads { Road, Upgrade }
+import ./roads { Road, Upgrade, price_of_chosen }
 import ./trucks { Truck }
 import ./units { Length, Name, PlaceId, Rate, RoadId }
 
@@ -252,13 +252,32 @@ pub fn Plan.upgrade_ids(self) -> List<UpgradeId> {
 
 pub fn Plan.upgrade(self, id: UpgradeId) -> edit Upgrade { @roads[id.road].upgrades[id.position] }
 
+pub spec fn Plan.price_of_chosen(self) -> Int { @roads.values().sum(price_of_chosen) }
+
+pub spec fn Plan.price_of_flipping(self, id: UpgradeId) -> Int {
+  if not @proposes(id) { return 0 }
+  price = @roads[id.road].upgrades[id.position].price
+  if @is_on(id) { -price } else { price }
+}
+
 pub fn Plan.toggle(edit self, id: UpgradeId) {
   claim @is_like(old self)
+  claim @price_of_chosen() == (old self).price_of_chosen() + (old self).price_of_flipping(id)
   claim every other: UpgradeId { @is_on(other) == ((old self).is_on(other) != (other == id)) }
   claim if old @fits_together() { @fits_together() }
 
   edit upgrade = @upgrade(id)
   upgrade.is_on = not upgrade.is_on
+}
+
+pub fn Plan.toggled(self, id: UpgradeId) -> Plan {
+  claim result.is_like(self)
+  claim every other: UpgradeId { result.is_on(other) == (@is_on(other) != (other == id)) }
+  claim result.price_of_chosen() == @price_of_chosen() + @price_of_flipping(id)
+
+  var changed = copy self
+  changed.toggle(id)
+  changed
 }
 
 pub fn Plan.switched_on(self) -> List<UpgradeId> { @upgrade_ids().filter(id => @upgrade(id).is_on) }

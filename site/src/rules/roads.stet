@@ -96,6 +96,15 @@ pub fn Road.admits(self, weight: units.Tenths, season: Season) -> Bool {
   @is_built() and not @is_closed_in(season) and not @is_too_weak_for(weight)
 }
 
+pub spec fn charged(upgrades: [Upgrade]) -> Int {
+  upgrades.filter(upgrade => upgrade.is_on).sum(upgrade => upgrade.price)
+}
+
+pub spec fn quoted(upgrades: [Upgrade]) -> Int { upgrades.sum(upgrade => upgrade.price) }
+
+pub spec fn price_of_chosen(road: Road) -> Int { charged(road.upgrades) }
+pub spec fn price_of_all(road: Road) -> Int { quoted(road.upgrades) }
+
 // The two roads differ at most in how their switches are set.
 pub spec fn Road.is_like(self, other: Road) -> Bool {
   self == Road { ..other, upgrades: @upgrades }

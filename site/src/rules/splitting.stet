@@ -1,7 +1,6 @@
 // Cuts a road in two, at a place that has been put on it.
-import ./outcome { charged, quoted }
 import ./plan { Plan }
-import ./roads { Road, Upgrade }
+import ./roads { Road, Upgrade, charged, quoted }
 import ./units { PlaceId, RoadId, Tenths }
 
 // The two parts are as long as the road was, and their upgrades cost what its did. Returns false,
