@@ -1,6 +1,6 @@
 // Which upgrades pay for themselves, one at a time and together.
 import ./outcome { Outcome, loss }
-import ./plan { Plan, UpgradeId }
+import ./plan { Plan, UpgradeId, switches_settle_the_plan }
 import ./units { PlaceId, Rate }
 
 // What one upgrade is worth, with all the others left as they're switched. `stands` are those whose
@@ -63,6 +63,19 @@ fn stand_costs(outcome: Outcome, timber_value: Rate) -> Map<PlaceId, Int> {
 // Some upgrades, and the plan's total with just those switched on.
 pub data Mix { upgrades: List<UpgradeId>, total: Int }
 
+fn total_with(plan: Plan, chosen: [UpgradeId]) -> Int { Outcome.of(plan.with_only(chosen)).total() }
+
+// It names only upgrades that are proposed, and using it gives the total that it promises.
+spec fn Mix.is_true_of(self, plan: Plan) -> Bool {
+  total_with(plan, @upgrades) returns _
+    and total_with(plan, @upgrades) == @total
+    and every id in @upgrades { plan.proposes(id) }
+}
+
+spec fn Mix.is_no_dearer_than(self, chosen: [UpgradeId], plan: Plan) -> Bool {
+  if total_with(plan, chosen) returns total { @total <= total }
+}
+
 // Each further upgrade doubles the number of mixes, and this many make 4,096.
 pub const most_tried_in_full = 12
 
@@ -71,6 +84,14 @@ pub const most_tried_in_full = 12
 // that no single switch improves. It calls `pause` before each try, so that a page can stay
 // responsive.
 pub fn best_mix(plan: Plan, pause: fn(), limit: Int = most_tried_in_full) -> Mix {
+  claim result.is_true_of(plan)
+  claim if plan.upgrade_ids().size <= limit {
+    every chosen: List<UpgradeId> { result.is_no_dearer_than(chosen, plan) }
+  }
+
+  // However many upgrades there are, the advice is never worse than building nothing.
+  claim result.is_no_dearer_than([], plan)
+
   ids = plan.upgrade_ids()
   if ids.size <= limit { return try_every_mix(plan, pause) }
 
@@ -85,34 +106,109 @@ fn Mix.beats(self, other: Mix) -> Bool {
 }
 
 fn try_mix(plan: Plan, take upgrades: List<UpgradeId>, pause: fn()) -> Mix {
+  claim result.upgrades == old upgrades
+  claim if result.upgrades.all(id => plan.proposes(id)) { result.is_true_of(plan) }
+
   pause()
-  total = Outcome.of(plan.with_only(upgrades)).total()
+  total = total_with(plan, upgrades)
   Mix { upgrades, total }
 }
 
 fn try_every_mix(plan: Plan, pause: fn()) -> Mix {
+  claim result.is_true_of(plan)
+  claim every chosen: List<UpgradeId> { result.is_no_dearer_than(chosen, plan) }
+
   ids = plan.upgrade_ids()
   var best = try_mix(plan, [], pause)
+  proof stands_for_its_bits(plan, ids, 0, best)
   for bits in 1..(1 << ids.size) {
-    var chosen = List<UpgradeId>()
-    for position, id in ids {
-      if (bits >> position) & 1 == 1 { chosen.push(id) }
+    invariant best.is_true_of(plan)
+    invariant every chosen: List<UpgradeId> {
+      if bits_of(ids, chosen) < bits { best.is_no_dearer_than(chosen, plan) }
     }
 
-    mix = try_mix(plan, chosen, pause)
+    mix = try_mix(plan, pick(ids, bits), pause)
+    proof stands_for_its_bits(plan, ids, bits, mix)
     if mix.beats(best) { best = mix }
   }
 
   best
 }
 
+fn pick(ids: [UpgradeId], bits: Int) -> List<UpgradeId> {
+  claim every id in result { ids.has(id) }
+  claim if ids.all_distinct(id => id) {
+    every position, id in ids { result.has(id) == has_bit(bits, position) }
+  }
+
+  var chosen = List<UpgradeId>()
+  for position, id in ids {
+    invariant if ids.all_distinct(one => one) {
+      every i, one in ids { chosen.has(one) == (i < position and has_bit(bits, i)) }
+    }
+
+    if (bits >> position) & 1 == 1 { chosen.push(id) }
+  }
+
+  chosen
+}
+
+spec fn has_bit(bits: Int, position: Size) -> Bool { (bits >> position) & 1 == 1 }
+
+// The number at which the search reaches this choice of upgrades.
+spec fn bits_of(ids: [UpgradeId], chosen: [UpgradeId]) -> Int {
+  claim 0 <= result < 1 << ids.size
+  claim every position, id in ids { has_bit(result, position) == chosen.has(id) }
+
+  first = ids.first() else return 0
+  Int(chosen.has(first)) + 2 * bits_of(ids[1..], chosen)
+}
+
+// Trying one mix settles every list of the same upgrades, whatever its order or repeats.
+proof fn stands_for_its_bits(plan: Plan, ids: [UpgradeId], bits: Int, mix: Mix) {
+  require mix.is_true_of(plan)
+  require every id: UpgradeId { ids.has(id) == plan.proposes(id) }
+  require every position, id in ids { mix.upgrades.has(id) == has_bit(bits, position) }
+  claim every chosen: List<UpgradeId> {
+    if bits_of(ids, chosen) == bits { mix.is_no_dearer_than(chosen, plan) }
+  } by {
+    same_switches_cost_the_same(plan, mix, chosen)
+  }
+}
+
+proof fn same_switches_cost_the_same(plan: Plan, mix: Mix, chosen: [UpgradeId]) {
+  require mix.is_true_of(plan)
+  require every id: UpgradeId {
+    if plan.proposes(id) { mix.upgrades.has(id) == chosen.has(id) }
+  }
+
+  claim mix.is_no_dearer_than(chosen, plan)
+
+  if total_with(plan, chosen) returns _ {
+    switches_settle_the_plan(plan, plan.with_only(mix.upgrades), plan.with_only(chosen))
+  }
+}
+
 // Keeps making the one switch that helps most, until none helps.
 fn descend(plan: Plan, start: [UpgradeId], pause: fn()) -> Mix {
+  spec is_proposed = every id in start { plan.proposes(id) }
+  claim if is_proposed {
+    result.is_true_of(plan) and result.is_no_dearer_than(start, plan)
+  }
+
   ids = plan.upgrade_ids()
   var best = try_mix(plan, start, pause)
   loop {
+    invariant if is_proposed {
+      best.is_true_of(plan) and best.is_no_dearer_than(start, plan)
+    }
+
     current = copy best.upgrades
     for switched in ids {
+      invariant if is_proposed {
+        best.is_true_of(plan) and best.is_no_dearer_than(start, plan)
+      }
+
       mix = try_mix(plan, ids.filter(id => current.has(id) != (id == switched)), pause)
       if mix.beats(best) { best = mix }
     }

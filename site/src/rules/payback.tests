@@ -95,3 +95,17 @@ test "a surface that's dearer to drive on saves less than nothing" {
   expect appraise_all(plan).map(one => one.saving) == [-20]
   expect best_mix(plan, () => {}, limit: each(0, 12)) == Mix { upgrades: [], total: 80 }
 }
+
+// The page says "Best of all 4,096 combinations", and leaves the limit to its default.
+test "with twelve upgrades every mix is tried" {
+  set_time_limit(120s)
+  var plan = shared_bridge_plan(), tries = 0
+  bridge = plan.upgrade_ids()[0].road
+  for n in 1..12 {
+    plan.roads[bridge].upgrades.push(proposed(:strengthen(50), 250 - n))
+  }
+
+  best = best_mix(plan, () => tries += 1)
+  expect tries == 4096
+  expect best == Mix { upgrades: [plan.upgrade_ids()[11]], total: 560 + 239 }
+}
