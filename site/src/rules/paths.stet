@@ -67,8 +67,19 @@ spec fn lead_downhill(paths: Paths) -> Bool {
   }
 }
 
+spec fn unreached(legs: [Leg], paths: Paths) -> Int { legs.count(leg => not paths.has(leg.from)) }
+spec fn sum_of_costs(paths: Paths) -> Int { paths.values().sum(path => path.cost) }
+
+// Another place has a path, or else one is cheaper. That can't go on forever.
+spec fn improves_on(before: Paths, after: Paths, legs: [Leg]) -> Bool {
+  unreached(legs, after) < unreached(legs, before)
+    or (unreached(legs, after) == unreached(legs, before)
+      and sum_of_costs(after) < sum_of_costs(before))
+}
+
 // This is Bellman and Ford's algorithm, which works outward from the ends until no leg helps.
 pub fn cheapest_paths(legs: [Leg], ends: [PlaceId]) -> Paths {
+  claim terminates
   claim are_cheapest(legs, ends, result)
   claim every _, path in result { has_no_loop(path.legs) }
 
@@ -81,10 +92,14 @@ pub fn cheapest_paths(legs: [Leg], ends: [PlaceId]) -> Paths {
   }
 
   loop {
+    decreases (unreached(legs, paths), sum_of_costs(paths))
+
+    spec before = paths
     var is_settled = true
     for at, leg in legs {
       invariant are_routes(legs, ends, paths) and ends_are_free(ends, paths)
       invariant lead_downhill(paths)
+      invariant if is_settled { identical(paths, before) } else { improves_on(before, paths, legs) }
       invariant if is_settled {
         every i in 0..at { is_no_shortcut(legs[i], paths) }
       }
