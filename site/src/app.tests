@@ -1,6 +1,9 @@
 import test_tabs { becomes_true, css, open_blank_tab, open_tab, role }
-import ./rules/fixtures { grid_plan }
+import ./reading { loads, totals }
+import ./rules/fixtures { add, connect, grid_plan, proposed, small, stand }
 import ./rules/formats
+import ./rules/plan { Plan }
+import ./rules/trucks { Truck }
 
 with test_tabs
 
@@ -50,4 +53,28 @@ test "a plan of a hundred places and twenty upgrades gets an answer" {
   expect tab.is_visible("Best found (too many combinations to try them all)")
   tab.click("Use this mix")
   expect tab.is_visible("You have it.")
+}
+
+// The claims say nothing of a sum that overflows, and these pass JavaScript's 2^53 on the way.
+test "the largest entries give exact figures" {
+  var plan = Plan.blank([Truck { ..small, payload: 1, handling: 999.99, gravel_rate: 1000 }], 1000)
+  var here = add(edit plan, stand(999_999))
+  for n in 1..=6 {
+    next = add(edit plan, if n == 6 { :mill } else { :junction })
+    id = connect(edit plan, here, next, 1000)
+    if n == 6 {
+      plan.roads[id].upgrades.push(proposed(:resurface(:sealed), 1_000_000_000))
+    }
+
+    here = next
+  }
+
+  tab = open_blank_tab()
+  tab.store(:local, "timber-haul-plan", formats.write_plan(plan))
+  tab.visit("/")
+
+  // Each load costs 999.99 + 2 × 6,000 × 1,000, and sealing saves it 2 × 1,000 × 999.
+  expect totals(tab) == "$12,000,987,989,000 $0 $0 $12,000,987,989,000"
+  expect loads(tab) == "999,999 999,999 999,999 999,999 999,999 999,999"
+  expect becomes_true(5s, () => tab.is_visible("Cut the total by $1,996,998,002,000"))
 }

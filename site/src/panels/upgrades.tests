@@ -84,3 +84,15 @@ test "when nothing pays, the advice is to build nothing" {
   tab.click("Use this mix")
   expect tab.is_visible("Build nothing.") and totals(tab) == example_totals
 }
+
+test "the advice follows a road's deletion in another tab" {
+  (first, second) = (open_tab("/"), open_tab("/"))
+  expect becomes_true(5s, () => first.is_visible("Cut the total by $114,424"))
+  second.press_in("Gully Track on the map", "enter")
+  second.click("Delete Gully Track")
+
+  // Gravel on that road gained $57,166 by itself.
+  expect becomes_true(5s, () => first.is_visible("Cut the total by $57,258"))
+  first.click("Use this mix")
+  expect first.is_visible("Upgrades gain $57,258") and second.is_visible("2 of 5 switched on")
+}
