@@ -63,7 +63,13 @@ fn stand_costs(outcome: Outcome, timber_value: Rate) -> Map<PlaceId, Int> {
 // Some upgrades, and the plan's total with just those switched on.
 pub data Mix { upgrades: List<UpgradeId>, total: Int }
 
-fn total_with(plan: Plan, chosen: [UpgradeId]) -> Int { Outcome.of(plan.with_only(chosen)).total() }
+fn total_with(plan: Plan, chosen: [UpgradeId]) -> Int {
+  // The claims below call this too, so it has to be tied to the plan's real costs.
+  spec costs = Outcome.of(plan.with_only(chosen))
+  claim result == costs.haul_cost + costs.timber_lost + costs.upgrade_cost
+
+  Outcome.of(plan.with_only(chosen)).total()
+}
 
 // It names only upgrades that are proposed, and using it gives the total that it promises.
 spec fn Mix.is_true_of(self, plan: Plan) -> Bool {

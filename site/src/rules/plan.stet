@@ -125,6 +125,7 @@ pub fn Plan.remove(edit self, item: Item) {
   claim if old @fits_together() { @fits_together() }
 
   // Nothing goes but the item, and the roads that end at it.
+  claim identical(self, Plan { ..old self, places: @places, roads: @roads })
   claim every id: PlaceId {
     @places.has(id) == ((old @places).has(id) and item != :place(id))
   }
@@ -280,7 +281,11 @@ pub fn Plan.toggled(self, id: UpgradeId) -> Plan {
   changed
 }
 
-pub fn Plan.switched_on(self) -> List<UpgradeId> { @upgrade_ids().filter(id => @upgrade(id).is_on) }
+pub fn Plan.switched_on(self) -> List<UpgradeId> {
+  claim every id: UpgradeId { result.has(id) == @is_on(id) }
+
+  @upgrade_ids().filter(id => @upgrade(id).is_on)
+}
 
 // The same plan with just these upgrades switched on.
 pub fn Plan.with_only(self, chosen: [UpgradeId]) -> Plan {
