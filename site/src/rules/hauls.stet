@@ -155,7 +155,6 @@ fn dispatch(plan: Plan, stand: PlaceId, harvest: Harvest, edit atlas: Atlas) -> 
 
   var best: Haul? = none
   for at, truck in plan.trucks {
-    invariant is_atlas_of(plan, atlas)
     invariant if best is some(haul) { is_legal_haul(plan, stand, harvest, haul) }
 
     // No truck that has been tried so far could do better.

@@ -128,7 +128,6 @@ fn try_every_mix(plan: Plan, pause: fn()) -> Mix {
   var best = try_mix(plan, [], pause)
   proof stands_for_its_bits(plan, ids, 0, best)
   for bits in 1..(1 << ids.size) {
-    invariant best.is_true_of(plan)
     invariant every chosen: List<UpgradeId> {
       if bits_of(ids, chosen) < bits { best.is_no_dearer_than(chosen, plan) }
     }
@@ -205,16 +204,8 @@ fn descend(plan: Plan, start: [UpgradeId], pause: fn()) -> Mix {
   ids = plan.upgrade_ids()
   var best = try_mix(plan, start, pause)
   loop {
-    invariant if is_proposed {
-      best.is_true_of(plan) and best.is_no_dearer_than(start, plan)
-    }
-
     current = copy best.upgrades
     for switched in ids {
-      invariant if is_proposed {
-        best.is_true_of(plan) and best.is_no_dearer_than(start, plan)
-      }
-
       mix = try_mix(plan, ids.filter(id => current.has(id) != (id == switched)), pause)
       if mix.beats(best) { best = mix }
     }

@@ -234,12 +234,10 @@ pub fn Plan.upgrade_ids(self) -> List<UpgradeId> {
 
   var ids = List<UpgradeId>()
   for id, road in @roads {
-    invariant ids.all_distinct(one => one)
     invariant every one: UpgradeId { ids.has(one) == (@proposes(one) and not _rest.has(one.road)) }
 
     spec earlier = ids
     for position in 0..road.upgrades.size {
-      invariant ids.all_distinct(one => one)
       invariant every one: UpgradeId {
         ids.has(one) == (earlier.has(one) or (one.road == id and one.position < position))
       }
