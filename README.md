@@ -28,27 +28,69 @@ It opens on an invented plantation. Its trucks and prices are invented too, so p
 
 ## The rules that it keeps
 
-These are **proved**, for every plan, of the dispatches and costs that `Outcome.of` returns:
+### Proved
+
+**Hauls and costs,** for every plan, of what `Outcome.of` returns:
 
 - No loaded truck is sent over a bridge that's too weak for the truck and a full load together, over
   a dirt road in the rains, or over a proposed road that's switched off.
 - Loads are whole numbers, rounded up. They carry the whole harvest, and one fewer wouldn't.
 - Each upgrade that's switched on is charged exactly once, however many stands use it.
-- Every stand is dealt with once. Its route is unbroken, and ends at a mill that it may deliver to.
+- Every stand is dealt with once. Its route is unbroken, has no loop, and ends at a mill, which is
+  the one that was chosen if there is one.
 - No other truck and legal route would cost a stand less. It's stranded only if it has none at all.
-- The haul cost is the sum of the stands' costs.
+  The route search always ends.
+- A road's count is the number of times that a loaded truck crosses it, in each season and in the
+  year. The rows behind the tables and the spreadsheet have those counts, and each stand's truck,
+  loads and cost.
+- The haul cost is the sum of the stands' costs. The timber lost is what the stranded stands are
+  worth, each to the nearest dollar. The total is those two and the upgrades that are on.
 
-The proofs don't cover whether the route search ends. They also share three small helpers with the
-code, which are only tested: what a truck costs on one road, which two places a road joins, and which
-mills a stand may deliver to.
+**Upgrades:**
 
-These are **only tested**:
+- A switch changes nothing in the plan but itself.
+- Each upgrade is appraised once. What it saves is the fall in haul cost and timber lost, and what it
+  gains or loses is exactly the difference that it makes to the total.
+- Using the best mix gives the total that it promises, which is never more than building nothing.
+- When there are few enough upgrades to try them all, no setting of the switches has a lower total.
+  That the limit is 12 is only tested.
 
-- The count of loads on each road, the timber lost and the total.
-- What each upgrade saves, the search for the best mix, and the reasons given for a barred truck.
-- Editing, splitting a road, Undo, saving and files.
-- All that the page shows. Page tests read its figures, tables and map back, and compare them with
-  expected answers. The stands' costs are also compared with a slow model that tries every route.
+**Edits.** A plan is *sound* if each road joins two different places on the map, no two roads join
+the same pair, and each stand's chosen mill is a mill.
+
+- Adding or removing a place or a road, splitting a road at a new place, and setting switches all
+  keep a plan sound, provided that a new stand is bound for a real mill or for none. An unsound file
+  isn't opened.
+- A new road is refused only if it would make the plan unsound.
+- Removing a place removes its roads, and no other road or place.
+- Splitting a road keeps its length, surface and bridge, and the total price of its upgrades.
+
+### Where the proofs stop
+
+- They're about calls that return, and don't rule out a panic, such as a sum that overflows. A page
+  test tries entries near their limits. That the search for the best mix ends is only tested.
+- They take the plan as it's entered, and stop at the figures that the views are given.
+- Those of the best mix assume Stet's models of maps and of pages.
+
+### Checked as it runs
+
+- Each plan is checked to be sound before it's saved, and an edit that fails is stopped. This covers
+  the panels' fields, which write to the plan directly, and Undo. The compiler checks that nothing is
+  saved in another way.
+- Entries and files are checked against each quantity's range.
+
+### Only tested
+
+- That with more than 12 upgrades, no single switch improves the mix that's found.
+- Which stands are named as sharing an upgrade, a road, a junction or a mill, and the reasons given
+  for a barred truck.
+- The rest of each row, such as a route's distance and its mill's name.
+- That splitting a road leaves the haul cost as it was, and the upgrades that a road's panel offers.
+- Undo, saving, and writing files that read back the same.
+- All that the page shows, and that its advice keeps up with the plan. Page tests read its figures,
+  tables and map back, and compare them with expected answers.
+
+The stands' costs are also compared with a slow model that tries every route.
 
 ## Decisions where the brief is silent
 
