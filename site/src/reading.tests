@@ -1,5 +1,14 @@
 // Helpers for the page tests, which read figures back and fill in fields.
-import test_tabs { BrowserTab, css }
+import test_tabs { BrowserTab, css, open_blank_tab }
+import ./rules/formats
+import ./rules/plan { Plan }
+
+pub fn open_with(plan: Plan) -> BrowserTab {
+  tab = open_blank_tab()
+  tab.store(:local, "timber-haul-plan", formats.write_plan(plan))
+  tab.visit("/")
+  tab
+}
 
 // The haul cost, the upgrades, the timber lost and the total.
 pub fn totals(tab: BrowserTab) -> Text { tab.texts(css(".totals .amount")).join(" ") }

@@ -1,5 +1,8 @@
 import test_tabs { css, open_tab }
-import ../reading { click_at, enter, example_totals, middle_of, the_map, totals }
+import ../reading { click_at, enter, example_totals, middle_of, open_with, the_map, totals }
+import ../rules/fixtures { connect, empty_plan }
+import ../rules/places { Spot }
+import ../rules/plan { Plan }
 
 with test_tabs
 
@@ -107,4 +110,21 @@ test "a plan outlasts a reload after the mill that its stands were bound for is 
   tab.reload()
   expect (tab.count(css(".place")), tab.count(css(".road"))) == (11, 11)
   expect totals(tab) == before
+}
+
+// One road leads from a mill to this spot, over a bridge that holds only the small truck.
+fn bridged_road_to(spot: Spot) -> Plan {
+  var plan = empty_plan()
+  (mill, end) = (plan.add_place(:mill, Spot { x: 0, y: 0 }), plan.add_place(:junction, spot))
+  connect(edit plan, mill, end, 10, bridge: 20)
+  plan
+}
+
+test "a stand that's put just beyond a weak bridge has to cross it" {
+  tab = open_with(bridged_road_to(Spot { x: 400, y: 0 }))
+  expect tab.attribute(css(".bridge"), "transform") == "translate(173 -18)"
+  tab.click("Stand")
+  tab.press_in("Road 1 on the map", "enter")
+  expect tab.attribute("Stand 1 on the map", "transform") == "translate(200 -18)"
+  expect tab.texts(css(".sent b")) == ["Small"]
 }
