@@ -1,8 +1,10 @@
 import test_tabs { css, open_tab }
+import ../map/geometry { Curve, Point }
 import ../reading { click_at, enter, example_totals, middle_of, open_with, the_map, totals }
 import ../rules/fixtures { connect, empty_plan }
 import ../rules/places { Spot }
 import ../rules/plan { Plan }
+import ../rules/units { RoadId }
 
 with test_tabs
 
@@ -127,4 +129,22 @@ test "a stand that's put just beyond a weak bridge has to cross it" {
   tab.press_in("Road 1 on the map", "enter")
   expect tab.attribute("Stand 1 on the map", "transform") == "translate(200 -18)"
   expect tab.texts(css(".sent b")) == ["Small"]
+}
+
+test "wherever a road is cut, its bridge stays on the side where it was drawn" {
+  set_time_limit(120s)
+  (x, y) = each((400, 0), (-400, 0), (0, 400), (0, -400), (240, -320), (-320, 240))
+  tab = open_with(bridged_road_to(Spot { x, y }))
+  curve = Curve(RoadId(1), Point { x: 0.0, y: 0.0 }, Point.at(Spot { x, y }))
+  mill = middle_of(tab, "Mill 1")
+  (frame, sign) = (tab.bounding_box(the_map), tab.bounding_box(css(".bridge circle")))
+  bridge = (sign.x + sign.width / 2.0 - frame.x, sign.y + sign.height / 2.0 - frame.y)
+  tab.click("Stand")
+  for distance in [80.0, 165.0, 185.0, 215.0, 235.0, 320.0] {
+    (cut, _) = geometry.travel([curve], distance)
+    click_at(tab, mill.0 + cut.x, mill.1 + cut.y)
+    is_beyond = cut.x.hypot(cut.y) > (bridge.0 - mill.0).hypot(bridge.1 - mill.1)
+    expect tab.texts(css(".sent b")) == [if is_beyond { "Small" } else { "Large" }]
+    tab.click("Undo")
+  }
 }
