@@ -54,6 +54,18 @@ pub fn Curve.beside(self, along: F64, across: F64) -> Point {
   Point { x: middle.x + along * cos - across * sin, y: middle.y + along * sin + across * cos }
 }
 
+// A bridge and the count of loads each move this far from the middle, to make room for the other.
+pub const bridge_offset = 27.0
+
+// Where the road's bridge is drawn, if it has one.
+pub fn Curve.bridge(self) -> Point { @beside(-bridge_offset, 0.0) }
+
+// Whether someone who drives from the start crosses the bridge before they come to this point.
+pub fn Curve.has_bridge_before(self, point: Point) -> Bool {
+  bridge = @bridge()
+  (point.x - bridge.x) * (@end.x - @start.x) + (point.y - bridge.y) * (@end.y - @start.y) > 0.0
+}
+
 pub fn Curve.span(self) -> F64 { @start.distance_to(@end) }
 
 // The point that's about this far along some curves, and the heading there in degrees.

@@ -4,12 +4,9 @@ import ../rules/units { RoadId }
 import ../state/document
 import ../state/viewing
 import ../words
-import ./geometry { Curve }
+import ./geometry { Curve, bridge_offset }
 import ./pointer
 import ./scenery { Creek }
-
-// A bridge and the count of loads each move this far from the middle, to make room for the other.
-const bridge_offset = 27.0
 
 // What lies under a road: its creek, and a band that widens with its traffic.
 pub view RoadBed(id: RoadId, road: Road, curve: Curve, most_loads: Int) {
@@ -17,7 +14,7 @@ pub view RoadBed(id: RoadId, road: Road, curve: Curve, most_loads: Int) {
   live width = if @loads == 0 { 0.0 } else { 11.0 + 17.0 * F64(@loads) / F64(most_loads) }
 
   if road.bridge is not none {
-    at = curve.beside(-bridge_offset, 0.0)
+    at = curve.bridge()
     <g transform="translate({at.x} {at.y}) rotate({curve.degrees()})"><Creek/></g>
   }
   <path class="traffic" d={curve.path()} stroke-width={@width.round()}/>
@@ -73,7 +70,7 @@ pub view RoadSigns(id: RoadId, road: Road, curve: Curve) {
 
 view Bridge(road: Road, curve: Curve) {
   limit = road.planned_limit() else return
-  at = curve.beside(-bridge_offset, 0.0)
+  at = curve.bridge()
 
   <g class="bridge" class.strengthened={limit != road.bridge} transform="translate({at.x} {at.y})">
     <circle r="17"/>

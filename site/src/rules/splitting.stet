@@ -3,9 +3,12 @@ import ./plan { Plan }
 import ./roads { Road, Upgrade, charged, quoted }
 import ./units { PlaceId, RoadId, Tenths }
 
+// One of a road's two parts, named for the end of the road that it keeps.
+pub type Side = from | to
+
 // The two parts are as long as the road was, and their upgrades cost what its did. Returns false,
 // and changes nothing, if the road is too short to divide.
-pub fn split(edit plan: Plan, id: RoadId, at: PlaceId) -> Bool {
+pub fn split(edit plan: Plan, id: RoadId, at: PlaceId, bridge_side: Side) -> Bool {
   spec is_new = every _, road in old plan.roads { road.from != at and road.to != at }
   claim if old plan.fits_together() and is_new { plan.fits_together() }
   claim result == ((old plan.roads).get(id) is some(road) and road.length >= 0.2)
@@ -24,18 +27,27 @@ pub fn split(edit plan: Plan, id: RoadId, at: PlaceId) -> Bool {
   spot = plan.places[at].spot
   before = spot.distance_to(plan.places[whole.from].spot)
   after = spot.distance_to(plan.places[whole.to].spot)
-  (near, far) = if before <= after { (whole.from, whole.to) } else { (whole.to, whole.from) }
-  fraction = if before == after { 0.5 } else { min(before, after) / (before + after) }
-  tenths = whole.length.units
-  length = Tenths.units((F64(tenths) * fraction).round().to_int_clamped(1, tenths / 2))
-  new_id = plan.join(near, at, length) catch _ { panic("the place is new, so it has no roads") }
 
-  // The longer part keeps the name, and the bridge, which was drawn near the road's middle.
-  var longer = Road { ..whole, from: at, to: far, length: whole.length - length }
-  edit shorter = plan.roads[new_id]
-  shorter.surface = whole.surface
-  shorter.upgrades = take_shares(edit longer.upgrades, length.units, tenths)
-  plan.roads[id] = longer
+  // The name stays with the bridge, or else with the longer part. The other part is a new road.
+  keeps_from = if whole.bridge is none { before > after } else { bridge_side is :from }
+  (kept_end, other_end, cut_off) = if keeps_from {
+    (whole.from, whole.to, after)
+  } else {
+    (whole.to, whole.from, before)
+  }
+
+  fraction = if before == after { 0.5 } else { cut_off / (before + after) }
+  tenths = whole.length.units
+  length = Tenths.units((F64(tenths) * fraction).round().to_int_clamped(1, tenths - 1))
+  new_id = plan.join(other_end, at, length) catch _ {
+    panic("the place is new, so it has no roads")
+  }
+
+  var kept = Road { ..whole, from: at, to: kept_end, length: whole.length - length }
+  edit added = plan.roads[new_id]
+  added.surface = whole.surface
+  added.upgrades = take_shares(edit kept.upgrades, length.units, tenths)
+  plan.roads[id] = kept
   true
 }
 
@@ -59,12 +71,12 @@ fn take_shares(edit upgrades: List<Upgrade>, part: Int, whole: Int) -> List<Upgr
 }
 
 // No kilometer or bridge is lost, and no upgrade comes to be charged twice.
-spec fn are_parts_of(whole: Road, longer: Road, shorter: Road) -> Bool {
-  longer.length.units + shorter.length.units == whole.length.units
-    and longer.surface == whole.surface
-    and shorter.surface == whole.surface
-    and longer.bridge == whole.bridge
-    and shorter.bridge is none
-    and charged(longer.upgrades) + charged(shorter.upgrades) == charged(whole.upgrades)
-    and quoted(longer.upgrades) + quoted(shorter.upgrades) == quoted(whole.upgrades)
+spec fn are_parts_of(whole: Road, kept: Road, added: Road) -> Bool {
+  kept.length.units + added.length.units == whole.length.units
+    and kept.surface == whole.surface
+    and added.surface == whole.surface
+    and kept.bridge == whole.bridge
+    and added.bridge is none
+    and charged(kept.upgrades) + charged(added.upgrades) == charged(whole.upgrades)
+    and quoted(kept.upgrades) + quoted(added.upgrades) == quoted(whole.upgrades)
 }

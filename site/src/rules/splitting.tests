@@ -2,14 +2,14 @@ import ./fixtures { connect, empty_plan, proposed, random_plan }
 import ./outcome { Outcome }
 import ./places { Spot }
 
-test "the length and the prices are shared, and the longer part has the bridge" {
+test "the length and the prices are shared, and one part has the bridge" {
   var plan = empty_plan()
   west = plan.add_place(:junction, Spot { x: 0, y: 0 })
   east = plan.add_place(:mill, Spot { x: 400, y: 0 })
   upgrades = [proposed(:build, 1001), proposed(:strengthen(50), 70)]
   id = connect(edit plan, west, east, 10, :dirt, bridge: 20, upgrades)
   middle = plan.add_place(:junction, Spot { x: 300, y: 0 })
-  expect split(edit plan, id, middle)
+  expect split(edit plan, id, middle, :from)
   expect plan.roads.values() == [
     Road {
       name: "Road 1",
@@ -31,12 +31,12 @@ test "the length and the prices are shared, and the longer part has the bridge" 
   ]
 }
 
-test "a junction on a road changes no cost" (seed: u64) {
+test "a junction on a road changes no cost" (seed: u64, bridge_side: Side) {
   var plan = random_plan(seed)
   id = plan.roads.keys().first() else return
   before = Outcome.of(plan)
   junction = plan.add_place(:junction, Spot { x: 50, y: 0 })
-  expect split(edit plan, id, junction) and plan.is_sound()
+  expect split(edit plan, id, junction, bridge_side) and plan.is_sound()
   after = Outcome.of(plan)
   expect (after.haul_cost, after.total()) == (before.haul_cost, before.total())
 }
@@ -48,10 +48,10 @@ test "the shortest road isn't divided, and the next shortest is" {
   id = connect(edit plan, west, east, 0.1)
   middle = plan.add_place(:junction, Spot { x: each(0, 200, 400), y: 0 })
   before = copy plan
-  expect not split(edit plan, id, middle)
+  expect not split(edit plan, id, middle, :from)
   expect plan == before
 
   plan.roads[id].length = 0.2
-  expect split(edit plan, id, middle)
+  expect split(edit plan, id, middle, :from)
   expect plan.roads.values().map(road => road.length.units) == [1, 1]
 }

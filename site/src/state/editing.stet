@@ -1,9 +1,10 @@
 // The edits that add things to the map or take them off it.
 import widgets/toasts
+import ../map/geometry { Curve, Point }
 import ../rules/places { Harvest, Kind, Spot }
-import ../rules/plan { Item }
+import ../rules/plan { Item, Plan }
 import ../rules/splitting
-import ../rules/units { PlaceId }
+import ../rules/units { PlaceId, RoadId }
 import ./document
 import ./viewing
 
@@ -50,10 +51,18 @@ fn add_place(kind: Kind, under: Item?, spot: Spot) {
   document.change(it => {
     id = it.add_place(kind, spot)
     viewing.select(:place(id))
-    if under is some(:road(road)) and not splitting.split(edit it, road, id) {
+    if under is some(:road(road)) and not split_as_drawn(edit it, road, id) {
       toasts.show("That road is too short to divide, so the new place isn't joined to it.")
     }
   })
+}
+
+// The bridge stays on the side of the cut where the planner saw it.
+fn split_as_drawn(edit plan: Plan, id: RoadId, at: PlaceId) -> Bool {
+  road = plan.roads[id]
+  curve = Curve(id, Point.at(plan.places[road.from].spot), Point.at(plan.places[road.to].spot))
+  cut = Point.at(plan.places[at].spot)
+  splitting.split(edit plan, id, at, if curve.has_bridge_before(cut) { :from } else { :to })
 }
 
 pub fn start_road(place: PlaceId?) { @started_at = place }
