@@ -63,7 +63,8 @@ the same pair, and each stand's chosen mill is a mill.
   isn't opened.
 - A new road is refused only if it would make the plan unsound.
 - Removing a place removes its roads, and no other road or place.
-- Splitting a road keeps its length, surface and bridge, and the total price of its upgrades.
+- Splitting a road keeps its length, surface and bridge, and the total price of its upgrades. The
+  parts lead to the road's two ends, and both need any building or resurfacing that it did.
 
 ### Where the proofs stop
 
@@ -85,7 +86,8 @@ the same pair, and each stand's chosen mill is a mill.
 - Which stands are named as sharing an upgrade, a road, a junction or a mill, and the reasons given
   for a barred truck.
 - The rest of each row, such as a route's distance and its mill's name.
-- That splitting a road leaves the haul cost as it was, and the upgrades that a road's panel offers.
+- That splitting a road leaves the haul cost as it was, and the bridge on the side where it was drawn.
+- The upgrades that a road's panel offers.
 - Undo, saving, and writing files that read back the same.
 - All that the page shows, and that its advice keeps up with the plan. Page tests read its figures,
   tables and map back, and compare them with expected answers.

@@ -1,6 +1,6 @@
 // Cuts a road in two, at a place that has been put on it.
 import ./plan { Plan }
-import ./roads { Road, Upgrade, charged, quoted }
+import ./roads { Road, Upgrade, Work, charged, quoted }
 import ./units { PlaceId, RoadId, Tenths }
 
 // One of a road's two parts, named for the end of the road that it keeps.
@@ -20,6 +20,13 @@ pub fn split(edit plan: Plan, id: RoadId, at: PlaceId, bridge_side: Side) -> Boo
   claim every other, road in plan.roads {
     (old plan.roads).has(other) or are_parts_of((old plan.roads)[id], plan.roads[id], road)
   }
+
+  claim every other, road in plan.roads {
+    (old plan.roads).has(other)
+      or meet_at(at, (old plan.roads)[id], plan.roads[id], road, bridge_side)
+  }
+
+  claim identical(plan, Plan { ..old plan, roads: plan.roads })
 
   whole = copy plan.roads[id]
   if whole.length < 0.2 { return false }
@@ -55,6 +62,7 @@ pub fn split(edit plan: Plan, id: RoadId, at: PlaceId, bridge_side: Side) -> Boo
 fn take_shares(edit upgrades: List<Upgrade>, part: Int, whole: Int) -> List<Upgrade> {
   claim quoted(upgrades) + quoted(result) == quoted(old upgrades)
   claim charged(upgrades) + charged(result) == charged(old upgrades)
+  claim share_the_jobs(old upgrades, upgrades, result)
 
   var shares = List<Upgrade>()
   for edit upgrade in upgrades {
@@ -79,4 +87,22 @@ spec fn are_parts_of(whole: Road, kept: Road, added: Road) -> Bool {
     and added.bridge is none
     and charged(kept.upgrades) + charged(added.upgrades) == charged(whole.upgrades)
     and quoted(kept.upgrades) + quoted(added.upgrades) == quoted(whole.upgrades)
+    and share_the_jobs(whole.upgrades, kept.upgrades, added.upgrades)
+}
+
+// Both parts need the work that the road did, so neither comes to be built or resurfaced for
+// nothing. Only a bridge's upgrades aren't shared.
+spec fn share_the_jobs(whole: [Upgrade], kept: [Upgrade], added: [Upgrade]) -> Bool {
+  jobs(kept) == jobs(whole)
+    and jobs(added) == jobs(whole.filter(one => one.work is not :strengthen(_)))
+}
+
+spec fn jobs(upgrades: [Upgrade]) -> [(Work, Bool)] { upgrades.map(one => (one.work, one.is_on)) }
+
+// The parts lead from the cut to the road's two ends, with any bridge on the side that was given.
+spec fn meet_at(cut: PlaceId, whole: Road, kept: Road, added: Road, bridge_side: Side) -> Bool {
+  keeps_from = kept.joins(whole.from, cut) and added.joins(cut, whole.to)
+  keeps_to = added.joins(whole.from, cut) and kept.joins(cut, whole.to)
+  if whole.bridge is none { return keeps_from or keeps_to }
+  if bridge_side is :from { keeps_from } else { keeps_to }
 }
