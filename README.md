@@ -41,8 +41,8 @@ It opens on an invented plantation. Its trucks and prices are invented too, so p
 - No other truck and legal route would cost a stand less. It's stranded only if it has none at all.
   The route search always ends.
 - A road's count is the number of times that a loaded truck crosses it, in each season and in the
-  year. The rows behind the tables and the spreadsheet have those counts, and each stand's truck,
-  loads and cost.
+  year. The rows behind the tables and the spreadsheet have those counts, each road's length and
+  bridge limit, and each stand's name, truck, loads and cost.
 - The haul cost is the sum of the stands' costs. The timber lost is what the stranded stands are
   worth, each to the nearest dollar. The total is those two and the upgrades that are on.
 
@@ -62,7 +62,9 @@ the same pair, and each stand's chosen mill is a mill.
   keep a plan sound, provided that a new stand is bound for a real mill or for none. An unsound file
   isn't opened.
 - A new road is refused only if it would make the plan unsound.
-- Removing a place removes its roads, and no other road or place.
+- Removing a place removes its roads and frees the stands that were bound for it. It changes no other
+  road or place.
+- Taking a bridge away drops its upgrades, and doesn't open a road that's unbuilt or closed.
 - Splitting a road keeps its length, surface and bridge, and the total price of its upgrades. The
   parts lead to the road's two ends, and both need any building or resurfacing that it did.
 

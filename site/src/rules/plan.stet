@@ -130,6 +130,13 @@ pub fn Plan.remove(edit self, item: Item) {
     @places.has(id) == ((old @places).has(id) and item != :place(id))
   }
 
+  // The other places are as they were, except that none is bound for a mill that has gone.
+  claim every id, place in @places {
+    was = (old @places)[id]
+    place == if item is :place(gone) { unbound(was, gone) } else { was }
+  }
+
+  claim every id, _ in @roads { (old @roads).has(id) }
   claim every id, road in old @roads {
     is_gone = item == :road(id) or item == :place(road.from) or item == :place(road.to)
     if is_gone { not @roads.has(id) } else { @roads.get(id) == road }

@@ -37,11 +37,14 @@ pub fn stand_rows(plan: Plan, outcome: Outcome) -> List<StandRow> {
   claim result.size == outcome.dispatches.size
   claim every i, one in outcome.dispatches {
     row = result[i]
-    row.id == Int(one.stand) and row.tonnes == one.harvest.tonnes and match one.haul {
-      some(haul) =>
-        row.truck == haul.truck.name and row.loads == haul.loads and row.cost == haul.cost
-      none => row.truck is none and row.loads == 0 and row.cost is none
-    }
+    row.id == Int(one.stand)
+      and row.name == plan.places[one.stand].name
+      and row.tonnes == one.harvest.tonnes
+      and match one.haul {
+        some(haul) =>
+          row.truck == haul.truck.name and row.loads == haul.loads and row.cost == haul.cost
+        none => row.truck is none and row.loads == 0 and row.cost is none
+      }
   }
 
   outcome.dispatches.map(one => StandRow {
@@ -64,6 +67,8 @@ pub fn road_rows(plan: Plan, outcome: Outcome) -> List<RoadRow> {
     row = result[i]
     row.id == Int(id)
       and row.name == plan.roads[id].name
+      and row.length == plan.roads[id].length
+      and row.bridge == plan.roads[id].planned_limit()
       and row.dry == outcome.tally(id, :dry)
       and row.rains == outcome.tally(id, :rains)
       and row.loads == row.dry + row.rains

@@ -39,6 +39,17 @@ pub fn Road.joins(self, a: PlaceId, b: PlaceId) -> Bool {
 
 // Its proposals go too, so that nobody is charged for strengthening a bridge that isn't there.
 pub fn Road.remove_bridge(edit self) {
+  claim self == Road { ..old self, bridge: none, upgrades: @upgrades }
+  claim every upgrade in @upgrades { upgrade.work is not :strengthen(_) }
+  claim charged(@upgrades) <= charged(old @upgrades)
+
+  // A road that was unbuilt, or closed in the rains, still is, and no other comes to be.
+  claim every season: Season {
+    every weight: units.Tenths {
+      @is_safe(weight, season) == Road { ..old self, bridge: none }.is_safe(weight, season)
+    }
+  }
+
   @bridge = none
   @upgrades.retain(upgrade => upgrade.work is not :strengthen(_))
 }
