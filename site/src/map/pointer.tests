@@ -77,3 +77,10 @@ test "resizing the window keeps the planner's zoom" {
   tab.resize(1400, 900)
   expect middle_of(tab, "Three Ways") == before
 }
+
+test "flipping a switch with the stand tool in hand adds no stand" {
+  tab = open_tab("/")
+  tab.click("Stand")
+  tab.click("Gravel Gully Track, on the map")
+  expect totals(tab) == "$797,740 $63,000 $0 $860,740"
+}
