@@ -84,3 +84,25 @@ test "flipping a switch with the stand tool in hand adds no stand" {
   tab.click("Gravel Gully Track, on the map")
   expect totals(tab) == "$797,740 $63,000 $0 $860,740"
 }
+
+test "whatever is in hand, pressing a control on the map does just what its key does" {
+  set_time_limit(120s)
+  tool = each(editing.Tool.all)
+  (by_pointer, by_key) = (open_tab("/"), open_tab("/", browser: "other"))
+  for tab in [by_pointer, by_key] {
+    tab.set_frame_rate(1)
+    tab.click(tool.label)
+    tab.press_in("High Saddle on the map", "enter")
+  }
+
+  for control in [
+    "Build Skyline Link, on the map",
+    "65 t bridge on River Road, on the map",
+    "Rains",
+    "Show all",
+  ] {
+    by_pointer.click(control)
+    by_key.press_in(control, "enter")
+    expect by_pointer.texts(css("main")) == by_key.texts(css("main"))
+  }
+}
