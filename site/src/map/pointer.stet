@@ -9,11 +9,13 @@ import ./geometry { Curve, Point }
 
 var pointers = Pointers.new()
 
+type Target = ground | item(Item) | switch
+
 // A mark notes itself here as a press bubbles through it, on its way up to the map.
-var under_press: Item? = none
+var under_press = Target.ground
 
 // What the current gesture began on.
-var held: Item? = none
+var held = Target.ground
 
 // A place that's being dragged. The plan changes only when it's let go, so that's one step to undo.
 var dragged: (PlaceId, Point)? = none
@@ -33,10 +35,11 @@ pub fn curve_of(id: RoadId) -> Curve {
   Curve(id, position(road.from), position(road.to))
 }
 
-pub fn note_press_on(item: Item) { @under_press = item }
+pub fn note_press_on(item: Item) { @under_press = :item(item) }
+pub fn note_press_on_switch() { @under_press = :switch }
 
 pub fn press(event: PointerEvent) {
-  target = @under_press.take()
+  target = replace(edit @under_press, :ground)
   if event.button != 0 { return }
 
   // A finger doesn't take the focus by itself, and a field keeps its entry only when it's left.
@@ -62,7 +65,14 @@ pub fn move(event: PointerEvent) {
 
 pub fn lift(event: PointerEvent) {
   point = camera.point_under(event.x, event.y)
-  if @pointers.lift(event) { editing.use_tool(@held, point.spot()) }
+  if @pointers.lift(event) {
+    match @held {
+      :ground => editing.use_tool(none, point.spot())
+      :item(item) => editing.use_tool(item, point.spot())
+      :switch => {}  // It hears its own click.
+    }
+  }
+
   if @is_dragging_road { editing.end_road(place_near(point)) }
   if @dragged is some((id, dropped_at)) { put(id, dropped_at) }
   abandon()
@@ -75,7 +85,7 @@ pub fn cancel(event: PointerEvent) {
 
 pub fn abandon() {
   if @is_dragging_road { editing.end_road(none) }
-  (@held, @dragged, @is_dragging_road) = (none, none, false)
+  (@held, @dragged, @is_dragging_road) = (:ground, none, false)
 }
 
 // A key on the map itself. Enter uses the tool in the middle of the frame.
@@ -117,7 +127,7 @@ table arrow_step(key: Str) -> (F64, F64)? {
 fn put(id: PlaceId, point: Point) { document.change_place(id, it => it.spot = point.spot()) }
 
 fn held_place() -> PlaceId? {
-  if @held is some(:place(id)) and document.plan.places.has(id) { id } else { none }
+  if @held is :item(:place(id)) and document.plan.places.has(id) { id } else { none }
 }
 
 // A dragged road snaps to a place that's within about the width of a stand.

@@ -5,6 +5,7 @@ import ../rules/units { RoadId }
 import ../state/document
 import ../words
 import ./geometry { Curve }
+import ./pointer
 
 const row_height = 30.0
 
@@ -20,6 +21,7 @@ pub view Switches(id: RoadId, road: Road, curve: Curve) {
       tabindex="0"
       aria-checked={upgrade.is_on}
       aria-label="{words.upgrade(upgrade.work, road.name)}, on the map"
+      on.pointerdown={pointer.note_press_on_switch()}
       on.click={document.toggle(which)}
       on.keydown.enter={document.toggle(which)}
       on.keydown.space.prevent={document.toggle(which)}
