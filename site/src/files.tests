@@ -79,3 +79,15 @@ test "the page goes on working when the browser can't save" {
   expect totals(tab) == "$797,740 $63,000 $0 $860,740"
   expect tab.is_visible("This browser couldn't save your changes. Download the plan to keep them.")
 }
+
+test "the planner is asked before their trucks are replaced, though the map is blank" {
+  tab = open_tab("/")
+  tab.click("New")
+  tab.click("Blank map")
+  tab.click(role(:tab, "Trucks"))
+  tab.click(css("summary", showing: "Semi"))
+  enter(tab, "Payload", "31")
+  tab.click("New")
+  tab.click("Example plantation")
+  expect tab.is_visible("Replace your plan?")
+}
