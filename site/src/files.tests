@@ -1,5 +1,6 @@
 import test_tabs { css, open_blank_tab, open_tab, role }
-import ./reading { click_at, enter, example_totals, loads, totals }
+import ./reading { click_at, enter, example_totals, loads, open_with, totals }
+import ./rules/fixtures
 
 with test_tabs
 
@@ -90,4 +91,30 @@ test "the planner is asked before their trucks are replaced, though the map is b
   tab.click("New")
   tab.click("Example plantation")
   expect tab.is_visible("Replace your plan?")
+}
+
+test "whatever the planner entered, and whatever replaces it, it stays unless they agree" {
+  set_time_limit(120s)
+  sample = example.plantation()
+  var plan = Plan.blank(sample.trucks, sample.timber_value)
+  match each(0..3) {
+    0 => _ = fixtures.add(edit plan, :mill)
+    1 => plan.trucks[0].payload = 15
+    else => plan.timber_value = 20
+  }
+
+  tab = open_with(plan)
+  choice = each("Blank map", "Example plantation", "Open")
+  if choice == "Open" {
+    tab.add_file("plan.json", "application/json", formats.write_plan(fixtures.empty_plan()).bytes)
+    tab.type(css("input[type=file]"), "plan.json")
+  } else {
+    tab.click("New")
+    tab.click(choice)
+  }
+
+  if tab.is_visible("Replace your plan?") { tab.click("Cancel") }
+  tab.click("Download")
+  tab.click("The plan, to open later")
+  expect formats.read_plan(tab.downloads()[0].text()) == plan
 }
