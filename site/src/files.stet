@@ -18,9 +18,7 @@ pub view FileButtons() {
     view label() {
       <Icon name={icons.file_plus}/><span class="wide-only">"New"</span>
     }
-    <MenuItem on.click={start_with(Plan.blank(document.plan.trucks, document.plan.timber_value))}>
-      "Blank map"
-    </MenuItem>
+    <MenuItem on.click={start_with(cleared(document.plan))}>"Blank map"</MenuItem>
     <MenuItem on.click={start_with(example.plantation())}>"Example plantation"</MenuItem>
   </Menu>
   <uploads.FileButton
@@ -63,10 +61,8 @@ action open(file: File) {
 action start_with(plan: Plan) {
   restart if running
 
-  is_own_work =
-    not document.plan.places.is_empty() and document.plan.with_only([]) != example.plantation()
   detail = "Undo can bring it back, until you close or reload this page."
-  if is_own_work
+  if loses_work(document.plan, plan)
       and not await dialog.confirm("Replace your plan?", detail: detail, accept: "Replace") {
     return
   }
@@ -76,3 +72,13 @@ action start_with(plan: Plan) {
   document.change(it => it = plan)
   camera.show_all()
 }
+
+fn loses_work(current: Plan, replacement: Plan) -> Bool {
+  sample = example.plantation()
+  if not current.places.is_empty() { return current.with_only([]) != sample }
+
+  // A blank map still has its trucks and its timber's value.
+  current != cleared(sample) and current != cleared(replacement)
+}
+
+fn cleared(plan: Plan) -> Plan { Plan.blank(plan.trucks, plan.timber_value) }
