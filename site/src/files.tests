@@ -79,6 +79,12 @@ test "the page goes on working when the browser can't save" {
   tab.click("Gravel Gully Track")
   expect totals(tab) == "$797,740 $63,000 $0 $860,740"
   expect tab.is_visible("This browser couldn't save your changes. Download the plan to keep them.")
+
+  // Once there's room again, the next save has both changes.
+  tab.set_storage_full(false)
+  tab.click("Build Skyline Link")
+  tab.reload()
+  expect tab.is_visible("2 of 6 switched on")
 }
 
 test "the planner is asked before their trucks are replaced, though the map is blank" {
@@ -117,4 +123,20 @@ test "whatever the planner entered, and whatever replaces it, it stays unless th
   tab.click("Download")
   tab.click("The plan, to open later")
   expect formats.read_plan(tab.downloads()[0].text()) == plan
+}
+
+test "a tab that couldn't save doesn't later erase what another tab has saved" {
+  first = open_tab("/")
+  first.set_storage_full(true)
+  first.click("Gravel Gully Track")
+  first.set_storage_full(false)
+  second = open_tab("/")
+  second.click("Build Skyline Link")
+  first.click("Gravel Saddle Track")
+  second.reload()
+  expect second.is_checked("Build Skyline Link")
+  expect first.is_checked("Gravel Gully Track") and first.is_checked("Gravel Saddle Track")
+  expect first.is_visible(
+    "This browser couldn't save your changes. Download the plan to keep them."
+  )
 }
