@@ -38,7 +38,8 @@ pub live storage_problem: Text? = if @saved.has_failed {
 fn save(next: Plan) {
   require next.is_sound()
 
-  @saved.set(next)
+  // Unlike `set`, this won't erase what another tab saved while this one couldn't.
+  @saved.change(it => it = next)
 }
 
 // Every edit comes through here, as one step that can be undone.
