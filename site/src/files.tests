@@ -140,3 +140,13 @@ test "a tab that couldn't save doesn't later erase what another tab has saved" {
     "This browser couldn't save your changes. Download the plan to keep them."
   )
 }
+
+// A test can't kill its browser, so this looks in the one area that outlasts that.
+test "each edit is saved where a crash won't take it" {
+  tab = open_tab("/")
+  for (step, count) in [("Gravel Gully Track", 1), ("Undo", 0), ("Redo", 1)] {
+    tab.click(step)
+    saved = formats.read_plan(tab.stored(:unsent, "timber-haul-plan") else "")
+    expect saved.map(plan => plan.switched_on().size) == count
+  }
+}
