@@ -1,4 +1,4 @@
-import test_tabs { css, open_blank_tab, open_tab, role }
+import test_tabs { TabStorageArea, css, open_blank_tab, open_tab, role }
 import ./reading { click_at, enter, example_totals, loads, open_with, totals }
 import ./rules/fixtures
 
@@ -64,9 +64,9 @@ test "the planner is asked before their work is replaced, and can still undo tha
 }
 
 test "the page says so if the saved plan can't be read" {
-  tab = open_blank_tab()
-  tab.store(:local, "timber-haul-plan", "damaged")
-  tab.visit("/")
+  tab = open_tab("/")
+  tab.store(each(TabStorageArea.unsent, TabStorageArea.local), "timber-haul-plan", "damaged")
+  tab.reload()
   expect tab.is_visible(
     "The plan that was saved in this browser couldn't be read, so this is the example."
   )
@@ -149,4 +149,20 @@ test "each edit is saved where a crash won't take it" {
     saved = formats.read_plan(tab.stored(:unsent, "timber-haul-plan") else "")
     expect saved.map(plan => plan.switched_on().size) == count
   }
+}
+
+test "a plan that an earlier version saved is opened, until it's edited or replaced" {
+  tab = open_blank_tab()
+  tab.store(:local, "timber-haul-plan", formats.write_plan(fixtures.shared_bridge_plan()))
+  tab.visit("/")
+  expect totals(tab) == "$850 $0 $0 $850"
+  is_replaced = each(false, true)
+  if is_replaced {
+    for step in ["New", "Example plantation", "Replace"] { tab.click(step) }
+  } else {
+    tab.click("50 t bridge on Road 3")
+  }
+
+  tab.reload()
+  expect totals(tab) == if is_replaced { example_totals } else { "$560 $250 $0 $810" }
 }

@@ -1,12 +1,12 @@
 // Helpers for the page tests, which read figures back and fill in fields.
-import test_tabs { BrowserTab, css, open_blank_tab }
+import test_tabs { BrowserTab, css, open_tab }
 import ./rules/formats
 import ./rules/plan { Plan }
 
 pub fn open_with(plan: Plan) -> BrowserTab {
-  tab = open_blank_tab()
-  tab.store(:local, "timber-haul-plan", formats.write_plan(plan))
-  tab.visit("/")
+  tab = open_tab("/")
+  tab.store(:unsent, "timber-haul-plan", formats.write_plan(plan))
+  tab.reload()
   tab
 }
 

@@ -11,23 +11,29 @@ import ../rules/units { PlaceId, RoadId }
 
 var history = History<Plan>.new(max_steps: 200)
 
-// After another tab has saved, Undo here would erase its work.
+// Where earlier versions of the page kept the plan. It's only read.
+live earlier = storage.slot("timber-haul-plan", example.plantation(), from_text: formats.read_plan)
+
+// Only `:unsent` outlasts a crash. After another tab has saved, Undo here would erase its work.
 live saved = storage.slot(
   "timber-haul-plan",
   example.plantation(),
   from_text: formats.read_plan,
+  area: :unsent,
   shows_notice: false,
   on.outside_change: @history.clear(),
 )
 
-pub live plan = @saved.value
+live has_saved = @saved.found is not none or @saved.is_unreadable
+
+pub live plan = if @has_saved { @saved.value } else { @earlier.value }
 pub live costs = Outcome.of(@plan)
 pub live can_undo = @history.can_undo()
 pub live can_redo = @history.can_redo()
 
 pub live storage_problem: Text? = if @saved.has_failed {
   "This browser couldn't save your changes. Download the plan to keep them."
-} else if @saved.is_unreadable {
+} else if @saved.is_unreadable or (not @has_saved and @earlier.is_unreadable) {
   "The plan that was saved in this browser couldn't be read, so this is the example."
 } else {
   none
