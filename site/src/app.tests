@@ -78,3 +78,11 @@ test "the largest entries give exact figures" {
   expect loads(tab) == "999,999 999,999 999,999 999,999 999,999 999,999"
   expect becomes_true(5s, () => tab.is_visible("Cut the total by $1,996,998,002,000"))
 }
+
+test "a harvest that's being typed isn't lost when a tablet is turned" {
+  tab = open_tab("/")
+  tab.click("Owl Spur on the map")
+  tab.type("Harvest", "700")
+  tab.resize(800, 1280)
+  expect tab.has_text("Owl Spur on the map", "700 t · dry")
+}
