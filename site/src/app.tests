@@ -86,3 +86,21 @@ test "a harvest that's being typed isn't lost when a tablet is turned" {
   tab.resize(800, 1280)
   expect tab.has_text("Owl Spur on the map", "700 t · dry")
 }
+
+test "however a field comes to be left or taken away, what was typed in it is kept" {
+  set_time_limit(120s)
+  (width, height) = each((1280, 800), (800, 1280))
+  tab = open_tab("/")
+  tab.resize(width, height)
+  tab.press_in("River Road on the map", "enter")
+  tab.type("Bridge limit", "12")
+  match each(0..5) {
+    0 => tab.resize(height, width)
+    1 => tab.reload()
+    2 => tab.press("tab")
+    3 => tab.tap("Back to the plan")
+    else => tab.click("Help")
+  }
+
+  expect tab.texts(css(".bridge")) == ["12t", "45t"]
+}
