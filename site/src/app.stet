@@ -25,7 +25,17 @@ view Page() {
   task follow_window {
     loop {
       await Window.wait_for(["resize"])
+      if @is_narrow == window_is_narrow() { continue }
+      leave_field()
+      await next_draw()
       @is_narrow = window_is_narrow()
+    }
+  }
+
+  task keep_last_entry {
+    loop {
+      await Window.wait_for(["beforeunload", "pagehide"])
+      leave_field()
     }
   }
 
@@ -56,6 +66,9 @@ view Page() {
     <tooltips.Tooltips/>
   </div>
 }
+
+// A field keeps its entry when it loses the focus, but not if it's just taken away.
+fn leave_field() { Window.focus("map") }
 
 fn window_is_narrow() -> Bool { Window.size().0 < 920 }
 
