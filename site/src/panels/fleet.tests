@@ -49,3 +49,9 @@ test "trucks can be copied and removed, but one has to stay" {
   expect tab.texts(css("summary")) == ["Truck 1 Carries 14 t · 24 t on a bridge"]
   expect tab.is_disabled("Remove Truck 1")
 }
+
+test "a double click removes one truck" {
+  tab = open_truck("Rigid")
+  tab.double_click("Remove Rigid")
+  expect tab.texts(css("summary b")) == ["Semi", "B-double"]
+}
