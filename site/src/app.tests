@@ -1,9 +1,10 @@
 import test_tabs { becomes_true, css, open_blank_tab, open_tab, role }
-import ./reading { loads, totals }
-import ./rules/fixtures { add, connect, grid_plan, proposed, small, stand }
+import ./reading { loads, open_with, totals }
+import ./rules/fixtures { add, connect, grid_plan, proposed, shared_bridge_plan, small, stand }
 import ./rules/formats
 import ./rules/plan { Plan }
 import ./rules/trucks { Truck }
+import ./rules/units { RoadId }
 
 with test_tabs
 
@@ -103,4 +104,31 @@ test "however a field comes to be left or taken away, what was typed in it is ke
   }
 
   expect tab.texts(css(".bridge")) == ["12t", "45t"]
+}
+
+test "whatever a double click removes, one Undo brings it all back" {
+  set_time_limit(120s)
+  var plan = shared_bridge_plan()
+  plan.copy_truck(0)
+  plan.roads[RoadId(3)].upgrades += [
+    proposed(:resurface(:sealed), 1), proposed(:build, 1), proposed(:strengthen(60), 1),
+  ]
+  tab = open_with(plan)
+  button = each(
+    "Withdraw: 50 t bridge",
+    "Withdraw: Seal",
+    "It's already built",
+    "Delete Road 3",
+    "Remove Small",
+  )
+  if button == "Remove Small" {
+    tab.click(role(:tab, "Trucks"))
+    tab.click(css("summary", showing: "Small"))
+  } else {
+    tab.press_in("Road 3 on the map", "enter")
+  }
+
+  tab.double_click(button)
+  tab.click("Undo")
+  expect tab.is_disabled("Undo")
 }
