@@ -47,7 +47,7 @@ view TruckCard(position: Size, truck: Truck) {
       <RemoveButton
         label="Remove {truck.name}"
         disabled={document.plan.trucks.size == 1}
-        on.click={document.change(it => _ = it.trucks.remove(position))}
+        on.remove={document.change(it => _ = it.trucks.remove(position))}
       />
     </footer>
   </details>

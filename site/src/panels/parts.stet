@@ -16,12 +16,19 @@ pub view Heading(kind: Str, name: Str) {
       <Icon name={icons.arrow_left}/>
     </button>
     <hgroup><p>{kind}</p><h2>{name}</h2></hgroup>
-    <RemoveButton label="Delete {name}" on.click={editing.delete_selected()}/>
+    <RemoveButton label="Delete {name}" on.remove={editing.delete_selected()}/>
   </header>
 }
 
-pub view RemoveButton(label: Str, ...button) {
-  <button class="ghost icon" aria-label={label} data-tip={label} ...>
+// By the second press of a double click, the next row has moved up into this one's place.
+pub view RemoveButton(label: Str, on.remove, ...button) {
+  <button
+    class="ghost icon"
+    aria-label={label}
+    data-tip={label}
+    on.click={if event.click_count <= 1 { on.remove() }}
+    ...
+  >
     <Icon name={icons.trash_2}/>
   </button>
 }

@@ -88,7 +88,7 @@ view QuoteFields(id: UpgradeId, upgrade: Upgrade) {
     if upgrade.work is :build {
       <button on.click={withdraw()}>"It's already built"</button>
     } else {
-      <RemoveButton label="Withdraw: {words.work(upgrade.work)}" on.click={withdraw()}/>
+      <RemoveButton label="Withdraw: {words.work(upgrade.work)}" on.remove={withdraw()}/>
     }
   </div>
 }
