@@ -55,3 +55,11 @@ test "a double click removes one truck" {
   tab.double_click("Remove Rigid")
   expect tab.texts(css("summary b")) == ["Semi", "B-double"]
 }
+
+test "one truck's half-typed weight doesn't land on another, when a second tab removes a truck" {
+  (first, second) = (open_truck("Semi"), open_truck("Rigid"))
+  first.type("Payload", "24")
+  second.click("Remove Rigid")
+  first.press("enter")
+  expect first.texts(css("summary")).has("B-double Carries 42 t · 63 t on a bridge")
+}
