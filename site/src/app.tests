@@ -132,3 +132,31 @@ test "whatever a double click removes, one Undo brings it all back" {
   tab.click("Undo")
   expect tab.is_disabled("Undo")
 }
+
+test "nothing that was being typed lands in a plan that another tab has opened" {
+  set_time_limit(120s)
+  (item, field) = each(
+    ("Cloud Ridge", "Name"),
+    ("Cloud Ridge", "Harvest"),
+    ("River Road", "Length"),
+    ("River Road", "Bridge limit"),
+    ("River Road", "Price"),
+    ("Trucks", "Timber is worth"),
+  )
+  tab = open_tab("/")
+  if item == "Trucks" {
+    tab.click(role(:tab, item))
+  } else {
+    tab.press_in("{item} on the map", "enter")
+  }
+
+  tab.type(field, "99")
+
+  // This has the same fields under the same ids, so the panel stays open.
+  var other = grid_plan(3, 0)
+  other.roads[RoadId(6)].bridge = 20
+  other.roads[RoadId(6)].upgrades.push(proposed(:strengthen(50), 1))
+  tab.store(:unsent, "timber-haul-plan", formats.write_plan(other))
+  tab.press_in(field, "enter")
+  expect tab.stored(:unsent, "timber-haul-plan") == formats.write_plan(other)
+}
