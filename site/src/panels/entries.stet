@@ -1,14 +1,18 @@
 // A field for each kind of quantity. One that's given an entry outside its range keeps the value
-// that it had, and says what it would take.
+// that it had, and says what it would take. Each starts afresh when another tab changes the plan,
+// since it may then belong to a different place, road or truck.
 import widgets/toasts
 import ../rules/units { Cents, Length, Name, Price, Rate, Tenths, Tonnage, Weight }
+import ../state/document
 
 pub view NameField(name: Str, on.enter: Name) {
   fn enter(typed: Str) {
     on.enter(Name.of(typed.trim()) else return refuse("Name", "a few words"))
   }
 
-  <label class="whole">"Name" <input value={name} on.change={enter(value)}/></label>
+  <label class="whole" key={document.outside_changes}>
+    "Name" <input value={name} on.change={enter(value)}/>
+  </label>
 }
 
 pub view TonnageField(amount: Int, on.enter: Tonnage) {
@@ -66,7 +70,7 @@ fn refuse(label: Str, wanted: Str) { toasts.show("{label}: enter {wanted}.", kin
 // A labeled field, with its unit beside it. The style sheet draws the unit, which keeps it out of
 // the field's name in a notice about a bad entry.
 view Measure(label: Str, unit: Literal, children: view()) {
-  <label>
+  <label key={document.outside_changes}>
     {label}<span class="input">children()<span aria-hidden="true" data-unit={unit}></span></span>
   </label>
 }

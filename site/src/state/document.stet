@@ -11,17 +11,20 @@ import ../rules/units { PlaceId, RoadId }
 
 var history = History<Plan>.new(max_steps: 200)
 
+// How many times the plan has been changed from another tab.
+pub var outside_changes = 0
+
 // Where earlier versions of the page kept the plan. It's only read.
 live earlier = storage.slot("timber-haul-plan", example.plantation(), from_text: formats.read_plan)
 
-// Only `:unsent` outlasts a crash. After another tab has saved, Undo here would erase its work.
+// Only `:unsent` outlasts a crash.
 live saved = storage.slot(
   "timber-haul-plan",
   example.plantation(),
   from_text: formats.read_plan,
   area: :unsent,
   shows_notice: false,
-  on.outside_change: @history.clear(),
+  on.outside_change: note_outside_change(),
 )
 
 live has_saved = @saved.found is not none or @saved.is_unreadable
@@ -37,6 +40,11 @@ pub live storage_problem: Text? = if @saved.has_failed {
   "The plan that was saved in this browser couldn't be read, so this is the example."
 } else {
   none
+}
+
+fn note_outside_change() {
+  @history.clear()  // Undo here would erase the other tab's work.
+  @outside_changes += 1
 }
 
 // An unsound plan wouldn't be read back, and the planner's work would be gone. Only a bug in a
