@@ -1,5 +1,6 @@
 import test_tabs { becomes_true, css, open_tab }
-import ../reading { enter, example_totals, loads, totals }
+import ../reading { enter, example_totals, loads, open_with, totals }
+import ../rules/fixtures { two_ways_plan }
 
 with test_tabs
 
@@ -95,4 +96,15 @@ test "the advice follows a road's deletion in another tab" {
   expect becomes_true(5s, () => first.is_visible("Cut the total by $57,258"))
   first.click("Use this mix")
   expect first.is_visible("Upgrades gain $57,258") and second.is_visible("2 of 5 switched on")
+}
+
+test "a planner who has beaten the search is still told of a switch that gains" {
+  tab = open_with(two_ways_plan())
+  expect becomes_true(5s, () => tab.is_visible("Use this mix"))
+  tab.click("Build Road 1")
+  tab.click("Build Road 2")
+  expect tab.is_visible("Gains $90")
+  expect tab.texts(css(".best strong")) == ["Cut the total by $90"]
+  tab.click("Use this mix")
+  expect tab.is_visible("You have it.") and totals(tab) == "$700 $1,110 $0 $1,810"
 }

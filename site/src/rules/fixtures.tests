@@ -133,3 +133,22 @@ pub fn grid_plan(side: Int, upgrade_count: Int) -> Plan {
 
   plan
 }
+
+// A stand could be reached by two new roads, or for much more by ten. With a cheap seal for the
+// first road that's 13 upgrades, and the search settles on the ten.
+pub fn two_ways_plan() -> Plan {
+  var plan = empty_plan()
+  (pines, fork, mill) =
+    (add(edit plan, stand(300)), add(edit plan, :junction), add(edit plan, :mill))
+  upgrades = [proposed(:build, 1000), proposed(:resurface(:sealed), 10)]
+  connect(edit plan, pines, fork, 5, upgrades: upgrades)
+  connect(edit plan, fork, mill, 5, upgrades: [proposed(:build, 100)])
+  var here = pines
+  for n in 1..=10 {
+    next = if n == 10 { mill } else { add(edit plan, :junction) }
+    connect(edit plan, here, next, 1, upgrades: [proposed(:build, 500)])
+    here = next
+  }
+
+  plan
+}
