@@ -106,6 +106,14 @@ pub fn best_mix(plan: Plan, pause: fn(), limit: Int = most_tried_in_full) -> Mix
   if from_all.beats(from_none) { from_all } else { from_none }
 }
 
+// The mix to offer, given the plan's appraisals and what the search found.
+pub fn advise(plan: Plan, _appraisals: [Appraisal], found: Mix) -> Mix {
+  claim result.total <= found.total
+  claim result == found or result.is_true_of(plan)
+
+  found
+}
+
 // Of two mixes that cost the same, the one with less to build is better.
 fn Mix.beats(self, other: Mix) -> Bool {
   (@total, @upgrades.size) < (other.total, other.upgrades.size)

@@ -109,3 +109,13 @@ test "with twelve upgrades every mix is tried" {
   expect tries == 4096
   expect best == Mix { upgrades: [plan.upgrade_ids()[11]], total: 560 + 239 }
 }
+
+test "however little the search found, no single switch beats both the advice and the plan" (
+  seed: u64,
+) {
+  set_time_limit(120s)
+  plan = plan_with_few_upgrades(seed)
+  nothing = Mix { upgrades: [], total: Outcome.of(plan.with_only([])).total() }
+  lowest = min(advise(plan, appraise_all(plan), nothing).total, Outcome.of(plan).total())
+  for id in plan.upgrade_ids() { expect lowest <= Outcome.of(plan.toggled(id)).total() }
+}

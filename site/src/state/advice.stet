@@ -13,7 +13,7 @@ var answer: (Plan, Mix)? = none
 
 // It's none until the search has caught up with the plan.
 pub live best: Mix? = if @answer is some((searched, mix)) and searched == @unswitched {
-  mix
+  payback.advise(document.plan, @appraisals, mix)
 } else {
   none
 }
