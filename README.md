@@ -84,7 +84,8 @@ the same pair, and each stand's chosen mill is a mill.
 
 ### Only tested
 
-- That with more than 12 upgrades, no single switch improves the mix that's found.
+- That with more than 12 upgrades, no single switch improves the mix that's found, and that the
+  advice is at least as good as flipping any one of the planner's switches.
 - Which stands are named as sharing an upgrade, a road, a junction or a mill, and the reasons given
   for a barred truck.
 - The rest of each row, such as a route's distance and its mill's name.

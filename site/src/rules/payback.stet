@@ -106,12 +106,16 @@ pub fn best_mix(plan: Plan, pause: fn(), limit: Int = most_tried_in_full) -> Mix
   if from_all.beats(from_none) { from_all } else { from_none }
 }
 
-// The mix to offer, given the plan's appraisals and what the search found.
-pub fn advise(plan: Plan, _appraisals: [Appraisal], found: Mix) -> Mix {
+// The mix to offer, given the plan's appraisals and what the search found. A search that couldn't
+// try every mix may have missed one that's a single switch away from the planner's own.
+pub fn advise(plan: Plan, appraisals: [Appraisal], found: Mix) -> Mix {
   claim result.total <= found.total
   claim result == found or result.is_true_of(plan)
 
-  found
+  best = appraisals.max_by(one => if plan.upgrade(one.id).is_on { -one.net() } else { one.net() })
+    else return found
+  nearby = try_mix(plan, plan.toggled(best.id).switched_on(), () => {})
+  if nearby.beats(found) { nearby } else { found }
 }
 
 // Of two mixes that cost the same, the one with less to build is better.
