@@ -148,3 +148,10 @@ test "wherever a road is cut, its bridge stays on the side where it was drawn" {
     tab.click("Undo")
   }
 }
+
+test "pressing Enter twice on the map adds one stand" {
+  tab = open_tab("/")
+  tab.press("s")
+  for _ in 0..2 { tab.press_in(the_map, "enter") }
+  expect tab.count(css(".stand")) == 7
+}
