@@ -155,3 +155,22 @@ test "pressing Enter twice on the map adds one stand" {
   for _ in 0..2 { tab.press_in(the_map, "enter") }
   expect tab.count(css(".stand")) == 7
 }
+
+test "no key puts a place of any kind on top of another" {
+  set_time_limit(120s)
+
+  // This junction is on the middle of the road, but isn't joined to it.
+  var plan = bridged_road_to(Spot { x: 400, y: 0 })
+  _ = plan.add_place(:junction, Spot { x: 205, y: -18 })
+  tab = open_with(plan)
+  tab.click(each("Stand", "Junction", "Mill"))
+  for target in ["Road 1 on the map", "Mill 1 on the map", the_map, the_map] {
+    tab.press_in(target, "enter")
+  }
+
+  boxes = tab.bounding_boxes(css(".place .ground"))
+  middles = boxes.map(box => Point { x: box.x + box.width / 2.0, y: box.y + box.height / 2.0 })
+  for middle in middles {
+    expect middles.count(other => other.distance_to(middle) < 12.0) == 1
+  }
+}
