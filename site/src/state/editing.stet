@@ -48,6 +48,7 @@ pub fn use_tool(item: Item?, spot: Spot) {
 // A place that's put on a road becomes part of it.
 fn add_place(kind: Kind, under: Item?, spot: Spot) {
   if under is some(:place(_)) { return viewing.select(under) }
+  if place_at(spot) is some(id) { return viewing.select(:place(id)) }
   document.change(it => {
     id = it.add_place(kind, spot)
     viewing.select(:place(id))
@@ -55,6 +56,12 @@ fn add_place(kind: Kind, under: Item?, spot: Spot) {
       toasts.show("That road is too short to divide, so the new place isn't joined to it.")
     }
   })
+}
+
+// A key, unlike a pointer, doesn't say what's drawn at its spot. The reach is a junction's radius.
+fn place_at(spot: Spot) -> PlaceId? {
+  document.plan.places.keys()
+    .first_where(id => document.plan.places[id].spot.distance_to(spot) < 16.0)
 }
 
 // The bridge stays on the side of the cut where the planner saw it.
