@@ -106,3 +106,10 @@ test "whatever is in hand, pressing a control on the map does just what its key 
     expect by_pointer.texts(css("main")) == by_key.texts(css("main"))
   }
 }
+
+test "moving a place with the arrow keys is one step to undo, as a drag is" {
+  tab = open_tab("/")
+  for key in ["left", "left", "down"] { tab.press_in(quarry, key) }
+  tab.click("Undo")
+  expect tab.attribute(quarry, "transform") == "translate(740 430)" and tab.is_disabled("Undo")
+}
