@@ -113,3 +113,22 @@ test "moving a place with the arrow keys is one step to undo, as a drag is" {
   tab.click("Undo")
   expect tab.attribute(quarry, "transform") == "translate(740 430)" and tab.is_disabled("Undo")
 }
+
+test "whatever comes between two moves by key, Undo takes back just the second" {
+  set_time_limit(120s)
+  tab = open_tab("/")
+  tab.click("Gravel Gully Track")
+  for _ in 0..2 { tab.press_in(quarry, "left") }
+  match each(0..4) {
+    0 => tab.click("Build Skyline Link")
+    1 => tab.press_in("Top Gate on the map", "up")
+    2 => tab.click("Undo")
+    else => open_tab("/").click("Build Skyline Link")
+  }
+
+  before = tab.stored(:unsent, "timber-haul-plan")
+  for _ in 0..2 { tab.press_in(quarry, "down") }
+  expect tab.stored(:unsent, "timber-haul-plan") != before
+  tab.click("Undo")
+  expect tab.stored(:unsent, "timber-haul-plan") == before
+}
