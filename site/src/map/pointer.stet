@@ -74,7 +74,10 @@ pub fn lift(event: PointerEvent) {
   }
 
   if @is_dragging_road { editing.end_road(place_near(point)) }
-  if @dragged is some((id, dropped_at)) { put(id, dropped_at) }
+  if @dragged is some((id, dropped_at)) {
+    document.change_place(id, it => it.spot = dropped_at.spot())
+  }
+
   abandon()
 }
 
@@ -109,7 +112,7 @@ pub fn press_key_on(item: Item, event: KeyEvent) {
   } else {
     :place(id) = item else return
     (dx, dy) = arrow_step(event.key) else return
-    put(id, position(id).moved(dx, dy))
+    document.nudge(id, position(id).moved(dx, dy).spot())
   }
 
   event.prevent_default()
@@ -123,8 +126,6 @@ table arrow_step(key: Str) -> (F64, F64)? {
   "ArrowDown"  => (0.0, 10.0)
   else         => none
 }
-
-fn put(id: PlaceId, point: Point) { document.change_place(id, it => it.spot = point.spot()) }
 
 fn held_place() -> PlaceId? {
   if @held is :item(:place(id)) and document.plan.places.has(id) { id } else { none }

@@ -4,12 +4,15 @@ import extra/undo { History }
 import ../rules/example
 import ../rules/formats
 import ../rules/outcome { Outcome }
-import ../rules/places { Place }
+import ../rules/places { Place, Spot }
 import ../rules/plan { Plan, UpgradeId }
 import ../rules/roads { Road }
 import ../rules/units { PlaceId, RoadId }
 
 var history = History<Plan>.new(max_steps: 200)
+
+// The place that was nudged, if that was the latest change.
+var nudged: PlaceId? = none
 
 // How many times the plan has been changed from another tab.
 pub var outside_changes = 0
@@ -44,6 +47,7 @@ pub live storage_problem: Text? = if @saved.has_failed {
 
 fn note_outside_change() {
   @history.clear()  // Undo here would erase the other tab's work.
+  @nudged = none
   @outside_changes += 1
 }
 
@@ -54,9 +58,10 @@ fn save(next: Plan) {
 
   // Unlike `set`, this won't erase what another tab saved while this one couldn't.
   @saved.change(it => it = next)
+  @nudged = none
 }
 
-// Every edit comes through here, as one step that can be undone.
+// Makes an edit, as one step that can be undone.
 pub fn change(make_change: fn(edit Plan)) {
   var next = copy @plan
   @history.change(edit next, make_change)
@@ -66,6 +71,15 @@ pub fn change(make_change: fn(edit Plan)) {
 // Another tab may have removed the place in the middle of a drag, and then this does nothing.
 pub fn change_place(id: PlaceId, make_change: fn(edit Place)) {
   change(it => if edit it.places.get(id) is some(place) { make_change(edit place) })
+}
+
+// A run of nudges to one place is a single step, so that a held key can't use up all of Undo.
+pub fn nudge(id: PlaceId, spot: Spot) {
+  if @nudged != id { @history.record(@plan) }
+  var next = copy @plan
+  next.places[id].spot = spot
+  save(next)
+  @nudged = id
 }
 
 pub fn change_road(id: RoadId, make_change: fn(edit Road)) {
