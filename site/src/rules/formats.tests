@@ -6,6 +6,27 @@ test "a plan reads back as it was written" (seed: u64) {
   expect read_plan(write_plan(plan)) == plan
 }
 
+// A round trip wouldn't notice a change of format, which would shut out the files that people have.
+test "a downloaded file with every part of the format is read" {
+  file = [
+    `{"places":[[1,{"name":"Mill","spot":{"x":860,"y":560},"kind":"mill"}],`,
+    `[2,{"name":"Fork","spot":{"x":-10,"y":0},"kind":"junction"}],`,
+    `[3,{"name":"Tōtara","spot":{"x":130,"y":110},`,
+    `"kind":{"stand":{"tonnes":61,"season":"rains","mill":1}}}]],`,
+    `"roads":[[1,{"name":"Track","from":3,"to":2,"length":9.5,"surface":"dirt","upgrades":[`,
+    `{"work":"build","price":100,"is_on":true},`,
+    `{"work":{"resurface":"gravel"},"price":20,"is_on":true}]}],`,
+    `[2,{"name":"Road","from":2,"to":1,"length":0.5,"surface":"sealed","bridge":24.0,`,
+    `"upgrades":[{"work":{"strengthen":65.0},"price":3,"is_on":false}]}]],`,
+    `"trucks":[{"name":"Rigid","tare":10.0,"payload":14.0,"handling":45.00,`,
+    `"sealed_rate":1.90,"gravel_rate":2.40,"dirt_rate":3.00}],"timber_value":35.00}`,
+  ].join("")
+
+  // Five loads cost 45 + 2 × (9.5 × 2.40 + 0.5 × 1.90) each.
+  costs = read_plan(file).map(plan => Outcome.of(plan))
+  expect costs?.haul_cost == 463 and costs?.upgrade_cost == 120
+}
+
 test "a damaged plan isn't read" {
   var plan = shared_bridge_plan()
   expect read_plan(write_plan(plan).replace(`"tonnes":100`, `"tonnes":-100`)) is none
