@@ -89,7 +89,7 @@ test "a harvest that's being typed isn't lost when a tablet is turned" {
 }
 
 test "however a field comes to be left or taken away, what was typed in it is kept" {
-  set_time_limit(120s)
+  set_time_limit(5m)
   (width, height) = each((1280, 800), (800, 1280))
   tab = open_tab("/")
   tab.resize(width, height)

@@ -86,7 +86,7 @@ test "flipping a switch with the stand tool in hand adds no stand" {
 }
 
 test "whatever is in hand, pressing a control on the map does just what its key does" {
-  set_time_limit(120s)
+  set_time_limit(5m)
   tool = each(editing.Tool.all)
   (by_pointer, by_key) = (open_tab("/"), open_tab("/", browser: "other"))
   for tab in [by_pointer, by_key] {

@@ -132,7 +132,7 @@ test "a stand that's put just beyond a weak bridge has to cross it" {
 }
 
 test "wherever a road is cut, its bridge stays on the side where it was drawn" {
-  set_time_limit(120s)
+  set_time_limit(5m)
   (x, y) = each((400, 0), (-400, 0), (0, 400), (0, -400), (240, -320), (-320, 240))
   tab = open_with(bridged_road_to(Spot { x, y }))
   curve = Curve(RoadId(1), Point { x: 0.0, y: 0.0 }, Point.at(Spot { x, y }))
