@@ -91,7 +91,8 @@ the same pair, and each stand's chosen mill is a mill.
 - The rest of each row, such as a route's distance and its mill's name.
 - That splitting a road leaves the haul cost as it was, and the bridge on the side where it was drawn.
 - The upgrades that a road's panel offers.
-- Undo, saving, and writing files that read back the same.
+- Undo, saving, and writing files that read back the same. That a killed browser keeps the latest
+  edits has only been tried by hand.
 - All that the page shows, and that its advice keeps up with the plan. Page tests read its figures,
   tables and map back, and compare them with expected answers.
 
@@ -116,10 +117,16 @@ The owner may want to change any of these.
   through other stands and mills.
 - **The map is a sketch.** A new road's length is guessed from the drawing, and moving a place
   doesn't change it. Two places have one road between them at most, and a road has one bridge.
-- **A road may have rival upgrades.** Of those that are on, all are charged and the best counts.
+- **A road may have rival upgrades.** Of those that are on, all are charged and the best counts. One
+  is charged even if the road has since been entered as that good already.
 - **Every mix is tried for up to 12 upgrades.** With more, the search may miss the best, and the
   page says that it couldn't try them all. On a plan of 100 places and 12 upgrades, a switch took
-  about a tenth of a second, and the search ran for about ten seconds in the background.
+  about a tenth of a second, and the search ran for about ten seconds in the background. With 289
+  places and 50 upgrades, those took half a second and a minute.
+- **Undo keeps 200 steps,** until the page is reloaded or another tab changes the plan. A change in
+  another tab also drops a half-typed entry, as Escape does.
+- **A saved plan that can't be read** is left in the browser's storage, but the page doesn't offer it
+  for download.
 
 ## The code
 
