@@ -1,6 +1,6 @@
 import test_tabs { becomes_true, css, open_tab }
 import ../reading { enter, example_totals, loads, open_with, totals }
-import ../rules/fixtures { two_ways_plan }
+import ../rules/fixtures { forked_valleys, two_ways_plan }
 
 with test_tabs
 
@@ -107,4 +107,20 @@ test "a planner who has beaten the search is still told of a switch that gains" 
   expect tab.texts(css(".best strong")) == ["Cut the total by $90"]
   tab.click("Use this mix")
   expect tab.is_visible("You have it.") and totals(tab) == "$700 $1,110 $0 $1,810"
+}
+
+const warning = "Best found (too many combinations to try them all)"
+
+test "on an estate of forked valleys, the mix builds each one's cheaper way out" {
+  set_time_limit(120s)
+  (plan, heading, expected) = each(
+    (forked_valleys(3), "Best of all combinations", "$57,600 $75,000 $0 $132,600"),
+    (forked_valleys(10), "Best of all combinations", "$192,000 $250,000 $0 $442,000"),
+    (forked_valleys(3, has_trunk: true), warning, "$82,200 $125,000 $0 $207,200"),
+  )
+  tab = open_with(plan)
+  expect becomes_true(10s, () => tab.is_visible("Use this mix"))
+  tab.click("Use this mix")
+  expect totals(tab) == expected
+  expect tab.texts(css(".best h2, .best strong")) == [heading, "You have it."]
 }

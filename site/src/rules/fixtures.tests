@@ -1,5 +1,6 @@
 // Plans for the tests of the rules.
 import random
+import ./example
 import ./places { Harvest, Kind, Spot }
 import ./plan { Plan }
 import ./roads { Season, Surface, Upgrade, Work }
@@ -148,6 +149,32 @@ pub fn two_ways_plan() -> Plan {
     next = if n == 10 { mill } else { add(edit plan, :junction) }
     connect(edit plan, here, next, 1, upgrades: [proposed(:build, 500)])
     here = next
+  }
+
+  plan
+}
+
+// Proposes a chain of gravel roads through new junctions, with one road for each price.
+fn propose_way(edit plan: Plan, from: PlaceId, to: PlaceId, length: Length, prices: [Price]) {
+  var here = from
+  for n, price in prices {
+    next = if n == prices.size - 1 { to } else { add(edit plan, :junction) }
+    connect(edit plan, here, next, length, upgrades: [proposed(:build, price)])
+    here = next
+  }
+}
+
+// Each valley has one stand with two ways out: two roads for $25,000, or three for $45,000. They
+// end at the mill, or else at a junction from which a trunk road to the mill is proposed.
+pub fn forked_valleys(count: Int, has_trunk: Bool = false) -> Plan {
+  var plan = Plan.blank(example.plantation().trucks, 35)
+  mill = add(edit plan, :mill)
+  end = if has_trunk { add(edit plan, :junction) } else { mill }
+  if has_trunk { propose_way(edit plan, end, mill, 10, [50_000]) }
+  for _ in 0..count {
+    pines = add(edit plan, stand(4200))
+    propose_way(edit plan, pines, end, 5, [20_000, 5000])
+    propose_way(edit plan, pines, end, 3, [15_000, 15_000, 15_000])
   }
 
   plan
