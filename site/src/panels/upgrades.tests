@@ -1,6 +1,7 @@
 import test_tabs { becomes_true, css, open_tab }
 import ../reading { enter, example_totals, loads, open_with, totals }
-import ../rules/fixtures { forked_valleys, two_ways_plan }
+import ../rules/fixtures { add, forked_valleys, propose_way, stand, two_ways_plan }
+import ../rules/units { PlaceId }
 
 with test_tabs
 
@@ -123,4 +124,19 @@ test "on an estate of forked valleys, the mix builds each one's cheaper way out"
   tab.click("Use this mix")
   expect totals(tab) == expected
   expect tab.texts(css(".best h2, .best strong")) == [heading, "You have it."]
+}
+
+test "a planner who has beaten the search is still told of a valley that could be cheaper" {
+  var plan = two_ways_plan()
+  (gums, mill) = (add(edit plan, stand(300)), PlaceId(3))
+  propose_way(edit plan, gums, mill, 5, [1000, 100])
+  propose_way(edit plan, gums, mill, 5, [600, 600])
+
+  // They've found the way that the search misses, but have taken the dearer one from the gums.
+  ids = plan.upgrade_ids()
+  tab = open_with(plan.with_only(ids[..3] + ids[15..]))
+  expect becomes_true(5s, () => tab.is_visible("Cut the total by $100"))
+  tab.click("Use this mix")
+  expect totals(tab) == "$1,500 $2,210 $0 $3,710"
+  expect tab.texts(css(".best h2, .best strong")) == [warning, "You have it."]
 }

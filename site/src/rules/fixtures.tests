@@ -2,7 +2,7 @@
 import random
 import ./example
 import ./places { Harvest, Kind, Spot }
-import ./plan { Plan }
+import ./plan { Plan, UpgradeId }
 import ./roads { Season, Surface, Upgrade, Work }
 import ./trucks { Truck }
 import ./units { Length, PlaceId, Price, RoadId, Tenths, Tonnage, Weight }
@@ -155,7 +155,7 @@ pub fn two_ways_plan() -> Plan {
 }
 
 // Proposes a chain of gravel roads through new junctions, with one road for each price.
-fn propose_way(edit plan: Plan, from: PlaceId, to: PlaceId, length: Length, prices: [Price]) {
+pub fn propose_way(edit plan: Plan, from: PlaceId, to: PlaceId, length: Length, prices: [Price]) {
   var here = from
   for n, price in prices {
     next = if n == prices.size - 1 { to } else { add(edit plan, :junction) }
@@ -178,4 +178,44 @@ pub fn forked_valleys(count: Int, has_trunk: Bool = false) -> Plan {
   }
 
   plan
+}
+
+// About nine places, each hung on an earlier one by a road, by two proposed ways or by nothing. So
+// there are valleys side by side and inside each other, loops, more mills, and parts that are cut
+// off.
+pub fn random_estate(seed: u64) -> Plan {
+  var dice = random.new(seed), plan = empty_plan()
+  mills: List<PlaceId?> = [add(edit plan, :mill), none]
+  while plan.places.size < 8 and plan.upgrade_ids().size < 6 {
+    earlier = dice.sample(plan.places.keys(), min(2, plan.places.size))
+    harvest = stand([31, 500][dice.below(2)], Season.all[dice.below(2)], mills[dice.below(2)])
+    here = add(edit plan, if dice.below(8) == 0 { :mill } else { harvest })
+    match dice.below(8) {
+      0 => {}
+      1 => for there in earlier { add_random_road(edit plan, edit dice, there, here) }
+      2..=4 => add_random_road(edit plan, edit dice, earlier[0], here)
+      else => for _ in 0..2 {
+        propose_way(edit plan, here, earlier[0], 5, [dice.below(9) * 100, dice.below(9) * 100])
+      }
+    }
+  }
+
+  plan
+}
+
+// The upgrades of every valley, found by trying every set of places. A valley has no mill, and its
+// roads reach just one place outside it.
+pub fn upgrades_by_valley(plan: Plan) -> List<List<UpgradeId>> {
+  every_choice(plan.places.keys()).filter_map(part => {
+    beyond = Set.of(part.flat_map(id => plan.neighbors(id)).filter(id => not part.has(id)))
+    if beyond.size != 1 or part.any(id => plan.places[id].kind is :mill) { return none }
+    plan.upgrade_ids()
+      .filter(id => part.has(plan.roads[id.road].from) or part.has(plan.roads[id.road].to))
+  })
+}
+
+pub fn every_choice<T: Copy>(items: [T]) -> List<List<T>> {
+  var choices: List<List<T>> = [[]]
+  for item in items { choices = choices + choices.map(choice => choice + [item]) }
+  choices
 }

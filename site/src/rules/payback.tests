@@ -1,4 +1,7 @@
-import ./fixtures { add, connect, empty_plan, proposed, random_plan, shared_bridge_plan, stand }
+import ./fixtures {
+  add, connect, empty_plan, every_choice, proposed, random_estate, random_plan, shared_bridge_plan,
+  stand, upgrades_by_valley,
+}
 
 test "a shared bridge pays from both stands' savings, whether it's on or off" {
   var plan = shared_bridge_plan()
@@ -118,4 +121,23 @@ test "however little the search found, no single switch beats both the advice an
   nothing = Mix { upgrades: [], total: Outcome.of(plan.with_only([])).total() }
   lowest = min(advise(plan, appraise_all(plan), nothing).total, Outcome.of(plan).total())
   for id in plan.upgrade_ids() { expect lowest <= Outcome.of(plan.toggled(id)).total() }
+}
+
+// These tests lower the limit from 12, so that a small estate is too large to try in full.
+const few = 4
+
+fn expect_no_valley_improves(plan: Plan, mix: Mix) {
+  expect mix.total == Outcome.of(plan.with_only(mix.upgrades)).total()
+  for valley in Set.of(upgrades_by_valley(plan).filter(ids => ids.size <= few)) {
+    rest = mix.upgrades.filter(id => not valley.has(id))
+    for choice in every_choice(valley) {
+      expect mix.total <= Outcome.of(plan.with_only(rest + choice)).total()
+    }
+  }
+}
+
+test "no other setting of a small valley's switches beats the best mix" (seed: u64) {
+  set_time_limit(120s)
+  plan = random_estate(seed)
+  expect_no_valley_improves(plan, best_mix(plan, () => {}, limit: few))
 }
