@@ -26,6 +26,22 @@ It opens on an invented plantation. Its trucks and prices are invented too, so p
   always cover the whole year.
 - **Download** saves the plan as a file, or the result as a spreadsheet. **Help** lists the keys.
 
+### How far the best mix goes
+
+A *valley* is a part of the map that has no mill and joins the rest at just one place, which may be a
+mill. Its roads include those that lead to that place, and proposed roads count. One valley may lie
+inside another. A *small* valley has at most 12 upgrades.
+
+- If a plan has at most 12 upgrades, or every upgrade lies in a small valley, the mix is the best
+  there is, and the page says so.
+- **On any other plan the search may miss the best,** and the page warns of that. No single switch
+  would improve its mix, and nor would any other setting of a small valley's switches. If the
+  planner's own switches do better, or are one switch from it, the search goes on from there.
+
+The search runs in the background. Ten valleys of 5 upgrades took under a second, and ten of 12 took
+five seconds. A grid of 100 places and 12 upgrades took about ten seconds, and one of 289 places and
+50 upgrades up to a minute. A switch on those grids took a tenth of a second and half a second.
+
 ## The rules that it keeps
 
 ### Proved
@@ -119,10 +135,6 @@ The owner may want to change any of these.
   doesn't change it. Two places have one road between them at most, and a road has one bridge.
 - **A road may have rival upgrades.** Of those that are on, all are charged and the best counts. One
   is charged even if the road has since been entered as that good already.
-- **Every mix is tried for up to 12 upgrades.** With more, the search may miss the best, and the
-  page says that it couldn't try them all. On a plan of 100 places and 12 upgrades, a switch took
-  about a tenth of a second, and the search ran for about ten seconds in the background. With 289
-  places and 50 upgrades, those took half a second and a minute.
 - **Undo keeps 200 steps,** until the page is reloaded or another tab changes the plan. A change in
   another tab also drops a half-typed entry, as Escape does.
 - **A saved plan that can't be read** is left in the browser's storage, but the page doesn't offer it

@@ -34,6 +34,8 @@ view BestMix() {
       <Icon name={icons.sparkles}/>
       if @count <= payback.most_tried_in_full {
         "Best of all {(1 << @count).with_commas()} combinations"
+      } else if advice.is_exact {
+        "Best of all combinations"
       } else {
         "Best found (too many combinations to try them all)"
       }
@@ -57,7 +59,8 @@ view Offer(mix: Mix) {
     if mix.upgrades.is_empty() {
       "Switch everything off"
     } else {
-      {mix.upgrades.map(id => title(id)).join(" + ")}
+      in_order = document.plan.upgrade_ids().filter(id => mix.upgrades.has(id))
+      {in_order.map(id => title(id)).join(" + ")}
     }
   </p>
   <button class="primary" on.click={document.change(it => it = it.with_only(mix.upgrades))}>

@@ -2,6 +2,7 @@
 import ./outcome { Outcome, loss }
 import ./plan { Plan, UpgradeId, switches_settle_the_plan }
 import ./units { PlaceId, Rate }
+import ./valleys
 
 // What one upgrade is worth, with all the others left as they're switched. `stands` are those whose
 // cost it changes.
@@ -85,10 +86,15 @@ spec fn Mix.is_no_dearer_than(self, chosen: [UpgradeId], plan: Plan) -> Bool {
 // Each further upgrade doubles the number of mixes, and this many make 4,096.
 pub const most_tried_in_full = 12
 
+// Whether `best_mix` is sure to find the best that there is.
+pub fn is_exact(plan: Plan, limit: Int = most_tried_in_full) -> Bool {
+  plan.upgrade_ids().size <= limit or valleys.hold_every_upgrade(plan, limit)
+}
+
 // Upgrades can need each other or replace each other, so the ones that pay alone may not be the
-// best mix. This tries every mix if there are at most `limit` upgrades. With more, it finds a mix
-// that no single switch improves. It calls `pause` before each try, so that a page can stay
-// responsive.
+// best mix. This tries every mix of a plan or a valley that has at most `limit` upgrades. Outside
+// those, it only makes sure that no single switch helps. It calls `pause` before each try, so that
+// a page can stay responsive.
 pub fn best_mix(plan: Plan, pause: fn(), limit: Int = most_tried_in_full) -> Mix {
   claim result.is_true_of(plan)
   claim if plan.upgrade_ids().size <= limit {
@@ -99,23 +105,50 @@ pub fn best_mix(plan: Plan, pause: fn(), limit: Int = most_tried_in_full) -> Mix
   claim result.is_no_dearer_than([], plan)
 
   ids = plan.upgrade_ids()
-  if ids.size <= limit { return try_every_mix(plan, pause) }
+  if ids.size <= limit { return try_every_mix(plan, ids, [], pause) }
+  if is_exact(plan, limit: limit) {
+    return settle_valleys(plan, try_mix(plan, [], pause), pause, limit)
+  }
 
   // Starting with everything on finds the upgrades that pay only as a pair.
   (from_none, from_all) = (descend(plan, [], pause), descend(plan, ids, pause))
-  if from_all.beats(from_none) { from_all } else { from_none }
+  refine(plan, if from_all.beats(from_none) { from_all } else { from_none }, pause, limit: limit)
 }
 
-// The mix to offer, given the plan's appraisals and what the search found. A search that couldn't
-// try every mix may have missed one that's a single switch away from the planner's own.
-pub fn advise(plan: Plan, appraisals: [Appraisal], found: Mix) -> Mix {
+// Improves a mix until neither a single switch nor any setting of a small valley would help.
+pub fn refine(plan: Plan, start: Mix, pause: fn(), limit: Int = most_tried_in_full) -> Mix {
+  var best = copy start
+  loop {
+    settled = settle_valleys(plan, best, pause, limit)
+    best = descend(plan, settled.upgrades, pause)
+    if not best.beats(settled) { return settled }
+  }
+}
+
+// No truck drives into a valley, so one valley's switches make no difference to the next one's, and
+// a single pass finds the best for them all.
+fn settle_valleys(plan: Plan, start: Mix, pause: fn(), limit: Int) -> Mix {
+  var best = copy start
+  for valley in valleys.outermost(plan, limit) {
+    ids = valley.upgrade_ids(plan)
+    best = try_every_mix(plan, ids, best.upgrades.filter(id => not ids.has(id)), pause)
+  }
+
+  best
+}
+
+// A search that isn't exact may have missed the planner's own mix, or one that's a single switch
+// away from it. This is the best of those and the one that it found.
+pub fn best_known(plan: Plan, appraisals: [Appraisal], found: Mix) -> Mix {
   claim result.total <= found.total
   claim result == found or result.is_true_of(plan)
 
   best = appraisals.max_by(one => if plan.upgrade(one.id).is_on { -one.net() } else { one.net() })
     else return found
+  own = try_mix(plan, plan.switched_on(), () => {})
   nearby = try_mix(plan, plan.toggled(best.id).switched_on(), () => {})
-  if nearby.beats(found) { nearby } else { found }
+  rival = if nearby.beats(own) { nearby } else { own }
+  if rival.beats(found) { rival } else { found }
 }
 
 // Of two mixes that cost the same, the one with less to build is better.
@@ -132,19 +165,19 @@ fn try_mix(plan: Plan, take upgrades: List<UpgradeId>, pause: fn()) -> Mix {
   Mix { upgrades, total }
 }
 
-fn try_every_mix(plan: Plan, pause: fn()) -> Mix {
+// Tries every setting of the switches `ids`. Of the others, just `rest` are on.
+fn try_every_mix(plan: Plan, ids: [UpgradeId], rest: [UpgradeId], pause: fn()) -> Mix {
   claim result.is_true_of(plan)
   claim every chosen: List<UpgradeId> { result.is_no_dearer_than(chosen, plan) }
 
-  ids = plan.upgrade_ids()
-  var best = try_mix(plan, [], pause)
+  var best = try_mix(plan, rest, pause)
   proof stands_for_its_bits(plan, ids, 0, best)
   for bits in 1..(1 << ids.size) {
     invariant every chosen: List<UpgradeId> {
       if bits_of(ids, chosen) < bits { best.is_no_dearer_than(chosen, plan) }
     }
 
-    mix = try_mix(plan, pick(ids, bits), pause)
+    mix = try_mix(plan, rest + pick(ids, bits), pause)
     proof stands_for_its_bits(plan, ids, bits, mix)
     if mix.beats(best) { best = mix }
   }

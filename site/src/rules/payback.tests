@@ -119,7 +119,7 @@ test "however little the search found, no single switch beats both the advice an
   set_time_limit(120s)
   plan = plan_with_few_upgrades(seed)
   nothing = Mix { upgrades: [], total: Outcome.of(plan.with_only([])).total() }
-  lowest = min(advise(plan, appraise_all(plan), nothing).total, Outcome.of(plan).total())
+  lowest = min(best_known(plan, appraise_all(plan), nothing).total, Outcome.of(plan).total())
   for id in plan.upgrade_ids() { expect lowest <= Outcome.of(plan.toggled(id)).total() }
 }
 
@@ -140,4 +140,37 @@ test "no other setting of a small valley's switches beats the best mix" (seed: u
   set_time_limit(120s)
   plan = random_estate(seed)
   expect_no_valley_improves(plan, best_mix(plan, () => {}, limit: few))
+}
+
+test "refining the planner's own mix leaves no valley or switch that would help" (seed: u64) {
+  set_time_limit(120s)
+  plan = random_estate(seed)
+  own = Mix { upgrades: plan.switched_on(), total: Outcome.of(plan).total() }
+  mix = refine(plan, own, () => {}, limit: few)
+  expect not own.beats(mix)
+  expect_no_valley_improves(plan, mix)
+  for one in appraise_all(plan.with_only(mix.upgrades)) {
+    expect (one.net() > 0) == mix.upgrades.has(one.id)
+  }
+}
+
+test "the mix is the best if it's said to be, and never loses to single switches" (seed: u64) {
+  set_time_limit(120s)
+  plan = random_estate(seed)
+  mix = best_mix(plan, () => {}, limit: few)
+  expect mix.total <= descend(plan, [], () => {}).total
+  expect mix.total <= descend(plan, plan.upgrade_ids(), () => {}).total
+  if is_exact(plan, limit: few) {
+    totals = every_choice(plan.upgrade_ids()).map(ids => Outcome.of(plan.with_only(ids)).total())
+    expect mix.total == totals.min()
+  }
+}
+
+test "the search is exact with twelve upgrades in a valley, but not with thirteen" {
+  var plan = fixtures.forked_valleys(2)
+  road = plan.upgrade_ids()[0].road
+  for count in 6..=13 {
+    plan.roads[road].upgrades.push(proposed(:resurface(:sealed), count))
+    expect is_exact(plan) == (count <= 12)
+  }
 }

@@ -11,23 +11,33 @@ live unswitched = document.plan.with_only([])
 // The latest answer, with the plan that it's for. It may name roads that a later plan hasn't got.
 var answer: (Plan, Mix)? = none
 
+pub live is_exact = payback.is_exact(@unswitched)
+
+live found: Mix? = if @answer is some((plan, mix)) and plan == @unswitched { mix } else { none }
+
+// The planner's own switches may lead to a better mix, and then the search goes on from that.
+live known = @found.map(mix => payback.best_known(document.plan, @appraisals, mix))
+
 // It's none until the search has caught up with the plan.
-pub live best: Mix? = if @answer is some((searched, mix)) and searched == @unswitched {
-  payback.advise(document.plan, @appraisals, mix)
-} else {
-  none
-}
+pub live best: Mix? = if @known == @found { @found } else { none }
+
+var resumed = Clock.monotonic()
 
 task search {
-  restart on @unswitched
+  run while @best is none
+  restart on @unswitched, @known
 
   plan = copy @unswitched
-  var resumed = Clock.monotonic()
-  mix = await payback.best_mix(plan, () => {
-    if Clock.monotonic() - resumed < 25ms { return }
-    await sleep(1ms)
-    resumed = Clock.monotonic()
-  })
+  mix = match copy @known {
+    none => await payback.best_mix(plan, () => await pause())
+    some(start) => await payback.refine(plan, start, () => await pause())
+  }
 
   @answer = (plan, mix)
+}
+
+fn pause() {
+  if Clock.monotonic() - @resumed < 25ms { return }
+  await sleep(1ms)
+  @resumed = Clock.monotonic()
 }
