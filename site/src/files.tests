@@ -166,3 +166,18 @@ test "a plan that an earlier version saved is opened, until it's edited or repla
   tab.reload()
   expect totals(tab) == if is_replaced { example_totals } else { "$560 $250 $0 $810" }
 }
+
+test "a file with no trucks is refused, and changes nothing" {
+  tab = open_tab("/")
+  file = formats.write_plan(Plan { ..example.plantation(), trucks: [] })
+  tab.add_file("plan.json", "application/json", file.bytes)
+  tab.type(css("input[type=file]"), "plan.json")
+  expect totals(tab) == example_totals and tab.is_disabled("Undo")
+  expect tab.stored_keys(:unsent).is_empty()
+  expect tab.is_visible("That file has no trucks, so nothing has changed.")
+}
+
+test "a saved plan with no trucks counts as unreadable" {
+  tab = open_with(Plan { ..fixtures.shared_bridge_plan(), trucks: [] })
+  expect totals(tab) == example_totals and tab.has_text(css(".alert"), "couldn't be read")
+}
