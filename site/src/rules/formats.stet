@@ -13,6 +13,9 @@ pub fn write_plan(plan: Plan) -> Text { json.encode(plan) }
 pub fn read_plan(text: Str) -> Plan? {
   claim if result is some(plan) { plan.fits_together() }
 
+  // A truck is added by copying another, so a planner who had none could never haul anything.
+  claim if result is some(plan) { plan.trucks.size >= 1 }
+
   plan = try json.try_decode<Plan>(text)
   if plan.is_sound() { plan } else { none }
 }
