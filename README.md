@@ -24,6 +24,7 @@ It opens on an invented plantation. Its trucks and prices are invented too, so p
   and scroll or pinch to zoom. **New** has a blank map.
 - **Dry** and **Rains** show one season's loads and closures on the map. The totals and the panels
   always cover the whole year.
+- **Open** refuses a file that isn't a plan or has no trucks. It says which, and changes nothing.
 - **Download** saves the plan as a file, or the result as a spreadsheet. **Help** lists the keys.
 
 ### How far the best mix goes
@@ -72,7 +73,7 @@ five seconds. A grid of 100 places and 12 upgrades took about ten seconds, and o
   That the limit is 12 is only tested.
 
 **Edits.** A plan is *sound* if each road joins two different places on the map, no two roads join
-the same pair, and each stand's chosen mill is a mill.
+the same pair, each stand's chosen mill is a mill, and there's at least one truck.
 
 - Adding or removing a place or a road, splitting a road at a new place, and setting switches all
   keep a plan sound, provided that a new stand is bound for a real mill or for none. An unsound file

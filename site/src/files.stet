@@ -50,8 +50,11 @@ pub view FileButtons() {
 action open(file: File) {
   restart if running
 
-  if await Files.read_text(file) is some(text) and formats.read_plan(text) is some(plan) {
+  contents = await Files.read_text(file)
+  if contents is some(text) and formats.read_plan(text) is some(plan) {
     start_with(plan)
+  } else if contents is some(text) and formats.lacks_trucks(text) {
+    toasts.show("That file has no trucks, so nothing has changed.", kind: :error)
   } else {
     toasts.show("That file isn't a haul plan, so nothing has changed.", kind: :error)
   }

@@ -20,6 +20,11 @@ pub fn read_plan(text: Str) -> Plan? {
   if plan.is_sound() { plan } else { none }
 }
 
+// Whether a text that `read_plan` refused is a plan with no trucks.
+pub fn lacks_trucks(text: Str) -> Bool {
+  json.try_decode<Plan>(text) is some(plan) and plan.trucks.is_empty()
+}
+
 // Four tables, one under another. The mark at the start tells Excel that the text is UTF-8.
 pub fn write_result(plan: Plan) -> Text {
   outcome = Outcome.of(plan)

@@ -21,13 +21,13 @@ pub type Item = place(PlaceId) | road(RoadId)
 pub type JoinRefusal = same_place | unknown_place | already_joined
 
 pub fn Plan.blank(take trucks: List<Truck>, timber_value: Rate) -> Plan {
-  claim result.fits_together()
+  claim result.fits_together() == not (old trucks).is_empty()
 
   Plan { places: Map(), roads: Map(), trucks, timber_value }
 }
 
-// Each road joins two different places that are on the map, no two roads join the same pair, and a
-// stand can be bound only for a mill.
+// Each road joins two different places that are on the map, no two roads join the same pair, a
+// stand can be bound only for a mill, and there's a truck.
 pub spec fn Plan.fits_together(self) -> Bool {
   ends_exist = every _, road in @roads {
     road.from != road.to and @places.has(road.from) and @places.has(road.to)
@@ -43,7 +43,7 @@ pub spec fn Plan.fits_together(self) -> Bool {
     }
   }
 
-  ends_exist and none_is_doubled and mills_exist
+  ends_exist and none_is_doubled and mills_exist and not @trucks.is_empty()
 }
 
 // The edits below keep a plan sound, but a file may not be.
@@ -68,6 +68,7 @@ pub fn Plan.is_sound(self) -> Bool {
     } else {
       true
     })
+    and not @trucks.is_empty()
 }
 
 pub fn Plan.has(self, item: Item) -> Bool {
