@@ -1,4 +1,4 @@
-import test_tabs { TabStorageArea, css, open_blank_tab, open_tab, role }
+import test_tabs { BrowserTab, TabStorageArea, css, open_blank_tab, open_tab, role }
 import ./reading { click_at, enter, example_totals, loads, open_with, totals }
 import ./rules/fixtures
 
@@ -180,4 +180,30 @@ test "a file with no trucks is refused, and changes nothing" {
 test "a saved plan with no trucks counts as unreadable" {
   tab = open_with(Plan { ..fixtures.shared_bridge_plan(), trucks: [] })
   expect totals(tab) == example_totals and tab.has_text(css(".alert"), "couldn't be read")
+}
+
+// Takes all that Download offers besides the plan and the result.
+fn download_unreadable(tab: BrowserTab) -> List<Text> {
+  earlier = tab.downloads().size
+  tab.click("Download")
+  offers = tab.texts(role(:menuitem))
+  tab.press("escape")
+  for offer in offers[2..] {
+    tab.click("Download")
+    tab.click(offer)
+  }
+
+  tab.downloads()[earlier..].map(file => file.body.utf8_lossy())
+}
+
+test "a saved plan that can't be read can be downloaded, even after an edit and a reload" {
+  tab = open_tab("/")
+  expect download_unreadable(tab) == []
+  tab.store(:unsent, "timber-haul-plan", "damaged")
+  tab.reload()
+  expect download_unreadable(tab) == ["damaged"]
+  tab.click("Gravel Gully Track")
+  tab.reload()
+  expect totals(tab) == "$797,740 $63,000 $0 $860,740"
+  expect download_unreadable(tab) == ["damaged"]
 }
