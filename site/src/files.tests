@@ -207,3 +207,30 @@ test "a saved plan that can't be read can be downloaded, even after an edit and 
   expect totals(tab) == "$797,740 $63,000 $0 $860,740"
   expect download_unreadable(tab) == ["damaged"]
 }
+
+test "whatever can't be read, and wherever it was saved, Download has each text just as it was" {
+  set_time_limit(5m)
+  (area, key, first) = each(
+    (TabStorageArea.unsent, "timber-haul-plan", "\u{feff} \{\"Tōtara\r\n"),
+    (TabStorageArea.local, "timber-haul-plan", "cut off\n"),
+    // An earlier version of the page moved it here at the first edit.
+    (TabStorageArea.local, "timber-haul-plan.unread", "[1, 2"),
+  )
+  tab = open_tab("/")
+  tab.set_frame_rate(1)
+  tab.store(area, key, first)
+  expect download_unreadable(tab) == [first]
+  tab.click("Gravel Gully Track")
+  expect download_unreadable(tab) == [first]
+
+  second = formats.write_plan(Plan { ..example.plantation(), trucks: [] })
+  tab.store(:unsent, "timber-haul-plan", second)
+  for step in ["New", "Blank map"] { tab.click(step) }
+  tab.reload()
+  expect download_unreadable(tab).sorted() == [Text(first), second].sorted()
+
+  // Only what the browser still has is offered.
+  for stored in tab.stored_keys(:unsent) { tab.store(:unsent, stored, none) }
+  tab.store(area, key, formats.write_plan(example.plantation()))
+  expect download_unreadable(tab) == []
+}
