@@ -25,7 +25,10 @@ It opens on an invented plantation. Its trucks and prices are invented too, so p
 - **Dry** and **Rains** show one season's loads and closures on the map. The totals and the panels
   always cover the whole year.
 - **Open** refuses a file that isn't a plan or has no trucks. It says which, and changes nothing.
-- **Download** saves the plan as a file, or the result as a spreadsheet. **Help** lists the keys.
+- **Download** saves the plan as a file, or the result as a spreadsheet. If a plan that was saved in
+  the browser can't be read, or has no trucks, the page opens on the example and says so. Download
+  then offers that text too, exactly as stored, for as long as the browser has it.
+- **Help** lists the keys.
 
 ### How far the best mix goes
 
@@ -138,8 +141,6 @@ The owner may want to change any of these.
   is charged even if the road has since been entered as that good already.
 - **Undo keeps 200 steps,** until the page is reloaded or another tab changes the plan. A change in
   another tab also drops a half-typed entry, as Escape does.
-- **A saved plan that can't be read** is left in the browser's storage, but the page doesn't offer it
-  for download.
 
 ## The code
 

@@ -11,6 +11,7 @@ import ./rules/formats
 import ./rules/plan { Plan }
 import ./state/document
 import ./state/editing
+import ./state/unreadable
 import ./state/viewing
 
 pub view FileButtons() {
@@ -44,6 +45,12 @@ pub view FileButtons() {
     >
       "The result, as a spreadsheet"
     </MenuItem>
+    for i, text in unreadable.texts key i {
+      number = if i == 0 { "" } else { " ({i + 1})" }
+      <MenuItem on.click={Files.download(File([text], "unreadable-haul-plan{number}.json"))}>
+        "The saved plan that couldn't be read{number}"
+      </MenuItem>
+    }
   </Menu>
 }
 

@@ -68,7 +68,7 @@ test "the page says so if the saved plan can't be read" {
   tab.store(each(TabStorageArea.unsent, TabStorageArea.local), "timber-haul-plan", "damaged")
   tab.reload()
   expect tab.is_visible(
-    "The plan that was saved in this browser couldn't be read, so this is the example."
+    "The plan that was saved in this browser couldn't be read, so this is the example. You can still get its text from Download."
   )
   expect totals(tab) == example_totals
 }

@@ -9,6 +9,8 @@ import ../rules/plan { Plan, UpgradeId }
 import ../rules/roads { Road }
 import ../rules/units { PlaceId, RoadId }
 
+pub const storage_key = "timber-haul-plan"
+
 var history = History<Plan>.new(max_steps: 200)
 
 // The place that was nudged, if that was the latest change.
@@ -18,11 +20,11 @@ var nudged: PlaceId? = none
 pub var outside_changes = 0
 
 // Where earlier versions of the page kept the plan. It's only read.
-live earlier = storage.slot("timber-haul-plan", example.plantation(), from_text: formats.read_plan)
+live earlier = storage.slot(storage_key, example.plantation(), from_text: formats.read_plan)
 
 // Only `:unsent` outlasts a crash.
 live saved = storage.slot(
-  "timber-haul-plan",
+  storage_key,
   example.plantation(),
   from_text: formats.read_plan,
   area: :unsent,
@@ -40,7 +42,7 @@ pub live can_redo = @history.can_redo()
 pub live storage_problem: Text? = if @saved.has_failed {
   "This browser couldn't save your changes. Download the plan to keep them."
 } else if @saved.is_unreadable or (not @has_saved and @earlier.is_unreadable) {
-  "The plan that was saved in this browser couldn't be read, so this is the example."
+  "The plan that was saved in this browser couldn't be read, so this is the example. You can still get its text from Download."
 } else {
   none
 }
