@@ -1,6 +1,7 @@
 import test_tabs { BoundingBox, BrowserTab, css }
 import ../reading { open_with, the_map }
 import ../rules/example
+import ../rules/formats
 import ../rules/plan { Plan }
 
 with test_tabs
@@ -27,4 +28,31 @@ test "after New and Undo, every place of a wide plan is in view" {
   tab = open_with(wide_plan())
   for step in ["New", "Blank map", "Replace", "Undo"] { tab.click(step) }
   expect places_in_view(tab) == 12
+}
+
+test "Undo and Redo show the whole plan at a New or an Open, and keep the view at any other step" {
+  set_time_limit(5m)
+  tab = open_with(wide_plan())
+  tab.set_frame_rate(1)
+  tab.click("Gravel Gully Track")
+  is_opened = each(false, true)
+  if is_opened {
+    tab.add_file("plan.json", "application/json", formats.write_plan(wide_plan()).bytes)
+    tab.type(css("input[type=file]"), "plan.json")
+  } else {
+    for step in ["New", "Example plantation"] { tab.click(step) }
+  }
+
+  tab.click("Replace")
+  tab.press_in("Quarry on the map", "left")
+  for (button, key) in [("Undo", "ctrl+z"), ("Redo", "ctrl+shift+z")] {
+    for is_replacement in [false, true, false] {
+      for _ in 0..2 { tab.press_in(the_map, "+") }
+      before = tab.attribute(css("#map > g"), "transform")
+      expect places_in_view(tab) < 12
+      if is_opened { tab.press(key) } else { tab.click(button) }
+      expect (places_in_view(tab) == 12) == is_replacement
+      expect (tab.attribute(css("#map > g"), "transform") != before) == is_replacement
+    }
+  }
 }

@@ -17,3 +17,12 @@ test "a label goes in the widest gap between roads" {
   roads = [Point { x: 1.0, y: 0.0 }, Point { x: 0.0, y: -1.0 }, Point { x: -1.0, y: 0.0 }]
   expect clearest_direction(Point { x: 0.0, y: 0.0 }, roads).to_degrees().round() == 90.0
 }
+
+test "however far apart its places are, the whole plan fits on a phone" (spots: List<Spot>) {
+  points = spots.map(spot => Point.at(spot))
+  placed = fit(points, 320.0, 340.0)
+  for point in points {
+    expect 0.0 < placed.x + point.x * placed.scale < 320.0
+    expect 0.0 < placed.y + point.y * placed.scale < 340.0
+  }
+}
