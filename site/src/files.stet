@@ -79,7 +79,7 @@ action start_with(plan: Plan) {
 
   viewing.select(none)
   editing.take_up(if plan.places.is_empty() { :stand } else { :select })
-  document.change(it => it = plan)
+  document.replace_with(plan)
   camera.show_all()
 }
 

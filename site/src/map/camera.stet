@@ -25,7 +25,8 @@ pub fn show_all() {
 // A scale of zero is how the zoom buttons and the keys ask for the whole map.
 pub fn follow(motion: Motion) {
   if motion.scale == 0.0 { return show_all() }
-  @placement.follow(motion, geometry.least_scale, geometry.most_scale)
+  least = min(geometry.least_scale, @placement.scale)  // A vast plan is fitted below the limit.
+  @placement.follow(motion, least, geometry.most_scale)
   @is_fitted = false
 }
 

@@ -108,7 +108,7 @@ pub fn fit(points: [Point], width: F64, height: F64) -> Placement {
 
   // A map with next to nothing on it isn't enlarged, which leaves room to draw.
   most = if points.size < 4 { 1.0 } else { 1.5 }
-  scale = min(width / (right - left), (height - 120.0) / (bottom - top)).clamp(least_scale, most)
+  scale = min(width / (right - left), (height - 120.0) / (bottom - top)).clamp(tiny_scale, most)
   Placement {
     x: (width - (left + right) * scale) / 2.0,
     y: (height - (top + bottom) * scale) / 2.0 + 20.0,
@@ -116,5 +116,9 @@ pub fn fit(points: [Point], width: F64, height: F64) -> Placement {
   }
 }
 
+// This is small enough to fit any plan on a phone.
+const tiny_scale = 0.0005
+
+// How far the planner can zoom.
 pub const least_scale = 0.05
 pub const most_scale = 4.0

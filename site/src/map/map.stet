@@ -17,8 +17,13 @@ import ./switches { Switches }
 import ./toolbox { Hint }
 
 pub view MapFrame() {
-  task follow_size {
+  task show_each_plan {
+    restart on document.edition
+
     camera.show_all()
+  }
+
+  task follow_size {
     await page.watch_rect("#map", box => if box is some(frame) {
       camera.resize(frame.width, frame.height)
     })

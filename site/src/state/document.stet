@@ -11,7 +11,12 @@ import ../rules/units { PlaceId, RoadId }
 
 pub const storage_key = "timber-haul-plan"
 
-var history = History<Plan>.new(max_steps: 200)
+// This goes up at each New or Open, and Undo and Redo put it back with the plan.
+pub var edition = 0
+
+data Version { plan: Plan, edition: Int }
+
+var history = History<Version>.new(max_steps: 200)
 
 // The place that was nudged, if that was the latest change.
 var nudged: PlaceId? = none
@@ -35,6 +40,7 @@ live saved = storage.slot(
 live has_saved = @saved.found is not none or @saved.is_unreadable
 
 pub live plan = if @has_saved { @saved.value } else { @earlier.value }
+live version = Version { plan: @plan, edition: @edition }
 pub live costs = Outcome.of(@plan)
 pub live can_undo = @history.can_undo()
 pub live can_redo = @history.can_redo()
@@ -65,9 +71,15 @@ fn save(next: Plan) {
 
 // Makes an edit, as one step that can be undone.
 pub fn change(make_change: fn(edit Plan)) {
-  var next = copy @plan
-  @history.change(edit next, make_change)
-  save(next)
+  var next = copy @version
+  @history.change(edit next, it => make_change(edit it.plan))
+  save(next.plan)
+}
+
+pub fn replace_with(other: Plan) {
+  if other == @plan { return save(other) }
+  change(it => it = other)
+  @edition += 1
 }
 
 // Another tab may have removed the place in the middle of a drag, and then this does nothing.
@@ -77,7 +89,7 @@ pub fn change_place(id: PlaceId, make_change: fn(edit Place)) {
 
 // A run of nudges to one place is a single step, so that a held key can't use up all of Undo.
 pub fn nudge(id: PlaceId, spot: Spot) {
-  if @nudged != id { @history.record(@plan) }
+  if @nudged != id { @history.record(@version) }
   var next = copy @plan
   next.places[id].spot = spot
   save(next)
@@ -91,11 +103,16 @@ pub fn change_road(id: RoadId, make_change: fn(edit Road)) {
 pub fn toggle(id: UpgradeId) { change(it => it.toggle(id)) }
 
 pub fn step_back() {
-  var next = copy @plan
-  if @history.undo(edit next) { save(next) }
+  var next = copy @version
+  if @history.undo(edit next) { restore(next) }
 }
 
 pub fn step_forward() {
-  var next = copy @plan
-  if @history.redo(edit next) { save(next) }
+  var next = copy @version
+  if @history.redo(edit next) { restore(next) }
+}
+
+fn restore(next: Version) {
+  save(next.plan)
+  @edition = next.edition
 }
