@@ -56,3 +56,11 @@ test "Undo and Redo show the whole plan at a New or an Open, and keep the view a
     }
   }
 }
+
+test "Tab brings a place that's outside a zoomed map into view" {
+  tab = open_with(wide_plan())
+  for _ in 0..2 { tab.click("Zoom in") }
+  tab.press_in("Valley Highway on the map", "tab")
+  expect tab.is_focused("Kestrel Sawmill on the map")
+  expect is_inside(tab.bounding_box("Kestrel Sawmill on the map"), tab.bounding_box(the_map))
+}
