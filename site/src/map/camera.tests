@@ -1,5 +1,5 @@
 import test_tabs { BoundingBox, BrowserTab, css }
-import ../reading { open_with, the_map }
+import ../reading { click_at, middle_of, open_with, the_map }
 import ../rules/example
 import ../rules/formats
 import ../rules/plan { Plan }
@@ -63,4 +63,57 @@ test "Tab brings a place that's outside a zoomed map into view" {
   tab.press_in("Valley Highway on the map", "tab")
   expect tab.is_focused("Kestrel Sawmill on the map")
   expect is_inside(tab.bounding_box("Kestrel Sawmill on the map"), tab.bounding_box(the_map))
+}
+
+fn zoom_of(tab: BrowserTab) -> Text? {
+  transform = try tab.attribute(css("#map > g"), "transform")
+  Text(try transform.cut_text("scale").1)
+}
+
+test "every road, place and switch is in view while it has the focus, at the same zoom" {
+  set_time_limit(5m)
+  (pixels, key, start) = each((1280, "tab", the_map), (390, "shift+tab", "Zoom out"))
+  tab = open_with(wide_plan())
+  tab.set_frame_rate(1)
+  tab.resize(pixels, 800)
+  for _ in 0..3 { tab.click("Zoom in") }
+  zoom = zoom_of(tab)
+  expect zoom is not none and places_in_view(tab) < 12
+  window = BoundingBox { x: 0.0, y: 0.0, width: F64(pixels), height: 800.0 }
+  tab.focus(start)
+  for _ in 0..13 + 12 + 6 {
+    tab.press(key)
+    frame = tab.bounding_box(the_map)
+    var box = tab.bounding_box(css("#map :focus"))
+
+    // Of a road that's too long to fit, the middle has to show.
+    if box.width > frame.width - 20.0 or box.height > frame.height - 110.0 {
+      box = BoundingBox {
+        x: box.x + box.width / 2.0,
+        y: box.y + box.height / 2.0,
+        width: 0.0,
+        height: 0.0,
+      }
+    }
+
+    expect is_inside(box, frame) and is_inside(box, window)
+    expect zoom_of(tab) == zoom
+  }
+}
+
+test "the view stays still for a mark that's in view, or one that's pressed" {
+  tab = open_with(wide_plan())
+  (x, y) = middle_of(tab, "Fern Hollow")
+  tab.press_in("Black Gully on the map", "tab")
+  expect middle_of(tab, "Fern Hollow") == (x, y)
+
+  // This pans the stand halfway off the edge.
+  tab.point_at(the_map, x, 120.0)
+  tab.pointer_down()
+  tab.point_at(the_map, 2.0, 120.0)
+  tab.pointer_up()
+  before = middle_of(tab, "Fern Hollow")
+  click_at(tab, 5.0, y)
+  expect tab.value("Name") == "Fern Hollow"
+  expect before.0 < 5.0 and middle_of(tab, "Fern Hollow") == before
 }
