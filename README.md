@@ -21,7 +21,8 @@ It opens on an invented plantation. Its trucks and prices are invented too, so p
 - **Pick a stand** to set its tonnes, season and mill. It shows what each truck would cost, or what
   stops it. **Pick a road** to set its length, surface and bridge, and to propose upgrades.
 - **Draw** with the tools over the map. A place that's put on a road splits it. Drag to move or pan,
-  and scroll or pinch to zoom. **New** has a blank map.
+  and scroll or pinch to zoom. Tab brings each mark into view, at the same zoom. **New** has a blank
+  map.
 - **Undo** and **Redo** show the whole plan when they take back or repeat a New or an Open. At any
   other step they leave the view alone.
 - **Dry** and **Rains** show one season's loads and closures on the map. The totals and the panels

@@ -1,4 +1,5 @@
 // Which part of the map is in its frame.
+import page
 import extra/gestures { Motion, Placement }
 import ../state/document
 import ./geometry { Point }
@@ -35,6 +36,27 @@ pub fn zoom(scale: F64) { follow(Motion { x: @width / 2.0, y: @height / 2.0, sca
 pub fn press_key(event: KeyEvent) {
   follow(gestures.key(event, @width, @height) else return)
   event.prevent_default()
+}
+
+// Pans just far enough to show the mark that a key has focused, clear of the controls along the top
+// and the bottom. A mark that's pressed stays under the pointer.
+pub fn show_focused(middle: Point) {
+  mark = page.rect("#map :focus-visible") else return
+  frame = page.rect("#map") else return
+  dx = shift_between(10.0, @width - 10.0, mark.x - frame.x, mark.width)
+    else (@width / 2.0 - (@placement.x + middle.x * @placement.scale))
+  dy = shift_between(55.0, @height - 55.0, mark.y - frame.y, mark.height)
+    else (@height / 2.0 - (@placement.y + middle.y * @placement.scale))
+  if (dx, dy) == (0.0, 0.0) { return }
+  follow(Motion { x: 0.0, y: 0.0, dx, dy })
+
+  // On a phone, the browser scrolls the page to where the mark was.
+  Window.scroll_into_view("map")
+}
+
+// It's none if the mark is too large, and then its middle is shown.
+fn shift_between(low: F64, high: F64, start: F64, size: F64) -> F64? {
+  if size > high - low { none } else { max(low - start, min(0.0, high - size - start)) }
 }
 
 pub fn point_under(x: F64, y: F64) -> Point {

@@ -72,7 +72,7 @@ fn zoom_of(tab: BrowserTab) -> Text? {
 
 test "every road, place and switch is in view while it has the focus, at the same zoom" {
   set_time_limit(5m)
-  (pixels, key, start) = each((1280, "tab", the_map), (390, "shift+tab", "Zoom out"))
+  (pixels, key, start) = each((1280, "tab", the_map), (390, "shift+tab", "Zoom in"))
   tab = open_with(wide_plan())
   tab.set_frame_rate(1)
   tab.resize(pixels, 800)

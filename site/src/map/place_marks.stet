@@ -4,6 +4,7 @@ import ../rules/units { PlaceId }
 import ../state/document
 import ../state/viewing
 import ../words
+import ./camera
 import ./geometry { Point }
 import ./pointer
 import ./scenery { MillBuilding, Trees }
@@ -16,6 +17,7 @@ pub view PlaceMark(id: PlaceId, place: Place, at: Point, neighbors: [Point]) {
     role="button"
     tabindex="0"
     aria-label="{place.name} on the map"
+    on.focus={camera.show_focused(at)}
     on.pointerdown={pointer.note_press_on(:place(id))}
     on.keydown={pointer.press_key_on(:place(id), event)}
   >

@@ -4,6 +4,7 @@ import ../rules/units { RoadId }
 import ../state/document
 import ../state/viewing
 import ../words
+import ./camera
 import ./geometry { Curve, bridge_offset }
 import ./pointer
 import ./scenery { Creek }
@@ -27,6 +28,7 @@ pub view RoadLine(id: RoadId, road: Road, curve: Curve) {
     tabindex="0"
     aria-label="{road.name} on the map"
     class.highlighted={viewing.is_highlighted(id)}
+    on.focus={camera.show_focused(curve.beside(0.0, 0.0))}
     on.pointerdown={pointer.note_press_on(:road(id))}
     on.keydown={pointer.press_key_on(:road(id), event)}
   >

@@ -4,6 +4,7 @@ import ../rules/roads { Road }
 import ../rules/units { RoadId }
 import ../state/document
 import ../words
+import ./camera
 import ./geometry { Curve }
 import ./pointer
 
@@ -21,6 +22,7 @@ pub view Switches(id: RoadId, road: Road, curve: Curve) {
       tabindex="0"
       aria-checked={upgrade.is_on}
       aria-label="{words.upgrade(upgrade.work, road.name)}, on the map"
+      on.focus={camera.show_focused(corner)}
       on.pointerdown={pointer.note_press_on_switch()}
       on.click={document.toggle(which)}
       on.keydown.enter={document.toggle(which)}
