@@ -1,5 +1,5 @@
 import test_tabs { becomes_true, css, open_blank_tab, open_tab, role }
-import ./reading { loads, open_with, totals }
+import ./reading { enter, loads, open_with, totals }
 import ./rules/fixtures { add, connect, grid_plan, proposed, shared_bridge_plan, small, stand }
 import ./rules/formats
 import ./rules/plan { Plan }
@@ -159,4 +159,24 @@ test "nothing that was being typed lands in a plan that another tab has opened" 
   tab.store(:unsent, "timber-haul-plan", formats.write_plan(other))
   tab.press_in(field, "enter")
   expect tab.stored(:unsent, "timber-haul-plan") == formats.write_plan(other)
+}
+
+test "a name of 100 letters fits a phone, and stays whole in the files" {
+  set_time_limit(120s)
+  long = "W".repeat(100)
+  tab = open_tab("/")
+  tab.resize(390, 800)
+  for name in ["Owl Spur", "River Road"] {
+    tab.press_in("{name} on the map", "enter")
+    enter(tab, "Name", long)
+    expect not tab.overflows_horizontally(css("html, aside"))
+  }
+
+  expect tab.bounding_boxes(css("#map text")).all(box => box.width < 195.0)
+  for item in ["The plan, to open later", "The result, as a spreadsheet"] {
+    tab.click("Download")
+    tab.click(item)
+  }
+
+  expect tab.downloads().map(file => file.text().contains(long)) == [true, true]
 }
