@@ -1,5 +1,6 @@
-import test_tabs { becomes_true, css, open_blank_tab, open_tab, role }
+import test_tabs { BrowserTab, becomes_true, css, open_blank_tab, open_tab, role }
 import ./reading { enter, loads, open_with, totals }
+import ./rules/example
 import ./rules/fixtures { add, connect, grid_plan, proposed, shared_bridge_plan, small, stand }
 import ./rules/formats
 import ./rules/plan { Plan }
@@ -179,4 +180,45 @@ test "a name of 100 letters fits a phone, and stays whole in the files" {
   }
 
   expect tab.downloads().map(file => file.text().contains(long)) == [true, true]
+}
+
+fn expect_fits_a_phone(tab: BrowserTab) {
+  expect not tab.overflows_horizontally(css("html, aside, .results, td, li, p, h2, h3"))
+  for box in tab.bounding_boxes(css("aside *, .top *, [popover] *, [role=tooltip]")) {
+    expect box.x >= 0.0 and box.x + box.width <= 390.0
+  }
+}
+
+test "with every name as long as it can be, nothing spills from any panel or crosses the map" {
+  set_time_limit(120s)
+  var plan = example.plantation()
+  for id, edit place in plan.places { place.name = "P{Int(id)}".pad_start(120, fill: 'W') }
+  for id, edit road in plan.roads { road.name = "R{Int(id)}".pad_start(120, fill: 'W') }
+  for edit truck in plan.trucks { truck.name = "W".repeat(120) }
+  tab = open_with(plan)
+  tab.set_frame_rate(1)
+  tab.resize(390, 800)
+  for name in ["Upgrades", "Stands", "Roads", "Trucks"] {
+    tab.click(role(:tab, name))
+    expect_fits_a_phone(tab)
+  }
+
+  names = plan.roads.values().map(road => road.name) + plan.places.values().map(place => place.name)
+  for name in names {
+    tab.press_in("{name} on the map", "enter")
+    expect tab.texts(css("aside h2")) == [name]
+    expect_fits_a_phone(tab)
+  }
+
+  expect tab.bounding_boxes(css("#map text")).all(box => box.width < 195.0)
+
+  // The hint, a tip and a toast each name the place too.
+  last = names[names.size - 1]
+  tab.click("Road")
+  tab.press_in("{last} on the map", "enter")
+  tab.hover("Delete {last}")
+  expect becomes_true(5s, () => tab.is_visible(role(:tooltip)))
+  expect_fits_a_phone(tab)
+  tab.click("Delete {last}")
+  expect_fits_a_phone(tab)
 }
