@@ -27,6 +27,8 @@ It opens on an invented plantation. Its trucks and prices are invented too, so p
   other step they leave the view alone.
 - **Dry** and **Rains** show one season's loads and closures on the map. The totals and the panels
   always cover the whole year.
+- **A long name** is wrapped in the panels, and cut to 20 letters on the map. Files and the spreadsheet
+  keep it whole.
 - **Open** refuses a file that isn't a plan or has no trucks. It says which, and changes nothing.
 - **Download** saves the plan as a file, or the result as a spreadsheet. If a plan that was saved in
   the browser can't be read, or has no trucks, the page opens on the example and says so. Download

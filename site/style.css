@@ -29,3 +29,6 @@
 .fields select { width: 100%; min-width: 0 }
 h2, h3 { font-family: var(--font-heading); letter-spacing: 0 }
 h3 { margin: 1.25rem 0 0.4rem; font-size: 1.1rem }
+
+/* A name may be long and have no spaces. Tips and toasts are popovers. */
+aside, [popover] { overflow-wrap: anywhere }

@@ -1,4 +1,4 @@
-import test_tabs { BrowserTab, becomes_true, css, open_blank_tab, open_tab, role }
+import test_tabs { BrowserTab, becomes_true, css, open_blank_tab, open_tab, role, wait }
 import ./reading { enter, loads, open_with, totals }
 import ./rules/example
 import ./rules/fixtures { add, connect, grid_plan, proposed, shared_bridge_plan, small, stand }
@@ -183,8 +183,10 @@ test "a name of 100 letters fits a phone, and stays whole in the files" {
 }
 
 fn expect_fits_a_phone(tab: BrowserTab) {
-  expect not tab.overflows_horizontally(css("html, aside, .results, td, li, p, h2, h3"))
-  for box in tab.bounding_boxes(css("aside *, .top *, [popover] *, [role=tooltip]")) {
+  expect not tab.overflows_horizontally(css("html, aside, .results, td, li, p, h2, h3, [popover]"))
+  for box in tab.bounding_boxes(
+    css("p, h2, h3, li, b, small, label, select, button, [role=tooltip]")
+  ) {
     expect box.x >= 0.0 and box.x + box.width <= 390.0
   }
 }
@@ -216,9 +218,12 @@ test "with every name as long as it can be, nothing spills from any panel or cro
   last = names[names.size - 1]
   tab.click("Road")
   tab.press_in("{last} on the map", "enter")
+  tab.hover("Name")  // This scrolls first, since scrolling hides a tip.
+  wait(1s)
   tab.hover("Delete {last}")
   expect becomes_true(5s, () => tab.is_visible(role(:tooltip)))
   expect_fits_a_phone(tab)
-  tab.click("Delete {last}")
+  tab.click(role(:button, "Delete {last}"))
+  wait(1s)
   expect_fits_a_phone(tab)
 }

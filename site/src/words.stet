@@ -1,4 +1,5 @@
 // How figures and upgrades are written on the page.
+import unicode
 import ./rules/obstacles { Obstacle }
 import ./rules/roads { Road, Work }
 import ./rules/units { Tenths }
@@ -9,6 +10,9 @@ pub fn dollars(amount: Int) -> Text {
 
 pub fn tonnes(amount: Int) -> Text { "{amount.with_commas()} t" }
 pub fn loads(count: Int) -> Text { count.with_noun("load", "loads") }
+
+// A name as it's written on the map, where it can't be wrapped.
+pub fn short(name: Str) -> Text { unicode.truncate(name, 20) }
 
 // Leaves the ".0" off a whole number.
 pub fn tenths(amount: Tenths) -> Text {
@@ -50,3 +54,5 @@ expect dollars(-1200) == "−$1,200" and dollars(0) == "$0"
 expect loads(1) == "1 load" and loads(1172) == "1,172 loads"
 expect upgrade(:strengthen(42.5), "Ford Road") == "42.5 t bridge on Ford Road"
 expect tenths(40) == "40"
+expect short("Tōtara Flat Block 12") == "Tōtara Flat Block 12"
+expect short("Tōtara Flat Block 123") == "Tōtara Flat Block 1…"

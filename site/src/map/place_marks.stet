@@ -10,6 +10,8 @@ import ./pointer
 import ./scenery { MillBuilding, Trees }
 
 pub view PlaceMark(id: PlaceId, place: Place, at: Point, neighbors: [Point]) {
+  live name = words.short(place.name)
+
   <g
     class="place"
     transform="translate({at.x} {at.y})"
@@ -22,15 +24,15 @@ pub view PlaceMark(id: PlaceId, place: Place, at: Point, neighbors: [Point]) {
     on.keydown={pointer.press_key_on(:place(id), event)}
   >
     match place.kind {
-      :stand(harvest) => <Stand id={id} name={place.name} harvest={harvest}/>
+      :stand(harvest) => <Stand id={id} name={@name} harvest={harvest}/>
       :junction => <Junction
-        name={place.name}
+        name={@name}
         direction={geometry.clearest_direction(at, neighbors)}
       />
       :mill => {
         <circle class="ground yard" r="35"/>
         <MillBuilding/>
-        <text class="name" y="54">{place.name}</text>
+        <text class="name" y="54">{@name}</text>
       }
     }
   </g>

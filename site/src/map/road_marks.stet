@@ -57,7 +57,7 @@ pub view RoadSigns(id: RoadId, road: Road, curve: Curve) {
     on.pointerdown={pointer.note_press_on(:road(id))}
   >
     <text class="label" transform="translate({label.x} {label.y}) rotate({curve.degrees()})">
-      "{road.name} · {words.tenths(road.length)} km"
+      "{words.short(road.name)} · {words.tenths(road.length)} km"
     </text>
     <Bridge road={road} curve={curve}/>
     <g transform="translate({count.x} {count.y}) rotate({curve.degrees()})">

@@ -2,6 +2,7 @@
 import icons { Icon }
 import ../state/document
 import ../state/editing { Tool }
+import ../words
 
 pub view ToolButtons() {
   for tool in Tool.all {
@@ -32,7 +33,7 @@ pub view Hint() {
 
 fn hint() -> Text {
   if editing.road_start is some(id) {
-    return "Now pick where the road from {document.plan.places[id].name} ends."
+    return "Now pick where the road from {words.short(document.plan.places[id].name)} ends."
   }
 
   match editing.tool {

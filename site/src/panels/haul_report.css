@@ -1,7 +1,8 @@
 .alert { margin-top: 1rem }
 
 ul, ol { margin: 0; padding: 0; list-style: none }
-li { display: flex; align-items: center; gap: 0.7rem; margin: 0; padding: 0.4rem 0.6rem; line-height: 1.3; overflow-wrap: anywhere }
+li { display: flex; align-items: center; gap: 0.7rem; margin: 0; padding: 0.4rem 0.6rem; line-height: 1.3 }
+button { text-align: left; white-space: normal }
 small { display: block }
 .figure { flex: none; margin-left: auto; font-variant-numeric: tabular-nums; text-align: right }
 

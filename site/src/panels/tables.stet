@@ -32,7 +32,7 @@ pub view StandTable() {
           <small>"{words.tonnes(row.tonnes)} · {row.season}"</small>
         }
         "truck" => if row.truck is some(truck) and row.distance is some(distance) {
-          {truck}
+          <span class="name">{truck}</span>
           <small>"{tenths(distance)} km"</small>
         } else {
           <b class="danger">"No route"</b>

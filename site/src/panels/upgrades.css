@@ -15,7 +15,7 @@
 
 .upgrades { margin: 0; padding: 0; list-style: none }
 li { display: grid; grid-template-columns: 1fr auto; gap: 0.15rem 0.5rem; align-items: center; margin: 0; padding: 0.5rem 0; border-bottom: 1px solid var(--border) }
-label { --primary: var(--proposal); font-weight: 600; overflow-wrap: anywhere }
+label { --primary: var(--proposal); font-weight: 600 }
 
 .verdict { color: var(--muted-foreground); font-size: 0.8rem; font-weight: 600; white-space: nowrap }
 .pays .verdict { padding: 0.05rem 0.5rem; border-radius: 1rem; background: var(--primary); color: var(--primary-foreground) }
