@@ -123,6 +123,13 @@ the same pair, each stand's chosen mill is a mill, and there's at least one truc
 
 The stands' costs are also compared with a slow model that tries every route.
 
+## Settled by the owner
+
+- **Stranded timber counts as lost,** at a price for each tonne that's set under Trucks. Otherwise a
+  road to a cut-off stand would only add cost. A stand that has a route is always hauled, even if
+  that costs more than its timber is worth. The best mix may abandon timber. The advice then says how
+  many tonnes are left with no route, and so do "You have it" and "Build nothing".
+
 ## Decisions where the brief is silent
 
 The owner may want to change any of these.
@@ -130,9 +137,6 @@ The owner may want to change any of these.
 - **Paying for itself** means saving more, over the harvests on the map, than the upgrade costs.
   There's no interest, upkeep or later harvest. One upgrade's saving is worked out with the other
   switches as they stand, so the savings in the list don't add up.
-- **Stranded timber counts as lost,** at a price for each tonne that's set under Trucks. Otherwise a
-  road to a cut-off stand would only add cost. A stand that has a route is always hauled, even if
-  that costs more than its timber is worth.
 - **Trucks aren't part-loaded to get over a bridge.** One is weighed as full, even for a last, small
   load. A bridge holds exactly its limit.
 - **A stand has one truck size and one route.** Each load pays for its handling, and for the drive

@@ -4,13 +4,14 @@
   gap: 0.2rem 0.75rem;
   align-items: center;
   /* The card keeps its height as its words change, so the switches below stay under the pointer. */
-  height: 7.2rem;
+  height: 8.2rem;
   padding: 0.7rem 0.9rem;
   border-radius: 0.7rem;
   background: color-mix(in srgb, var(--primary) 11%, var(--card));
 }
 .best h2 { display: flex; grid-column: 1 / -1; align-items: center; gap: 0.4rem; margin: 0; color: var(--primary-text); font: 600 0.78rem var(--font-sans); letter-spacing: 0 }
 .best p { max-height: 100%; margin: 0; overflow-y: auto; font-size: 0.8rem; line-height: 1.35 }
+.stranded { grid-column: 1 / -1; font-size: 0.8rem; line-height: 1.35 }
 .best strong { display: block; font: 700 1.2rem/1.4 var(--font-heading) }
 
 .upgrades { margin: 0; padding: 0; list-style: none }

@@ -1,5 +1,6 @@
 // The proposed upgrades, each with its switch and its worth, under the best mix of them.
 import icons { Icon }
+import ../rules/outcome { Outcome }
 import ../rules/payback { Appraisal, Mix }
 import ../rules/plan { UpgradeId }
 import ../state/advice
@@ -43,12 +44,16 @@ view BestMix() {
     match advice.best {
       none => <p>"Searching…"</p>
       some(mix) if mix.total < document.costs.total() => <Offer mix={mix}/>
-      some(_) if document.plan.switched_on().is_empty() => <p>
-        <strong>"Build nothing."</strong>"No combination that was tried beats today's roads."
-      </p>
-      some(_) => <p>
-        <strong>"You have it."</strong>"No combination that was tried has a lower total."
-      </p>
+      some(_) => {
+        <p>
+          if document.plan.switched_on().is_empty() {
+            <strong>"Build nothing."</strong>"No combination that was tried beats today's roads."
+          } else {
+            <strong>"You have it."</strong>"No combination that was tried has a lower total."
+          }
+        </p>
+        <Stranded costs={document.costs}/>
+      }
     }
   </section>
 }
@@ -66,6 +71,16 @@ view Offer(mix: Mix) {
   <button class="primary" on.click={document.change(it => it = it.with_only(mix.upgrades))}>
     "Use this mix"
   </button>
+  <Stranded costs={Outcome.of(document.plan.with_only(mix.upgrades))}/>
+}
+
+// The lowest total may come from abandoning timber, and the planner has to know that.
+view Stranded(costs: Outcome) {
+  live tonnes = costs.tonnes_stranded()
+
+  if @tonnes > 0 {
+    <b class="stranded danger">"{words.tonnes(@tonnes)} is left with no route."</b>
+  }
 }
 
 pub view UpgradeRow(appraisal: Appraisal, children: view()) {

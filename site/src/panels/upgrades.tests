@@ -1,6 +1,7 @@
-import test_tabs { becomes_true, css, open_tab }
+import test_tabs { becomes_true, css, open_tab, role }
 import ../reading { enter, example_totals, loads, open_with, totals }
 import ../rules/fixtures { add, forked_valleys, propose_way, stand, two_ways_plan }
+import ../rules/plan { Plan }
 import ../rules/units { PlaceId }
 
 with test_tabs
@@ -139,4 +140,38 @@ test "a planner who has beaten the search is still told of a valley that could b
   tab.click("Use this mix")
   expect totals(tab) == "$1,500 $2,210 $0 $3,710"
   expect tab.texts(css(".best h2, .best strong")) == [warning, "You have it."]
+}
+
+test "the advice says how much timber its mix abandons" {
+  tab = open_tab("/")
+  expect becomes_true(5s, () => tab.is_visible("Cut the total by $114,424"))
+  expect not tab.has_text(css(".best"), "no route")
+
+  tab.click(role(:tab, "Trucks"))
+  enter(tab, "Timber is worth", "20")
+  tab.click(role(:tab, "Upgrades"))
+  expect becomes_true(5s, () => tab.is_visible("Cut the total by $57,258"))
+  expect tab.texts(css(".best .stranded")) == ["4,100 t is left with no route."]
+  tab.click("Use this mix")
+  expect totals(tab).ends_with("$799,148") and tab.is_visible("You have it.")
+  expect tab.texts(css(".best .stranded")) == ["4,100 t is left with no route."]
+}
+
+test "whatever the advice is, its abandoned timber can be read without scrolling the card" {
+  set_time_limit(120s)
+  (timber_value, verdict, tonnes) = each(
+    (units.Rate(35), "Cut the total by $896,000", "700 t"),
+    (units.Rate(1), "Build nothing.", "42,700 t"),
+  )
+  var plan = Plan { ..forked_valleys(10, has_trunk: true), timber_value }
+  _ = add(edit plan, stand(700))
+  tab = open_with(plan)
+  expect becomes_true(5s, () => tab.is_visible(verdict))
+  for width in [1280, 390, 320] {
+    tab.resize(width, 800)
+    (card, above) = (tab.bounding_box(css(".best")), tab.bounding_box(css(".best p")))
+    line = tab.bounding_box(css(".best > b", text: "{tonnes} is left with no route."))
+    expect above.y + above.height <= line.y and line.y + line.height <= card.y + card.height
+    expect tab.bounding_box(css(".best strong")).height <= above.height
+  }
 }
