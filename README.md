@@ -129,16 +129,19 @@ The stands' costs are also compared with a slow model that tries every route.
   road to a cut-off stand would only add cost. A stand that has a route is always hauled, even if
   that costs more than its timber is worth. The best mix may abandon timber. The advice then says how
   many tonnes are left with no route, and so do "You have it" and "Build nothing".
+- **Trucks are weighed full,** even for a last, small load. A planner who would load lighter for a
+  bridge can copy the truck and lower its payload, as the page says under Trucks.
+- **An upgrade that's switched on is charged,** even on a road that's already that good.
+- **Paying for itself** means saving more, over the harvests on the map, than the upgrade costs.
+  There's no interest or upkeep, for now.
 
 ## Decisions where the brief is silent
 
 The owner may want to change any of these.
 
-- **Paying for itself** means saving more, over the harvests on the map, than the upgrade costs.
-  There's no interest, upkeep or later harvest. One upgrade's saving is worked out with the other
-  switches as they stand, so the savings in the list don't add up.
-- **Trucks aren't part-loaded to get over a bridge.** One is weighed as full, even for a last, small
-  load. A bridge holds exactly its limit.
+- **One upgrade's saving** is worked out with the other switches as they stand, so the savings in the
+  list don't add up. It counts no later harvest.
+- **A bridge holds exactly its limit.**
 - **A stand has one truck size and one route.** Each load pays for its handling, and for the drive
   out and back by the same roads. A stand's cost is rounded to the nearest dollar. If two trucks tie,
   the one that's listed first is sent.
@@ -146,8 +149,7 @@ The owner may want to change any of these.
   through other stands and mills.
 - **The map is a sketch.** A new road's length is guessed from the drawing, and moving a place
   doesn't change it. Two places have one road between them at most, and a road has one bridge.
-- **A road may have rival upgrades.** Of those that are on, all are charged and the best counts. One
-  is charged even if the road has since been entered as that good already.
+- **A road may have rival upgrades.** Of those that are on, all are charged and the best counts.
 - **Undo keeps 200 steps,** until the page is reloaded or another tab changes the plan. A change in
   another tab also drops a half-typed entry, as Escape does.
 

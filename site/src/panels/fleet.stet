@@ -10,6 +10,9 @@ pub view Fleet() {
   live plan = document.plan
 
   for i, truck in @plan.trucks key i { <TruckCard position={i} truck={truck}/> }
+  <p class="footnote">
+    "Trucks are weighed full. To load one lighter for a bridge, copy it and lower its payload."
+  </p>
   <div class="fields value">
     <RateField
       label="Timber is worth"

@@ -63,3 +63,9 @@ test "one truck's half-typed weight doesn't land on another, when a second tab r
   first.press("enter")
   expect first.texts(css("summary")).has("B-double Carries 42 t · 63 t on a bridge")
 }
+
+test "the planner is told how to load a truck lighter" {
+  expect open_truck("Semi").is_visible(
+    "Trucks are weighed full. To load one lighter for a bridge, copy it and lower its payload."
+  )
+}
