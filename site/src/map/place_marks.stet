@@ -25,10 +25,7 @@ pub view PlaceMark(id: PlaceId, place: Place, at: Point, neighbors: [Point]) {
   >
     match place.kind {
       :stand(harvest) => <Stand id={id} name={@name} harvest={harvest}/>
-      :junction => <Junction
-        name={@name}
-        direction={geometry.clearest_direction(at, neighbors)}
-      />
+      :junction => <Junction name={@name} direction={geometry.clearest_direction(at, neighbors)}/>
       :mill => {
         <circle class="ground yard" r="35"/>
         <MillBuilding/>

@@ -83,6 +83,13 @@ spec fn Mix.is_no_dearer_than(self, chosen: [UpgradeId], plan: Plan) -> Bool {
   if total_with(plan, chosen) returns total { @total <= total }
 }
 
+// Of the plan's other switches, the two choices turn on the same ones.
+spec fn differ_only_in(ids: [UpgradeId], a: [UpgradeId], b: [UpgradeId], plan: Plan) -> Bool {
+  every id: UpgradeId {
+    if plan.proposes(id) and not ids.has(id) { a.has(id) == b.has(id) }
+  }
+}
+
 // Each further upgrade doubles the number of mixes, and this many make 4,096.
 pub const most_tried_in_full = 12
 
@@ -117,6 +124,8 @@ pub fn best_mix(plan: Plan, pause: fn(), limit: Int = most_tried_in_full) -> Mix
 
 // Improves a mix until neither a single switch nor any setting of a small valley would help.
 pub fn refine(plan: Plan, start: Mix, pause: fn(), limit: Int = most_tried_in_full) -> Mix {
+  claim if start.is_true_of(plan) { result.is_true_of(plan) and result.total <= start.total }
+
   var best = copy start
   loop {
     settled = settle_valleys(plan, best, pause, limit)
@@ -128,10 +137,11 @@ pub fn refine(plan: Plan, start: Mix, pause: fn(), limit: Int = most_tried_in_fu
 // No truck drives into a valley, so one valley's switches make no difference to the next one's, and
 // a single pass finds the best for them all.
 fn settle_valleys(plan: Plan, start: Mix, pause: fn(), limit: Int) -> Mix {
+  claim if start.is_true_of(plan) { result.is_true_of(plan) and result.total <= start.total }
+
   var best = copy start
   for valley in valleys.outermost(plan, limit) {
-    ids = valley.upgrade_ids(plan)
-    best = try_every_mix(plan, ids, best.upgrades.filter(id => not ids.has(id)), pause)
+    best = try_every_mix(plan, valley.upgrade_ids(plan), best.upgrades, pause)
   }
 
   best
@@ -165,20 +175,26 @@ fn try_mix(plan: Plan, take upgrades: List<UpgradeId>, pause: fn()) -> Mix {
   Mix { upgrades, total }
 }
 
-// Tries every setting of the switches `ids`. Of the others, just `rest` are on.
-fn try_every_mix(plan: Plan, ids: [UpgradeId], rest: [UpgradeId], pause: fn()) -> Mix {
-  claim result.is_true_of(plan)
-  claim every chosen: List<UpgradeId> { result.is_no_dearer_than(chosen, plan) }
+// Tries every setting of the `free` switches, with the rest as they are in `start`.
+fn try_every_mix(plan: Plan, free: [UpgradeId], start: [UpgradeId], pause: fn()) -> Mix {
+  claim result.is_true_of(plan) and differ_only_in(free, result.upgrades, start, plan)
+  claim every chosen: List<UpgradeId> {
+    if differ_only_in(free, chosen, start, plan) { result.is_no_dearer_than(chosen, plan) }
+  }
 
+  ids = plan.upgrade_ids().filter(id => free.has(id))
+  rest = plan.upgrade_ids().filter(id => start.has(id) and not free.has(id))
   var best = try_mix(plan, rest, pause)
-  proof stands_for_its_bits(plan, ids, 0, best)
+  proof stands_for_its_bits(plan, ids, start, 0, best)
   for bits in 1..(1 << ids.size) {
     invariant every chosen: List<UpgradeId> {
-      if bits_of(ids, chosen) < bits { best.is_no_dearer_than(chosen, plan) }
+      if differ_only_in(ids, chosen, start, plan) and bits_of(ids, chosen) < bits {
+        best.is_no_dearer_than(chosen, plan)
+      }
     }
 
     mix = try_mix(plan, rest + pick(ids, bits), pause)
-    proof stands_for_its_bits(plan, ids, bits, mix)
+    proof stands_for_its_bits(plan, ids, start, bits, mix)
     if mix.beats(best) { best = mix }
   }
 
@@ -215,12 +231,20 @@ spec fn bits_of(ids: [UpgradeId], chosen: [UpgradeId]) -> Int {
 }
 
 // Trying one mix settles every list of the same upgrades, whatever its order or repeats.
-proof fn stands_for_its_bits(plan: Plan, ids: [UpgradeId], bits: Int, mix: Mix) {
+proof fn stands_for_its_bits(
+  plan: Plan,
+  ids: [UpgradeId],
+  start: [UpgradeId],
+  bits: Int,
+  mix: Mix,
+) {
   require mix.is_true_of(plan)
-  require every id: UpgradeId { ids.has(id) == plan.proposes(id) }
+  require differ_only_in(ids, mix.upgrades, start, plan)
   require every position, id in ids { mix.upgrades.has(id) == has_bit(bits, position) }
   claim every chosen: List<UpgradeId> {
-    if bits_of(ids, chosen) == bits { mix.is_no_dearer_than(chosen, plan) }
+    if differ_only_in(ids, chosen, start, plan) and bits_of(ids, chosen) == bits {
+      mix.is_no_dearer_than(chosen, plan)
+    }
   } by {
     same_switches_cost_the_same(plan, mix, chosen)
   }

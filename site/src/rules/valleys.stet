@@ -11,6 +11,10 @@ pub data Valley { mouth: PlaceId, places: Set<PlaceId> }
 pub fn Valley.has_road(self, road: Road) -> Bool { @places.has(road.from) or @places.has(road.to) }
 
 pub fn Valley.upgrade_ids(self, plan: Plan) -> List<UpgradeId> {
+  claim every id: UpgradeId {
+    result.has(id) == (plan.proposes(id) and @has_road(plan.roads[id.road]))
+  }
+
   plan.upgrade_ids().filter(id => @has_road(plan.roads[id.road]))
 }
 

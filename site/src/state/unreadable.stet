@@ -8,8 +8,8 @@ pub var texts = find()
 
 live other_tabs = storage.watch(storage_key, on.outside_change: @texts = find())
 
-// Before a slot saves over a text that it couldn't read, it copies that to a key that starts with its
-// own. So this tab's edits only move the texts about.
+// Before a slot saves over a text that it couldn't read, it copies that to a key that starts with
+// its own. So this tab's edits only move the texts about.
 fn find() -> List<Text> {
   var found = List<Text>()
   for area in [StorageArea.unsent, :local] {
