@@ -97,6 +97,10 @@ proof fn finds_the_same_both_ways(plan: Plan, a: PlaceId, b: PlaceId) {
 }
 
 pub fn Plan.neighbors(self, id: PlaceId) -> List<PlaceId> {
+  claim every _, road in @roads {
+    (if road.from == id { result.has(road.to) }) and (if road.to == id { result.has(road.from) })
+  }
+
   var found = List<PlaceId>()
   for _, road in @roads {
     if road.from == id { found.push(road.to) }

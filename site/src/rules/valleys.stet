@@ -18,8 +18,30 @@ pub fn Valley.upgrade_ids(self, plan: Plan) -> List<UpgradeId> {
   plan.upgrade_ids().filter(id => @has_road(plan.roads[id.road]))
 }
 
+// It has no mill, and every road that leaves it goes to its mouth.
+pub spec fn Valley.is_in(self, plan: Plan) -> Bool {
+  has_no_mill = every id in @places { plan.places.get(id)?.kind != :mill }
+  has_no_mill and every _, road in plan.roads {
+    if @has_road(road) {
+      (@places.has(road.from) or road.from == @mouth)
+        and (@places.has(road.to) or road.to == @mouth)
+    }
+  }
+}
+
+// They're all valleys of the plan, and no two share a place.
+pub spec fn are_separate(found: [Valley], plan: Plan) -> Bool {
+  every j, valley in found {
+    valley.is_in(plan) and every i in 0..j {
+      every id in valley.places { not found[i].places.has(id) }
+    }
+  }
+}
+
 // The valleys that have from 1 to `limit` upgrades, less those that overlap a larger one.
 pub fn outermost(plan: Plan, limit: Int) -> List<Valley> {
+  claim are_separate(result, plan)
+
   var kept = List<Valley>()
   for valley in find_all(plan).sorted_by(one => -one.places.size) {
     if not kept.all(other => valley.is_apart_from(other)) { continue }
@@ -39,8 +61,12 @@ fn Valley.is_apart_from(self, other: Valley) -> Bool {
   not other.places.has(@mouth) and @places.all(id => not other.places.has(id))
 }
 
+type Neighbors = Map<PlaceId, List<PlaceId>>
+
 // Each of these is all in one piece. Pieces that only share a mouth don't affect each other.
 fn find_all(plan: Plan) -> List<Valley> {
+  claim every valley in result { valley.is_in(plan) }
+
   neighbors = Map.of(plan.places.keys(), id => (id, plan.neighbors(id)))
   var found = List<Valley>()
   for mouth, starts in neighbors {
@@ -53,19 +79,45 @@ fn find_all(plan: Plan) -> List<Valley> {
 }
 
 // All that can be reached from `start` without passing `mouth`, unless that has a mill.
-fn explore(
-  plan: Plan,
-  neighbors: Map<PlaceId, List<PlaceId>>,
-  mouth: PlaceId,
-  start: PlaceId,
-) -> Valley? {
+fn explore(plan: Plan, neighbors: Neighbors, mouth: PlaceId, start: PlaceId) -> Valley? {
+  proved require every _, road in plan.roads {
+    (if neighbors.has(road.from) { neighbors[road.from].has(road.to) })
+      and (if neighbors.has(road.to) { neighbors[road.to].has(road.from) })
+  }
+
+  claim if result is some(valley) { valley.is_in(plan) }
+
   var places = Set.of([start]), waiting: List<PlaceId> = [start]
   while waiting.pop() is some(here) {
+    invariant every id in places {
+      waiting.has(id) or is_explored(id, plan, neighbors, mouth, places)
+    }
+
     if plan.is_mill(here) { return none }
-    for next in neighbors[here] {
+    for at, next in neighbors[here] {
+      invariant every id in places {
+        id == here or waiting.has(id) or is_explored(id, plan, neighbors, mouth, places)
+      }
+
+      invariant every i in 0..at {
+        neighbors[here][i] == mouth or places.has(neighbors[here][i])
+      }
+
       if next != mouth and places.add(next) { waiting.push(next) }
     }
   }
 
   Valley { mouth, places }
+}
+
+spec fn is_explored(
+  id: PlaceId,
+  plan: Plan,
+  neighbors: Neighbors,
+  mouth: PlaceId,
+  places: Set<PlaceId>,
+) -> Bool {
+  not plan.is_mill(id)
+    and neighbors.has(id)
+    and every next in neighbors[id] { next == mouth or places.has(next) }
 }
