@@ -77,8 +77,10 @@ five seconds. A grid of 100 places and 12 upgrades took about ten seconds, and o
 - Each upgrade is appraised once. What it saves is the fall in haul cost and timber lost, and what it
   gains or loses is exactly the difference that it makes to the total.
 - Using the best mix gives the total that it promises, which is never more than building nothing.
-- When there are few enough upgrades to try them all, no setting of the switches has a lower total.
-  That the limit is 12 is only tested.
+- Whenever the search says that it's exact, which is when the page drops its warning, no setting of
+  the switches has a lower total.
+- On any plan, no other setting of the switches in the small valleys that were found has a lower
+  total, with the rest as offered. That they're all found, and that the limit is 12, is only tested.
 
 **Edits.** A plan is *sound* if each road joins two different places on the map, no two roads join
 the same pair, each stand's chosen mill is a mill, and there's at least one truck.
@@ -98,7 +100,8 @@ the same pair, each stand's chosen mill is a mill, and there's at least one truc
 - They're about calls that return, and don't rule out a panic, such as a sum that overflows. A page
   test tries entries near their limits. That the search for the best mix ends is only tested.
 - They take the plan as it's entered, and stop at the figures that the views are given.
-- Those of the best mix assume Stet's models of maps and of pages.
+- Those of the best mix assume Stet's models of maps and of pages. What they say of valleys also
+  assumes that no setting of the switches overflows.
 
 ### Checked as it runs
 
@@ -111,6 +114,8 @@ the same pair, each stand's chosen mill is a mill, and there's at least one truc
 
 - That with more than 12 upgrades, no single switch improves the mix that's found, and that the
   advice is at least as good as flipping any one of the planner's switches.
+- That every small valley is found, which is compared with a slow model that tries every set of places.
+- That a refused file changes nothing, and that Download has each saved plan that can't be read.
 - Which stands are named as sharing an upgrade, a road, a junction or a mill, and the reasons given
   for a barred truck.
 - The rest of each row, such as a route's distance and its mill's name.
@@ -157,7 +162,8 @@ The owner may want to change any of these.
 
 Under site/src, rules/ has the plan, the routing and the claims, with no vars or views. state/ has
 the saved plan and what's selected, map/ draws the map and hears the pointer, and panels/ has the
-rest of the screen.
+rest of the screen. In rules/, independence.stet and settling.stet hold only the proof that valleys
+can be settled one at a time.
 
 It uses Stet's look, data_table, panes, gestures, undo, uploads, icons, dialog, menus, shortcuts,
 tabs, toasts and tooltips. Of extra/zoomable it uses only the buttons. That part is for a picture

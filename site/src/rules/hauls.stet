@@ -115,6 +115,7 @@ pub fn dispatch_all(plan: Plan) -> List<Dispatch> {
   claim every one in result { one.is_harmless(plan) and one.is_delivered(plan) }
   claim every one in result { one.repeats_no_road() }
   claim has_each_stand_once(plan, result)
+  claim result.map(one => one.stand) == plan.stands()
 
   var atlas = Atlas(), dispatches = List<Dispatch>()
   for stand, place in plan.places {

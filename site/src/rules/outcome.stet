@@ -14,6 +14,7 @@ pub type Outcome {
 
 pub fn Outcome.of(plan: Plan) -> Outcome {
   claim hauls.has_each_stand_once(plan, result.dispatches)
+  claim result.dispatches.map(one => one.stand) == plan.stands()
   claim every one in result.dispatches { one.is_best(plan) }
   claim every one in result.dispatches { one.is_harmless(plan) and one.is_delivered(plan) }
   claim result.haul_cost == result.dispatches.sum(one => one.haul?.cost else 0)

@@ -1,8 +1,11 @@
 // Which upgrades pay for themselves, one at a time and together.
+import ./independence
 import ./outcome { Outcome, loss }
 import ./plan { Plan, UpgradeId, switches_settle_the_plan }
 import ./units { PlaceId, Rate }
-import ./valleys
+import ./valleys { Valley }
+
+part settling
 
 // What one upgrade is worth, with all the others left as they're switched. `stands` are those whose
 // cost it changes.
@@ -90,6 +93,26 @@ spec fn differ_only_in(ids: [UpgradeId], a: [UpgradeId], b: [UpgradeId], plan: P
   }
 }
 
+// No other setting of these valleys' switches is cheaper, with the rest as they are.
+spec fn Mix.is_best_within(self, found: [Valley], plan: Plan) -> Bool {
+  every chosen: List<UpgradeId> {
+    if differ_only_within(found, chosen, @upgrades, plan) { @is_no_dearer_than(chosen, plan) }
+  }
+}
+
+spec fn differ_only_within(found: [Valley], a: [UpgradeId], b: [UpgradeId], plan: Plan) -> Bool {
+  every id: UpgradeId {
+    if plan.proposes(id) and a.has(id) != b.has(id) {
+      any valley in found { valley.has_road(plan.roads[id.road]) }
+    }
+  }
+}
+
+// No setting of the switches has a total that's too large to work out.
+spec fn never_overflows(plan: Plan) -> Bool {
+  every chosen: List<UpgradeId> { total_with(plan, chosen) returns _ }
+}
+
 // Each further upgrade doubles the number of mixes, and this many make 4,096.
 pub const most_tried_in_full = 12
 
@@ -104,9 +127,12 @@ pub fn is_exact(plan: Plan, limit: Int = most_tried_in_full) -> Bool {
 // a page can stay responsive.
 pub fn best_mix(plan: Plan, pause: fn(), limit: Int = most_tried_in_full) -> Mix {
   claim result.is_true_of(plan)
-  claim if plan.upgrade_ids().size <= limit {
+  claim if plan.upgrade_ids().size <= limit
+      or (is_exact(plan, limit: limit) and never_overflows(plan)) {
     every chosen: List<UpgradeId> { result.is_no_dearer_than(chosen, plan) }
   }
+
+  claim if never_overflows(plan) { result.is_best_within(valleys.outermost(plan, limit), plan) }
 
   // However many upgrades there are, the advice is never worse than building nothing.
   claim result.is_no_dearer_than([], plan)
@@ -125,6 +151,9 @@ pub fn best_mix(plan: Plan, pause: fn(), limit: Int = most_tried_in_full) -> Mix
 // Improves a mix until neither a single switch nor any setting of a small valley would help.
 pub fn refine(plan: Plan, start: Mix, pause: fn(), limit: Int = most_tried_in_full) -> Mix {
   claim if start.is_true_of(plan) { result.is_true_of(plan) and result.total <= start.total }
+  claim if start.is_true_of(plan) and never_overflows(plan) {
+    result.is_best_within(valleys.outermost(plan, limit), plan)
+  }
 
   var best = copy start
   loop {
@@ -138,10 +167,28 @@ pub fn refine(plan: Plan, start: Mix, pause: fn(), limit: Int = most_tried_in_fu
 // a single pass finds the best for them all.
 fn settle_valleys(plan: Plan, start: Mix, pause: fn(), limit: Int) -> Mix {
   claim if start.is_true_of(plan) { result.is_true_of(plan) and result.total <= start.total }
+  claim if start.is_true_of(plan) and never_overflows(plan) {
+    result.is_best_within(valleys.outermost(plan, limit), plan)
+  }
 
   var best = copy start
-  for valley in valleys.outermost(plan, limit) {
-    best = try_every_mix(plan, valley.upgrade_ids(plan), best.upgrades, pause)
+  found = valleys.outermost(plan, limit)
+  proof is_best_within_none(plan, start)
+  for at, valley in found {
+    invariant if start.is_true_of(plan) { best.is_true_of(plan) and best.total <= start.total }
+    invariant if start.is_true_of(plan) and never_overflows(plan) {
+      best.is_best_within(found[..at], plan)
+    }
+
+    free = valley.upgrade_ids(plan)
+    next = try_every_mix(plan, free, best.upgrades, pause)
+    prove if start.is_true_of(plan) and never_overflows(plan) {
+      next.is_best_within(found[..at + 1], plan)
+    } by {
+      settles_one_more(plan, found, at, free, best, next)
+    }
+
+    best = next
   }
 
   best

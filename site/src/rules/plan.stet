@@ -82,6 +82,10 @@ pub fn Plan.is_mill(self, id: PlaceId) -> Bool {
   @places.get(id) is some(place) and place.kind is :mill
 }
 
+pub spec fn Plan.stands(self) -> [PlaceId] {
+  @places.keys().filter(id => @places[id].kind is :stand(_))
+}
+
 pub fn Plan.road_between(self, a: PlaceId, b: PlaceId) -> RoadId? {
   claim result == @roads.keys().first_where(id => @roads[id].joins(a, b))
 
@@ -323,14 +327,25 @@ pub proof fn switches_settle_the_plan(plan: Plan, a: Plan, b: Plan) {
 
   proof maps_go_by_entries()
   prove every id, road in a.roads { road == b.roads[id] } by {
-    prove every position, upgrade in road.upgrades {
-      upgrade == b.roads[id].upgrades[position]
-    } by {
-      prove a.is_on(UpgradeId { road: id, position }) == b.is_on(UpgradeId { road: id, position })
-    }
+    switches_settle_a_road(plan, a, b, id)
   }
 
   prove identical(a.roads.entry_list(), b.roads.entry_list())
+}
+
+pub proof fn switches_settle_a_road(plan: Plan, a: Plan, b: Plan, id: RoadId) {
+  require a.is_like(plan) and b.is_like(plan) and plan.roads.has(id)
+  require every one: UpgradeId {
+    if one.road == id { a.is_on(one) == b.is_on(one) }
+  }
+
+  claim a.roads.get(id) == b.roads.get(id)
+
+  prove every position, upgrade in a.roads[id].upgrades {
+    upgrade == b.roads[id].upgrades[position]
+  } by {
+    prove a.is_on(UpgradeId { road: id, position }) == b.is_on(UpgradeId { road: id, position })
+  }
 }
 
 // Returns a name such as "Stand 3" that isn't among `taken`.
