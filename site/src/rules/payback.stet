@@ -175,7 +175,7 @@ fn settle_valleys(plan: Plan, start: Mix, pause: fn(), limit: Int) -> Mix {
   found = valleys.outermost(plan, limit)
   proof is_best_within_none(plan, start)
   for at, valley in found {
-    invariant if start.is_true_of(plan) { best.is_true_of(plan) and best.total <= start.total }
+    // The valleys so far are at their best together, and not just one at a time.
     invariant if start.is_true_of(plan) and never_overflows(plan) {
       best.is_best_within(found[..at], plan)
     }

@@ -53,8 +53,6 @@ pub fn Plan.is_sound(self) -> Bool {
   // A second road between two places is noticed whichever way it was drawn.
   prove every _, road in @roads {
     @road_between(road.from, road.to) == @road_between(road.to, road.from)
-  } by {
-    finds_the_same_both_ways(self, road.from, road.to)
   }
 
   @roads.all(
@@ -94,10 +92,6 @@ pub fn Plan.road_between(self, a: PlaceId, b: PlaceId) -> RoadId? {
   }
 
   none
-}
-
-proof fn finds_the_same_both_ways(plan: Plan, a: PlaceId, b: PlaceId) {
-  claim plan.road_between(a, b) == plan.road_between(b, a)
 }
 
 pub fn Plan.neighbors(self, id: PlaceId) -> List<PlaceId> {
@@ -329,8 +323,6 @@ pub proof fn switches_settle_the_plan(plan: Plan, a: Plan, b: Plan) {
   prove every id, road in a.roads { road == b.roads[id] } by {
     switches_settle_a_road(plan, a, b, id)
   }
-
-  prove identical(a.roads.entry_list(), b.roads.entry_list())
 }
 
 pub proof fn switches_settle_a_road(plan: Plan, a: Plan, b: Plan, id: RoadId) {

@@ -43,26 +43,16 @@ proof fn settles_one_more(
   } by {
     earlier = graft(plan, free, chosen, before.upgrades)
     tried = graft(plan, free, before.upgrades, chosen)
-    prove total_with(plan, chosen) returns _
-    prove total_with(plan, earlier) returns _
-    prove total_with(plan, tried) returns _
     prove every id: UpgradeId {
       if plan.proposes(id) {
         earlier.has(id) == if free.has(id) { before.upgrades.has(id) } else { chosen.has(id) }
       }
     }
 
-    prove every id: UpgradeId {
-      if plan.proposes(id) {
-        tried.has(id) == if free.has(id) { chosen.has(id) } else { before.upgrades.has(id) }
-      }
-    }
-
-    prove differ_only_within(found, chosen, before.upgrades, plan)
     totals_balance(plan, found, at, chosen, before.upgrades, earlier, tried)
-    prove differ_only_within(found[..at], earlier, before.upgrades, plan)
+
+    // So `chosen` costs at least as much as `tried`, which can't beat `after`.
     prove before.is_no_dearer_than(earlier, plan)
-    prove differ_only_in(free, tried, before.upgrades, plan)
     prove after.is_no_dearer_than(tried, plan)
   }
 }
@@ -104,9 +94,6 @@ proof fn totals_balance(
   (with_a, with_b) = (plan.with_only(a), plan.with_only(b))
   (with_c, with_d) = (plan.with_only(c), plan.with_only(d))
   prove total_with(plan, a) == independence.total_of(with_a)
-  prove total_with(plan, b) == independence.total_of(with_b)
-  prove total_with(plan, c) == independence.total_of(with_c)
-  prove total_with(plan, d) == independence.total_of(with_d)
   independence.grafts(plan, found, found[at], with_a, with_b, with_c)
   independence.grafts(plan, found, found[at], with_b, with_a, with_d)
   independence.trade_balances(plan, found, at, with_a, with_b, with_c, with_d)
