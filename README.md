@@ -27,8 +27,8 @@ It opens on an invented plantation. Its trucks and prices are invented too, so p
   other step they leave the view alone.
 - **Dry** and **Rains** show one season's loads and closures on the map. The totals and the panels
   always cover the whole year.
-- **A long name** is wrapped in the panels, and cut to 20 letters on the map. Files and the spreadsheet
-  keep it whole.
+- **A long name** is wrapped in the panels, and cut to 20 letters on the map. Files and the
+  spreadsheet keep it whole.
 - **Open** refuses a file that isn't a plan or has no trucks. It says which, and changes nothing.
 - **Download** saves the plan as a file, or the result as a spreadsheet. If a plan that was saved in
   the browser can't be read, or has no trucks, the page opens on the example and says so. Download
@@ -77,8 +77,8 @@ five seconds. A grid of 100 places and 12 upgrades took about ten seconds, and o
 - Each upgrade is appraised once. What it saves is the fall in haul cost and timber lost, and what it
   gains or loses is exactly the difference that it makes to the total.
 - Using the best mix gives the total that it promises, which is never more than building nothing.
-- Whenever the search says that it's exact, which is when the page drops its warning, no setting of
-  the switches has a lower total.
+- Whenever the search says that its mix is the best, no setting of the switches has a lower total.
+  That the page's heading follows it is only tested.
 - On any plan, no other setting of the switches in the small valleys that were found has a lower
   total, with the rest as offered. That they're all found, and that the limit is 12, is only tested.
 
@@ -114,7 +114,8 @@ the same pair, each stand's chosen mill is a mill, and there's at least one truc
 
 - That with more than 12 upgrades, no single switch improves the mix that's found, and that the
   advice is at least as good as flipping any one of the planner's switches.
-- That every small valley is found, which is compared with a slow model that tries every set of places.
+- That the mix is no dearer than flipping the best switch over and over, from all off or all on.
+- That every small valley is found. A slow model tries every set of places.
 - That a refused file changes nothing, and that Download has each saved plan that can't be read.
 - Which stands are named as sharing an upgrade, a road, a junction or a mill, and the reasons given
   for a barred truck.
