@@ -15,11 +15,11 @@ proof fn is_trapped(
   job: Errand,
   start: PlaceId,
   route: [Leg],
-  entry: Size,
-  at: Size,
+  entry: Int,
+  at: Int,
 ) {
   require valley.is_in(plan) and is_legal_route(plan, job, start, route) and has_no_loop(route)
-  require entry <= at < route.size
+  require 0 <= entry <= at < route.size
   require not valley.places.has(route[entry].from) and valley.places.has(route[entry].to)
   claim valley.places.has(route[at].to)
 
