@@ -138,8 +138,22 @@ The stands' costs are also compared with a slow model that tries every route.
 - **Trucks are weighed full,** even for a last, small load. A planner who would load lighter for a
   bridge can copy the truck and lower its payload, as the page says under Trucks.
 - **An upgrade that's switched on is charged,** even on a road that's already that good.
-- **Paying for itself** means saving more, over the harvests on the map, than the upgrade costs.
-  There's no interest or upkeep, for now.
+- **Paying for itself** means saving more, over the harvests on the map, than the upgrade's price and
+  upkeep, all in values today.
+- **Years run from 1 to 30.** A stand is routed on its own year's roads. An upgrade that's on counts
+  from the start of its year, and until then it's as if off.
+- **An upgrade that's on pays its price once,** in its year. It pays upkeep in every year from then
+  through the plan's last harvest, hauled or stranded. There's none if that's earlier, or if there
+  are no stands.
+- **A value today** is a sum times its year's factor, to the nearest dollar, and halves round up. Year
+  Y's factor is 1 / (1 + rate)^(Y − 1), to four places. Each stand's cost or loss, each price and
+  each year of each upkeep is rounded by itself. The totals, savings, costs, gains and best mix are
+  values today. A stand's truck costs are as paid.
+- **An upgrade is repaid** in the first year, from its own on, from which its gain so far never falls
+  below zero.
+- **The best mix sets switches,** and never years.
+- **Splitting a road** gives both parts each shared upgrade's year, and divides upkeep like price.
+- **Years start at 1, and upkeep and interest at 0,** in older plans too. Blank map keeps the rate.
 
 ## Decisions where the brief is silent
 
