@@ -1,6 +1,6 @@
-// A field for each kind of quantity. One that's given an entry outside its range keeps the value
-// that it had, and says what it would take. Each starts afresh when another tab changes the plan,
-// since it may then belong to a different place, road or truck.
+// A field for each kind of quantity. One that's given anything but a number in its range keeps the
+// value that it had, and says what it would take. Each starts afresh when another tab changes the
+// plan, since it may then belong to a different place, road or truck.
 import widgets/toasts
 import ../rules/units { Cents, Length, Name, Price, Rate, Tenths, Tonnage, Weight }
 import ../state/document
@@ -16,60 +16,88 @@ pub view NameField(name: Str, on.enter: Name) {
 }
 
 pub view TonnageField(amount: Int, on.enter: Tonnage) {
-  fn enter(typed: Int) {
-    on.enter(Tonnage.of(typed) else return refuse("Harvest", "whole tonnes, from 0 to 1,000,000"))
+  var typed: Int? = amount
+
+  fn enter(number: Int?) {
+    if number is some(read) and Tonnage.of(read) is some(valid) { return on.enter(valid) }
+    refuse("Harvest", "whole tonnes, from 0 to 1,000,000")
   }
 
-  <Measure label="Harvest" unit="t">
-    <input inputmode="numeric" value={amount} on.change={enter(value)}/>
+  <Measure label="Harvest" unit="t" amount={amount} typed={edit @typed}>
+    <input inputmode="numeric" value={edit @typed} on.change={enter(replace(edit @typed, amount))}/>
   </Measure>
 }
 
 pub view LengthField(amount: Tenths, on.enter: Length) {
-  fn enter(typed: Tenths) {
-    on.enter(Length.of(typed) else return refuse("Length", "0.1 to 1,000 km"))
+  var typed: Tenths? = amount
+
+  fn enter(number: Tenths?) {
+    if number is some(read) and Length.of(read) is some(valid) { return on.enter(valid) }
+    refuse("Length", "0.1 to 1,000 km, in tenths")
   }
 
-  <Measure label="Length" unit="km">
-    <input inputmode="decimal" value={amount} on.change={enter(value)}/>
+  <Measure label="Length" unit="km" amount={amount} typed={edit @typed}>
+    <input inputmode="decimal" value={edit @typed} on.change={enter(replace(edit @typed, amount))}/>
   </Measure>
 }
 
 pub view PriceField(amount: Int, on.enter: Price) {
-  fn enter(typed: Int) {
-    on.enter(Price.of(typed) else return refuse("Price", "whole dollars, from 0 to a billion"))
+  var typed: Int? = amount
+
+  fn enter(number: Int?) {
+    if number is some(read) and Price.of(read) is some(valid) { return on.enter(valid) }
+    refuse("Price", "whole dollars, from 0 to a billion")
   }
 
-  <Measure label="Price" unit="$">
-    <input inputmode="numeric" value={amount} on.change={enter(value)}/>
+  <Measure label="Price" unit="$" amount={amount} typed={edit @typed}>
+    <input inputmode="numeric" value={edit @typed} on.change={enter(replace(edit @typed, amount))}/>
   </Measure>
 }
 
 pub view WeightField(label: Str, amount: Tenths, on.enter: Weight) {
-  fn enter(typed: Tenths) {
-    on.enter(Weight.of(typed) else return refuse(label, "1 to 500 tonnes"))
+  var typed: Tenths? = amount
+
+  fn enter(number: Tenths?) {
+    if number is some(read) and Weight.of(read) is some(valid) { return on.enter(valid) }
+    refuse(label, "1 to 500 tonnes, in tenths")
   }
 
-  <Measure label={label} unit="t">
-    <input inputmode="decimal" value={amount} on.change={enter(value)}/>
+  <Measure label={label} unit="t" amount={amount} typed={edit @typed}>
+    <input inputmode="decimal" value={edit @typed} on.change={enter(replace(edit @typed, amount))}/>
   </Measure>
 }
 
 pub view RateField(label: Str, unit: Literal, amount: Cents, on.enter: Rate) {
-  fn enter(typed: Cents) {
-    on.enter(Rate.of(typed) else return refuse(label, "$0 to $1,000"))
+  var typed: Cents? = amount
+
+  fn enter(number: Cents?) {
+    if number is some(read) and Rate.of(read) is some(valid) { return on.enter(valid) }
+    refuse(label, "$0 to $1,000, in whole cents")
   }
 
-  <Measure label={label} unit={unit}>
-    <input inputmode="decimal" value={amount} on.change={enter(value)}/>
+  <Measure label={label} unit={unit} amount={amount} typed={edit @typed}>
+    <input inputmode="decimal" value={edit @typed} on.change={enter(replace(edit @typed, amount))}/>
   </Measure>
 }
 
 fn refuse(label: Str, wanted: Str) { toasts.show("{label}: enter {wanted}.", kind: :error) }
 
 // A labeled field, with its unit beside it. The style sheet draws the unit, which keeps it out of
-// the field's name in a notice about a bad entry.
-view Measure(label: Str, unit: Literal, children: view()) {
+// the field's name. The field is tied to `typed`, which is none for a blank or for text that isn't
+// a T, since an untied field's handler would never hear of those.
+view Measure<T: Copy + Equal + Owned>(
+  label: Str,
+  unit: Literal,
+  amount: T,
+  edit typed: T?,
+  children: view(),
+) {
+  task follow_the_plan {
+    restart on amount, document.outside_changes
+
+    @typed = amount
+  }
+
   <label key={document.outside_changes}>
     {label}<span class="input">children()<span aria-hidden="true" data-unit={unit}></span></span>
   </label>

@@ -22,7 +22,7 @@ test "a longer road costs more for each load over it" {
   // Owl Spur's 1,172 loads go from $165.20 to $170 each.
   expect totals(tab) == "$780,032 $0 $143,500 $923,532"
   enter(tab, "Length", "0")
-  expect tab.is_visible("Length: enter 0.1 to 1,000 km.")
+  expect tab.is_visible("Length: enter 0.1 to 1,000 km, in tenths.")
   expect totals(tab) == "$780,032 $0 $143,500 $923,532"
 }
 

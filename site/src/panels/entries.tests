@@ -1,0 +1,56 @@
+import test_tabs { BrowserTab, css, open_blank_tab, open_tab, role }
+import ../reading { enter, example_totals, totals }
+
+with test_tabs
+
+fn open_panel(name: Str) -> BrowserTab {
+  tab = open_tab("/")
+  if name == "Trucks" {
+    tab.click(role(:tab, name))
+  } else {
+    tab.press_in("{name} on the map", "enter")
+  }
+
+  tab
+}
+
+test "every number that's refused says what its field takes, and changes nothing" {
+  set_time_limit(5m)
+  (panel, field, wanted, too_fine) = each(
+    ("Owl Spur", "Harvest", "whole tonnes, from 0 to 1,000,000", "12.5"),
+    ("River Road", "Length", "0.1 to 1,000 km, in tenths", "1.25"),
+    ("River Road", "Bridge limit", "1 to 500 tonnes, in tenths", "1.25"),
+    ("River Road", "Price", "whole dollars, from 0 to a billion", "12.5"),
+    ("Trucks", "Timber is worth", "$0 to $1,000, in whole cents", "1.2345"),
+  )
+  tab = open_panel(panel)
+  before = tab.value(field)
+  notice = "{field}: enter {wanted}."
+  for (entry, key) in [(too_fine, "enter"), ("abc", "tab"), ("", "enter"), ("-1", "tab")] {
+    expect not tab.is_visible(notice)
+    tab.type(field, entry)
+    tab.press(key)
+    expect tab.is_visible(notice) and not tab.has_text(css("body"), "isn't valid")
+    expect tab.value(field) == before
+    tab.click("Dismiss")
+  }
+
+  expect totals(tab) == example_totals and tab.is_disabled("Undo")
+}
+
+test "a field follows Undo, and keeps its latest entry when the next is refused" {
+  tab = open_panel("Owl Spur")
+  for entry in ["700", "abc"] { enter(tab, "Harvest", entry) }
+  expect tab.value("Harvest") == "700"
+  tab.click("Undo")
+  expect tab.value("Harvest") == "16400"
+}
+
+test "a number may have the decimal mark of the planner's language" {
+  tab = open_blank_tab()
+  tab.set_language("de")
+  tab.visit("/")
+  tab.press_in("River Road on the map", "enter")
+  enter(tab, "Length", "9,5")
+  expect tab.is_visible("River Road · 9.5 km")
+}
