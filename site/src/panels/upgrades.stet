@@ -108,7 +108,9 @@ pub view UpgradeRow(appraisal: Appraisal, children: view()) {
       }
     </span>
     <div class="bars">
-      <span>"Saves {dollars(appraisal.saving)}"</span>
+      <span>
+        "{if appraisal.saving < 0 { "Adds" } else { "Saves" }} {dollars(appraisal.saving.abs())}"
+      </span>
       <i class="saving" style.width="{max(appraisal.saving, 0) * 100 / @most}%"></i>
       <span>"Costs {dollars(appraisal.price)}"</span>
       <i class="price" style.width="{appraisal.price * 100 / @most}%"></i>

@@ -1,5 +1,6 @@
 import test_tabs { becomes_true, css, open_tab, role }
 import ../reading { enter, example_totals, loads, open_with, totals }
+import ../rules/example
 import ../rules/fixtures { add, forked_valleys, propose_way, stand, two_ways_plan }
 import ../rules/plan { Plan }
 import ../rules/units { PlaceId }
@@ -174,4 +175,10 @@ test "whatever the advice is, its abandoned timber can be read without scrolling
     expect above.y + above.height <= line.y and line.y + line.height <= card.y + card.height
     expect tab.bounding_box(css(".best strong")).height <= above.height
   }
+}
+
+test "an upgrade that raises the hauls' cost says what it adds" {
+  tab = open_with(Plan { ..example.plantation(), timber_value: 0 })
+  expect tab.texts(css(".upgrades li", showing: "Gully Track"))
+    == ["Gravel Gully Track Loses $86,334 Adds $23,334 Costs $63,000 For Black Gully"]
 }
