@@ -2,7 +2,7 @@
 import unicode
 import ./rules/obstacles { Obstacle }
 import ./rules/roads { Road, Work }
-import ./rules/units { Tenths }
+import ./rules/units { Tenths, Year }
 
 pub fn dollars(amount: Int) -> Text {
   "{if amount < 0 { "−" } else { "" }}${amount.abs().with_commas()}"
@@ -33,10 +33,10 @@ pub fn upgrade(job: Work, road_name: Str) -> Text {
   if job is :strengthen(_) { "{work(job)} on {road_name}" } else { "{work(job)} {road_name}" }
 }
 
-// A road's surface and bridge, with the upgrades that are switched on.
-pub fn condition(road: Road) -> Text {
-  surface = if road.is_built() { road.planned_surface().label } else { "Not built" }
-  limit = road.planned_limit() else return surface
+// A road's surface and bridge in a year.
+pub fn condition(road: Road, year: Year) -> Text {
+  surface = if road.is_built(year) { road.planned_surface(year).label } else { "Not built" }
+  limit = road.planned_limit(year) else return surface
   "{surface} · {tenths(limit)} t bridge"
 }
 

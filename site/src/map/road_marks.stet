@@ -1,6 +1,6 @@
 // How roads are drawn. Each comes in three layers, so that no road covers another's signs.
 import ../rules/roads { Road }
-import ../rules/units { RoadId }
+import ../rules/units { RoadId, final_year }
 import ../state/document
 import ../state/viewing
 import ../words
@@ -33,7 +33,11 @@ pub view RoadLine(id: RoadId, road: Road, curve: Curve) {
     on.keydown={pointer.press_key_on(:road(id), event)}
   >
     <path class="verge" d={curve.path()}/>
-    <Paving path={curve.path()} surface={road.planned_surface()} is_built={road.is_built()}/>
+    <Paving
+      path={curve.path()}
+      surface={road.planned_surface(final_year)}
+      is_built={road.is_built(final_year)}
+    />
   </g>
 }
 
@@ -46,7 +50,9 @@ pub view Paving(path: Str, surface: roads.Surface, is_built: Bool = true) {
 
 pub view RoadSigns(id: RoadId, road: Road, curve: Curve) {
   live loads = document.costs.loads_on(id, viewing.season)
-  live is_closed = viewing.season is some(season) and road.is_built() and road.is_closed_in(season)
+  live is_closed = viewing.season is some(season)
+    and road.is_built(final_year)
+    and road.is_closed_in(season, final_year)
 
   label = curve.beside(0.0, -23.0)
   count = curve.beside(if road.bridge is none { 0.0 } else { bridge_offset }, 0.0)
@@ -71,7 +77,7 @@ pub view RoadSigns(id: RoadId, road: Road, curve: Curve) {
 }
 
 view Bridge(road: Road, curve: Curve) {
-  limit = road.planned_limit() else return
+  limit = road.planned_limit(final_year) else return
   at = curve.bridge()
 
   <g class="bridge" class.strengthened={limit != road.bridge} transform="translate({at.x} {at.y})">

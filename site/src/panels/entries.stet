@@ -2,7 +2,9 @@
 // value that it had, and says what it would take. Each starts afresh when another tab changes the
 // plan, since it may then belong to a different place, road or truck.
 import widgets/toasts
-import ../rules/units { Cents, Length, Name, Price, Rate, Tenths, Tonnage, Weight }
+import ../rules/units {
+  Cents, Length, Name, Price, Rate, Tenths, Tonnage, Weight, Year, final_year,
+}
 import ../state/document
 
 pub view NameField(name: Str, on.enter: Name) {
@@ -77,6 +79,19 @@ pub view RateField(label: Str, unit: Literal, amount: Cents, on.enter: Rate) {
 
   <Measure label={label} unit={unit} amount={amount} typed={edit @typed}>
     <input inputmode="decimal" value={edit @typed} on.change={enter(replace(edit @typed, amount))}/>
+  </Measure>
+}
+
+pub view YearField(label: Str, amount: Int, on.enter: Year) {
+  var typed: Int? = amount
+
+  fn enter(number: Int?) {
+    if number is some(read) and Year.of(read) is some(valid) { return on.enter(valid) }
+    refuse(label, "a whole year, from 1 to {final_year}")
+  }
+
+  <Measure label={label} unit="1–30" amount={amount} typed={edit @typed}>
+    <input inputmode="numeric" value={edit @typed} on.change={enter(replace(edit @typed, amount))}/>
   </Measure>
 }
 

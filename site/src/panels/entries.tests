@@ -18,6 +18,8 @@ test "every number that's refused says what its field takes, and changes nothing
   set_time_limit(5m)
   (panel, field, wanted, too_fine) = each(
     ("Owl Spur", "Harvest", "whole tonnes, from 0 to 1,000,000", "12.5"),
+    ("Owl Spur", "Harvest year", "a whole year, from 1 to 30", "2.5"),
+    ("River Road", "Ready in year", "a whole year, from 1 to 30", "2.5"),
     ("River Road", "Length", "0.1 to 1,000 km, in tenths", "1.25"),
     ("River Road", "Bridge limit", "1 to 500 tonnes, in tenths", "1.25"),
     ("River Road", "Price", "whole dollars, from 0 to a billion", "12.5"),

@@ -3,6 +3,7 @@ import ../rules/hauls { Dispatch, Haul }
 import ../rules/obstacles
 import ../rules/outcome { loss }
 import ../rules/trucks { Truck }
+import ../rules/units { Year }
 import ../state/document
 import ../state/viewing
 import ../words { dollars, tenths }
@@ -29,7 +30,7 @@ pub view HaulReport(dispatch: Dispatch) {
       />
     }
   </ul>
-  if dispatch.haul is some(haul) { <Route haul={haul}/> }
+  if dispatch.haul is some(haul) { <Route haul={haul} year={dispatch.harvest.year}/> }
 }
 
 view TruckOption(truck: Truck, option: Haul?, dispatch: Dispatch, is_sent: Bool) {
@@ -55,7 +56,7 @@ view TruckOption(truck: Truck, option: Haul?, dispatch: Dispatch, is_sent: Bool)
   </li>
 }
 
-view Route(haul: Haul) {
+view Route(haul: Haul, year: Year) {
   <h3>"Route to {document.plan.places[haul.mill()].name}"</h3>
   <ol class="route">
     for i, leg in haul.route key i {
@@ -63,7 +64,7 @@ view Route(haul: Haul) {
       <li>
         <div>
           <button class="link" on.click={viewing.select(:road(leg.road))}>{road.name}</button>
-          <small>{words.condition(road)}</small>
+          <small>{words.condition(road, year)}</small>
         </div>
         <div class="figure">"{tenths(road.length)} km"</div>
       </li>

@@ -3,7 +3,7 @@ import ../rules/places { Harvest, Place }
 import ../rules/roads { Season }
 import ../rules/units { PlaceId }
 import ../state/document
-import ./entries { NameField, TonnageField }
+import ./entries { NameField, TonnageField, YearField }
 import ./haul_report { HaulList, HaulReport }
 import ./parts { Heading }
 
@@ -32,7 +32,8 @@ view HarvestFields(id: PlaceId, harvest: Harvest) {
   }
 
   <TonnageField amount={harvest.tonnes} on.enter={change(it => it.tonnes = value)}/>
-  <label>
+  <YearField label="Harvest year" amount={harvest.year} on.enter={change(it => it.year = value)}/>
+  <label class="whole">
     "Cut in"
     <select value={harvest.season} on.change={change(it => it.season = value)}>
       for season in Season.all { <option value={season.name}>{season.label}</option> }

@@ -92,3 +92,21 @@ test "deleting a junction takes its roads, and Undo brings them back" {
   tab.click("Undo")
   expect totals(tab) == example_totals
 }
+
+test "a stand crosses a new bridge only from the year when it's ready" {
+  tab = open_tab("/")
+  tab.press_in("River Road on the map", "enter")
+  tab.click("65 t bridge on River Road")
+  enter(tab, "Ready in year", "7")
+  tab.click("Owl Spur on the map")
+  for entry in ["6", "0", "31"] { enter(tab, "Harvest year", entry) }
+  expect tab.is_visible("Harvest year: enter a whole year, from 1 to 30.")
+  expect tab.texts(css(".sent")) == ["Rigid 24 t loaded 1,172 loads · 26.5 km $193,614 Sent"]
+  expect tab.texts(css(".route li"))[1] == "River Road Gravel · 25 t bridge 9 km"
+
+  enter(tab, "Harvest year", "7")
+  expect tab.texts(css(".sent")) == ["B-double 63 t loaded 391 loads · 26.5 km $121,953 Sent"]
+  expect tab.texts(css(".route li"))[1] == "River Road Gravel · 65 t bridge 9 km"
+  tab.click("Undo")
+  expect tab.value("Harvest year") == "6" and tab.texts(css(".sent b")) == ["Rigid"]
+}

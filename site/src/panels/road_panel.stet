@@ -7,7 +7,7 @@ import ../rules/units { RoadId }
 import ../state/advice
 import ../state/document { change_road }
 import ../words
-import ./entries { LengthField, NameField, PriceField, WeightField }
+import ./entries { LengthField, NameField, PriceField, WeightField, YearField }
 import ./haul_report { HaulList }
 import ./parts { Heading, RemoveButton }
 import ./upgrades { UpgradeRow }
@@ -77,6 +77,11 @@ view QuoteFields(id: UpgradeId, upgrade: Upgrade) {
     <PriceField
       amount={upgrade.price}
       on.enter={document.change(it => it.upgrade(id).price = value)}
+    />
+    <YearField
+      label="Ready in year"
+      amount={upgrade.year}
+      on.enter={document.change(it => it.upgrade(id).year = value)}
     />
     if upgrade.work is :strengthen(limit) {
       <WeightField

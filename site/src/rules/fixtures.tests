@@ -5,7 +5,7 @@ import ./places { Harvest, Kind, Spot }
 import ./plan { Plan, UpgradeId }
 import ./roads { Season, Surface, Upgrade, Work }
 import ./trucks { Truck }
-import ./units { Length, PlaceId, Price, RoadId, Tenths, Tonnage, Weight }
+import ./units { Length, PlaceId, Price, RoadId, Tenths, Tonnage, Weight, Year }
 
 // It weighs 20 t loaded, and a kilometer of gravel costs it $4 out and back.
 pub const small = Truck {
@@ -73,7 +73,21 @@ pub fn random_plan(seed: u64) -> Plan {
     }
   }
 
+  spread_over_years(edit plan, edit dice)
   plan
+}
+
+// A third of the plans keep their starting values. In the rest, years often tie.
+fn spread_over_years(edit plan: Plan, edit dice: random.Rng) {
+  if dice.below(3) == 0 { return }
+  years: List<Year> = [1, 1, 2, 3, 3, 5, 30]
+  for _, edit place in plan.places {
+    if edit place.kind is :stand(harvest) { harvest.year = years[dice.below(years.size)] }
+  }
+
+  for _, edit road in plan.roads {
+    for edit upgrade in road.upgrades { upgrade.year = years[dice.below(years.size)] }
+  }
 }
 
 const some_bridges: List<Weight?> = [none, none, 19.9, 20, 49.9, 50]
@@ -200,6 +214,7 @@ pub fn random_estate(seed: u64) -> Plan {
     }
   }
 
+  spread_over_years(edit plan, edit dice)
   plan
 }
 

@@ -21,8 +21,9 @@ pub fn Haul.length(self, plan: Plan) -> Tenths { @route.sum(leg => plan.roads[le
 
 pub fn errand(truck: Truck, harvest: Harvest) -> Errand {
   claim result.truck == truck and result.season == harvest.season and result.mill == harvest.mill
+  claim result.year == harvest.year
 
-  Errand { truck, season: harvest.season, mill: harvest.mill }
+  Errand { truck, season: harvest.season, mill: harvest.mill, year: harvest.year }
 }
 
 // The haul follows a legal route with one of the plan's trucks, and its figures are that route's.
@@ -58,13 +59,13 @@ pub spec fn Dispatch.is_best(self, plan: Plan) -> Bool {
     and every truck in plan.trucks { is_unbeaten_by(truck, plan, @stand, @harvest, @haul) }
 }
 
-// The harm that must never happen: a loaded truck on a bridge or a road that can't take it, or logs
-// left over after the last load.
+// The harm that must never happen: a loaded truck on a bridge or a road that can't take it in that
+// year, or logs left over after the last load.
 pub spec fn Dispatch.is_harmless(self, plan: Plan) -> Bool {
   haul = @haul else return true
   haul.loads * haul.truck.payload.units >= @harvest.tonnes * 10 and every leg in haul.route {
     plan.roads.get(leg.road) is some(road)
-      and road.is_safe(haul.truck.tare + haul.truck.payload, @harvest.season)
+      and road.is_safe(haul.truck.tare + haul.truck.payload, @harvest.season, @harvest.year)
   }
 }
 
@@ -141,7 +142,8 @@ pub fn haul_by_each_truck(plan: Plan, stand: PlaceId, harvest: Harvest) -> List<
   found
 }
 
-// The routes that have been worked out so far. Stands that share a season and a mill share them.
+// The routes that have been worked out so far. Stands that share a year, a season and a mill
+// share them.
 type Atlas = Map<Errand, Paths>
 
 spec fn is_atlas_of(plan: Plan, atlas: Atlas) -> Bool {

@@ -1,5 +1,5 @@
 import ./fixtures { add, connect, empty_plan, random_plan, stand }
-import ./roads { Road, Season, Surface }
+import ./roads { Road, Surface }
 
 // Each stand's truck, roads, loads and cost.
 fn summary(plan: Plan) -> List<Text> {
@@ -52,15 +52,16 @@ test "with no trucks, nothing moves" {
 }
 
 // A slow model of what a road costs a truck, in thousandths of a dollar, or none if it's barred.
-fn model_toll(road: Road, truck: Truck, season: Season) -> Int? {
-  done = road.upgrades.filter(upgrade => upgrade.is_on).map(upgrade => upgrade.work)
-  if road.upgrades.any(upgrade => upgrade.work == :build and not upgrade.is_on) { return none }
+fn model_toll(road: Road, truck: Truck, harvest: Harvest) -> Int? {
+  ready = road.upgrades.filter(upgrade => upgrade.is_on and harvest.year >= upgrade.year)
+  done = ready.map(upgrade => upgrade.work)
+  if road.upgrades.any(upgrade => upgrade.work == :build and not ready.has(upgrade)) { return none }
   weight = truck.tare + truck.payload
   is_strengthened = done.any(work => work is :strengthen(limit) and limit >= weight)
   if road.bridge is some(today) and today < weight and not is_strengthened { return none }
 
   surfaces = Surface.all.filter(surface => surface == road.surface or done.has(:resurface(surface)))
-  if surfaces == [Surface.dirt] and season == :rains { return none }
+  if surfaces == [Surface.dirt] and harvest.season == :rains { return none }
   rate = [truck.dirt_rate, truck.gravel_rate, truck.sealed_rate][Int(surfaces[surfaces.size - 1])]
   rate.units * road.length.units * 2
 }
@@ -73,7 +74,7 @@ fn model_ways(plan: Plan, truck: Truck, harvest: Harvest, visited: List<PlaceId>
   for _, road in plan.roads {
     next = if road.from == here { road.to } else if road.to == here { road.from } else { continue }
     if visited.has(next) { continue }
-    toll = model_toll(road, truck, harvest.season) else continue
+    toll = model_toll(road, truck, harvest) else continue
     costs.append(model_ways(plan, truck, harvest, visited + [next]).map(rest => toll + rest))
   }
 

@@ -31,9 +31,10 @@ pub fn in_the_way(plan: Plan, errand: Errand, stand: PlaceId) -> List<Obstacle> 
 
 fn on_road(road: Road, errand: Errand) -> List<Obstacle> {
   var found = List<Obstacle>()
-  if not road.is_built() { found.push(:unbuilt(road.name)) }
-  if road.is_closed_in(errand.season) { found.push(:closed(road.name)) }
-  if road.is_too_weak_for(errand.truck.loaded_weight()) and road.planned_limit() is some(limit) {
+  if not road.is_built(errand.year) { found.push(:unbuilt(road.name)) }
+  if road.is_closed_in(errand.season, errand.year) { found.push(:closed(road.name)) }
+  if road.is_too_weak_for(errand.truck.loaded_weight(), errand.year)
+      and road.planned_limit(errand.year) is some(limit) {
     found.push(:weak_bridge(road.name, limit))
   }
 

@@ -4,7 +4,7 @@ import ./hauls
 test "each kind of obstacle is named" {
   var plan = empty_plan()
   pines = add(edit plan, stand(10))
-  errand = Errand { truck: large, season: :rains, mill: none }
+  errand = Errand { truck: large, season: :rains, mill: none, year: 1 }
   expect in_the_way(plan, errand, pines) == [:no_mill]
   mill = add(edit plan, :mill)
   expect in_the_way(plan, errand, pines) == [:no_road]

@@ -1,7 +1,7 @@
 // The places that roads join.
 import json { Json }
 import ./roads { Season }
-import ./units { Length, Name, PlaceId, Tenths, Tonnage }
+import ./units { Length, Name, PlaceId, Tenths, Tonnage, Year }
 
 pub const map_reach = 100_000
 
@@ -19,7 +19,7 @@ pub fn Spot.kilometers_to(self, other: Spot) -> Length {
 }
 
 // With no `mill`, the logs go to whichever is cheapest to reach.
-pub data Harvest is Json { tonnes: Tonnage, season: Season, mill: PlaceId? = none }
+pub data Harvest is Json { tonnes: Tonnage, season: Season, mill: PlaceId? = none, year: Year = 1 }
 
 pub type Kind = stand(Harvest) | junction | mill
 

@@ -2,7 +2,7 @@
 import fields
 import ./outcome { Outcome }
 import ./plan { Plan }
-import ./units { Tenths }
+import ./units { Tenths, final_year }
 
 // A stranded stand has no truck, mill, distance or cost.
 pub data StandRow {
@@ -18,7 +18,7 @@ pub data StandRow {
   cost: Int?,
 }
 
-// The surface and the bridge are as they will be with the upgrades that are switched on.
+// The surface and the bridge are as they will be once the upgrades that are on are all ready.
 pub data RoadRow {
   id: Int,
   name: Text,
@@ -68,7 +68,7 @@ pub fn road_rows(plan: Plan, outcome: Outcome) -> List<RoadRow> {
     row.id == Int(id)
       and row.name == plan.roads[id].name
       and row.length == plan.roads[id].length
-      and row.bridge == plan.roads[id].planned_limit()
+      and row.bridge == plan.roads[id].planned_limit(final_year)
       and row.dry == outcome.tally(id, :dry)
       and row.rains == outcome.tally(id, :rains)
       and row.loads == row.dry + row.rains
@@ -78,8 +78,12 @@ pub fn road_rows(plan: Plan, outcome: Outcome) -> List<RoadRow> {
     id: Int(id),
     name: road.name,
     length: road.length,
-    surface: if road.is_built() { road.planned_surface().label } else { "Not built" },
-    bridge: road.planned_limit(),
+    surface: if road.is_built(final_year) {
+      road.planned_surface(final_year).label
+    } else {
+      "Not built"
+    },
+    bridge: road.planned_limit(final_year),
     dry: outcome.loads_on(id, :dry),
     rains: outcome.loads_on(id, :rains),
     loads: outcome.loads_on(id),

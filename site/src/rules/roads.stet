@@ -1,6 +1,6 @@
 // A road, the upgrades proposed for it, and who may drive on it.
 import json { Json }
-import ./units { Length, Name, PlaceId, Price, Weight }
+import ./units { Length, Name, PlaceId, Price, Weight, Year }
 
 pub table Season | label: Str {
   dry            | "Dry season"
@@ -16,7 +16,10 @@ pub table Surface | label: Str {
 
 pub type Work = build | resurface(Surface) | strengthen(Weight)
 
-pub data Upgrade is Json { work: Work, price: Price, is_on: Bool = false }
+// It's ready from the start of `year`.
+pub data Upgrade is Json { work: Work, price: Price, is_on: Bool = false, year: Year = 1 }
+
+pub fn Upgrade.is_done_by(self, year: Year) -> Bool { @is_on and @year <= year }
 
 // `surface` and `bridge` are as they stand today. A road that has a `:build` upgrade is only
 // proposed.
@@ -46,7 +49,10 @@ pub fn Road.remove_bridge(edit self) {
   // A road that was unbuilt, or closed in the rains, still is, and no other comes to be.
   claim every season: Season {
     every weight: units.Tenths {
-      @is_safe(weight, season) == Road { ..old self, bridge: none }.is_safe(weight, season)
+      every year: Year {
+        @is_safe(weight, season, year)
+          == Road { ..old self, bridge: none }.is_safe(weight, season, year)
+      }
     }
   }
 
@@ -54,21 +60,23 @@ pub fn Road.remove_bridge(edit self) {
   @upgrades.retain(upgrade => upgrade.work is not :strengthen(_))
 }
 
-pub fn Road.is_built(self) -> Bool {
-  @upgrades.all(upgrade => upgrade.is_on or upgrade.work is not :build)
+pub fn Road.is_built(self, year: Year) -> Bool {
+  @upgrades.all(upgrade => upgrade.is_done_by(year) or upgrade.work is not :build)
 }
 
-// The surface once the upgrades that are switched on are done. None of them makes a road worse.
-pub fn Road.planned_surface(self) -> Surface {
-  claim result == @surface or @does(:resurface(result))
+// The surface in a year, with the upgrades that are done by then. None of them makes a road worse.
+pub fn Road.planned_surface(self, year: Year) -> Surface {
+  claim result == @surface or @does(:resurface(result), year)
   claim Int(result) >= Int(@surface)
   claim every other: Surface {
-    if @does(:resurface(other)) { Int(result) >= Int(other) }
+    if @does(:resurface(other), year) { Int(result) >= Int(other) }
   }
 
   var best = @surface
   for upgrade in @upgrades {
-    if upgrade.is_on and upgrade.work is :resurface(surface) and Int(surface) > Int(best) {
+    if upgrade.is_done_by(year)
+        and upgrade.work is :resurface(surface)
+        and Int(surface) > Int(best) {
       best = surface
     }
   }
@@ -76,35 +84,38 @@ pub fn Road.planned_surface(self) -> Surface {
   best
 }
 
-// The bridge's limit once the upgrades that are switched on are done, or none if there's no bridge.
-pub fn Road.planned_limit(self) -> Weight? {
+// The bridge's limit in a year, with the upgrades that are done by then, or none if there's no
+// bridge.
+pub fn Road.planned_limit(self, year: Year) -> Weight? {
   claim (result is none) == (@bridge is none)
   claim if result is some(limit) and @bridge is some(today) {
-    limit >= today and (limit == today or @does(:strengthen(limit))) and every other: Weight {
-      if @does(:strengthen(other)) { limit >= other }
+    limit >= today and (limit == today or @does(:strengthen(limit), year)) and every other: Weight {
+      if @does(:strengthen(other), year) { limit >= other }
     }
   }
 
   var best = try @bridge
   for upgrade in @upgrades {
-    if upgrade.is_on and upgrade.work is :strengthen(limit) and limit > best { best = limit }
+    if upgrade.is_done_by(year) and upgrade.work is :strengthen(limit) and limit > best {
+      best = limit
+    }
   }
 
   best
 }
 
-pub fn Road.is_closed_in(self, season: Season) -> Bool {
-  season is :rains and @planned_surface() is :dirt
+pub fn Road.is_closed_in(self, season: Season, year: Year) -> Bool {
+  season is :rains and @planned_surface(year) is :dirt
 }
 
-pub fn Road.is_too_weak_for(self, weight: units.Tenths) -> Bool {
-  @planned_limit() is some(limit) and weight > limit
+pub fn Road.is_too_weak_for(self, weight: units.Tenths, year: Year) -> Bool {
+  @planned_limit(year) is some(limit) and weight > limit
 }
 
-pub fn Road.admits(self, weight: units.Tenths, season: Season) -> Bool {
-  claim result == @is_safe(weight, season)
+pub fn Road.admits(self, weight: units.Tenths, season: Season, year: Year) -> Bool {
+  claim result == @is_safe(weight, season, year)
 
-  @is_built() and not @is_closed_in(season) and not @is_too_weak_for(weight)
+  @is_built(year) and not @is_closed_in(season, year) and not @is_too_weak_for(weight, year)
 }
 
 pub spec fn charged(upgrades: [Upgrade]) -> Int {
@@ -125,20 +136,24 @@ pub spec fn Road.is_like(self, other: Road) -> Bool {
     }
 }
 
-spec fn Road.does(self, work: Work) -> Bool {
-  any upgrade in @upgrades { upgrade.is_on and upgrade.work == work }
+spec fn Road.does(self, work: Work, year: Year) -> Bool {
+  any upgrade in @upgrades {
+    upgrade.is_on and upgrade.year <= year and upgrade.work == work
+  }
 }
 
 // The brief's rule, stated from what the planner typed, with none of the code above.
-pub spec fn Road.is_safe(self, weight: units.Tenths, season: Season) -> Bool {
+pub spec fn Road.is_safe(self, weight: units.Tenths, season: Season, year: Year) -> Bool {
   exists = every upgrade in @upgrades {
-    if upgrade.work is :build { upgrade.is_on }
+    if upgrade.work is :build { upgrade.is_on and upgrade.year <= year }
   }
 
-  is_all_weather = @surface != :dirt or @does(:resurface(:gravel)) or @does(:resurface(:sealed))
+  is_all_weather =
+    @surface != :dirt or @does(:resurface(:gravel), year) or @does(:resurface(:sealed), year)
   holds = match @bridge {
     none => true
-    some(limit) => weight <= limit or any new: Weight { @does(:strengthen(new)) and weight <= new }
+    some(limit) => weight <= limit
+      or any new: Weight { @does(:strengthen(new), year) and weight <= new }
   }
 
   exists and (season == :dry or is_all_weather) and holds

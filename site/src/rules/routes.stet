@@ -1,19 +1,19 @@
-// The routes that one truck may take in one season.
+// The routes that one truck may take in one season of one year.
 import ./paths { Leg, Paths, end_of, has_no_loop, is_unbroken, total_cost }
 import ./plan { Plan }
 import ./roads { Season }
 import ./trucks { Truck }
-import ./units { PlaceId }
+import ./units { PlaceId, Year }
 
 // All that decides a route, apart from where it starts. With no `mill`, any will do.
-pub data Errand { truck: Truck, season: Season, mill: PlaceId? }
+pub data Errand { truck: Truck, season: Season, mill: PlaceId?, year: Year }
 
 // The leg follows a road of the plan that's safe for the loaded truck, and is priced as that road.
 pub spec fn is_legal_leg(plan: Plan, errand: Errand, leg: Leg) -> Bool {
   road = plan.roads.get(leg.road) else return false
   road.joins(leg.from, leg.to)
-    and road.is_safe(errand.truck.tare + errand.truck.payload, errand.season)
-    and leg.cost == errand.truck.round_trip(road.length, road.planned_surface())
+    and road.is_safe(errand.truck.tare + errand.truck.payload, errand.season, errand.year)
+    and leg.cost == errand.truck.round_trip(road.length, road.planned_surface(errand.year))
 }
 
 pub fn takes_the_logs(plan: Plan, errand: Errand, place: PlaceId) -> Bool {
@@ -76,8 +76,8 @@ fn legal_legs(plan: Plan, errand: Errand) -> List<Leg> {
       if is_legal_leg(plan, errand, leg) and not _rest.has(leg.road) { legs.has(leg) }
     }
 
-    if not road.admits(errand.truck.loaded_weight(), errand.season) { continue }
-    cost = errand.truck.round_trip(road.length, road.planned_surface())
+    if not road.admits(errand.truck.loaded_weight(), errand.season, errand.year) { continue }
+    cost = errand.truck.round_trip(road.length, road.planned_surface(errand.year))
     legs.push(Leg { road: id, from: road.from, to: road.to, cost })
     legs.push(Leg { road: id, from: road.to, to: road.from, cost })
   }

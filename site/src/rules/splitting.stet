@@ -1,7 +1,7 @@
 // Cuts a road in two, at a place that has been put on it.
 import ./plan { Plan }
 import ./roads { Road, Upgrade, Work, charged, quoted }
-import ./units { PlaceId, RoadId, Tenths }
+import ./units { PlaceId, RoadId, Tenths, Year }
 
 // One of a road's two parts, named for the end of the road that it keeps.
 pub type Side = from | to
@@ -90,14 +90,16 @@ spec fn are_parts_of(whole: Road, kept: Road, added: Road) -> Bool {
     and share_the_jobs(whole.upgrades, kept.upgrades, added.upgrades)
 }
 
-// Both parts need the work that the road did, so neither comes to be built or resurfaced for
-// nothing. Only a bridge's upgrades aren't shared.
+// Both parts need the work that the road did, in the same year, so neither comes to be built or
+// resurfaced for nothing. Only a bridge's upgrades aren't shared.
 spec fn share_the_jobs(whole: [Upgrade], kept: [Upgrade], added: [Upgrade]) -> Bool {
   jobs(kept) == jobs(whole)
     and jobs(added) == jobs(whole.filter(one => one.work is not :strengthen(_)))
 }
 
-spec fn jobs(upgrades: [Upgrade]) -> [(Work, Bool)] { upgrades.map(one => (one.work, one.is_on)) }
+spec fn jobs(upgrades: [Upgrade]) -> [(Work, Bool, Year)] {
+  upgrades.map(one => (one.work, one.is_on, one.year))
+}
 
 // The parts lead from the cut to the road's two ends, with any bridge on the side that was given.
 spec fn meet_at(cut: PlaceId, whole: Road, kept: Road, added: Road, bridge_side: Side) -> Bool {

@@ -22,6 +22,11 @@ pub type Rate = Cents where 0 <= it <= 1000
 // What an upgrade costs, in whole dollars.
 pub type Price = Int where 0 <= it <= 1_000_000_000
 
+pub const final_year = 30
+
+// A year of the plan. Year 1 is this one.
+pub type Year = Int where 1 <= it <= final_year
+
 pub type PlaceId = distinct Int
 pub type RoadId = distinct Int
 
