@@ -87,8 +87,8 @@ fn loses_work(current: Plan, replacement: Plan) -> Bool {
   sample = example.plantation()
   if not current.places.is_empty() { return current.with_only([]) != sample }
 
-  // A blank map still has its trucks and its timber's value.
+  // A blank map still has its trucks, its timber's value and its rate of interest.
   current != cleared(sample) and current != cleared(replacement)
 }
 
-fn cleared(plan: Plan) -> Plan { Plan.blank(plan.trucks, plan.timber_value) }
+fn cleared(plan: Plan) -> Plan { Plan.blank(plan.trucks, plan.timber_value, interest: plan.interest) }

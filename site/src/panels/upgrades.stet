@@ -85,7 +85,7 @@ view Stranded(costs: Outcome) {
 
 pub view UpgradeRow(appraisal: Appraisal, children: view()) {
   live net = appraisal.net()
-  live most = max(max(appraisal.saving, appraisal.price), 1)
+  live most = max(max(appraisal.saving, appraisal.cost), 1)
   live stands = appraisal.stands.map(id => Text(document.plan.places[id].name)).join(", ")
 
   <li class.pays={@net > 0}>
@@ -112,8 +112,8 @@ pub view UpgradeRow(appraisal: Appraisal, children: view()) {
         "{if appraisal.saving < 0 { "Adds" } else { "Saves" }} {dollars(appraisal.saving.abs())}"
       </span>
       <i class="saving" style.width="{max(appraisal.saving, 0) * 100 / @most}%"></i>
-      <span>"Costs {dollars(appraisal.price)}"</span>
-      <i class="price" style.width="{appraisal.price * 100 / @most}%"></i>
+      <span>"Costs {dollars(appraisal.cost)}"</span>
+      <i class="price" style.width="{appraisal.cost * 100 / @most}%"></i>
     </div>
     <small>
       match appraisal.stands.size {

@@ -80,13 +80,16 @@ pub fn random_plan(seed: u64) -> Plan {
 // A third of the plans keep their starting values. In the rest, years often tie.
 fn spread_over_years(edit plan: Plan, edit dice: random.Rng) {
   if dice.below(3) == 0 { return }
+  plan.interest = Tenths.units([0, 1, 80, 250][dice.below(4)])
   years: List<Year> = [1, 1, 2, 3, 3, 5, 30]
   for _, edit place in plan.places {
     if edit place.kind is :stand(harvest) { harvest.year = years[dice.below(years.size)] }
   }
 
   for _, edit road in plan.roads {
-    for edit upgrade in road.upgrades { upgrade.year = years[dice.below(years.size)] }
+    for edit upgrade in road.upgrades {
+      (upgrade.year, upgrade.upkeep) = (years[dice.below(years.size)], dice.below(3) * 7)
+    }
   }
 }
 
@@ -233,4 +236,25 @@ pub fn every_choice<T: Copy>(items: [T]) -> List<List<T>> {
   var choices: List<List<T>> = [[]]
   for item in items { choices = choices + choices.map(choice => choice + [item]) }
   choices
+}
+
+// The example at 8%, with its six stands cut in six different years.
+pub fn dated_plan() -> Plan {
+  var plan = Plan { ..example.plantation(), interest: 8 }
+  years: List<Year> = [9, 4, 6, 3, 2, 1]
+  for n, year in years {
+    if edit plan.places[PlaceId(3 + n)].kind is :stand(harvest) { harvest.year = year }
+  }
+
+  plan
+}
+
+pub const river_bridge = UpgradeId { road: RoadId(6), position: 0 }
+pub const gully_gravel = UpgradeId { road: RoadId(7), position: 0 }
+
+// The dated plan, with one upgrade switched on.
+pub fn dated_plan_with(id: UpgradeId, year: Year, upkeep: Price = 0) -> Plan {
+  var plan = dated_plan()
+  plan.upgrade(id) = Upgrade { ..plan.upgrade(id), is_on: true, year, upkeep }
+  plan
 }

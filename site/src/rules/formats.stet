@@ -76,12 +76,7 @@ fn write_upgrades(edit sheet: csv.Writer, plan: Plan) {
   for one in payback.appraise_all(plan) {
     upgrade = plan.upgrade(one.id)
     title = words.upgrade(upgrade.work, plan.roads[one.id.road].name)
-    sheet.write_row([
-      title,
-      if upgrade.is_on { "on" } else { "off" },
-      "{one.saving}",
-      "{one.price}",
-    ])
+    sheet.write_row([title, if upgrade.is_on { "on" } else { "off" }, "{one.saving}", "{one.cost}"])
   }
 }
 

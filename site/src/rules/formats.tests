@@ -35,6 +35,20 @@ test "a damaged plan isn't read" {
   expect read_plan(each("", `{}`, "[1]")) is none
 }
 
+test "a file isn't read if a year, an upkeep or the rate is out of range" {
+  file = write_plan(fixtures.dated_plan_with(fixtures.river_bridge, 7, upkeep: 5))
+  (good, bad) = each(
+    (`"year":9`, `"year":31`),
+    (`"year":9`, `"year":0`),
+    (`"year":7`, `"year":31`),
+    (`"upkeep":5`, `"upkeep":-5`),
+    (`"upkeep":5`, `"upkeep":1000000001`),
+    (`"interest":8.0`, `"interest":25.1`),
+    (`"interest":8.0`, `"interest":-0.1`),
+  )
+  expect read_plan(file) is not none and read_plan(file.replace(good, bad)) is none
+}
+
 test "the spreadsheet has the stands, the roads, the upgrades and the totals" {
   var plan = shared_bridge_plan()
   plan.toggle(plan.upgrade_ids()[0])

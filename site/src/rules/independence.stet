@@ -1,11 +1,10 @@
 // The proof that one valley's switches make no difference to what another's are worth.
 import ./hauls { Dispatch, errand }
-import ./outcome { Outcome, loss }
+import ./outcome { Outcome, charge_today }
 import ./paths { Leg, has_no_loop }
 import ./plan { Plan, UpgradeId, switches_settle_a_road }
-import ./roads { price_of_chosen }
 import ./routes { Errand, is_legal_route }
-import ./units { PlaceId, Rate }
+import ./units { PlaceId }
 import ./valleys { Valley, are_separate }
 
 // A truck that drove into a valley could only leave it by coming back to the mouth.
@@ -78,10 +77,6 @@ proof fn is_no_dearer(a: Plan, b: Plan, found: [Valley], in_a: Dispatch, in_b: D
   }
 }
 
-spec fn charge(one: Dispatch, timber_value: Rate) -> Int {
-  one.haul?.cost else loss(one, timber_value)
-}
-
 // These are the dispatches of `switched`, which is the plan with its switches set in some way.
 spec fn are_best_for(switched: Plan, dispatches: [Dispatch], plan: Plan) -> Bool {
   switched.is_like(plan)
@@ -111,7 +106,7 @@ proof fn costs_the_same(
   require are_separate(found, plan) and are_best_for(a, in_a, plan) and are_best_for(b, in_b, plan)
   require i < plan.stands().size
   require differ_away_from(plan.stands()[i], plan, found, a, b)
-  claim charge(in_a[i], plan.timber_value) == charge(in_b[i], plan.timber_value)
+  claim charge_today(in_a[i], plan) == charge_today(in_b[i], plan)
 
   prove in_a[i].stand == plan.stands()[i] and in_b[i].stand == plan.stands()[i]
   prove every valley in found { valley.is_in(a) }
@@ -130,6 +125,7 @@ proof fn sums_balance<T: Exact>(a: [T], b: [T], c: [T], d: [T], f: fn(T) -> Int)
 }
 
 proof fn prices_balance(a: Plan, b: Plan, c: Plan, d: Plan) {
+  require a.terms() == b.terms() and a.terms() == c.terms() and a.terms() == d.terms()
   require a.roads.keys() == b.roads.keys()
     and a.roads.keys() == c.roads.keys()
     and a.roads.keys() == d.roads.keys()
@@ -138,7 +134,7 @@ proof fn prices_balance(a: Plan, b: Plan, c: Plan, d: Plan) {
       or (d.roads[id] == road and c.roads[id] == b.roads[id])
   }
 
-  claim a.price_of_chosen() + b.price_of_chosen() == c.price_of_chosen() + d.price_of_chosen()
+  claim a.cost_of_chosen() + b.cost_of_chosen() == c.cost_of_chosen() + d.cost_of_chosen()
 
   prove every i, id in a.roads.keys() {
     a.roads.values()[i] == a.roads[id]
@@ -152,7 +148,7 @@ proof fn prices_balance(a: Plan, b: Plan, c: Plan, d: Plan) {
     b.roads.values(),
     c.roads.values(),
     d.roads.values(),
-    price_of_chosen,
+    road => a.terms().worth_of_chosen(road),
   )
 }
 
@@ -244,10 +240,9 @@ pub proof fn trade_balances(
   (in_c, in_d) = (Outcome.of(c).dispatches, Outcome.of(d).dispatches)
   prove are_best_for(a, in_a, plan) and are_best_for(b, in_b, plan)
   prove are_best_for(c, in_c, plan) and are_best_for(d, in_d, plan)
-  value = plan.timber_value
   prove every i in 0..plan.stands().size {
-    charge(in_a[i], value) + charge(in_b[i], value)
-      == charge(in_c[i], value) + charge(in_d[i], value)
+    charge_today(in_a[i], plan) + charge_today(in_b[i], plan)
+      == charge_today(in_c[i], plan) + charge_today(in_d[i], plan)
   } by {
     takes_a_side(plan.stands()[i], plan, found, at, a, b, c)
     takes_a_side(plan.stands()[i], plan, found, at, b, a, d)
@@ -260,7 +255,7 @@ pub proof fn trade_balances(
     }
   }
 
-  sums_balance(in_a, in_b, in_c, in_d, one => charge(one, value))
+  sums_balance(in_a, in_b, in_c, in_d, one => charge_today(one, plan))
   prices_balance(a, b, c, d)
   adds_up_by_stand(a)
   adds_up_by_stand(b)
@@ -276,6 +271,5 @@ pub spec fn total_of(plan: Plan) -> Int {
 proof fn adds_up_by_stand(plan: Plan) {
   require Outcome.of(plan) returns _
   claim total_of(plan)
-    == Outcome.of(plan).dispatches.sum(one => charge(one, plan.timber_value))
-      + plan.price_of_chosen()
+    == Outcome.of(plan).dispatches.sum(one => charge_today(one, plan)) + plan.cost_of_chosen()
 }

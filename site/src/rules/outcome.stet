@@ -1,9 +1,11 @@
 // What a plan costs, and how many loads it puts on each road. Money here is in whole dollars.
 import ./hauls { Dispatch, Haul }
+import ./money { Terms, today, value_today }
 import ./plan { Plan }
-import ./roads { Road, Season, price_of_all, price_of_chosen }
+import ./roads { Road, Season, price_of_all }
 import ./units { PlaceId, Rate, RoadId }
 
+// The three sums are values today. The costs in `dispatches` are as paid.
 pub type Outcome {
   pub readonly dispatches: List<Dispatch>,
   pub readonly haul_cost: Int,
@@ -17,35 +19,49 @@ pub fn Outcome.of(plan: Plan) -> Outcome {
   claim result.dispatches.map(one => one.stand) == plan.stands()
   claim every one in result.dispatches { one.is_best(plan) }
   claim every one in result.dispatches { one.is_harmless(plan) and one.is_delivered(plan) }
-  claim result.haul_cost == result.dispatches.sum(one => one.haul?.cost else 0)
-  claim result.timber_lost == result.dispatches.sum(one => loss(one, plan.timber_value))
+  claim result.haul_cost == result.dispatches.sum(one => haul_today(one, plan))
+  claim result.timber_lost == result.dispatches.sum(one => loss_today(one, plan))
 
-  // Each upgrade that's on is charged once. The stands don't come into it.
-  claim result.upgrade_cost == plan.roads.values().sum(price_of_chosen)
+  // Each upgrade that's on is charged once, whichever stands use it.
+  claim result.upgrade_cost == plan.cost_of_chosen()
 
   // However many stands share them, the upgrades never cost more than all their quotes.
   claim 0 <= result.upgrade_cost <= plan.roads.values().sum(price_of_all)
 
-  // The total has each stand's haul or loss, each chosen upgrade's price, and nothing else.
+  // The total has each stand's haul or loss, each chosen upgrade's cost, and nothing else.
   claim if result.total() returns total {
-    total
-      == result.dispatches.sum(one => one.haul?.cost else loss(one, plan.timber_value))
-        + plan.roads.values().sum(price_of_chosen)
+    total == result.dispatches.sum(one => charge_today(one, plan)) + plan.cost_of_chosen()
   }
 
   dispatches = hauls.dispatch_all(plan)
-  haul_cost = dispatches.sum(one => one.haul?.cost else 0)
-  timber_lost = dispatches.sum(one => loss(one, plan.timber_value))
-  Outcome { dispatches, haul_cost, timber_lost, upgrade_cost: plan.roads.values().sum(bill) }
+  terms = plan.terms()
+  haul_cost =
+    dispatches.sum(one => value_today(one.haul?.cost else 0, terms.rate, one.harvest.year))
+  timber_lost =
+    dispatches.sum(one => value_today(loss(one, plan.timber_value), terms.rate, one.harvest.year))
+  upgrade_cost = plan.roads.values().sum(road => bill(road, terms))
+  Outcome { dispatches, haul_cost, timber_lost, upgrade_cost }
 }
 
-fn bill(road: Road) -> Int {
-  claim result == price_of_chosen(road)
+pub spec fn haul_today(one: Dispatch, plan: Plan) -> Int {
+  today(one.haul?.cost else 0, plan.interest, one.harvest.year)
+}
+
+pub spec fn loss_today(one: Dispatch, plan: Plan) -> Int {
+  today(loss(one, plan.timber_value), plan.interest, one.harvest.year)
+}
+
+pub spec fn charge_today(one: Dispatch, plan: Plan) -> Int {
+  if one.haul is none { loss_today(one, plan) } else { haul_today(one, plan) }
+}
+
+fn bill(road: Road, terms: Terms) -> Int {
+  claim result == terms.worth_of_chosen(road)
   claim 0 <= result <= price_of_all(road)
 
   var total = 0
   for upgrade in road.upgrades {
-    if upgrade.is_on { total += upgrade.price }
+    if upgrade.is_on { total += terms.cost_of(upgrade) }
   }
 
   total

@@ -1,4 +1,8 @@
-import ./fixtures { add, connect, empty_plan, random_plan, shared_bridge_plan, stand }
+import ./fixtures {
+  add, connect, dated_plan, dated_plan_with, empty_plan, gully_gravel, random_plan, river_bridge,
+  shared_bridge_plan, stand,
+}
+import ./places
 
 test "a bridge that two stands share is charged once" {
   var plan = shared_bridge_plan()
@@ -71,4 +75,26 @@ test "the largest harvests are counted in full" {
   (spur, trunk) = (connect(edit plan, far, near, 1), connect(edit plan, near, mill, 1))
   outcome = Outcome.of(plan)
   expect (outcome.loads_on(spur), outcome.loads_on(trunk)) == (33_334, 66_668)
+}
+
+test "the totals are values today" {
+  (plan, expected) = each(
+    (dated_plan(), [544_948, 0, 123_023, 667_971]),
+    (dated_plan_with(river_bridge, 7), [517_920, 59_869, 123_023, 700_812]),
+    (dated_plan_with(gully_gravel, 4), [544_948, 50_009, 123_023, 717_980]),
+    (dated_plan_with(gully_gravel, 2, upkeep: 2000), [564_952, 69_826, 0, 634_778]),
+    (dated_plan_with(river_bridge, 12, upkeep: 2000), [544_948, 40_746, 123_023, 708_717]),
+  )
+  costs = Outcome.of(plan)
+  expect [costs.haul_cost, costs.upgrade_cost, costs.timber_lost, costs.total()] == expected
+}
+
+test "a stranded stand's year counts for upkeep, and with no stands there's none" {
+  var plan = empty_plan()
+  (fork, mill) = (add(edit plan, :junction), add(edit plan, :mill))
+  upgrade = roads.Upgrade { work: :build, price: 1000, is_on: true, year: 2, upkeep: 10 }
+  connect(edit plan, fork, mill, 1, upgrades: [upgrade])
+  expect Outcome.of(plan).upgrade_cost == 1000
+  _ = add(edit plan, :stand(places.Harvest { tonnes: 1, season: :dry, year: 5 }))
+  expect Outcome.of(plan).upgrade_cost == 1040
 }

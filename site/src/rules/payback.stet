@@ -7,14 +7,14 @@ import ./valleys { Valley }
 
 part settling
 
-// What one upgrade is worth, with all the others left as they're switched. `stands` are those whose
-// cost it changes.
-pub data Appraisal { key id: UpgradeId, price: Int, saving: Int, stands: List<PlaceId> }
+// What one upgrade is worth, with all the others left as they're switched. `cost` is its price and
+// its upkeep, and like `saving` it's a value today. `stands` are those whose cost it changes.
+pub data Appraisal { key id: UpgradeId, cost: Int, saving: Int, stands: List<PlaceId> }
 
 pub fn Appraisal.net(self) -> Int {
-  claim result + @price == @saving
+  claim result + @cost == @saving
 
-  @saving - @price
+  @saving - @cost
 }
 
 // The saving is the fall in haul cost and lost timber, and the gain that's promised is just what
@@ -22,9 +22,9 @@ pub fn Appraisal.net(self) -> Int {
 spec fn Appraisal.is_right(self, plan: Plan, now: Outcome, flipped: Outcome) -> Bool {
   (off, on) = if plan.is_on(@id) { (flipped, now) } else { (now, flipped) }
   plan.proposes(@id)
-    and @price == plan.roads[@id.road].upgrades[@id.position].price
+    and @cost == plan.terms().worth(plan.roads[@id.road].upgrades[@id.position])
     and @saving == (off.haul_cost + off.timber_lost) - (on.haul_cost + on.timber_lost)
-    and @price == on.upgrade_cost - off.upgrade_cost
+    and @cost == on.upgrade_cost - off.upgrade_cost
 }
 
 pub fn appraise_all(plan: Plan) -> List<Appraisal> {
@@ -38,23 +38,24 @@ pub fn appraise_all(plan: Plan) -> List<Appraisal> {
 }
 
 fn appraise(plan: Plan, id: UpgradeId, now: Outcome) -> Appraisal {
-  proved require plan.proposes(id) and now.upgrade_cost == plan.price_of_chosen()
+  proved require plan.proposes(id) and now.upgrade_cost == plan.cost_of_chosen()
   claim result.id == id and result.is_right(plan, now, Outcome.of(plan.toggled(id)))
 
   flipped = Outcome.of(plan.toggled(id))
   upgrade = plan.upgrade(id)
+  cost = plan.terms().cost_of(upgrade)
   if upgrade.is_on {
-    compare(id, upgrade.price, flipped, now, plan.timber_value)
+    compare(id, cost, flipped, now, plan.timber_value)
   } else {
-    compare(id, upgrade.price, now, flipped, plan.timber_value)
+    compare(id, cost, now, flipped, plan.timber_value)
   }
 }
 
-fn compare(id: UpgradeId, price: Int, off: Outcome, on: Outcome, timber_value: Rate) -> Appraisal {
+fn compare(id: UpgradeId, cost: Int, off: Outcome, on: Outcome, timber_value: Rate) -> Appraisal {
   (before, after) = (stand_costs(off, timber_value), stand_costs(on, timber_value))
   Appraisal {
     id,
-    price,
+    cost,
     saving: (off.haul_cost - on.haul_cost) + (off.timber_lost - on.timber_lost),
     stands: before.keys().filter(stand => before[stand] != after[stand]),
   }

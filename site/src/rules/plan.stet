@@ -1,9 +1,10 @@
 // Everything that the planner has entered, and the edits that can be made to it.
 import json { Json }
+import ./money { Terms }
 import ./places { Harvest, Kind, Place, Spot }
-import ./roads { Road, Upgrade, price_of_chosen }
+import ./roads { Road, Upgrade }
 import ./trucks { Truck }
-import ./units { Length, Name, PlaceId, Rate, RoadId }
+import ./units { Interest, Length, Name, PlaceId, Rate, RoadId }
 
 // `timber_value` is what's lost on each tonne that no truck can reach.
 pub data Plan is Json {
@@ -11,6 +12,7 @@ pub data Plan is Json {
   roads: Map<RoadId, Road>,
   trucks: List<Truck>,
   timber_value: Rate,
+  interest: Interest = 0,
 }
 
 // An upgrade's road, and its position in that road's list.
@@ -20,10 +22,10 @@ pub type Item = place(PlaceId) | road(RoadId)
 
 pub type JoinRefusal = same_place | unknown_place | already_joined
 
-pub fn Plan.blank(take trucks: List<Truck>, timber_value: Rate) -> Plan {
+pub fn Plan.blank(take trucks: List<Truck>, timber_value: Rate, interest: Interest = 0) -> Plan {
   claim result.fits_together() == not (old trucks).is_empty()
 
-  Plan { places: Map(), roads: Map(), trucks, timber_value }
+  Plan { places: Map(), roads: Map(), trucks, timber_value, interest }
 }
 
 // Each road joins two different places that are on the map, no two roads join the same pair, a
@@ -261,17 +263,40 @@ pub fn Plan.upgrade_ids(self) -> List<UpgradeId> {
 
 pub fn Plan.upgrade(self, id: UpgradeId) -> edit Upgrade { @roads[id.road].upgrades[id.position] }
 
-pub spec fn Plan.price_of_chosen(self) -> Int { @roads.values().sum(price_of_chosen) }
+pub fn Plan.terms(self) -> Terms {
+  claim never panics
+  claim result.rate == @interest
 
-pub spec fn Plan.price_of_flipping(self, id: UpgradeId) -> Int {
+  // Every stand counts, whether it's hauled or stranded.
+  claim every _, place in @places {
+    if place.kind is :stand(harvest) { harvest.year <= result.last_harvest }
+  }
+
+  claim result.last_harvest == 0 or any _, place in @places {
+    place.kind is :stand(harvest) and harvest.year == result.last_harvest
+  }
+
+  var last_harvest = 0
+  for _, place in @places {
+    if place.kind is :stand(harvest) { last_harvest = max(last_harvest, harvest.year) }
+  }
+
+  Terms { rate: @interest, last_harvest }
+}
+
+pub spec fn Plan.cost_of_chosen(self) -> Int {
+  @roads.values().sum(road => @terms().worth_of_chosen(road))
+}
+
+pub spec fn Plan.cost_of_flipping(self, id: UpgradeId) -> Int {
   if not @proposes(id) { return 0 }
-  price = @roads[id.road].upgrades[id.position].price
-  if @is_on(id) { -price } else { price }
+  cost = @terms().worth(@roads[id.road].upgrades[id.position])
+  if @is_on(id) { -cost } else { cost }
 }
 
 pub fn Plan.toggle(edit self, id: UpgradeId) {
   claim @is_like(old self)
-  claim @price_of_chosen() == (old self).price_of_chosen() + (old self).price_of_flipping(id)
+  claim @cost_of_chosen() == (old self).cost_of_chosen() + (old self).cost_of_flipping(id)
   claim every other: UpgradeId { @is_on(other) == ((old self).is_on(other) != (other == id)) }
   claim if old @fits_together() { @fits_together() }
 
@@ -282,7 +307,7 @@ pub fn Plan.toggle(edit self, id: UpgradeId) {
 pub fn Plan.toggled(self, id: UpgradeId) -> Plan {
   claim result.is_like(self)
   claim every other: UpgradeId { result.is_on(other) == (@is_on(other) != (other == id)) }
-  claim result.price_of_chosen() == @price_of_chosen() + @price_of_flipping(id)
+  claim result.cost_of_chosen() == @cost_of_chosen() + @cost_of_flipping(id)
 
   var changed = copy self
   changed.toggle(id)

@@ -1,6 +1,6 @@
 // A road, the upgrades proposed for it, and who may drive on it.
 import json { Json }
-import ./units { Length, Name, PlaceId, Price, Weight, Year }
+import ./units { Length, Name, PlaceId, Price, Weight, Year, final_year }
 
 pub table Season | label: Str {
   dry            | "Dry season"
@@ -16,8 +16,14 @@ pub table Surface | label: Str {
 
 pub type Work = build | resurface(Surface) | strengthen(Weight)
 
-// It's ready from the start of `year`.
-pub data Upgrade is Json { work: Work, price: Price, is_on: Bool = false, year: Year = 1 }
+// It's ready from the start of `year`. `upkeep` is for each year.
+pub data Upgrade is Json {
+  work: Work,
+  price: Price,
+  is_on: Bool = false,
+  year: Year = 1,
+  upkeep: Price = 0,
+}
 
 pub fn Upgrade.is_done_by(self, year: Year) -> Bool { @is_on and @year <= year }
 
@@ -124,8 +130,12 @@ pub spec fn charged(upgrades: [Upgrade]) -> Int {
 
 pub spec fn quoted(upgrades: [Upgrade]) -> Int { upgrades.sum(upgrade => upgrade.price) }
 
-pub spec fn price_of_chosen(road: Road) -> Int { charged(road.upgrades) }
-pub spec fn price_of_all(road: Road) -> Int { quoted(road.upgrades) }
+pub spec fn upkeep_of(upgrades: [Upgrade]) -> Int { upgrades.sum(upgrade => upgrade.upkeep) }
+
+// Every quote for this road, with its upkeep in every year that there is.
+pub spec fn price_of_all(road: Road) -> Int {
+  road.upgrades.sum(upgrade => upgrade.price + final_year * upgrade.upkeep)
+}
 
 // The two roads differ at most in how their switches are set.
 pub spec fn Road.is_like(self, other: Road) -> Bool {

@@ -1,6 +1,6 @@
 // Cuts a road in two, at a place that has been put on it.
 import ./plan { Plan }
-import ./roads { Road, Upgrade, Work, charged, quoted }
+import ./roads { Road, Upgrade, Work, charged, quoted, upkeep_of }
 import ./units { PlaceId, RoadId, Tenths, Year }
 
 // One of a road's two parts, named for the end of the road that it keeps.
@@ -62,17 +62,20 @@ pub fn split(edit plan: Plan, id: RoadId, at: PlaceId, bridge_side: Side) -> Boo
 fn take_shares(edit upgrades: List<Upgrade>, part: Int, whole: Int) -> List<Upgrade> {
   claim quoted(upgrades) + quoted(result) == quoted(old upgrades)
   claim charged(upgrades) + charged(result) == charged(old upgrades)
+  claim upkeep_of(upgrades) + upkeep_of(result) == upkeep_of(old upgrades)
   claim share_the_jobs(old upgrades, upgrades, result)
 
   var shares = List<Upgrade>()
   for edit upgrade in upgrades {
     invariant quoted(upgrades) + quoted(shares) == quoted(old upgrades)
     invariant charged(upgrades) + charged(shares) == charged(old upgrades)
+    invariant upkeep_of(upgrades) + upkeep_of(shares) == upkeep_of(old upgrades)
 
     if upgrade.work is :strengthen(_) { continue }
-    share = upgrade.price * part / whole
-    upgrade.price -= share
-    shares.push(Upgrade { ..upgrade, price: share })
+    (price, upkeep) = (upgrade.price * part / whole, upgrade.upkeep * part / whole)
+    upgrade.price -= price
+    upgrade.upkeep -= upkeep
+    shares.push(Upgrade { ..upgrade, price, upkeep })
   }
 
   shares
@@ -87,6 +90,7 @@ spec fn are_parts_of(whole: Road, kept: Road, added: Road) -> Bool {
     and added.bridge is none
     and charged(kept.upgrades) + charged(added.upgrades) == charged(whole.upgrades)
     and quoted(kept.upgrades) + quoted(added.upgrades) == quoted(whole.upgrades)
+    and upkeep_of(kept.upgrades) + upkeep_of(added.upgrades) == upkeep_of(whole.upgrades)
     and share_the_jobs(whole.upgrades, kept.upgrades, added.upgrades)
 }
 

@@ -2,11 +2,14 @@ import ./fixtures { connect, empty_plan, proposed, random_plan }
 import ./outcome { Outcome }
 import ./places { Spot }
 
-test "the length and the prices are shared, and one part has the bridge" {
+test "the length, the prices and the upkeep are shared, and one part has the bridge" {
   var plan = empty_plan()
   west = plan.add_place(:junction, Spot { x: 0, y: 0 })
   east = plan.add_place(:mill, Spot { x: 400, y: 0 })
-  upgrades = [proposed(:build, 1001), proposed(:strengthen(50), 70)]
+  upgrades = [
+    Upgrade { work: :build, price: 1001, year: 4, upkeep: 41 },
+    proposed(:strengthen(50), 70),
+  ]
   id = connect(edit plan, west, east, 10, :dirt, bridge: 20, upgrades)
   middle = plan.add_place(:junction, Spot { x: 300, y: 0 })
   expect split(edit plan, id, middle, :from)
@@ -18,7 +21,10 @@ test "the length and the prices are shared, and one part has the bridge" {
       length: 7.5,
       surface: :dirt,
       bridge: 20,
-      upgrades: [proposed(:build, 751), proposed(:strengthen(50), 70)],
+      upgrades: [
+        Upgrade { work: :build, price: 751, year: 4, upkeep: 31 },
+        proposed(:strengthen(50), 70),
+      ],
     },
     Road {
       name: "Road 2",
@@ -26,7 +32,7 @@ test "the length and the prices are shared, and one part has the bridge" {
       to: middle,
       length: 2.5,
       surface: :dirt,
-      upgrades: [proposed(:build, 250)],
+      upgrades: [Upgrade { work: :build, price: 250, year: 4, upkeep: 10 }],
     },
   ]
 }
@@ -34,11 +40,14 @@ test "the length and the prices are shared, and one part has the bridge" {
 test "a junction on a road changes no cost" (seed: u64, bridge_side: Side) {
   var plan = random_plan(seed)
   id = plan.roads.keys().first() else return
-  before = Outcome.of(plan)
+  (before, paid_before) = (Outcome.of(plan), Outcome.of(Plan { ..plan, interest: 0 }))
   junction = plan.add_place(:junction, Spot { x: 50, y: 0 })
   expect split(edit plan, id, junction, bridge_side) and plan.is_sound()
-  after = Outcome.of(plan)
-  expect (after.haul_cost, after.total()) == (before.haul_cost, before.total())
+  (after, paid_after) = (Outcome.of(plan), Outcome.of(Plan { ..plan, interest: 0 }))
+  expect (after.haul_cost, after.timber_lost) == (before.haul_cost, before.timber_lost)
+
+  // With interest, each part's payments are rounded by themselves.
+  expect paid_after.total() == paid_before.total()
 }
 
 test "the shortest road isn't divided, and the next shortest is" {

@@ -19,8 +19,11 @@ pub type Length = Tenths where 0.1 <= it <= 1000
 // Dollars for each kilometer, load or tonne.
 pub type Rate = Cents where 0 <= it <= 1000
 
-// What an upgrade costs, in whole dollars.
+// What an upgrade costs to make, or to keep up for a year, in whole dollars.
 pub type Price = Int where 0 <= it <= 1_000_000_000
+
+// A yearly rate of interest, in percent.
+pub type Interest = Tenths where 0 <= it <= 25
 
 pub const final_year = 30
 

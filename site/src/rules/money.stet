@@ -1,0 +1,55 @@
+// What a sum that's paid in a later year is worth today, and what an upgrade pays in each year.
+import ./roads { Road, Upgrade }
+import ./units { Interest, final_year }
+
+pub type Factor = Decimal(4)
+
+// This is 1 / (1 + rate)^(year − 1). It's worked to twelve places, and a test shows that this is
+// enough to round every rate and year rightly.
+pub fn factor(rate: Interest, year: Int) -> Factor {
+  claim never panics
+  claim 0 <= result <= 1
+  claim if rate == 0 or year == 1 { result == 1 }
+
+  var trillionths = 1_000_000_000_000
+  for _ in 1..year { trillionths = trillionths * 1000 / (1000 + rate.units) }
+  Factor.units((trillionths + 50_000_000) / 100_000_000)
+}
+
+// A sum's value today, to the nearest dollar. Halves round up.
+pub spec fn today(amount: Int, rate: Interest, year: Int) -> Int {
+  // Interest never makes a sum dearer, and with none to apply it's the same sum.
+  claim if amount >= 0 { 0 <= result <= amount }
+  claim if amount >= 0 and (rate == 0 or year == 1) { result == amount }
+
+  (amount * factor(rate, year).units + 5000) / 10_000
+}
+
+pub fn value_today(amount: Int, rate: Interest, year: Int) -> Int {
+  claim result == today(amount, rate, year)
+
+  Int((i128(amount) * factor(rate, year).units + 5000) / 10_000)
+}
+
+// All that an upgrade's cost takes from the rest of the plan. With no stands, `last_harvest` is 0.
+pub data Terms { rate: Interest, last_harvest: Int } where 0 <= last_harvest <= final_year
+
+// The price once, in its own year, and upkeep in each year from then through the last harvest.
+pub spec fn Terms.worth(self, upgrade: Upgrade) -> Int {
+  today(upgrade.price, @rate, upgrade.year)
+    + range_list(upgrade.year, @last_harvest + 1).sum(year => today(upgrade.upkeep, @rate, year))
+}
+
+pub spec fn Terms.worth_of_chosen(self, road: Road) -> Int {
+  road.upgrades.sum(upgrade => if upgrade.is_on { @worth(upgrade) } else { 0 })
+}
+
+// What this upgrade would cost if it were on, as a value today.
+pub fn Terms.cost_of(self, upgrade: Upgrade) -> Int {
+  claim result == @worth(upgrade)
+  claim 0 <= result <= upgrade.price + final_year * upgrade.upkeep
+
+  var total = value_today(upgrade.price, @rate, upgrade.year)
+  for year in upgrade.year..@last_harvest + 1 { total += value_today(upgrade.upkeep, @rate, year) }
+  total
+}
