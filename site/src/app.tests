@@ -29,7 +29,7 @@ test "the help opens and closes" {
 test "every panel fits a phone" {
   tab = open_tab("/")
   tab.resize(390, 800)
-  for name in ["Upgrades", "Stands", "Roads", "Trucks"] {
+  for name in ["Upgrades", "Stands", "Roads", "Years", "Trucks"] {
     tab.click(role(:tab, name))
     expect not tab.overflows_horizontally(css("html, aside, .results"))
   }
@@ -200,7 +200,7 @@ test "with every name as long as it can be, nothing spills from any panel or cro
   tab = open_with(plan)
   tab.set_frame_rate(1)
   tab.resize(390, 800)
-  for name in ["Upgrades", "Stands", "Roads", "Trucks"] {
+  for name in ["Upgrades", "Stands", "Roads", "Years", "Trucks"] {
     tab.click(role(:tab, name))
     expect_fits_a_phone(tab)
   }

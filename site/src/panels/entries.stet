@@ -3,7 +3,7 @@
 // plan, since it may then belong to a different place, road or truck.
 import widgets/toasts
 import ../rules/units {
-  Cents, Length, Name, Price, Rate, Tenths, Tonnage, Weight, Year, final_year,
+  Cents, Interest, Length, Name, Price, Rate, Tenths, Tonnage, Weight, Year, final_year,
 }
 import ../state/document
 
@@ -43,15 +43,15 @@ pub view LengthField(amount: Tenths, on.enter: Length) {
   </Measure>
 }
 
-pub view PriceField(amount: Int, on.enter: Price) {
+pub view PriceField(label: Str, unit: Literal, amount: Int, on.enter: Price) {
   var typed: Int? = amount
 
   fn enter(number: Int?) {
     if number is some(read) and Price.of(read) is some(valid) { return on.enter(valid) }
-    refuse("Price", "whole dollars, from 0 to a billion")
+    refuse(label, "whole dollars, from 0 to a billion")
   }
 
-  <Measure label="Price" unit="$" amount={amount} typed={edit @typed}>
+  <Measure label={label} unit={unit} amount={amount} typed={edit @typed}>
     <input inputmode="numeric" value={edit @typed} on.change={enter(replace(edit @typed, amount))}/>
   </Measure>
 }
@@ -92,6 +92,19 @@ pub view YearField(label: Str, amount: Int, on.enter: Year) {
 
   <Measure label={label} unit="1–30" amount={amount} typed={edit @typed}>
     <input inputmode="numeric" value={edit @typed} on.change={enter(replace(edit @typed, amount))}/>
+  </Measure>
+}
+
+pub view InterestField(amount: Tenths, on.enter: Interest) {
+  var typed: Tenths? = amount
+
+  fn enter(number: Tenths?) {
+    if number is some(read) and Interest.of(read) is some(valid) { return on.enter(valid) }
+    refuse("Interest rate", "0 to 25%, in tenths")
+  }
+
+  <Measure label="Interest rate" unit="% a year" amount={amount} typed={edit @typed}>
+    <input inputmode="decimal" value={edit @typed} on.change={enter(replace(edit @typed, amount))}/>
   </Measure>
 }
 

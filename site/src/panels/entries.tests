@@ -5,7 +5,7 @@ with test_tabs
 
 fn open_panel(name: Str) -> BrowserTab {
   tab = open_tab("/")
-  if name == "Trucks" {
+  if name is "Trucks" | "Years" {
     tab.click(role(:tab, name))
   } else {
     tab.press_in("{name} on the map", "enter")
@@ -23,6 +23,8 @@ test "every number that's refused says what its field takes, and changes nothing
     ("River Road", "Length", "0.1 to 1,000 km, in tenths", "1.25"),
     ("River Road", "Bridge limit", "1 to 500 tonnes, in tenths", "1.25"),
     ("River Road", "Price", "whole dollars, from 0 to a billion", "12.5"),
+    ("River Road", "Upkeep", "whole dollars, from 0 to a billion", "12.5"),
+    ("Years", "Interest rate", "0 to 25%, in tenths", "8.25"),
     ("Trucks", "Timber is worth", "$0 to $1,000, in whole cents", "1.2345"),
   )
   tab = open_panel(panel)

@@ -75,8 +75,16 @@ view QuoteFields(id: UpgradeId, upgrade: Upgrade) {
 
   <div class="quote">
     <PriceField
+      label="Price"
+      unit="$"
       amount={upgrade.price}
       on.enter={document.change(it => it.upgrade(id).price = value)}
+    />
+    <PriceField
+      label="Upkeep"
+      unit="$ a year"
+      amount={upgrade.upkeep}
+      on.enter={document.change(it => it.upgrade(id).upkeep = value)}
     />
     <YearField
       label="Ready in year"

@@ -5,13 +5,14 @@ import ../state/viewing
 import ./fleet { Fleet }
 import ./place_panel { PlacePanel }
 import ./road_panel { RoadPanel }
-import ./tables { RoadTable, StandTable }
+import ./tables { RoadTable, StandTable, YearTable }
 import ./upgrades { Upgrades }
 
 table Tab  | label: Str {
   upgrades | "Upgrades"
   stands   | "Stands"
   roads    | "Roads"
+  years    | "Years"
   trucks   | "Trucks"
 }
 
@@ -43,6 +44,7 @@ view Overview() {
       :upgrades => <Upgrades/>
       :stands => <StandTable/>
       :roads => <RoadTable/>
+      :years => <YearTable/>
       :trucks => <Fleet/>
     }
   </tabs.Panel>

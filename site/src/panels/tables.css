@@ -3,3 +3,15 @@
 .results :global(th) { padding-inline: 0.5rem }
 button, .name { text-align: left; white-space: normal }
 small { display: block; color: var(--muted-foreground) }
+
+.rate { margin-bottom: 0.7rem }
+.rate p { margin: 0; color: var(--muted-foreground); font-size: 0.8rem; text-align: right }
+.rate b { display: block; color: var(--foreground); font-size: 1.1rem }
+
+.results.years { max-height: calc(100dvh - 16rem) }
+.years :global(:is(th, td):first-child) { width: 26%; text-align: left }
+.years :global(:is(th, td):nth-child(2)) { width: 43%; text-align: left }
+.years :global(td) { white-space: normal }
+.payment { display: flex; flex-wrap: wrap; column-gap: 0.3rem }
+.payment span { margin-left: auto }
+.paid { color: inherit }

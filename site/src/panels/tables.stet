@@ -1,10 +1,12 @@
-// The result in two tables, which can be sorted.
+// The result in three tables. Those of the stands and the roads can be sorted.
 import extra/data_table { column }
 import ../rules/report
 import ../rules/units { PlaceId, RoadId }
+import ../rules/years
 import ../state/document
 import ../state/viewing
 import ../words { dollars, tenths }
+import ./entries { InterestField }
 
 pub view StandTable() {
   live columns = [
@@ -80,4 +82,56 @@ pub view RoadTable() {
     }
   </data_table.Table>
   <p class="footnote">"These are loaded trips. Each truck comes back empty by the same roads."</p>
+}
+
+// Eight figures wouldn't fit across a phone, so each cell has two or three.
+pub view YearTable() {
+  live columns = [
+    column("year", "Year", sortable: false),
+    column("haul", "As paid", sortable: false),
+    column("value_today", "Value today", sortable: false),
+  ]
+  live rows = years.year_rows(document.plan, document.costs)
+  live table = data_table.table(@rows, row => "{row.year}", @columns, is_paged: false)
+
+  <div class="fields rate">
+    <InterestField
+      amount={document.plan.interest}
+      on.enter={document.change(it => it.interest = value)}
+    />
+    <p>"Total today " <b>{dollars(@rows.sum(row => row.value_today))}</b></p>
+  </div>
+  <data_table.Table
+    table={@table}
+    label="Costs in each year"
+    empty="Nothing is cut or paid for yet."
+    cards={false}
+    class="results years"
+  >
+    view cell(row, field) {
+      match field {
+        "year" => {
+          <b>"Year {row.year}"</b>
+          <small>{words.tonnes(row.tonnes)}</small>
+          <small>{words.loads(row.loads)}</small>
+        }
+        "haul" => {
+          <Payment title="Haul" amount={row.haul}/>
+          <Payment title="Upgrades" amount={row.upgrades}/>
+          <Payment title="Timber lost" amount={row.timber_lost}/>
+        }
+        else => {
+          <b>{dollars(row.value_today)}</b>
+          <small>"Factor {row.factor}"</small>
+        }
+      }
+    }
+  </data_table.Table>
+  <p class="footnote">
+    "The tonnes are those hauled. Each payment is multiplied by its year's factor, and rounded to a dollar."
+  </p>
+}
+
+view Payment(title: Str, amount: Int) {
+  <small class="payment" class.paid={amount > 0}>"{title} " <span>{dollars(amount)}</span></small>
 }

@@ -1,4 +1,6 @@
 import test_tabs { css, open_tab, role }
+import ../reading { enter, example_totals, open_with, totals }
+import ../rules/fixtures { dated_plan }
 
 with test_tabs
 
@@ -38,4 +40,33 @@ test "a row opens its road, and going back returns to the table" {
   expect tab.value("Length") == "7.0"
   tab.click("Back to the plan")
   expect tab.is_visible(role(:table, "Loads on each road"))
+}
+
+test "the table of years has each one's payments, and fits a phone" {
+  tab = open_with(dated_plan())
+  tab.resize(390, 800)
+  tab.click(role(:tab, "Years"))
+  expect tab.texts(css("tbody tr:has(b)")) == [
+    "Year 1 8,800 t 210 loads Haul $50,799 Upgrades $0 Timber lost $0 $50,799 Factor 1.0000",
+    "Year 2 9,200 t 329 loads Haul $66,787 Upgrades $0 Timber lost $0 $61,838 Factor 0.9259",
+    "Year 3 0 t 0 loads Haul $0 Upgrades $0 Timber lost $143,500 $123,023 Factor 0.8573",
+    "Year 4 14,500 t 518 loads Haul $198,290 Upgrades $0 Timber lost $0 $157,403 Factor 0.7938",
+    "Year 6 16,400 t 1,172 loads Haul $193,614 Upgrades $0 Timber lost $0 $131,774 Factor 0.6806",
+    "Year 9 18,000 t 643 loads Haul $264,916 Upgrades $0 Timber lost $0 $143,134 Factor 0.5403",
+  ]
+  expect tab.texts(css(".rate b")) == ["$667,971"]
+  expect not tab.overflows_horizontally(css("html, aside, .results, td"))
+}
+
+test "the rate is range-checked, can be undone, and is kept by Blank map" {
+  tab = open_with(dated_plan())
+  tab.click(role(:tab, "Years"))
+  enter(tab, "Interest rate", "25.1")
+  expect tab.is_visible("Interest rate: enter 0 to 25%, in tenths.") and tab.is_disabled("Undo")
+  enter(tab, "Interest rate", "0")
+  expect totals(tab) == example_totals
+  tab.click("Undo")
+  expect totals(tab) == "$544,948 $0 $123,023 $667,971"
+  for step in ["New", "Blank map", "Replace"] { tab.click(step) }
+  expect tab.value("Interest rate") == "8.0" and tab.is_visible("Nothing is cut or paid for yet.")
 }

@@ -1,6 +1,6 @@
 // What a sum that's paid in a later year is worth today, and what an upgrade pays in each year.
 import ./roads { Road, Upgrade }
-import ./units { Interest, final_year }
+import ./units { Interest, Price, final_year }
 
 pub type Factor = Decimal(4)
 
@@ -52,4 +52,24 @@ pub fn Terms.cost_of(self, upgrade: Upgrade) -> Int {
   var total = value_today(upgrade.price, @rate, upgrade.year)
   for year in upgrade.year..@last_harvest + 1 { total += value_today(upgrade.upkeep, @rate, year) }
   total
+}
+
+// The price and the upkeep that this upgrade would pay in one year.
+pub fn Terms.due(self, upgrade: Upgrade, year: Int) -> (Price, Price) {
+  (
+    if year == upgrade.year { upgrade.price } else { 0 },
+    if upgrade.year <= year <= @last_harvest { upgrade.upkeep } else { 0 },
+  )
+}
+
+pub spec fn Terms.worth_in(self, upgrade: Upgrade, year: Int) -> Int {
+  (if year == upgrade.year { today(upgrade.price, @rate, year) } else { 0 })
+    + (if upgrade.year <= year <= @last_harvest { today(upgrade.upkeep, @rate, year) } else { 0 })
+}
+
+pub fn Terms.cost_in(self, upgrade: Upgrade, year: Int) -> Int {
+  claim result == @worth_in(upgrade, year)
+
+  (price, upkeep) = @due(upgrade, year)
+  value_today(price, @rate, year) + value_today(upkeep, @rate, year)
 }

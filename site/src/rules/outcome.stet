@@ -55,6 +55,13 @@ pub spec fn charge_today(one: Dispatch, plan: Plan) -> Int {
   if one.haul is none { loss_today(one, plan) } else { haul_today(one, plan) }
 }
 
+// A stand's haul or its loss, as a value today.
+pub fn stand_value(one: Dispatch, plan: Plan) -> Int {
+  claim result == charge_today(one, plan)
+
+  value_today(one.haul?.cost else loss(one, plan.timber_value), plan.interest, one.harvest.year)
+}
+
 fn bill(road: Road, terms: Terms) -> Int {
   claim result == terms.worth_of_chosen(road)
   claim 0 <= result <= price_of_all(road)
