@@ -23,6 +23,8 @@ label { --primary: var(--proposal); font-weight: 600 }
 
 .bars, small { grid-column: 1 / -1; margin-left: 2.5rem; color: var(--muted-foreground); font-size: 0.76rem; line-height: 1.3 }
 .bars { display: grid; grid-template-columns: minmax(6.2rem, max-content) 1fr; gap: 0 0.5rem; align-items: center; font-variant-numeric: tabular-nums }
+.who { display: flex; gap: 0.5rem; justify-content: space-between }
+.who b { flex: none; color: var(--primary-text); font-weight: 600 }
 i { height: 6px; border-radius: 3px; transition: width 0.5s }
 .saving { background: light-dark(#3f9466, #5fc08b) }
 .price { background: color-mix(in srgb, var(--proposal) 55%, var(--card)) }

@@ -115,12 +115,15 @@ pub view UpgradeRow(appraisal: Appraisal, children: view()) {
       <span>"Costs {dollars(appraisal.cost)}"</span>
       <i class="price" style.width="{appraisal.cost * 100 / @most}%"></i>
     </div>
-    <small>
-      match appraisal.stands.size {
-        0 => "Helps no stand, as the others are switched"
-        1 => "For {@stands}"
-        else => "Shared by {@stands}"
-      }
+    <small class="who">
+      <span>
+        match appraisal.stands.size {
+          0 => "Helps no stand, as the others are switched"
+          1 => "For {@stands}"
+          else => "Shared by {@stands}"
+        }
+      </span>
+      if appraisal.repaid is some(year) { <b>"Repaid in year {year}"</b> }
     </small>
     children()
   </li>

@@ -12,8 +12,8 @@ test "each upgrade shows what it saves, what it costs and who shares it" {
     "Gravel Saddle Track Loses $27,340 Saves $14,660 Costs $42,000 For High Saddle",
     "Gravel Midland Track Loses $58,000 Saves $0 Costs $58,000 Helps no stand, as the others are switched",
     "Build Skyline Link Loses $41,830 Saves $22,170 Costs $64,000 For Cloud Ridge",
-    "65 t bridge on River Road Gains $26,686 Saves $121,686 Costs $95,000 Shared by High Saddle, Owl Spur",
-    "Gravel Gully Track Gains $57,166 Saves $120,166 Costs $63,000 For Black Gully",
+    "65 t bridge on River Road Gains $26,686 Saves $121,686 Costs $95,000 Shared by High Saddle, Owl Spur Repaid in year 1",
+    "Gravel Gully Track Gains $57,166 Saves $120,166 Costs $63,000 For Black Gully Repaid in year 1",
     "65 t bridge on Camp Road Loses $30,875 Saves $44,125 Costs $75,000 Shared by High Saddle, Cloud Ridge",
   ]
 }

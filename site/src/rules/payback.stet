@@ -2,14 +2,22 @@
 import ./independence
 import ./outcome { Outcome, loss }
 import ./plan { Plan, UpgradeId, switches_settle_the_plan }
-import ./units { PlaceId, Rate }
+import ./repayment { is_repaid_in, year_repaid }
+import ./units { PlaceId, Rate, Year }
 import ./valleys { Valley }
 
 part settling
 
 // What one upgrade is worth, with all the others left as they're switched. `cost` is its price and
-// its upkeep, and like `saving` it's a value today. `stands` are those whose cost it changes.
-pub data Appraisal { key id: UpgradeId, cost: Int, saving: Int, stands: List<PlaceId> }
+// its upkeep, and like `saving` it's a value today. `stands` are those whose cost it changes. It
+// has a year when it's repaid only if it gains.
+pub data Appraisal {
+  key id: UpgradeId,
+  cost: Int,
+  saving: Int,
+  repaid: Year?,
+  stands: List<PlaceId>,
+}
 
 pub fn Appraisal.net(self) -> Int {
   claim result + @cost == @saving
@@ -25,6 +33,10 @@ spec fn Appraisal.is_right(self, plan: Plan, now: Outcome, flipped: Outcome) -> 
     and @cost == plan.terms().worth(plan.roads[@id.road].upgrades[@id.position])
     and @saving == (off.haul_cost + off.timber_lost) - (on.haul_cost + on.timber_lost)
     and @cost == on.upgrade_cost - off.upgrade_cost
+    and if @repaid is some(year) {
+      @saving > @cost
+        and is_repaid_in(year, plan, plan.roads[@id.road].upgrades[@id.position], off, on)
+    }
 }
 
 pub fn appraise_all(plan: Plan) -> List<Appraisal> {
@@ -42,21 +54,22 @@ fn appraise(plan: Plan, id: UpgradeId, now: Outcome) -> Appraisal {
   claim result.id == id and result.is_right(plan, now, Outcome.of(plan.toggled(id)))
 
   flipped = Outcome.of(plan.toggled(id))
-  upgrade = plan.upgrade(id)
-  cost = plan.terms().cost_of(upgrade)
-  if upgrade.is_on {
-    compare(id, cost, flipped, now, plan.timber_value)
+  if plan.upgrade(id).is_on {
+    compare(plan, id, flipped, now)
   } else {
-    compare(id, cost, now, flipped, plan.timber_value)
+    compare(plan, id, now, flipped)
   }
 }
 
-fn compare(id: UpgradeId, cost: Int, off: Outcome, on: Outcome, timber_value: Rate) -> Appraisal {
-  (before, after) = (stand_costs(off, timber_value), stand_costs(on, timber_value))
+fn compare(plan: Plan, id: UpgradeId, off: Outcome, on: Outcome) -> Appraisal {
+  (before, after) = (stand_costs(off, plan.timber_value), stand_costs(on, plan.timber_value))
+  cost = plan.terms().cost_of(plan.upgrade(id))
+  saving = (off.haul_cost - on.haul_cost) + (off.timber_lost - on.timber_lost)
   Appraisal {
     id,
     cost,
-    saving: (off.haul_cost - on.haul_cost) + (off.timber_lost - on.timber_lost),
+    saving,
+    repaid: if saving > cost { year_repaid(plan, plan.upgrade(id), off, on) } else { none },
     stands: before.keys().filter(stand => before[stand] != after[stand]),
   }
 }

@@ -10,7 +10,7 @@ test "a shared bridge pays from both stands' savings, whether it's on or off" {
 
   // The stands save $180 and $110, so neither would pay the $250 alone.
   expect appraise_all(plan)
-    == [Appraisal { id, cost: 250, saving: 290, stands: [PlaceId(1), PlaceId(2)] }]
+    == [Appraisal { id, cost: 250, saving: 290, repaid: 1, stands: [PlaceId(1), PlaceId(2)] }]
 }
 
 test "reaching a stranded stand saves its timber, less the cost of hauling it" {
