@@ -47,6 +47,10 @@ pub fn obstacle(found: Obstacle) -> Text {
     :unbuilt(road) => "{road} isn't built."
     :closed(road) => "{road} is closed in the rains."
     :weak_bridge(road, limit) => "The bridge on {road} holds only {tenths(limit)} t."
+    :not_ready(road, job, year) => {
+      subject = if job is :build { "{road}" } else { "The {work(job).lower_ascii()} on {road}" }
+      "{subject} isn't ready until year {year}."
+    }
   }
 }
 

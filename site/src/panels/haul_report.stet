@@ -34,6 +34,8 @@ pub view HaulReport(dispatch: Dispatch) {
 }
 
 view TruckOption(truck: Truck, option: Haul?, dispatch: Dispatch, is_sent: Bool) {
+  errand = hauls.errand(truck, dispatch.harvest)
+
   <li class.sent={is_sent} class.barred={option is none}>
     <TruckPicture truck={truck}/>
     <div>
@@ -41,8 +43,10 @@ view TruckOption(truck: Truck, option: Haul?, dispatch: Dispatch, is_sent: Bool)
       <span class="muted">" {tenths(truck.loaded_weight())} t loaded"</span>
       if option is some(haul) {
         <small>"{words.loads(haul.loads)} · {tenths(haul.length(document.plan))} km"</small>
+        for i, obstacle in obstacles.on_a_cheaper_way(document.plan, errand, dispatch.stand) key i {
+          <small>{words.obstacle(obstacle)}</small>
+        }
       } else {
-        errand = hauls.errand(truck, dispatch.harvest)
         for i, obstacle in obstacles.in_the_way(document.plan, errand, dispatch.stand) key i {
           <small class="danger">{words.obstacle(obstacle)}</small>
         }

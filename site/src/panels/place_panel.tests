@@ -1,5 +1,6 @@
-import test_tabs { css, open_tab }
-import ../reading { enter, example_totals, totals }
+import test_tabs { becomes_true, css, open_tab }
+import ../reading { enter, example_totals, open_with, totals }
+import ../rules/fixtures { dated_plan_with, gully_gravel, river_bridge }
 
 with test_tabs
 
@@ -109,4 +110,27 @@ test "a stand crosses a new bridge only from the year when it's ready" {
   expect tab.texts(css(".route li"))[1] == "River Road Gravel · 65 t bridge 9 km"
   tab.click("Undo")
   expect tab.value("Harvest year") == "6" and tab.texts(css(".sent b")) == ["Rigid"]
+}
+
+test "a stand that's cut before its road is graveled is stranded, and says when that's ready" {
+  tab = open_with(dated_plan_with(gully_gravel, 4))
+  expect totals(tab) == "$544,948 $50,009 $123,023 $717,980"
+  expect becomes_true(5s, () => tab.has_text(css(".best"), "Switch everything off"))
+  tab.click("Black Gully on the map")
+  expect tab.has_text(css("aside .alert"), "so $143,500 of timber is lost")
+  expect tab.count(
+    css(".options li"),
+    showing: "The gravel on Gully Track isn't ready until year 4.",
+  ) == 3
+}
+
+test "a late bridge is named by the truck that it bars, and by the one that has to go round" {
+  tab = open_with(dated_plan_with(river_bridge, 7))
+  tab.click("Owl Spur on the map")
+  late = "The 65 t bridge on River Road isn't ready until year 7."
+  expect tab.texts(css(".options li")) == [
+    "Rigid 24 t loaded 1,172 loads · 26.5 km $193,614 Sent",
+    "Semi 43 t loaded 586 loads · 67 km {late} $283,390",
+    "B-double 63 t loaded {late}",
+  ]
 }
