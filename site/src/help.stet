@@ -25,6 +25,10 @@ pub view Help(on.close) {
         <b>"Propose upgrades. "</b>
         "Pick a road to price a better surface or a stronger bridge, or to mark it as not yet built. An upgrade pays for itself if it saves more over these harvests than it costs."
       </li>
+      <li>
+        <b>"Give it dates. "</b>
+        "Each stand has a harvest year, and each upgrade a year when it's ready and a yearly upkeep. Set an interest rate under Years, and later payments count for less."
+      </li>
     </ol>
     <h3>"Keys"</h3>
     <shortcuts.Sheet commands={commands.all}/>

@@ -2,7 +2,7 @@
 import unicode
 import ./rules/obstacles { Obstacle }
 import ./rules/roads { Road, Work }
-import ./rules/units { Tenths, Year }
+import ./rules/units { Interest, Tenths, Year }
 
 pub fn dollars(amount: Int) -> Text {
   "{if amount < 0 { "−" } else { "" }}${amount.abs().with_commas()}"
@@ -18,6 +18,8 @@ pub fn short(name: Str) -> Text { unicode.truncate(name, 20) }
 pub fn tenths(amount: Tenths) -> Text {
   if amount.units % 10 == 0 { "{amount.units / 10}" } else { "{amount}" }
 }
+
+pub fn values_today(rate: Interest) -> Text { "values today, at {tenths(rate)}% interest" }
 
 pub fn work(job: Work) -> Text {
   match job {

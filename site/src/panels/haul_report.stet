@@ -7,7 +7,7 @@ import ../rules/units { Year }
 import ../state/document
 import ../state/viewing
 import ../words { dollars, tenths }
-import ./parts { TruckPicture }
+import ./parts { CutIn, TruckPicture }
 
 pub view HaulReport(dispatch: Dispatch) {
   live plan = document.plan
@@ -19,7 +19,10 @@ pub view HaulReport(dispatch: Dispatch) {
       "No truck can get these logs to a mill, so {dollars(loss(dispatch, @plan.timber_value))} of timber is lost."
     </p>
   }
-  <h3>"Each truck at its cheapest"</h3>
+  <h3>
+    "Each truck at its cheapest"
+    if @plan.interest != 0 { ", as paid in year {dispatch.harvest.year}" }
+  </h3>
   <ul class="options">
     for i, option in @options key i {
       <TruckOption
@@ -89,6 +92,7 @@ pub view HaulList(title: Str, dispatches: [Dispatch]) {
           </button>
           <small>
             "{haul.truck.name} · {words.tonnes(one.harvest.tonnes)} · {one.harvest.season.name}"
+            <CutIn year={one.harvest.year}/>
           </small>
         </div>
         <div class="figure">{words.loads(haul.loads)}</div>

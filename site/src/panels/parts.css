@@ -7,3 +7,5 @@ h2 { margin: 0; font-size: 1.35rem; line-height: 1.15 }
 .cab { fill: light-dark(#2c6b49, #5fb585) }
 .glass { fill: #dff0f5 }
 .log { fill: #b5773f }
+
+.basis { margin: 0 0 0.5rem; color: var(--muted-foreground); font-size: 0.78rem }

@@ -1,8 +1,10 @@
 // The small pieces that several panels are made of.
 import icons { Icon }
 import ../rules/trucks { Truck }
+import ../state/document
 import ../state/editing
 import ../state/viewing
+import ../words
 
 // The top of the panel for whatever is selected.
 pub view Heading(kind: Str, name: Str) {
@@ -31,6 +33,17 @@ pub view RemoveButton(label: Str, on.remove, ...button) {
   >
     <Icon name={icons.trash_2}/>
   </button>
+}
+
+// With no interest, a value today is just what's paid.
+pub view ValuesToday(subject: Str) {
+  rate = document.plan.interest
+  if rate != 0 { <p class="basis">"{subject} are {words.values_today(rate)}."</p> }
+}
+
+// This goes at the end of a stand's tonnes and season.
+pub view CutIn(year: Int) {
+  if document.is_dated { " · year {year}" }
 }
 
 // A truck from the side, with more bunks of logs for a larger payload.

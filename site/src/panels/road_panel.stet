@@ -9,7 +9,7 @@ import ../state/document { change_road }
 import ../words
 import ./entries { LengthField, NameField, PriceField, WeightField, YearField }
 import ./haul_report { HaulList }
-import ./parts { Heading, RemoveButton }
+import ./parts { Heading, RemoveButton, ValuesToday }
 import ./upgrades { UpgradeRow }
 
 pub view RoadPanel(id: RoadId, road: Road) {
@@ -18,6 +18,7 @@ pub view RoadPanel(id: RoadId, road: Road) {
   <Heading kind="{@places[road.from].name} to {@places[road.to].name}" name={road.name}/>
   <RoadFields id={id} road={road}/>
   <h3>"Proposed upgrades"</h3>
+  if not road.upgrades.is_empty() { <ValuesToday subject="Savings, costs and gains"/> }
   <ul class="quotes">
     for appraisal in advice.appraisals {
       if appraisal.id.road != id { continue }

@@ -7,6 +7,7 @@ import ../state/document
 import ../state/viewing
 import ../words { dollars, tenths }
 import ./entries { InterestField }
+import ./parts { CutIn }
 
 pub view StandTable() {
   live columns = [
@@ -31,7 +32,7 @@ pub view StandTable() {
           <button class="link" on.click={viewing.select(:place(PlaceId(row.id)))}>
             {row.name}
           </button>
-          <small>"{words.tonnes(row.tonnes)} · {row.season}"</small>
+          <small>"{words.tonnes(row.tonnes)} · {row.season}" <CutIn year={row.year}/></small>
         }
         "truck" => if row.truck is some(truck) and row.distance is some(distance) {
           <span class="name">{truck}</span>
@@ -46,6 +47,7 @@ pub view StandTable() {
   </data_table.Table>
   <p class="footnote">
     "Each stand gets the truck and route that cost least. Its loads are rounded up."
+    if document.plan.interest != 0 { " Its cost is as paid in its year." }
   </p>
 }
 
@@ -81,7 +83,12 @@ pub view RoadTable() {
       }
     }
   </data_table.Table>
-  <p class="footnote">"These are loaded trips. Each truck comes back empty by the same roads."</p>
+  <p class="footnote">
+    "These are loaded trips. Each truck comes back empty by the same roads."
+    if document.is_dated {
+      " They cover all years, and each road is as it will be when finished."
+    }
+  </p>
 }
 
 // Eight figures wouldn't fit across a phone, so each cell has two or three.

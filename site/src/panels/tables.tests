@@ -70,3 +70,16 @@ test "the rate is range-checked, can be undone, and is kept by Blank map" {
   for step in ["New", "Blank map", "Replace"] { tab.click(step) }
   expect tab.value("Interest rate") == "8.0" and tab.is_visible("Nothing is cut or paid for yet.")
 }
+
+test "once any year isn't 1, every stand shows its own" {
+  tab = open_tab("/")
+  tab.press_in("Camp Road on the map", "enter")
+  enter(tab, "Ready in year", "2")
+  expect tab.texts(css(".hauls small"))
+    == ["Semi · 18,000 t · dry · year 1", "Semi · 14,500 t · rains · year 1"]
+
+  dated = open_with(dated_plan())
+  dated.click(role(:tab, "Stands"))
+  expect dated.texts(css("tbody tr:has(button)"))[0]
+    == "High Saddle 18,000 t · dry · year 9 Semi 56 km 643 $264,916"
+}

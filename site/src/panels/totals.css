@@ -6,6 +6,9 @@ dt, .note { margin: 0; color: var(--muted-foreground); font-size: 0.78rem }
 .amount { margin: 0; font-size: 1.4rem; font-weight: 650; line-height: 1.2; font-variant-numeric: tabular-nums }
 .note span { font-weight: 600 }
 
+.caption { background: var(--card); text-align: center }
+.caption :global(.basis) { margin: 0; padding: 0.1rem; border-bottom: 1px solid var(--border) }
+
 @media (width > 640px) {
   .totals > div + div { border-left: 1px solid var(--border) }
   .totals > div + div::before {

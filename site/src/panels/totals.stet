@@ -2,6 +2,7 @@
 import ../rules/outcome { Outcome }
 import ../state/document
 import ../words { dollars }
+import ./parts { ValuesToday }
 
 pub view Totals() {
   live plan = document.plan
@@ -35,6 +36,7 @@ pub view Totals() {
       }
     </Figure>
   </dl>
+  <div class="caption"><ValuesToday subject="These totals"/></div>
 }
 
 view Figure(title: Str, amount: Int, children: view(), ...div) {

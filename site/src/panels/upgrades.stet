@@ -6,6 +6,7 @@ import ../rules/plan { UpgradeId }
 import ../state/advice
 import ../state/document
 import ../words { dollars }
+import ./parts { ValuesToday }
 
 pub view Upgrades() {
   if advice.appraisals.is_empty() {
@@ -14,12 +15,13 @@ pub view Upgrades() {
     </p>
     return
   }
+  <ValuesToday subject="The best mix, savings, costs and gains"/>
   <BestMix/>
   <ul class="upgrades">
     for appraisal in advice.appraisals { <UpgradeRow appraisal={appraisal}/> }
   </ul>
   <p class="footnote">
-    "Each saving is over the whole harvest, with the other switches left as they are. An upgrade is charged once, however many stands share it."
+    "Each saving is over all the harvests, with the other switches left as they are. An upgrade is charged once, however many stands share it, and its cost includes its upkeep."
   </p>
 }
 
@@ -84,6 +86,7 @@ view Stranded(costs: Outcome) {
 }
 
 pub view UpgradeRow(appraisal: Appraisal, children: view()) {
+  live upgrade = document.plan.upgrade(appraisal.id)
   live net = appraisal.net()
   live most = max(max(appraisal.saving, appraisal.cost), 1)
   live stands = appraisal.stands.map(id => Text(document.plan.places[id].name)).join(", ")
@@ -93,7 +96,7 @@ pub view UpgradeRow(appraisal: Appraisal, children: view()) {
       <input
         type="checkbox"
         role="switch"
-        checked={document.plan.upgrade(appraisal.id).is_on}
+        checked={@upgrade.is_on}
         on.change={document.toggle(appraisal.id)}
       />
       {title(appraisal.id)}
@@ -107,6 +110,12 @@ pub view UpgradeRow(appraisal: Appraisal, children: view()) {
         "Breaks even"
       }
     </span>
+    if document.is_dated or @upgrade.upkeep > 0 {
+      <small>
+        "Ready in year {@upgrade.year}"
+        if @upgrade.upkeep > 0 { " · {dollars(@upgrade.upkeep)} of upkeep a year" }
+      </small>
+    }
     <div class="bars">
       <span>
         "{if appraisal.saving < 0 { "Adds" } else { "Saves" }} {dollars(appraisal.saving.abs())}"

@@ -1,7 +1,9 @@
 import test_tabs { becomes_true, css, open_tab, role }
 import ../reading { enter, example_totals, loads, open_with, totals }
 import ../rules/example
-import ../rules/fixtures { add, forked_valleys, propose_way, stand, two_ways_plan }
+import ../rules/fixtures {
+  add, dated_plan, dated_plan_with, forked_valleys, river_bridge, propose_way, stand, two_ways_plan,
+}
 import ../rules/plan { Plan }
 import ../rules/units { PlaceId }
 
@@ -181,4 +183,43 @@ test "an upgrade that raises the hauls' cost says what it adds" {
   tab = open_with(Plan { ..example.plantation(), timber_value: 0 })
   expect tab.texts(css(".upgrades li", showing: "Gully Track"))
     == ["Gravel Gully Track Loses $86,334 Adds $23,334 Costs $63,000 For Black Gully"]
+}
+
+test "with dates and interest, the bridge loses until it's put off to Owl Spur's year" {
+  tab = open_with(dated_plan())
+  expect becomes_true(5s, () => tab.is_visible("Cut the total by $40,019"))
+  expect tab.texts(css(".best p")) == ["Cut the total by $40,019 Gravel Gully Track"]
+  expect tab.texts(css(".upgrades li"))[3..5] == [
+    "65 t bridge on River Road Loses $19,199 Ready in year 1 Saves $75,801 Costs $95,000 Shared by High Saddle, Owl Spur",
+    "Gravel Gully Track Gains $40,019 Ready in year 1 Saves $103,019 Costs $63,000 For Black Gully Repaid in year 3",
+  ]
+
+  tab.press_in("River Road on the map", "enter")
+  enter(tab, "Ready in year", "6")
+  expect tab.texts(css(".quotes .verdict, .quotes .bars, .quotes .who b"))
+    == ["Gains $11,144", "Saves $75,801 Costs $64,657", "Repaid in year 9"]
+  tab.click("Back to the plan")
+  expect becomes_true(
+    5s,
+    () => tab.has_text(css(".best"), "65 t bridge on River Road + Gravel Gully Track"),
+  )
+  tab.click("Use this mix")
+  expect totals(tab) == "$489,151 $127,657 $0 $616,808"
+}
+
+test "an upgrade that's ready after the last harvest saves nothing, and pays no upkeep" {
+  tab = open_with(dated_plan_with(river_bridge, 12, upkeep: 2000))
+  expect tab.texts(css(".upgrades li"))[3]
+    == "65 t bridge on River Road Loses $40,746 Ready in year 12 · $2,000 of upkeep a year Saves $0 Costs $40,746 Helps no stand, as the others are switched"
+}
+
+test "the figures are called values today just when there's interest" {
+  tab = open_with(dated_plan())
+  expect tab.texts(css(".basis")) == [
+    "These totals are values today, at 8% interest.",
+    "The best mix, savings, costs and gains are values today, at 8% interest.",
+  ]
+  tab.press_in("River Road on the map", "enter")
+  expect tab.is_visible("Savings, costs and gains are values today, at 8% interest.")
+  expect open_with(Plan { ..dated_plan(), interest: 0 }).count(css(".basis")) == 0
 }

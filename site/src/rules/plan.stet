@@ -4,7 +4,7 @@ import ./money { Terms }
 import ./places { Harvest, Kind, Place, Spot }
 import ./roads { Road, Upgrade }
 import ./trucks { Truck }
-import ./units { Interest, Length, Name, PlaceId, Rate, RoadId }
+import ./units { Interest, Length, Name, PlaceId, Rate, RoadId, Year }
 
 // `timber_value` is what's lost on each tonne that no truck can reach.
 pub data Plan is Json {
@@ -282,6 +282,12 @@ pub fn Plan.terms(self) -> Terms {
   }
 
   Terms { rate: @interest, last_harvest }
+}
+
+// The last year that any stand or upgrade names, whether or not that's switched on.
+pub fn Plan.latest_year(self) -> Year {
+  last_upgrade = @upgrade_ids().map(id => @upgrade(id).year).max() else 1
+  max(last_upgrade, @terms().last_harvest)
 }
 
 pub spec fn Plan.cost_of_chosen(self) -> Int {

@@ -4,12 +4,13 @@ import ./outcome { Outcome }
 import ./plan { Plan }
 import ./units { Tenths, final_year }
 
-// A stranded stand has no truck, mill, distance or cost.
+// A stranded stand has no truck, mill, distance or cost. The cost is as paid.
 pub data StandRow {
   id: Int,
   name: Text,
   tonnes: Int,
   season: Text,
+  year: Int,
   truck: Text?,
   mill: Text?,
   route: Text,
@@ -40,6 +41,7 @@ pub fn stand_rows(plan: Plan, outcome: Outcome) -> List<StandRow> {
     row.id == Int(one.stand)
       and row.name == plan.places[one.stand].name
       and row.tonnes == one.harvest.tonnes
+      and row.year == one.harvest.year
       and match one.haul {
         some(haul) =>
           row.truck == haul.truck.name and row.loads == haul.loads and row.cost == haul.cost
@@ -52,6 +54,7 @@ pub fn stand_rows(plan: Plan, outcome: Outcome) -> List<StandRow> {
     name: plan.places[one.stand].name,
     tonnes: one.harvest.tonnes,
     season: one.harvest.season.name,
+    year: one.harvest.year,
     truck: one.haul.map(haul => Text(haul.truck.name)),
     mill: one.haul.map(haul => Text(plan.places[haul.mill()].name)),
     route: (one.haul?.route else []).map(leg => Text(plan.roads[leg.road].name)).join(" > "),

@@ -42,6 +42,11 @@ live has_saved = @saved.found is not none or @saved.is_unreadable
 pub live plan = if @has_saved { @saved.value } else { @earlier.value }
 live version = Version { plan: @plan, edition: @edition }
 pub live costs = Outcome.of(@plan)
+
+// Years are shown only once one of them isn't 1.
+pub live latest_year = @plan.latest_year()
+pub live is_dated = @latest_year > 1
+
 pub live can_undo = @history.can_undo()
 pub live can_redo = @history.can_redo()
 
