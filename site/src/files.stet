@@ -91,4 +91,6 @@ fn loses_work(current: Plan, replacement: Plan) -> Bool {
   current != cleared(sample) and current != cleared(replacement)
 }
 
-fn cleared(plan: Plan) -> Plan { Plan.blank(plan.trucks, plan.timber_value, interest: plan.interest) }
+fn cleared(plan: Plan) -> Plan {
+  Plan.blank(plan.trucks, plan.timber_value, interest: plan.interest)
+}

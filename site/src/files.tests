@@ -1,6 +1,6 @@
-import test_tabs { BrowserTab, TabStorageArea, css, open_blank_tab, open_tab, role }
+import test_tabs { BrowserTab, TabStorageArea, becomes_true, css, open_blank_tab, open_tab, role }
 import ./reading { click_at, enter, example_totals, loads, open_with, totals }
-import ./rules/fixtures
+import ./rules/fixtures { dated_plan }
 
 with test_tabs
 
@@ -233,4 +233,64 @@ test "whatever can't be read, and wherever it was saved, Download has each text 
   for stored in tab.stored_keys(:unsent) { tab.store(:unsent, stored, none) }
   tab.store(area, key, formats.write_plan(example.plantation()))
   expect download_unreadable(tab) == []
+}
+
+fn open_file(tab: BrowserTab, text: Str) {
+  tab.add_file("plan.json", "application/json", text.bytes)
+  tab.type(css("input[type=file]"), "plan.json")
+}
+
+test "a plan from before there were years opens with the figures that it had" {
+  var file = formats.write_plan(example.plantation())
+  for field in [`,"year":1`, `,"upkeep":0`, `,"interest":0.0`] { file = file.replace(field, "") }
+  expect not ["year", "upkeep", "interest"].any(word => file.contains(word))
+
+  tab = open_with(dated_plan())
+  if each(false, true) {
+    tab.store(:unsent, "timber-haul-plan", file)
+    tab.reload()
+  } else {
+    open_file(tab, file)
+    tab.click("Replace")
+  }
+
+  expect totals(tab) == example_totals
+  expect becomes_true(5s, () => tab.is_visible("Cut the total by $114,424"))
+  tab.click(role(:tab, "Years"))
+  expect tab.texts(css("tbody tr:has(b)")) == [
+    "Year 1 66,900 t 2,872 loads Haul $774,406 Upgrades $0 Timber lost $143,500 $917,906 Factor 1.0000",
+  ]
+}
+
+test "an upgrade's year and upkeep outlast a reload, a download and a split" {
+  set_time_limit(120s)
+  expected = "$564,952 $69,826 $0 $634,778"
+  tab = open_with(dated_plan())
+  tab.press_in("Gully Track on the map", "enter")
+  enter(tab, "Ready in year", "2")
+  enter(tab, "Upkeep", "2,000")
+  tab.click("Gravel Gully Track")
+  expect totals(tab) == expected
+  tab.reload()
+  expect totals(tab) == expected
+
+  for step in ["Download", "The plan, to open later"] { tab.click(step) }
+  other = open_tab("/", browser: "other")
+  open_file(other, tab.downloads()[0].text())
+  expect totals(other) == expected
+
+  other.click("Junction")
+  other.press_in("Gully Track on the map", "enter")
+  plan =
+    formats.read_plan(other.stored(:unsent, "timber-haul-plan") else "") else panic("it's saved")
+  parts = plan.switched_on().map(id => plan.upgrade(id))
+  expect parts.map(one => one.year) == [2, 2] and parts.sum(one => one.upkeep) == 2000
+}
+
+test "a file with a stand in year 31 is refused, and changes nothing" {
+  tab = open_tab("/")
+  open_file(tab, formats.write_plan(dated_plan()).replace(`"year":9`, `"year":31`))
+  expect tab.is_visible("That file isn't a haul plan, so nothing has changed.")
+  expect totals(tab) == example_totals and tab.is_disabled("Undo")
+  expect tab.stored_keys(:unsent).is_empty()
 }

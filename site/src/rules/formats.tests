@@ -49,25 +49,47 @@ test "a file isn't read if a year, an upkeep or the rate is out of range" {
   expect read_plan(file) is not none and read_plan(file.replace(good, bad)) is none
 }
 
-test "the spreadsheet has the stands, the roads, the upgrades and the totals" {
+test "the spreadsheet has the stands, the roads, the upgrades, the totals and the years" {
   var plan = shared_bridge_plan()
   plan.toggle(plan.upgrade_ids()[0])
   plan.roads[RoadId(2)].surface = :dirt
   lines = write_result(plan).replace("\"", "").replace("\u{feff}", "").replace("\r", "")
   expect lines.trim() == """
-    Stand,Tonnes,Season,Truck,Mill,Route,Distance (km),Loads,Cost ($)
-    Stand 1,100,dry,Large,Mill 1,Road 1 > Road 3,10.0,4,320
-    Stand 2,61,rains,No route,,,,0,
+    Stand,Tonnes,Season,Truck,Mill,Route,Distance (km),Loads,Cost ($),Year
+    Stand 1,100,dry,Large,Mill 1,Road 1 > Road 3,10.0,4,320,1
+    Stand 2,61,rains,No route,,,,0,,1
 
     Road,Length (km),Surface,Bridge (t),Dry,Rains,Loads
     Road 1,2.0,Gravel,,4,0,4
     Road 2,2.0,Dirt,,0,0,0
     Road 3,8.0,Gravel,50.0,4,0,4
 
-    Upgrade,Switch,Saves ($),Costs ($)
-    50 t bridge on Road 3,on,180,250
+    Upgrade,Switch,Saves ($),Costs ($),Year ready,Upkeep ($ a year),Year repaid
+    50 t bridge on Road 3,on,180,250,1,0,
 
     Haul cost ($),Upgrades ($),Timber lost ($),Total ($)
     320,250,2440,3010
+
+    Year,Tonnes hauled,Loads,Haul as paid ($),Upgrades as paid ($),Timber lost as paid ($),Factor,Value today ($)
+    1,100,4,320,250,2440,1.0000,3010
     """
+}
+
+test "a dated plan's spreadsheet has its years and upkeep, and says which figures are values today" {
+  plan = fixtures.dated_plan_with(fixtures.gully_gravel, 2, upkeep: 2000)
+  lines = write_result(plan).replace("\"", "").lines().map(line => Text(line.trim()))
+  for line in [
+    "Black Gully,4100,rains,B-double,Kestrel Sawmill,Gully Track > Mill Road,17.5,98,23334,3",
+    "Gravel Gully Track,on,103019,69826,2,2000,3",
+    "Haul cost ($),Upgrades ($),Timber lost ($),Total ($),These totals are values today, at 8% interest",
+    "564952,69826,0,634778",
+    "5,0,0,0,2000,0,0.7350,1470",
+  ] {
+    expect lines.has(line)
+  }
+
+  expect lines.any(
+    line => line.ends_with("Year repaid,Savings and costs are values today, at 8% interest")
+  )
+  expect lines.last() == "9,18000,643,264916,2000,0,0.5403,144215"
 }
