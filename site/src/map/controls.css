@@ -10,6 +10,8 @@
 }
 .tray :global([aria-pressed="true"]) { background: var(--primary); color: var(--primary-foreground) }
 
+.years { width: auto; min-height: 0; height: 2.125rem; padding-block: 0; border-radius: 0.6rem; background-color: var(--card); box-shadow: 0 2px 8px #0002; font-size: 0.85rem; pointer-events: auto }
+
 .legend {
   position: absolute;
   inset: auto 7.5rem 0.6rem 0.75rem;
@@ -31,6 +33,7 @@
 
 @container (width < 460px) {
   .tray :global(button) { padding-inline: 0.45rem }
+  .years { order: 1 }
   .seasons :global(svg) { display: none }
   .legend { inset-inline-start: 0.25rem; column-gap: 0.3rem; padding-inline: 0.25rem; font-size: 0.68rem }
 }

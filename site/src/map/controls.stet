@@ -1,6 +1,7 @@
 // The controls that float over the map.
 import icons { Icon }
 import ../rules/roads { Season, Surface }
+import ../state/document
 import ../state/viewing
 import ./road_marks { Paving }
 import ./toolbox { ToolButtons }
@@ -15,6 +16,19 @@ pub view SeasonPicker() {
     <SeasonButton season={:dry}><Icon name={icons.sun}/>"Dry"</SeasonButton>
     <SeasonButton season={:rains}><Icon name={icons.cloud_rain}/>"Rains"</SeasonButton>
   </div>
+}
+
+pub view YearPicker() {
+  if not document.is_dated { return }
+  <select
+    class="years"
+    aria-label="Year on the map"
+    value={viewing.year}
+    on.change={viewing.show_year(value)}
+  >
+    <option value="">"All years"</option>
+    for year in 1..=document.latest_year { <option value="{year}">"Year {year}"</option> }
+  </select>
 }
 
 view SeasonButton(season: Season?, children: view()) {

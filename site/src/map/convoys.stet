@@ -26,7 +26,7 @@ pub view Convoys() {
   for one in document.costs.dispatches {
     haul = one.haul else continue
     is_shown = if viewing.traced is some(traced) { traced.stand == one.stand } else { true }
-    if is_shown and haul.loads > 0 and one.harvest.is_in(viewing.season) { <Convoy haul={haul}/> }
+    if is_shown and haul.loads > 0 and viewing.shows(one.harvest) { <Convoy haul={haul}/> }
   }
 }
 

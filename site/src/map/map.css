@@ -2,7 +2,8 @@
 
 #map { position: absolute; inset: 0; width: 100%; height: 100%; text-anchor: middle; user-select: none; touch-action: none }
 
-.top { position: absolute; inset: 0.75rem 0.75rem auto; z-index: 1; display: flex; flex-wrap: wrap; gap: 0.5rem; justify-content: space-between; pointer-events: none }
+.top { position: absolute; inset: 0.75rem 0.75rem auto; z-index: 1; display: flex; flex-wrap: wrap; gap: 0.5rem; justify-content: end; pointer-events: none }
+.top > :global(:first-child) { margin-right: auto }
 
 .raining { --land: light-dark(#dfe9e6, #17232a); --contour: light-dark(#cddbd8, #213038) }
 

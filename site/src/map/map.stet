@@ -6,7 +6,7 @@ import ../state/document
 import ../state/editing
 import ../state/viewing
 import ./camera
-import ./controls { Legend, SeasonPicker, ToolPicker }
+import ./controls { Legend, SeasonPicker, ToolPicker, YearPicker }
 import ./convoys { Convoys }
 import ./geometry
 import ./place_marks { PlaceMark }
@@ -30,7 +30,7 @@ pub view MapFrame() {
   }
 
   <div class="frame" class.raining={viewing.season == :rains}>
-    <div class="top"><ToolPicker/><SeasonPicker/><Hint/></div>
+    <div class="top"><ToolPicker/><SeasonPicker/><YearPicker/><Hint/></div>
     <svg
       id="map"
       class.drawing={editing.tool is not :select}

@@ -1,4 +1,6 @@
 import test_tabs { css, open_tab, wait }
+import ../reading { enter, loads, open_with, totals }
+import ../rules/fixtures { dated_plan, dated_plan_with, gully_gravel, river_bridge }
 
 with test_tabs
 
@@ -51,4 +53,61 @@ test "the trucks on the map have the size and the route of the one that's sent" 
   expect tab.bounding_box(css(".convoy")).x < before - 20.0
   tab.click("Dry")
   expect tab.count(css(".convoy")) == 0
+}
+
+test "the map shows one year's loads and bridge limits, and the totals stay as they are" {
+  tab = open_with(dated_plan_with(river_bridge, 7))
+  for (year, season, expected) in [
+    ("Year 6", "All year", "25t 1,172"),
+    ("Year 7", "All year", "65t"),
+    ("Year 9", "All year", "65t 643"),
+    ("Year 9", "Rains", "65t"),
+    ("Year 9", "Dry", "65t 643"),
+    ("All years", "All year", "65t 1,815"),
+  ] {
+    tab.type("Year on the map", year)
+    tab.click(season)
+    expect tab.texts(css(".signs text"))
+      .join(" ")
+      .contains("River Road · 9 km {expected} Gully Track")
+    expect totals(tab) == "$517,920 $59,869 $123,023 $700,812"
+  }
+}
+
+test "a year's map has that year's roads, trucks and stranded stands" {
+  tab = open_with(dated_plan_with(gully_gravel, 4))
+  tab.click("Rains")
+
+  // These are the closed roads, the stranded stands, the convoys and the stands that are cut.
+  for (year, counts) in [
+    ("Year 3", [4, 1, 0, 1]),
+    ("Year 4", [3, 0, 1, 1]),
+    ("All years", [3, 1, 2, 3]),
+  ] {
+    tab.type("Year on the map", year)
+    expect [".closed", ".no-route", ".convoy", ".stand:not(.resting)"].map(
+      mark => tab.count(css(mark))
+    ) == counts
+  }
+
+  tab.type("Year on the map", "Year 3")
+  tab.click("Dry")
+  expect tab.count(css(".no-route")) == 0 and tab.count(css(".road .dirt")) == 4
+}
+
+test "the map shows years just while one of them isn't 1" {
+  expect open_with(dated_plan()).texts(css(".stand .year"))
+    == ["Year 9", "Year 4", "Year 6", "Year 3", "Year 2", "Year 1"]
+
+  tab = open_tab("/", browser: "other")
+  before = loads(tab)
+  tab.press_in("Saddle Track on the map", "enter")
+  enter(tab, "Ready in year", "5")
+  expect tab.texts(css(".switch"))[..2] == ["Gravel · yr 5", "Gravel · yr 1"]
+  tab.type("Year on the map", "Year 5")
+  expect loads(tab) == ""
+
+  tab.click("Undo")
+  expect not tab.is_visible("Year on the map") and tab.count(css(".stand .year")) == 0
+  expect tab.texts(css(".switch"))[0] == "Gravel" and loads(tab) == before
 }

@@ -14,6 +14,10 @@
 .ground.stranded { stroke: var(--stop); stroke-width: 2.5; stroke-dasharray: 6 4 }
 .junction { fill: var(--paper); stroke: var(--ink); stroke-width: 3 }
 
+.year rect { fill: var(--paper); stroke: currentColor; stroke-width: 1.2 }
+.year text { fill: var(--ink); font-size: 13px; font-weight: 700 }
+.resting .year text { fill: var(--faint-ink) }
+
 .no-route rect { fill: var(--stop) }
 .no-route text { fill: var(--paper); font-size: 13px; font-weight: 700 }
 

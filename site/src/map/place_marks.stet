@@ -44,15 +44,21 @@ view Junction(name: Str, direction: F64) {
 }
 
 view Stand(id: PlaceId, name: Str, harvest: Harvest) {
-  live is_stranded = document.costs.dispatch_of(id)?.haul is none
+  live is_stranded = document.costs.dispatch_of(id) is some(one) and viewing.shows_as_stranded(one)
 
-  <g class="stand {harvest.season.name}" class.resting={not harvest.is_in(viewing.season)}>
+  <g class="stand {harvest.season.name}" class.resting={not viewing.shows(harvest)}>
     <path class="ground" class.stranded={@is_stranded} d={scenery.ring(39.0, Int(id))}/>
     <Trees/>
     <text class="name" y="-61">{name}</text>
     <text class="detail" y="-45">"{words.tonnes(harvest.tonnes)} · {harvest.season.name}"</text>
+    if document.is_dated {
+      <g class="year">
+        <rect x="-31" y="14" width="62" height="22" rx="11"/>
+        <text y="30">"Year {harvest.year}"</text>
+      </g>
+    }
     if @is_stranded {
-      <g class="no-route">
+      <g class="no-route" transform="translate(0 {if document.is_dated { 24 } else { 0 }})">
         <rect x="-38" y="14" width="76" height="22" rx="11"/>
         <text y="30">"No route"</text>
       </g>

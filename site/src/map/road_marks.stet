@@ -1,7 +1,6 @@
 // How roads are drawn. Each comes in three layers, so that no road covers another's signs.
 import ../rules/roads { Road }
-import ../rules/units { RoadId, final_year }
-import ../state/document
+import ../rules/units { RoadId }
 import ../state/viewing
 import ../words
 import ./camera
@@ -11,7 +10,7 @@ import ./scenery { Creek }
 
 // What lies under a road: its creek, and a band that widens with its traffic.
 pub view RoadBed(id: RoadId, road: Road, curve: Curve, most_loads: Int) {
-  live loads = document.costs.loads_on(id, viewing.season)
+  live loads = viewing.loads_on(id)
   live width = if @loads == 0 { 0.0 } else { 11.0 + 17.0 * F64(@loads) / F64(most_loads) }
 
   if road.bridge is not none {
@@ -35,8 +34,8 @@ pub view RoadLine(id: RoadId, road: Road, curve: Curve) {
     <path class="verge" d={curve.path()}/>
     <Paving
       path={curve.path()}
-      surface={road.planned_surface(final_year)}
-      is_built={road.is_built(final_year)}
+      surface={road.planned_surface(viewing.roads_year)}
+      is_built={road.is_built(viewing.roads_year)}
     />
   </g>
 }
@@ -49,10 +48,10 @@ pub view Paving(path: Str, surface: roads.Surface, is_built: Bool = true) {
 }
 
 pub view RoadSigns(id: RoadId, road: Road, curve: Curve) {
-  live loads = document.costs.loads_on(id, viewing.season)
+  live loads = viewing.loads_on(id)
   live is_closed = viewing.season is some(season)
-    and road.is_built(final_year)
-    and road.is_closed_in(season, final_year)
+    and road.is_built(viewing.roads_year)
+    and road.is_closed_in(season, viewing.roads_year)
 
   label = curve.beside(0.0, -23.0)
   count = curve.beside(if road.bridge is none { 0.0 } else { bridge_offset }, 0.0)
@@ -77,7 +76,7 @@ pub view RoadSigns(id: RoadId, road: Road, curve: Curve) {
 }
 
 view Bridge(road: Road, curve: Curve) {
-  limit = road.planned_limit(final_year) else return
+  limit = road.planned_limit(viewing.roads_year) else return
   at = curve.bridge()
 
   <g class="bridge" class.strengthened={limit != road.bridge} transform="translate({at.x} {at.y})">

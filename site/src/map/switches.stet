@@ -12,7 +12,8 @@ const row_height = 30.0
 
 pub view Switches(id: RoadId, road: Road, curve: Curve) {
   for position, upgrade in road.upgrades key position {
-    width = 52.0 + 5.6 * F64(words.work(upgrade.work).size)
+    title = words.work(upgrade.work) + if document.is_dated { " · yr {upgrade.year}" } else { "" }
+    width = 52.0 + 5.6 * F64(title.char_count())
     corner = curve.beside(-width / 2.0, 17.0 + row_height * F64(position))
     which = UpgradeId { road: id, position }
     <g
@@ -31,7 +32,7 @@ pub view Switches(id: RoadId, road: Road, curve: Curve) {
       <rect class="plate" y="2" width={width} height="26" rx="13"/>
       <rect class="track" x="6" y="8" width="24" height="14" rx="7"/>
       <circle cx="13" cy="15" r="5"/>
-      <text x="36" y="19.5">{words.work(upgrade.work)}</text>
+      <text x="36" y="19.5">{title}</text>
     </g>
   }
 }

@@ -6,3 +6,8 @@ p { flex-basis: 100%; margin: -0.1rem 0.25rem 0; color: var(--faint-ink); font-s
 @container (width < 460px) {
   button span { display: none }
 }
+
+/* The year picker has wrapped by now, and shares this line. */
+@container (width < 460px) {
+  p { flex: 1 1 12rem }
+}

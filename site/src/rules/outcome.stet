@@ -3,7 +3,7 @@ import ./hauls { Dispatch, Haul }
 import ./money { Terms, today, value_today }
 import ./plan { Plan }
 import ./roads { Road, Season, price_of_all }
-import ./units { PlaceId, Rate, RoadId }
+import ./units { PlaceId, Rate, RoadId, Year }
 
 // The three sums are values today. The costs in `dispatches` are as paid.
 pub type Outcome {
@@ -116,24 +116,31 @@ pub fn Outcome.tonnes_stranded(self) -> Int {
 }
 
 // What someone would count who stood by this road for a season, and noted each loaded truck.
-pub spec fn Outcome.tally(self, road: RoadId, season: Season) -> Int {
-  @dispatches.sum(one => if one.haul is some(haul) and one.harvest.season == season {
-    haul.loads * haul.crossings(road)
-  } else {
-    0
-  })
+// With no year, they come back every year.
+pub spec fn Outcome.tally(self, road: RoadId, season: Season, year: Year?) -> Int {
+  @dispatches.sum(
+    one => if one.haul is some(haul)
+        and one.harvest.season == season
+        and (year else one.harvest.year) == one.harvest.year {
+      haul.loads * haul.crossings(road)
+    } else {
+      0
+    }
+  )
 }
 
-// The loaded trips over a road, in one season or the whole year.
-pub fn Outcome.loads_on(self, road: RoadId, season: Season? = none) -> Int {
-  claim if season is some(only) { result == @tally(road, only) }
-  claim if season is none { result == @tally(road, :dry) + @tally(road, :rains) }
+// The loaded trips over a road, in one season or both, and in one year or all of them.
+pub fn Outcome.loads_on(self, road: RoadId, season: Season? = none, year: Year? = none) -> Int {
+  claim if season is some(only) { result == @tally(road, only, year) }
+  claim if season is none {
+    result == @tally(road, :dry, year) + @tally(road, :rains, year)
+  }
 
   // No road is credited with more loads than leave the forest.
   claim 0 <= result <= @dispatches.sum(one => one.haul?.loads else 0)
 
   @dispatches.sum(one => {
     haul = one.haul else return 0
-    if one.harvest.is_in(season) and haul.uses(road) { haul.loads } else { 0 }
+    if one.harvest.is_in(season, year) and haul.uses(road) { haul.loads } else { 0 }
   })
 }

@@ -50,7 +50,7 @@ test "the roads' counts add up to every leg of every load" (seed: u64) {
   expect plan.roads.keys().sum(id => outcome.loads_on(id)) == driven
 }
 
-test "each road's count in each season is what following every truck finds" (seed: u64) {
+test "each road's count in each season and year is what following every truck finds" (seed: u64) {
   plan = random_plan(seed)
   outcome = Outcome.of(plan)
   var seen = Map<(RoadId, Season), Int>()
@@ -65,6 +65,10 @@ test "each road's count in each season is what following every truck finds" (see
     (dry, rains) = (seen.get((id, :dry)) else 0, seen.get((id, :rains)) else 0)
     expect (outcome.loads_on(id, :dry), outcome.loads_on(id, :rains)) == (dry, rains)
     expect outcome.loads_on(id) == dry + rains
+    for year in [1, 2, 3, 4, 5, 30] {
+      cut = outcome.whose_haul(haul => haul.uses(id)).filter(one => one.harvest.year == year)
+      expect outcome.loads_on(id, year: year) == cut.sum(one => one.haul?.loads else 0)
+    }
   }
 }
 

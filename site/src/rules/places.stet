@@ -37,5 +37,7 @@ pub fn Kind.label(self) -> Str {
   }
 }
 
-// With no season, this asks about the whole year.
-pub fn Harvest.is_in(self, season: Season?) -> Bool { season is none or season == @season }
+// With no season, this asks about both, and with no year, about them all.
+pub fn Harvest.is_in(self, season: Season?, year: Year?) -> Bool {
+  (season is none or season == @season) and (year is none or year == @year)
+}

@@ -72,8 +72,8 @@ pub fn road_rows(plan: Plan, outcome: Outcome) -> List<RoadRow> {
       and row.name == plan.roads[id].name
       and row.length == plan.roads[id].length
       and row.bridge == plan.roads[id].planned_limit(final_year)
-      and row.dry == outcome.tally(id, :dry)
-      and row.rains == outcome.tally(id, :rains)
+      and row.dry == outcome.tally(id, :dry, none)
+      and row.rains == outcome.tally(id, :rains, none)
       and row.loads == row.dry + row.rains
   }
 
