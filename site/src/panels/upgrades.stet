@@ -1,5 +1,6 @@
 // The proposed upgrades, each with its switch and its worth, under the best mix of them.
 import icons { Icon }
+import page
 import ../rules/outcome { Outcome }
 import ../rules/payback { Appraisal, Mix }
 import ../rules/plan { UpgradeId }
@@ -32,7 +33,7 @@ fn title(id: UpgradeId) -> Text {
 view BestMix() {
   live count = advice.appraisals.size
 
-  <section class="best">
+  <section id="best" class="best">
     <h2>
       <Icon name={icons.sparkles}/>
       if @count <= payback.most_tried_in_full {
@@ -43,32 +44,54 @@ view BestMix() {
         "Best found (too many combinations to try them all)"
       }
     </h2>
-    match advice.best {
-      none => <p>"Searching…"</p>
-      some(mix) if mix.total < document.costs.total() => <Offer mix={mix}/>
-      some(_) => {
-        <p>
-          if document.plan.switched_on().is_empty() {
-            <strong>"Build nothing."</strong>"No combination that was tried beats today's roads."
-          } else {
-            <strong>"You have it."</strong>"No combination that was tried has a lower total."
-          }
-        </p>
-        <Stranded costs={document.costs}/>
-      }
+    if advice.best is none {
+      <p>"Searching…"</p>
+    } else if advice.offer is some(mix) {
+      <Offer mix={mix}/>
+    } else {
+      <p>
+        if document.plan.switched_on().is_empty() {
+          <strong>"Build nothing."</strong>"No combination that was tried beats today's roads."
+        } else {
+          <strong>"You have it."</strong>"No combination that was tried has a lower total."
+        }
+      </p>
+      <Stranded costs={document.costs}/>
     }
   </section>
 }
 
 view Offer(mix: Mix) {
+  live saving = document.costs.total() - mix.total
+  live names = document.plan.upgrade_ids().filter(id => mix.upgrades.has(id)).map(id => title(id))
+  var card_width = 0.0
+  var names_fit = true
+
+  task follow_width {
+    await page.watch_rect("#best", box => @card_width = box?.width else 0.0)
+  }
+
+  // Only the browser knows how the names wrap, so they're drawn and then measured.
+  task try_the_names {
+    restart on @saving, @names, @card_width, advice.appraisals
+
+    @names_fit = true
+    await next_draw()
+    (some(room), some(text)) = (page.rect("#best p"), page.rect("#best .mix")) else return
+    @names_fit = text.y + text.height <= room.y + room.height + 0.5
+  }
+
   <p>
-    <strong>"Cut the total by {dollars(document.costs.total() - mix.total)}"</strong>
-    if mix.upgrades.is_empty() {
-      "Switch everything off"
-    } else {
-      in_order = document.plan.upgrade_ids().filter(id => mix.upgrades.has(id))
-      {in_order.map(id => title(id)).join(" + ")}
-    }
+    <strong>"Cut the total by {dollars(@saving)}"</strong>
+    <span class="mix" class.counted={not @names_fit}>
+      if @names.is_empty() {
+        "Switch everything off"
+      } else if @names_fit {
+        {@names.join(" + ")}
+      } else {
+        "{@names.size.with_noun("upgrade", "upgrades")}, marked below"
+      }
+    </span>
   </p>
   <button class="primary" on.click={document.change(it => it = it.with_only(mix.upgrades))}>
     "Use this mix"
@@ -101,6 +124,9 @@ pub view UpgradeRow(appraisal: Appraisal, children: view()) {
       />
       {title(appraisal.id)}
     </label>
+    if advice.offer is some(mix) and mix.upgrades.has(appraisal.id) {
+      <span class="in-mix"><Icon name={icons.sparkles}/>"In mix"</span>
+    }
     <span class="verdict">
       if @net > 0 {
         "Gains {dollars(@net)}"

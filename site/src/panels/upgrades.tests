@@ -1,4 +1,4 @@
-import test_tabs { becomes_true, css, open_tab, role }
+import test_tabs { BrowserTab, becomes_true, css, open_tab, role, wait }
 import ../reading { enter, example_totals, loads, open_with, totals }
 import ../rules/example
 import ../rules/fixtures {
@@ -10,12 +10,14 @@ import ../rules/units { PlaceId }
 with test_tabs
 
 test "each upgrade shows what it saves, what it costs and who shares it" {
-  expect open_tab("/").texts(css(".upgrades li")) == [
+  tab = open_tab("/")
+  expect becomes_true(5s, () => tab.is_visible("Use this mix"))
+  expect tab.texts(css(".upgrades li")) == [
     "Gravel Saddle Track Loses $27,340 Saves $14,660 Costs $42,000 For High Saddle",
-    "Gravel Midland Track Loses $58,000 Saves $0 Costs $58,000 Helps no stand, as the others are switched",
+    "Gravel Midland Track In mix Loses $58,000 Saves $0 Costs $58,000 Helps no stand, as the others are switched",
     "Build Skyline Link Loses $41,830 Saves $22,170 Costs $64,000 For Cloud Ridge",
-    "65 t bridge on River Road Gains $26,686 Saves $121,686 Costs $95,000 Shared by High Saddle, Owl Spur Repaid in year 1",
-    "Gravel Gully Track Gains $57,166 Saves $120,166 Costs $63,000 For Black Gully Repaid in year 1",
+    "65 t bridge on River Road In mix Gains $26,686 Saves $121,686 Costs $95,000 Shared by High Saddle, Owl Spur Repaid in year 1",
+    "Gravel Gully Track In mix Gains $57,166 Saves $120,166 Costs $63,000 For Black Gully Repaid in year 1",
     "65 t bridge on Camp Road Loses $30,875 Saves $44,125 Costs $75,000 Shared by High Saddle, Cloud Ridge",
   ]
 }
@@ -191,7 +193,7 @@ test "with dates and interest, the bridge loses until it's put off to Owl Spur's
   expect tab.texts(css(".best p")) == ["Cut the total by $40,019 Gravel Gully Track"]
   expect tab.texts(css(".upgrades li"))[3..5] == [
     "65 t bridge on River Road Loses $19,199 Ready in year 1 Saves $75,801 Costs $95,000 Shared by High Saddle, Owl Spur",
-    "Gravel Gully Track Gains $40,019 Ready in year 1 Saves $103,019 Costs $63,000 For Black Gully Repaid in year 3",
+    "Gravel Gully Track In mix Gains $40,019 Ready in year 1 Saves $103,019 Costs $63,000 For Black Gully Repaid in year 3",
   ]
 
   tab.press_in("River Road on the map", "enter")
@@ -222,4 +224,38 @@ test "the figures are called values today just when there's interest" {
   tab.press_in("River Road on the map", "enter")
   expect tab.is_visible("Savings, costs and gains are values today, at 8% interest.")
   expect open_with(Plan { ..dated_plan(), interest: 0 }).count(css(".basis")) == 0
+}
+
+fn expect_card_is_whole(tab: BrowserTab) {
+  (card, room) = (tab.bounding_box(css(".best")), tab.bounding_box(css(".best p")))
+  text = tab.bounding_box(css(".best .mix"))
+  expect text.y + text.height <= room.y + room.height + 0.5
+  expect room.y + room.height <= card.y + card.height
+}
+
+test "a mix that won't fit its card is counted there, and marked in the list" {
+  set_time_limit(120s)
+  tab = open_with(forked_valleys(10))
+  expect becomes_true(10s, () => tab.is_visible("20 upgrades, marked below"))
+  marked = tab.texts(css(".upgrades li:has(.in-mix) label"))
+  expect marked.size == 20 and marked[..3] == ["Build Road 1", "Build Road 2", "Build Road 6"]
+  for width in [1280, 390, 320] {
+    tab.resize(width, 800)
+    wait(1s)
+    expect_card_is_whole(tab)
+  }
+
+  tab.click("Use this mix")
+  expect tab.count(css(".in-mix")) == 0
+}
+
+test "a mix is named whenever its card has room" {
+  tab = open_tab("/")
+  names = "Gravel Midland Track + 65 t bridge on River Road + Gravel Gully Track"
+  for (width, expected) in [(390, names), (300, "3 upgrades, marked below"), (800, names)] {
+    tab.resize(width, 800)
+    wait(1s)
+    expect tab.texts(css(".best .mix")) == [expected]
+    expect_card_is_whole(tab)
+  }
 }
