@@ -3,6 +3,7 @@ import ./reading { enter, loads, open_with, totals }
 import ./rules/example
 import ./rules/fixtures { add, connect, grid_plan, proposed, shared_bridge_plan, small, stand }
 import ./rules/formats
+import ./rules/places { Spot }
 import ./rules/plan { Plan }
 import ./rules/trucks { Truck }
 import ./rules/units { RoadId }
@@ -62,7 +63,7 @@ test "the largest entries give exact figures" {
   var plan = Plan.blank([Truck { ..small, payload: 1, handling: 999.99, gravel_rate: 1000 }], 1000)
   var here = add(edit plan, stand(999_999))
   for n in 1..=6 {
-    next = add(edit plan, if n == 6 { :mill } else { :junction })
+    next = plan.add_place(if n == 6 { :mill } else { :junction }, Spot { x: 200 * n, y: 0 })
     id = connect(edit plan, here, next, 1000)
     if n == 6 {
       plan.roads[id].upgrades.push(proposed(:resurface(:sealed), 1_000_000_000))

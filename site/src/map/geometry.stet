@@ -107,14 +107,19 @@ pub fn fit(points: [Point], width: F64, height: F64) -> Placement {
   (top, bottom) = ((ys.min() else 0.0) - 70.0, (ys.max() else 0.0) + 60.0)
 
   // A map with next to nothing on it isn't enlarged, which leaves room to draw.
-  most = if points.size < 4 { 1.0 } else { 1.5 }
-  scale = min(width / (right - left), (height - 120.0) / (bottom - top)).clamp(tiny_scale, most)
+  most = if points.size < 4 { 1.0 } else { most_fitted_scale }
+
+  // Labels stop shrinking with the map, so on a small one each side's margin is 36 pixels.
+  across = min(width / (right - left), (width - 72.0) / max(right - left - 170.0, 1.0))
+  scale = min(across, (height - 120.0) / (bottom - top)).clamp(tiny_scale, most)
   Placement {
     x: (width - (left + right) * scale) / 2.0,
     y: (height - (top + bottom) * scale) / 2.0 + 20.0,
     scale,
   }
 }
+
+pub const most_fitted_scale = 1.5
 
 // This is small enough to fit any plan on a phone.
 const tiny_scale = 0.0005

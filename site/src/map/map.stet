@@ -70,7 +70,7 @@ view Network() {
   }
   <Convoys/>
   for id, road in @plan.roads {
-    <RoadSigns id={id} road={road} curve={curve_of(id)}/>
+    <RoadSigns id={id} road={road}/>
   }
   if editing.road_start is some(id) {
     <line
@@ -82,14 +82,9 @@ view Network() {
     />
   }
   for id, place in @plan.places {
-    <PlaceMark
-      id={id}
-      place={place}
-      at={position(id)}
-      neighbors={@plan.neighbors(id).map(other => position(other))}
-    />
+    <PlaceMark id={id} place={place} at={position(id)}/>
   }
   for id, road in @plan.roads {
-    <Switches id={id} road={road} curve={curve_of(id)}/>
+    <Switches id={id} road={road}/>
   }
 }

@@ -1,6 +1,6 @@
 .name, .detail { stroke: var(--land); stroke-width: 4; paint-order: stroke; stroke-linejoin: round }
-.name { fill: var(--ink); font: 700 17px var(--font-heading) }
-.detail { fill: var(--faint-ink); font-size: 14px }
+.name { fill: var(--ink); font-family: var(--font-heading); font-weight: 700 }
+.detail { fill: var(--faint-ink) }
 
 .dry { color: var(--dry) }
 .rains { color: var(--rains) }
@@ -15,11 +15,11 @@
 .junction { fill: var(--paper); stroke: var(--ink); stroke-width: 3 }
 
 .year rect { fill: var(--paper); stroke: currentColor; stroke-width: 1.2 }
-.year text { fill: var(--ink); font-size: 13px; font-weight: 700 }
+.year text { fill: var(--ink); font-weight: 700 }
 .resting .year text { fill: var(--faint-ink) }
 
 .no-route rect { fill: var(--stop) }
-.no-route text { fill: var(--paper); font-size: 13px; font-weight: 700 }
+.no-route text { fill: var(--paper); font-weight: 700 }
 
 .place { cursor: pointer; outline: none }
 .place:hover .ground { stroke: var(--chosen); stroke-width: 2 }

@@ -3,15 +3,13 @@ import ../rules/places { Harvest, Place }
 import ../rules/units { PlaceId }
 import ../state/document
 import ../state/viewing
-import ../words
 import ./camera
 import ./geometry { Point }
+import ./labels { Kind }
 import ./pointer
 import ./scenery { MillBuilding, Trees }
 
-pub view PlaceMark(id: PlaceId, place: Place, at: Point, neighbors: [Point]) {
-  live name = words.short(place.name)
-
+pub view PlaceMark(id: PlaceId, place: Place, at: Point) {
   <g
     class="place"
     transform="translate({at.x} {at.y})"
@@ -24,44 +22,46 @@ pub view PlaceMark(id: PlaceId, place: Place, at: Point, neighbors: [Point]) {
     on.keydown={pointer.press_key_on(:place(id), event)}
   >
     match place.kind {
-      :stand(harvest) => <Stand id={id} name={@name} harvest={harvest}/>
-      :junction => <Junction name={@name} direction={geometry.clearest_direction(at, neighbors)}/>
+      :stand(harvest) => <Stand id={id} harvest={harvest} at={at}/>
+      :junction => {
+        <circle class="ground bare" r="16"/>
+        <circle class="junction" r="7"/>
+        <Caption class="detail" kind={:junction_name} place={id} at={at}/>
+      }
       :mill => {
         <circle class="ground yard" r="35"/>
         <MillBuilding/>
-        <text class="name" y="54">{@name}</text>
+        <Caption class="name" kind={:mill_name} place={id} at={at}/>
       }
     }
   </g>
 }
 
-view Junction(name: Str, direction: F64) {
-  reach = 24.0 + 3.5 * F64(name.char_count())
-
-  <circle class="ground bare" r="16"/>
-  <circle class="junction" r="7"/>
-  <text class="detail" x={reach * direction.cos()} y={36.0 * direction.sin() + 5.0}>{name}</text>
-}
-
-view Stand(id: PlaceId, name: Str, harvest: Harvest) {
+view Stand(id: PlaceId, harvest: Harvest, at: Point) {
   live is_stranded = document.costs.dispatch_of(id) is some(one) and viewing.shows_as_stranded(one)
 
   <g class="stand {harvest.season.name}" class.resting={not viewing.shows(harvest)}>
     <path class="ground" class.stranded={@is_stranded} d={scenery.ring(39.0, Int(id))}/>
     <Trees/>
-    <text class="name" y="-61">{name}</text>
-    <text class="detail" y="-45">"{words.tonnes(harvest.tonnes)} · {harvest.season.name}"</text>
-    if document.is_dated {
-      <g class="year">
-        <rect x="-31" y="14" width="62" height="22" rx="11"/>
-        <text y="30">"Year {harvest.year}"</text>
-      </g>
-    }
-    if @is_stranded {
-      <g class="no-route" transform="translate(0 {if document.is_dated { 24 } else { 0 }})">
-        <rect x="-38" y="14" width="76" height="22" rx="11"/>
-        <text y="30">"No route"</text>
-      </g>
-    }
+    <Caption class="name" kind={:stand_name} place={id} at={at}/>
+    <Caption class="detail" kind={:harvest} place={id} at={at}/>
+    <Badge class="year" kind={:year} place={id} at={at}/>
+    <Badge class="no-route" kind={:no_route} place={id} at={at}/>
+  </g>
+}
+
+view Caption(kind: Kind, place: PlaceId, at: Point, ...text) {
+  label = labels.shown(kind, :place(place)) else return
+  <text transform={label.transform(origin: at)} y="0.32em" font-size={kind.font} ...>
+    {label.text}
+  </text>
+}
+
+view Badge(kind: Kind, place: PlaceId, at: Point, ...g) {
+  label = labels.shown(kind, :place(place)) else return
+  (width, height) = label.size()
+  <g transform={label.transform(origin: at)} ...>
+    <rect x={-width / 2.0} y={-height / 2.0} width={width} height={height} rx={height / 2.0}/>
+    <text y="4.5" font-size={kind.font}>{label.text}</text>
   </g>
 }

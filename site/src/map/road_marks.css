@@ -8,14 +8,13 @@
 .sealed .middle { stroke: var(--paper); stroke-width: 1.2; stroke-dasharray: 7 7 }
 .proposed .edge { stroke: var(--proposal); stroke-width: 4.5; stroke-dasharray: 0 9; stroke-linecap: round }
 
-.signs { font-size: 14px; font-weight: 700 }
+.signs { font-weight: 700 }
 .label {
   fill: var(--faint-ink);
   stroke: var(--land);
   stroke-width: 3;
   stroke-linejoin: round;
   paint-order: stroke;
-  font-size: 12.5px;
   font-style: italic;
   font-weight: 400;
 }
@@ -27,7 +26,7 @@
 
 .bridge circle { fill: white; stroke: #cc3327; stroke-width: 3.5 }
 .bridge.strengthened circle { stroke: var(--proposal) }
-.bridge text { fill: #1c1c1c; font-size: 13px }
+.bridge text { fill: #1c1c1c }
 .bridge .long { font-size: 10px }
 
 /* The verge makes a road easy to hit, and lights up when it's picked. */

@@ -2,9 +2,9 @@
 import ../rules/roads { Road }
 import ../rules/units { RoadId }
 import ../state/viewing
-import ../words
 import ./camera
-import ./geometry { Curve, bridge_offset }
+import ./geometry { Curve }
+import ./labels { Label }
 import ./pointer
 import ./scenery { Creek }
 
@@ -47,48 +47,41 @@ pub view Paving(path: Str, surface: roads.Surface, is_built: Bool = true) {
   </g>
 }
 
-pub view RoadSigns(id: RoadId, road: Road, curve: Curve) {
-  live loads = viewing.loads_on(id)
-  live is_closed = viewing.season is some(season)
-    and road.is_built(viewing.roads_year)
-    and road.is_closed_in(season, viewing.roads_year)
-
-  label = curve.beside(0.0, -23.0)
-  count = curve.beside(if road.bridge is none { 0.0 } else { bridge_offset }, 0.0)
-
+pub view RoadSigns(id: RoadId, road: Road) {
   <g
     class="signs"
     class.highlighted={viewing.is_highlighted(id)}
     on.pointerdown={pointer.note_press_on(:road(id))}
   >
-    <text class="label" transform="translate({label.x} {label.y}) rotate({curve.degrees()})">
-      "{words.short(road.name)} · {words.tenths(road.length)} km"
-    </text>
-    <Bridge road={road} curve={curve}/>
-    <g transform="translate({count.x} {count.y}) rotate({curve.degrees()})">
-      if @is_closed {
-        <Plate class="closed" text="Closed"/>
-      } else if @loads > 0 {
-        <Plate class="loads" text={@loads.with_commas()}/>
-      }
+    if labels.shown(:road_name, :road(id)) is some(name) {
+      <text class="label" transform={name.transform()} y="4" font-size={name.kind.font}>
+        {name.text}
+      </text>
+    }
+    if labels.shown(:bridge, :road(id)) is some(sign) {
+      <Bridge sign={sign} is_strengthened={road.planned_limit(viewing.roads_year) != road.bridge}/>
+    }
+    if labels.shown(:count, :road(id)) is some(count) {
+      <g
+        class={if viewing.shows_as_closed(road) { "closed" } else { "loads" }}
+        transform={count.transform()}
+      >
+        (width, height) = count.size()
+        <rect x={-width / 2.0} y={-height / 2.0} width={width} height={height} rx="6"/>
+        <text y="5" font-size={count.kind.font}>{count.text}</text>
+      </g>
+    }
+  </g>
+}
+
+// It stays upright, however its road slants.
+view Bridge(sign: Label, is_strengthened: Bool) {
+  at = sign.patch.center
+
+  <g class="bridge" class.strengthened={is_strengthened} transform="translate({at.x} {at.y})">
+    <g transform="scale({sign.growth})">
+      <circle r="17"/>
+      <text y="4.5" font-size={sign.kind.font} class.long={sign.text.size > 3}>{sign.text}</text>
     </g>
-  </g>
-}
-
-view Bridge(road: Road, curve: Curve) {
-  limit = road.planned_limit(viewing.roads_year) else return
-  at = curve.bridge()
-
-  <g class="bridge" class.strengthened={limit != road.bridge} transform="translate({at.x} {at.y})">
-    <circle r="17"/>
-    <text y="4.5" class.long={words.tenths(limit).size > 2}>"{words.tenths(limit)}t"</text>
-  </g>
-}
-
-view Plate(text: Str, ...g) {
-  half = 8 + text.size * 4
-  <g ...>
-    <rect x={-half} y="-11" width={2 * half} height="22" rx="6"/>
-    <text y="5">{text}</text>
   </g>
 }

@@ -6,7 +6,7 @@
 .switch:hover .plate { stroke-width: 2.5 }
 .track { fill: var(--mark); opacity: 0.35 }
 circle { fill: var(--face); transition: translate 0.2s }
-text { fill: var(--mark); font-size: 13px; font-weight: 600; text-anchor: start }
+text { fill: var(--mark); font-weight: 600; text-anchor: start }
 
 [aria-checked="true"] .track { opacity: 1 }
 [aria-checked="true"] circle { translate: 10px }

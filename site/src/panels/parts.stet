@@ -38,7 +38,10 @@ pub view RemoveButton(label: Str, on.remove, ...button) {
 // With no interest, a value today is just what's paid.
 pub view ValuesToday(subject: Str) {
   rate = document.plan.interest
-  if rate != 0 { <p class="basis">"{subject} are {words.values_today(rate)}."</p> }
+
+  if rate != 0 {
+    <p class="basis">"{subject} are {words.values_today(rate)}."</p>
+  }
 }
 
 // This goes at the end of a stand's tonnes and season.

@@ -1,7 +1,7 @@
 // Plans for the tests of the rules.
 import random
 import ./example
-import ./places { Harvest, Kind, Spot }
+import ./places { Harvest, Kind, Place, Spot }
 import ./plan { Plan, UpgradeId }
 import ./roads { Season, Surface, Upgrade, Work }
 import ./trucks { Truck }
@@ -256,5 +256,29 @@ pub const gully_gravel = UpgradeId { road: RoadId(7), position: 0 }
 pub fn dated_plan_with(id: UpgradeId, year: Year, upkeep: Price = 0) -> Plan {
   var plan = dated_plan()
   plan.upgrade(id) = Upgrade { ..plan.upgrade(id), is_on: true, year, upkeep }
+  plan
+}
+
+// The example twice over, side by side, with seven more stands in a row below: 31 places.
+pub fn crowded_plan() -> Plan {
+  var plan = example.plantation()
+  for id, place in example.plantation().places {
+    spot = Spot { x: place.spot.x + 950, y: place.spot.y }
+    plan.places[PlaceId(Int(id) + 12)] = Place { ..place, name: "Far {place.name}", spot }
+  }
+
+  for id, road in example.plantation().roads {
+    (from, to) = (PlaceId(Int(road.from) + 12), PlaceId(Int(road.to) + 12))
+    plan.roads[RoadId(Int(id) + 13)] = roads.Road { ..road, from, to, upgrades: [] }
+  }
+
+  var last = PlaceId(13)
+  for n in 0..7 {
+    next = plan.add_place(stand(3000), Spot { x: 1700 - 130 * n, y: 780 })
+    connect(edit plan, last, next, 2)
+    last = next
+  }
+
+  connect(edit plan, PlaceId(1), PlaceId(14), 8)
   plan
 }

@@ -22,7 +22,11 @@ live known = @found.map(mix => payback.best_known(document.plan, @appraisals, mi
 pub live best: Mix? = if @known == @found { @found } else { none }
 
 // The best mix, if it would cut the total.
-pub live offer: Mix? = if @best is some(mix) and mix.total < document.costs.total() { mix } else { none }
+pub live offer: Mix? = if @best is some(mix) and mix.total < document.costs.total() {
+  mix
+} else {
+  none
+}
 
 var resumed = Clock.monotonic()
 

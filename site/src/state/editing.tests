@@ -101,6 +101,9 @@ test "a junction that's put on a road joins it" {
   tab.click("Junction")
   tab.press_in("Valley Highway on the map", "enter")
   expect tab.is_visible("Passing through: 1,161 loads") and totals(tab) == example_totals
+
+  // The new road's name collides with Mill Road's count until the map is zoomed in.
+  for _ in 0..3 { tab.click("Zoom in") }
   expect tab.is_visible("Valley Highway · 14 km") and tab.is_visible("Road 1 · 14 km")
 }
 

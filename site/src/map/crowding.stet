@@ -1,0 +1,82 @@
+// Keeps track of which parts of the map already have something written on them.
+import unicode
+import ./geometry { Point }
+
+// A rectangle that's turned about its center.
+pub data Patch { center: Point, width: F64, height: F64, degrees: F64 = 0.0 }
+
+// How far it reaches from its center, in a direction that's given in radians.
+fn Patch.reach(self, direction: F64) -> F64 {
+  angle = direction - @degrees.to_radians()
+  (@width * angle.cos().abs() + @height * angle.sin().abs()) / 2.0
+}
+
+pub fn Patch.slid(self, along: F64) -> Patch {
+  angle = @degrees.to_radians()
+  Patch { ..self, center: @center.moved(along * angle.cos(), along * angle.sin()) }
+}
+
+// The upright rectangle that holds it, with a margin all round.
+pub fn Patch.bounds(self, margin: F64 = 0.0) -> Patch {
+  (across, down) = (@reach(0.0) + margin, @reach(90.0.to_radians()) + margin)
+  Patch { center: @center, width: 2.0 * across, height: 2.0 * down }
+}
+
+// Two rectangles are apart if there's a gap between them along a side of either.
+pub fn Patch.overlaps(self, other: Patch) -> Bool {
+  (dx, dy) = (other.center.x - @center.x, other.center.y - @center.y)
+  [@degrees, @degrees + 90.0, other.degrees, other.degrees + 90.0].all(degrees => {
+    direction = degrees.to_radians()
+    (dx * direction.cos() + dy * direction.sin()).abs() < @reach(direction) + other.reach(direction)
+  })
+}
+
+// The patches are filed by the squares of a grid, so that each is compared only with those near it.
+pub type Crowd { square_size: F64, squares: Map<(Int, Int), List<Patch>> }
+
+pub fn Crowd.new(square_size: F64) -> Crowd { Crowd { square_size, squares: Map() } }
+
+pub fn Crowd.has_room_for(self, patch: Patch) -> Bool {
+  not @squares_under(patch)
+    .any(square => @squares.get(square) is some(near) and near.any(other => other.overlaps(patch)))
+}
+
+pub fn Crowd.add(edit self, patch: Patch) {
+  for square in @squares_under(patch) { @squares.get_or_insert(square, []).push(patch) }
+}
+
+fn Crowd.squares_under(self, patch: Patch) -> List<(Int, Int)> {
+  (center, bounds) = (patch.center, patch.bounds())
+  var found = List<(Int, Int)>()
+  for x in @square_at(center.x - bounds.width / 2.0)..=@square_at(center.x + bounds.width / 2.0) {
+    for y in @square_at(center.y - bounds.height / 2.0)..=@square_at(
+      center.y + bounds.height / 2.0
+    ) {
+      found.push((x, y))
+    }
+  }
+
+  found
+}
+
+fn Crowd.square_at(self, distance: F64) -> Int {
+  (distance / @square_size).floor().to_int() else panic("the map has edges")
+}
+
+// About how wide some text is, in ems. The fonts vary from one device to the next, so this is meant
+// to be a little too much.
+pub fn ems(text: Str, is_bold: Bool) -> F64 {
+  var total = 0.0
+  for letter in text.chars {
+    total += match letter {
+      ' ' | '.' | ',' | '·' | 'i' | 'j' | 'l' => 0.28
+      'f' | 'r' | 't' | 'I' => 0.4
+      'm' | 'w' | 'M' => 0.87
+      'W' | '@' | '%' | '…' | '—' => 1.0
+      'a'..='z' | '0'..='9' => 0.56
+      else => if unicode.char_width(letter) > 1 { 1.1 } else { 0.72 }
+    }
+  }
+
+  if is_bold { total * 1.13 } else { total }
+}

@@ -1,0 +1,267 @@
+// Where each label goes at this zoom, how large it is, and whether there's room for it.
+import unicode
+import ../rules/places { Harvest, Place }
+import ../rules/plan { UpgradeId }
+import ../rules/roads { Road }
+import ../rules/units { PlaceId, RoadId }
+import ../state/document
+import ../state/viewing
+import ../words
+import ./camera
+import ./crowding { Crowd, Patch, ems }
+import ./geometry { Curve, Point, bridge_offset }
+import ./pointer { curve_of, position }
+
+// Where two labels collide, the one whose kind is listed later is dropped. `font` and `height` are
+// in the map's units. `least` is the font's smallest size in pixels, and a symbol has none.
+pub table Kind  | font: F64 | height: F64 | least: F64 {
+  stand_name    | 17.0      | 19.0        | 11.0
+  count         | 14.0      | 22.0        | 10.5
+  no_route      | 13.0      | 22.0        | 10.0
+  bridge        | 13.0      | 34.0        | 0.0
+  year          | 13.0      | 22.0        | 10.0
+  switch        | 13.0      | 26.0        | 0.0
+  mill_name     | 17.0      | 19.0        | 10.0
+  harvest       | 14.0      | 15.0        | 10.0
+  junction_name | 14.0      | 15.0        | 10.0
+  road_name     | 12.5      | 13.0        | 10.0
+}
+
+pub type Owner = place(PlaceId) | road(RoadId) | upgrade(UpgradeId)
+
+// If its patch is taken, it may slide along its own line, by up to `slack` to the left or the
+// right.
+pub data Label {
+  kind: Kind,
+  owner: Owner,
+  text: Text,
+  growth: F64,
+  patch: Patch,
+  slack: (F64, F64) = (0.0, 0.0),
+  is_shown: Bool = false,
+}
+
+// A label is drawn at this size about the origin, and `transform` takes it to its patch.
+pub fn Label.size(self) -> (F64, F64) { (@patch.width / @growth, @patch.height / @growth) }
+
+pub fn Label.transform(self, origin: Point = Point { x: 0.0, y: 0.0 }) -> Text {
+  (x, y) = (@patch.center.x - origin.x, @patch.center.y - origin.y)
+  "translate({x} {y}) rotate({@patch.degrees}) scale({@growth})"
+}
+
+// Panning changes no label.
+live scale = camera.placement.scale
+
+pub live all: Map<(Kind, Owner), Label> = thin_out(list_all())
+
+pub fn shown(kind: Kind, owner: Owner) -> Label? {
+  label = try @all.get((kind, owner))
+  if label.is_shown { label } else { none }
+}
+
+// Labels grow as the map shrinks, to stay legible. Past the zoom of a fitted map they stop growing
+// on the screen, so that zooming in makes room for those that were dropped.
+fn growth(kind: Kind) -> F64 {
+  min(max(1.0, kind.least / (kind.font * @scale)), geometry.most_fitted_scale / @scale)
+}
+
+// A plate's padding is cut back as it grows. This goes from 0 toward 1.
+fn tightness(kind: Kind) -> F64 { 1.0 - 1.0 / max(growth(kind), 1.0) }
+
+fn height(kind: Kind) -> F64 {
+  cut = if kind is :count | :no_route | :year { 9.0 * tightness(kind) } else { 0.0 }
+  (kind.height - cut) * growth(kind)
+}
+
+fn thin_out(take labels: List<Label>) -> Map<(Kind, Owner), Label> {
+  square_size = 80.0 / @scale
+  grounds = grounds_crowd(square_size)
+  var written = Crowd(square_size)
+  var foremost = Crowd(square_size)
+  var placed = Map<(Kind, Owner), Label>()
+  labels.sort_by(label => Int(label.kind))
+  for edit label in labels {
+    may_be_on_a_place = label.kind is :no_route | :bridge | :year | :switch
+    is_orphan = label.kind is :harvest and not placed[(:stand_name, label.owner)].is_shown
+
+    // These have clear space between them, however they slant.
+    is_foremost = label.kind is :stand_name | :count
+    for shift in shifts(label.slack) {
+      patch = label.patch.slid(shift)
+      if is_orphan or not written.has_room_for(patch) { continue }
+      if not may_be_on_a_place and not grounds.has_room_for(patch) { continue }
+      if is_foremost {
+        bounds = patch.bounds(margin: 1.0 / @scale)
+        if not foremost.has_room_for(bounds) { continue }
+        foremost.add(bounds)
+      }
+
+      written.add(patch)
+      (label.patch, label.is_shown) = (patch, true)
+      break
+    }
+
+    placed[(label.kind, label.owner)] = label
+  }
+
+  placed
+}
+
+fn shifts(slack: (F64, F64)) -> List<F64> {
+  [0.0] + [-slack.0 / 2.0, slack.1 / 2.0, -slack.0, slack.1].filter(shift => shift != 0.0)
+}
+
+// The stands and mills would hide part of a label, unless they've shrunk to specks.
+fn grounds_crowd(square_size: F64) -> Crowd {
+  var crowd = Crowd(square_size)
+  if @scale < 0.12 { return crowd }
+  for id, place in document.plan.places {
+    if place.kind is :junction { continue }
+    crowd.add(Patch {
+      center: position(id),
+      width: if place.kind is :mill { 56.0 } else { 72.0 },
+      height: 56.0,
+    })
+  }
+
+  crowd
+}
+
+fn list_all() -> List<Label> {
+  var labels = List<Label>()
+  for id, place in document.plan.places { labels.append(of_place(id, place)) }
+  for id, road in document.plan.roads { labels.append(of_road(id, road, curve_of(id))) }
+  labels
+}
+
+fn of_place(id: PlaceId, place: Place) -> List<Label> {
+  at = position(id)
+  match place.kind {
+    :stand(harvest) => of_stand(id, place.name, harvest, at)
+    :mill => [
+      named(:mill_name, :place(id), place.name, at.moved(0.0, 39.0 + height(:mill_name) / 2.0)),
+    ]
+    :junction => {
+      neighbors = document.plan.neighbors(id).map(other => position(other))
+      direction = geometry.clearest_direction(at, neighbors)
+      var label = named(:junction_name, :place(id), place.name, at)
+      (across, down) = (24.0 + label.patch.width / 2.0, 28.0 + label.patch.height / 2.0)
+      label.patch.center = at.moved(across * direction.cos(), down * direction.sin())
+      [label.loose(30.0)]
+    }
+  }
+}
+
+fn of_stand(id: PlaceId, name: Str, harvest: Harvest, at: Point) -> List<Label> {
+  // On a small map the harvest is often dropped, so there the name is the nearer to its stand.
+  (name_height, harvest_height) = (height(:stand_name), height(:harvest))
+  (name_lift, harvest_lift) = if growth(:stand_name) > 1.0 {
+    (0.0, name_height + 0.5)
+  } else {
+    (harvest_height + 0.5, 0.0)
+  }
+
+  amount = "{words.tonnes(harvest.tonnes)} · {harvest.season.name}"
+  var labels: List<Label> = [
+    named(:stand_name, :place(id), name, at.moved(0.0, -41.0 - name_lift - name_height / 2.0))
+      .loose(40.0),
+    named(
+      :harvest,
+      :place(id),
+      "",
+      at.moved(0.0, -41.0 - harvest_lift - harvest_height / 2.0),
+      ending: amount,
+    ),
+  ]
+
+  var below = at.moved(0.0, 14.0 + height(:year) / 2.0)
+  if document.is_dated {
+    labels.push(padded(:year, :place(id), "Year {harvest.year}", below).loose(20.0))
+    below = below.moved(0.0, height(:year) + 2.0)
+  }
+
+  if document.costs.dispatch_of(id) is some(one) and viewing.shows_as_stranded(one) {
+    labels.push(padded(:no_route, :place(id), "No route", below).loose(20.0))
+  }
+
+  labels
+}
+
+fn of_road(id: RoadId, road: Road, curve: Curve) -> List<Label> {
+  // The name and the switches keep clear of the count and of any bridge.
+  verge = max(19.0, height(:count) / 2.0 + 1.0)
+  (degrees, slack) = (curve.degrees(), curve.span() / 6.0)
+  name_at = curve.beside(0.0, -verge - 1.0 - height(:road_name) / 2.0)
+  length = " · {words.tenths(road.length)} km"
+  var labels: List<Label> = [
+    named(:road_name, :road(id), road.name, name_at, degrees, ending: length).loose(slack),
+  ]
+
+  if road.planned_limit(viewing.roads_year) is some(limit) {
+    labels.push(sized(:bridge, :road(id), "{words.tenths(limit)}t", 34.0, curve.bridge(), degrees))
+  }
+
+  if count_on(id, road) is some(text) {
+    var count = padded(:count, :road(id), text, curve.beside(0.0, 0.0), degrees).loose(slack)
+    if road.bridge is not none {
+      count.patch =
+        count.patch.slid(max(bridge_offset, 19.0 - bridge_offset + count.patch.width / 2.0))
+      count.slack = (0.0, slack / 2.0)
+    }
+
+    labels.push(count)
+  }
+
+  for row, upgrade in road.upgrades {
+    title = words.work(upgrade.work) + if document.is_dated { " · yr {upgrade.year}" } else { "" }
+    at = curve.beside(0.0, verge + (13.0 + 30.0 * F64(row)) * growth(:switch))
+    owner = Owner.upgrade(UpgradeId { road: id, position: row })
+    width = 52.0 + 5.6 * F64(title.char_count())
+    labels.push(sized(:switch, owner, title, width, at, degrees).loose(slack))
+  }
+
+  labels
+}
+
+fn count_on(id: RoadId, road: Road) -> Text? {
+  if viewing.shows_as_closed(road) { return "Closed" }
+  loads = viewing.loads_on(id)
+  if loads > 0 { loads.with_commas() } else { none }
+}
+
+fn sized(
+  kind: Kind,
+  owner: Owner,
+  text: Str,
+  width: F64,
+  center: Point,
+  degrees: F64 = 0.0,
+) -> Label {
+  patch = Patch { center, width: width * growth(kind), height: height(kind), degrees }
+  Label { kind, owner, text, growth: growth(kind), patch }
+}
+
+fn Label.loose(take self, slack: F64) -> Label { Label { ..self, slack: (slack, slack) } }
+
+fn padded(kind: Kind, owner: Owner, text: Str, center: Point, degrees: F64 = 0.0) -> Label {
+  width = ems(text, true) * kind.font + 14.0 * (1.0 - tightness(kind))
+  sized(kind, owner, text, width, center, degrees)
+}
+
+// An enlarged name is cut further, if it would reach halfway across a phone.
+fn named(
+  kind: Kind,
+  owner: Owner,
+  name: Str,
+  center: Point,
+  degrees: F64 = 0.0,
+  ending: Str = "",
+) -> Label {
+  is_bold = kind is :stand_name | :mill_name
+  var short = words.short(name)
+  while growth(kind) > 1.0 and ems(short + ending, is_bold) * kind.least > 175.0 {
+    short = unicode.truncate(short, unicode.display_width(short) - 1)
+  }
+
+  sized(kind, owner, short + ending, ems(short + ending, is_bold) * kind.font, center, degrees)
+}

@@ -1,0 +1,72 @@
+import test_tabs { BrowserTab, css, open_tab }
+import ../reading { loads, open_with }
+import ../rules/example
+import ../rules/fixtures { connect, crowded_plan, dated_plan, empty_plan, stand }
+import ../rules/outcome { Outcome }
+import ../rules/places { Spot }
+
+with test_tabs
+
+const names_and_counts = css(".stand .name, .signs .loads text")
+
+fn expect_legible(tab: BrowserTab) {
+  // A slanting count's box is taller than its text, so this works the font's size out too.
+  zoom = scale_in(tab.attribute(css("#map > g"), "transform"))
+  for (mark, font) in [(".stand .name", 17.0), (".loads", 14.0)] {
+    first = css("#map > g > :nth-child(1 of :has({mark})) {mark}")
+    expect font * zoom * scale_in(tab.attribute(first, "transform")) >= 10.0
+  }
+
+  boxes = tab.bounding_boxes(names_and_counts)
+  for i, box in boxes {
+    expect box.height >= 10.0 and not boxes[..i].any(other => other.overlaps(box))
+  }
+}
+
+fn scale_in(transform: Text?) -> F64 {
+  rest = (transform else "").cut_text("scale(").1 else panic("it has a scale")
+  rest.cut(')').0.to_float() else panic("a scale is a number")
+}
+
+test "on a phone, all the example's names and counts are legible and apart" {
+  desktop = loads(open_tab("/", browser: "desktop"))
+  tab = open_with(each(example.plantation(), dated_plan()))
+  tab.resize(390, 800)
+  expect tab.count(css(".stand .name")) == 6 and loads(tab) == desktop
+  expect_legible(tab)
+  expect tab.bounding_boxes(names_and_counts)
+    .all(box => box.x >= 0.0 and box.x + box.width <= 390.0)
+}
+
+test "with 31 places, labels that would collide are dropped until the map is zoomed in" {
+  set_time_limit(120s)
+  plan = crowded_plan()
+  tab = open_with(plan)
+  tab.set_frame_rate(1)
+  tab.resize(each(390, 1280), 800)
+  expect plan.places.size == 31 and tab.count(css(".signs .label")) < plan.roads.size
+  while not tab.is_disabled("Zoom in") {
+    expect_legible(tab)
+    tab.click("Zoom in")
+  }
+
+  costs = Outcome.of(plan)
+  expect tab.count(css(".stand .name")) == 19 and tab.count(css(".stand .detail")) == 19
+  expect tab.count(css(".signs .loads")) == plan.roads.keys().count(id => costs.loads_on(id) > 0)
+  expect tab.count(css(".switch text")) == 6
+}
+
+test "a stand's name outlasts a mill's that was drawn first, and a switch only loses its words" {
+  var plan = empty_plan()
+  _ = plan.add_place(:mill, Spot { x: 0, y: -114 })
+  _ = plan.add_place(stand(10), Spot { x: 0, y: 0 })
+  (west, east) = (
+    plan.add_place(:junction, Spot { x: -100, y: -90 }),
+    plan.add_place(:junction, Spot { x: 100, y: -90 }),
+  )
+  connect(edit plan, west, east, 1, upgrades: [fixtures.proposed(:build, 5)])
+  tab = open_with(plan)
+  expect tab.texts(css(".place .name")) == ["Stand 1"] and tab.texts(css(".switch text")) == []
+  tab.click("Build Road 1, on the map")
+  expect tab.is_checked("Build Road 1")
+}
