@@ -25,6 +25,8 @@ pub fn Patch.bounds(self, margin: F64 = 0.0) -> Patch {
 // Two rectangles are apart if there's a gap between them along a side of either.
 pub fn Patch.overlaps(self, other: Patch) -> Bool {
   (dx, dy) = (other.center.x - @center.x, other.center.y - @center.y)
+  farthest = (@width + @height + other.width + other.height) / 2.0
+  if dx * dx + dy * dy > farthest * farthest { return false }
   [@degrees, @degrees + 90.0, other.degrees, other.degrees + 90.0].all(degrees => {
     direction = degrees.to_radians()
     (dx * direction.cos() + dy * direction.sin()).abs() < @reach(direction) + other.reach(direction)

@@ -52,6 +52,14 @@ pub fn Label.transform(self, origin: Point = Point { x: 0.0, y: 0.0 }) -> Text {
 // Panning changes no label.
 live scale = camera.placement.scale
 
+// Nor does zooming change these, which are slow to work out on a large map.
+live counts = Map.of(document.plan.roads.keys(), id => (id, count_on(id)))
+
+live clearest = Map.of(document.plan.places.keys(), id => {
+  neighbors = document.plan.neighbors(id).map(other => position(other))
+  (id, geometry.clearest_direction(position(id), neighbors))
+})
+
 pub live all: Map<(Kind, Owner), Label> = thin_out(list_all())
 
 pub fn shown(kind: Kind, owner: Owner) -> Label? {
@@ -142,8 +150,7 @@ fn of_place(id: PlaceId, place: Place) -> List<Label> {
       named(:mill_name, :place(id), place.name, at.moved(0.0, 39.0 + height(:mill_name) / 2.0)),
     ]
     :junction => {
-      neighbors = document.plan.neighbors(id).map(other => position(other))
-      direction = geometry.clearest_direction(at, neighbors)
+      direction = @clearest[id]
       var label = named(:junction_name, :place(id), place.name, at)
       (across, down) = (24.0 + label.patch.width / 2.0, 28.0 + label.patch.height / 2.0)
       label.patch.center = at.moved(across * direction.cos(), down * direction.sin())
@@ -201,7 +208,7 @@ fn of_road(id: RoadId, road: Road, curve: Curve) -> List<Label> {
     labels.push(sized(:bridge, :road(id), "{words.tenths(limit)}t", 34.0, curve.bridge(), degrees))
   }
 
-  if count_on(id, road) is some(text) {
+  if @counts[id] is some(text) {
     var count = padded(:count, :road(id), text, curve.beside(0.0, 0.0), degrees).loose(slack)
     if road.bridge is not none {
       count.patch =
@@ -223,8 +230,8 @@ fn of_road(id: RoadId, road: Road, curve: Curve) -> List<Label> {
   labels
 }
 
-fn count_on(id: RoadId, road: Road) -> Text? {
-  if viewing.shows_as_closed(road) { return "Closed" }
+fn count_on(id: RoadId) -> Text? {
+  if viewing.shows_as_closed(document.plan.roads[id]) { return "Closed" }
   loads = viewing.loads_on(id)
   if loads > 0 { loads.with_commas() } else { none }
 }
