@@ -142,8 +142,8 @@ pub fn haul_by_each_truck(plan: Plan, stand: PlaceId, harvest: Harvest) -> List<
   found
 }
 
-// The routes that have been worked out so far. Stands that share a year, a season and a mill
-// share them.
+// The routes that have been worked out so far. Stands that share a season and a mill share them,
+// unless an upgrade is finished between their years.
 type Atlas = Map<Errand, Paths>
 
 spec fn is_atlas_of(plan: Plan, atlas: Atlas) -> Bool {
@@ -180,8 +180,9 @@ fn haul_by(truck: Truck, plan: Plan, stand: PlaceId, harvest: Harvest, edit atla
 
   claim is_unbeaten_by(truck, plan, stand, harvest, result)
 
-  job = errand(truck, harvest)
+  job = Errand { ..errand(truck, harvest), year: routes.last_change(plan, harvest.year) }
   if not atlas.has(job) { atlas[job] = routes.best_routes(plan, job) }
+  proof routes.serve_both_years(plan, errand(truck, harvest), job.year, atlas[job])
   path = try atlas[job].get(stand)
   loads = truck.loads_for(harvest.tonnes)
   Haul { truck, route: path.legs, loads, cost: truck.haul_cost(harvest.tonnes, path.cost) }

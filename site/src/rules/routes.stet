@@ -64,6 +64,38 @@ pub fn best_routes(plan: Plan, errand: Errand) -> Paths {
   found
 }
 
+// The latest year, up to this one, in which an upgrade changes the roads. With none, it's year 1.
+pub fn last_change(plan: Plan, year: Year) -> Year {
+  claim have_the_same_roads(plan, result, year)
+
+  var latest: Year = 1
+  if year == 1 { return latest }
+  for _, road in plan.roads {
+    for upgrade in road.upgrades {
+      if upgrade.is_done_by(year) { latest = max(latest, upgrade.year) }
+    }
+  }
+
+  latest
+}
+
+pub spec fn have_the_same_roads(plan: Plan, a: Year, b: Year) -> Bool {
+  every _, road in plan.roads {
+    every upgrade in road.upgrades { upgrade.is_done_by(a) == upgrade.is_done_by(b) }
+  }
+}
+
+// So the routes that were found for one of those years will do for the other.
+pub proof fn serve_both_years(plan: Plan, errand: Errand, year: Year, found: Paths) {
+  require have_the_same_roads(plan, year, errand.year)
+  require are_best_routes(plan, Errand { ..errand, year }, found)
+  claim are_best_routes(plan, errand, found)
+
+  prove every leg: Leg {
+    is_legal_leg(plan, errand, leg) == is_legal_leg(plan, Errand { ..errand, year }, leg)
+  }
+}
+
 fn legal_legs(plan: Plan, errand: Errand) -> List<Leg> {
   claim every leg in result { is_legal_leg(plan, errand, leg) }
   claim every leg: Leg {
