@@ -43,6 +43,13 @@ pub fn Outcome.of(plan: Plan) -> Outcome {
   Outcome { dispatches, haul_cost, timber_lost, upgrade_cost }
 }
 
+// With no interest, the hauls and the losses count just as they're paid.
+pub proof fn no_interest_changes_nothing(plan: Plan, one: Dispatch) {
+  require plan.interest == 0 and (one.haul?.cost else 0) >= 0
+  claim haul_today(one, plan) == (one.haul?.cost else 0)
+  claim loss_today(one, plan) == loss(one, plan.timber_value)
+}
+
 pub spec fn haul_today(one: Dispatch, plan: Plan) -> Int {
   today(one.haul?.cost else 0, plan.interest, one.harvest.year)
 }
@@ -55,8 +62,18 @@ pub spec fn charge_today(one: Dispatch, plan: Plan) -> Int {
   if one.haul is none { loss_today(one, plan) } else { haul_today(one, plan) }
 }
 
-// A stand's haul or its loss, as a value today.
-pub fn stand_value(one: Dispatch, plan: Plan) -> Int {
+pub spec fn Outcome.charged_in(self, year: Int, plan: Plan) -> Int {
+  @dispatches.sum(one => if one.harvest.year == year { charge_today(one, plan) } else { 0 })
+}
+
+// One year's hauls and losses, as a value today.
+pub fn Outcome.stands_value_in(self, year: Year, plan: Plan) -> Int {
+  claim result == @charged_in(year, plan)
+
+  @dispatches.sum(one => if one.harvest.year == year { stand_value(one, plan) } else { 0 })
+}
+
+fn stand_value(one: Dispatch, plan: Plan) -> Int {
   claim result == charge_today(one, plan)
 
   value_today(one.haul?.cost else loss(one, plan.timber_value), plan.interest, one.harvest.year)

@@ -1,14 +1,13 @@
 // When an upgrade has paid for itself.
-import ./outcome { Outcome, charge_today, stand_value }
+import ./outcome { Outcome }
 import ./plan { Plan }
 import ./roads { Upgrade }
 import ./units { Year, final_year }
 
 // What the stands save in one year, less what the upgrade pays in it, as values today.
 spec fn gain_in(year: Int, plan: Plan, upgrade: Upgrade, off: Outcome, on: Outcome) -> Int {
-  off.dispatches.sum(one => if one.harvest.year == year { charge_today(one, plan) } else { 0 })
-    - on.dispatches.sum(one => if one.harvest.year == year { charge_today(one, plan) } else { 0 })
-    - plan.terms().worth_in(upgrade, year)
+  opaque
+  off.charged_in(year, plan) - on.charged_in(year, plan) - plan.terms().worth_in(upgrade, year)
 }
 
 spec fn gain_by(year: Int, plan: Plan, upgrade: Upgrade, off: Outcome, on: Outcome) -> Int {
@@ -37,13 +36,18 @@ pub fn year_repaid(plan: Plan, upgrade: Upgrade, off: Outcome, on: Outcome) -> Y
   terms = plan.terms()
   var so_far = 0, repaid: Int = upgrade.year
   for year in 1..final_year + 1 {
-    so_far += stands_in(year, plan, off) - stands_in(year, plan, on) - terms.cost_in(upgrade, year)
+    invariant so_far == gain_by(year - 1, plan, upgrade, off, on)
+    invariant upgrade.year <= repaid <= max(upgrade.year, year)
+    invariant repaid == upgrade.year or gain_by(repaid - 1, plan, upgrade, off, on) < 0
+    invariant every later in repaid..year { gain_by(later, plan, upgrade, off, on) >= 0 }
+
+    so_far += off.stands_value_in(year, plan)
+      - on.stands_value_in(year, plan)
+      - terms.cost_in(upgrade, year)
+    prove so_far
+      == gain_by(year - 1, plan, upgrade, off, on) + gain_in(year, plan, upgrade, off, on)
     if so_far < 0 { repaid = max(repaid, year + 1) }
   }
 
   Year.of(repaid)
-}
-
-fn stands_in(year: Int, plan: Plan, outcome: Outcome) -> Int {
-  outcome.dispatches.sum(one => if one.harvest.year == year { stand_value(one, plan) } else { 0 })
 }

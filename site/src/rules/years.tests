@@ -39,7 +39,7 @@ fn model_rows(plan: Plan) -> List<YearRow> {
     upgrades: 0,
     timber_lost: 0,
     value_today: 0,
-    factor: money.factor(plan.interest, year),
+    factor: money.factor(plan.interest, max(year, 1)),
   })
 
   var payments = List<(Int, Int)>(), last_harvest = 0
