@@ -40,7 +40,16 @@ pub fn Outcome.of(plan: Plan) -> Outcome {
   timber_lost =
     dispatches.sum(one => value_today(loss(one, plan.timber_value), terms.rate, one.harvest.year))
   upgrade_cost = plan.roads.values().sum(road => bill(road, terms))
+  proof charges_add_up(dispatches, plan)
   Outcome { dispatches, haul_cost, timber_lost, upgrade_cost }
+}
+
+// A stand is either hauled or lost, so nothing is charged twice.
+proof fn charges_add_up(dispatches: [Dispatch], plan: Plan) {
+  claim dispatches.sum(one => charge_today(one, plan))
+    == dispatches.sum(one => haul_today(one, plan)) + dispatches.sum(one => loss_today(one, plan))
+
+  if dispatches.size > 0 { charges_add_up(dispatches[1..], plan) }
 }
 
 // With no interest, the hauls and the losses count just as they're paid.

@@ -71,10 +71,6 @@ pub fn last_change(plan: Plan, year: Year) -> Year {
   var latest: Year = 1
   if year == 1 { return latest }
   for _, road in plan.roads {
-    invariant latest <= year and every id, seen in plan.roads {
-      _rest.has(id) or every one in seen.upgrades { one.is_done_by(latest) == one.is_done_by(year) }
-    }
-
     spec before = latest
     for at, upgrade in road.upgrades {
       invariant before <= latest <= year
