@@ -45,7 +45,8 @@ pub fn show_focused(middle: Point) {
   frame = page.rect("#map") else return
   dx = shift_between(10.0, @width - 10.0, mark.x - frame.x, mark.width)
     else (@width / 2.0 - (@placement.x + middle.x * @placement.scale))
-  dy = shift_between(55.0, @height - 55.0, mark.y - frame.y, mark.height)
+  top = if document.is_dated { 95.0 } else { 55.0 }  // The year picker may be on a second line.
+  dy = shift_between(top, @height - 55.0, mark.y - frame.y, mark.height)
     else (@height / 2.0 - (@placement.y + middle.y * @placement.scale))
   if (dx, dy) == (0.0, 0.0) { return }
   follow(Motion { x: 0.0, y: 0.0, dx, dy })

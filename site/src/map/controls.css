@@ -31,9 +31,13 @@
 .loads { fill: #ffd27d; stroke: #8a5a0c }
 .limit { fill: white; stroke: #cc3327; stroke-width: 2.5 }
 
+/* Here the year picker goes beside the hint. Any narrower, and it wraps with the seasons. */
+@container (340px <= width < 600px) {
+  .years { order: 1 }
+}
+
 @container (width < 460px) {
   .tray :global(button) { padding-inline: 0.45rem }
-  .years { order: 1 }
   .seasons :global(svg) { display: none }
   .legend { inset-inline-start: 0.25rem; column-gap: 0.3rem; padding-inline: 0.25rem; font-size: 0.68rem }
 }

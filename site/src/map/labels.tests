@@ -29,9 +29,10 @@ fn scale_in(transform: Text?) -> F64 {
 }
 
 test "on a phone, all the example's names and counts are legible and apart" {
+  set_time_limit(120s)
   desktop = loads(open_tab("/", browser: "desktop"))
   tab = open_with(each(example.plantation(), dated_plan()))
-  tab.resize(390, 800)
+  tab.resize(390, each(664, 844))
   expect tab.count(css(".stand .name")) == 6 and loads(tab) == desktop
   expect_legible(tab)
   expect tab.bounding_boxes(names_and_counts)

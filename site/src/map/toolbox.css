@@ -8,6 +8,6 @@ p { flex-basis: 100%; margin: -0.1rem 0.25rem 0; color: var(--faint-ink); font-s
 }
 
 /* The year picker has wrapped by now, and shares this line. */
-@container (width < 460px) {
+@container (width < 600px) {
   p { flex: 1 1 12rem }
 }

@@ -9,8 +9,7 @@ small { display: block; color: var(--muted-foreground) }
 .rate b { display: block; color: var(--foreground); font-size: 1.1rem }
 
 .results.years { max-height: calc(100dvh - 16rem) }
-.years :global(:is(th, td):first-child) { width: 26%; text-align: left }
-.years :global(:is(th, td):nth-child(2)) { width: 43%; text-align: left }
+.years :global(:is(th, td):not(:last-child)) { text-align: left }
 .years :global(td) { white-space: normal }
 .payment { display: flex; flex-wrap: wrap; column-gap: 0.3rem }
 .payment span { margin-left: auto }

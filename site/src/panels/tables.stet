@@ -94,9 +94,9 @@ pub view RoadTable() {
 // Eight figures wouldn't fit across a phone, so each cell has two or three.
 pub view YearTable() {
   live columns = [
-    column("year", "Year", sortable: false),
+    column("year", "Year", sortable: false, width: 84),
     column("haul", "As paid", sortable: false),
-    column("value_today", "Value today", sortable: false),
+    column("value_today", "Value today", sortable: false, width: 100),
   ]
   live rows = years.year_rows(document.plan, document.costs)
   live table = data_table.table(@rows, row => "{row.year}", @columns, is_paged: false)

@@ -55,7 +55,10 @@ test "the table of years has each one's payments, and fits a phone" {
     "Year 9 18,000 t 643 loads Haul $264,916 Upgrades $0 Timber lost $0 $143,134 Factor 0.5403",
   ]
   expect tab.texts(css(".rate b")) == ["$667,971"]
-  expect not tab.overflows_horizontally(css("html, aside, .results, td"))
+  for width in [390, 320] {
+    tab.resize(width, 800)
+    expect not tab.overflows_horizontally(css("html, aside, [role=tablist], .results, td"))
+  }
 }
 
 test "the rate is range-checked, can be undone, and is kept by Blank map" {
