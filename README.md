@@ -2,7 +2,7 @@
 
 A web page for a plantation's harvest planner. Draw the stands, junctions, mills and roads, and it
 picks a truck and a route for each harvest, counts the loads on each road, and shows which upgrades
-would pay for themselves. It has no server, and keeps the plan in the browser.
+would pay for themselves, and when. It has no server, and keeps the plan in the browser.
 
 It's written in Stet, whose pages are experimental. It has been tried only in Chromium.
 
@@ -17,18 +17,27 @@ It opens on an invented plantation. Its trucks and prices are invented too, so p
 
 - **Flip a purple switch** to build a road, resurface one or strengthen a bridge. Everything is
   rerouted. Try the bridge on River Road, and then see what gravel on Midland Track is worth.
-- **Use this mix** switches on the combination of upgrades that has the lowest total.
-- **Pick a stand** to set its tonnes, season and mill. It shows what each truck would cost, or what
-  stops it. **Pick a road** to set its length, surface and bridge, and to propose upgrades.
+- **Use this mix** switches on the combination of upgrades that has the lowest total. They're marked
+  in the list, and the card gives their count if their names won't fit.
+- **Pick a stand** to set its tonnes, year, season and mill. It shows what each truck would cost, or
+  what stops it. **Pick a road** to set its length, surface and bridge, and to propose upgrades. Each
+  has a price, a yearly upkeep and a year when it's ready.
+- **Years** has the interest rate, from 0 to 25%, and a row for each year with a harvest or a payment.
 - **Draw** with the tools over the map. A place that's put on a road splits it. Drag to move or pan,
   and scroll or pinch to zoom. Tab brings each mark into view, at the same zoom. **New** has a blank
   map.
 - **Undo** and **Redo** show the whole plan when they take back or repeat a New or an Open. At any
   other step they leave the view alone.
-- **Dry** and **Rains** show one season's loads and closures on the map. The totals and the panels
-  always cover the whole year.
-- **A long name** is wrapped in the panels, and cut to 20 letters on the map. Files and the
-  spreadsheet keep it whole.
+- **Dry** and **Rains** show one season's loads and closures on the map. Once any year isn't 1, stands
+  and upgrades show their years, and a list beside those buttons picks one year's loads, roads and
+  stranded stands. Otherwise the map has all years' loads on the finished roads. The totals and the
+  panels always cover all years.
+- **The map's labels** stay at least 10 pixels high, apart from bridges' signs and switches. Those
+  that would collide are dropped until you zoom in, stands' names and load counts last. A switch only
+  loses its words.
+- **A long name** is wrapped in the panels, and cut to 20 letters on the map, or fewer if they're
+  wide and the map is small. Files and the spreadsheet keep it whole.
+- **A number that's refused** says what its field takes, and so does a blank.
 - **Open** refuses a file that isn't a plan or has no trucks. It says which, and changes nothing.
 - **Download** saves the plan as a file, or the result as a spreadsheet. If a plan that was saved in
   the browser can't be read, or has no trucks, the page opens on the example and says so. Download
@@ -51,6 +60,11 @@ The search runs in the background. Ten valleys of 5 upgrades took under a second
 five seconds. A grid of 100 places and 12 upgrades took about ten seconds, and one of 289 places and
 50 upgrades up to a minute. A switch on those grids took a tenth of a second and half a second.
 
+Dates slow it, since the roads are routed again for each year in which an upgrade is finished. With
+stands and upgrades spread over all 30 years, the smaller grid's search took 22 seconds, and the
+larger's was still going after 150. A switch on the larger held up the page for 1.5 seconds, or for 7
+with all 50 upgrades on.
+
 ## The rules that it keeps
 
 ### Proved
@@ -58,24 +72,32 @@ five seconds. A grid of 100 places and 12 upgrades took about ten seconds, and o
 **Hauls and costs,** for every plan, of what `Outcome.of` returns:
 
 - No loaded truck is sent over a bridge that's too weak for the truck and a full load together, over
-  a dirt road in the rains, or over a proposed road that's switched off.
+  a dirt road in the rains, or over a proposed road that's switched off. None relies on a road,
+  surface or bridge before the year when it's ready.
 - Loads are whole numbers, rounded up. They carry the whole harvest, and one fewer wouldn't.
-- Each upgrade that's switched on is charged exactly once, however many stands use it.
+- Each upgrade that's switched on is charged exactly once, however many stands use it. That's its
+  price in its own year, and its upkeep from then through the last harvest.
 - Every stand is dealt with once. Its route is unbroken, has no loop, and ends at a mill, which is
   the one that was chosen if there is one.
-- No other truck and legal route would cost a stand less. It's stranded only if it has none at all.
-  The route search always ends.
-- A road's count is the number of times that a loaded truck crosses it, in each season and in the
-  year. The rows behind the tables and the spreadsheet have those counts, each road's length and
-  bridge limit, and each stand's name, truck, loads and cost.
+- No other truck and legal route in its year would cost a stand less. It's stranded only if it has
+  none at all. The route search always ends.
+- A road's count is the number of times that a loaded truck crosses it, in either season or both, and
+  in one year or all. The rows behind the tables and the spreadsheet have the counts for all years,
+  each road's length and finished bridge limit, and each stand's name, year, truck, loads and cost.
 - The haul cost is the sum of the stands' costs. The timber lost is what the stranded stands are
-  worth, each to the nearest dollar. The total is those two and the upgrades that are on.
+  worth, each to the nearest dollar. The total is those two and the upgrades that are on. Each
+  payment is multiplied by its year's factor and rounded by itself.
+- No factor is above 1, and with no interest, or in year 1, a sum's value today is that sum. The other
+  factors' digits are only tested.
+- The Years table's values today add up exactly to the total, and no year is listed twice.
 
 **Upgrades:**
 
 - A switch changes nothing in the plan but itself.
 - Each upgrade is appraised once. What it saves is the fall in haul cost and timber lost, and what it
   gains or loses is exactly the difference that it makes to the total.
+- If it's said to be repaid, then it gains, and that's the first year from its own on from which its
+  gain so far never falls below zero. That every upgrade that gains has such a year is only tested.
 - Using the best mix gives the total that it promises, which is never more than building nothing.
 - Whenever the search says that its mix is the best, no setting of the switches has a lower total.
   That the page's heading follows it is only tested.
@@ -92,8 +114,9 @@ the same pair, each stand's chosen mill is a mill, and there's at least one truc
 - Removing a place removes its roads and frees the stands that were bound for it. It changes no other
   road or place.
 - Taking a bridge away drops its upgrades, and doesn't open a road that's unbuilt or closed.
-- Splitting a road keeps its length, surface and bridge, and the total price of its upgrades. The
-  parts lead to the road's two ends, and both need any building or resurfacing that it did.
+- Splitting a road keeps its length, surface and bridge, and the total price and upkeep of its
+  upgrades. The parts lead to the road's two ends, and both need any building or resurfacing that it
+  did, in the same year.
 
 ### Where the proofs stop
 
@@ -118,12 +141,16 @@ the same pair, each stand's chosen mill is a mill, and there's at least one truc
 - That every small valley is found. A slow model tries every set of places.
 - That a refused file changes nothing, and that Download has each saved plan that can't be read.
 - Which stands are named as sharing an upgrade, a road, a junction or a mill, and the reasons given
-  for a barred truck.
+  for a barred truck, including the year that it has to wait for.
+- The factors. All 7,530 are compared with exact fractions.
+- Which years have a row, and each row's own figures. A slow model writes down every payment.
+- That a plan from before there were years opens with the figures that it had.
 - The rest of each row, such as a route's distance and its mill's name.
 - That splitting a road leaves the haul cost as it was, and the bridge on the side where it was drawn.
 - The upgrades that a road's panel offers.
 - Undo, saving, and writing files that read back the same. That a killed browser keeps the latest
   edits has only been tried by hand.
+- That labels are legible and apart. Their widths are estimated, so an unusual font may touch.
 - All that the page shows, and that its advice keeps up with the plan. Page tests read its figures,
   tables and map back, and compare them with expected answers.
 
@@ -160,7 +187,14 @@ The stands' costs are also compared with a slow model that tries every route.
 The owner may want to change any of these.
 
 - **One upgrade's saving** is worked out with the other switches as they stand, so the savings in the
-  list don't add up. It counts no later harvest.
+  list don't add up. It counts no harvest that isn't on the map.
+- **A payment of $0** gives its year no row. A stand of 0 t is still a harvest, so it has a row and
+  can be the last.
+- **A truck that has to go round** also says when an upgrade is ready, if the finished roads would
+  give it a cheaper way.
+- **Splitting a road** may move the total by a few dollars when there's interest, since each part's
+  payments are rounded by themselves.
+- **The spreadsheet** says that its figures are values today in a note beside their headings.
 - **A bridge holds exactly its limit.**
 - **A stand has one truck size and one route.** Each load pays for its handling, and for the drive
   out and back by the same roads. A stand's cost is rounded to the nearest dollar. If two trucks tie,
@@ -178,7 +212,7 @@ The owner may want to change any of these.
 Under site/src, rules/ has the plan, the routing and the claims, with no vars or views. state/ has
 the saved plan and what's selected, map/ draws the map and hears the pointer, and panels/ has the
 rest of the screen. In rules/, independence.stet and settling.stet hold only the proof that valleys
-can be settled one at a time.
+can be settled one at a time. In map/, labels.stet places every label, and the marks draw them.
 
 It uses Stet's look, data_table, panes, gestures, undo, uploads, icons, dialog, menus, shortcuts,
 tabs, toasts and tooltips. Of extra/zoomable it uses only the buttons. That part is for a picture
