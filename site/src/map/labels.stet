@@ -211,9 +211,9 @@ fn of_road(id: RoadId, road: Road, curve: Curve) -> List<Label> {
   if @counts[id] is some(text) {
     var count = padded(:count, :road(id), text, curve.beside(0.0, 0.0), degrees).loose(slack)
     if road.bridge is not none {
-      count.patch =
-        count.patch.slid(max(bridge_offset, 19.0 - bridge_offset + count.patch.width / 2.0))
-      count.slack = (0.0, slack / 2.0)
+      nearest = 19.0 * growth(:bridge) - bridge_offset + count.patch.width / 2.0
+      usual = max(bridge_offset, nearest)
+      (count.patch, count.slack) = (count.patch.slid(usual), (usual - nearest, slack / 2.0))
     }
 
     labels.push(count)

@@ -71,3 +71,13 @@ test "a stand's name outlasts a mill's that was drawn first, and a switch only l
   tab.click("Build Road 1, on the map")
   expect tab.is_checked("Build Road 1")
 }
+
+test "a short road with a bridge shows its count once it's zoomed in" {
+  var plan = empty_plan()
+  (mill, pines) =
+    (plan.add_place(:mill, Spot { x: 0, y: 0 }), plan.add_place(stand(30), Spot { x: 120, y: 0 }))
+  connect(edit plan, mill, pines, 1, bridge: 50)
+  tab = open_with(plan)
+  while not tab.is_disabled("Zoom in") { tab.click("Zoom in") }
+  expect tab.texts(css(".bridge, .signs .loads")) == ["50t", "1"]
+}
