@@ -11,6 +11,18 @@ It's written in Stet, whose pages are experimental. It has been tried only in Ch
     stet prove          # proves the claims
     stet release        # writes the site to site/dist
 
+## A question for the owner
+
+**How should stands divide an upgrade that they share?** The ticket for roading doesn't say, and none
+of its cases has one. Charging each the whole cost would break the brief's rule that a shared upgrade
+is charged only once. So for now it's **divided by tonnes** among the stands that use it, whatever
+their years, in whole dollars that add up to its cost. Each share is rounded down, and the dollars
+left over go to the stands that lost most by that, or to the one drawn first if they tie.
+
+Dividing by loads, by what each stand saves, or by tonnes weighted by their year's factor would move
+only those stands' roading and cost a tonne. As it is, with interest, a later harvest pays more a
+tonne in its own year's dollars, and a stand pays its share even if it would have managed without.
+
 ## Using it
 
 It opens on an invented plantation. Its trucks and prices are invented too, so put in your own.
@@ -180,6 +192,11 @@ The stands' costs are also compared with a slow model that tries every route.
   below zero.
 - **The best mix sets switches,** and never years.
 - **Splitting a road** gives both parts each shared upgrade's year, and divides upkeep like price.
+- **A stand uses an upgrade** that's on, is on a road of its route, and is ready by its harvest year.
+  Its **roading** is what it's charged for those, with their upkeep, as a value today.
+- **Cost a tonne** is (haul as paid + roading ÷ the harvest year's factor) ÷ tonnes, so it's in that
+  year's dollars. It's rounded once, to the nearest cent, and halves round up. A stand that's stranded
+  or has 0 t uses no upgrade and has neither figure. Neither affects a truck, a route or a mix.
 - **Years start at 1, and upkeep and interest at 0,** in older plans too. Blank map keeps the rate.
 
 ## Decisions where the brief is silent
@@ -188,6 +205,7 @@ The owner may want to change any of these.
 
 - **One upgrade's saving** is worked out with the other switches as they stand, so the savings in the
   list don't add up. It counts no harvest that isn't on the map.
+- **An upgrade that no stand uses** is in the totals and in nobody's roading.
 - **A payment of $0** gives its year no row. A stand of 0 t is still a harvest, so it has a row and
   can be the last.
 - **A truck that has to go round** also says when an upgrade is ready, if the finished roads would
