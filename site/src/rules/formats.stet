@@ -52,12 +52,22 @@ pub fn write_result(plan: Plan) -> Text {
 fn write_stands(edit sheet: csv.Writer, plan: Plan, outcome: Outcome) {
   sheet.write_row([
     "Stand", "Tonnes", "Season", "Truck", "Mill", "Route", "Distance (km)", "Loads", "Cost ($)",
-    "Year",
+    "Year", "Roading today ($)", "Cost a tonne ($)",
   ])
   for row in report.stand_rows(plan, outcome) {
     sheet.write_row([
-      row.name, "{row.tonnes}", row.season, row.truck else "No route", row.mill else "", row.route,
-      or_blank(row.distance), "{row.loads}", row.cost.map(cost => "{cost}") else "", "{row.year}",
+      row.name,
+      "{row.tonnes}",
+      row.season,
+      row.truck else "No route",
+      row.mill else "",
+      row.route,
+      or_blank(row.distance),
+      "{row.loads}",
+      row.cost.map(cost => "{cost}") else "",
+      "{row.year}",
+      row.roading.map(cost => "{cost}") else "",
+      row.per_tonne.map(cost => "{cost}") else "",
     ])
   }
 }

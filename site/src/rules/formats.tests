@@ -1,3 +1,4 @@
+import ./example
 import ./fixtures { random_plan, shared_bridge_plan }
 import ./units { PlaceId, RoadId }
 
@@ -55,9 +56,9 @@ test "the spreadsheet has the stands, the roads, the upgrades, the totals and th
   plan.roads[RoadId(2)].surface = :dirt
   lines = write_result(plan).replace("\"", "").replace("\u{feff}", "").replace("\r", "")
   expect lines.trim() == """
-    Stand,Tonnes,Season,Truck,Mill,Route,Distance (km),Loads,Cost ($),Year
-    Stand 1,100,dry,Large,Mill 1,Road 1 > Road 3,10.0,4,320,1
-    Stand 2,61,rains,No route,,,,0,,1
+    Stand,Tonnes,Season,Truck,Mill,Route,Distance (km),Loads,Cost ($),Year,Roading today ($),Cost a tonne ($)
+    Stand 1,100,dry,Large,Mill 1,Road 1 > Road 3,10.0,4,320,1,250,5.70
+    Stand 2,61,rains,No route,,,,0,,1,,
 
     Road,Length (km),Surface,Bridge (t),Dry,Rains,Loads
     Road 1,2.0,Gravel,,4,0,4
@@ -75,11 +76,26 @@ test "the spreadsheet has the stands, the roads, the upgrades, the totals and th
     """
 }
 
+test "a stand's row ends with its roading and its cost a tonne, or with blanks if it has none" {
+  var plan = example.plantation()
+  expect stand_line(plan, "High Saddle").ends_with(",264916,1,0,14.72")
+  expect stand_line(plan, "Black Gully").ends_with(",0,,1,,")
+  plan.toggle(fixtures.gully_gravel)
+  expect stand_line(plan, "Black Gully").ends_with(",23334,1,63000,21.06")
+  plan.places[PlaceId(6)].kind = fixtures.stand(0, :rains)
+  expect stand_line(plan, "Black Gully").ends_with(",0,0,1,,")
+}
+
+fn stand_line(plan: Plan, name: Str) -> Text {
+  lines = write_result(plan).replace("\"", "").lines().map(line => Text(line.trim()))
+  lines.first_where(line => line.starts_with(name)) else panic("each stand has a row")
+}
+
 test "a dated plan's spreadsheet has its years and upkeep, and says which figures are values today" {
   plan = fixtures.dated_plan_with(fixtures.gully_gravel, 2, upkeep: 2000)
   lines = write_result(plan).replace("\"", "").lines().map(line => Text(line.trim()))
   for line in [
-    "Black Gully,4100,rains,B-double,Kestrel Sawmill,Gully Track > Mill Road,17.5,98,23334,3",
+    "Black Gully,4100,rains,B-double,Kestrel Sawmill,Gully Track > Mill Road,17.5,98,23334,3,69826,25.56",
     "Gravel Gully Track,on,103019,69826,2,2000,3",
     "Haul cost ($),Upgrades ($),Timber lost ($),Total ($),These totals are values today, at 8% interest",
     "564952,69826,0,634778",

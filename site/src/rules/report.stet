@@ -1,10 +1,13 @@
 // The result as rows, one for each stand and one for each road.
 import fields
+import ./hauls { Dispatch }
 import ./outcome { Outcome }
 import ./plan { Plan }
-import ./units { Tenths, final_year }
+import ./roading { Costing }
+import ./units { Cents, Tenths, final_year }
 
-// A stranded stand has no truck, mill, distance or cost. The cost is as paid.
+// A stranded stand has no truck, mill, distance or cost. The cost is as paid. Only a stand that
+// hauls some tonnes has the last two figures.
 pub data StandRow {
   id: Int,
   name: Text,
@@ -17,6 +20,8 @@ pub data StandRow {
   distance: Tenths?,
   loads: Int,
   cost: Int?,
+  roading: Int?,
+  per_tonne: Cents?,
 }
 
 // The surface and the bridge are as they will be once the upgrades that are on are all ready.
@@ -49,7 +54,12 @@ pub fn stand_rows(plan: Plan, outcome: Outcome) -> List<StandRow> {
       }
   }
 
-  outcome.dispatches.map(one => StandRow {
+  costings = roading.cost_all(plan, outcome)
+  List.filled_by(costings.size, at => stand_row(plan, outcome.dispatches[at], costings[at]))
+}
+
+fn stand_row(plan: Plan, one: Dispatch, costing: Costing?) -> StandRow {
+  StandRow {
     id: Int(one.stand),
     name: plan.places[one.stand].name,
     tonnes: one.harvest.tonnes,
@@ -61,7 +71,9 @@ pub fn stand_rows(plan: Plan, outcome: Outcome) -> List<StandRow> {
     distance: one.haul.map(haul => haul.length(plan)),
     loads: one.haul?.loads else 0,
     cost: one.haul?.cost,
-  })
+    roading: costing?.roading,
+    per_tonne: costing?.per_tonne,
+  }
 }
 
 pub fn road_rows(plan: Plan, outcome: Outcome) -> List<RoadRow> {
