@@ -2,10 +2,14 @@
 import unicode
 import ./rules/obstacles { Obstacle }
 import ./rules/roads { Road, Work }
-import ./rules/units { Interest, Tenths, Year }
+import ./rules/units { Cents, Interest, Tenths, Year }
 
 pub fn dollars(amount: Int) -> Text {
   "{if amount < 0 { "−" } else { "" }}${amount.abs().with_commas()}"
+}
+
+pub fn cents(amount: Cents) -> Text {
+  "{dollars(amount.units / 100)}.{(amount.units % 100).zero_pad(2)}"
 }
 
 pub fn tonnes(amount: Int) -> Text { "{amount.with_commas()} t" }
@@ -57,6 +61,7 @@ pub fn obstacle(found: Obstacle) -> Text {
 }
 
 expect dollars(-1200) == "−$1,200" and dollars(0) == "$0"
+expect cents(1234.05) == "$1,234.05" and cents(0.9) == "$0.90"
 expect loads(1) == "1 load" and loads(1172) == "1,172 loads"
 expect upgrade(:strengthen(42.5), "Ford Road") == "42.5 t bridge on Ford Road"
 expect tenths(40) == "40"

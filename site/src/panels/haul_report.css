@@ -10,4 +10,5 @@ small { display: block }
 .sent .figure, .sent .figure small { color: var(--primary-text); font-weight: 700 }
 .barred :global(svg) { filter: grayscale(1); opacity: 0.4 }
 
-.route li { margin: 0 0 3px 0.6rem; padding-block: 0.15rem; border-left: 4px solid light-dark(#8dbcf7, #2f62a3) }
+.route li, .share { margin: 0 0 3px 0.6rem; padding-block: 0.15rem; border-left: 4px solid light-dark(#8dbcf7, #2f62a3) }
+.share { border-color: var(--proposal) }

@@ -2,6 +2,7 @@
 import ../rules/hauls { Dispatch, Haul }
 import ../rules/obstacles
 import ../rules/outcome { loss }
+import ../rules/roading { Costing }
 import ../rules/trucks { Truck }
 import ../rules/units { Year }
 import ../state/document
@@ -13,12 +14,14 @@ pub view HaulReport(dispatch: Dispatch) {
   live plan = document.plan
   live options = hauls.haul_by_each_truck(@plan, dispatch.stand, dispatch.harvest)
   live sent = @options.find_where(option => option is not none and option == dispatch.haul)
+  live costing = roading.costing_of(@plan, document.costs, dispatch.stand)
 
   if dispatch.haul is none {
     <p class="alert danger">
       "No truck can get these logs to a mill, so {dollars(loss(dispatch, @plan.timber_value))} of timber is lost."
     </p>
   }
+  if @costing is some(costing) { <StandCost costing={costing} year={dispatch.harvest.year}/> }
   <h3>
     "Each truck at its cheapest"
     if @plan.interest != 0 { ", as paid in year {dispatch.harvest.year}" }
@@ -34,6 +37,46 @@ pub view HaulReport(dispatch: Dispatch) {
     }
   </ul>
   if dispatch.haul is some(haul) { <Route haul={haul} year={dispatch.harvest.year}/> }
+}
+
+view StandCost(costing: Costing, year: Year) {
+  live plan = document.plan
+
+  <h3>"What it costs, roads included"</h3>
+  <ul class="costing">
+    <li>
+      <div>
+        <b>"Cost a tonne"</b>
+        <small>
+          "Haul and roading" if @plan.interest != 0 { ", in the dollars of year {year}" }
+        </small>
+      </div>
+      <b class="figure">{words.cents(costing.per_tonne)}</b>
+    </li>
+    <li>
+      <div>
+        <b>"Roading"</b>
+        if @plan.interest != 0 {
+          <small>"A value today, at {tenths(@plan.interest)}% interest"</small>
+        }
+        if costing.shares.is_empty() { <small>"It uses no upgrade"</small> }
+      </div>
+      <b class="figure">{dollars(costing.roading)}</b>
+    </li>
+    for share in costing.shares {
+      upgrade = @plan.upgrade(share.id)
+      whole = @plan.terms().cost_of(upgrade)
+      <li class="share">
+        <div>
+          <button class="link" on.click={viewing.select(:road(share.id.road))}>
+            {words.upgrade(upgrade.work, @plan.roads[share.id.road].name)}
+          </button>
+          if share.amount < whole { <small>"Its share of {dollars(whole)}, by tonnes"</small> }
+        </div>
+        <div class="figure">{dollars(share.amount)}</div>
+      </li>
+    }
+  </ul>
 }
 
 view TruckOption(truck: Truck, option: Haul?, dispatch: Dispatch, is_sent: Bool) {

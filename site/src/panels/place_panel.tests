@@ -1,6 +1,8 @@
-import test_tabs { becomes_true, css, open_tab }
+import test_tabs { BrowserTab, becomes_true, css, open_tab }
 import ../reading { enter, example_totals, open_with, totals }
+import ../rules/example
 import ../rules/fixtures { dated_plan_with, gully_gravel, river_bridge }
+import ../rules/roads { Upgrade }
 
 with test_tabs
 
@@ -133,4 +135,70 @@ test "a late bridge is named by the truck that it bars, and by the one that has 
     "Semi 43 t loaded 586 loads · 67 km {late} $283,390",
     "B-double 63 t loaded {late}",
   ]
+}
+
+// The cost a tonne, the roading, and each upgrade's part of that.
+fn costing(tab: BrowserTab) -> Text { tab.texts(css(".costing .figure")).join(" ") }
+
+test "a stand names the upgrades that it pays for, and has no figures if it's stranded or empty" {
+  tab = open_tab("/")
+  tab.click("Black Gully on the map")
+  expect costing(tab) == ""
+  tab.press_in("Gully Track on the map", "enter")
+  tab.click("Gravel Gully Track")
+  tab.click("Black Gully on the map")
+  expect tab.texts(css(".costing li"))
+    == ["Cost a tonne Haul and roading $21.06", "Roading $63,000", "Gravel Gully Track $63,000"]
+
+  enter(tab, "Harvest", "0")
+  expect costing(tab) == "" and totals(tab) == "$774,406 $63,000 $0 $837,406"
+}
+
+test "a stand that has its road both graveled and sealed pays for both" {
+  var plan = example.plantation().toggled(gully_gravel)
+  seal = Upgrade { work: :resurface(:sealed), price: 100_000, is_on: true }
+  plan.roads[gully_gravel.road].upgrades.push(seal)
+  tab = open_with(plan)
+  tab.click("Black Gully on the map")
+  expect tab.texts(css(".sent .figure")) == ["$21,070 Sent"]
+  expect costing(tab) == "$44.90 $163,000 $63,000 $100,000"
+  expect tab.texts(css(".share button")) == ["Gravel Gully Track", "Seal Gully Track"]
+}
+
+test "with interest, a stand says which dollars each of its figures is in" {
+  tab = open_with(dated_plan_with(gully_gravel, 2, upkeep: 2000))
+  tab.click("Black Gully on the map")
+  expect tab.texts(css(".costing li")) == [
+    "Cost a tonne Haul and roading, in the dollars of year 3 $25.56",
+    "Roading A value today, at 8% interest $69,826",
+    "Gravel Gully Track $69,826",
+  ]
+}
+
+test "a stand's roading follows its upgrade's year, and Undo" {
+  tab = open_tab("/")
+  tab.click("Gravel Saddle Track")
+  tab.click("High Saddle on the map")
+  expect costing(tab) == "$16.24 $42,000 $42,000"
+  expect tab.texts(css(".sent .figure")) == ["$250,256 Sent"]
+  tab.click(css(".share button"))
+  enter(tab, "Ready in year", "2")
+  tab.click("High Saddle on the map")
+  expect costing(tab) == "$14.72 $0" and tab.is_visible("It uses no upgrade")
+  expect totals(tab) == "$774,406 $42,000 $143,500 $959,906"
+  tab.click("Undo")
+  expect costing(tab) == "$16.24 $42,000 $42,000"
+}
+
+test "a stand that shares an upgrade says so, and its share follows its tonnes" {
+  tab = open_with(example.plantation().toggled(river_bridge))
+  tab.click("Owl Spur on the map")
+
+  // That's (121,953 + 45,291) ÷ 16,400. High Saddle takes its 18,000 t over the bridge too.
+  expect costing(tab) == "$10.20 $45,291 $45,291"
+  enter(tab, "Harvest", "2000")
+  expect tab.texts(css(".share"))
+    == ["65 t bridge on River Road Its share of $95,000, by tonnes $9,500"]
+  tab.click("High Saddle on the map")
+  expect tab.texts(css(".share .figure")) == ["$85,500"]
 }

@@ -3,7 +3,7 @@ import ./hauls { Dispatch }
 import ./money { Factor }
 import ./outcome { Outcome }
 import ./plan { Plan, UpgradeId }
-import ./units { Cents, Tonnage }
+import ./units { Cents, PlaceId, Tonnage }
 
 type Dollars = Decimal(0)
 
@@ -17,6 +17,11 @@ pub data Costing { shares: List<Share>, roading: Int, per_tonne: Cents }
 pub fn cost_all(plan: Plan, outcome: Outcome) -> List<Costing?> {
   divisions = plan.switched_on().map(id => divide(plan, outcome.dispatches, id))
   List.filled_by(outcome.dispatches.size, at => cost_one(plan, outcome.dispatches, at, divisions))
+}
+
+pub fn costing_of(plan: Plan, outcome: Outcome, stand: PlaceId) -> Costing? {
+  at = try outcome.dispatches.find_where(one => one.stand == stand)
+  cost_all(plan, outcome)[at]
 }
 
 fn cost_one(plan: Plan, dispatches: [Dispatch], at: Size, divisions: [Division]) -> Costing? {
