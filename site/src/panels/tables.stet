@@ -12,9 +12,10 @@ import ./parts { CutIn }
 pub view StandTable() {
   live columns = [
     column("name", "Stand"),
-    column("truck", "Truck", width: 78),
-    column("loads", "Loads", width: 74),
-    column("cost", "Cost", width: 92),
+    column("truck", "Truck", width: 62),
+    column("loads", "Loads", width: 60),
+    column("cost", "Cost", width: 80),
+    column("per_tonne", "Cost a tonne", width: 72),
   ]
   live rows = report.stand_rows(document.plan, document.costs)
   live table = data_table.table(@rows, row => "{row.id}", @columns, is_paged: false)
@@ -24,7 +25,7 @@ pub view StandTable() {
     label="Haul for each stand"
     empty="There are no stands on the map yet."
     cards={false}
-    class="results"
+    class="results stands"
   >
     view cell(row, field) {
       match field {
@@ -41,13 +42,15 @@ pub view StandTable() {
           <b class="danger">"No route"</b>
         }
         "loads" => "{row.loads.with_commas()}"
-        else => if row.cost is some(cost) { "{dollars(cost)}" } else { "–" }
+        "cost" => if row.cost is some(cost) { "{dollars(cost)}" } else { "–" }
+        else => if row.per_tonne is some(cost) { "{words.cents(cost)}" } else { "–" }
       }
     }
   </data_table.Table>
   <p class="footnote">
     "Each stand gets the truck and route that cost least. Its loads are rounded up."
-    if document.plan.interest != 0 { " Its cost is as paid in its year." }
+    " Its cost is for the haul, and its cost a tonne adds its share of the upgrades that it uses."
+    if document.plan.interest != 0 { " Both are in the dollars of its year." }
   </p>
 }
 

@@ -1,21 +1,52 @@
-import test_tabs { css, open_tab, role }
+import test_tabs { BrowserTab, css, open_tab, role }
 import ../reading { enter, example_totals, open_with, totals }
-import ../rules/fixtures { dated_plan }
+import ../rules/fixtures { dated_plan, dated_plan_with, gully_gravel }
 
 with test_tabs
 
-test "the table of stands has each one's truck, distance, loads and cost" {
+test "the table of stands has each one's truck, distance, loads, cost and cost a tonne" {
   tab = open_tab("/")
   tab.click(role(:tab, "Stands"))
   expect tab.texts(css("tbody tr:has(button)")) == [
-    "High Saddle 18,000 t · dry Semi 56 km 643 $264,916",
-    "Cloud Ridge 14,500 t · rains Semi 55 km 518 $198,290",
-    "Owl Spur 16,400 t · dry Rigid 26.5 km 1,172 $193,614",
-    "Black Gully 4,100 t · rains No route 0 –",
-    "Fern Hollow 9,200 t · dry Semi 19 km 329 $66,787",
-    "Long Flat 8,800 t · rains B-double 18.5 km 210 $50,799",
+    "High Saddle 18,000 t · dry Semi 56 km 643 $264,916 $14.72",
+    "Cloud Ridge 14,500 t · rains Semi 55 km 518 $198,290 $13.68",
+    "Owl Spur 16,400 t · dry Rigid 26.5 km 1,172 $193,614 $11.81",
+    "Black Gully 4,100 t · rains No route 0 – –",
+    "Fern Hollow 9,200 t · dry Semi 19 km 329 $66,787 $7.26",
+    "Long Flat 8,800 t · rains B-double 18.5 km 210 $50,799 $5.77",
   ]
   expect not tab.overflows_horizontally(css(".results"))
+}
+
+fn costs_a_tonne(tab: BrowserTab) -> Text {
+  tab.texts(css("tbody tr:has(button) td:last-child")).join(" ")
+}
+
+test "the stands sort by their cost a tonne, which follows a switch and Undo" {
+  tab = open_tab("/")
+  tab.click("Gravel Gully Track")
+  tab.click(role(:tab, "Stands"))
+  tab.click("Cost a tonne")
+  expect costs_a_tonne(tab) == "$5.77 $7.26 $11.81 $13.68 $14.72 $21.06"
+  tab.click("Cost a tonne")
+  expect tab.texts(css("tbody button"))
+    == ["Black Gully", "High Saddle", "Cloud Ridge", "Owl Spur", "Fern Hollow", "Long Flat"]
+
+  // A stand that has no figure goes last.
+  tab.click("Undo")
+  expect costs_a_tonne(tab) == "$14.72 $13.68 $11.81 $7.26 $5.77 –"
+}
+
+test "the table of stands fits a phone with nothing cut short, even with years" {
+  set_time_limit(120s)
+  tab = open_with(dated_plan_with(gully_gravel, 2, upkeep: 2000))
+  tab.resize(390, 800)
+  tab.click(role(:tab, "Stands"))
+  expect costs_a_tonne(tab) == "$14.72 $13.68 $11.81 $25.56 $7.26 $5.77"
+  for heading in ["Truck", "Loads", "Cost", "Cost a tonne"] {
+    tab.click(heading)
+    expect not tab.overflows_horizontally(css("html, aside, .results, td, th span"))
+  }
 }
 
 test "the table of roads begins with the busiest, and splits the loads by season" {
@@ -84,5 +115,5 @@ test "once any year isn't 1, every stand shows its own" {
   dated = open_with(dated_plan())
   dated.click(role(:tab, "Stands"))
   expect dated.texts(css("tbody tr:has(button)"))[0]
-    == "High Saddle 18,000 t · dry · year 9 Semi 56 km 643 $264,916"
+    == "High Saddle 18,000 t · dry · year 9 Semi 56 km 643 $264,916 $14.72"
 }
