@@ -21,7 +21,9 @@ pub view HaulReport(dispatch: Dispatch) {
       "No truck can get these logs to a mill, so {dollars(loss(dispatch, @plan.timber_value))} of timber is lost."
     </p>
   }
-  if @costing is some(costing) { <StandCost costing={costing} year={dispatch.harvest.year}/> }
+  if @costing is some(costing) {
+    <StandCost costing={costing} year={dispatch.harvest.year}/>
+  }
   <h3>
     "Each truck at its cheapest"
     if @plan.interest != 0 { ", as paid in year {dispatch.harvest.year}" }

@@ -54,6 +54,10 @@ pub fn stand_rows(plan: Plan, outcome: Outcome) -> List<StandRow> {
       }
   }
 
+  claim every i, costing in roading.cost_all(plan, outcome) {
+    result[i].roading == costing?.roading and result[i].per_tonne == costing?.per_tonne
+  }
+
   costings = roading.cost_all(plan, outcome)
   List.filled_by(costings.size, at => stand_row(plan, outcome.dispatches[at], costings[at]))
 }
