@@ -80,6 +80,11 @@ test "the largest entries give exact figures" {
   expect totals(tab) == "$12,000,987,989,000 $0 $0 $12,000,987,989,000"
   expect loads(tab) == "999,999 999,999 999,999 999,999 999,999 999,999"
   expect becomes_true(5s, () => tab.is_visible("Cut the total by $1,996,998,002,000"))
+
+  // That's (10,002,989,987,000 + 1,000,000,000) ÷ 999,999.
+  tab.click("Use this mix")
+  tab.press_in("Stand 1 on the map", "enter")
+  expect tab.texts(css(".costing b.figure")) == ["$10,003,999.99", "$1,000,000,000"]
 }
 
 test "a harvest that's being typed isn't lost when a tablet is turned" {

@@ -2,6 +2,7 @@ import test_tabs { BrowserTab, becomes_true, css, open_tab }
 import ../reading { enter, example_totals, open_with, totals }
 import ../rules/example
 import ../rules/fixtures { dated_plan_with, gully_gravel, river_bridge }
+import ../rules/formats
 import ../rules/roads { Upgrade }
 
 with test_tabs
@@ -201,4 +202,14 @@ test "a stand that shares an upgrade says so, and its share follows its tonnes" 
     == ["65 t bridge on River Road Its share of $95,000, by tonnes $9,500"]
   tab.click("High Saddle on the map")
   expect tab.texts(css(".share .figure")) == ["$85,500"]
+}
+
+test "a stand's open panel follows another tab that withdraws its upgrade" {
+  var plan = example.plantation().toggled(river_bridge)
+  tab = open_with(plan)
+  tab.click("Owl Spur on the map")
+  expect costing(tab) == "$10.20 $45,291 $45,291"
+  plan.roads[river_bridge.road].upgrades = []
+  tab.store(:unsent, "timber-haul-plan", formats.write_plan(plan))
+  expect costing(tab) == "$11.81 $0"
 }
