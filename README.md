@@ -34,6 +34,9 @@ It opens on an invented plantation. Its trucks and prices are invented too, so p
 - **Pick a stand** to set its tonnes, year, season and mill. It shows what each truck would cost, or
   what stops it. **Pick a road** to set its length, surface and bridge, and to propose upgrades. Each
   has a price, a yearly upkeep and a year when it's ready.
+- **Cost a tonne** counts a stand's haul and its roading, which is its share of the upgrades that it
+  uses. The stand's panel has both figures and lists those upgrades. **Stands** can be sorted by cost
+  a tonne, with any stand that has none last. The spreadsheet has both.
 - **Years** has the interest rate, from 0 to 25%, and a row for each year with a harvest or a payment.
 - **Draw** with the tools over the map. A place that's put on a road splits it. Drag to move or pan,
   and scroll or pinch to zoom. Tab brings each mark into view, at the same zoom. **New** has a blank
@@ -116,6 +119,15 @@ with all 50 upgrades on.
 - On any plan, no other setting of the switches in the small valleys that were found has a lower
   total, with the rest as offered. That they're all found, and that the limit is 12, is only tested.
 
+**Roading and cost a tonne,** in the stand's panel and the rows behind the table and the spreadsheet:
+
+- A stand has a share of each upgrade that it uses, and of no other. Its roading is their sum.
+- The stands' roading adds up exactly to the cost of the upgrades that are used, each counted once.
+- No share is below zero, and each is less than a dollar from the stand's exact part by tonnes. Who
+  gets an odd dollar is only tested.
+- Cost a tonne is its formula's exact value to the nearest cent, with halves rounded up.
+- A stand has both figures unless it's stranded or has 0 t, and then it has neither.
+
 **Edits.** A plan is *sound* if each road joins two different places on the map, no two roads join
 the same pair, each stand's chosen mill is a mill, and there's at least one truck.
 
@@ -166,7 +178,8 @@ the same pair, each stand's chosen mill is a mill, and there's at least one truc
 - All that the page shows, and that its advice keeps up with the plan. Page tests read its figures,
   tables and map back, and compare them with expected answers.
 
-The stands' costs are also compared with a slow model that tries every route.
+The stands' costs are also compared with a slow model that tries every route, and their roading with
+one that hands out the odd dollars one at a time.
 
 ## Settled by the owner
 
@@ -205,13 +218,14 @@ The owner may want to change any of these.
 
 - **One upgrade's saving** is worked out with the other switches as they stand, so the savings in the
   list don't add up. It counts no harvest that isn't on the map.
-- **An upgrade that no stand uses** is in the totals and in nobody's roading.
+- **An upgrade that no stand uses** is in the totals and in nobody's roading. The stands that the
+  Upgrades list names are those whose haul or loss it changes, which may not be those that use it.
 - **A payment of $0** gives its year no row. A stand of 0 t is still a harvest, so it has a row and
   can be the last.
 - **A truck that has to go round** also says when an upgrade is ready, if the finished roads would
   give it a cheaper way.
 - **Splitting a road** may move the total by a few dollars when there's interest, since each part's
-  payments are rounded by themselves.
+  payments are rounded by themselves. A stand's share of each part is rounded by itself too.
 - **The spreadsheet** says that its figures are values today in a note beside their headings.
 - **A bridge holds exactly its limit.**
 - **A stand has one truck size and one route.** Each load pays for its handling, and for the drive
