@@ -84,45 +84,54 @@ with all 50 upgrades on.
 
 ### Proved
 
-**Hauls and costs,** for every plan, of what `Outcome.of` returns:
+These hold for every plan. They're about the figures that are worked out. That the page and the
+spreadsheet show those figures rightly is only tested.
+
+**Trucks and routes:**
 
 - No loaded truck is sent over a bridge that's too weak for the truck and a full load together, over
   a dirt road in the rains, or over a proposed road that's switched off. None relies on a road,
   surface or bridge before the year when it's ready.
 - Loads are whole numbers, rounded up. They carry the whole harvest, and one fewer wouldn't.
-- Each upgrade that's switched on is charged exactly once, however many stands use it. That's its
-  price in its own year, and its upkeep from then through the last harvest.
-- Every stand is dealt with once. Its route is unbroken, has no loop, and ends at a mill, which is
-  the one that was chosen if there is one.
+- Every stand is either hauled or stranded, and is counted once. A route is unbroken, has no loop, and
+  ends at a mill. If the stand is bound for one mill, it ends at that one.
 - No other truck and legal route in its year would cost a stand less. It's stranded only if it has
-  none at all. The route search always ends.
+  none at all. The search for a route always ends.
 - A road's count is the number of times that a loaded truck crosses it, in either season or both, and
-  in one year or all. The rows behind the tables and the spreadsheet have the counts for all years,
-  each road's length and finished bridge limit, and each stand's name, year, truck, loads and cost.
-- The haul cost is the sum of the stands' costs. The timber lost is what the stranded stands are
-  worth, each to the nearest dollar. The total is those two and the upgrades that are on. Each
-  payment is multiplied by its year's factor and rounded by itself.
-- No factor is above 1, and with no interest, or in year 1, a sum's value today is that sum. The other
-  factors' digits are only tested.
+  in one year or all.
+- The tables and the spreadsheet are given each stand's own name, tonnes, year, truck, loads and cost.
+  They're given each road's length, finished bridge limit and counts for all years.
+
+**Totals:**
+
+- The total is the haul cost, the timber lost and the upgrades that are on. The haul cost is the sum
+  of the stands' costs. The timber lost is what the stranded stands are worth, each to the nearest
+  dollar.
+- The total has each upgrade that's on exactly once, however many stands use it. That's its price in
+  its own year, and its upkeep from then through the last harvest.
+- Each payment is multiplied by its year's interest factor, and rounded by itself, to give its value
+  today. That's never more than the payment. In year 1, or with no interest, it's the same.
 - The Years table's values today add up exactly to the total, and no year is listed twice.
 
 **Upgrades:**
 
 - A switch changes nothing in the plan but itself.
-- Each upgrade is appraised once. What it saves is the fall in haul cost and timber lost, and what it
+- Each upgrade is listed once. What it saves is the fall in haul cost and timber lost, and what it
   gains or loses is exactly the difference that it makes to the total.
-- If it's said to be repaid, then it gains, and that's the first year from its own on from which its
-  gain so far never falls below zero. That every upgrade that gains has such a year is only tested.
+- Only an upgrade that gains is said to be repaid. The year given is the first, once it's ready, from
+  which its gain so far never falls below zero. That every upgrade that gains is given a year is only
+  tested.
 - Using the best mix gives the total that it promises, which is never more than building nothing.
 - Whenever the search says that its mix is the best, no setting of the switches has a lower total.
-  That the page's heading follows it is only tested.
-- On any plan, no other setting of the switches in the small valleys that were found has a lower
-  total, with the rest as offered. That they're all found, and that the limit is 12, is only tested.
+- Even when it doesn't say so, changing only the switches in the small valleys that it found can't
+  lower the total. That it finds them all, and that small means 12 upgrades, is only tested.
 
-**Roading and cost a tonne,** in the stand's panel and the rows behind the table and the spreadsheet:
+**Roading and cost a tonne:**
 
-- A stand has a share of each upgrade that it uses, and of no other. Its roading is their sum.
-- The stands' roading adds up exactly to the cost of the upgrades that are used, each counted once.
+- A stand has a share of each upgrade that it uses, and of no other. Its roading is the sum of its
+  shares.
+- The stands' roading adds up exactly to the cost of the upgrades that are used. That none of those is
+  counted twice in it is only tested.
 - No share is below zero, and each is less than a dollar from the stand's exact part by tonnes. Who
   gets an odd dollar is only tested.
 - Cost a tonne is its formula's exact value to the nearest cent, with halves rounded up.
@@ -137,18 +146,23 @@ the same pair, each stand's chosen mill is a mill, and there's at least one truc
 - A new road is refused only if it would make the plan unsound.
 - Removing a place removes its roads and frees the stands that were bound for it. It changes no other
   road or place.
-- Taking a bridge away drops its upgrades, and doesn't open a road that's unbuilt or closed.
+- Taking a bridge away drops any proposal to strengthen it, and doesn't open a road that's unbuilt or
+  closed.
 - Splitting a road keeps its length, surface and bridge, and the total price and upkeep of its
   upgrades. The parts lead to the road's two ends, and both need any building or resurfacing that it
   did, in the same year.
 
 ### Where the proofs stop
 
-- They're about calls that return, and don't rule out a panic, such as a sum that overflows. A page
-  test tries entries near their limits. That the search for the best mix ends is only tested.
-- They take the plan as it's entered, and stop at the figures that the views are given.
-- Those of the best mix assume Stet's models of maps and of pages. What they say of valleys also
-  assumes that no setting of the switches overflows.
+- With interest, every figure that uses a factor after year 1 relies on that factor's digits, which
+  are only tested.
+- They say that an answer is right, and not that there will be one. The page could still hang, or stop
+  at a sum that's too large to hold. A page test tries entries near their limits. That the search for
+  the best mix ends is only tested.
+- They start from the plan as it's stored. That a click or an entry makes the edit that was meant is
+  only tested.
+- Those of the best mix trust Stet's own account of how its lookup tables and pages behave. What they
+  say of valleys also assumes that no setting of the switches gives a total that's too large to hold.
 
 ### Checked as it runs
 
@@ -175,8 +189,9 @@ the same pair, each stand's chosen mill is a mill, and there's at least one truc
 - Undo, saving, and writing files that read back the same. That a killed browser keeps the latest
   edits has only been tried by hand.
 - That labels are legible and apart. Their widths are estimated, so an unusual font may touch.
-- All that the page shows, and that its advice keeps up with the plan. Page tests read its figures,
-  tables and map back, and compare them with expected answers.
+- All that the page and the spreadsheet show, including whether the mix is called the best, and that
+  the advice keeps up with the plan. Tests read the figures, tables and map back, and compare them with
+  expected answers.
 
 The stands' costs are also compared with a slow model that tries every route, and their roading with
 one that hands out the odd dollars one at a time.
