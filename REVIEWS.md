@@ -69,3 +69,57 @@ One sentence said more than its claims: that the stands' roading counts each upg
 copy, I had `Plan.switched_on` list every upgrade twice, which doubles each stand's roading. All 188
 claims were still proved, though 9 of the 14 roading tests failed. The program itself is right, and so
 is the same sentence about the total.
+
+## 2027-01-08, second review, of c1388e0
+
+I looked where the first review didn't, and found two more bugs. The code hasn't changed since, so its
+four are still open. I didn't check again what's called proved.
+
+### What I tried
+
+All of it was on the built page in Chromium. Apart from what's listed below, nothing went wrong.
+
+- **Drawing:** roads that cross, a place dragged onto a road or out of the frame, and a mill deleted
+  and replaced while stands were bound for it.
+- **Touch,** emulated at 390 pixels: drawing, pinching from a stand, and 120 narrow and wide taps on
+  roads beside their switches.
+- **Saved work:** a browser killed just after an edit, a frozen tab, Back after another tab's edit,
+  another tab's edit during "Replace your plan?", storage that's full or blocked, and 205 edits to undo.
+- **Estates of valleys,** where the first review had grids, with up to 250 stands and 250 upgrades.
+- Numbers in six more locales, files with negative and huge ids, and names such as 007 in the
+  spreadsheet.
+- A half-typed entry followed by Download, Delete, Undo or a switch, and a year on the map that an
+  edit takes away.
+
+### Bugs, worst first
+
+1. **A junction that's put where two roads cross joins only one of them, with no warning.** In the
+   example, draw a road from Black Gully to Long Flat. With the Junction tool, click where it crosses
+   River Road.
+   - Right: both roads are split, since "a place that's put on a road splits it", or else the page
+     says that one wasn't. With both split, Black Gully turns there for Kestrel Sawmill, and the total
+     is $775,565.
+   - Seen: the map shows a crossroads, but only River Road is split. Black Gully's trucks drive
+     straight through the junction and on to Alder Pulp Mill. The total stays at $815,149, which is
+     $39,584 too much. A second click there only picks the junction. With a road from Owl Spur to Long
+     Flat instead, it's River Road that's left out.
+2. **The best mix of a dated estate takes four minutes, where 15 seconds would do.** Take the example's
+   trucks and timber, at 7%. Join two mills by a sealed road with ten junctions on it. From each
+   junction, run a chain of 12 dirt roads of 2 to 9 km, each with a stand at its end and a proposal for
+   gravel at $10,000 to $50,000. Give the 120 stands 2,000 to 11,000 t, either season, and years from 1
+   to 10. Make each gravel ready by its own stand's year.
+   - Right: seconds. README.md says that ten valleys of 12 took five, and that dates slow it, but gives
+     dated times only for grids. When I opened the same plan ten times, with one valley in each, the
+     page took 15 seconds in all. Their savings added up to exactly the whole plan's, $3,580,993.
+   - Seen: "Searching…" for 231 seconds, with no sign of progress. Renaming a truck then threw the
+     answer away and began again. A plan of that shape with no dates took 33 seconds, and a dated one
+     with five valleys took 25.
+
+### For the owner to decide
+
+- **A place that's dragged onto a road doesn't join it.** A new stand that's dragged onto Valley
+  Highway still has no route. README.md doesn't say whether dragging counts as putting it there.
+- **A stand that's added while the map shows year 5 is cut in year 1,** so its loads aren't on that
+  map.
+- **Spare zeros are refused.** A length of 12.50 and a price of 95000.00 each get the field's message,
+  though both are values that it could hold.
