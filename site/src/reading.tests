@@ -1,6 +1,7 @@
 // Helpers for the page tests, which read figures back and fill in fields.
 import test_tabs { BrowserTab, css, open_tab }
 import ./rules/formats
+import ./rules/places { Spot }
 import ./rules/plan { Plan }
 
 pub fn open_with(plan: Plan) -> BrowserTab {
@@ -8,6 +9,11 @@ pub fn open_with(plan: Plan) -> BrowserTab {
   tab.store(:unsent, "timber-haul-plan", formats.write_plan(plan))
   tab.reload()
   tab
+}
+
+pub fn saved_plan(tab: BrowserTab) -> Plan {
+  text = tab.stored(:unsent, "timber-haul-plan") else panic("nothing has been saved")
+  formats.read_plan(text) else panic("the saved plan can't be read")
 }
 
 // The haul cost, the upgrades, the timber lost and the total.
@@ -36,4 +42,17 @@ pub fn click_at(tab: BrowserTab, x: F64, y: F64) {
   tab.point_at(the_map, x, y)
   tab.pointer_down()
   tab.pointer_up()
+}
+
+// Where a spot of the plan is drawn, in pixels from the map's corner.
+pub fn pixel_of(tab: BrowserTab, spot: Spot) -> (F64, F64) {
+  transform = tab.attribute(css("#map > g"), "transform") else panic("the map is placed")
+  numbers = transform.replace("(", " ").replace(")", " ").split(' ').list()
+    .filter_map(word => word.to_float())
+  (numbers[0] + F64(spot.x) * numbers[2], numbers[1] + F64(spot.y) * numbers[2])
+}
+
+pub fn click_spot(tab: BrowserTab, spot: Spot) {
+  (x, y) = pixel_of(tab, spot)
+  click_at(tab, x, y)
 }

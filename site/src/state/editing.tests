@@ -1,10 +1,12 @@
-import test_tabs { css, open_tab }
+import test_tabs { BrowserTab, css, open_tab }
 import ../map/geometry { Curve, Point }
-import ../reading { click_at, enter, example_totals, middle_of, open_with, the_map, totals }
+import ../reading {
+  click_at, click_spot, enter, example_totals, middle_of, open_with, saved_plan, the_map, totals,
+}
 import ../rules/fixtures { connect, empty_plan }
 import ../rules/places { Spot }
 import ../rules/plan { Plan }
-import ../rules/units { RoadId }
+import ../rules/units { PlaceId, RoadId }
 
 with test_tabs
 
@@ -176,4 +178,70 @@ test "no key puts a place of any kind on top of another" {
   for middle in middles {
     expect middles.count(other => other.distance_to(middle) < 12.0) == 1
   }
+}
+
+// The example, with a new road from Black Gully to Long Flat, which crosses River Road.
+fn open_with_a_crossing() -> BrowserTab {
+  tab = open_tab("/")
+  tab.click("Road")
+  for name in ["Black Gully", "Long Flat"] { tab.click("{name} on the map") }
+  expect tab.value("Length") == "21.2" and totals(tab).ends_with("$815,149")
+  tab
+}
+
+fn put_junction_on_the_crossing(tab: BrowserTab) {
+  tab.click("Junction")
+  click_spot(tab, Spot { x: 671, y: 400 })
+}
+
+test "a junction on a crossing joins both roads, as one step to undo" {
+  tab = open_with_a_crossing()
+  before = saved_plan(tab)
+  put_junction_on_the_crossing(tab)
+  expect totals(tab).ends_with("$775,565")
+
+  plan = saved_plan(tab)
+  parts = plan.roads.values()
+    .filter(road => road.from == PlaceId(13) or road.to == PlaceId(13))
+    .map(road => {
+      end = plan.places[if road.from == PlaceId(13) { road.to } else { road.from }]
+      "{end.name} {road.length}{if road.bridge is none { "" } else { " bridged" }}"
+    })
+
+  expect parts.sorted()
+    == ["Black Gully 11.3", "Long Flat 9.9", "Quarry 3.1", "Three Ways 5.9 bridged"]
+
+  tab.press_in("Black Gully on the map", "enter")
+  expect tab.texts(css(".sent")) == ["B-double 63 t loaded 98 loads · 21.4 km $26,468 Sent"]
+  expect tab.is_visible("Route to Kestrel Sawmill")
+  tab.click("Undo")
+  expect saved_plan(tab) == before and totals(tab).ends_with("$815,149")
+}
+
+test "an upgrade on a road that's split at a crossing is charged once" {
+  tab = open_with_a_crossing()
+  tab.click("Seal")
+  enter(tab, "Price", "100000")
+  tab.click("Seal Road 1")
+  expect totals(tab).ends_with("$910,578")
+  put_junction_on_the_crossing(tab)
+  expect totals(tab) == "$755,971 $100,000 $0 $855,971"
+}
+
+test "of two roads that leave a place side by side, one is split and the other is named" {
+  var plan = empty_plan()
+  mill = plan.add_place(:mill, Spot { x: 0, y: 0 })
+  for y in [40, -50] {
+    connect(edit plan, mill, plan.add_place(:junction, Spot { x: 600, y }), 10)
+  }
+
+  tab = open_with(plan)
+  tab.click("Junction")
+  click_spot(tab, Spot { x: 151, y: -3 })
+  expect tab.is_visible("Road 2 isn't joined to Junction 3. That would make two roads to Mill 1.")
+  after = saved_plan(tab)
+  expect after.neighbors(PlaceId(4)) == [PlaceId(2), mill]
+  expect after.roads[RoadId(2)] == plan.roads[RoadId(2)]
+  tab.reload()
+  expect saved_plan(tab) == after and tab.count(css(".road")) == 3
 }
