@@ -1,12 +1,16 @@
+import random
 import test_tabs { BrowserTab, css, open_tab }
 import ../map/geometry { Curve, Point }
 import ../reading {
-  click_at, click_spot, enter, example_totals, middle_of, open_with, saved_plan, the_map, totals,
+  click_at, click_spot, enter, example_totals, middle_of, open_with, pixel_of, saved_plan, the_map,
+  totals,
 }
 import ../rules/fixtures { connect, empty_plan }
+import ../rules/formats
 import ../rules/places { Spot }
 import ../rules/plan { Plan }
-import ../rules/units { PlaceId, RoadId }
+import ../rules/roads { Upgrade }
+import ../rules/units { PlaceId, RoadId, Tenths, Weight }
 
 with test_tabs
 
@@ -244,4 +248,100 @@ test "of two roads that leave a place side by side, one is split and the other i
   expect after.roads[RoadId(2)] == plan.roads[RoadId(2)]
   tab.reload()
   expect saved_plan(tab) == after and tab.count(css(".road")) == 3
+}
+
+// Places in a ring, with roads across it that pass near its middle. Many share an end, and some are
+// too short to divide.
+fn tangle(edit dice: random.Rng) -> Plan {
+  var plan = empty_plan()
+  for (x, y) in [(130, -15), (130, 25), (20, 130), (-130, 15), (-130, -25), (-20, -130)] {
+    _ = plan.add_place(:mill, Spot { x: x + dice.below(9), y: y + dice.below(9) })
+  }
+
+  for (from, to) in dice.sample([(1, 4), (1, 5), (2, 4), (5, 2), (3, 6), (6, 2), (3, 1)], 5) {
+    upgrades = [
+      Upgrade { work: :build, price: dice.below(9999), upkeep: dice.below(99), is_on: true },
+      Upgrade { work: :strengthen(60), price: dice.below(9999) },
+    ]
+    length = Tenths.units([1, 2, 77, 1003][dice.below(4)])
+    bridge: Weight? = if dice.below(2) == 0 { 20 } else { none }
+    connect(edit plan, PlaceId(from), PlaceId(to), length, bridge: bridge, upgrades: upgrades)
+  }
+
+  plan
+}
+
+// The kilometers, the bridges, the prices and the upkeep.
+fn inventory(plan: Plan) -> (Tenths, Int, Int, Int) {
+  all = plan.roads.values()
+  upgrades = all.flat_map(road => road.upgrades)
+  (
+    all.sum(road => road.length),
+    all.count(road => road.bridge is not none),
+    upgrades.sum(one => one.price),
+    upgrades.sum(one => one.upkeep),
+  )
+}
+
+// This walks the road as a truck is drawn to.
+fn gap_between(plan: Plan, id: RoadId, spot: Spot) -> F64 {
+  road = plan.roads[id]
+  curve = Curve(id, Point.at(plan.places[road.from].spot), Point.at(plan.places[road.to].spot))
+  var least = curve.span()
+  for step in 0..=1000 {
+    (point, _) = geometry.travel([curve], curve.span() * F64(step) / 1000.0)
+    least = min(least, point.distance_to(Point.at(spot)))
+  }
+
+  least
+}
+
+test "however a place is put on the map, each road that it's on is joined or named, and no other" {
+  set_time_limit(5m)
+  way = each("click", "tap", "key on the map", "key on a road")
+  var dice = random.new(u64(way.size)), most_joined = 0, named = 0
+  tab = open_with(tangle(edit dice))
+  tab.set_frame_rate(1)
+  for round in 0..15 {
+    before = tangle(edit dice)
+    tab.store(:unsent, "timber-haul-plan", formats.write_plan(before))
+    tab.click(["Stand", "Junction", "Mill"][round % 3])
+    (x, y) = pixel_of(tab, Spot { x: dice.below(61) - 30, y: dice.below(61) - 30 })
+    match way {
+      "click" => click_at(tab, x, y)
+      "tap" => {
+        tab.finger_down(the_map, x, y)
+        tab.finger_up()
+      }
+      "key on the map" => tab.press_in(the_map, "enter")
+      else => tab.press_in("Road 1 on the map", "enter")
+    }
+
+    // A switch may have been in the way.
+    after = saved_plan(tab)
+    new = after.places.get(PlaceId(7)) else continue
+    var joined = 0
+    for id, road in before.roads {
+      is_joined = after.roads[id] != road
+      is_named = tab.has_text(css("body"), "{road.name} isn't joined to {new.name}.")
+      ends = [road.from, road.to].count(end => after.neighbors(PlaceId(7)).has(end))
+      gap = gap_between(before, id, new.spot)
+      if gap < 15.5 { expect is_joined != is_named }
+      if gap > 16.5 { expect not is_joined and not is_named }
+      if is_joined {
+        expect ends == 2 and after.road_between(road.from, road.to) is none
+      }
+
+      if is_named { expect road.length == 0.1 or ends > 0 }
+      (joined, named) = (joined + Int(is_joined), named + Int(is_named))
+    }
+
+    expect after.roads.size == before.roads.size + joined and inventory(after) == inventory(before)
+    most_joined = max(most_joined, joined)
+    while tab.is_visible("Dismiss") { tab.click("Dismiss") }
+    tab.click("Undo")
+    expect saved_plan(tab) == before
+  }
+
+  expect most_joined >= 2 and named > 0
 }
