@@ -38,9 +38,15 @@ It opens on an invented plantation. Its trucks and prices are invented too, so p
   uses. The stand's panel has both figures and lists those upgrades. **Stands** can be sorted by cost
   a tonne, with any stand that has none last. The spreadsheet has both.
 - **Years** has the interest rate, from 0 to 25%, and a row for each year with a harvest or a payment.
-- **Draw** with the tools over the map. A place that's put on a road splits it. Drag to move or pan,
-  and scroll or pinch to zoom. Tab brings each mark into view, at the same zoom. **New** has a blank
-  map.
+- **Draw** with the tools over the map. Drag to move or pan, and scroll or pinch to zoom. Tab brings
+  each mark into view, at the same zoom. **New** has a blank map.
+- **A new place splits every road that it's on,** as one step to undo. It's *on* a road if its middle
+  is within 16 of the map's units (0.64 km as drawn) of the road's line, at any zoom. That's a little
+  wider than the strip that lights up under the pointer, and the road's labels don't count. Roads that
+  only cross stay apart, and moving a place joins nothing.
+- **A road that can't be split** is named, and the page says that it isn't joined. That's one of 0.1
+  km, or one that shares an end with a nearer road that was split, since two places have only one road
+  between them.
 - **Undo** and **Redo** show the whole plan when they take back or repeat a New or an Open. At any
   other step they leave the view alone.
 - **Dry** and **Rains** show one season's loads and closures on the map. Once any year isn't 1, stands
@@ -140,7 +146,7 @@ spreadsheet show those figures rightly is only tested.
 **Edits.** A plan is *sound* if each road joins two different places on the map, no two roads join
 the same pair, each stand's chosen mill is a mill, and there's at least one truck.
 
-- Adding or removing a place or a road, splitting a road at a new place, and setting switches all
+- Adding or removing a place or a road, splitting a road, and setting switches all
   keep a plan sound, provided that a new stand is bound for a real mill or for none. An unsound file
   isn't opened.
 - A new road is refused only if it would make the plan unsound.
@@ -148,6 +154,8 @@ the same pair, each stand's chosen mill is a mill, and there's at least one truc
   road or place.
 - Taking a bridge away drops any proposal to strengthen it, and doesn't open a road that's unbuilt or
   closed.
+- A split is refused only if the road is 0.1 km long, or one of its ends already has a road to the
+  place. A refusal changes nothing.
 - Splitting a road keeps its length, surface and bridge, and the total price and upkeep of its
   upgrades. The parts lead to the road's two ends, and both need any building or resurfacing that it
   did, in the same year.
@@ -184,6 +192,7 @@ the same pair, each stand's chosen mill is a mill, and there's at least one truc
 - Which years have a row, and each row's own figures. A slow model writes down every payment.
 - That a plan from before there were years opens with the figures that it had.
 - The rest of each row, such as a route's distance and its mill's name.
+- Which roads a new place is on, and that each of them is split or named.
 - That splitting a road leaves the haul cost as it was, and the bridge on the side where it was drawn.
 - The upgrades that a road's panel offers.
 - Undo, saving, and writing files that read back the same. That a killed browser keeps the latest

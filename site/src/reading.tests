@@ -47,7 +47,11 @@ pub fn click_at(tab: BrowserTab, x: F64, y: F64) {
 // Where a spot of the plan is drawn, in pixels from the map's corner.
 pub fn pixel_of(tab: BrowserTab, spot: Spot) -> (F64, F64) {
   transform = tab.attribute(css("#map > g"), "transform") else panic("the map is placed")
-  numbers = transform.replace("(", " ").replace(")", " ").split(' ').list()
+  numbers = transform
+    .replace("(", " ")
+    .replace(")", " ")
+    .split(' ')
+    .list()
     .filter_map(word => word.to_float())
   (numbers[0] + F64(spot.x) * numbers[2], numbers[1] + F64(spot.y) * numbers[2])
 }

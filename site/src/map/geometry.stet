@@ -68,6 +68,15 @@ pub fn Curve.has_bridge_before(self, point: Point) -> Bool {
 
 pub fn Curve.span(self) -> F64 { @start.distance_to(@end) }
 
+// How far a point is from the road. It's measured square to the line between the road's ends, and
+// the bend is so slight that this is less than 2% too much.
+pub fn Curve.distance_to(self, point: Point) -> F64 {
+  (dx, dy) = (@end.x - @start.x, @end.y - @start.y)
+  along = ((point.x - @start.x) * dx + (point.y - @start.y) * dy) / max(dx * dx + dy * dy, 1.0)
+  share = along.clamp(0.0, 1.0)
+  @start.toward(@control, share).toward(@control.toward(@end, share), share).distance_to(point)
+}
+
 // The point that's about this far along some curves, and the heading there in degrees.
 pub fn travel(way: [Curve], distance: F64) -> (Point, F64) {
   var left = distance

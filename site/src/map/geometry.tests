@@ -26,3 +26,18 @@ test "however far apart its places are, the whole plan fits on a phone" (spots: 
     expect 0.0 < placed.y + point.y * placed.scale < 340.0
   }
 }
+
+test "a road's distance is from its nearest part, wherever its ends are" (
+  from: Spot,
+  to: Spot,
+  share: u8,
+  degrees: u8,
+) {
+  curve = Curve(RoadId(1), Point.at(from), Point.at(to))
+  (on_it, _) = travel([curve], curve.span() * F64(share) / 255.0)
+  angle = (2.0 * F64(degrees)).to_radians()
+  expect curve.distance_to(on_it) < 0.01
+  expect curve.distance_to(on_it.moved(15.0 * angle.cos(), 15.0 * angle.sin())) < 15.3
+  expect curve.distance_to(curve.beside(0.0, 17.0)) > 16.9
+  expect curve.distance_to(curve.beside(curve.span() / 2.0 + 17.0, 0.0)) > 16.9
+}

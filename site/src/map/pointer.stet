@@ -17,6 +17,9 @@ var under_press = Target.ground
 // What the current gesture began on.
 var held = Target.ground
 
+// A finger's click comes after it lifts, when a new place may have brought a switch under it.
+var last_pressed = Target.ground
+
 // A place that's being dragged. The plan changes only when it's let go, so that's one step to undo.
 var dragged: (PlaceId, Point)? = none
 
@@ -38,8 +41,13 @@ pub fn curve_of(id: RoadId) -> Curve {
 pub fn note_press_on(item: Item) { @under_press = :item(item) }
 pub fn note_press_on_switch() { @under_press = :switch }
 
+// A click with no count wasn't made by a pointer.
+pub fn is_meant_for_switch(click: PointerEvent) -> Bool {
+  click.click_count == 0 or @last_pressed is :switch
+}
+
 pub fn press(event: PointerEvent) {
-  target = replace(edit @under_press, :ground)
+  @last_pressed = replace(edit @under_press, :ground)
   if event.button != 0 { return }
 
   // A finger doesn't take the focus by itself, and a field keeps its entry only when it's left.
@@ -47,7 +55,7 @@ pub fn press(event: PointerEvent) {
   @cursor = camera.point_under(event.x, event.y)
   @pointers.press(event)
   abandon()
-  if @pointers.count() == 1 { @held = target }
+  if @pointers.count() == 1 { @held = @last_pressed }
 }
 
 pub fn move(event: PointerEvent) {

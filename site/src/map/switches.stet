@@ -25,7 +25,7 @@ pub view Switches(id: RoadId, road: Road) {
       aria-label="{words.upgrade(upgrade.work, road.name)}, on the map"
       on.focus={camera.show_focused(label.patch.center)}
       on.pointerdown={pointer.note_press_on_switch()}
-      on.click={document.toggle(which)}
+      on.click={if pointer.is_meant_for_switch(event) { document.toggle(which) }}
       on.keydown.enter={document.toggle(which)}
       on.keydown.space.prevent={document.toggle(which)}
     >

@@ -6,16 +6,23 @@ import ./units { PlaceId, RoadId, Tenths, Year }
 // One of a road's two parts, named for the end of the road that it keeps.
 pub type Side = from | to
 
-// The two parts are as long as the road was, and their upgrades cost what its did. Returns false,
-// and changes nothing, if the road is too short to divide.
-pub fn split(edit plan: Plan, id: RoadId, at: PlaceId, bridge_side: Side) -> Bool {
-  spec is_new = every _, road in old plan.roads { road.from != at and road.to != at }
-  claim if old plan.fits_together() and is_new { plan.fits_together() }
-  claim result == ((old plan.roads).get(id) is some(road) and road.length >= 0.2)
-  claim if not result { identical(plan, old plan) }
+// Two places have one road between them at most, so neither end may have a road to the cut yet.
+pub type Refusal = too_short | joined_to(end: PlaceId)
+
+// The two parts are as long as the road was, and their upgrades cost what its did.
+pub fn split(edit plan: Plan, id: RoadId, at: PlaceId, bridge_side: Side) {
+  claim if old plan.fits_together() { plan.fits_together() }
+  claim succeeds
+    == ((old plan.roads).get(id) is some(road)
+      and road.length >= 0.2
+      and every _, other in old plan.roads {
+        not other.joins(at, road.from) and not other.joins(at, road.to)
+      })
+
+  claim if fails { identical(plan, old plan) }
 
   // There's one new road, which with this one makes up the old, and no other road changes.
-  claim if result { plan.roads.size == (old plan.roads).size + 1 }
+  claim if succeeds { plan.roads.size == (old plan.roads).size + 1 }
   claim every other, road in old plan.roads { other == id or plan.roads.get(other) == road }
   claim every other, road in plan.roads {
     (old plan.roads).has(other) or are_parts_of((old plan.roads)[id], plan.roads[id], road)
@@ -29,7 +36,9 @@ pub fn split(edit plan: Plan, id: RoadId, at: PlaceId, bridge_side: Side) -> Boo
   claim identical(plan, Plan { ..old plan, roads: plan.roads })
 
   whole = copy plan.roads[id]
-  if whole.length < 0.2 { return false }
+  if whole.length < 0.2 { fail Refusal.too_short }
+  if plan.road_between(at, whole.from) is not none { fail Refusal.joined_to(whole.from) }
+  if plan.road_between(at, whole.to) is not none { fail Refusal.joined_to(whole.to) }
 
   spot = plan.places[at].spot
   before = spot.distance_to(plan.places[whole.from].spot)
@@ -46,8 +55,12 @@ pub fn split(edit plan: Plan, id: RoadId, at: PlaceId, bridge_side: Side) -> Boo
   fraction = if before == after { 0.5 } else { cut_off / (before + after) }
   tenths = whole.length.units
   length = Tenths.units((F64(tenths) * fraction).round().to_int_clamped(1, tenths - 1))
-  new_id = plan.join(other_end, at, length) catch _ {
-    panic("the place is new, so it has no roads")
+  new_id = plan.join(other_end, at, length) catch _ { panic("neither end has a road to the cut") }
+
+  prove if old plan.fits_together() {
+    at != kept_end and every _, road in plan.roads {
+      not road.joins(at, kept_end) and not road.joins(kept_end, at)
+    }
   }
 
   var kept = Road { ..whole, from: at, to: kept_end, length: whole.length - length }
@@ -55,7 +68,6 @@ pub fn split(edit plan: Plan, id: RoadId, at: PlaceId, bridge_side: Side) -> Boo
   added.surface = whole.surface
   added.upgrades = take_shares(edit kept.upgrades, length.units, tenths)
   plan.roads[id] = kept
-  true
 }
 
 // Takes `part` of the `whole` out of each job that runs the length of the road.

@@ -12,7 +12,7 @@ test "the length, the prices and the upkeep are shared, and one part has the bri
   ]
   id = connect(edit plan, west, east, 10, :dirt, bridge: 20, upgrades)
   middle = plan.add_place(:junction, Spot { x: 300, y: 0 })
-  expect split(edit plan, id, middle, :from)
+  split(edit plan, id, middle, :from)
   expect plan.roads.values() == [
     Road {
       name: "Road 1",
@@ -42,7 +42,8 @@ test "a junction on a road changes no cost" (seed: u64, bridge_side: Side) {
   id = plan.roads.keys().first() else return
   (before, paid_before) = (Outcome.of(plan), Outcome.of(Plan { ..plan, interest: 0 }))
   junction = plan.add_place(:junction, Spot { x: 50, y: 0 })
-  expect split(edit plan, id, junction, bridge_side) and plan.is_sound()
+  split(edit plan, id, junction, bridge_side)
+  expect plan.is_sound()
   (after, paid_after) = (Outcome.of(plan), Outcome.of(Plan { ..plan, interest: 0 }))
   expect (after.haul_cost, after.timber_lost) == (before.haul_cost, before.timber_lost)
 
@@ -57,10 +58,23 @@ test "the shortest road isn't divided, and the next shortest is" {
   id = connect(edit plan, west, east, 0.1)
   middle = plan.add_place(:junction, Spot { x: each(0, 200, 400), y: 0 })
   before = copy plan
-  expect not split(edit plan, id, middle, :from)
+  expect split(edit plan, id, middle, :from) fails Refusal.too_short
   expect plan == before
 
   plan.roads[id].length = 0.2
-  expect split(edit plan, id, middle, :from)
+  split(edit plan, id, middle, :from)
   expect plan.roads.values().map(road => road.length.units) == [1, 1]
+}
+
+test "a road isn't divided at a place that has a road to either of its ends" {
+  var plan = empty_plan()
+  west = plan.add_place(:junction, Spot { x: 0, y: 0 })
+  east = plan.add_place(:mill, Spot { x: 400, y: 0 })
+  id = connect(edit plan, west, east, 10)
+  middle = plan.add_place(:junction, Spot { x: 200, y: 0 })
+  end = each(west, east)
+  connect(edit plan, middle, end, 1)
+  before = copy plan
+  expect split(edit plan, id, middle, each(Side.all)) fails Refusal.joined_to(end)
+  expect plan == before
 }

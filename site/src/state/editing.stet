@@ -45,31 +45,61 @@ pub fn use_tool(item: Item?, spot: Spot) {
   }
 }
 
-// A place that's put on a road becomes part of it.
+// A new place is on whatever is nearer than this, in the map's units. It's a junction's radius, and
+// a little wider than the verge that lights up under the pointer.
+const reach = 16.0
+
+// A new place becomes part of each road that it's on.
 fn add_place(kind: Kind, under: Item?, spot: Spot) {
   if under is some(:place(_)) { return viewing.select(under) }
   if place_at(spot) is some(id) { return viewing.select(:place(id)) }
   document.change(it => {
     id = it.add_place(kind, spot)
     viewing.select(:place(id))
-    if under is some(:road(road)) and not split_as_drawn(edit it, road, id) {
-      toasts.show("That road is too short to divide, so the new place isn't joined to it.")
+    var warnings = List<Text>()
+    for road in roads_at(it, Point.at(spot)) {
+      split_as_drawn(edit it, road, id) catch refusal {
+        warnings.push(not_joined(it, road, id, refusal))
+      }
+    }
+
+    if not warnings.is_empty() {
+      toasts.show(warnings.join(" "), kind: :warning, duration: 15s)
     }
   })
 }
 
-// A key, unlike a pointer, doesn't say what's drawn at its spot. The reach is a junction's radius.
+// A key, unlike a pointer, doesn't say what's drawn at its spot.
 fn place_at(spot: Spot) -> PlaceId? {
   document.plan.places.keys()
-    .first_where(id => document.plan.places[id].spot.distance_to(spot) < 16.0)
+    .first_where(id => document.plan.places[id].spot.distance_to(spot) < reach)
+}
+
+// The nearest is first, so it's the one that's split if two can't both be.
+fn roads_at(plan: Plan, point: Point) -> List<RoadId> {
+  plan.roads.keys()
+    .filter(id => drawn(plan, id).distance_to(point) < reach)
+    .sorted_by(id => drawn(plan, id).distance_to(point))
+}
+
+fn drawn(plan: Plan, id: RoadId) -> Curve {
+  road = plan.roads[id]
+  Curve(id, Point.at(plan.places[road.from].spot), Point.at(plan.places[road.to].spot))
 }
 
 // The bridge stays on the side of the cut where the planner saw it.
-fn split_as_drawn(edit plan: Plan, id: RoadId, at: PlaceId) -> Bool {
-  road = plan.roads[id]
-  curve = Curve(id, Point.at(plan.places[road.from].spot), Point.at(plan.places[road.to].spot))
-  cut = Point.at(plan.places[at].spot)
-  splitting.split(edit plan, id, at, if curve.has_bridge_before(cut) { :from } else { :to })
+fn split_as_drawn(edit plan: Plan, id: RoadId, at: PlaceId) {
+  is_past_bridge = drawn(plan, id).has_bridge_before(Point.at(plan.places[at].spot))
+  splitting.split(edit plan, id, at, if is_past_bridge { :from } else { :to })
+}
+
+fn not_joined(plan: Plan, road: RoadId, place: PlaceId, refusal: splitting.Refusal) -> Text {
+  reason = match refusal {
+    :too_short => "It's too short to divide."
+    :joined_to(end) => "That would make two roads to {plan.places[end].name}."
+  }
+
+  "{plan.roads[road].name} isn't joined to {plan.places[place].name}. {reason}"
 }
 
 pub fn start_road(place: PlaceId?) { @started_at = place }
