@@ -1,5 +1,5 @@
 import test_tabs { BrowserTab, css, open_blank_tab, open_tab, role }
-import ../reading { enter, example_totals, totals }
+import ../reading { click_at, enter, example_totals, totals }
 
 with test_tabs
 
@@ -57,4 +57,27 @@ test "a number may have the decimal mark of the planner's language" {
   tab.press_in("River Road on the map", "enter")
   enter(tab, "Length", "9,5")
   expect tab.is_visible("River Road · 9.5 km")
+}
+
+test "Escape drops an entry, though its field stays on the page" {
+  tab = open_panel("Trucks")
+  for (panel, field, entry, saved) in [
+    ("Trucks", "Timber is worth", "3", "35.00"),
+    ("Years", "Interest rate", "9", "0.0"),
+  ] {
+    tab.click(role(:tab, panel))
+    tab.type(field, entry)
+    tab.press("escape")
+    tab.click(role(:tab, "Stands"))
+    expect totals(tab) == example_totals and tab.is_disabled("Undo")
+    tab.click(role(:tab, panel))
+    expect tab.value(field) == saved
+  }
+
+  tab.click("Stand")
+  click_at(tab, 800.0, 400.0)
+  tab.type("Harvest", "3")
+  tab.press("escape")
+  tab.click("Select")
+  expect tab.value("Harvest") == "5000" and totals(tab).ends_with("$1,092,906")
 }
