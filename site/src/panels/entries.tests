@@ -81,3 +81,56 @@ test "Escape drops an entry, though its field stays on the page" {
   tab.click("Select")
   expect tab.value("Harvest") == "5000" and totals(tab).ends_with("$1,092,906")
 }
+
+// The fields are read off the page, so one that's added later is tried too. With a drawing tool in
+// hand, Escape leaves the panel open.
+test "in every field, Escape brings back what's saved, and a later entry still counts" {
+  set_time_limit(5m)
+  panel = each("Owl Spur", "Quarry", "Alder Pulp Mill", "River Road", "Years", "Trucks")
+  tab = open_panel(panel)
+  tab.set_frame_rate(1)
+  if panel == "Trucks" { tab.click(css("summary", showing: "Semi")) }
+  fields = tab.texts(css("aside label:has(input:not([type=checkbox]))"))
+  expect not fields.is_empty()
+  for field in fields {
+    saved = tab.value(field)
+    for (entry, key) in [
+      ("7", "tab"),
+      ("7", "enter"),
+      ("-x", "tab"),
+      ("", "enter"),
+      ("0{saved}", "tab"),
+    ] {
+      tab.click("Mill")
+      tab.type(field, entry)
+      tab.press("escape")
+      expect tab.value(field) == saved and tab.is_focused(field)
+      tab.press(key)
+      expect tab.value(field) == saved and tab.is_disabled("Undo") and not tab.is_visible("Dismiss")
+    }
+
+    enter(tab, field, "7")
+    entered = tab.value(field)
+    tab.click("Mill")
+    tab.type(field, "8")
+    tab.press("escape")
+    expect entered.starts_with("7") and tab.value(field) == entered
+    tab.click("Undo")
+    expect tab.value(field) == saved and tab.is_disabled("Undo")
+  }
+}
+
+test "in every list, Escape drops the choice that the arrow keys had reached" {
+  set_time_limit(120s)
+  (panel, list) =
+    each(("River Road", "Surface"), ("Owl Spur", "Cut in"), ("Owl Spur", "Deliver to"))
+  tab = open_panel(panel)
+  saved = tab.value(list)
+  _ = tab.bounding_box(list)  // Only Chromium opens a list.
+  for last_key in ["escape", "enter"] {
+    tab.click(list)
+    for key in ["down", last_key] { tab.press(key) }
+    expect (tab.value(list) == saved) == (last_key == "escape")
+    expect tab.is_disabled("Undo") == (last_key == "escape")
+  }
+}
