@@ -27,6 +27,16 @@
 .fields { display: grid; grid-template-columns: 1fr 1fr; gap: 0.6rem 0.75rem; align-items: end }
 .fields > .whole { grid-column: 1 / -1 }
 .fields select { width: 100%; min-width: 0 }
+
+/* Chromium's own list takes the option that the arrow keys have reached, even at Escape. */
+@media not (pointer: coarse) {
+  .fields select, .fields ::picker(select) { appearance: base-select }
+  .fields select { align-items: center; height: auto; min-height: 2rem }
+  .fields ::picker-icon { display: none }
+  .fields ::picker(select) { width: anchor-size(width); border: 1px solid var(--muted-foreground); border-radius: var(--radius); background: var(--card) }
+  .fields option { outline-offset: -2px; white-space: normal }
+}
+
 h2, h3 { font-family: var(--font-heading); letter-spacing: 0 }
 h3 { margin: 1.25rem 0 0.4rem; font-size: 1.1rem }
 

@@ -1,4 +1,5 @@
 // A planner that routes each harvest by truck, and shows which road upgrades pay for themselves.
+import page
 import extra/panes { Pane, Panes }
 import widgets/dialog
 import widgets/shortcuts
@@ -42,7 +43,10 @@ view Page() {
   <div
     class="app"
     class.stacked={@is_narrow}
-    on.keydown={if @keys.press(event, commands.all) is some(chosen) { commands.run(chosen) }}
+    on.keydown={
+      if page.exists("option:focus") { return }  // An open list has its own use for keys.
+      if @keys.press(event, commands.all) is some(chosen) { commands.run(chosen) }
+    }
   >
     <TopBar on.help={@shows_help = true}/>
     if document.storage_problem is some(problem) {

@@ -1,20 +1,22 @@
 // A field for each kind of quantity. One that's given anything but a number in its range keeps the
-// value that it had, and says what it would take. Each starts afresh when another tab changes the
-// plan, since it may then belong to a different place, road or truck.
+// value that it had, and says what it would take.
 import widgets/toasts
 import ../rules/units {
   Cents, Interest, Length, Name, Price, Rate, Tenths, Tonnage, Weight, Year, final_year,
 }
 import ../state/document
 
-pub view NameField(name: Str, on.enter: Name) {
-  fn enter(typed: Str) {
-    on.enter(Name.of(typed.trim()) else return refuse("Name", "a few words"))
+pub view NameField(name: Text, on.enter: Name) {
+  var typed: Text? = name
+
+  fn enter(text: Text?) {
+    if text is some(read) and Name.of(read.trim()) is some(valid) { return on.enter(valid) }
+    refuse("Name", "a few words")
   }
 
-  <label class="whole" key={document.outside_changes}>
-    "Name" <input value={name} on.change={enter(value)}/>
-  </label>
+  <Field class="whole" saved={name} typed={edit @typed}>
+    "Name" <input value={edit @typed} on.change={enter(replace(edit @typed, name))}/>
+  </Field>
 }
 
 pub view TonnageField(amount: Int, on.enter: Tonnage) {
@@ -111,8 +113,7 @@ pub view InterestField(amount: Tenths, on.enter: Interest) {
 fn refuse(label: Str, wanted: Str) { toasts.show("{label}: enter {wanted}.", kind: :error) }
 
 // A labeled field, with its unit beside it. The style sheet draws the unit, which keeps it out of
-// the field's name. The field is tied to `typed`, which is none for a blank or for text that isn't
-// a T, since an untied field's handler would never hear of those.
+// the field's name.
 view Measure<T: Copy + Equal + Owned>(
   label: Str,
   unit: Literal,
@@ -120,13 +121,33 @@ view Measure<T: Copy + Equal + Owned>(
   edit typed: T?,
   children: view(),
 ) {
-  task follow_the_plan {
-    restart on amount, document.outside_changes
+  <Field saved={amount} typed={edit @typed}>
+    {label}<span class="input">children()<span aria-hidden="true" data-unit={unit}></span></span>
+  </Field>
+}
 
-    @typed = amount
+// Its input is tied to `typed`, which is none for a blank or for text that isn't a T, since an
+// untied one's handler would never hear of those. It starts afresh when another tab changes the
+// plan, since it may then belong to a different place, road or truck.
+view Field<T: Copy + Equal + Owned>(saved: T, edit typed: T?, children: view(), ...label) {
+  var is_dropping = false
+
+  task follow_the_plan {
+    restart on saved, document.outside_changes
+
+    @typed = saved
   }
 
-  <label key={document.outside_changes}>
-    {label}<span class="input">children()<span aria-hidden="true" data-unit={unit}></span></span>
+  // The input is blanked first, or it would keep another spelling of the saved number.
+  task drop_entry {
+    run while @is_dropping
+
+    @typed = none
+    await next_draw()
+    (@typed, @is_dropping) = (saved, false)
+  }
+
+  <label key={document.outside_changes} on.keydown.escape={@is_dropping = true} ...>
+    children()
   </label>
 }
