@@ -259,3 +259,46 @@ test "a mix is named whenever its card has room" {
     expect_card_is_whole(tab)
   }
 }
+
+fn rename(tab: BrowserTab, item: Str, name: Str) {
+  tab.press_in("{item} on the map", "enter")
+  enter(tab, "Name", name)
+  tab.click("Back to the plan")
+}
+
+test "the advice outlasts new names and a move, and still follows a stand's tonnes" {
+  set_time_limit(120s)
+  tab = open_tab("/")
+  tab.set_frame_rate(1)
+  expect becomes_true(5s, () => tab.is_visible("Cut the total by $114,424"))
+
+  // The page's clock stands still unless the test waits, and only then does a search pause and
+  // show.
+  wait(1s)
+  always(
+    () => not tab.is_visible("Searching…"),
+    () => {
+      tab.click(role(:tab, "Trucks"))
+      tab.click(css("summary", showing: "Semi"))
+      enter(tab, "Name", "Artic")
+      tab.click(role(:tab, "Upgrades"))
+      rename(tab, "Owl Spur", "Owl Knob")
+      rename(tab, "Gully Track", "Creek Way")
+      tab.hover("High Saddle on the map")
+      tab.pointer_down()
+      tab.point_at(reading.the_map, 60.0, 200.0)
+      tab.pointer_up()
+    },
+  )
+
+  expect tab.attribute("High Saddle on the map", "transform") != "translate(130 110)"
+  expect tab.texts(css(".best p")) == [
+    "Cut the total by $114,424 Gravel Midland Track + 65 t bridge on River Road + Gravel Creek Way",
+  ]
+
+  // Gravel on that road gained $57,166 by itself.
+  tab.press_in("Black Gully on the map", "enter")
+  enter(tab, "Harvest", "0")
+  tab.click("Back to the plan")
+  expect becomes_true(5s, () => tab.is_visible("Cut the total by $57,258"))
+}

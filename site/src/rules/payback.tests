@@ -174,3 +174,13 @@ test "the search is exact with twelve upgrades in a valley, but not with thirtee
     expect is_exact(plan) == (count <= 12)
   }
 }
+
+test "ten dated valleys of twelve upgrades get their best mix without a long wait" {
+  set_time_limit(60s)
+  plan = fixtures.dated_chains(fixtures.all_ten)
+  best = best_mix(plan, () => {})
+  expect is_exact(plan) and Outcome.of(plan).total() == 10_731_304 and best.total == 7_823_197
+  expect Outcome.of(plan.with_only(best.upgrades)).tonnes_stranded() == 121_000
+  graveled = [2, 2, 4, 6, 6, 6, 8, 8, 10, 10]
+  for n, id in plan.upgrade_ids() { expect best.upgrades.has(id) == (n % 12 < graveled[n / 12]) }
+}
