@@ -4,6 +4,7 @@ import ../rules/example
 import ../rules/fixtures {
   add, dated_plan, dated_plan_with, forked_valleys, river_bridge, propose_way, stand, two_ways_plan,
 }
+import ../rules/formats
 import ../rules/plan { Plan }
 import ../rules/units { PlaceId }
 
@@ -301,4 +302,29 @@ test "the advice outlasts new names and a move, and still follows a stand's tonn
   enter(tab, "Harvest", "0")
   tab.click("Back to the plan")
   expect becomes_true(5s, () => tab.is_visible("Cut the total by $57,258"))
+}
+
+test "of all the names and spots in a plan, none restarts the search, and a figure does" {
+  set_time_limit(120s)
+  var plan = each(dated_plan(), forked_valleys(3, has_trunk: true))
+  tab = open_with(plan)
+  tab.set_frame_rate(1)
+  expect becomes_true(10s, () => tab.is_visible("Use this mix"))
+  advice = tab.texts(css(".best strong"))
+  match each(0..4) {
+    0 => for _, edit place in plan.places { place.name = "Old {place.name}" }
+    1 => for _, edit place in plan.places { place.spot.x += 50 }
+    2 => for _, edit road in plan.roads { road.name = "Old {road.name}" }
+    else => for edit truck in plan.trucks { truck.name = "Lorry" }
+  }
+
+  wait(1s)
+  always(
+    () => tab.texts(css(".best strong")) == advice,
+    () => tab.store(:unsent, "timber-haul-plan", formats.write_plan(plan)),
+  )
+
+  wait(1s)
+  tab.store(:unsent, "timber-haul-plan", formats.write_plan(Plan { ..plan, timber_value: 50 }))
+  expect tab.is_visible("Searching…")
 }

@@ -1,7 +1,10 @@
+import sim
+import tasks
 import ./fixtures {
   add, connect, empty_plan, every_choice, proposed, random_estate, random_plan, shared_bridge_plan,
   stand, upgrades_by_valley,
 }
+import ./places
 
 test "a shared bridge pays from both stands' savings, whether it's on or off" {
   var plan = shared_bridge_plan()
@@ -183,4 +186,38 @@ test "ten dated valleys of twelve upgrades get their best mix without a long wai
   expect Outcome.of(plan.with_only(best.upgrades)).tonnes_stranded() == 121_000
   graveled = [2, 2, 4, 6, 6, 6, 8, 8, 10, 10]
   for n, id in plan.upgrade_ids() { expect best.upgrades.has(id) == (n % 12 < graveled[n / 12]) }
+}
+
+// A test's processor time is counted in calls and loop passes, so it's the same on every machine.
+fn is_searched_within(plan: Plan, time: Duration) -> Bool {
+  limits = tasks.Limits { cpu: :total(time) }
+  _ = tasks.isolated(limits: limits, () => best_mix(plan, () => {})) catch _ { return false }
+  true
+}
+
+// This is at most a tenth too much.
+fn time_to_search(plan: Plan) -> Duration {
+  var time = 20us
+  while not is_searched_within(plan, time) { time = time * 11 / 10 }
+  time
+}
+
+test "however an estate's valleys lie, its search takes at most twice theirs, one at a time" {
+  set_time_limit(120s)
+  sim.allow_panics(1000)
+  (count, chain_length) = each((10, 5), (10, 2), (10, 1), (4, 3), (2, 6))
+
+  // With one mill, the road past each junction is a valley too, and holds those beyond it.
+  far_end: places.Kind = each(:mill, :junction)
+  estates = ([fixtures.all_ten[..count]] + fixtures.all_ten[..count].chunks(1).list()).map(
+    junctions => {
+      var plan = fixtures.dated_chains(junctions, chain_length)
+      plan.places[PlaceId(12)].kind = far_end
+      plan
+    }
+  )
+
+  var one_at_a_time = 0s
+  for plan in estates[1..] { one_at_a_time += time_to_search(plan) }
+  expect is_searched_within(estates[0], one_at_a_time * 2)
 }
