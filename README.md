@@ -76,9 +76,14 @@ inside another. A *small* valley has at most 12 upgrades.
 
 - If a plan has at most 12 upgrades, or every upgrade lies in a small valley, the mix is the best
   there is, and the page says so.
-- **On any other plan the search may miss the best,** and the page warns of that. No single switch
-  would improve its mix, and nor would any other setting of a small valley's switches. If the
-  planner's own switches do better, or are one switch from it, the search goes on from there.
+- **On any other plan the search may miss the best,** and its mix may cost twice as much or more. The
+  page warns of that. No single switch would improve its mix, and nor would any other setting of a
+  small valley's switches. If the planner's own switches do better, or are one switch from it, the
+  search goes on from there.
+- If every upgrade lies in a small valley, the search takes no more than about twice what the valleys
+  take one at a time, since each is searched on just its own stands and the roads that they could use.
+- Renaming anything, moving a place or flipping a switch keeps the answer, or the search that's under
+  way. Any other edit starts it again.
 
 The search runs in the background. Ten valleys of 5 upgrades took under a second, and ten of 12 took
 five seconds. A grid of 100 places and 12 upgrades took about ten seconds, and one of 289 places and
@@ -132,6 +137,7 @@ spreadsheet show those figures rightly is only tested.
   tested.
 - Using the best mix gives the total that it promises, which is never more than building nothing.
 - Whenever the search says that its mix is the best, no setting of the switches has a lower total.
+- No total depends on a name or on where a place is drawn, which the search leaves out.
 - Even when it doesn't say so, changing only the switches in the small valleys that it found can't
   lower the total. That it finds them all, and that small means 12 upgrades, is only tested.
 
@@ -172,8 +178,8 @@ the same pair, each stand's chosen mill is a mill, and there's at least one truc
   the best mix ends is only tested.
 - They start from the plan as it's stored. That a click or an entry makes the edit that was meant is
   only tested.
-- Those of the best mix trust Stet's own account of how its lookup tables and pages behave. What they
-  say of valleys also assumes that no setting of the switches gives a total that's too large to hold.
+- Those of the best mix trust Stet's own account of how its lookup tables and pages behave. They
+  compare it only with settings whose totals aren't too large to hold.
 
 ### Checked as it runs
 
@@ -187,6 +193,8 @@ the same pair, each stand's chosen mill is a mill, and there's at least one truc
 - That with more than 12 upgrades, no single switch improves the mix that's found, and that the
   advice is at least as good as flipping any one of the planner's switches.
 - That the mix is no dearer than flipping the best switch over and over, from all off or all on.
+- That a search of small valleys takes at most twice their work one at a time, and that a new name or
+  a move doesn't restart it.
 - That every small valley is found. A slow model tries every set of places.
 - That a refused file changes nothing, and that Download has each saved plan that can't be read.
 - Which stands are named as sharing an upgrade, a road, a junction or a mill, and the reasons given
@@ -272,7 +280,7 @@ The owner may want to change any of these.
 Under site/src, rules/ has the plan, the routing and the claims, with no vars or views. state/ has
 the saved plan and what's selected, map/ draws the map and hears the pointer, and panels/ has the
 rest of the screen. In rules/, independence.stet and settling.stet hold only the proof that valleys
-can be settled one at a time. In map/, labels.stet places every label, and the marks draw them.
+can be settled one at a time, and naming.stet the proof that names change no total. In map/, labels.stet places every label, and the marks draw them.
 
 It uses Stet's look, data_table, panes, gestures, undo, uploads, icons, dialog, menus, shortcuts,
 tabs, toasts and tooltips. Of extra/zoomable it uses only the buttons. That part is for a picture

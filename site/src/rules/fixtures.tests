@@ -197,8 +197,8 @@ pub fn forked_valleys(count: Int, has_trunk: Bool = false) -> Plan {
   plan
 }
 
-// Ten junctions lie in a line between two mills. From each that's listed, a chain of dirt roads runs
-// through stands that are cut a year apart, and gravel is proposed for each road.
+// Ten junctions lie in a line between two mills. From each that's listed, a chain of dirt roads
+// runs through stands that are cut a year apart, and gravel is proposed for each road.
 pub fn dated_chains(junctions: [Int], chain_length: Int = 12) -> Plan {
   var plan = Plan.blank(example.plantation().trucks, 35, interest: 7)
   for v in 0..=11 {
@@ -209,7 +209,12 @@ pub fn dated_chains(junctions: [Int], chain_length: Int = 12) -> Plan {
   for v in junctions {
     var last = PlaceId(v + 1)
     for k in 1..=chain_length {
-      harvest = Harvest { tonnes: 1000 * v, season: if k % 2 == 0 { :rains } else { :dry }, year: k }
+      harvest = Harvest {
+        tonnes: 1000 * v,
+        season: if k % 2 == 0 { :rains } else { :dry },
+        year: k,
+      }
+
       next = plan.add_place(:stand(harvest), Spot { x: 200 * v, y: 150 * k })
       gravel = Upgrade { work: :resurface(:gravel), price: 10_000 * k, year: k }
       connect(edit plan, last, next, 4, :dirt, upgrades: [gravel])

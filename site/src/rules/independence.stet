@@ -1,10 +1,12 @@
 // The proof that one valley's switches make no difference to what another's are worth.
 import ./hauls { Dispatch, errand }
+import ./money { Terms }
 import ./outcome { Outcome, charge_today }
 import ./paths { Leg, has_no_loop }
-import ./plan { Plan, UpgradeId, switches_settle_a_road }
+import ./plan { Plan }
+import ./roads { Road }
 import ./routes { Errand, is_legal_route }
-import ./units { PlaceId }
+import ./units { PlaceId, RoadId }
 import ./valleys { Valley, are_separate }
 
 // A truck that drove into a valley could only leave it by coming back to the mouth.
@@ -46,17 +48,28 @@ proof fn stays_out(
   }
 }
 
-// The plans differ only in valleys that this stand isn't in.
-spec fn are_the_same_for(stand: PlaceId, a: Plan, b: Plan, found: [Valley]) -> Bool {
-  identical(a.places, b.places) and a.trucks == b.trucks and every id, road in a.roads {
-    b.roads.get(id) == road or any valley in found {
-      valley.is_in(a) and valley.has_road(road) and not valley.places.has(stand)
+// It has the plan's trucks and mills, and some of its roads, whose switches may differ.
+spec fn is_cut_from(part: Plan, plan: Plan) -> Bool {
+  part.trucks == plan.trucks
+    and (every id: PlaceId {
+      (part.places.get(id)?.kind == :mill) == (plan.places.get(id)?.kind == :mill)
+    })
+    and every id, road in part.roads {
+      plan.roads.get(id) is some(whole) and road.from == whole.from and road.to == whole.to
+    }
+}
+
+// The two differ only in valleys that this stand isn't in.
+spec fn differ_away_from(stand: PlaceId, plan: Plan, a: Plan, b: Plan) -> Bool {
+  every id, road in plan.roads {
+    a.roads.get(id) == b.roads.get(id) or any valley: Valley {
+      valley.is_in(plan) and valley.has_road(road) and not valley.places.has(stand)
     }
   }
 }
 
-proof fn is_no_dearer(a: Plan, b: Plan, found: [Valley], in_a: Dispatch, in_b: Dispatch) {
-  require are_the_same_for(in_a.stand, a, b, found)
+proof fn is_no_dearer(plan: Plan, a: Plan, b: Plan, in_a: Dispatch, in_b: Dispatch) {
+  require is_cut_from(a, plan) and is_cut_from(b, plan) and differ_away_from(in_a.stand, plan, a, b)
   require in_a.stand == in_b.stand and in_a.harvest == in_b.harvest
   require in_a.is_best(a) and in_b.is_best(b)
   claim if in_a.haul is some(haul) { in_b.haul is some(other) and other.cost <= haul.cost }
@@ -64,11 +77,12 @@ proof fn is_no_dearer(a: Plan, b: Plan, found: [Valley], in_a: Dispatch, in_b: D
   if in_a.haul is some(haul) {
     job = errand(haul.truck, in_a.harvest)
     prove every at, leg in haul.route { b.roads.get(leg.road) == a.roads[leg.road] } by {
-      prove every valley in found {
-        if valley.is_in(a) and not valley.places.has(in_a.stand) {
+      prove every valley: Valley {
+        if valley.is_in(plan) and not valley.places.has(in_a.stand) {
           not valley.has_road(a.roads[leg.road])
         }
       } by {
+        prove valley.is_in(a)
         stays_out(a, valley, job, in_a.stand, haul.route, at)
       }
     }
@@ -77,8 +91,18 @@ proof fn is_no_dearer(a: Plan, b: Plan, found: [Valley], in_a: Dispatch, in_b: D
   }
 }
 
+proof fn costs_the_same(plan: Plan, a: Plan, b: Plan, in_a: Dispatch, in_b: Dispatch) {
+  require is_cut_from(a, plan) and is_cut_from(b, plan) and differ_away_from(in_a.stand, plan, a, b)
+  require in_a.stand == in_b.stand and in_a.harvest == in_b.harvest
+  require in_a.is_best(a) and in_b.is_best(b)
+  claim charge_today(in_a, plan) == charge_today(in_b, plan)
+
+  is_no_dearer(plan, a, b, in_a, in_b)
+  is_no_dearer(plan, b, a, in_b, in_a)
+}
+
 // These are the dispatches of `switched`, which is the plan with its switches set in some way.
-spec fn are_best_for(switched: Plan, dispatches: [Dispatch], plan: Plan) -> Bool {
+pub spec fn are_best_for(switched: Plan, dispatches: [Dispatch], plan: Plan) -> Bool {
   switched.is_like(plan)
     and dispatches.map(one => one.stand) == plan.stands()
     and every one in dispatches {
@@ -86,181 +110,273 @@ spec fn are_best_for(switched: Plan, dispatches: [Dispatch], plan: Plan) -> Bool
     }
 }
 
-spec fn differ_away_from(stand: PlaceId, plan: Plan, found: [Valley], a: Plan, b: Plan) -> Bool {
-  opaque
-  every id, road in plan.roads {
-    a.roads.get(id) == b.roads.get(id)
-      or any valley in found { valley.has_road(road) and not valley.places.has(stand) }
+// What a valley's stands and upgrades add to the plan's total.
+pub spec fn share(valley: Valley, switched: Plan, dispatches: [Dispatch], plan: Plan) -> Int {
+  dispatches.sum(one => if valley.places.has(one.stand) { charge_today(one, plan) } else { 0 })
+    + switched.roads.values()
+      .sum(road => if valley.has_road(road) { plan.terms().worth_of_chosen(road) } else { 0 })
+}
+
+// What's left of the total without these valleys' shares.
+spec fn remainder(found: [Valley], switched: Plan, dispatches: [Dispatch], plan: Plan) -> Int {
+  dispatches.sum(one => if have_place(found, one.stand) { 0 } else { charge_today(one, plan) })
+    + switched.roads.values()
+      .sum(road => if have_road(found, road) { 0 } else { plan.terms().worth_of_chosen(road) })
+}
+
+spec fn have_place(found: [Valley], id: PlaceId) -> Bool {
+  any valley in found { valley.places.has(id) }
+}
+
+pub spec fn have_road(found: [Valley], road: Road) -> Bool {
+  any valley in found { valley.has_road(road) }
+}
+
+pub proof fn sums_agree<T: Exact>(a: [T], b: [T], f: fn(T) -> Int, g: fn(T) -> Int) {
+  require a.size == b.size and every i in 0..a.size { f(a[i]) == g(b[i]) }
+  claim a.sum(f) == b.sum(g)
+
+  if a.size > 0 { sums_agree(a[1..], b[1..], f, g) }
+}
+
+proof fn sums_add<T: Exact>(all: [T], whole: fn(T) -> Int, f: fn(T) -> Int, g: fn(T) -> Int) {
+  require every one in all { whole(one) == f(one) + g(one) }
+  claim all.sum(whole) == all.sum(f) + all.sum(g)
+
+  if all.size > 0 { sums_add(all[1..], whole, f, g) }
+}
+
+// A valley's share can be worked out on its own part of the plan.
+pub proof fn has_the_same_share(
+  valley: Valley,
+  plan: Plan,
+  part: Plan,
+  a: Plan,
+  b: Plan,
+  in_a: [Dispatch],
+  in_b: [Dispatch],
+) {
+  require valley.is_served_by(part, plan)
+  require are_best_for(a, in_a, plan) and are_best_for(b, in_b, part)
+  require every id, road in part.roads {
+    a.roads.get(id) == b.roads.get(id) or valley.is_clear_of(road, plan)
+  }
+
+  claim share(valley, a, in_a, plan) == share(valley, b, in_b, plan)
+
+  prove is_cut_from(a, plan) and is_cut_from(b, plan)
+  prove every id, road in plan.roads {
+    a.roads.get(id) == b.roads.get(id) or valley.is_clear_of(road, plan)
+  }
+
+  stands_cost_the_same(valley, plan, a, b, in_a, in_b)
+  filter_same(plan.roads.keys(), id => part.roads.has(id), id => b.roads.has(id))
+  roads_cost_the_same(valley, plan.terms(), a, b)
+}
+
+proof fn stands_cost_the_same(
+  valley: Valley,
+  plan: Plan,
+  a: Plan,
+  b: Plan,
+  in_a: [Dispatch],
+  in_b: [Dispatch],
+) {
+  require is_cut_from(a, plan) and is_cut_from(b, plan)
+  require every id, road in plan.roads {
+    a.roads.get(id) == b.roads.get(id) or valley.is_clear_of(road, plan)
+  }
+
+  require in_b.map(one => one.stand)
+    == in_a.map(one => one.stand).filter(id => valley.places.has(id))
+  require every one in in_a {
+    one.is_best(a) and plan.places.get(one.stand)?.kind == :stand(one.harvest)
+  }
+
+  require every one in in_b {
+    one.is_best(b) and plan.places.get(one.stand)?.kind == :stand(one.harvest)
+  }
+
+  claim in_a.sum(one => if valley.places.has(one.stand) { charge_today(one, plan) } else { 0 })
+    == in_b.sum(one => if valley.places.has(one.stand) { charge_today(one, plan) } else { 0 })
+
+  own = in_a.filter(one => valley.places.has(one.stand))
+  valleys.filter_then_map(in_a, one => one.stand, id => valley.places.has(id))
+  prove every i in 0..own.size {
+    own[i].stand == in_b[i].stand and charge_today(own[i], plan) == charge_today(in_b[i], plan)
+  } by {
+    prove own[i].stand == in_b[i].stand and valley.places.has(own[i].stand)
+    prove differ_away_from(own[i].stand, plan, a, b)
+    costs_the_same(plan, a, b, own[i], in_b[i])
+  }
+
+  sums_agree(
+    own,
+    in_b,
+    one => charge_today(one, plan),
+    one => if valley.places.has(one.stand) { charge_today(one, plan) } else { 0 },
+  )
+}
+
+proof fn roads_cost_the_same(valley: Valley, terms: Terms, a: Plan, b: Plan) {
+  require b.roads.keys() == a.roads.keys().filter(id => b.roads.has(id))
+  require every id, road in a.roads {
+    if valley.has_road(road) { b.roads.get(id) == road }
+  }
+
+  require every id, road in b.roads {
+    if valley.has_road(road) { a.roads.get(id) == road }
+  }
+
+  claim a.roads.values()
+      .sum(road => if valley.has_road(road) { terms.worth_of_chosen(road) } else { 0 })
+    == b.roads.values()
+      .sum(road => if valley.has_road(road) { terms.worth_of_chosen(road) } else { 0 })
+
+  prove a.roads.values()
+      .sum(road => if valley.has_road(road) { terms.worth_of_chosen(road) } else { 0 })
+    == a.roads.keys().sum(id => bill_in(valley, terms, a, id))
+  prove b.roads.values()
+      .sum(road => if valley.has_road(road) { terms.worth_of_chosen(road) } else { 0 })
+    == b.roads.keys().sum(id => bill_in(valley, terms, b, id))
+
+  sum_same(
+    a.roads.keys(),
+    id => bill_in(valley, terms, a, id),
+    id => if b.roads.has(id) { bill_in(valley, terms, b, id) } else { 0 },
+  )
+}
+
+spec fn bill_in(valley: Valley, terms: Terms, plan: Plan, id: RoadId) -> Int {
+  if plan.roads.get(id) is some(road) and valley.has_road(road) {
+    terms.worth_of_chosen(road)
+  } else {
+    0
   }
 }
 
-proof fn costs_the_same(
+// The valleys' shares are separate parts of the total.
+proof fn takes_off_a_share(plan: Plan, found: [Valley], at: Size, a: Plan, in_a: [Dispatch]) {
+  require are_separate(found, plan) and at < found.size and a.is_like(plan)
+  claim remainder(found[..at], a, in_a, plan)
+    == share(found[at], a, in_a, plan) + remainder(found[..at + 1], a, in_a, plan)
+
+  (before, valley, after) = (found[..at], found[at], found[..at + 1])
+  prove every id: PlaceId {
+    have_place(after, id) == (have_place(before, id) or valley.places.has(id))
+      and not (have_place(before, id) and valley.places.has(id))
+  }
+
+  prove every _, road in a.roads {
+    have_road(after, road) == (have_road(before, road) or valley.has_road(road))
+      and not (have_road(before, road) and valley.has_road(road))
+  }
+
+  sums_add(
+    in_a,
+    one => if have_place(before, one.stand) { 0 } else { charge_today(one, plan) },
+    one => if valley.places.has(one.stand) { charge_today(one, plan) } else { 0 },
+    one => if have_place(after, one.stand) { 0 } else { charge_today(one, plan) },
+  )
+  sums_add(
+    a.roads.values(),
+    road => if have_road(before, road) { 0 } else { plan.terms().worth_of_chosen(road) },
+    road => if valley.has_road(road) { plan.terms().worth_of_chosen(road) } else { 0 },
+    road => if have_road(after, road) { 0 } else { plan.terms().worth_of_chosen(road) },
+  )
+}
+
+// The valleys' switches make no difference to what's left.
+proof fn have_the_same_remainder(
   plan: Plan,
   found: [Valley],
   a: Plan,
   b: Plan,
   in_a: [Dispatch],
   in_b: [Dispatch],
-  i: Size,
 ) {
   require are_separate(found, plan) and are_best_for(a, in_a, plan) and are_best_for(b, in_b, plan)
-  require i < plan.stands().size
-  require differ_away_from(plan.stands()[i], plan, found, a, b)
-  claim charge_today(in_a[i], plan) == charge_today(in_b[i], plan)
-
-  prove in_a[i].stand == plan.stands()[i] and in_b[i].stand == plan.stands()[i]
-  prove every valley in found { valley.is_in(a) }
-  prove every valley in found { valley.is_in(b) }
-
-  is_no_dearer(a, b, found, in_a[i], in_b[i])
-  is_no_dearer(b, a, found, in_b[i], in_a[i])
-}
-
-proof fn sums_balance<T: Exact>(a: [T], b: [T], c: [T], d: [T], f: fn(T) -> Int) {
-  require a.size == b.size and a.size == c.size and a.size == d.size
-  require every i in 0..a.size { f(a[i]) + f(b[i]) == f(c[i]) + f(d[i]) }
-  claim a.sum(f) + b.sum(f) == c.sum(f) + d.sum(f)
-
-  if a.size > 0 { sums_balance(a[1..], b[1..], c[1..], d[1..], f) }
-}
-
-proof fn prices_balance(a: Plan, b: Plan, c: Plan, d: Plan) {
-  require a.terms() == b.terms() and a.terms() == c.terms() and a.terms() == d.terms()
-  require a.roads.keys() == b.roads.keys()
-    and a.roads.keys() == c.roads.keys()
-    and a.roads.keys() == d.roads.keys()
-  require every id, road in a.roads {
-    (c.roads[id] == road and d.roads[id] == b.roads[id])
-      or (d.roads[id] == road and c.roads[id] == b.roads[id])
+  require every id, road in plan.roads {
+    a.roads.get(id) == b.roads.get(id) or have_road(found, road)
   }
 
-  claim a.cost_of_chosen() + b.cost_of_chosen() == c.cost_of_chosen() + d.cost_of_chosen()
+  claim remainder(found, a, in_a, plan) == remainder(found, b, in_b, plan)
 
-  prove every i, id in a.roads.keys() {
-    a.roads.values()[i] == a.roads[id]
-      and b.roads.values()[i] == b.roads[id]
-      and c.roads.values()[i] == c.roads[id]
-      and d.roads.values()[i] == d.roads[id]
+  prove is_cut_from(a, plan) and is_cut_from(b, plan)
+  prove every i in 0..in_a.size {
+    in_a[i].stand == plan.stands()[i] and in_b[i].stand == plan.stands()[i]
   }
 
-  sums_balance(
+  prove every i in 0..in_a.size {
+    if not have_place(found, in_a[i].stand) {
+      charge_today(in_a[i], plan) == charge_today(in_b[i], plan)
+    }
+  } by {
+    prove differ_away_from(in_a[i].stand, plan, a, b)
+    costs_the_same(plan, a, b, in_a[i], in_b[i])
+  }
+
+  prove every i, id in plan.roads.keys() {
+    a.roads.values()[i] == a.roads[id] and b.roads.values()[i] == b.roads[id]
+  }
+
+  sums_agree(
+    in_a,
+    in_b,
+    one => if have_place(found, one.stand) { 0 } else { charge_today(one, plan) },
+    one => if have_place(found, one.stand) { 0 } else { charge_today(one, plan) },
+  )
+  sums_agree(
     a.roads.values(),
     b.roads.values(),
-    c.roads.values(),
-    d.roads.values(),
-    road => a.terms().worth_of_chosen(road),
+    road => if have_road(found, road) { 0 } else { plan.terms().worth_of_chosen(road) },
+    road => if have_road(found, road) { 0 } else { plan.terms().worth_of_chosen(road) },
   )
 }
 
-// `a` and `b` differ only in valleys, and `c` is `a` with one valley switched as it is in `b`.
-pub spec fn is_graft(
-  plan: Plan,
-  found: [Valley],
-  traded: Valley,
-  a: Plan,
-  b: Plan,
-  c: Plan,
-) -> Bool {
-  every id, road in plan.roads {
-    c.roads.get(id) == (if traded.has_road(road) { b.roads.get(id) } else { a.roads.get(id) })
-      and (a.roads.get(id) == b.roads.get(id) or any valley in found { valley.has_road(road) })
-  }
-}
-
-// That can be told from the switches alone.
-pub proof fn grafts(plan: Plan, found: [Valley], traded: Valley, a: Plan, b: Plan, c: Plan) {
-  require a.is_like(plan) and b.is_like(plan) and c.is_like(plan)
-  require every id: UpgradeId {
-    if plan.proposes(id) {
-      road = plan.roads[id.road]
-      c.is_on(id) == (if traded.has_road(road) { b.is_on(id) } else { a.is_on(id) })
-        and (a.is_on(id) == b.is_on(id) or any valley in found { valley.has_road(road) })
-    }
-  }
-
-  claim is_graft(plan, found, traded, a, b, c)
-
-  prove every id, road in plan.roads {
-    c.roads.get(id) == (if traded.has_road(road) { b.roads.get(id) } else { a.roads.get(id) })
-  } by {
-    if traded.has_road(road) {
-      switches_settle_a_road(plan, c, b, id)
-    } else {
-      switches_settle_a_road(plan, c, a, id)
-    }
-  }
-
-  prove every id, road in plan.roads {
-    if every valley in found { not valley.has_road(road) } { a.roads.get(id) == b.roads.get(id) }
-  } by {
-    switches_settle_a_road(plan, a, b, id)
-  }
-}
-
-// To a stand in the traded valley, `c` is as good as `b`. To any other, it's as good as `a`.
-proof fn takes_a_side(
-  stand: PlaceId,
+// So if no valley's share is larger, the total isn't. This adds them back, from the last to `at`.
+proof fn shares_add_up(
   plan: Plan,
   found: [Valley],
   at: Size,
   a: Plan,
   b: Plan,
-  c: Plan,
+  in_a: [Dispatch],
+  in_b: [Dispatch],
 ) {
-  require are_separate(found, plan)
-    and at < found.size
-    and is_graft(plan, found, found[at], a, b, c)
-  claim if found[at].places.has(stand) {
-    differ_away_from(stand, plan, found, c, b)
-  } else {
-    differ_away_from(stand, plan, found, c, a)
+  require are_separate(found, plan) and a.is_like(plan) and b.is_like(plan) and at <= found.size
+  require remainder(found, a, in_a, plan) == remainder(found, b, in_b, plan)
+  require every valley in found { share(valley, a, in_a, plan) <= share(valley, b, in_b, plan) }
+  claim remainder(found[..at], a, in_a, plan) <= remainder(found[..at], b, in_b, plan)
+  decreases found.size - at
+
+  if at < found.size {
+    shares_add_up(plan, found, at + 1, a, b, in_a, in_b)
+    takes_off_a_share(plan, found, at, a, in_a)
+    takes_off_a_share(plan, found, at, b, in_b)
   }
 }
 
-// What one gains by the trade, the other loses.
-pub proof fn trade_balances(
-  plan: Plan,
-  found: [Valley],
-  at: Size,
-  a: Plan,
-  b: Plan,
-  c: Plan,
-  d: Plan,
-) {
-  require are_separate(found, plan) and at < found.size
-  require a.is_like(plan) and b.is_like(plan) and c.is_like(plan) and d.is_like(plan)
-  require is_graft(plan, found, found[at], a, b, c) and is_graft(plan, found, found[at], b, a, d)
-  require Outcome.of(a) returns _
-    and Outcome.of(b) returns _
-    and Outcome.of(c) returns _
-    and Outcome.of(d) returns _
-  claim total_of(a) + total_of(b) == total_of(c) + total_of(d)
+pub proof fn is_no_dearer_in_all(plan: Plan, found: [Valley], a: Plan, b: Plan) {
+  require are_separate(found, plan) and a.is_like(plan) and b.is_like(plan)
+  require Outcome.of(a) returns _ and Outcome.of(b) returns _
+  require every id, road in plan.roads {
+    a.roads.get(id) == b.roads.get(id) or have_road(found, road)
+  }
+
+  require every valley in found {
+    share(valley, a, Outcome.of(a).dispatches, plan)
+      <= share(valley, b, Outcome.of(b).dispatches, plan)
+  }
+
+  claim total_of(a) <= total_of(b)
 
   (in_a, in_b) = (Outcome.of(a).dispatches, Outcome.of(b).dispatches)
-  (in_c, in_d) = (Outcome.of(c).dispatches, Outcome.of(d).dispatches)
   prove are_best_for(a, in_a, plan) and are_best_for(b, in_b, plan)
-  prove are_best_for(c, in_c, plan) and are_best_for(d, in_d, plan)
-  prove every i in 0..plan.stands().size {
-    charge_today(in_a[i], plan) + charge_today(in_b[i], plan)
-      == charge_today(in_c[i], plan) + charge_today(in_d[i], plan)
-  } by {
-    takes_a_side(plan.stands()[i], plan, found, at, a, b, c)
-    takes_a_side(plan.stands()[i], plan, found, at, b, a, d)
-    if found[at].places.has(plan.stands()[i]) {
-      costs_the_same(plan, found, c, b, in_c, in_b, i)
-      costs_the_same(plan, found, d, a, in_d, in_a, i)
-    } else {
-      costs_the_same(plan, found, c, a, in_c, in_a, i)
-      costs_the_same(plan, found, d, b, in_d, in_b, i)
-    }
-  }
-
-  sums_balance(in_a, in_b, in_c, in_d, one => charge_today(one, plan))
-  prices_balance(a, b, c, d)
-  adds_up_by_stand(a)
-  adds_up_by_stand(b)
-  adds_up_by_stand(c)
-  adds_up_by_stand(d)
+  have_the_same_remainder(plan, found, a, b, in_a, in_b)
+  shares_add_up(plan, found, 0, a, b, in_a, in_b)
+  is_all_left(plan, found[..0], a)
+  is_all_left(plan, found[..0], b)
 }
 
 pub spec fn total_of(plan: Plan) -> Int {
@@ -268,7 +384,25 @@ pub spec fn total_of(plan: Plan) -> Int {
   costs.haul_cost + costs.timber_lost + costs.upgrade_cost
 }
 
-proof fn adds_up_by_stand(plan: Plan) {
+proof fn is_all_left(plan: Plan, found: [Valley], a: Plan) {
+  require found.is_empty() and a.is_like(plan) and Outcome.of(a) returns _
+  claim total_of(a) == remainder(found, a, Outcome.of(a).dispatches, plan)
+
+  adds_up_by_stand(a)
+  prove a.terms() == plan.terms()
+  sum_same(
+    Outcome.of(a).dispatches,
+    one => charge_today(one, a),
+    one => if have_place(found, one.stand) { 0 } else { charge_today(one, plan) },
+  )
+  sum_same(
+    a.roads.values(),
+    road => a.terms().worth_of_chosen(road),
+    road => if have_road(found, road) { 0 } else { plan.terms().worth_of_chosen(road) },
+  )
+}
+
+pub proof fn adds_up_by_stand(plan: Plan) {
   require Outcome.of(plan) returns _
   claim total_of(plan)
     == Outcome.of(plan).dispatches.sum(one => charge_today(one, plan)) + plan.cost_of_chosen()

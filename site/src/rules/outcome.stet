@@ -82,13 +82,22 @@ pub fn Outcome.stands_value_in(self, year: Year, plan: Plan) -> Int {
   @dispatches.sum(one => if one.harvest.year == year { stand_value(one, plan) } else { 0 })
 }
 
+// These stands' hauls and losses, as a value today.
+pub fn stands_value(dispatches: [Dispatch], plan: Plan) -> Int {
+  claim result == dispatches.sum(one => charge_today(one, plan))
+
+  var total = 0
+  for one in dispatches { total += stand_value(one, plan) }
+  total
+}
+
 fn stand_value(one: Dispatch, plan: Plan) -> Int {
   claim result == charge_today(one, plan)
 
   value_today(one.haul?.cost else loss(one, plan.timber_value), plan.interest, one.harvest.year)
 }
 
-fn bill(road: Road, terms: Terms) -> Int {
+pub fn bill(road: Road, terms: Terms) -> Int {
   claim result == terms.worth_of_chosen(road)
   claim 0 <= result <= price_of_all(road)
 

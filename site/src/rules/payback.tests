@@ -5,6 +5,7 @@ import ./fixtures {
   stand, upgrades_by_valley,
 }
 import ./places
+import ./roads
 
 test "a shared bridge pays from both stands' savings, whether it's on or off" {
   var plan = shared_bridge_plan()
@@ -220,4 +221,23 @@ test "however an estate's valleys lie, its search takes at most twice theirs, on
   var one_at_a_time = 0s
   for plan in estates[1..] { one_at_a_time += time_to_search(plan) }
   expect is_searched_within(estates[0], one_at_a_time * 2)
+}
+
+test "valley by valley, the search picks the very mix that trying them all does" (seed: u64) {
+  set_time_limit(120s)
+  plan = random_estate(seed)
+  (found, best) = (best_mix(plan.bare(), () => {}), best_of_all(plan, () => {}))
+  expect found.total == best.total and Set.of(found.upgrades) == Set.of(best.upgrades)
+}
+
+test "a valley's upkeep runs until the last harvest, though that's in another valley" {
+  var plan = empty_plan()
+  (pines, mill) = (add(edit plan, stand(30)), add(edit plan, :mill))
+  gums = add(edit plan, :stand(places.Harvest { tonnes: 0, season: :dry, year: 10 }))
+  upkeep = each(111, 112)
+  connect(edit plan, pines, mill, 10, upgrades: [roads.Upgrade { work: :build, price: 0, upkeep }])
+  connect(edit plan, gums, mill, 10)
+
+  // The road saves $1,120.
+  expect best_mix(plan, () => {}).upgrades.size == if upkeep == 111 { 1 } else { 0 }
 }

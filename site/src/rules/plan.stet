@@ -344,6 +344,32 @@ pub fn Plan.with_only(self, chosen: [UpgradeId]) -> Plan {
   changed
 }
 
+// The same plan with all its names alike, and all its places on one spot. No cost depends on those.
+pub fn Plan.bare(self) -> Plan {
+  claim result.has_the_figures_of(self)
+
+  var bare = copy self
+  for _, edit place in bare.places { (place.name, place.spot) = (no_name, Spot { x: 0, y: 0 }) }
+  for _, edit road in bare.roads { road.name = no_name }
+  for edit truck in bare.trucks { truck.name = no_name }
+  bare
+}
+
+const no_name: Name = "-"
+
+// The two plans differ at most in their names, and in where their places are drawn.
+pub spec fn Plan.has_the_figures_of(self, other: Plan) -> Bool {
+  identical(self, Plan { ..other, places: @places, roads: @roads, trucks: @trucks })
+    and @places.keys() == other.places.keys()
+    and @roads.keys() == other.roads.keys()
+    and @trucks.size == other.trucks.size
+    and (every id: PlaceId { @places.get(id)?.kind == other.places.get(id)?.kind })
+    and (every id, road in @roads {
+      other.roads.has(id) and road == Road { ..other.roads[id], name: road.name }
+    })
+    and every i, truck in @trucks { truck == Truck { ..other.trucks[i], name: truck.name } }
+}
+
 // Two ways of reaching the same switches give the same plan, and so the same costs.
 pub proof fn switches_settle_the_plan(plan: Plan, a: Plan, b: Plan) {
   require a.is_like(plan) and b.is_like(plan)
@@ -357,7 +383,8 @@ pub proof fn switches_settle_the_plan(plan: Plan, a: Plan, b: Plan) {
 }
 
 pub proof fn switches_settle_a_road(plan: Plan, a: Plan, b: Plan, id: RoadId) {
-  require a.is_like(plan) and b.is_like(plan) and plan.roads.has(id)
+  require plan.roads.has(id) and a.roads.has(id) and b.roads.has(id)
+  require a.roads[id].is_like(plan.roads[id]) and b.roads[id].is_like(plan.roads[id])
   require every one: UpgradeId {
     if one.road == id { a.is_on(one) == b.is_on(one) }
   }

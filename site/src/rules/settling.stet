@@ -1,100 +1,193 @@
 // The proof that one pass over the valleys finds the best setting of them all.
 part of payback
 
-proof fn is_best_within_none(plan: Plan, mix: Mix) {
-  claim every chosen: List<UpgradeId> {
-    if mix.is_true_of(plan) and differ_only_within([], chosen, mix.upgrades, plan) {
-      mix.is_no_dearer_than(chosen, plan)
-    }
-  } by {
-    same_switches_cost_the_same(plan, mix, chosen)
+proof fn same_switches_cost_the_same(plan: Plan, tried: [UpgradeId], chosen: [UpgradeId]) {
+  require total_with(plan, tried) returns _
+  require every id: UpgradeId {
+    if plan.proposes(id) { tried.has(id) == chosen.has(id) }
+  }
+
+  claim if total_with(plan, chosen) returns total { total == total_with(plan, tried) }
+
+  if total_with(plan, chosen) returns _ {
+    switches_settle_the_plan(plan, plan.with_only(tried), plan.with_only(chosen))
   }
 }
 
-// Let any choice trade this valley's switches with `before`. That gives one mix that `before` was
-// no dearer than, and one that has just been tried. The trade leaves the sum of the two totals as
-// it was, so the choice can't be cheaper than `after`.
+spec fn share_with(valley: Valley, plan: Plan, chosen: [UpgradeId]) -> Int {
+  share(valley, plan.with_only(chosen), Outcome.of(plan.with_only(chosen)).dispatches, plan)
+}
+
+spec fn agree_in(valley: Valley, a: [UpgradeId], b: [UpgradeId], plan: Plan) -> Bool {
+  every id: UpgradeId {
+    if plan.proposes(id) and valley.has_road(plan.roads[id.road]) { a.has(id) == b.has(id) }
+  }
+}
+
+// It has a total, and it differs from `start` only in this valley and in others.
+spec fn is_a_setting(valley: Valley, chosen: [UpgradeId], start: [UpgradeId], plan: Plan) -> Bool {
+  total_with(plan, chosen) returns _ and every id: UpgradeId {
+    if plan.proposes(id) and chosen.has(id) != start.has(id) {
+      valley.has_road(plan.roads[id.road]) or valley.is_clear_of(plan.roads[id.road], plan)
+    }
+  }
+}
+
+// No other setting of its switches gives the valley a smaller share, however the other valleys' are
+// set.
+spec fn has_the_least_share(
+  valley: Valley,
+  picked: [UpgradeId],
+  start: [UpgradeId],
+  plan: Plan,
+) -> Bool {
+  opaque
+  every a: List<UpgradeId> {
+    every b: List<UpgradeId> {
+      if is_a_setting(valley, a, start, plan)
+          and is_a_setting(valley, b, start, plan)
+          and agree_in(valley, a, picked, plan) {
+        share_with(valley, plan, a) <= share_with(valley, plan, b)
+      }
+    }
+  }
+}
+
+// What a try costs on the valley's part of the plan is its share of the whole.
+proof fn costs_its_share(
+  valley: Valley,
+  plan: Plan,
+  part: Plan,
+  start: [UpgradeId],
+  fixed: [UpgradeId],
+  tried: [UpgradeId],
+  chosen: [UpgradeId],
+) {
+  require valley.is_served_by(part, plan) and is_a_setting(valley, chosen, start, plan)
+  require agree_in(valley, chosen, tried, plan)
+  require every id in tried { plan.proposes(id) and valley.has_road(plan.roads[id.road]) }
+  require every id: UpgradeId {
+    fixed.has(id)
+      == (part.proposes(id) and start.has(id) and not valley.has_road(plan.roads[id.road]))
+  }
+
+  require cost_alone(valley, part, plan.terms(), fixed, tried) returns _
+  claim cost_alone(valley, part, plan.terms(), fixed, tried) == share_with(valley, plan, chosen)
+
+  (a, b) = (plan.with_only(chosen), with_both(part, fixed, tried))
+  (in_a, in_b) = (Outcome.of(a).dispatches, hauls.dispatch_all(b))
+  prove are_best_for(a, in_a, plan) and are_best_for(b, in_b, part)
+  prove every id, road in part.roads {
+    if not valley.is_clear_of(road, plan) { a.roads.get(id) == b.roads.get(id) }
+  } by {
+    switches_settle_a_road(plan, a, b, id)
+  }
+
+  independence.has_the_same_share(valley, plan, part, a, b, in_a, in_b)
+  prove every one in in_b {
+    valley.places.has(one.stand) and charge_today(one, part) == charge_today(one, plan)
+  }
+
+  sum_same(
+    in_b,
+    one => charge_today(one, part),
+    one => if valley.places.has(one.stand) { charge_today(one, plan) } else { 0 },
+  )
+}
+
 proof fn settles_one_more(
   plan: Plan,
   found: [Valley],
   at: Size,
-  free: [UpgradeId],
-  before: Mix,
-  after: Mix,
+  start: [UpgradeId],
+  before: [UpgradeId],
+  picked: [UpgradeId],
+  after: [UpgradeId],
 ) {
-  require valleys.are_separate(found, plan) and at < found.size and never_overflows(plan)
-  require plan.upgrade_ids() returns _
+  require valleys.are_separate(found, plan) and at < found.size
+  require every i in 0..at { has_the_least_share(found[i], before, start, plan) }
+  require has_the_least_share(found[at], picked, start, plan)
   require every id: UpgradeId {
-    free.has(id) == (plan.proposes(id) and found[at].has_road(plan.roads[id.road]))
+    if plan.proposes(id) {
+      after.has(id)
+        == if found[at].has_road(plan.roads[id.road]) { picked.has(id) } else { before.has(id) }
+    }
   }
 
-  require before.is_true_of(plan) and before.is_best_within(found[..at], plan)
-  require differ_only_in(free, after.upgrades, before.upgrades, plan)
-  require every chosen: List<UpgradeId> {
-    if differ_only_in(free, chosen, before.upgrades, plan) { after.is_no_dearer_than(chosen, plan) }
-  }
+  claim every i in 0..=at { has_the_least_share(found[i], after, start, plan) }
 
-  claim after.is_best_within(found[..at + 1], plan)
+  keeps_the_least_share(found[at], picked, after, start, plan)
+  prove every i in 0..at { has_the_least_share(found[i], after, start, plan) } by {
+    keeps_the_least_share(found[i], before, after, start, plan)
+  }
+}
+
+proof fn keeps_the_least_share(
+  valley: Valley,
+  before: [UpgradeId],
+  after: [UpgradeId],
+  start: [UpgradeId],
+  plan: Plan,
+) {
+  require has_the_least_share(valley, before, start, plan) and agree_in(valley, before, after, plan)
+  claim has_the_least_share(valley, after, start, plan)
+}
+
+proof fn is_best_in_them_all(plan: Plan, found: [Valley], start: [UpgradeId], mix: Mix) {
+  require valleys.are_separate(found, plan) and mix.is_true_of(plan)
+  require differ_only_within(found, mix.upgrades, start, plan)
+  require every valley in found { has_the_least_share(valley, mix.upgrades, start, plan) }
+  claim mix.is_best_within(found, plan)
 
   prove every chosen: List<UpgradeId> {
-    if differ_only_within(found[..at + 1], chosen, after.upgrades, plan) {
-      after.is_no_dearer_than(chosen, plan)
-    }
+    if differ_only_within(found, chosen, mix.upgrades, plan) { mix.is_no_dearer_than(chosen, plan) }
   } by {
-    earlier = graft(plan, free, chosen, before.upgrades)
-    tried = graft(plan, free, before.upgrades, chosen)
-    prove every id: UpgradeId {
-      if plan.proposes(id) {
-        earlier.has(id) == if free.has(id) { before.upgrades.has(id) } else { chosen.has(id) }
-      }
+    if total_with(plan, chosen) returns _ {
+      has_no_larger_total(plan, found, start, mix.upgrades, chosen)
     }
-
-    totals_balance(plan, found, at, chosen, before.upgrades, earlier, tried)
-
-    // So `chosen` costs at least as much as `tried`, which can't beat `after`.
-    prove before.is_no_dearer_than(earlier, plan)
-    prove after.is_no_dearer_than(tried, plan)
   }
 }
 
-// This is `a`, with the `free` switches as they are in `b`.
-spec fn graft(plan: Plan, free: [UpgradeId], a: [UpgradeId], b: [UpgradeId]) -> [UpgradeId] {
-  plan.upgrade_ids().filter(id => if free.has(id) { b.has(id) } else { a.has(id) })
+proof fn has_no_larger_total(
+  plan: Plan,
+  found: [Valley],
+  start: [UpgradeId],
+  best: [UpgradeId],
+  chosen: [UpgradeId],
+) {
+  require valleys.are_separate(found, plan)
+  require total_with(plan, best) returns _ and total_with(plan, chosen) returns _
+  require differ_only_within(found, best, start, plan)
+    and differ_only_within(found, chosen, start, plan)
+  require every valley in found { has_the_least_share(valley, best, start, plan) }
+  claim total_with(plan, best) <= total_with(plan, chosen)
+
+  (a, b) = (plan.with_only(best), plan.with_only(chosen))
+  prove every at, valley in found {
+    share_with(valley, plan, best) <= share_with(valley, plan, chosen)
+  } by {
+    is_a_setting_of_each(plan, found, at, best, start)
+    is_a_setting_of_each(plan, found, at, chosen, start)
+    prove has_the_least_share(valley, best, start, plan) and agree_in(valley, best, best, plan)
+  }
+
+  prove every id, road in plan.roads {
+    if not have_road(found, road) { a.roads.get(id) == b.roads.get(id) }
+  } by {
+    switches_settle_a_road(plan, a, b, id)
+  }
+
+  independence.is_no_dearer_in_all(plan, found, a, b)
 }
 
-proof fn totals_balance(
+proof fn is_a_setting_of_each(
   plan: Plan,
   found: [Valley],
   at: Size,
-  a: [UpgradeId],
-  b: [UpgradeId],
-  c: [UpgradeId],
-  d: [UpgradeId],
+  chosen: [UpgradeId],
+  start: [UpgradeId],
 ) {
-  require valleys.are_separate(found, plan)
-    and at < found.size
-    and differ_only_within(found, a, b, plan)
-  require total_with(plan, a) returns _
-    and total_with(plan, b) returns _
-    and total_with(plan, c) returns _
-    and total_with(plan, d) returns _
-  require every id: UpgradeId {
-    if plan.proposes(id) {
-      (c.has(id), d.has(id))
-        == if found[at].has_road(plan.roads[id.road]) {
-          (b.has(id), a.has(id))
-        } else {
-          (a.has(id), b.has(id))
-        }
-    }
-  }
-
-  claim total_with(plan, a) + total_with(plan, b) == total_with(plan, c) + total_with(plan, d)
-
-  (with_a, with_b) = (plan.with_only(a), plan.with_only(b))
-  (with_c, with_d) = (plan.with_only(c), plan.with_only(d))
-  prove total_with(plan, a) == independence.total_of(with_a)
-  independence.grafts(plan, found, found[at], with_a, with_b, with_c)
-  independence.grafts(plan, found, found[at], with_b, with_a, with_d)
-  independence.trade_balances(plan, found, at, with_a, with_b, with_c, with_d)
+  require valleys.are_separate(found, plan) and at < found.size
+  require differ_only_within(found, chosen, start, plan) and total_with(plan, chosen) returns _
+  claim is_a_setting(found[at], chosen, start, plan)
 }

@@ -1,7 +1,7 @@
 // The parts of the map whose upgrades can be chosen apart from each other.
 import ./plan { Plan, UpgradeId }
 import ./roads { Road }
-import ./units { PlaceId }
+import ./units { PlaceId, RoadId }
 
 // Some places that have no mill among them, and join the rest of the map only at `mouth`. Proposed
 // roads count.
@@ -14,6 +14,8 @@ pub fn Valley.upgrade_ids(self, plan: Plan) -> List<UpgradeId> {
   claim every id: UpgradeId {
     result.has(id) == (plan.proposes(id) and @has_road(plan.roads[id.road]))
   }
+
+  claim result.all_distinct(id => id)
 
   plan.upgrade_ids().filter(id => @has_road(plan.roads[id.road]))
 }
@@ -29,26 +31,158 @@ pub spec fn Valley.is_in(self, plan: Plan) -> Bool {
   }
 }
 
-// They're all valleys of the plan, and no two share a place.
+// They're all valleys of the plan, and no two share a place or a road.
 pub spec fn are_separate(found: [Valley], plan: Plan) -> Bool {
   every j, valley in found {
     valley.is_in(plan) and every i in 0..j {
-      every id in valley.places { not found[i].places.has(id) }
+      not found[i].places.has(valley.mouth)
+        and every id in valley.places { not found[i].places.has(id) }
     }
   }
 }
 
-// The valleys that have from 1 to `limit` upgrades, less those that overlap a larger one.
+// The valleys that have from 1 to `limit` upgrades, less those that overlap a larger one. One that
+// has no upgrade of its own gives way to those inside it, which are quicker to search.
 pub fn outermost(plan: Plan, limit: Int) -> List<Valley> {
   claim are_separate(result, plan)
 
+  all = find_all(plan).sorted_by(one => -one.places.size)
   var kept = List<Valley>()
-  for valley in find_all(plan).sorted_by(one => -one.places.size) {
+  for valley in all {
     if not kept.all(other => valley.is_apart_from(other)) { continue }
-    if 1 <= valley.upgrade_ids(plan).size <= limit { kept.push(valley) }
+    ids = valley.upgrade_ids(plan)
+    if ids.size <= limit and has_one_of_its_own(ids, all, plan) { kept.push(valley) }
   }
 
   kept
+}
+
+// Whether one of a valley's upgrades lies in no valley that has fewer.
+fn has_one_of_its_own(ids: [UpgradeId], all: [Valley], plan: Plan) -> Bool {
+  ids.any(id => {
+    road = plan.roads[id.road]
+    not all.any(other => other.has_road(road) and other.upgrade_ids(plan).size < ids.size)
+  })
+}
+
+// The part of the plan that this valley's trucks could use. It has no other stand, and no road of
+// another valley. A route needs only roads and mills, so it leaves out the junctions beyond too.
+pub fn Valley.alone(self, plan: Plan, all: [Valley]) -> Plan {
+  claim if @is_in(plan) and every other in all { other.is_in(plan) } { @is_served_by(result, plan) }
+
+  var elsewhere = Set<PlaceId>()
+  for other in all {
+    invariant every id in elsewhere { @is_beside(id, all) }
+
+    if not @is_apart_from(other) { continue }
+    prove every id in other.places { @is_beside(id, all) }
+    for id in other.places {
+      invariant every one in elsewhere { @is_beside(one, all) }
+
+      _ = elsewhere.add(id)
+    }
+  }
+
+  var part = copy plan
+  part.places.retain((id, place) => @places.has(id) or place.kind is :mill)
+  part.roads.retain((_, road) => not elsewhere.has(road.from) and not elsewhere.has(road.to))
+  proof keep_their_order(plan.places, part.places)
+  proof keep_their_order(plan.roads, part.roads)
+  proof keeps_its_stands(self, plan, part)
+  prove every id, road in plan.roads {
+    if @is_in(plan) and (every other in all { other.is_in(plan) }) and not part.roads.has(id) {
+      @is_clear_of(road, plan)
+    }
+  } by {
+    is_clear_of_a_road(self, plan, all, id)
+  }
+
+  part
+}
+
+spec fn Valley.is_beside(self, id: PlaceId, all: [Valley]) -> Bool {
+  any other in all {
+    other.places.has(id)
+      and not other.places.has(@mouth)
+      and every one in other.places { not @places.has(one) }
+  }
+}
+
+proof fn is_clear_of_a_road(valley: Valley, plan: Plan, all: [Valley], id: RoadId) {
+  require valley.is_in(plan) and plan.roads.has(id) and every other in all { other.is_in(plan) }
+  require valley.is_beside(plan.roads[id].from, all) or valley.is_beside(plan.roads[id].to, all)
+  claim valley.is_clear_of(plan.roads[id], plan)
+}
+
+proof fn keep_their_order<K: Key + Copy, V: Copy + Equal>(before: Map<K, V>, after: Map<K, V>) {
+  require after.entry_list() == before.entry_list().filter(entry => after.has(entry.key))
+  claim after.keys() == before.keys().filter(key => after.has(key))
+
+  filter_then_map(before.entry_list(), entry => entry.key, key => after.has(key))
+}
+
+pub proof fn filter_then_map<T: Exact, K: Exact>(
+  all: [T],
+  key: fn(T) -> K,
+  is_kept: fn(K) -> Bool,
+) {
+  claim all.filter(one => is_kept(key(one))).map(key) == all.map(key).filter(is_kept)
+
+  if all.size > 0 { filter_then_map(all[1..], key, is_kept) }
+}
+
+proof fn keeps_its_stands(valley: Valley, plan: Plan, part: Plan) {
+  require part.places.keys() == plan.places.keys().filter(id => part.places.has(id))
+  require every id, place in part.places { plan.places.get(id) == place }
+  require every id, place in plan.places {
+    if place.kind is :stand(_) { part.places.has(id) == valley.places.has(id) }
+  }
+
+  claim part.stands() == plan.stands().filter(id => valley.places.has(id))
+
+  filter_same(part.places.keys(), id => part.places[id].kind is :stand(_), id => is_stand(part, id))
+  filter_same(plan.places.keys(), id => plan.places[id].kind is :stand(_), id => is_stand(plan, id))
+  filters_agree(
+    plan.places.keys(),
+    id => part.places.has(id),
+    id => is_stand(part, id),
+    id => is_stand(plan, id),
+    id => valley.places.has(id),
+  )
+}
+
+spec fn is_stand(plan: Plan, id: PlaceId) -> Bool { plan.places.get(id)?.kind is some(:stand(_)) }
+
+proof fn filters_agree<T: Exact>(
+  all: [T],
+  a: fn(T) -> Bool,
+  b: fn(T) -> Bool,
+  c: fn(T) -> Bool,
+  d: fn(T) -> Bool,
+) {
+  require every one in all { (a(one) and b(one)) == (c(one) and d(one)) }
+  claim all.filter(a).filter(b) == all.filter(c).filter(d)
+
+  if all.size > 0 { filters_agree(all[1..], a, b, c, d) }
+}
+
+pub spec fn Valley.is_served_by(self, part: Plan, plan: Plan) -> Bool {
+  identical(part, Plan { ..plan, places: part.places, roads: part.roads })
+    and (every id: PlaceId {
+      is_kept = @places.has(id) or plan.places.get(id)?.kind == :mill
+      part.places.get(id) == if is_kept { plan.places.get(id) } else { none }
+    })
+    and part.stands() == plan.stands().filter(id => @places.has(id))
+    and part.roads.keys() == plan.roads.keys().filter(id => part.roads.has(id))
+    and (every id, road in part.roads { plan.roads.get(id) == road })
+    and every id, road in plan.roads { part.roads.has(id) or @is_clear_of(road, plan) }
+}
+
+// The road is another valley's, and not this one's.
+pub spec fn Valley.is_clear_of(self, road: Road, plan: Plan) -> Bool {
+  not @has_road(road) and any other: Valley {
+    other.is_in(plan) and other.has_road(road) and every id in other.places { not @places.has(id) }
+  }
 }
 
 pub fn hold_every_upgrade(plan: Plan, limit: Int) -> Bool {
@@ -64,7 +198,7 @@ fn Valley.is_apart_from(self, other: Valley) -> Bool {
 type Neighbors = Map<PlaceId, List<PlaceId>>
 
 // Each of these is all in one piece. Pieces that only share a mouth don't affect each other.
-fn find_all(plan: Plan) -> List<Valley> {
+pub fn find_all(plan: Plan) -> List<Valley> {
   claim every valley in result { valley.is_in(plan) }
 
   neighbors = Map.of(plan.places.keys(), id => (id, plan.neighbors(id)))

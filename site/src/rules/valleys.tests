@@ -42,3 +42,10 @@ test "an upgrade is in one outermost valley if it's in any small one, and otherw
     expect hold_every_upgrade(plan, limit) == plan.upgrade_ids().all(id => small.has(id))
   }
 }
+
+test "a valley that has no upgrade of its own gives way to those inside it" {
+  var plan = forked_valleys(2, has_trunk: true)
+  expect upgrade_counts(plan, 12) == [11]
+  plan.roads[RoadId(1)].upgrades = []
+  expect upgrade_counts(plan, 12) == [5, 5]
+}

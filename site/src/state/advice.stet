@@ -5,8 +5,9 @@ import ./document
 
 pub live appraisals = payback.appraise_all(document.plan)
 
-// The best mix doesn't depend on how the switches are set, so using one doesn't restart the search.
-live unswitched = document.plan.with_only([])
+// The best mix doesn't depend on the switches, the names or where the places are drawn, so changing
+// those doesn't restart the search.
+live unswitched = document.plan.bare().with_only([])
 
 // The latest answer, with the plan that it's for. It may name roads that a later plan hasn't got.
 var answer: (Plan, Mix)? = none
