@@ -1,9 +1,10 @@
 import test_tabs { BrowserTab, css, open_tab }
-import ../reading { loads, open_with }
+import ../reading { enter, example_totals, loads, open_with, totals }
 import ../rules/example
 import ../rules/fixtures { connect, crowded_plan, dated_plan, empty_plan, stand }
 import ../rules/outcome { Outcome }
 import ../rules/places { Spot }
+import ../rules/units { PlaceId }
 
 with test_tabs
 
@@ -80,4 +81,18 @@ test "a short road with a bridge shows its count once it's zoomed in" {
   tab = open_with(plan)
   while not tab.is_disabled("Zoom in") { tab.click("Zoom in") }
   expect tab.texts(css(".bridge, .signs .loads")) == ["50t", "1"]
+}
+
+test "a stand that's named with fifty accents and no letter can be picked and renamed on a phone" {
+  name = "\u{301}".repeat(50)
+  var plan = example.plantation()
+  plan.places[PlaceId(3)].name = name
+  tab = open_with(plan)
+  tab.resize(390, 800)
+  tab.reload()
+  expect totals(tab) == example_totals and tab.count(css(".stand .name")) == 6
+  tab.click(css("[aria-label='{name} on the map']"))
+  expect tab.value("Name") == name
+  enter(tab, "Name", "Low Saddle")
+  expect tab.texts(css(".stand .name"))[0] == "Low Saddle"
 }
