@@ -264,6 +264,8 @@ fn named(
   degrees: F64 = 0.0,
   ending: Str = "",
 ) -> Label {
+  claim terminates  // No name can hang the page.
+
   is_bold = kind is :stand_name | :mill_name
   var short = words.short(name)
   while growth(kind) > 1.0 and ems(short + ending, is_bold) * kind.least > 175.0 {

@@ -1,10 +1,12 @@
+import random
 import test_tabs { BrowserTab, css, open_tab }
 import ../reading { enter, example_totals, loads, open_with, totals }
 import ../rules/example
 import ../rules/fixtures { connect, crowded_plan, dated_plan, empty_plan, stand }
+import ../rules/formats
 import ../rules/outcome { Outcome }
 import ../rules/places { Spot }
-import ../rules/units { PlaceId }
+import ../rules/units { Name, PlaceId }
 
 with test_tabs
 
@@ -95,4 +97,46 @@ test "a stand that's named with fifty accents and no letter can be picked and re
   expect tab.value("Name") == name
   enter(tab, "Name", "Low Saddle")
   expect tab.texts(css(".stand .name"))[0] == "Low Saddle"
+}
+
+// Letters that take no column, one or two, and some that join up into one picture.
+const odd_letters: List<Text> = [
+  "\u{301}",
+  "\u{200b}",
+  "\u{200d}",
+  "\u{fe0f}",
+  "\u{e31}",
+  "\u{1}",
+  "i",
+  "W",
+  "森",
+  "🌲",
+  "👩\u{200d}🌾",
+]
+
+// A run of one odd letter, and a run of another that fills the rest of the name.
+fn odd_name(edit dice: random.Rng) -> Name {
+  (first, second) = (odd_letters[dice.below(11)], odd_letters[dice.below(11)])
+  start = first.repeat([0, 1, 2, 10][dice.below(4)])
+  "{start}{second.repeat((120 - start.size) / second.size)}"
+}
+
+test "whatever its letters, a name is drawn at every width, and not across the map" {
+  set_time_limit(120s)
+  width = each(320, 390, 1280)
+  var dice = random.new(u64(width)), plan = empty_plan()
+  (mill, pines) =
+    (plan.add_place(:mill, Spot { x: 0, y: 0 }), plan.add_place(stand(30), Spot { x: 900, y: 0 }))
+  fork = plan.add_place(:junction, Spot { x: 450, y: 450 })
+  road = connect(edit plan, mill, pines, 1)
+  tab = open_with(plan)
+  tab.set_frame_rate(1)
+  tab.resize(width, 800)
+  for _ in 0..40 {
+    for id in [mill, pines, fork] { plan.places[id].name = odd_name(edit dice) }
+    plan.roads[road].name = odd_name(edit dice)
+    tab.store(:unsent, "timber-haul-plan", formats.write_plan(plan))
+    expect tab.count(css(".place .name:not(:empty), .junction + :not(:empty)")) == 3
+    expect tab.bounding_boxes(css("#map text")).all(box => box.width < F64(width) * 0.6)
+  }
 }
