@@ -57,7 +57,8 @@ It opens on an invented plantation. Its trucks and prices are invented too, so p
   that would collide are dropped until you zoom in, stands' names and load counts last. A switch only
   loses its words.
 - **A long name** is wrapped in the panels, and cut to 20 letters on the map, or fewer if they're
-  wide and the map is small. Files and the spreadsheet keep it whole.
+  heaped with accents, or are wide and the map is small. Files and the spreadsheet keep it whole. A name
+  holds 120 bytes, which is 120 plain English letters, but fewer in some scripts.
 - **An entry** is saved at Enter, or when its field is left. **Escape** drops it, or closes an open
   list, and the saved value comes back with nothing to undo. From a field it then goes back to the
   Select tool, or with that in hand, back to the plan.
@@ -168,6 +169,8 @@ the same pair, each stand's chosen mill is a mill, and there's at least one truc
 - Splitting a road keeps its length, surface and bridge, and the total price and upkeep of its
   upgrades. The parts lead to the road's two ends, and both need any building or resurfacing that it
   did, in the same year.
+
+**Names.** Shortening a name for the map always ends, whatever its letters.
 
 ### Where the proofs stop
 

@@ -16,7 +16,19 @@ pub fn tonnes(amount: Int) -> Text { "{amount.with_commas()} t" }
 pub fn loads(count: Int) -> Text { count.with_noun("load", "loads") }
 
 // A name as it's written on the map, where it can't be wrapped.
-pub fn short(name: Str) -> Text { unicode.truncate(name, 20) }
+pub fn short(name: Str) -> Text { unicode.truncate(name, most_columns) }
+
+const most_columns = 20
+
+// The longest short name that fits. Accents take no columns, so a heap of them is cut by its bytes.
+pub fn cut_to_fit(name: Str, fits: fn(Text) -> Bool) -> Text {
+  for columns in reverse 3..=most_columns {
+    cut = unicode.truncate(name, columns)
+    if fits(cut) { return cut }
+  }
+
+  "{name.first_bytes(4)}…"
+}
 
 // Leaves the ".0" off a whole number.
 pub fn tenths(amount: Tenths) -> Text {
@@ -67,3 +79,4 @@ expect upgrade(:strengthen(42.5), "Ford Road") == "42.5 t bridge on Ford Road"
 expect tenths(40) == "40"
 expect short("Tōtara Flat Block 12") == "Tōtara Flat Block 12"
 expect short("Tōtara Flat Block 123") == "Tōtara Flat Block 1…"
+expect cut_to_fit("Tōtara Flat", text => text.char_count() <= 5) == "Tōta…"

@@ -1,5 +1,4 @@
 // Where each label goes at this zoom, how large it is, and whether there's room for it.
-import unicode
 import ../rules/places { Harvest, Place }
 import ../rules/plan { UpgradeId }
 import ../rules/roads { Road }
@@ -255,6 +254,9 @@ fn padded(kind: Kind, owner: Owner, text: Str, center: Point, degrees: F64 = 0.0
   sized(kind, owner, text, width, center, degrees)
 }
 
+// In ems. Twenty plain letters and a road's length never come to this.
+const widest_name = 30.0
+
 // An enlarged name is cut further, if it would reach halfway across a phone.
 fn named(
   kind: Kind,
@@ -267,10 +269,7 @@ fn named(
   claim terminates  // No name can hang the page.
 
   is_bold = kind is :stand_name | :mill_name
-  var short = words.short(name)
-  while growth(kind) > 1.0 and ems(short + ending, is_bold) * kind.least > 175.0 {
-    short = unicode.truncate(short, unicode.display_width(short) - 1)
-  }
-
+  room = if growth(kind) > 1.0 { 175.0 / kind.least } else { widest_name }
+  short = words.cut_to_fit(name, text => ems(text + ending, is_bold) <= room)
   sized(kind, owner, short + ending, ems(short + ending, is_bold) * kind.font, center, degrees)
 }

@@ -114,11 +114,12 @@ const odd_letters: List<Text> = [
   "👩\u{200d}🌾",
 ]
 
-// A run of one odd letter, and a run of another that fills the rest of the name.
+// A run of one odd letter, and a run of another that fills the rest of the name. It tries again if
+// they're all invisible.
 fn odd_name(edit dice: random.Rng) -> Name {
   (first, second) = (odd_letters[dice.below(11)], odd_letters[dice.below(11)])
   start = first.repeat([0, 1, 2, 10][dice.below(4)])
-  "{start}{second.repeat((120 - start.size) / second.size)}"
+  Name.of("{start}{second.repeat((120 - start.size) / second.size)}") else odd_name(edit dice)
 }
 
 test "whatever its letters, a name is drawn at every width, and not across the map" {
