@@ -60,3 +60,11 @@ pub fn click_spot(tab: BrowserTab, spot: Spot) {
   (x, y) = pixel_of(tab, spot)
   click_at(tab, x, y)
 }
+
+// Clicks as a hand does, so that the page is drawn again between the press and the release.
+pub fn press_slowly(tab: BrowserTab, target: Str) {
+  tab.hover(target)
+  _ = tab.bounding_box(target)  // The simulated browser has no layout to move.
+  tab.pointer_down()
+  tab.pointer_up()
+}

@@ -1,5 +1,5 @@
 import test_tabs { BrowserTab, css, open_tab }
-import ../reading { enter, example_totals, totals }
+import ../reading { enter, example_totals, press_slowly, totals }
 
 with test_tabs
 
@@ -79,4 +79,27 @@ test "a road in the best mix can be deleted" {
   tab = open_road("Gully Track")
   tab.click("Delete Gully Track")
   expect tab.is_visible("Best of all 32 combinations") and tab.count(css(".road")) == 12
+}
+
+test "a click that follows an entry saves it, and does its own job" {
+  set_time_limit(120s)
+  (field, entry, button, expected) = each(
+    (
+      "Upkeep",
+      "2000",
+      "Seal",
+      ["Ready in year 1 · $2,000 of upkeep a year", "Costs $97,000", "Costs $180,000"],
+    ),
+    (
+      "Ready in year",
+      "6",
+      "Seal",
+      ["Ready in year 6", "Costs $95,000", "Ready in year 1", "Costs $180,000"],
+    ),
+    ("Upkeep", "2000", "Withdraw: 65 t bridge", List<Text>()),
+  )
+  tab = open_road("River Road")
+  tab.type(field, entry)
+  press_slowly(tab, button)
+  expect tab.texts(css(".quotes li > small:not(.who), .bars span:last-of-type")) == expected
 }
