@@ -1,5 +1,12 @@
-import test_tabs { BrowserTab, css, open_blank_tab, open_tab, role }
-import ../reading { click_at, enter, example_totals, totals }
+import test_tabs { BrowserTab, css, open_blank_tab, open_tab, role, wait }
+import ../reading {
+  click_at, enter, example_totals, pixel_of, press_slowly, saved_plan, the_map, totals,
+}
+import ../rules/example
+import ../rules/formats
+import ../rules/places { Spot }
+import ../rules/plan { Plan }
+import ../rules/units { PlaceId }
 
 with test_tabs
 
@@ -132,4 +139,114 @@ test "in every list, Escape drops the choice that the arrow keys had reached" {
     expect (tab.value(list) == saved) == (last_key == "escape")
     expect tab.is_disabled("Undo") == (last_key == "escape")
   }
+}
+
+// It presses and lets go at one point of the window, give or take a mouse's wobble.
+fn press_at(tab: BrowserTab, x: F64, y: F64, is_finger: Bool) {
+  corner = tab.bounding_box(css("body"))
+  if is_finger {
+    tab.finger_down(css("body"), x - corner.x, y - corner.y)
+    return tab.finger_up()
+  }
+
+  tab.point_at(css("body"), x - corner.x, y - corner.y)
+  tab.pointer_down()
+  tab.point_at(css("body"), x - corner.x + 1.0, y - corner.y)
+  tab.pointer_up()
+}
+
+// The plan and the panel that are left by an entry and then a press.
+fn after_pressing(
+  tab: BrowserTab,
+  field: Str,
+  entry: Str,
+  control: Str,
+  is_finger: Bool,
+  presses_enter: Bool,
+) -> (Plan, List<Text>) {
+  tab.store(:unsent, "timber-haul-plan", formats.write_plan(example.plantation()))
+  wait(10s)  // Any toast goes, and the next press isn't half of a double click.
+  if field == "Interest rate" {
+    tab.press_in(the_map, "escape")
+    tab.press("escape")
+    tab.click(role(:tab, "Years"))
+  } else {
+    tab.press_in(
+      "{if field.starts_with("Harvest") { "High Saddle" } else { "River Road" }} on the map",
+      "enter",
+    )
+  }
+
+  tab.type(field, entry)
+  if presses_enter {
+    tab.press("enter")
+    wait(10s)
+  }
+
+  box = tab.bounding_box(control)
+  press_at(tab, box.x + box.width / 2.0, box.y + box.height / 2.0, is_finger)
+  (saved_plan(tab), tab.texts(css("aside h2")))
+}
+
+const road_controls: List<Text> = [
+  "Seal",
+  "Withdraw: 65 t bridge",
+  "Crosses a bridge",
+  css(".quotes [role=switch]"),
+  "Owl Spur",
+  "Rains",
+]
+
+const map_controls: List<Text> = ["Gravel Gully Track, on the map", "Quarry on the map"]
+
+test "whatever an entry moves, a click or a tap after it does what it would after Enter" {
+  set_time_limit(5m)
+  (field, entry, controls) = each(
+    ("Name", "The long and winding road that leads down to the river", road_controls),
+    ("Upkeep", "2000", road_controls),
+    ("Ready in year", "6", road_controls),
+    ("Price", "-1", road_controls),
+    ("Bridge limit", "50", road_controls),
+    ("Harvest", "0", ["Saddle Track", "Back to the plan"]),
+    ("Interest rate", "7", map_controls),
+  )
+  tab = open_tab("/")
+  tab.set_frame_rate(1)
+  tab.resize(1280, 1000)
+  for control in controls {
+    expected = after_pressing(tab, field, entry, control, false, true)
+    for is_finger in [false, true] {
+      expect after_pressing(tab, field, entry, control, is_finger, false) == expected
+    }
+  }
+}
+
+test "a place that's put on a road after an entry is on that road, though the map has moved" {
+  is_finger = each(false, true)
+  tab = open_panel("Years")
+  tab.click("Junction")
+  tab.type("Interest rate", "7")
+  (frame, (x, y)) = (tab.bounding_box(the_map), pixel_of(tab, Spot { x: 684, y: 559 }))
+  press_at(tab, frame.x + x, frame.y + y, is_finger)
+  plan = saved_plan(tab)
+  expect plan.interest == 7 and plan.neighbors(PlaceId(13)).size == 2
+}
+
+test "a press that's dragged off its button saves the entry, and does no more" {
+  tab = open_panel("River Road")
+  tab.type("Upkeep", "2000")
+  box = tab.bounding_box("Seal")
+  tab.hover("Seal")
+  tab.pointer_down()
+  tab.point_at(css("body"), box.x + 150.0, box.y)
+  tab.pointer_up()
+  expect tab.texts(css(".bars span:last-of-type")) == ["Costs $97,000"]
+}
+
+test "a click on a road that an entry takes off the route doesn't open the one in its place" {
+  tab = open_panel("High Saddle")
+  tab.type("Harvest", "0")
+  press_slowly(tab, "Camp Road")
+  expect tab.texts(css("aside h2, .route li:nth-child(2) button"))
+    == ["High Saddle", "Midland Track"]
 }
