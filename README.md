@@ -59,9 +59,10 @@ It opens on an invented plantation. Its trucks and prices are invented too, so p
 - **A long name** is wrapped in the panels, and cut to 20 letters on the map, or fewer if they're
   heaped with accents, or are wide and the map is small. Files and the spreadsheet keep it whole. A name
   holds 120 bytes, which is 120 plain English letters, but fewer in some scripts.
-- **An entry** is saved at Enter, or when its field is left. **Escape** drops it, or closes an open
-  list, and the saved value comes back with nothing to undo. From a field it then goes back to the
-  Select tool, or with that in hand, back to the plan.
+- **An entry** is saved at Enter, or when its field is left. A click or a tap that leaves it still does
+  its own job, even if the entry moves what was pressed.
+- **Escape** drops an entry, or closes an open list, and the saved value comes back with nothing to
+  undo. From a field it then goes back to the Select tool, or with that in hand, back to the plan.
 - **A number that's refused** says what its field takes, and so does a blank.
 - **Open** refuses a file that isn't a plan or has no trucks. It says which, and changes nothing.
 - **Download** saves the plan as a file, or the result as a spreadsheet. If a plan that was saved in
@@ -211,7 +212,8 @@ the same pair, each stand's chosen mill is a mill, and there's at least one truc
 - The upgrades that a road's panel offers.
 - Undo, saving, and writing files that read back the same. That a killed browser keeps the latest
   edits has only been tried by hand.
-- That Escape drops an entry, in each field and list of each panel.
+- That Escape drops an entry, in each field and list of each panel, and that a click after an entry
+  does what it would after Enter.
 - That labels are legible and apart. Their widths are estimated, so an unusual font may touch.
 - All that the page and the spreadsheet show, including whether the mix is called the best, and that
   the advice keeps up with the plan. Tests read the figures, tables and map back, and compare them with

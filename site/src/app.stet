@@ -5,6 +5,7 @@ import widgets/dialog
 import widgets/shortcuts
 import widgets/toasts
 import widgets/tooltips
+import ./clicks
 import ./commands
 import ./help { Help }
 import ./map/map { MapFrame }
@@ -43,6 +44,7 @@ view Page() {
   <div
     class="app"
     class.stacked={@is_narrow}
+    on.mount={clicks.keep_on_target()}
     on.keydown={
       if page.exists("option:focus") { return }  // An open list has its own use for keys.
       if @keys.press(event, commands.all) is some(chosen) { commands.run(chosen) }

@@ -25,6 +25,11 @@ var dragged: (PlaceId, Point)? = none
 
 var is_dragging_road = false
 
+// A press saves any entry, which may move the map. So a tap acts on the point that was pressed, and
+// a drag is measured from where the frame's corner then was in the window.
+var pressed_at = Point { x: 0.0, y: 0.0 }
+var corner = (0.0, 0.0)
+
 // Where the pointer last was, which a half-drawn road follows.
 pub var cursor = Point { x: 0.0, y: 0.0 }
 
@@ -53,6 +58,7 @@ pub fn press(event: PointerEvent) {
   // A finger doesn't take the focus by itself, and a field keeps its entry only when it's left.
   Window.focus("map")
   @cursor = camera.point_under(event.x, event.y)
+  (@pressed_at, @corner) = (@cursor, (event.client_x - event.x, event.client_y - event.y))
   @pointers.press(event)
   abandon()
   if @pointers.count() == 1 { @held = @last_pressed }
@@ -60,7 +66,7 @@ pub fn press(event: PointerEvent) {
 
 pub fn move(event: PointerEvent) {
   @cursor = camera.point_under(event.x, event.y)
-  motion = @pointers.move(event) else return
+  motion = @pointers.move(steadied(event)) else return
   id = held_place() else return camera.follow(motion)
   if editing.tool is :road {
     @is_dragging_road = true
@@ -73,10 +79,10 @@ pub fn move(event: PointerEvent) {
 
 pub fn lift(event: PointerEvent) {
   point = camera.point_under(event.x, event.y)
-  if @pointers.lift(event) {
+  if @pointers.lift(steadied(event)) {
     match @held {
-      :ground => editing.use_tool(none, point.spot())
-      :item(item) => editing.use_tool(item, point.spot())
+      :ground => editing.use_tool(none, @pressed_at.spot())
+      :item(item) => editing.use_tool(item, @pressed_at.spot())
       :switch => {}  // It hears its own click.
     }
   }
@@ -87,6 +93,10 @@ pub fn lift(event: PointerEvent) {
   }
 
   abandon()
+}
+
+fn steadied(event: PointerEvent) -> PointerEvent {
+  PointerEvent { ..event, x: event.client_x - @corner.0, y: event.client_y - @corner.1 }
 }
 
 pub fn cancel(event: PointerEvent) {

@@ -111,7 +111,7 @@ view TruckOption(truck: Truck, option: Haul?, dispatch: Dispatch, is_sent: Bool)
 view Route(haul: Haul, year: Year) {
   <h3>"Route to {document.plan.places[haul.mill()].name}"</h3>
   <ol class="route">
-    for i, leg in haul.route key i {
+    for leg in haul.route key leg.road {
       road = document.plan.roads[leg.road]
       <li>
         <div>
