@@ -82,7 +82,6 @@ proof fn is_no_dearer(plan: Plan, a: Plan, b: Plan, in_a: Dispatch, in_b: Dispat
           not valley.has_road(a.roads[leg.road])
         }
       } by {
-        prove valley.is_in(a)
         stays_out(a, valley, job, in_a.stand, haul.route, at)
       }
     }
@@ -273,12 +272,6 @@ proof fn takes_off_a_share(plan: Plan, found: [Valley], at: Size, a: Plan, in_a:
   }
 
   sums_add(
-    in_a,
-    one => if have_place(before, one.stand) { 0 } else { charge_today(one, plan) },
-    one => if valley.places.has(one.stand) { charge_today(one, plan) } else { 0 },
-    one => if have_place(after, one.stand) { 0 } else { charge_today(one, plan) },
-  )
-  sums_add(
     a.roads.values(),
     road => if have_road(before, road) { 0 } else { plan.terms().worth_of_chosen(road) },
     road => if valley.has_road(road) { plan.terms().worth_of_chosen(road) } else { 0 },
@@ -350,6 +343,7 @@ proof fn shares_add_up(
   claim remainder(found[..at], a, in_a, plan) <= remainder(found[..at], b, in_b, plan)
   decreases found.size - at
 
+  // Each side gets this valley's share back.
   if at < found.size {
     shares_add_up(plan, found, at + 1, a, b, in_a, in_b)
     takes_off_a_share(plan, found, at, a, in_a)
@@ -372,7 +366,6 @@ pub proof fn is_no_dearer_in_all(plan: Plan, found: [Valley], a: Plan, b: Plan) 
   claim total_of(a) <= total_of(b)
 
   (in_a, in_b) = (Outcome.of(a).dispatches, Outcome.of(b).dispatches)
-  prove are_best_for(a, in_a, plan) and are_best_for(b, in_b, plan)
   have_the_same_remainder(plan, found, a, b, in_a, in_b)
   shares_add_up(plan, found, 0, a, b, in_a, in_b)
   is_all_left(plan, found[..0], a)
@@ -389,7 +382,6 @@ proof fn is_all_left(plan: Plan, found: [Valley], a: Plan) {
   claim total_of(a) == remainder(found, a, Outcome.of(a).dispatches, plan)
 
   adds_up_by_stand(a)
-  prove a.terms() == plan.terms()
   sum_same(
     Outcome.of(a).dispatches,
     one => charge_today(one, a),

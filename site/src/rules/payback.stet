@@ -195,6 +195,8 @@ fn settle_valleys(plan: Plan, start: [UpgradeId], pause: fn(), limit: Int) -> Mi
   for at, valley in found {
     invariant differ_only_within(found, best, start, plan)
       and every id in best { plan.proposes(id) }
+
+    // Settling one valley unsettles none of those before it.
     invariant every i in 0..at { has_the_least_share(found[i], best, start, plan) }
 
     free = valley.upgrade_ids(plan)

@@ -87,12 +87,6 @@ proof fn costs_its_share(
   prove every one in in_b {
     valley.places.has(one.stand) and charge_today(one, part) == charge_today(one, plan)
   }
-
-  sum_same(
-    in_b,
-    one => charge_today(one, part),
-    one => if valley.places.has(one.stand) { charge_today(one, plan) } else { 0 },
-  )
 }
 
 proof fn settles_one_more(

@@ -140,8 +140,6 @@ proof fn keeps_its_stands(valley: Valley, plan: Plan, part: Plan) {
 
   claim part.stands() == plan.stands().filter(id => valley.places.has(id))
 
-  filter_same(part.places.keys(), id => part.places[id].kind is :stand(_), id => is_stand(part, id))
-  filter_same(plan.places.keys(), id => plan.places[id].kind is :stand(_), id => is_stand(plan, id))
   filters_agree(
     plan.places.keys(),
     id => part.places.has(id),
