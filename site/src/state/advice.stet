@@ -29,7 +29,12 @@ pub live offer: Mix? = if @best is some(mix) and mix.total < document.costs.tota
   none
 }
 
+const shortest_turn = 25ms
+const longest_turn = 200ms
+
+// When the search last resumed, and how long it may run before the page has its turn.
 var resumed = Clock.monotonic()
+var turn = shortest_turn
 
 task search {
   run while @best is none
@@ -44,8 +49,11 @@ task search {
   @answer = (plan, mix)
 }
 
+// A large map is slow to draw, and would leave the search little time if its turns didn't grow too.
 fn pause() {
-  if Clock.monotonic() - @resumed < 25ms { return }
+  paused = Clock.monotonic()
+  if paused - @resumed < @turn { return }
   await sleep(1ms)
   @resumed = Clock.monotonic()
+  @turn = max(shortest_turn, min((@resumed - paused) * 3, longest_turn))
 }
