@@ -1,6 +1,6 @@
 // Which upgrades pay for themselves, one at a time and together.
-import ./independence { are_best_for, have_road, share }
 import ./hauls
+import ./independence { are_best_for, have_road, share }
 import ./money { Terms }
 import ./naming
 import ./outcome { Outcome, bill, charge_today, loss, stands_value }

@@ -100,70 +100,7 @@ pub fn Valley.alone(self, plan: Plan, all: [Valley]) -> Plan {
   part
 }
 
-spec fn Valley.is_beside(self, id: PlaceId, all: [Valley]) -> Bool {
-  any other in all {
-    other.places.has(id)
-      and not other.places.has(@mouth)
-      and every one in other.places { not @places.has(one) }
-  }
-}
-
-proof fn is_clear_of_a_road(valley: Valley, plan: Plan, all: [Valley], id: RoadId) {
-  require valley.is_in(plan) and plan.roads.has(id) and every other in all { other.is_in(plan) }
-  require valley.is_beside(plan.roads[id].from, all) or valley.is_beside(plan.roads[id].to, all)
-  claim valley.is_clear_of(plan.roads[id], plan)
-}
-
-proof fn keep_their_order<K: Key + Copy, V: Copy + Equal>(before: Map<K, V>, after: Map<K, V>) {
-  require after.entry_list() == before.entry_list().filter(entry => after.has(entry.key))
-  claim after.keys() == before.keys().filter(key => after.has(key))
-
-  filter_then_map(before.entry_list(), entry => entry.key, key => after.has(key))
-}
-
-pub proof fn filter_then_map<T: Exact, K: Exact>(
-  all: [T],
-  key: fn(T) -> K,
-  is_kept: fn(K) -> Bool,
-) {
-  claim all.filter(one => is_kept(key(one))).map(key) == all.map(key).filter(is_kept)
-
-  if all.size > 0 { filter_then_map(all[1..], key, is_kept) }
-}
-
-proof fn keeps_its_stands(valley: Valley, plan: Plan, part: Plan) {
-  require part.places.keys() == plan.places.keys().filter(id => part.places.has(id))
-  require every id, place in part.places { plan.places.get(id) == place }
-  require every id, place in plan.places {
-    if place.kind is :stand(_) { part.places.has(id) == valley.places.has(id) }
-  }
-
-  claim part.stands() == plan.stands().filter(id => valley.places.has(id))
-
-  filters_agree(
-    plan.places.keys(),
-    id => part.places.has(id),
-    id => is_stand(part, id),
-    id => is_stand(plan, id),
-    id => valley.places.has(id),
-  )
-}
-
-spec fn is_stand(plan: Plan, id: PlaceId) -> Bool { plan.places.get(id)?.kind is some(:stand(_)) }
-
-proof fn filters_agree<T: Exact>(
-  all: [T],
-  a: fn(T) -> Bool,
-  b: fn(T) -> Bool,
-  c: fn(T) -> Bool,
-  d: fn(T) -> Bool,
-) {
-  require every one in all { (a(one) and b(one)) == (c(one) and d(one)) }
-  claim all.filter(a).filter(b) == all.filter(c).filter(d)
-
-  if all.size > 0 { filters_agree(all[1..], a, b, c, d) }
-}
-
+// All that the proof of the search needs to know about that part.
 pub spec fn Valley.is_served_by(self, part: Plan, plan: Plan) -> Bool {
   identical(part, Plan { ..plan, places: part.places, roads: part.roads })
     and (every id: PlaceId {
@@ -252,4 +189,70 @@ spec fn is_explored(
   not plan.is_mill(id)
     and neighbors.has(id)
     and every next in neighbors[id] { next == mouth or places.has(next) }
+}
+
+// The rest of this file only serves the proof of `Valley.alone`.
+
+spec fn Valley.is_beside(self, id: PlaceId, all: [Valley]) -> Bool {
+  any other in all {
+    other.places.has(id)
+      and not other.places.has(@mouth)
+      and every one in other.places { not @places.has(one) }
+  }
+}
+
+proof fn is_clear_of_a_road(valley: Valley, plan: Plan, all: [Valley], id: RoadId) {
+  require valley.is_in(plan) and plan.roads.has(id) and every other in all { other.is_in(plan) }
+  require valley.is_beside(plan.roads[id].from, all) or valley.is_beside(plan.roads[id].to, all)
+  claim valley.is_clear_of(plan.roads[id], plan)
+}
+
+proof fn keep_their_order<K: Key + Copy, V: Copy + Equal>(before: Map<K, V>, after: Map<K, V>) {
+  require after.entry_list() == before.entry_list().filter(entry => after.has(entry.key))
+  claim after.keys() == before.keys().filter(key => after.has(key))
+
+  filter_then_map(before.entry_list(), entry => entry.key, key => after.has(key))
+}
+
+pub proof fn filter_then_map<T: Exact, K: Exact>(
+  all: [T],
+  key: fn(T) -> K,
+  is_kept: fn(K) -> Bool,
+) {
+  claim all.filter(one => is_kept(key(one))).map(key) == all.map(key).filter(is_kept)
+
+  if all.size > 0 { filter_then_map(all[1..], key, is_kept) }
+}
+
+proof fn keeps_its_stands(valley: Valley, plan: Plan, part: Plan) {
+  require part.places.keys() == plan.places.keys().filter(id => part.places.has(id))
+  require every id, place in part.places { plan.places.get(id) == place }
+  require every id, place in plan.places {
+    if place.kind is :stand(_) { part.places.has(id) == valley.places.has(id) }
+  }
+
+  claim part.stands() == plan.stands().filter(id => valley.places.has(id))
+
+  filters_agree(
+    plan.places.keys(),
+    id => part.places.has(id),
+    id => is_stand(part, id),
+    id => is_stand(plan, id),
+    id => valley.places.has(id),
+  )
+}
+
+spec fn is_stand(plan: Plan, id: PlaceId) -> Bool { plan.places.get(id)?.kind is some(:stand(_)) }
+
+proof fn filters_agree<T: Exact>(
+  all: [T],
+  a: fn(T) -> Bool,
+  b: fn(T) -> Bool,
+  c: fn(T) -> Bool,
+  d: fn(T) -> Bool,
+) {
+  require every one in all { (a(one) and b(one)) == (c(one) and d(one)) }
+  claim all.filter(a).filter(b) == all.filter(c).filter(d)
+
+  if all.size > 0 { filters_agree(all[1..], a, b, c, d) }
 }
