@@ -11,18 +11,6 @@ It's written in Stet, whose pages are experimental. It has been tried only in Ch
     stet prove          # proves the claims
     stet release        # writes the site to site/dist
 
-## A question for the owner
-
-**How should stands divide an upgrade that they share?** The ticket for roading doesn't say, and none
-of its cases has one. Charging each the whole cost would break the brief's rule that a shared upgrade
-is charged only once. So for now it's **divided by tonnes** among the stands that use it, whatever
-their years, in whole dollars that add up to its cost. Each share is rounded down, and the dollars
-left over go to the stands that lost most by that, or to the one drawn first if they tie.
-
-Dividing by loads, by what each stand saves, or by tonnes weighted by their year's factor would move
-only those stands' roading and cost a tonne. As it is, with interest, a later harvest pays more a
-tonne in its own year's dollars, and a stand pays its share even if it would have managed without.
-
 ## Using it
 
 It opens on an invented plantation. Its trucks and prices are invented too, so put in your own.
@@ -57,8 +45,7 @@ It opens on an invented plantation. Its trucks and prices are invented too, so p
   that would collide are dropped until you zoom in, stands' names and load counts last. A switch only
   loses its words.
 - **A long name** is wrapped in the panels, and cut to 20 letters on the map, or fewer if they're
-  heaped with accents, or are wide and the map is small. Files and the spreadsheet keep it whole. A name
-  holds 120 bytes, which is 120 plain English letters, but fewer in some scripts.
+  heaped with accents, or are wide and the map is small. Files and the spreadsheet keep it whole.
 - **An entry** is saved at Enter, or when its field is left. A click or a tap that leaves it still does
   its own job, even if the entry moves what was pressed.
 - **Escape** drops an entry, or closes an open list, and the saved value comes back with nothing to
@@ -78,21 +65,21 @@ inside another. A *small* valley has at most 12 upgrades.
 
 - If a plan has at most 12 upgrades, or every upgrade lies in a small valley, the mix is the best
   there is, and the page says so.
-- **On any other plan the search may miss the best,** and its mix may cost twice as much or more. The
-  page warns of that. No single switch would improve its mix, and nor would any other setting of a
-  small valley's switches. If the planner's own switches do better, or are one switch from it, the
-  search goes on from there.
+- **On any other plan the search may miss the best,** and the page warns of that. No single switch
+  would improve its mix, and nor would any other setting of a small valley's switches. If the
+  planner's own switches do better, or are one switch from it, the search goes on from there.
 - If every upgrade lies in a small valley, the search takes no more than about twice what the valleys
   take one at a time, since each is searched on just its own stands and the roads that they could use.
 - Renaming anything, moving a place or flipping a switch keeps the answer, or the search that's under
   way. Any other edit starts it again.
 
 The search runs in the background. Ten valleys of 5 upgrades took under a second, and ten of 12 took
-five seconds. A grid of 100 places and 12 upgrades took about ten seconds, and one of 289 places and
+six seconds. A grid of 100 places and 12 upgrades took about ten seconds, and one of 289 places and
 50 upgrades up to a minute. A switch on those grids took a tenth of a second and half a second.
 
-Dates slow it, since the roads are routed again for each year in which an upgrade is finished. With
-stands and upgrades spread over all 30 years, the smaller grid's search took 22 seconds, and the
+Dates slow it, since the roads are routed again for each year in which an upgrade is finished. Ten
+valleys of 12 upgrades over 12 years took 18 seconds together, and 23 one at a time. Twenty took 70.
+With stands and upgrades spread over all 30 years, the smaller grid's search took 22 seconds, and the
 larger's was still going after 150. A switch on the larger held up the page for 1.5 seconds, or for 7
 with all 50 upgrades on.
 
@@ -171,7 +158,8 @@ the same pair, each stand's chosen mill is a mill, and there's at least one truc
   upgrades. The parts lead to the road's two ends, and both need any building or resurfacing that it
   did, in the same year.
 
-**Names.** Shortening a name for the map always ends, whatever its letters.
+**Names.** Shortening a name for the map always ends, whatever its letters. That it then fits is only
+tested.
 
 ### Where the proofs stop
 
@@ -198,7 +186,7 @@ the same pair, each stand's chosen mill is a mill, and there's at least one truc
   advice is at least as good as flipping any one of the planner's switches.
 - That the mix is no dearer than flipping the best switch over and over, from all off or all on.
 - That a search of small valleys takes at most twice their work one at a time, and that a new name or
-  a move doesn't restart it.
+  a move doesn't restart it. Its time on the page has only been measured by hand.
 - That every small valley is found. A slow model tries every set of places.
 - That a refused file changes nothing, and that Download has each saved plan that can't be read.
 - Which stands are named as sharing an upgrade, a road, a junction or a mill, and the reasons given
@@ -248,10 +236,18 @@ one that hands out the odd dollars one at a time.
 - **Splitting a road** gives both parts each shared upgrade's year, and divides upkeep like price.
 - **A stand uses an upgrade** that's on, is on a road of its route, and is ready by its harvest year.
   Its **roading** is what it's charged for those, with their upkeep, as a value today.
+- **A shared upgrade is divided by tonnes** among the stands that use it, whatever their years, in
+  whole dollars that add up to its cost. Each share is rounded down, and the dollars left over go to
+  the stands that lost most by that, or to the one drawn first if they tie.
 - **Cost a tonne** is (haul as paid + roading ÷ the harvest year's factor) ÷ tonnes, so it's in that
   year's dollars. It's rounded once, to the nearest cent, and halves round up. A stand that's stranded
   or has 0 t uses no upgrade and has neither figure. Neither affects a truck, a route or a mix.
 - **Years start at 1, and upkeep and interest at 0,** in older plans too. Blank map keeps the rate.
+- **Outside small valleys, the warning is enough,** though the mix may cost twice the best. A very
+  large dated grid may stay slow.
+- **A new stand is cut in year 1,** whichever year the map shows.
+- **Spare zeros are refused,** as in 12.50 km.
+- **A name holds 120 bytes,** which is fewer letters in some scripts.
 
 ## Decisions where the brief is silent
 
@@ -277,6 +273,7 @@ The owner may want to change any of these.
 - **The map is a sketch.** A new road's length is guessed from the drawing, and moving a place
   doesn't change it. Two places have one road between them at most, and a road has one bridge.
 - **A road may have rival upgrades.** Of those that are on, all are charged and the best counts.
+- **Of two roads that can't both be split** at a new place, the nearer one is.
 - **Undo keeps 200 steps,** until the page is reloaded or another tab changes the plan. A change in
   another tab also drops a half-typed entry, as Escape does.
 
@@ -285,7 +282,8 @@ The owner may want to change any of these.
 Under site/src, rules/ has the plan, the routing and the claims, with no vars or views. state/ has
 the saved plan and what's selected, map/ draws the map and hears the pointer, and panels/ has the
 rest of the screen. In rules/, independence.stet and settling.stet hold only the proof that valleys
-can be settled one at a time, and naming.stet the proof that names change no total. In map/, labels.stet places every label, and the marks draw them.
+can be settled one at a time, and naming.stet the proof that names change no total. In map/, labels.stet
+places every label, and the marks draw them. clicks.stet keeps a click on the control that was pressed.
 
 It uses Stet's look, data_table, panes, gestures, undo, uploads, icons, dialog, menus, shortcuts,
 tabs, toasts and tooltips. Of extra/zoomable it uses only the buttons. That part is for a picture
