@@ -294,3 +294,16 @@ test "a file with a stand in year 31 is refused, and changes nothing" {
   expect totals(tab) == example_totals and tab.is_disabled("Undo")
   expect tab.stored_keys(:unsent).is_empty()
 }
+
+test "in the spreadsheet, a name isn't run as a formula, and keeps its commas and quotes" {
+  tab = open_tab("/")
+  for (stand, name) in [("Owl Spur", "=1+1"), ("Long Flat", `Long, "Low" Flat`)] {
+    tab.press_in("{stand} on the map", "enter")
+    enter(tab, "Name", name)
+  }
+
+  for step in ["Download", "The result, as a spreadsheet"] { tab.click(step) }
+  rows = tab.downloads()[0].text().lines().map(row => Text(row))
+  expect rows[3].starts_with(`"'=1+1","16400"`)
+  expect rows[6].starts_with(`"Long, ""Low"" Flat",8800,rains`)
+}

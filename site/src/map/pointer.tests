@@ -1,5 +1,6 @@
 import test_tabs { BrowserTab, css, open_tab }
-import ../reading { example_totals, middle_of, the_map, totals }
+import ../reading { click_at, example_totals, middle_of, pixel_of, the_map, totals }
+import ../rules/places { Spot }
 
 with test_tabs
 
@@ -131,4 +132,17 @@ test "whatever comes between two moves by key, Undo takes back just the second" 
   expect tab.stored(:unsent, "timber-haul-plan") != before
   tab.click("Undo")
   expect tab.stored(:unsent, "timber-haul-plan") == before
+}
+
+test "a stand that's dragged onto a road doesn't join it" {
+  tab = open_tab("/")
+  tab.click("Stand")
+  click_at(tab, 800.0, 400.0)
+  tab.click("Select")
+  (from, highway) = (middle_of(tab, "Stand 1"), pixel_of(tab, Spot { x: 684, y: 559 }))
+  drag_by(tab, from, highway.0 - from.0, highway.1 - from.1)
+  tab.pointer_up()
+  expect is_near(middle_of(tab, "Stand 1"), highway)
+  expect tab.count(css(".road")) == 13 and tab.has_text("Stand 1 on the map", "No route")
+  expect totals(tab).ends_with("$1,092,906")
 }

@@ -250,3 +250,60 @@ test "a click on a road that an entry takes off the route doesn't open the one i
   expect tab.texts(css("aside h2, .route li:nth-child(2) button"))
     == ["High Saddle", "Midland Track"]
 }
+
+test "each field takes its limit, and keeps that when it refuses the next value" {
+  set_time_limit(120s)
+  (panel, field, limit, beyond, wanted, total) = each(
+    (
+      "Owl Spur",
+      "Harvest",
+      "1000000",
+      "1000001",
+      "whole tonnes, from 0 to 1,000,000",
+      "$12,524,363",
+    ),
+    ("River Road", "Length", "1000", "1000.1", "0.1 to 1,000 km, in tenths", "$1,007,682"),
+    ("River Road", "Bridge limit", "500", "500.1", "1 to 500 tonnes, in tenths", "$796,220"),
+    ("River Road", "Bridge limit", "1", "0.9", "1 to 500 tonnes, in tenths", "$1,007,682"),
+    (
+      "River Road",
+      "Price",
+      "1000000000",
+      "1000000001",
+      "whole dollars, from 0 to a billion",
+      "$917,906",
+    ),
+    ("Trucks", "Handling", "1000", "1000.01", "$0 to $1,000, in whole cents", "$1,046,644"),
+  )
+  tab = open_panel(panel)
+  if panel == "Trucks" { tab.click(css("summary", showing: "Semi")) }
+  enter(tab, field, limit)
+  expect totals(tab).ends_with(total) and not tab.is_visible("Dismiss")
+  enter(tab, field, beyond)
+  expect tab.is_visible("{field}: enter {wanted}.")
+  expect tab.value(field).to_float() == limit.to_float() and totals(tab).ends_with(total)
+}
+
+test "spare zeros are refused" {
+  tab = open_panel("Spur Road")
+  enter(tab, "Length", "12.50")
+  expect tab.is_visible("Length: enter 0.1 to 1,000 km, in tenths.")
+  expect tab.value("Length") == "10.5"
+  enter(tab, "Length", "12.5")
+  expect totals(tab).ends_with("$929,158")
+
+  tab.press_in("River Road on the map", "enter")
+  enter(tab, "Price", "90000.00")
+  expect tab.is_visible("Price: enter whole dollars, from 0 to a billion.")
+  expect tab.value("Price") == "95000"
+}
+
+test "a name holds 120 bytes" {
+  tab = open_panel("Owl Spur")
+  longest = "ж".repeat(60)
+  enter(tab, "Name", longest)
+  expect tab.texts(css("aside h2")) == [longest] and not tab.is_visible("Dismiss")
+  enter(tab, "Name", "ж".repeat(61))
+  expect tab.is_visible("Name: enter a few words.")
+  expect tab.value("Name") == longest and tab.texts(css("aside h2")) == [longest]
+}

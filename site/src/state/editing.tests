@@ -345,3 +345,27 @@ test "however a place is put on the map, each road that it's on is joined or nam
 
   expect most_joined >= 2 and named > 0
 }
+
+test "a road of 0.1 km is left whole, and the page says why" {
+  tab = open_tab("/")
+  tab.press_in("Valley Highway on the map", "enter")
+  enter(tab, "Length", "0.1")
+  tab.click("Junction")
+  click_spot(tab, Spot { x: 684, y: 559 })
+  expect tab.is_visible("Junction 1 on the map")
+  expect tab.is_visible("Valley Highway isn't joined to Junction 1. It's too short to divide.")
+  expect tab.count(css(".road")) == 13 and totals(tab).ends_with("$727,356")
+}
+
+test "a new stand is cut in year 1, in the season that the map shows" {
+  tab = open_tab("/")
+  tab.press_in("Owl Spur on the map", "enter")
+  enter(tab, "Harvest year", "5")
+  tab.type("Year on the map", "Year 5")
+  tab.click("Rains")
+  tab.click("Stand")
+  click_at(tab, 800.0, 400.0)
+  expect ["Name", "Harvest", "Cut in", "Harvest year"].map(field => tab.value(field))
+    == ["Stand 1", "5000", "rains", "1"]
+  expect totals(tab).ends_with("$1,092,906")
+}
