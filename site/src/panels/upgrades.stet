@@ -2,8 +2,9 @@
 import icons { Icon }
 import page
 import ../rules/outcome { Outcome }
-import ../rules/payback { Appraisal, Mix }
+import ../rules/payback { Appraisal }
 import ../rules/plan { UpgradeId }
+import ../rules/search/search { Mix }
 import ../state/advice
 import ../state/document
 import ../words { dollars }
@@ -36,7 +37,7 @@ view BestMix() {
   <section id="best" class="best">
     <h2>
       <Icon name={icons.sparkles}/>
-      if @count <= payback.most_tried_in_full {
+      if @count <= search.most_tried_in_full {
         "Best of all {(1 << @count).with_commas()} combinations"
       } else if advice.is_exact {
         "Best of all combinations"

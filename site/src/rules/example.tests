@@ -1,5 +1,6 @@
 import ./outcome { Outcome }
 import ./payback
+import ./search/search
 
 expect plantation().is_sound()
 
@@ -17,7 +18,7 @@ test "the example's hauls cost what they do when worked by hand" {
 
 test "the example's best mix has an upgrade that saves nothing alone" {
   plan = plantation()
-  best = payback.best_mix(plan, () => {})
+  best = search.best_mix(plan, () => {})
   names = best.upgrades.map(id => Text(plan.roads[id.road].name))
   expect names == ["Midland Track", "River Road", "Gully Track"]
   expect payback.appraise_all(plan).any(one => one.id == best.upgrades[0] and one.saving == 0)

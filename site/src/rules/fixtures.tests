@@ -77,6 +77,17 @@ pub fn random_plan(seed: u64) -> Plan {
   plan
 }
 
+// Every mix of a whole random plan would take too long to try.
+pub fn plan_with_few_upgrades(seed: u64) -> Plan {
+  var plan = random_plan(seed), room = 5
+  for _, edit road in plan.roads {
+    road.upgrades.truncate(min(room, road.upgrades.size))
+    room -= road.upgrades.size
+  }
+
+  plan
+}
+
 // A third of the plans keep their starting values. In the rest, years often tie.
 fn spread_over_years(edit plan: Plan, edit dice: random.Rng) {
   if dice.below(3) == 0 { return }

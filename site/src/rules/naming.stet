@@ -1,9 +1,9 @@
 // The proof that no total depends on a name, or on where a place is drawn.
 import ./hauls { Dispatch, errand }
-import ./independence { adds_up_by_stand, sums_agree, total_of }
 import ./outcome { Outcome, charge_today }
 import ./plan { Plan, UpgradeId }
 import ./routes { is_legal_leg, is_legal_route }
+import ./search/independence { adds_up_by_stand, sums_agree, total_of }
 
 // Whatever a truck of one plan can do, the other plan's truck in that position can do too.
 proof fn is_no_dearer(a: Plan, b: Plan, in_a: Dispatch, in_b: Dispatch) {

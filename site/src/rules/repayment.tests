@@ -2,6 +2,7 @@ import ./fixtures { add, connect, dated_plan, empty_plan, gully_gravel, random_p
 import ./payback
 import ./places { Harvest }
 import ./plan { UpgradeId }
+import ./search/search
 import ./years
 
 // Its saving, its cost and the year when it's repaid.
@@ -14,12 +15,12 @@ test "River Road's bridge pays only if it's put off until it's needed" {
   var plan = dated_plan()
   expect appraisal(plan, river_bridge) == (75_801, 95_000, none)
   expect appraisal(plan, gully_gravel) == (103_019, 63_000, 3)
-  expect payback.best_mix(plan, () => {}).upgrades == [gully_gravel]
+  expect search.best_mix(plan, () => {}).upgrades == [gully_gravel]
 
   plan.upgrade(river_bridge).year = 6
   expect appraisal(plan, river_bridge) == (75_801, 64_657, 9)
-  expect payback.best_mix(plan, () => {})
-    == payback.Mix { upgrades: [river_bridge, gully_gravel], total: 616_808 }
+  expect search.best_mix(plan, () => {})
+    == search.Mix { upgrades: [river_bridge, gully_gravel], total: 616_808 }
 }
 
 test "an upgrade isn't repaid while its upkeep could still take it below zero" {

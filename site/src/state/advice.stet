@@ -1,6 +1,7 @@
 // What the page has to say about the upgrades.
-import ../rules/payback { Mix }
+import ../rules/payback
 import ../rules/plan { Plan }
+import ../rules/search/search { Mix }
 import ./document
 
 pub live appraisals = payback.appraise_all(document.plan)
@@ -12,12 +13,12 @@ live unswitched = document.plan.bare().with_only([])
 // The latest answer, with the plan that it's for. It may name roads that a later plan hasn't got.
 var answer: (Plan, Mix)? = none
 
-pub live is_exact = payback.is_exact(@unswitched)
+pub live is_exact = search.is_exact(@unswitched)
 
 live found: Mix? = if @answer is some((plan, mix)) and plan == @unswitched { mix } else { none }
 
 // The planner's own switches may lead to a better mix, and then the search goes on from that.
-live known = @found.map(mix => payback.best_known(document.plan, @appraisals, mix))
+live known = @found.map(mix => search.best_known(document.plan, @appraisals, mix))
 
 // It's none until the search has caught up with the plan.
 pub live best: Mix? = if @known == @found { @found } else { none }
@@ -42,8 +43,8 @@ task search {
 
   plan = copy @unswitched
   mix = match copy @known {
-    none => await payback.best_mix(plan, () => await pause())
-    some(start) => await payback.refine(plan, start, () => await pause())
+    none => await search.best_mix(plan, () => await pause())
+    some(start) => await search.refine(plan, start, () => await pause())
   }
 
   @answer = (plan, mix)

@@ -1,12 +1,12 @@
 // The proof that one valley's switches make no difference to what another's are worth.
-import ./hauls { Dispatch, errand }
-import ./money { Terms }
-import ./outcome { Outcome, charge_today }
-import ./paths { Leg, has_no_loop }
-import ./plan { Plan }
-import ./roads { Road }
-import ./routes { Errand, is_legal_route }
-import ./units { PlaceId, RoadId }
+import ../hauls { Dispatch, errand }
+import ../money { Terms }
+import ../outcome { Outcome, charge_today }
+import ../paths { Leg, has_no_loop }
+import ../plan { Plan }
+import ../roads { Road }
+import ../routes { Errand, is_legal_route }
+import ../units { PlaceId, RoadId }
 import ./valleys { Valley, are_separate }
 
 // A truck that drove into a valley could only leave it by coming back to the mouth.

@@ -1,7 +1,7 @@
 // The parts of the map whose upgrades can be chosen apart from each other.
-import ./plan { Plan, UpgradeId }
-import ./roads { Road }
-import ./units { PlaceId, RoadId }
+import ../plan { Plan, UpgradeId }
+import ../roads { Road }
+import ../units { PlaceId, RoadId }
 
 // Some places that have no mill among them, and join the rest of the map only at `mouth`. Proposed
 // roads count.

@@ -1,5 +1,5 @@
 // The proof that one pass over the valleys finds the best setting of them all.
-part of payback
+part of search
 
 proof fn same_switches_cost_the_same(plan: Plan, tried: [UpgradeId], chosen: [UpgradeId]) {
   require total_with(plan, tried) returns _

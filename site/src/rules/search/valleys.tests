@@ -1,4 +1,4 @@
-import ./fixtures {
+import ../fixtures {
   add, connect, empty_plan, forked_valleys, propose_way, proposed, random_estate, stand,
   upgrades_by_valley,
 }

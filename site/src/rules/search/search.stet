@@ -1,0 +1,339 @@
+// The search for the mix of upgrades that has the lowest total.
+import ../hauls
+import ../money { Terms }
+import ../naming
+import ../outcome { Outcome, bill, charge_today, stands_value }
+import ../payback { Appraisal }
+import ../plan { Plan, UpgradeId, switches_settle_a_road, switches_settle_the_plan }
+import ./independence { are_best_for, have_road, share }
+import ./valleys { Valley }
+
+part settling
+
+// Some upgrades, and the plan's total with just those switched on.
+pub data Mix { upgrades: List<UpgradeId>, total: Int }
+
+fn total_with(plan: Plan, chosen: [UpgradeId]) -> Int {
+  // The claims below call this too, so it has to be tied to the plan's real costs.
+  spec costs = Outcome.of(plan.with_only(chosen))
+  claim result == costs.haul_cost + costs.timber_lost + costs.upgrade_cost
+
+  Outcome.of(plan.with_only(chosen)).total()
+}
+
+// So the best mix of a bare plan is the best of the plan itself.
+pub proof fn names_and_spots_change_no_total(plan: Plan, chosen: [UpgradeId]) {
+  require total_with(plan, chosen) returns _ and total_with(plan.bare(), chosen) returns _
+  claim total_with(plan.bare(), chosen) == total_with(plan, chosen)
+
+  (a, b) = (plan.with_only(chosen), plan.bare().with_only(chosen))
+  naming.switch_alike(plan, plan.bare(), a, b)
+  naming.have_the_same_total(a, b)
+}
+
+// It names only upgrades that are proposed, and using it gives the total that it promises.
+spec fn Mix.is_true_of(self, plan: Plan) -> Bool {
+  total_with(plan, @upgrades) returns _
+    and total_with(plan, @upgrades) == @total
+    and every id in @upgrades { plan.proposes(id) }
+}
+
+spec fn Mix.is_no_dearer_than(self, chosen: [UpgradeId], plan: Plan) -> Bool {
+  if total_with(plan, chosen) returns total { @total <= total }
+}
+
+// No other setting of these valleys' switches is cheaper, with the rest as they are.
+spec fn Mix.is_best_within(self, found: [Valley], plan: Plan) -> Bool {
+  every chosen: List<UpgradeId> {
+    if differ_only_within(found, chosen, @upgrades, plan) { @is_no_dearer_than(chosen, plan) }
+  }
+}
+
+spec fn differ_only_within(found: [Valley], a: [UpgradeId], b: [UpgradeId], plan: Plan) -> Bool {
+  every id: UpgradeId {
+    if plan.proposes(id) and a.has(id) != b.has(id) { have_road(found, plan.roads[id.road]) }
+  }
+}
+
+// Each further upgrade doubles the number of mixes, and this many make 4,096.
+pub const most_tried_in_full = 12
+
+// Whether `best_mix` is sure to find the best that there is.
+pub fn is_exact(plan: Plan, limit: Int = most_tried_in_full) -> Bool {
+  plan.upgrade_ids().size <= limit or valleys.hold_every_upgrade(plan, limit)
+}
+
+// Upgrades can need each other or replace each other, so the ones that pay alone may not be the
+// best mix. This tries every mix of a plan or a valley that has at most `limit` upgrades. Outside
+// those, it only makes sure that no single switch helps. It calls `pause` before each try, so that
+// a page can stay responsive.
+pub fn best_mix(plan: Plan, pause: fn(), limit: Int = most_tried_in_full) -> Mix {
+  claim result.is_true_of(plan)
+  claim if plan.upgrade_ids().size <= limit or is_exact(plan, limit: limit) {
+    every chosen: List<UpgradeId> { result.is_no_dearer_than(chosen, plan) }
+  }
+
+  claim result.is_best_within(valleys.outermost(plan, limit), plan)
+
+  // However many upgrades there are, the advice is never worse than building nothing.
+  claim result.is_no_dearer_than([], plan)
+
+  if valleys.hold_every_upgrade(plan, limit) { return settle_valleys(plan, [], pause, limit) }
+  ids = plan.upgrade_ids()
+  if ids.size <= limit { return best_of_all(plan, pause) }
+
+  // Starting with everything on finds the upgrades that pay only as a pair.
+  (from_none, from_all) = (descend(plan, [], pause), descend(plan, ids, pause))
+  refine(plan, if from_all.beats(from_none) { from_all } else { from_none }, pause, limit: limit)
+}
+
+fn best_of_all(plan: Plan, pause: fn()) -> Mix {
+  claim result.is_true_of(plan)
+  claim every chosen: List<UpgradeId> { result.is_no_dearer_than(chosen, plan) }
+
+  ids = plan.upgrade_ids()
+  best = try_every_mix(ids, :whole(plan), pause)
+  prove every chosen: List<UpgradeId> { best.is_no_dearer_than(chosen, plan) } by {
+    same_switches_cost_the_same(plan, pick(ids, bits_of(ids, chosen)), chosen)
+  }
+
+  best
+}
+
+// Improves a mix until neither a single switch nor any setting of a small valley would help.
+pub fn refine(plan: Plan, start: Mix, pause: fn(), limit: Int = most_tried_in_full) -> Mix {
+  claim if start.is_true_of(plan) { result.is_true_of(plan) and result.total <= start.total }
+  claim result.is_best_within(valleys.outermost(plan, limit), plan)
+
+  var best = copy start
+  loop {
+    settled = settle_valleys(plan, best.upgrades, pause, limit)
+    best = descend(plan, settled.upgrades, pause)
+    if not best.beats(settled) { return settled }
+  }
+}
+
+// No truck drives into a valley, so one valley's switches make no difference to the next one's, and
+// a single pass finds the best for them all.
+fn settle_valleys(plan: Plan, start: [UpgradeId], pause: fn(), limit: Int) -> Mix {
+  claim result.is_true_of(plan) and result.is_no_dearer_than(start, plan)
+  claim result.is_best_within(valleys.outermost(plan, limit), plan)
+
+  (found, all) = (valleys.outermost(plan, limit), valleys.find_all(plan))
+  var best = plan.upgrade_ids().filter(id => start.has(id))
+  for at, valley in found {
+    invariant differ_only_within(found, best, start, plan)
+      and every id in best { plan.proposes(id) }
+
+    // Settling one valley unsettles none of those before it.
+    invariant every i in 0..at { has_the_least_share(found[i], best, start, plan) }
+
+    free = valley.upgrade_ids(plan)
+    picked = settle(valley, plan, all, start, pause)
+    spec (before, its_own) = (best, picked)
+    best = best.filter(id => not free.has(id)) + picked
+    proof settles_one_more(plan, found, at, start, before, its_own, best)
+  }
+
+  total = total_with(plan, best)
+  mix = Mix { upgrades: best, total }
+  proof is_best_in_them_all(plan, found, start, mix)
+  mix
+}
+
+// Picks a valley's upgrades. Each try routes only its own stands, so the rest of the estate doesn't
+// slow it.
+fn settle(
+  valley: Valley,
+  plan: Plan,
+  all: [Valley],
+  start: [UpgradeId],
+  pause: fn(),
+) -> List<UpgradeId> {
+  proved require valley.is_in(plan) and every other in all { other.is_in(plan) }
+  claim every id in result { plan.proposes(id) and valley.has_road(plan.roads[id.road]) }
+  claim has_the_least_share(valley, result, start, plan)
+
+  (part, terms, free) = (valley.alone(plan, all), plan.terms(), valley.upgrade_ids(plan))
+  fixed = part.upgrade_ids().filter(id => start.has(id) and not free.has(id))
+  best = try_every_mix(free, :valley(valley, part, terms, fixed), pause)
+  prove every id: UpgradeId {
+    fixed.has(id)
+      == (part.proposes(id) and start.has(id) and not valley.has_road(plan.roads[id.road]))
+  }
+
+  prove every a: List<UpgradeId> {
+    every b: List<UpgradeId> {
+      if is_a_setting(valley, a, start, plan)
+          and is_a_setting(valley, b, start, plan)
+          and agree_in(valley, a, best.upgrades, plan) {
+        share_with(valley, plan, a) <= share_with(valley, plan, b)
+      }
+    }
+  } by {
+    costs_its_share(valley, plan, part, start, fixed, best.upgrades, a)
+    tried = pick(free, bits_of(free, b))
+    prove every id in free { tried.has(id) == b.has(id) }
+    prove agree_in(valley, b, tried, plan)
+    prove every id in tried { plan.proposes(id) and valley.has_road(plan.roads[id.road]) }
+    prove cost_alone(valley, part, terms, fixed, tried) returns _
+      and best.total <= cost_alone(valley, part, terms, fixed, tried)
+    costs_its_share(valley, plan, part, start, fixed, tried, b)
+  }
+
+  best.upgrades
+}
+
+// The `terms` are the whole plan's, since upkeep runs until its last harvest, wherever that is.
+fn cost_alone(
+  valley: Valley,
+  part: Plan,
+  terms: Terms,
+  fixed: [UpgradeId],
+  chosen: [UpgradeId],
+) -> Int {
+  spec tried = with_both(part, fixed, chosen)
+  claim result
+    == hauls.dispatch_all(tried).sum(one => charge_today(one, part))
+      + tried.roads.values()
+        .sum(road => if valley.has_road(road) { terms.worth_of_chosen(road) } else { 0 })
+
+  switched = with_both(part, fixed, chosen)
+  stands_value(hauls.dispatch_all(switched), part)
+    + switched.roads.values().sum(road => if valley.has_road(road) { bill(road, terms) } else { 0 })
+}
+
+fn with_both(plan: Plan, fixed: [UpgradeId], chosen: [UpgradeId]) -> Plan {
+  claim result.is_like(plan)
+  claim every id: UpgradeId {
+    result.is_on(id) == (plan.proposes(id) and (fixed.has(id) or chosen.has(id)))
+  }
+
+  plan.with_only(fixed + chosen)
+}
+
+// A search that isn't exact may have missed the planner's own mix, or one that's a single switch
+// away from it. This is the best of those and the one that it found.
+pub fn best_known(plan: Plan, appraisals: [Appraisal], found: Mix) -> Mix {
+  claim result.total <= found.total
+  claim result == found or result.is_true_of(plan)
+
+  best = appraisals.max_by(one => if plan.upgrade(one.id).is_on { -one.net() } else { one.net() })
+    else return found
+  own = try_mix(plan, plan.switched_on(), () => {})
+  nearby = try_mix(plan, plan.toggled(best.id).switched_on(), () => {})
+  rival = if nearby.beats(own) { nearby } else { own }
+  if rival.beats(found) { rival } else { found }
+}
+
+// Of two mixes that cost the same, the one with less to build is better.
+fn Mix.beats(self, other: Mix) -> Bool {
+  (@total, @upgrades.size) < (other.total, other.upgrades.size)
+}
+
+fn try_mix(plan: Plan, take upgrades: List<UpgradeId>, pause: fn()) -> Mix {
+  claim result.upgrades == old upgrades
+  claim if result.upgrades.all(id => plan.proposes(id)) { result.is_true_of(plan) }
+
+  pause()
+  total = total_with(plan, upgrades)
+  Mix { upgrades, total }
+}
+
+// What's costed at each try: the whole plan, or a valley on its own part of it, where the `fixed`
+// upgrades beyond the valley stay on.
+type Scope =
+  | whole(read Plan)
+  | valley(valley: read Valley, part: read Plan, terms: Terms, fixed: [UpgradeId])
+
+fn Scope.cost_with(self, chosen: [UpgradeId]) -> Int {
+  match self {
+    :whole(plan) => total_with(plan, chosen)
+    :valley(valley, part, terms, fixed) => cost_alone(valley, part, terms, fixed, chosen)
+  }
+}
+
+// Tries every choice among these upgrades.
+fn try_every_mix(ids: [UpgradeId], scope: Scope, pause: fn()) -> Mix {
+  claim every id in result.upgrades { ids.has(id) }
+  claim scope.cost_with(result.upgrades) returns _
+    and scope.cost_with(result.upgrades) == result.total
+  claim every bits in 0..(1 << ids.size) {
+    pick(ids, bits) returns _
+      and scope.cost_with(pick(ids, bits)) returns _
+      and result.total <= scope.cost_with(pick(ids, bits))
+  }
+
+  var best = try_bits(ids, 0, scope, pause)
+  for bits in 1..(1 << ids.size) {
+    invariant every id in best.upgrades { ids.has(id) }
+    invariant scope.cost_with(best.upgrades) returns _
+      and scope.cost_with(best.upgrades) == best.total
+    invariant every earlier in 0..bits {
+      pick(ids, earlier) returns _
+        and scope.cost_with(pick(ids, earlier)) returns _
+        and best.total <= scope.cost_with(pick(ids, earlier))
+    }
+
+    mix = try_bits(ids, bits, scope, pause)
+    if mix.beats(best) { best = mix }
+  }
+
+  best
+}
+
+fn try_bits(ids: [UpgradeId], bits: Int, scope: Scope, pause: fn()) -> Mix {
+  pause()
+  upgrades = pick(ids, bits)
+  total = scope.cost_with(upgrades)
+  Mix { upgrades, total }
+}
+
+fn pick(ids: [UpgradeId], bits: Int) -> List<UpgradeId> {
+  claim every id in result { ids.has(id) }
+  claim if ids.all_distinct(id => id) {
+    every position, id in ids { result.has(id) == has_bit(bits, position) }
+  }
+
+  var chosen = List<UpgradeId>()
+  for position, id in ids {
+    invariant if ids.all_distinct(one => one) {
+      every i, one in ids { chosen.has(one) == (i < position and has_bit(bits, i)) }
+    }
+
+    if (bits >> position) & 1 == 1 { chosen.push(id) }
+  }
+
+  chosen
+}
+
+spec fn has_bit(bits: Int, position: Size) -> Bool { (bits >> position) & 1 == 1 }
+
+// The number at which the search reaches this choice of upgrades.
+spec fn bits_of(ids: [UpgradeId], chosen: [UpgradeId]) -> Int {
+  claim 0 <= result < 1 << ids.size
+  claim every position, id in ids { has_bit(result, position) == chosen.has(id) }
+
+  first = ids.first() else return 0
+  Int(chosen.has(first)) + 2 * bits_of(ids[1..], chosen)
+}
+
+// Keeps making the one switch that helps most, until none helps.
+fn descend(plan: Plan, start: [UpgradeId], pause: fn()) -> Mix {
+  spec is_proposed = every id in start { plan.proposes(id) }
+  claim if is_proposed {
+    result.is_true_of(plan) and result.is_no_dearer_than(start, plan)
+  }
+
+  ids = plan.upgrade_ids()
+  var best = try_mix(plan, start, pause)
+  loop {
+    current = copy best.upgrades
+    for switched in ids {
+      mix = try_mix(plan, ids.filter(id => current.has(id) != (id == switched)), pause)
+      if mix.beats(best) { best = mix }
+    }
+
+    if best.upgrades == current { return best }
+  }
+}
