@@ -1,12 +1,12 @@
 // The proof that no total depends on a name, or on where a place is drawn.
 import ./hauls { Dispatch, errand }
-import ./outcome { Outcome, charge_today }
+import ./lemmas { sums_agree }
+import ./outcome { Outcome, adds_up_by_stand, charge_today, total_of }
 import ./plan { Plan, UpgradeId }
 import ./routes { is_legal_leg, is_legal_route }
-import ./search/independence { adds_up_by_stand, sums_agree, total_of }
 
 // Whatever a truck of one plan can do, the other plan's truck in that position can do too.
-proof fn is_no_dearer(a: Plan, b: Plan, in_a: Dispatch, in_b: Dispatch) {
+proof fn twin_is_no_dearer(a: Plan, b: Plan, in_a: Dispatch, in_b: Dispatch) {
   require a.has_the_figures_of(b) and in_a.is_best(a) and in_b.is_best(b)
   require in_a.stand == in_b.stand and in_a.harvest == in_b.harvest
   claim if in_a.haul is some(haul) { in_b.haul is some(other) and other.cost <= haul.cost }
@@ -37,8 +37,8 @@ pub proof fn have_the_same_total(a: Plan, b: Plan) {
   }
 
   prove every i in 0..in_a.size { charge_today(in_a[i], a) == charge_today(in_b[i], b) } by {
-    is_no_dearer(a, b, in_a[i], in_b[i])
-    is_no_dearer(b, a, in_b[i], in_a[i])
+    twin_is_no_dearer(a, b, in_a[i], in_b[i])
+    twin_is_no_dearer(b, a, in_b[i], in_a[i])
   }
 
   prove every i, id in a.roads.keys() {

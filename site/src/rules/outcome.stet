@@ -52,6 +52,17 @@ proof fn charges_add_up(dispatches: [Dispatch], plan: Plan) {
   if dispatches.size > 0 { charges_add_up(dispatches[1..], plan) }
 }
 
+pub spec fn total_of(plan: Plan) -> Int {
+  costs = Outcome.of(plan)
+  costs.haul_cost + costs.timber_lost + costs.upgrade_cost
+}
+
+pub proof fn adds_up_by_stand(plan: Plan) {
+  require Outcome.of(plan) returns _
+  claim total_of(plan)
+    == Outcome.of(plan).dispatches.sum(one => charge_today(one, plan)) + plan.cost_of_chosen()
+}
+
 // With no interest, the hauls and the losses count just as they're paid.
 pub proof fn no_interest_changes_nothing(plan: Plan, one: Dispatch) {
   require plan.interest == 0 and (one.haul?.cost else 0) >= 0

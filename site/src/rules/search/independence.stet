@@ -1,7 +1,8 @@
 // The proof that one valley's switches make no difference to what another's are worth.
 import ../hauls { Dispatch, errand }
+import ../lemmas { filter_then_map, sums_add, sums_agree }
 import ../money { Terms }
-import ../outcome { Outcome, charge_today }
+import ../outcome { Outcome, adds_up_by_stand, charge_today, total_of }
 import ../paths { Leg, has_no_loop }
 import ../plan { Plan }
 import ../roads { Road }
@@ -68,7 +69,7 @@ spec fn differ_away_from(stand: PlaceId, plan: Plan, a: Plan, b: Plan) -> Bool {
   }
 }
 
-proof fn is_no_dearer(plan: Plan, a: Plan, b: Plan, in_a: Dispatch, in_b: Dispatch) {
+proof fn same_route_is_no_dearer(plan: Plan, a: Plan, b: Plan, in_a: Dispatch, in_b: Dispatch) {
   require is_cut_from(a, plan) and is_cut_from(b, plan) and differ_away_from(in_a.stand, plan, a, b)
   require in_a.stand == in_b.stand and in_a.harvest == in_b.harvest
   require in_a.is_best(a) and in_b.is_best(b)
@@ -96,8 +97,8 @@ proof fn costs_the_same(plan: Plan, a: Plan, b: Plan, in_a: Dispatch, in_b: Disp
   require in_a.is_best(a) and in_b.is_best(b)
   claim charge_today(in_a, plan) == charge_today(in_b, plan)
 
-  is_no_dearer(plan, a, b, in_a, in_b)
-  is_no_dearer(plan, b, a, in_b, in_a)
+  same_route_is_no_dearer(plan, a, b, in_a, in_b)
+  same_route_is_no_dearer(plan, b, a, in_b, in_a)
 }
 
 // These are the dispatches of `switched`, which is the plan with its switches set in some way.
@@ -110,13 +111,13 @@ pub spec fn are_best_for(switched: Plan, dispatches: [Dispatch], plan: Plan) -> 
 }
 
 // What a valley's stands and upgrades add to the plan's total.
-pub spec fn share(valley: Valley, switched: Plan, dispatches: [Dispatch], plan: Plan) -> Int {
+pub spec fn subtotal(valley: Valley, switched: Plan, dispatches: [Dispatch], plan: Plan) -> Int {
   dispatches.sum(one => if valley.places.has(one.stand) { charge_today(one, plan) } else { 0 })
     + switched.roads.values()
       .sum(road => if valley.has_road(road) { plan.terms().worth_of_chosen(road) } else { 0 })
 }
 
-// What's left of the total without these valleys' shares.
+// What's left of the total without these valleys' subtotals.
 spec fn remainder(found: [Valley], switched: Plan, dispatches: [Dispatch], plan: Plan) -> Int {
   dispatches.sum(one => if have_place(found, one.stand) { 0 } else { charge_today(one, plan) })
     + switched.roads.values()
@@ -131,22 +132,8 @@ pub spec fn have_road(found: [Valley], road: Road) -> Bool {
   any valley in found { valley.has_road(road) }
 }
 
-pub proof fn sums_agree<T: Exact>(a: [T], b: [T], f: fn(T) -> Int, g: fn(T) -> Int) {
-  require a.size == b.size and every i in 0..a.size { f(a[i]) == g(b[i]) }
-  claim a.sum(f) == b.sum(g)
-
-  if a.size > 0 { sums_agree(a[1..], b[1..], f, g) }
-}
-
-proof fn sums_add<T: Exact>(all: [T], whole: fn(T) -> Int, f: fn(T) -> Int, g: fn(T) -> Int) {
-  require every one in all { whole(one) == f(one) + g(one) }
-  claim all.sum(whole) == all.sum(f) + all.sum(g)
-
-  if all.size > 0 { sums_add(all[1..], whole, f, g) }
-}
-
-// A valley's share can be worked out on its own part of the plan.
-pub proof fn has_the_same_share(
+// A valley's subtotal can be worked out on its own part of the plan.
+pub proof fn has_the_same_subtotal(
   valley: Valley,
   plan: Plan,
   part: Plan,
@@ -161,7 +148,7 @@ pub proof fn has_the_same_share(
     a.roads.get(id) == b.roads.get(id) or valley.is_clear_of(road, plan)
   }
 
-  claim share(valley, a, in_a, plan) == share(valley, b, in_b, plan)
+  claim subtotal(valley, a, in_a, plan) == subtotal(valley, b, in_b, plan)
 
   prove is_cut_from(a, plan) and is_cut_from(b, plan)
   prove every id, road in plan.roads {
@@ -200,7 +187,7 @@ proof fn stands_cost_the_same(
     == in_b.sum(one => if valley.places.has(one.stand) { charge_today(one, plan) } else { 0 })
 
   own = in_a.filter(one => valley.places.has(one.stand))
-  valleys.filter_then_map(in_a, one => one.stand, id => valley.places.has(id))
+  filter_then_map(in_a, one => one.stand, id => valley.places.has(id))
   prove every i in 0..own.size {
     own[i].stand == in_b[i].stand and charge_today(own[i], plan) == charge_today(in_b[i], plan)
   } by {
@@ -254,11 +241,11 @@ spec fn bill_in(valley: Valley, terms: Terms, plan: Plan, id: RoadId) -> Int {
   }
 }
 
-// The valleys' shares are separate parts of the total.
-proof fn takes_off_a_share(plan: Plan, found: [Valley], at: Size, a: Plan, in_a: [Dispatch]) {
+// The valleys' subtotals are separate parts of the total.
+proof fn takes_off_a_subtotal(plan: Plan, found: [Valley], at: Size, a: Plan, in_a: [Dispatch]) {
   require are_separate(found, plan) and at < found.size and a.is_like(plan)
   claim remainder(found[..at], a, in_a, plan)
-    == share(found[at], a, in_a, plan) + remainder(found[..at + 1], a, in_a, plan)
+    == subtotal(found[at], a, in_a, plan) + remainder(found[..at + 1], a, in_a, plan)
 
   (before, valley, after) = (found[..at], found[at], found[..at + 1])
   prove every id: PlaceId {
@@ -327,8 +314,9 @@ proof fn have_the_same_remainder(
   )
 }
 
-// So if no valley's share is larger, the total isn't. This adds them back, from the last to `at`.
-proof fn shares_add_up(
+// So if no valley's subtotal is larger, the total isn't. This adds them back, from the last to
+// `at`.
+proof fn subtotals_add_up(
   plan: Plan,
   found: [Valley],
   at: Size,
@@ -339,15 +327,18 @@ proof fn shares_add_up(
 ) {
   require are_separate(found, plan) and a.is_like(plan) and b.is_like(plan) and at <= found.size
   require remainder(found, a, in_a, plan) == remainder(found, b, in_b, plan)
-  require every valley in found { share(valley, a, in_a, plan) <= share(valley, b, in_b, plan) }
+  require every valley in found {
+    subtotal(valley, a, in_a, plan) <= subtotal(valley, b, in_b, plan)
+  }
+
   claim remainder(found[..at], a, in_a, plan) <= remainder(found[..at], b, in_b, plan)
   decreases found.size - at
 
-  // Each side gets this valley's share back.
+  // Each side gets this valley's subtotal back.
   if at < found.size {
-    shares_add_up(plan, found, at + 1, a, b, in_a, in_b)
-    takes_off_a_share(plan, found, at, a, in_a)
-    takes_off_a_share(plan, found, at, b, in_b)
+    subtotals_add_up(plan, found, at + 1, a, b, in_a, in_b)
+    takes_off_a_subtotal(plan, found, at, a, in_a)
+    takes_off_a_subtotal(plan, found, at, b, in_b)
   }
 }
 
@@ -359,22 +350,17 @@ pub proof fn is_no_dearer_in_all(plan: Plan, found: [Valley], a: Plan, b: Plan) 
   }
 
   require every valley in found {
-    share(valley, a, Outcome.of(a).dispatches, plan)
-      <= share(valley, b, Outcome.of(b).dispatches, plan)
+    subtotal(valley, a, Outcome.of(a).dispatches, plan)
+      <= subtotal(valley, b, Outcome.of(b).dispatches, plan)
   }
 
   claim total_of(a) <= total_of(b)
 
   (in_a, in_b) = (Outcome.of(a).dispatches, Outcome.of(b).dispatches)
   have_the_same_remainder(plan, found, a, b, in_a, in_b)
-  shares_add_up(plan, found, 0, a, b, in_a, in_b)
+  subtotals_add_up(plan, found, 0, a, b, in_a, in_b)
   is_all_left(plan, found[..0], a)
   is_all_left(plan, found[..0], b)
-}
-
-pub spec fn total_of(plan: Plan) -> Int {
-  costs = Outcome.of(plan)
-  costs.haul_cost + costs.timber_lost + costs.upgrade_cost
 }
 
 proof fn is_all_left(plan: Plan, found: [Valley], a: Plan) {
@@ -392,10 +378,4 @@ proof fn is_all_left(plan: Plan, found: [Valley], a: Plan) {
     road => a.terms().worth_of_chosen(road),
     road => if have_road(found, road) { 0 } else { plan.terms().worth_of_chosen(road) },
   )
-}
-
-pub proof fn adds_up_by_stand(plan: Plan) {
-  require Outcome.of(plan) returns _
-  claim total_of(plan)
-    == Outcome.of(plan).dispatches.sum(one => charge_today(one, plan)) + plan.cost_of_chosen()
 }

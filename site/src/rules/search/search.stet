@@ -5,7 +5,7 @@ import ../naming
 import ../outcome { Outcome, bill, charge_today, stands_value }
 import ../payback { Appraisal }
 import ../plan { Plan, UpgradeId, switches_settle_a_road, switches_settle_the_plan }
-import ./independence { are_best_for, have_road, share }
+import ./independence { are_best_for, have_road, subtotal }
 import ./valleys { Valley }
 
 part settling
@@ -126,7 +126,7 @@ fn settle_valleys(plan: Plan, start: [UpgradeId], pause: fn(), limit: Int) -> Mi
       and every id in best { plan.proposes(id) }
 
     // Settling one valley unsettles none of those before it.
-    invariant every i in 0..at { has_the_least_share(found[i], best, start, plan) }
+    invariant every i in 0..at { has_the_least_subtotal(found[i], best, start, plan) }
 
     free = valley.upgrade_ids(plan)
     picked = settle(valley, plan, all, start, pause)
@@ -152,7 +152,7 @@ fn settle(
 ) -> List<UpgradeId> {
   proved require valley.is_in(plan) and every other in all { other.is_in(plan) }
   claim every id in result { plan.proposes(id) and valley.has_road(plan.roads[id.road]) }
-  claim has_the_least_share(valley, result, start, plan)
+  claim has_the_least_subtotal(valley, result, start, plan)
 
   (part, terms, free) = (valley.alone(plan, all), plan.terms(), valley.upgrade_ids(plan))
   fixed = part.upgrade_ids().filter(id => start.has(id) and not free.has(id))
@@ -167,18 +167,18 @@ fn settle(
       if is_a_setting(valley, a, start, plan)
           and is_a_setting(valley, b, start, plan)
           and agree_in(valley, a, best.upgrades, plan) {
-        share_with(valley, plan, a) <= share_with(valley, plan, b)
+        subtotal_with(valley, plan, a) <= subtotal_with(valley, plan, b)
       }
     }
   } by {
-    costs_its_share(valley, plan, part, start, fixed, best.upgrades, a)
+    costs_its_subtotal(valley, plan, part, start, fixed, best.upgrades, a)
     tried = pick(free, bits_of(free, b))
     prove every id in free { tried.has(id) == b.has(id) }
     prove agree_in(valley, b, tried, plan)
     prove every id in tried { plan.proposes(id) and valley.has_road(plan.roads[id.road]) }
     prove cost_alone(valley, part, terms, fixed, tried) returns _
       and best.total <= cost_alone(valley, part, terms, fixed, tried)
-    costs_its_share(valley, plan, part, start, fixed, tried, b)
+    costs_its_subtotal(valley, plan, part, start, fixed, tried, b)
   }
 
   best.upgrades

@@ -14,8 +14,8 @@ proof fn same_switches_cost_the_same(plan: Plan, tried: [UpgradeId], chosen: [Up
   }
 }
 
-spec fn share_with(valley: Valley, plan: Plan, chosen: [UpgradeId]) -> Int {
-  share(valley, plan.with_only(chosen), Outcome.of(plan.with_only(chosen)).dispatches, plan)
+spec fn subtotal_with(valley: Valley, plan: Plan, chosen: [UpgradeId]) -> Int {
+  subtotal(valley, plan.with_only(chosen), Outcome.of(plan.with_only(chosen)).dispatches, plan)
 }
 
 spec fn agree_in(valley: Valley, a: [UpgradeId], b: [UpgradeId], plan: Plan) -> Bool {
@@ -33,9 +33,9 @@ spec fn is_a_setting(valley: Valley, chosen: [UpgradeId], start: [UpgradeId], pl
   }
 }
 
-// No other setting of its switches gives the valley a smaller share, however the other valleys' are
-// set.
-spec fn has_the_least_share(
+// No other setting of its switches gives the valley a smaller subtotal, however the other valleys'
+// are set.
+spec fn has_the_least_subtotal(
   valley: Valley,
   picked: [UpgradeId],
   start: [UpgradeId],
@@ -47,14 +47,14 @@ spec fn has_the_least_share(
       if is_a_setting(valley, a, start, plan)
           and is_a_setting(valley, b, start, plan)
           and agree_in(valley, a, picked, plan) {
-        share_with(valley, plan, a) <= share_with(valley, plan, b)
+        subtotal_with(valley, plan, a) <= subtotal_with(valley, plan, b)
       }
     }
   }
 }
 
-// What a try costs on the valley's part of the plan is its share of the whole.
-proof fn costs_its_share(
+// What a try costs on the valley's part of the plan is its subtotal in the whole plan.
+proof fn costs_its_subtotal(
   valley: Valley,
   plan: Plan,
   part: Plan,
@@ -72,7 +72,7 @@ proof fn costs_its_share(
   }
 
   require cost_alone(valley, part, plan.terms(), fixed, tried) returns _
-  claim cost_alone(valley, part, plan.terms(), fixed, tried) == share_with(valley, plan, chosen)
+  claim cost_alone(valley, part, plan.terms(), fixed, tried) == subtotal_with(valley, plan, chosen)
 
   (a, b) = (plan.with_only(chosen), with_both(part, fixed, tried))
   (in_a, in_b) = (Outcome.of(a).dispatches, hauls.dispatch_all(b))
@@ -83,7 +83,7 @@ proof fn costs_its_share(
     switches_settle_a_road(plan, a, b, id)
   }
 
-  independence.has_the_same_share(valley, plan, part, a, b, in_a, in_b)
+  independence.has_the_same_subtotal(valley, plan, part, a, b, in_a, in_b)
   prove every one in in_b {
     valley.places.has(one.stand) and charge_today(one, part) == charge_today(one, plan)
   }
@@ -99,8 +99,8 @@ proof fn settles_one_more(
   after: [UpgradeId],
 ) {
   require valleys.are_separate(found, plan) and at < found.size
-  require every i in 0..at { has_the_least_share(found[i], before, start, plan) }
-  require has_the_least_share(found[at], picked, start, plan)
+  require every i in 0..at { has_the_least_subtotal(found[i], before, start, plan) }
+  require has_the_least_subtotal(found[at], picked, start, plan)
   require every id: UpgradeId {
     if plan.proposes(id) {
       after.has(id)
@@ -108,29 +108,30 @@ proof fn settles_one_more(
     }
   }
 
-  claim every i in 0..=at { has_the_least_share(found[i], after, start, plan) }
+  claim every i in 0..=at { has_the_least_subtotal(found[i], after, start, plan) }
 
-  keeps_the_least_share(found[at], picked, after, start, plan)
-  prove every i in 0..at { has_the_least_share(found[i], after, start, plan) } by {
-    keeps_the_least_share(found[i], before, after, start, plan)
+  keeps_the_least_subtotal(found[at], picked, after, start, plan)
+  prove every i in 0..at { has_the_least_subtotal(found[i], after, start, plan) } by {
+    keeps_the_least_subtotal(found[i], before, after, start, plan)
   }
 }
 
-proof fn keeps_the_least_share(
+proof fn keeps_the_least_subtotal(
   valley: Valley,
   before: [UpgradeId],
   after: [UpgradeId],
   start: [UpgradeId],
   plan: Plan,
 ) {
-  require has_the_least_share(valley, before, start, plan) and agree_in(valley, before, after, plan)
-  claim has_the_least_share(valley, after, start, plan)
+  require has_the_least_subtotal(valley, before, start, plan)
+    and agree_in(valley, before, after, plan)
+  claim has_the_least_subtotal(valley, after, start, plan)
 }
 
 proof fn is_best_in_them_all(plan: Plan, found: [Valley], start: [UpgradeId], mix: Mix) {
   require valleys.are_separate(found, plan) and mix.is_true_of(plan)
   require differ_only_within(found, mix.upgrades, start, plan)
-  require every valley in found { has_the_least_share(valley, mix.upgrades, start, plan) }
+  require every valley in found { has_the_least_subtotal(valley, mix.upgrades, start, plan) }
   claim mix.is_best_within(found, plan)
 
   prove every chosen: List<UpgradeId> {
@@ -153,16 +154,16 @@ proof fn has_no_larger_total(
   require total_with(plan, best) returns _ and total_with(plan, chosen) returns _
   require differ_only_within(found, best, start, plan)
     and differ_only_within(found, chosen, start, plan)
-  require every valley in found { has_the_least_share(valley, best, start, plan) }
+  require every valley in found { has_the_least_subtotal(valley, best, start, plan) }
   claim total_with(plan, best) <= total_with(plan, chosen)
 
   (a, b) = (plan.with_only(best), plan.with_only(chosen))
   prove every at, valley in found {
-    share_with(valley, plan, best) <= share_with(valley, plan, chosen)
+    subtotal_with(valley, plan, best) <= subtotal_with(valley, plan, chosen)
   } by {
     is_a_setting_of_each(plan, found, at, best, start)
     is_a_setting_of_each(plan, found, at, chosen, start)
-    prove has_the_least_share(valley, best, start, plan) and agree_in(valley, best, best, plan)
+    prove has_the_least_subtotal(valley, best, start, plan) and agree_in(valley, best, best, plan)
   }
 
   prove every id, road in plan.roads {

@@ -1,4 +1,5 @@
 // The parts of the map whose upgrades can be chosen apart from each other.
+import ../lemmas { filters_agree, keep_their_order }
 import ../plan { Plan, UpgradeId }
 import ../roads { Road }
 import ../units { PlaceId, RoadId }
@@ -207,23 +208,6 @@ proof fn is_clear_of_a_road(valley: Valley, plan: Plan, all: [Valley], id: RoadI
   claim valley.is_clear_of(plan.roads[id], plan)
 }
 
-proof fn keep_their_order<K: Key + Copy, V: Copy + Equal>(before: Map<K, V>, after: Map<K, V>) {
-  require after.entry_list() == before.entry_list().filter(entry => after.has(entry.key))
-  claim after.keys() == before.keys().filter(key => after.has(key))
-
-  filter_then_map(before.entry_list(), entry => entry.key, key => after.has(key))
-}
-
-pub proof fn filter_then_map<T: Exact, K: Exact>(
-  all: [T],
-  key: fn(T) -> K,
-  is_kept: fn(K) -> Bool,
-) {
-  claim all.filter(one => is_kept(key(one))).map(key) == all.map(key).filter(is_kept)
-
-  if all.size > 0 { filter_then_map(all[1..], key, is_kept) }
-}
-
 proof fn keeps_its_stands(valley: Valley, plan: Plan, part: Plan) {
   require part.places.keys() == plan.places.keys().filter(id => part.places.has(id))
   require every id, place in part.places { plan.places.get(id) == place }
@@ -243,16 +227,3 @@ proof fn keeps_its_stands(valley: Valley, plan: Plan, part: Plan) {
 }
 
 spec fn is_stand(plan: Plan, id: PlaceId) -> Bool { plan.places.get(id)?.kind is some(:stand(_)) }
-
-proof fn filters_agree<T: Exact>(
-  all: [T],
-  a: fn(T) -> Bool,
-  b: fn(T) -> Bool,
-  c: fn(T) -> Bool,
-  d: fn(T) -> Bool,
-) {
-  require every one in all { (a(one) and b(one)) == (c(one) and d(one)) }
-  claim all.filter(a).filter(b) == all.filter(c).filter(d)
-
-  if all.size > 0 { filters_agree(all[1..], a, b, c, d) }
-}
