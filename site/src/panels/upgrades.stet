@@ -4,7 +4,8 @@ import page
 import ../rules/outcome { Outcome }
 import ../rules/payback { Appraisal }
 import ../rules/plan { UpgradeId }
-import ../rules/search/search { Mix }
+import ../rules/search/mixes { Mix }
+import ../rules/search/search
 import ../state/advice
 import ../state/document
 import ../words { dollars }

@@ -2,6 +2,7 @@ import ./fixtures { add, connect, dated_plan, empty_plan, gully_gravel, random_p
 import ./payback
 import ./places { Harvest }
 import ./plan { UpgradeId }
+import ./search/mixes { Mix }
 import ./search/search
 import ./years
 
@@ -20,7 +21,7 @@ test "River Road's bridge pays only if it's put off until it's needed" {
   plan.upgrade(river_bridge).year = 6
   expect appraisal(plan, river_bridge) == (75_801, 64_657, 9)
   expect search.best_mix(plan, () => {})
-    == search.Mix { upgrades: [river_bridge, gully_gravel], total: 616_808 }
+    == Mix { upgrades: [river_bridge, gully_gravel], total: 616_808 }
 }
 
 test "an upgrade isn't repaid while its upkeep could still take it below zero" {

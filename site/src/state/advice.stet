@@ -1,7 +1,8 @@
 // What the page has to say about the upgrades.
 import ../rules/payback
 import ../rules/plan { Plan }
-import ../rules/search/search { Mix }
+import ../rules/search/mixes { Mix }
+import ../rules/search/search
 import ./document
 
 pub live appraisals = payback.appraise_all(document.plan)

@@ -1,51 +1,20 @@
 // The search for the mix of upgrades that has the lowest total.
 import ../hauls
 import ../money { Terms }
-import ../naming
 import ../outcome { Outcome, bill, charge_today, stands_value }
 import ../payback { Appraisal }
-import ../plan { Plan, UpgradeId, switches_settle_a_road, switches_settle_the_plan }
+import ../plan { Plan, UpgradeId, switches_settle_a_road }
+import ./combinations { bits_of, cheapest, pick }
 import ./independence { are_best_for, have_road, subtotal }
+import ./mixes { Mix, same_switches_cost_the_same, total_with, try_mix }
 import ./valleys { Valley }
 
 part settling
 
-// Some upgrades, and the plan's total with just those switched on.
-pub data Mix { upgrades: List<UpgradeId>, total: Int }
-
-fn total_with(plan: Plan, chosen: [UpgradeId]) -> Int {
-  // The claims below call this too, so it has to be tied to the plan's real costs.
-  spec costs = Outcome.of(plan.with_only(chosen))
-  claim result == costs.haul_cost + costs.timber_lost + costs.upgrade_cost
-
-  Outcome.of(plan.with_only(chosen)).total()
-}
-
-// So the best mix of a bare plan is the best of the plan itself.
-pub proof fn names_and_spots_change_no_total(plan: Plan, chosen: [UpgradeId]) {
-  require total_with(plan, chosen) returns _ and total_with(plan.bare(), chosen) returns _
-  claim total_with(plan.bare(), chosen) == total_with(plan, chosen)
-
-  (a, b) = (plan.with_only(chosen), plan.bare().with_only(chosen))
-  naming.switch_alike(plan, plan.bare(), a, b)
-  naming.have_the_same_total(a, b)
-}
-
-// It names only upgrades that are proposed, and using it gives the total that it promises.
-spec fn Mix.is_true_of(self, plan: Plan) -> Bool {
-  total_with(plan, @upgrades) returns _
-    and total_with(plan, @upgrades) == @total
-    and every id in @upgrades { plan.proposes(id) }
-}
-
-spec fn Mix.is_no_dearer_than(self, chosen: [UpgradeId], plan: Plan) -> Bool {
-  if total_with(plan, chosen) returns total { @total <= total }
-}
-
 // No other setting of these valleys' switches is cheaper, with the rest as they are.
-spec fn Mix.is_best_within(self, found: [Valley], plan: Plan) -> Bool {
+spec fn is_best_within(mix: Mix, found: [Valley], plan: Plan) -> Bool {
   every chosen: List<UpgradeId> {
-    if differ_only_within(found, chosen, @upgrades, plan) { @is_no_dearer_than(chosen, plan) }
+    if differ_only_within(found, chosen, mix.upgrades, plan) { mix.is_no_dearer_than(chosen, plan) }
   }
 }
 
@@ -73,7 +42,7 @@ pub fn best_mix(plan: Plan, pause: fn(), limit: Int = most_tried_in_full) -> Mix
     every chosen: List<UpgradeId> { result.is_no_dearer_than(chosen, plan) }
   }
 
-  claim result.is_best_within(valleys.outermost(plan, limit), plan)
+  claim is_best_within(result, valleys.outermost(plan, limit), plan)
 
   // However many upgrades there are, the advice is never worse than building nothing.
   claim result.is_no_dearer_than([], plan)
@@ -92,7 +61,8 @@ fn best_of_all(plan: Plan, pause: fn()) -> Mix {
   claim every chosen: List<UpgradeId> { result.is_no_dearer_than(chosen, plan) }
 
   ids = plan.upgrade_ids()
-  best = try_every_mix(ids, :whole(plan), pause)
+  choice = cheapest(ids, chosen => total_with(plan, chosen), pause)
+  best = Mix { upgrades: choice.upgrades, total: choice.cost }
   prove every chosen: List<UpgradeId> { best.is_no_dearer_than(chosen, plan) } by {
     same_switches_cost_the_same(plan, pick(ids, bits_of(ids, chosen)), chosen)
   }
@@ -103,7 +73,7 @@ fn best_of_all(plan: Plan, pause: fn()) -> Mix {
 // Improves a mix until neither a single switch nor any setting of a small valley would help.
 pub fn refine(plan: Plan, start: Mix, pause: fn(), limit: Int = most_tried_in_full) -> Mix {
   claim if start.is_true_of(plan) { result.is_true_of(plan) and result.total <= start.total }
-  claim result.is_best_within(valleys.outermost(plan, limit), plan)
+  claim is_best_within(result, valleys.outermost(plan, limit), plan)
 
   var best = copy start
   loop {
@@ -117,7 +87,7 @@ pub fn refine(plan: Plan, start: Mix, pause: fn(), limit: Int = most_tried_in_fu
 // a single pass finds the best for them all.
 fn settle_valleys(plan: Plan, start: [UpgradeId], pause: fn(), limit: Int) -> Mix {
   claim result.is_true_of(plan) and result.is_no_dearer_than(start, plan)
-  claim result.is_best_within(valleys.outermost(plan, limit), plan)
+  claim is_best_within(result, valleys.outermost(plan, limit), plan)
 
   (found, all) = (valleys.outermost(plan, limit), valleys.find_all(plan))
   var best = plan.upgrade_ids().filter(id => start.has(id))
@@ -156,7 +126,7 @@ fn settle(
 
   (part, terms, free) = (valley.alone(plan, all), plan.terms(), valley.upgrade_ids(plan))
   fixed = part.upgrade_ids().filter(id => start.has(id) and not free.has(id))
-  best = try_every_mix(free, :valley(valley, part, terms, fixed), pause)
+  best = cheapest(free, chosen => cost_alone(valley, part, terms, fixed, chosen), pause)
   prove every id: UpgradeId {
     fixed.has(id)
       == (part.proposes(id) and start.has(id) and not valley.has_road(plan.roads[id.road]))
@@ -177,7 +147,7 @@ fn settle(
     prove agree_in(valley, b, tried, plan)
     prove every id in tried { plan.proposes(id) and valley.has_road(plan.roads[id.road]) }
     prove cost_alone(valley, part, terms, fixed, tried) returns _
-      and best.total <= cost_alone(valley, part, terms, fixed, tried)
+      and best.cost <= cost_alone(valley, part, terms, fixed, tried)
     costs_its_subtotal(valley, plan, part, start, fixed, tried, b)
   }
 
@@ -224,98 +194,6 @@ pub fn best_known(plan: Plan, appraisals: [Appraisal], found: Mix) -> Mix {
   nearby = try_mix(plan, plan.toggled(best.id).switched_on(), () => {})
   rival = if nearby.beats(own) { nearby } else { own }
   if rival.beats(found) { rival } else { found }
-}
-
-// Of two mixes that cost the same, the one with less to build is better.
-fn Mix.beats(self, other: Mix) -> Bool {
-  (@total, @upgrades.size) < (other.total, other.upgrades.size)
-}
-
-fn try_mix(plan: Plan, take upgrades: List<UpgradeId>, pause: fn()) -> Mix {
-  claim result.upgrades == old upgrades
-  claim if result.upgrades.all(id => plan.proposes(id)) { result.is_true_of(plan) }
-
-  pause()
-  total = total_with(plan, upgrades)
-  Mix { upgrades, total }
-}
-
-// What's costed at each try: the whole plan, or a valley on its own part of it, where the `fixed`
-// upgrades beyond the valley stay on.
-type Scope =
-  | whole(read Plan)
-  | valley(valley: read Valley, part: read Plan, terms: Terms, fixed: [UpgradeId])
-
-fn Scope.cost_with(self, chosen: [UpgradeId]) -> Int {
-  match self {
-    :whole(plan) => total_with(plan, chosen)
-    :valley(valley, part, terms, fixed) => cost_alone(valley, part, terms, fixed, chosen)
-  }
-}
-
-// Tries every choice among these upgrades.
-fn try_every_mix(ids: [UpgradeId], scope: Scope, pause: fn()) -> Mix {
-  claim every id in result.upgrades { ids.has(id) }
-  claim scope.cost_with(result.upgrades) returns _
-    and scope.cost_with(result.upgrades) == result.total
-  claim every bits in 0..(1 << ids.size) {
-    pick(ids, bits) returns _
-      and scope.cost_with(pick(ids, bits)) returns _
-      and result.total <= scope.cost_with(pick(ids, bits))
-  }
-
-  var best = try_bits(ids, 0, scope, pause)
-  for bits in 1..(1 << ids.size) {
-    invariant every id in best.upgrades { ids.has(id) }
-    invariant scope.cost_with(best.upgrades) returns _
-      and scope.cost_with(best.upgrades) == best.total
-    invariant every earlier in 0..bits {
-      pick(ids, earlier) returns _
-        and scope.cost_with(pick(ids, earlier)) returns _
-        and best.total <= scope.cost_with(pick(ids, earlier))
-    }
-
-    mix = try_bits(ids, bits, scope, pause)
-    if mix.beats(best) { best = mix }
-  }
-
-  best
-}
-
-fn try_bits(ids: [UpgradeId], bits: Int, scope: Scope, pause: fn()) -> Mix {
-  pause()
-  upgrades = pick(ids, bits)
-  total = scope.cost_with(upgrades)
-  Mix { upgrades, total }
-}
-
-fn pick(ids: [UpgradeId], bits: Int) -> List<UpgradeId> {
-  claim every id in result { ids.has(id) }
-  claim if ids.all_distinct(id => id) {
-    every position, id in ids { result.has(id) == has_bit(bits, position) }
-  }
-
-  var chosen = List<UpgradeId>()
-  for position, id in ids {
-    invariant if ids.all_distinct(one => one) {
-      every i, one in ids { chosen.has(one) == (i < position and has_bit(bits, i)) }
-    }
-
-    if (bits >> position) & 1 == 1 { chosen.push(id) }
-  }
-
-  chosen
-}
-
-spec fn has_bit(bits: Int, position: Size) -> Bool { (bits >> position) & 1 == 1 }
-
-// The number at which the search reaches this choice of upgrades.
-spec fn bits_of(ids: [UpgradeId], chosen: [UpgradeId]) -> Int {
-  claim 0 <= result < 1 << ids.size
-  claim every position, id in ids { has_bit(result, position) == chosen.has(id) }
-
-  first = ids.first() else return 0
-  Int(chosen.has(first)) + 2 * bits_of(ids[1..], chosen)
 }
 
 // Keeps making the one switch that helps most, until none helps.

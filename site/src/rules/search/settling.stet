@@ -1,19 +1,6 @@
 // The proof that one pass over the valleys finds the best setting of them all.
 part of search
 
-proof fn same_switches_cost_the_same(plan: Plan, tried: [UpgradeId], chosen: [UpgradeId]) {
-  require total_with(plan, tried) returns _
-  require every id: UpgradeId {
-    if plan.proposes(id) { tried.has(id) == chosen.has(id) }
-  }
-
-  claim if total_with(plan, chosen) returns total { total == total_with(plan, tried) }
-
-  if total_with(plan, chosen) returns _ {
-    switches_settle_the_plan(plan, plan.with_only(tried), plan.with_only(chosen))
-  }
-}
-
 spec fn subtotal_with(valley: Valley, plan: Plan, chosen: [UpgradeId]) -> Int {
   subtotal(valley, plan.with_only(chosen), Outcome.of(plan.with_only(chosen)).dispatches, plan)
 }
@@ -132,7 +119,7 @@ proof fn is_best_in_them_all(plan: Plan, found: [Valley], start: [UpgradeId], mi
   require valleys.are_separate(found, plan) and mix.is_true_of(plan)
   require differ_only_within(found, mix.upgrades, start, plan)
   require every valley in found { has_the_least_subtotal(valley, mix.upgrades, start, plan) }
-  claim mix.is_best_within(found, plan)
+  claim is_best_within(mix, found, plan)
 
   prove every chosen: List<UpgradeId> {
     if differ_only_within(found, chosen, mix.upgrades, plan) { mix.is_no_dearer_than(chosen, plan) }
