@@ -1,9 +1,9 @@
 // The search for the mix of upgrades that has the lowest total.
 import ../hauls
-import ../money { Terms }
-import ../outcome { Outcome, bill, charge_today, stands_value }
+import ../outcome { Outcome, charge_today }
 import ../payback { Appraisal }
 import ../plan { Plan, UpgradeId, switches_settle_a_road }
+import ./alone { cost_alone, with_both }
 import ./combinations { bits_of, cheapest, pick }
 import ./independence { are_best_for, have_road, subtotal }
 import ./mixes { Mix, same_switches_cost_the_same, total_with, try_mix }
@@ -99,7 +99,7 @@ fn settle_valleys(plan: Plan, start: [UpgradeId], pause: fn(), limit: Int) -> Mi
     invariant every i in 0..at { has_the_least_subtotal(found[i], best, start, plan) }
 
     free = valley.upgrade_ids(plan)
-    picked = settle(valley, plan, all, start, pause)
+    picked = alone.settle(valley, plan, all, start, pause)
     spec (before, its_own) = (best, picked)
     best = best.filter(id => not free.has(id)) + picked
     proof settles_one_more(plan, found, at, start, before, its_own, best)
@@ -109,77 +109,6 @@ fn settle_valleys(plan: Plan, start: [UpgradeId], pause: fn(), limit: Int) -> Mi
   mix = Mix { upgrades: best, total }
   proof is_best_in_them_all(plan, found, start, mix)
   mix
-}
-
-// Picks a valley's upgrades. Each try routes only its own stands, so the rest of the estate doesn't
-// slow it.
-fn settle(
-  valley: Valley,
-  plan: Plan,
-  all: [Valley],
-  start: [UpgradeId],
-  pause: fn(),
-) -> List<UpgradeId> {
-  proved require valley.is_in(plan) and every other in all { other.is_in(plan) }
-  claim every id in result { plan.proposes(id) and valley.has_road(plan.roads[id.road]) }
-  claim has_the_least_subtotal(valley, result, start, plan)
-
-  (part, terms, free) = (valley.alone(plan, all), plan.terms(), valley.upgrade_ids(plan))
-  fixed = part.upgrade_ids().filter(id => start.has(id) and not free.has(id))
-  best = cheapest(free, chosen => cost_alone(valley, part, terms, fixed, chosen), pause)
-  prove every id: UpgradeId {
-    fixed.has(id)
-      == (part.proposes(id) and start.has(id) and not valley.has_road(plan.roads[id.road]))
-  }
-
-  prove every a: List<UpgradeId> {
-    every b: List<UpgradeId> {
-      if is_a_setting(valley, a, start, plan)
-          and is_a_setting(valley, b, start, plan)
-          and agree_in(valley, a, best.upgrades, plan) {
-        subtotal_with(valley, plan, a) <= subtotal_with(valley, plan, b)
-      }
-    }
-  } by {
-    costs_its_subtotal(valley, plan, part, start, fixed, best.upgrades, a)
-    tried = pick(free, bits_of(free, b))
-    prove every id in free { tried.has(id) == b.has(id) }
-    prove agree_in(valley, b, tried, plan)
-    prove every id in tried { plan.proposes(id) and valley.has_road(plan.roads[id.road]) }
-    prove cost_alone(valley, part, terms, fixed, tried) returns _
-      and best.cost <= cost_alone(valley, part, terms, fixed, tried)
-    costs_its_subtotal(valley, plan, part, start, fixed, tried, b)
-  }
-
-  best.upgrades
-}
-
-// The `terms` are the whole plan's, since upkeep runs until its last harvest, wherever that is.
-fn cost_alone(
-  valley: Valley,
-  part: Plan,
-  terms: Terms,
-  fixed: [UpgradeId],
-  chosen: [UpgradeId],
-) -> Int {
-  spec tried = with_both(part, fixed, chosen)
-  claim result
-    == hauls.dispatch_all(tried).sum(one => charge_today(one, part))
-      + tried.roads.values()
-        .sum(road => if valley.has_road(road) { terms.worth_of_chosen(road) } else { 0 })
-
-  switched = with_both(part, fixed, chosen)
-  stands_value(hauls.dispatch_all(switched), part)
-    + switched.roads.values().sum(road => if valley.has_road(road) { bill(road, terms) } else { 0 })
-}
-
-fn with_both(plan: Plan, fixed: [UpgradeId], chosen: [UpgradeId]) -> Plan {
-  claim result.is_like(plan)
-  claim every id: UpgradeId {
-    result.is_on(id) == (plan.proposes(id) and (fixed.has(id) or chosen.has(id)))
-  }
-
-  plan.with_only(fixed + chosen)
 }
 
 // A search that isn't exact may have missed the planner's own mix, or one that's a single switch

@@ -22,7 +22,7 @@ spec fn is_a_setting(valley: Valley, chosen: [UpgradeId], start: [UpgradeId], pl
 
 // No other setting of its switches gives the valley a smaller subtotal, however the other valleys'
 // are set.
-spec fn has_the_least_subtotal(
+pub spec fn has_the_least_subtotal(
   valley: Valley,
   picked: [UpgradeId],
   start: [UpgradeId],
@@ -40,6 +40,20 @@ spec fn has_the_least_subtotal(
   }
 }
 
+// These are the upgrades beyond the valley, on its part of the plan, that `start` has on.
+spec fn are_fixed(
+  fixed: [UpgradeId],
+  valley: Valley,
+  part: Plan,
+  start: [UpgradeId],
+  plan: Plan,
+) -> Bool {
+  every id: UpgradeId {
+    fixed.has(id)
+      == (part.proposes(id) and start.has(id) and not valley.has_road(plan.roads[id.road]))
+  }
+}
+
 // What a try costs on the valley's part of the plan is its subtotal in the whole plan.
 proof fn costs_its_subtotal(
   valley: Valley,
@@ -53,11 +67,7 @@ proof fn costs_its_subtotal(
   require valley.is_served_by(part, plan) and is_a_setting(valley, chosen, start, plan)
   require agree_in(valley, chosen, tried, plan)
   require every id in tried { plan.proposes(id) and valley.has_road(plan.roads[id.road]) }
-  require every id: UpgradeId {
-    fixed.has(id)
-      == (part.proposes(id) and start.has(id) and not valley.has_road(plan.roads[id.road]))
-  }
-
+  require are_fixed(fixed, valley, part, start, plan)
   require cost_alone(valley, part, plan.terms(), fixed, tried) returns _
   claim cost_alone(valley, part, plan.terms(), fixed, tried) == subtotal_with(valley, plan, chosen)
 
@@ -73,6 +83,55 @@ proof fn costs_its_subtotal(
   independence.has_the_same_subtotal(valley, plan, part, a, b, in_a, in_b)
   prove every one in in_b {
     valley.places.has(one.stand) and charge_today(one, part) == charge_today(one, plan)
+  }
+}
+
+// So the cheapest try there has the least subtotal.
+pub proof fn finds_the_least_subtotal(
+  valley: Valley,
+  plan: Plan,
+  part: Plan,
+  start: [UpgradeId],
+  free: [UpgradeId],
+  fixed: [UpgradeId],
+  picked: [UpgradeId],
+) {
+  require valley.is_served_by(part, plan) and are_fixed(fixed, valley, part, start, plan)
+  require free.all_distinct(id => id) and every id: UpgradeId {
+    free.has(id) == (plan.proposes(id) and valley.has_road(plan.roads[id.road]))
+  }
+
+  require every id in picked { free.has(id) }
+  require cost_alone(valley, part, plan.terms(), fixed, picked) returns _
+  require free.size < 63  // So each choice's number fits an Int.
+  require every bits in 0..(1 << free.size) {
+    pick(free, bits) returns _
+      and cost_alone(valley, part, plan.terms(), fixed, pick(free, bits)) returns _
+      and cost_alone(valley, part, plan.terms(), fixed, picked)
+        <= cost_alone(valley, part, plan.terms(), fixed, pick(free, bits))
+  }
+
+  claim has_the_least_subtotal(valley, picked, start, plan)
+
+  terms = plan.terms()
+  prove every a: List<UpgradeId> {
+    every b: List<UpgradeId> {
+      if is_a_setting(valley, a, start, plan)
+          and is_a_setting(valley, b, start, plan)
+          and agree_in(valley, a, picked, plan) {
+        subtotal_with(valley, plan, a) <= subtotal_with(valley, plan, b)
+      }
+    }
+  } by {
+    costs_its_subtotal(valley, plan, part, start, fixed, picked, a)
+    tried = pick(free, bits_of(free, b))
+    prove every id in free { tried.has(id) == b.has(id) }
+    prove agree_in(valley, b, tried, plan)
+    prove every id in tried { plan.proposes(id) and valley.has_road(plan.roads[id.road]) }
+    prove cost_alone(valley, part, terms, fixed, tried) returns _
+      and cost_alone(valley, part, terms, fixed, picked)
+        <= cost_alone(valley, part, terms, fixed, tried)
+    costs_its_subtotal(valley, plan, part, start, fixed, tried, b)
   }
 }
 

@@ -1,5 +1,5 @@
 // The parts of the map whose upgrades can be chosen apart from each other.
-import ../lemmas { filters_agree, keep_their_order }
+import ../lemmas { filters_agree }
 import ../plan { Plan, UpgradeId }
 import ../roads { Road }
 import ../units { PlaceId, RoadId }
@@ -66,41 +66,6 @@ fn has_one_of_its_own(ids: [UpgradeId], all: [Valley], plan: Plan) -> Bool {
   })
 }
 
-// The part of the plan that this valley's trucks could use. It has no other stand, and no road of
-// another valley. A route needs only roads and mills, so it leaves out the junctions beyond too.
-pub fn Valley.alone(self, plan: Plan, all: [Valley]) -> Plan {
-  claim if @is_in(plan) and every other in all { other.is_in(plan) } { @is_served_by(result, plan) }
-
-  var elsewhere = Set<PlaceId>()
-  for other in all {
-    invariant every id in elsewhere { @is_beside(id, all) }
-
-    if not @is_apart_from(other) { continue }
-    prove every id in other.places { @is_beside(id, all) }
-    for id in other.places {
-      invariant every one in elsewhere { @is_beside(one, all) }
-
-      _ = elsewhere.add(id)
-    }
-  }
-
-  var part = copy plan
-  part.places.retain((id, place) => @places.has(id) or place.kind is :mill)
-  part.roads.retain((_, road) => not elsewhere.has(road.from) and not elsewhere.has(road.to))
-  proof keep_their_order(plan.places, part.places)
-  proof keep_their_order(plan.roads, part.roads)
-  proof keeps_its_stands(self, plan, part)
-  prove every id, road in plan.roads {
-    if @is_in(plan) and (every other in all { other.is_in(plan) }) and not part.roads.has(id) {
-      @is_clear_of(road, plan)
-    }
-  } by {
-    is_clear_of_a_road(self, plan, all, id)
-  }
-
-  part
-}
-
 // All that the proof of the search needs to know about that part.
 pub spec fn Valley.is_served_by(self, part: Plan, plan: Plan) -> Bool {
   identical(part, Plan { ..plan, places: part.places, roads: part.roads })
@@ -127,7 +92,7 @@ pub fn hold_every_upgrade(plan: Plan, limit: Int) -> Bool {
 }
 
 // They share no place and no road.
-fn Valley.is_apart_from(self, other: Valley) -> Bool {
+pub fn Valley.is_apart_from(self, other: Valley) -> Bool {
   not other.places.has(@mouth) and @places.all(id => not other.places.has(id))
 }
 
@@ -192,9 +157,9 @@ spec fn is_explored(
     and every next in neighbors[id] { next == mouth or places.has(next) }
 }
 
-// The rest of this file only serves the proof of `Valley.alone`.
+// The rest of this file only serves the proof of `alone.part_for`.
 
-spec fn Valley.is_beside(self, id: PlaceId, all: [Valley]) -> Bool {
+pub spec fn Valley.is_beside(self, id: PlaceId, all: [Valley]) -> Bool {
   any other in all {
     other.places.has(id)
       and not other.places.has(@mouth)
@@ -202,13 +167,13 @@ spec fn Valley.is_beside(self, id: PlaceId, all: [Valley]) -> Bool {
   }
 }
 
-proof fn is_clear_of_a_road(valley: Valley, plan: Plan, all: [Valley], id: RoadId) {
+pub proof fn is_clear_of_a_road(valley: Valley, plan: Plan, all: [Valley], id: RoadId) {
   require valley.is_in(plan) and plan.roads.has(id) and every other in all { other.is_in(plan) }
   require valley.is_beside(plan.roads[id].from, all) or valley.is_beside(plan.roads[id].to, all)
   claim valley.is_clear_of(plan.roads[id], plan)
 }
 
-proof fn keeps_its_stands(valley: Valley, plan: Plan, part: Plan) {
+pub proof fn keeps_its_stands(valley: Valley, plan: Plan, part: Plan) {
   require part.places.keys() == plan.places.keys().filter(id => part.places.has(id))
   require every id, place in part.places { plan.places.get(id) == place }
   require every id, place in plan.places {
