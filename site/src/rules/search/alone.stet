@@ -6,8 +6,11 @@ import ../outcome { bill, charge_today, stands_value }
 import ../plan { Plan, UpgradeId }
 import ../units { PlaceId }
 import ./combinations { cheapest }
-import ./search { finds_the_least_subtotal, has_the_least_subtotal }
-import ./valleys { Valley, is_clear_of_a_road, keeps_its_stands }
+import ./proof/cutting_out {
+  is_beside, is_clear_of, is_clear_of_a_road, is_served_by, keeps_its_stands,
+}
+import ./proof/settling { finds_the_least_subtotal, has_the_least_subtotal }
+import ./valleys { Valley }
 
 // Picks a valley's upgrades. Each try routes only its own stands, so the rest of the estate doesn't
 // slow it.
@@ -33,17 +36,17 @@ pub fn settle(
 // another valley. A route needs only roads and mills, so it leaves out the junctions beyond too.
 fn part_for(valley: Valley, plan: Plan, all: [Valley]) -> Plan {
   claim if valley.is_in(plan) and every other in all { other.is_in(plan) } {
-    valley.is_served_by(result, plan)
+    is_served_by(valley, result, plan)
   }
 
   var elsewhere = Set<PlaceId>()
   for other in all {
-    invariant every id in elsewhere { valley.is_beside(id, all) }
+    invariant every id in elsewhere { is_beside(valley, id, all) }
 
     if not valley.is_apart_from(other) { continue }
-    prove every id in other.places { valley.is_beside(id, all) }
+    prove every id in other.places { is_beside(valley, id, all) }
     for id in other.places {
-      invariant every one in elsewhere { valley.is_beside(one, all) }
+      invariant every one in elsewhere { is_beside(valley, one, all) }
 
       _ = elsewhere.add(id)
     }
@@ -59,7 +62,7 @@ fn part_for(valley: Valley, plan: Plan, all: [Valley]) -> Plan {
     if valley.is_in(plan)
         and (every other in all { other.is_in(plan) })
         and not part.roads.has(id) {
-      valley.is_clear_of(road, plan)
+      is_clear_of(valley, road, plan)
     }
   } by {
     is_clear_of_a_road(valley, plan, all, id)
@@ -68,7 +71,8 @@ fn part_for(valley: Valley, plan: Plan, all: [Valley]) -> Plan {
   part
 }
 
-// The `terms` are the whole plan's, since upkeep runs until its last harvest, wherever that is.
+// The valley's subtotal, where the `fixed` upgrades beyond it stay on. The `terms` are the whole
+// plan's, since upkeep runs until its last harvest, wherever that is.
 pub fn cost_alone(
   valley: Valley,
   part: Plan,
@@ -87,6 +91,7 @@ pub fn cost_alone(
     + switched.roads.values().sum(road => if valley.has_road(road) { bill(road, terms) } else { 0 })
 }
 
+// The plan with just the `fixed` upgrades and the `chosen` ones switched on.
 pub fn with_both(plan: Plan, fixed: [UpgradeId], chosen: [UpgradeId]) -> Plan {
   claim result.is_like(plan)
   claim every id: UpgradeId {

@@ -3,6 +3,7 @@ import ../naming
 import ../outcome { Outcome }
 import ../plan { Plan, UpgradeId, switches_settle_the_plan }
 import ./combinations { rank }
+import ./valleys { Valley, have_road }
 
 // Some upgrades, and the whole plan's total with just those switched on.
 pub data Mix { upgrades: List<UpgradeId>, total: Int }
@@ -37,6 +38,24 @@ pub spec fn Mix.is_true_of(self, plan: Plan) -> Bool {
 
 pub spec fn Mix.is_no_dearer_than(self, chosen: [UpgradeId], plan: Plan) -> Bool {
   if total_with(plan, chosen) returns total { @total <= total }
+}
+
+// No other setting of these valleys' switches is cheaper, with the rest as they are.
+pub spec fn Mix.is_best_within(self, found: [Valley], plan: Plan) -> Bool {
+  every chosen: List<UpgradeId> {
+    if differ_only_within(found, chosen, @upgrades, plan) { @is_no_dearer_than(chosen, plan) }
+  }
+}
+
+pub spec fn differ_only_within(
+  found: [Valley],
+  a: [UpgradeId],
+  b: [UpgradeId],
+  plan: Plan,
+) -> Bool {
+  every id: UpgradeId {
+    if plan.proposes(id) and a.has(id) != b.has(id) { have_road(found, plan.roads[id.road]) }
+  }
 }
 
 pub proof fn same_switches_cost_the_same(plan: Plan, tried: [UpgradeId], chosen: [UpgradeId]) {

@@ -1,28 +1,12 @@
-// The search for the mix of upgrades that has the lowest total.
-import ../hauls
-import ../outcome { Outcome, charge_today }
+// The search for the mix of upgrades that has the lowest total. proof/OUTLINE.md says why it can
+// take the valleys one at a time.
 import ../payback { Appraisal }
-import ../plan { Plan, UpgradeId, switches_settle_a_road }
-import ./alone { cost_alone, with_both }
+import ../plan { Plan, UpgradeId }
+import ./alone
 import ./combinations { bits_of, cheapest, pick }
-import ./independence { are_best_for, have_road, subtotal }
-import ./mixes { Mix, same_switches_cost_the_same, total_with, try_mix }
-import ./valleys { Valley }
-
-part settling
-
-// No other setting of these valleys' switches is cheaper, with the rest as they are.
-spec fn is_best_within(mix: Mix, found: [Valley], plan: Plan) -> Bool {
-  every chosen: List<UpgradeId> {
-    if differ_only_within(found, chosen, mix.upgrades, plan) { mix.is_no_dearer_than(chosen, plan) }
-  }
-}
-
-spec fn differ_only_within(found: [Valley], a: [UpgradeId], b: [UpgradeId], plan: Plan) -> Bool {
-  every id: UpgradeId {
-    if plan.proposes(id) and a.has(id) != b.has(id) { have_road(found, plan.roads[id.road]) }
-  }
-}
+import ./mixes { Mix, differ_only_within, same_switches_cost_the_same, total_with, try_mix }
+import ./proof/settling { has_the_least_subtotal, is_best_in_them_all, settles_one_more }
+import ./valleys
 
 // Each further upgrade doubles the number of mixes, and this many make 4,096.
 pub const most_tried_in_full = 12
@@ -42,7 +26,7 @@ pub fn best_mix(plan: Plan, pause: fn(), limit: Int = most_tried_in_full) -> Mix
     every chosen: List<UpgradeId> { result.is_no_dearer_than(chosen, plan) }
   }
 
-  claim is_best_within(result, valleys.outermost(plan, limit), plan)
+  claim result.is_best_within(valleys.outermost(plan, limit), plan)
 
   // However many upgrades there are, the advice is never worse than building nothing.
   claim result.is_no_dearer_than([], plan)
@@ -73,7 +57,7 @@ fn best_of_all(plan: Plan, pause: fn()) -> Mix {
 // Improves a mix until neither a single switch nor any setting of a small valley would help.
 pub fn refine(plan: Plan, start: Mix, pause: fn(), limit: Int = most_tried_in_full) -> Mix {
   claim if start.is_true_of(plan) { result.is_true_of(plan) and result.total <= start.total }
-  claim is_best_within(result, valleys.outermost(plan, limit), plan)
+  claim result.is_best_within(valleys.outermost(plan, limit), plan)
 
   var best = copy start
   loop {
@@ -87,7 +71,7 @@ pub fn refine(plan: Plan, start: Mix, pause: fn(), limit: Int = most_tried_in_fu
 // a single pass finds the best for them all.
 fn settle_valleys(plan: Plan, start: [UpgradeId], pause: fn(), limit: Int) -> Mix {
   claim result.is_true_of(plan) and result.is_no_dearer_than(start, plan)
-  claim is_best_within(result, valleys.outermost(plan, limit), plan)
+  claim result.is_best_within(valleys.outermost(plan, limit), plan)
 
   (found, all) = (valleys.outermost(plan, limit), valleys.find_all(plan))
   var best = plan.upgrade_ids().filter(id => start.has(id))

@@ -4,6 +4,7 @@ import ../fixtures {
   add, connect, empty_plan, every_choice, plan_with_few_upgrades, proposed, random_estate,
   shared_bridge_plan, stand, upgrades_by_valley,
 }
+import ../outcome { Outcome }
 import ../payback { appraise_all }
 import ../places
 import ../roads

@@ -1,8 +1,7 @@
 // The parts of the map whose upgrades can be chosen apart from each other.
-import ../lemmas { filters_agree }
 import ../plan { Plan, UpgradeId }
 import ../roads { Road }
-import ../units { PlaceId, RoadId }
+import ../units { PlaceId }
 
 // Some places that have no mill among them, and join the rest of the map only at `mouth`. Proposed
 // roads count.
@@ -42,6 +41,10 @@ pub spec fn are_separate(found: [Valley], plan: Plan) -> Bool {
   }
 }
 
+pub spec fn have_road(found: [Valley], road: Road) -> Bool {
+  any valley in found { valley.has_road(road) }
+}
+
 // The valleys that have from 1 to `limit` upgrades, less those that overlap a larger one. One that
 // has no upgrade of its own gives way to those inside it, which are quicker to search.
 pub fn outermost(plan: Plan, limit: Int) -> List<Valley> {
@@ -64,26 +67,6 @@ fn has_one_of_its_own(ids: [UpgradeId], all: [Valley], plan: Plan) -> Bool {
     road = plan.roads[id.road]
     not all.any(other => other.has_road(road) and other.upgrade_ids(plan).size < ids.size)
   })
-}
-
-// All that the proof of the search needs to know about that part.
-pub spec fn Valley.is_served_by(self, part: Plan, plan: Plan) -> Bool {
-  identical(part, Plan { ..plan, places: part.places, roads: part.roads })
-    and (every id: PlaceId {
-      is_kept = @places.has(id) or plan.places.get(id)?.kind == :mill
-      part.places.get(id) == if is_kept { plan.places.get(id) } else { none }
-    })
-    and part.stands() == plan.stands().filter(id => @places.has(id))
-    and part.roads.keys() == plan.roads.keys().filter(id => part.roads.has(id))
-    and (every id, road in part.roads { plan.roads.get(id) == road })
-    and every id, road in plan.roads { part.roads.has(id) or @is_clear_of(road, plan) }
-}
-
-// The road is another valley's, and not this one's.
-pub spec fn Valley.is_clear_of(self, road: Road, plan: Plan) -> Bool {
-  not @has_road(road) and any other: Valley {
-    other.is_in(plan) and other.has_road(road) and every id in other.places { not @places.has(id) }
-  }
 }
 
 pub fn hold_every_upgrade(plan: Plan, limit: Int) -> Bool {
@@ -156,39 +139,3 @@ spec fn is_explored(
     and neighbors.has(id)
     and every next in neighbors[id] { next == mouth or places.has(next) }
 }
-
-// The rest of this file only serves the proof of `alone.part_for`.
-
-pub spec fn Valley.is_beside(self, id: PlaceId, all: [Valley]) -> Bool {
-  any other in all {
-    other.places.has(id)
-      and not other.places.has(@mouth)
-      and every one in other.places { not @places.has(one) }
-  }
-}
-
-pub proof fn is_clear_of_a_road(valley: Valley, plan: Plan, all: [Valley], id: RoadId) {
-  require valley.is_in(plan) and plan.roads.has(id) and every other in all { other.is_in(plan) }
-  require valley.is_beside(plan.roads[id].from, all) or valley.is_beside(plan.roads[id].to, all)
-  claim valley.is_clear_of(plan.roads[id], plan)
-}
-
-pub proof fn keeps_its_stands(valley: Valley, plan: Plan, part: Plan) {
-  require part.places.keys() == plan.places.keys().filter(id => part.places.has(id))
-  require every id, place in part.places { plan.places.get(id) == place }
-  require every id, place in plan.places {
-    if place.kind is :stand(_) { part.places.has(id) == valley.places.has(id) }
-  }
-
-  claim part.stands() == plan.stands().filter(id => valley.places.has(id))
-
-  filters_agree(
-    plan.places.keys(),
-    id => part.places.has(id),
-    id => is_stand(part, id),
-    id => is_stand(plan, id),
-    id => valley.places.has(id),
-  )
-}
-
-spec fn is_stand(plan: Plan, id: PlaceId) -> Bool { plan.places.get(id)?.kind is some(:stand(_)) }

@@ -1,5 +1,13 @@
-// The proof that one pass over the valleys finds the best setting of them all.
-part of search
+// Steps 4 and 5 of OUTLINE.md: one pass over the valleys finds the best setting of them all.
+import ../../hauls
+import ../../outcome { Outcome, charge_today }
+import ../../plan { Plan, UpgradeId, switches_settle_a_road }
+import ../alone { cost_alone, with_both }
+import ../combinations { bits_of, pick }
+import ../mixes { Mix, differ_only_within, total_with }
+import ../valleys { Valley, have_road }
+import ./cutting_out { is_clear_of, is_served_by }
+import ./subtotals { are_best_for, subtotal }
 
 spec fn subtotal_with(valley: Valley, plan: Plan, chosen: [UpgradeId]) -> Int {
   subtotal(valley, plan.with_only(chosen), Outcome.of(plan.with_only(chosen)).dispatches, plan)
@@ -15,7 +23,7 @@ spec fn agree_in(valley: Valley, a: [UpgradeId], b: [UpgradeId], plan: Plan) -> 
 spec fn is_a_setting(valley: Valley, chosen: [UpgradeId], start: [UpgradeId], plan: Plan) -> Bool {
   total_with(plan, chosen) returns _ and every id: UpgradeId {
     if plan.proposes(id) and chosen.has(id) != start.has(id) {
-      valley.has_road(plan.roads[id.road]) or valley.is_clear_of(plan.roads[id.road], plan)
+      valley.has_road(plan.roads[id.road]) or is_clear_of(valley, plan.roads[id.road], plan)
     }
   }
 }
@@ -64,7 +72,7 @@ proof fn costs_its_subtotal(
   tried: [UpgradeId],
   chosen: [UpgradeId],
 ) {
-  require valley.is_served_by(part, plan) and is_a_setting(valley, chosen, start, plan)
+  require is_served_by(valley, part, plan) and is_a_setting(valley, chosen, start, plan)
   require agree_in(valley, chosen, tried, plan)
   require every id in tried { plan.proposes(id) and valley.has_road(plan.roads[id.road]) }
   require are_fixed(fixed, valley, part, start, plan)
@@ -75,12 +83,12 @@ proof fn costs_its_subtotal(
   (in_a, in_b) = (Outcome.of(a).dispatches, hauls.dispatch_all(b))
   prove are_best_for(a, in_a, plan) and are_best_for(b, in_b, part)
   prove every id, road in part.roads {
-    if not valley.is_clear_of(road, plan) { a.roads.get(id) == b.roads.get(id) }
+    if not is_clear_of(valley, road, plan) { a.roads.get(id) == b.roads.get(id) }
   } by {
     switches_settle_a_road(plan, a, b, id)
   }
 
-  independence.has_the_same_subtotal(valley, plan, part, a, b, in_a, in_b)
+  cutting_out.has_the_same_subtotal(valley, plan, part, a, b, in_a, in_b)
   prove every one in in_b {
     valley.places.has(one.stand) and charge_today(one, part) == charge_today(one, plan)
   }
@@ -96,7 +104,7 @@ pub proof fn finds_the_least_subtotal(
   fixed: [UpgradeId],
   picked: [UpgradeId],
 ) {
-  require valley.is_served_by(part, plan) and are_fixed(fixed, valley, part, start, plan)
+  require is_served_by(valley, part, plan) and are_fixed(fixed, valley, part, start, plan)
   require free.all_distinct(id => id) and every id: UpgradeId {
     free.has(id) == (plan.proposes(id) and valley.has_road(plan.roads[id.road]))
   }
@@ -135,7 +143,9 @@ pub proof fn finds_the_least_subtotal(
   }
 }
 
-proof fn settles_one_more(
+// Step 5 begins here. Settling the valley at `at` leaves each one before it with its least
+// subtotal.
+pub proof fn settles_one_more(
   plan: Plan,
   found: [Valley],
   at: Size,
@@ -174,11 +184,11 @@ proof fn keeps_the_least_subtotal(
   claim has_the_least_subtotal(valley, after, start, plan)
 }
 
-proof fn is_best_in_them_all(plan: Plan, found: [Valley], start: [UpgradeId], mix: Mix) {
+pub proof fn is_best_in_them_all(plan: Plan, found: [Valley], start: [UpgradeId], mix: Mix) {
   require valleys.are_separate(found, plan) and mix.is_true_of(plan)
   require differ_only_within(found, mix.upgrades, start, plan)
   require every valley in found { has_the_least_subtotal(valley, mix.upgrades, start, plan) }
-  claim is_best_within(mix, found, plan)
+  claim mix.is_best_within(found, plan)
 
   prove every chosen: List<UpgradeId> {
     if differ_only_within(found, chosen, mix.upgrades, plan) { mix.is_no_dearer_than(chosen, plan) }
@@ -218,7 +228,7 @@ proof fn has_no_larger_total(
     switches_settle_a_road(plan, a, b, id)
   }
 
-  independence.is_no_dearer_in_all(plan, found, a, b)
+  subtotals.is_no_dearer_in_all(plan, found, a, b)
 }
 
 proof fn is_a_setting_of_each(
