@@ -1,122 +1,100 @@
-// A field for each kind of quantity. One that's given anything but a number in its range keeps the
+// The fields for a name and for a number. One that's given anything that it doesn't take keeps the
 // value that it had, and says what it would take.
 import widgets/toasts
-import ../rules/units {
-  Cents, Interest, Length, Name, Price, Rate, Tenths, Tonnage, Weight, Year, final_year,
-}
+import ../rules/units { Cents, Name, Tenths }
 import ../state/document
+import ./quantities { Quantity }
 
 pub view NameField(name: Text, on.enter: Name) {
   var typed: Text? = name
 
-  fn enter(text: Text?) {
-    if text is some(read) and Name.of(read.trim()) is some(valid) { return on.enter(valid) }
-    refuse("Name", "a few words")
-  }
-
   <Field class="whole" saved={name} typed={edit @typed}>
-    "Name" <input value={edit @typed} on.change={enter(replace(edit @typed, name))}/>
+    "Name"
+    <input
+      value={edit @typed}
+      on.change={on.enter(take_entry(edit @typed, name, "Name", quantities.name) else return)}
+    />
   </Field>
 }
 
-pub view TonnageField(amount: Int, on.enter: Tonnage) {
+// An input can't be tied to a var of a generic type, so there's one view for each number of decimal
+// places. All that they do with an entry is in `take_entry` and `Field`.
+
+pub view WholeField<Valid: Copy + Owned>(
+  label: Str,
+  unit: Str,
+  takes: Quantity<Int, Valid>,
+  amount: Int,
+  on.enter: Valid,
+) {
   var typed: Int? = amount
-
-  fn enter(number: Int?) {
-    if number is some(read) and Tonnage.of(read) is some(valid) { return on.enter(valid) }
-    refuse("Harvest", "whole tonnes, from 0 to 1,000,000")
-  }
-
-  <Measure label="Harvest" unit="t" amount={amount} typed={edit @typed}>
-    <input inputmode="numeric" value={edit @typed} on.change={enter(replace(edit @typed, amount))}/>
-  </Measure>
-}
-
-pub view LengthField(amount: Tenths, on.enter: Length) {
-  var typed: Tenths? = amount
-
-  fn enter(number: Tenths?) {
-    if number is some(read) and Length.of(read) is some(valid) { return on.enter(valid) }
-    refuse("Length", "0.1 to 1,000 km, in tenths")
-  }
-
-  <Measure label="Length" unit="km" amount={amount} typed={edit @typed}>
-    <input inputmode="decimal" value={edit @typed} on.change={enter(replace(edit @typed, amount))}/>
-  </Measure>
-}
-
-pub view PriceField(label: Str, unit: Literal, amount: Int, on.enter: Price) {
-  var typed: Int? = amount
-
-  fn enter(number: Int?) {
-    if number is some(read) and Price.of(read) is some(valid) { return on.enter(valid) }
-    refuse(label, "whole dollars, from 0 to a billion")
-  }
 
   <Measure label={label} unit={unit} amount={amount} typed={edit @typed}>
-    <input inputmode="numeric" value={edit @typed} on.change={enter(replace(edit @typed, amount))}/>
+    <input
+      inputmode="numeric"
+      value={edit @typed}
+      on.change={on.enter(take_entry(edit @typed, amount, label, takes) else return)}
+    />
   </Measure>
 }
 
-pub view WeightField(label: Str, amount: Tenths, on.enter: Weight) {
+pub view TenthsField<Valid: Copy + Owned>(
+  label: Str,
+  unit: Str,
+  takes: Quantity<Tenths, Valid>,
+  amount: Tenths,
+  on.enter: Valid,
+) {
   var typed: Tenths? = amount
 
-  fn enter(number: Tenths?) {
-    if number is some(read) and Weight.of(read) is some(valid) { return on.enter(valid) }
-    refuse(label, "1 to 500 tonnes, in tenths")
-  }
-
-  <Measure label={label} unit="t" amount={amount} typed={edit @typed}>
-    <input inputmode="decimal" value={edit @typed} on.change={enter(replace(edit @typed, amount))}/>
+  <Measure label={label} unit={unit} amount={amount} typed={edit @typed}>
+    <input
+      inputmode="decimal"
+      value={edit @typed}
+      on.change={on.enter(take_entry(edit @typed, amount, label, takes) else return)}
+    />
   </Measure>
 }
 
-pub view RateField(label: Str, unit: Literal, amount: Cents, on.enter: Rate) {
+pub view CentsField<Valid: Copy + Owned>(
+  label: Str,
+  unit: Str,
+  takes: Quantity<Cents, Valid>,
+  amount: Cents,
+  on.enter: Valid,
+) {
   var typed: Cents? = amount
 
-  fn enter(number: Cents?) {
-    if number is some(read) and Rate.of(read) is some(valid) { return on.enter(valid) }
-    refuse(label, "$0 to $1,000, in whole cents")
-  }
-
   <Measure label={label} unit={unit} amount={amount} typed={edit @typed}>
-    <input inputmode="decimal" value={edit @typed} on.change={enter(replace(edit @typed, amount))}/>
+    <input
+      inputmode="decimal"
+      value={edit @typed}
+      on.change={on.enter(take_entry(edit @typed, amount, label, takes) else return)}
+    />
   </Measure>
 }
 
-pub view YearField(label: Str, amount: Int, on.enter: Year) {
-  var typed: Int? = amount
-
-  fn enter(number: Int?) {
-    if number is some(read) and Year.of(read) is some(valid) { return on.enter(valid) }
-    refuse(label, "a whole year, from 1 to {final_year}")
+// Returns what was typed if the field takes it, and otherwise tells the planner what it would take.
+// Either way the field goes back to what's saved, until the plan changes.
+fn take_entry<T: Copy + Owned, Valid: Owned>(
+  edit typed: T?,
+  saved: T,
+  label: Str,
+  takes: Quantity<T, Valid>,
+) -> Valid? {
+  if replace(edit typed, saved) is some(entry) and takes.check(entry) is some(valid) {
+    return valid
   }
 
-  <Measure label={label} unit="1–30" amount={amount} typed={edit @typed}>
-    <input inputmode="numeric" value={edit @typed} on.change={enter(replace(edit @typed, amount))}/>
-  </Measure>
+  toasts.show("{label}: enter {takes.wanted}.", kind: :error)
+  none
 }
-
-pub view InterestField(amount: Tenths, on.enter: Interest) {
-  var typed: Tenths? = amount
-
-  fn enter(number: Tenths?) {
-    if number is some(read) and Interest.of(read) is some(valid) { return on.enter(valid) }
-    refuse("Interest rate", "0 to 25%, in tenths")
-  }
-
-  <Measure label="Interest rate" unit="% a year" amount={amount} typed={edit @typed}>
-    <input inputmode="decimal" value={edit @typed} on.change={enter(replace(edit @typed, amount))}/>
-  </Measure>
-}
-
-fn refuse(label: Str, wanted: Str) { toasts.show("{label}: enter {wanted}.", kind: :error) }
 
 // A labeled field, with its unit beside it. The style sheet draws the unit, which keeps it out of
 // the field's name.
 view Measure<T: Copy + Equal + Owned>(
   label: Str,
-  unit: Literal,
+  unit: Str,
   amount: T,
   edit typed: T?,
   children: view(),

@@ -307,3 +307,16 @@ test "a name holds 120 bytes" {
   expect tab.is_visible("Name: enter a few words.")
   expect tab.value("Name") == longest and tab.texts(css("aside h2")) == [longest]
 }
+
+test "each number has its unit, and the keypad that it needs" {
+  tab = open_panel("River Road")
+  for (field, unit, keypad) in [
+    ("Length", "km", "decimal"),
+    ("Bridge limit", "t", "decimal"),
+    ("Upkeep", "$ a year", "numeric"),
+    ("Ready in year", "1–30", "numeric"),
+  ] {
+    expect tab.texts(css("label:has([data-unit='{unit}'])")).has(field)
+    expect tab.attribute(field, "inputmode") == keypad
+  }
+}

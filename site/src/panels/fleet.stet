@@ -3,8 +3,9 @@ import icons { Icon }
 import ../rules/trucks { Truck }
 import ../state/document
 import ../words
-import ./entries { NameField, RateField, WeightField }
+import ./entries { CentsField, NameField, TenthsField }
 import ./parts { RemoveButton, TruckPicture }
+import ./quantities
 
 pub view Fleet() {
   live plan = document.plan
@@ -14,9 +15,10 @@ pub view Fleet() {
     "Trucks are weighed full. To load one lighter for a bridge, copy it and lower its payload."
   </p>
   <div class="fields value">
-    <RateField
+    <CentsField
       label="Timber is worth"
       unit="$/t"
+      takes={quantities.rate}
       amount={@plan.timber_value}
       on.enter={document.change(it => it.timber_value = value)}
     />
@@ -63,33 +65,45 @@ view TruckFields(position: Size, truck: Truck) {
 
   <div class="fields thirds">
     <NameField name={truck.name} on.enter={change(it => it.name = value)}/>
-    <WeightField label="Empty weight" amount={truck.tare} on.enter={change(it => it.tare = value)}/>
-    <WeightField
+    <TenthsField
+      label="Empty weight"
+      unit="t"
+      takes={quantities.weight}
+      amount={truck.tare}
+      on.enter={change(it => it.tare = value)}
+    />
+    <TenthsField
       label="Payload"
+      unit="t"
+      takes={quantities.weight}
       amount={truck.payload}
       on.enter={change(it => it.payload = value)}
     />
-    <RateField
+    <CentsField
       label="Handling"
       unit="$/load"
+      takes={quantities.rate}
       amount={truck.handling}
       on.enter={change(it => it.handling = value)}
     />
-    <RateField
+    <CentsField
       label="On sealed"
       unit="$/km"
+      takes={quantities.rate}
       amount={truck.sealed_rate}
       on.enter={change(it => it.sealed_rate = value)}
     />
-    <RateField
+    <CentsField
       label="On gravel"
       unit="$/km"
+      takes={quantities.rate}
       amount={truck.gravel_rate}
       on.enter={change(it => it.gravel_rate = value)}
     />
-    <RateField
+    <CentsField
       label="On dirt"
       unit="$/km"
+      takes={quantities.rate}
       amount={truck.dirt_rate}
       on.enter={change(it => it.dirt_rate = value)}
     />

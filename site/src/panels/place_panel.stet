@@ -3,9 +3,10 @@ import ../rules/places { Harvest, Place }
 import ../rules/roads { Season }
 import ../rules/units { PlaceId }
 import ../state/document
-import ./entries { NameField, TonnageField, YearField }
+import ./entries { NameField, WholeField }
 import ./haul_report { HaulList, HaulReport }
 import ./parts { Heading }
+import ./quantities
 
 pub view PlacePanel(id: PlaceId, place: Place) {
   <Heading kind={place.kind.label()} name={place.name}/>
@@ -31,8 +32,20 @@ view HarvestFields(id: PlaceId, harvest: Harvest) {
     document.change_place(id, place => if edit place.kind is :stand(it) { make_change(edit it) })
   }
 
-  <TonnageField amount={harvest.tonnes} on.enter={change(it => it.tonnes = value)}/>
-  <YearField label="Harvest year" amount={harvest.year} on.enter={change(it => it.year = value)}/>
+  <WholeField
+    label="Harvest"
+    unit="t"
+    takes={quantities.tonnage}
+    amount={harvest.tonnes}
+    on.enter={change(it => it.tonnes = value)}
+  />
+  <WholeField
+    label="Harvest year"
+    unit={quantities.year_range}
+    takes={quantities.year}
+    amount={harvest.year}
+    on.enter={change(it => it.year = value)}
+  />
   <label class="whole">
     "Cut in"
     <select value={harvest.season} on.change={change(it => it.season = value)}>

@@ -7,9 +7,10 @@ import ../rules/units { RoadId }
 import ../state/advice
 import ../state/document { change_road }
 import ../words
-import ./entries { LengthField, NameField, PriceField, WeightField, YearField }
+import ./entries { NameField, TenthsField, WholeField }
 import ./haul_report { HaulList }
 import ./parts { Heading, RemoveButton, ValuesToday }
+import ./quantities
 import ./upgrades { UpgradeRow }
 
 pub view RoadPanel(id: RoadId, road: Road) {
@@ -44,7 +45,13 @@ pub view RoadPanel(id: RoadId, road: Road) {
 view RoadFields(id: RoadId, road: Road) {
   <div class="fields">
     <NameField name={road.name} on.enter={change_road(id, it => it.name = value)}/>
-    <LengthField amount={road.length} on.enter={change_road(id, it => it.length = value)}/>
+    <TenthsField
+      label="Length"
+      unit="km"
+      takes={quantities.length}
+      amount={road.length}
+      on.enter={change_road(id, it => it.length = value)}
+    />
     <label>
       "Surface"
       <select value={road.surface} on.change={change_road(id, it => it.surface = value)}>
@@ -60,8 +67,10 @@ view RoadFields(id: RoadId, road: Road) {
       "Crosses a bridge"
     </label>
     if road.bridge is some(limit) {
-      <WeightField
+      <TenthsField
         label="Bridge limit"
+        unit="t"
+        takes={quantities.weight}
         amount={limit}
         on.enter={change_road(id, it => it.bridge = value)}
       />
@@ -75,26 +84,32 @@ view QuoteFields(id: UpgradeId, upgrade: Upgrade) {
   }
 
   <div class="quote">
-    <PriceField
+    <WholeField
       label="Price"
       unit="$"
+      takes={quantities.price}
       amount={upgrade.price}
       on.enter={document.change(it => it.upgrade(id).price = value)}
     />
-    <PriceField
+    <WholeField
       label="Upkeep"
       unit="$ a year"
+      takes={quantities.price}
       amount={upgrade.upkeep}
       on.enter={document.change(it => it.upgrade(id).upkeep = value)}
     />
-    <YearField
+    <WholeField
       label="Ready in year"
+      unit={quantities.year_range}
+      takes={quantities.year}
       amount={upgrade.year}
       on.enter={document.change(it => it.upgrade(id).year = value)}
     />
     if upgrade.work is :strengthen(limit) {
-      <WeightField
+      <TenthsField
         label="New limit"
+        unit="t"
+        takes={quantities.weight}
         amount={limit}
         on.enter={document.change(it => it.upgrade(id).work = :strengthen(value))}
       />

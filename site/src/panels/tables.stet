@@ -6,8 +6,9 @@ import ../rules/years
 import ../state/document
 import ../state/viewing
 import ../words { dollars, tenths }
-import ./entries { InterestField }
+import ./entries { TenthsField }
 import ./parts { CutIn }
+import ./quantities
 
 pub view StandTable() {
   live columns = [
@@ -105,7 +106,10 @@ pub view YearTable() {
   live table = data_table.table(@rows, row => "{row.year}", @columns, is_paged: false)
 
   <div class="fields rate">
-    <InterestField
+    <TenthsField
+      label="Interest rate"
+      unit="% a year"
+      takes={quantities.interest}
       amount={document.plan.interest}
       on.enter={document.change(it => it.interest = value)}
     />
