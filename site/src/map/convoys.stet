@@ -3,7 +3,7 @@ import ../rules/hauls { Haul }
 import ../state/document
 import ../state/viewing
 import ./geometry { Curve }
-import ./pointer { curve_of, position }
+import ./layout { curve_of, position }
 
 // These are in the map's units, and its units a second.
 const spacing = 330.0

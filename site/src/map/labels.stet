@@ -9,7 +9,7 @@ import ../words
 import ./camera
 import ./crowding { Crowd, Patch, ems }
 import ./geometry { Curve, Point, bridge_offset }
-import ./pointer { curve_of, position }
+import ./layout { curve_of, position }
 
 // Where two labels collide, the one whose kind is listed later is dropped. `font` and `height` are
 // in the map's units. `least` is the font's smallest size in pixels, and a symbol has none.

@@ -9,8 +9,9 @@ import ./camera
 import ./controls { Legend, SeasonPicker, ToolPicker, YearPicker }
 import ./convoys { Convoys }
 import ./geometry
+import ./layout { curve_of, position }
 import ./place_marks { PlaceMark }
-import ./pointer { curve_of, position }
+import ./pointer
 import ./road_marks { RoadBed, RoadLine, RoadSigns }
 import ./scenery { Hills }
 import ./switches { Switches }

@@ -1,11 +1,12 @@
 // What a press, a drag or a key on the map does.
 import extra/gestures { Pointers }
 import ../rules/plan { Item }
-import ../rules/units { PlaceId, RoadId }
+import ../rules/units { PlaceId }
 import ../state/document
 import ../state/editing
 import ./camera
-import ./geometry { Curve, Point }
+import ./geometry { Point }
+import ./layout { Drag, curve_of, position }
 
 var pointers = Pointers.new()
 
@@ -20,9 +21,6 @@ var held = Target.ground
 // A finger's click comes after it lifts, when a new place may have brought a switch under it.
 var last_pressed = Target.ground
 
-// A place that's being dragged. The plan changes only when it's let go, so that's one step to undo.
-var dragged: (PlaceId, Point)? = none
-
 var is_dragging_road = false
 
 // A press saves any entry, which may move the map. So a tap acts on the point that was pressed, and
@@ -32,16 +30,6 @@ var corner = (0.0, 0.0)
 
 // Where the pointer last was, which a half-drawn road follows.
 pub var cursor = Point { x: 0.0, y: 0.0 }
-
-pub fn position(id: PlaceId) -> Point {
-  if @dragged is some((moving, point)) and moving == id { return point }
-  Point.at(document.plan.places[id].spot)
-}
-
-pub fn curve_of(id: RoadId) -> Curve {
-  road = document.plan.roads[id]
-  Curve(id, position(road.from), position(road.to))
-}
 
 pub fn note_press_on(item: Item) { @under_press = :item(item) }
 pub fn note_press_on_switch() { @under_press = :switch }
@@ -73,7 +61,10 @@ pub fn move(event: PointerEvent) {
     editing.start_road(id)
   } else {
     scale = camera.placement.scale
-    @dragged = (id, position(id).moved(motion.dx / scale, motion.dy / scale))
+    layout.show_drag(Drag {
+      place: id,
+      to: position(id).moved(motion.dx / scale, motion.dy / scale),
+    })
   }
 }
 
@@ -88,8 +79,8 @@ pub fn lift(event: PointerEvent) {
   }
 
   if @is_dragging_road { editing.end_road(place_near(point)) }
-  if @dragged is some((id, dropped_at)) {
-    document.change_place(id, it => it.spot = dropped_at.spot())
+  if layout.drag is some(drag) {
+    document.change_place(drag.place, it => it.spot = drag.to.spot())
   }
 
   abandon()
@@ -106,7 +97,8 @@ pub fn cancel(event: PointerEvent) {
 
 pub fn abandon() {
   if @is_dragging_road { editing.end_road(none) }
-  (@held, @dragged, @is_dragging_road) = (:ground, none, false)
+  (@held, @is_dragging_road) = (:ground, false)
+  layout.show_drag(none)
 }
 
 // A key on the map itself. Enter uses the tool in the middle of the frame.

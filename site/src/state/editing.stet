@@ -1,6 +1,7 @@
 // The edits that add things to the map or take them off it.
 import widgets/toasts
-import ../map/geometry { Curve, Point }
+import ../map/geometry { Point }
+import ../map/layout { curve_in }
 import ../rules/places { Harvest, Kind, Spot }
 import ../rules/plan { Item, Plan }
 import ../rules/splitting
@@ -78,18 +79,13 @@ fn place_at(spot: Spot) -> PlaceId? {
 // The nearest is first, so it's the one that's split if two can't both be.
 fn roads_at(plan: Plan, point: Point) -> List<RoadId> {
   plan.roads.keys()
-    .filter(id => drawn(plan, id).distance_to(point) < reach)
-    .sorted_by(id => drawn(plan, id).distance_to(point))
-}
-
-fn drawn(plan: Plan, id: RoadId) -> Curve {
-  road = plan.roads[id]
-  Curve(id, Point.at(plan.places[road.from].spot), Point.at(plan.places[road.to].spot))
+    .filter(id => curve_in(plan, id).distance_to(point) < reach)
+    .sorted_by(id => curve_in(plan, id).distance_to(point))
 }
 
 // The bridge stays on the side of the cut where the planner saw it.
 fn split_as_drawn(edit plan: Plan, id: RoadId, at: PlaceId) {
-  is_past_bridge = drawn(plan, id).has_bridge_before(Point.at(plan.places[at].spot))
+  is_past_bridge = curve_in(plan, id).has_bridge_before(Point.at(plan.places[at].spot))
   splitting.split(edit plan, id, at, if is_past_bridge { :from } else { :to })
 }
 
