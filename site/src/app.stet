@@ -17,6 +17,9 @@ import ./top_bar { TopBar }
 // No handler can go round the check that a plan is sound before it's saved.
 claim never uses Storage.set except [document.save]
 
+// Only passing a click on may use browser.Navigation. A claim can't name that, but `Nav` covers it.
+claim never uses Nav except [clicks.pass_on]
+
 const layout = [Pane { label: "Map", least: 540 }, Pane { label: "Details", size: 410, least: 350 }]
 
 view Page() {

@@ -1,5 +1,6 @@
 // A press saves the entry that was being typed, and that may move things before the pointer is let
 // go. The browser then sends the click to the wrong element, so this passes it to the right one.
+// map/anchor.stet does the same for a tap or a drag on the map, which don't wait for a click.
 import browser
 
 const controls = "button, label, select, summary, g[role=switch]"
@@ -29,6 +30,9 @@ pub fn keep_on_target() {
   }, capture: true)
 }
 
+// A click that's sent to a link would follow it, so Stet counts sending any event as a use of
+// browser.Navigation. Nothing here means to leave the page, and a claim in app.stet keeps that
+// access to this action.
 action pass_on(control: Element, count: Int) {
   overlap if running
 

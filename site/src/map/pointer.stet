@@ -4,81 +4,80 @@ import ../rules/plan { Item }
 import ../rules/units { PlaceId }
 import ../state/document
 import ../state/editing
+import ./anchor { Anchor }
 import ./camera
 import ./geometry { Point }
 import ./layout { Drag, curve_of, position }
 
-var pointers = Pointers.new()
-
 type Target = ground | item(Item) | switch
 
-// A mark notes itself here as a press bubbles through it, on its way up to the map.
-var under_press = Target.ground
+// A press holds its target until it's abandoned. Dragging a place with the Road tool draws a road.
+type Grip = holding | drawing_road | abandoned
 
-// What the current gesture began on.
-var held = Target.ground
+data Press { target: Target = :ground, anchor: Anchor = Anchor {}, grip: Grip = :abandoned }
 
-// A finger's click comes after it lifts, when a new place may have brought a switch under it.
-var last_pressed = Target.ground
+var pointers = Pointers.new()
 
-var is_dragging_road = false
+// It's kept once it's over, since a click comes later still.
+var latest = Press {}
 
-// A press saves any entry, which may move the map. So a tap acts on the point that was pressed, and
-// a drag is measured from where the frame's corner then was in the window.
-var pressed_at = Point { x: 0.0, y: 0.0 }
-var corner = (0.0, 0.0)
+// A press bubbles up through its mark before the map hears it. The mark leaves its target here, and
+// `press` takes it away.
+var noted: Target? = none
 
 // Where the pointer last was, which a half-drawn road follows.
 pub var cursor = Point { x: 0.0, y: 0.0 }
 
-pub fn note_press_on(item: Item) { @under_press = :item(item) }
-pub fn note_press_on_switch() { @under_press = :switch }
+pub fn note_press_on(item: Item) { @noted = :item(item) }
+pub fn note_press_on_switch() { @noted = :switch }
 
-// A click with no count wasn't made by a pointer.
+// A finger's click comes after it lifts, when a new place may have brought a switch under it. A
+// click with no count wasn't made by a pointer.
 pub fn is_meant_for_switch(click: PointerEvent) -> Bool {
-  click.click_count == 0 or @last_pressed is :switch
+  click.click_count == 0 or @latest.target is :switch
 }
 
 pub fn press(event: PointerEvent) {
-  @last_pressed = replace(edit @under_press, :ground)
+  target = @noted.take() else Target.ground
   if event.button != 0 { return }
 
   // A finger doesn't take the focus by itself, and a field keeps its entry only when it's left.
   Window.focus("map")
   @cursor = camera.point_under(event.x, event.y)
-  (@pressed_at, @corner) = (@cursor, (event.client_x - event.x, event.client_y - event.y))
   @pointers.press(event)
   abandon()
-  if @pointers.count() == 1 { @held = @last_pressed }
+
+  // A second finger begins a pinch, which holds nothing.
+  grip: Grip = if @pointers.count() == 1 { :holding } else { :abandoned }
+  @latest = Press { target, anchor: Anchor(event, @cursor), grip }
 }
 
 pub fn move(event: PointerEvent) {
   @cursor = camera.point_under(event.x, event.y)
-  motion = @pointers.move(steadied(event)) else return
+  motion = @pointers.move(@latest.anchor.steadied(event)) else return
   id = held_place() else return camera.follow(motion)
   if editing.tool is :road {
-    @is_dragging_road = true
+    @latest.grip = :drawing_road
     editing.start_road(id)
   } else {
     scale = camera.placement.scale
-    layout.show_drag(Drag {
-      place: id,
-      to: position(id).moved(motion.dx / scale, motion.dy / scale),
-    })
+    to = position(id).moved(motion.dx / scale, motion.dy / scale)
+    layout.show_drag(Drag { place: id, to })
   }
 }
 
 pub fn lift(event: PointerEvent) {
   point = camera.point_under(event.x, event.y)
-  if @pointers.lift(steadied(event)) {
-    match @held {
-      :ground => editing.use_tool(none, @pressed_at.spot())
-      :item(item) => editing.use_tool(item, @pressed_at.spot())
+  is_tap = @pointers.lift(@latest.anchor.steadied(event))
+  if is_tap {
+    match held() {
+      :ground => editing.use_tool(none, @latest.anchor.point.spot())
+      :item(item) => editing.use_tool(item, @latest.anchor.point.spot())
       :switch => {}  // It hears its own click.
     }
   }
 
-  if @is_dragging_road { editing.end_road(place_near(point)) }
+  if @latest.grip is :drawing_road { editing.end_road(place_near(point)) }
   if layout.drag is some(drag) {
     document.change_place(drag.place, it => it.spot = drag.to.spot())
   }
@@ -86,18 +85,16 @@ pub fn lift(event: PointerEvent) {
   abandon()
 }
 
-fn steadied(event: PointerEvent) -> PointerEvent {
-  PointerEvent { ..event, x: event.client_x - @corner.0, y: event.client_y - @corner.1 }
-}
-
 pub fn cancel(event: PointerEvent) {
   @pointers.cancel(event)
   abandon()
 }
 
+// Drops whatever is being dragged. A pointer that's still down goes on as if it were on bare
+// ground.
 pub fn abandon() {
-  if @is_dragging_road { editing.end_road(none) }
-  (@held, @is_dragging_road) = (:ground, false)
+  if @latest.grip is :drawing_road { editing.end_road(none) }
+  @latest.grip = :abandoned
   layout.show_drag(none)
 }
 
@@ -137,8 +134,12 @@ table arrow_step(key: Str) -> (F64, F64)? {
   else         => none
 }
 
+fn held() -> Target {
+  if @latest.grip is :abandoned { :ground } else { @latest.target }
+}
+
 fn held_place() -> PlaceId? {
-  if @held is :item(:place(id)) and document.plan.places.has(id) { id } else { none }
+  if held() is :item(:place(id)) and document.plan.places.has(id) { id } else { none }
 }
 
 // A dragged road snaps to a place that's within about the width of a stand.
