@@ -10,20 +10,63 @@ import ./camera
 import ./crowding { Crowd, Patch, ems }
 import ./geometry { Curve, Point, bridge_offset }
 import ./layout { curve_of, position }
+import ./sizes {
+  bare_switch_width, bridge_radius, junction_radius, mill_radius, stand_radius, switch_height,
+}
+
+// The figures below are in the map's units, unless they say otherwise.
+
+// How far a place's name is from its middle. A junction's goes round it, on an ellipse.
+const stand_name_rise = stand_radius + 2.0
+const mill_name_drop = mill_radius + 4.0
+const junction_name_reach = (junction_radius + 8.0, junction_radius + 12.0)
+
+// A stand's badges are stacked, and begin on the lower part of its ground.
+const badge_drop = stand_radius - 25.0
+const badge_gap = 2.0
+
+// The space between a stand's name and its harvest, and on either side of a road's verge.
+const line_gap = 0.5
+const verge_gap = 1.0
+
+// How far a place's labels may slide, each way.
+const stand_name_slack = 40.0
+const junction_name_slack = 30.0
+const badge_slack = 20.0
+
+// The width and height of what would hide a label. A label may cover the rim of the ground.
+const stand_core = (2.0 * (stand_radius - 3.0), 2.0 * (stand_radius - 11.0))
+const mill_core = (2.0 * (mill_radius - 7.0), 2.0 * (mill_radius - 7.0))
+
+// Below this scale, the stands and mills are specks that hide nothing.
+const speck_scale = 0.12
+
+// A road's other labels keep this far from the middle of its bridge's sign.
+const bridge_clearance = bridge_radius + 2.0
+const bridge_width = 2.0 * bridge_radius
+
+// A road's switches are stacked. Each is a bare one, then its letters, and then a margin.
+const switch_spacing = switch_height + 4.0
+const switch_letter_width = 5.6
+const switch_margin = 16.0
+
+// What a count or a badge has round its text, and how much of its height it can give up.
+const plate_padding = 14.0
+const plate_spare_height = 9.0
 
 // Where two labels collide, the one whose kind is listed later is dropped. `font` and `height` are
 // in the map's units. `least` is the font's smallest size in pixels, and a symbol has none.
-pub table Kind  | font: F64 | height: F64 | least: F64 {
-  stand_name    | 17.0      | 19.0        | 11.0
-  count         | 14.0      | 22.0        | 10.5
-  no_route      | 13.0      | 22.0        | 10.0
-  bridge        | 13.0      | 34.0        | 0.0
-  year          | 13.0      | 22.0        | 10.0
-  switch        | 13.0      | 26.0        | 0.0
-  mill_name     | 17.0      | 19.0        | 10.0
-  harvest       | 14.0      | 15.0        | 10.0
-  junction_name | 14.0      | 15.0        | 10.0
-  road_name     | 12.5      | 13.0        | 10.0
+pub table Kind  | font: F64 | height: F64   | least: F64 {
+  stand_name    | 17.0      | 19.0          | 11.0
+  count         | 14.0      | 22.0          | 10.5
+  no_route      | 13.0      | 22.0          | 10.0
+  bridge        | 13.0      | bridge_width  | 0.0
+  year          | 13.0      | 22.0          | 10.0
+  switch        | 13.0      | switch_height | 0.0
+  mill_name     | 17.0      | 19.0          | 10.0
+  harvest       | 14.0      | 15.0          | 10.0
+  junction_name | 14.0      | 15.0          | 10.0
+  road_name     | 12.5      | 13.0          | 10.0
 }
 
 pub type Owner = place(PlaceId) | road(RoadId) | upgrade(UpgradeId)
@@ -76,7 +119,7 @@ fn growth(kind: Kind) -> F64 {
 fn tightness(kind: Kind) -> F64 { 1.0 - 1.0 / max(growth(kind), 1.0) }
 
 fn height(kind: Kind) -> F64 {
-  cut = if kind is :count | :no_route | :year { 9.0 * tightness(kind) } else { 0.0 }
+  cut = if kind is :count | :no_route | :year { plate_spare_height * tightness(kind) } else { 0.0 }
   (kind.height - cut) * growth(kind)
 }
 
@@ -118,17 +161,14 @@ fn shifts(slack: (F64, F64)) -> List<F64> {
   [0.0] + [-slack.0 / 2.0, slack.1 / 2.0, -slack.0, slack.1].filter(shift => shift != 0.0)
 }
 
-// The stands and mills would hide part of a label, unless they've shrunk to specks.
+// The stands and mills, which would hide part of a label.
 fn grounds_crowd(square_size: F64) -> Crowd {
   var crowd = Crowd(square_size)
-  if @scale < 0.12 { return crowd }
+  if @scale < speck_scale { return crowd }
   for id, place in document.plan.places {
     if place.kind is :junction { continue }
-    crowd.add(Patch {
-      center: position(id),
-      width: if place.kind is :mill { 56.0 } else { 72.0 },
-      height: 56.0,
-    })
+    (across, down) = if place.kind is :mill { mill_core } else { stand_core }
+    crowd.add(Patch { center: position(id), width: across, height: down })
   }
 
   crowd
@@ -146,14 +186,20 @@ fn of_place(id: PlaceId, place: Place) -> List<Label> {
   match place.kind {
     :stand(harvest) => of_stand(id, place.name, harvest, at)
     :mill => [
-      named(:mill_name, :place(id), place.name, at.moved(0.0, 39.0 + height(:mill_name) / 2.0)),
+      named(
+        :mill_name,
+        :place(id),
+        place.name,
+        at.moved(0.0, mill_name_drop + height(:mill_name) / 2.0),
+      ),
     ]
     :junction => {
       direction = @clearest[id]
       var label = named(:junction_name, :place(id), place.name, at)
-      (across, down) = (24.0 + label.patch.width / 2.0, 28.0 + label.patch.height / 2.0)
+      across = junction_name_reach.0 + label.patch.width / 2.0
+      down = junction_name_reach.1 + label.patch.height / 2.0
       label.patch.center = at.moved(across * direction.cos(), down * direction.sin())
-      [label.loose(30.0)]
+      [label.loose(junction_name_slack)]
     }
   }
 }
@@ -162,32 +208,27 @@ fn of_stand(id: PlaceId, name: Str, harvest: Harvest, at: Point) -> List<Label> 
   // On a small map the harvest is often dropped, so there the name is the nearer to its stand.
   (name_height, harvest_height) = (height(:stand_name), height(:harvest))
   (name_lift, harvest_lift) = if growth(:stand_name) > 1.0 {
-    (0.0, name_height + 0.5)
+    (0.0, name_height + line_gap)
   } else {
-    (harvest_height + 0.5, 0.0)
+    (harvest_height + line_gap, 0.0)
   }
 
+  name_at = at.moved(0.0, -stand_name_rise - name_lift - name_height / 2.0)
+  harvest_at = at.moved(0.0, -stand_name_rise - harvest_lift - harvest_height / 2.0)
   amount = "{words.tonnes(harvest.tonnes)} · {harvest.season.name}"
   var labels: List<Label> = [
-    named(:stand_name, :place(id), name, at.moved(0.0, -41.0 - name_lift - name_height / 2.0))
-      .loose(40.0),
-    named(
-      :harvest,
-      :place(id),
-      "",
-      at.moved(0.0, -41.0 - harvest_lift - harvest_height / 2.0),
-      ending: amount,
-    ),
+    named(:stand_name, :place(id), name, name_at).loose(stand_name_slack),
+    named(:harvest, :place(id), "", harvest_at, ending: amount),
   ]
 
-  var below = at.moved(0.0, 14.0 + height(:year) / 2.0)
+  var below = at.moved(0.0, badge_drop + height(:year) / 2.0)
   if document.is_dated {
-    labels.push(padded(:year, :place(id), "Year {harvest.year}", below).loose(20.0))
-    below = below.moved(0.0, height(:year) + 2.0)
+    labels.push(padded(:year, :place(id), "Year {harvest.year}", below).loose(badge_slack))
+    below = below.moved(0.0, height(:year) + badge_gap)
   }
 
   if document.costs.dispatch_of(id) is some(one) and viewing.shows_as_stranded(one) {
-    labels.push(padded(:no_route, :place(id), "No route", below).loose(20.0))
+    labels.push(padded(:no_route, :place(id), "No route", below).loose(badge_slack))
   }
 
   labels
@@ -195,22 +236,25 @@ fn of_stand(id: PlaceId, name: Str, harvest: Harvest, at: Point) -> List<Label> 
 
 fn of_road(id: RoadId, road: Road, curve: Curve) -> List<Label> {
   // The name and the switches keep clear of the count and of any bridge.
-  verge = max(19.0, height(:count) / 2.0 + 1.0)
+  verge = max(bridge_clearance, height(:count) / 2.0 + verge_gap)
+
+  // Its labels may slide within the middle third of the road.
   (degrees, slack) = (curve.degrees(), curve.span() / 6.0)
-  name_at = curve.beside(0.0, -verge - 1.0 - height(:road_name) / 2.0)
+  name_at = curve.beside(0.0, -verge - verge_gap - height(:road_name) / 2.0)
   length = " · {words.tenths(road.length)} km"
   var labels: List<Label> = [
     named(:road_name, :road(id), road.name, name_at, degrees, ending: length).loose(slack),
   ]
 
   if road.planned_limit(viewing.roads_year) is some(limit) {
-    labels.push(sized(:bridge, :road(id), "{words.tenths(limit)}t", 34.0, curve.bridge(), degrees))
+    sign = "{words.tenths(limit)}t"
+    labels.push(sized(:bridge, :road(id), sign, bridge_width, curve.bridge(), degrees))
   }
 
   if @counts[id] is some(text) {
     var count = padded(:count, :road(id), text, curve.beside(0.0, 0.0), degrees).loose(slack)
     if road.bridge is not none {
-      nearest = 19.0 * growth(:bridge) - bridge_offset + count.patch.width / 2.0
+      nearest = bridge_clearance * growth(:bridge) - bridge_offset + count.patch.width / 2.0
       usual = max(bridge_offset, nearest)
       (count.patch, count.slack) = (count.patch.slid(usual), (usual - nearest, slack / 2.0))
     }
@@ -220,9 +264,10 @@ fn of_road(id: RoadId, road: Road, curve: Curve) -> List<Label> {
 
   for row, upgrade in road.upgrades {
     title = words.work(upgrade.work) + if document.is_dated { " · yr {upgrade.year}" } else { "" }
-    at = curve.beside(0.0, verge + (13.0 + 30.0 * F64(row)) * growth(:switch))
+    drop = switch_height / 2.0 + switch_spacing * F64(row)
+    at = curve.beside(0.0, verge + drop * growth(:switch))
     owner = Owner.upgrade(UpgradeId { road: id, position: row })
-    width = 52.0 + 5.6 * F64(title.char_count())
+    width = bare_switch_width + switch_margin + switch_letter_width * F64(title.char_count())
     labels.push(sized(:switch, owner, title, width, at, degrees).loose(slack))
   }
 
@@ -250,14 +295,16 @@ fn sized(
 fn Label.loose(take self, slack: F64) -> Label { Label { ..self, slack: (slack, slack) } }
 
 fn padded(kind: Kind, owner: Owner, text: Str, center: Point, degrees: F64 = 0.0) -> Label {
-  width = ems(text, true) * kind.font + 14.0 * (1.0 - tightness(kind))
+  width = ems(text, true) * kind.font + plate_padding * (1.0 - tightness(kind))
   sized(kind, owner, text, width, center, degrees)
 }
 
 // In ems. Twenty plain letters and a road's length never come to this.
 const widest_name = 30.0
 
-// An enlarged name is cut further, if it would reach halfway across a phone.
+// In pixels. An enlarged name is cut further, if it would reach halfway across a phone.
+const widest_enlarged_name = 175.0
+
 fn named(
   kind: Kind,
   owner: Owner,
@@ -269,7 +316,7 @@ fn named(
   claim terminates  // No name can hang the page.
 
   is_bold = kind is :stand_name | :mill_name
-  room = if growth(kind) > 1.0 { 175.0 / kind.least } else { widest_name }
+  room = if growth(kind) > 1.0 { widest_enlarged_name / kind.least } else { widest_name }
   short = words.cut_to_fit(name, text => ems(text + ending, is_bold) <= room)
   sized(kind, owner, short + ending, ems(short + ending, is_bold) * kind.font, center, degrees)
 }

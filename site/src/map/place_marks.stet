@@ -8,6 +8,7 @@ import ./geometry { Point }
 import ./labels { Kind }
 import ./pointer
 import ./scenery { MillBuilding, Trees }
+import ./sizes { junction_radius, mill_radius, stand_radius }
 
 pub view PlaceMark(id: PlaceId, place: Place, at: Point) {
   <g
@@ -24,12 +25,12 @@ pub view PlaceMark(id: PlaceId, place: Place, at: Point) {
     match place.kind {
       :stand(harvest) => <Stand id={id} harvest={harvest} at={at}/>
       :junction => {
-        <circle class="ground bare" r="16"/>
+        <circle class="ground bare" r={junction_radius}/>
         <circle class="junction" r="7"/>
         <Caption class="detail" kind={:junction_name} place={id} at={at}/>
       }
       :mill => {
-        <circle class="ground yard" r="35"/>
+        <circle class="ground yard" r={mill_radius}/>
         <MillBuilding/>
         <Caption class="name" kind={:mill_name} place={id} at={at}/>
       }
@@ -41,7 +42,7 @@ view Stand(id: PlaceId, harvest: Harvest, at: Point) {
   live is_stranded = document.costs.dispatch_of(id) is some(one) and viewing.shows_as_stranded(one)
 
   <g class="stand {harvest.season.name}" class.resting={not viewing.shows(harvest)}>
-    <path class="ground" class.stranded={@is_stranded} d={scenery.ring(39.0, Int(id))}/>
+    <path class="ground" class.stranded={@is_stranded} d={scenery.ring(stand_radius, Int(id))}/>
     <Trees/>
     <Caption class="name" kind={:stand_name} place={id} at={at}/>
     <Caption class="detail" kind={:harvest} place={id} at={at}/>

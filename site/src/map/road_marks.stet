@@ -7,6 +7,7 @@ import ./geometry { Curve }
 import ./labels { Label }
 import ./pointer
 import ./scenery { Creek }
+import ./sizes { bridge_radius }
 
 // What lies under a road: its creek, and a band that widens with its traffic.
 pub view RoadBed(id: RoadId, road: Road, curve: Curve, most_loads: Int) {
@@ -80,7 +81,7 @@ view Bridge(sign: Label, is_strengthened: Bool) {
 
   <g class="bridge" class.strengthened={is_strengthened} transform="translate({at.x} {at.y})">
     <g transform="scale({sign.growth})">
-      <circle r="17"/>
+      <circle r={bridge_radius}/>
       <text y="4.5" font-size={sign.kind.font} class.long={sign.text.size > 3}>{sign.text}</text>
     </g>
   </g>

@@ -7,18 +7,17 @@ import ../words
 import ./camera
 import ./labels
 import ./pointer
+import ./sizes { bare_switch_width, switch_height }
 
 // A switch is never dropped. Where there's no room, it loses its words.
-const bare_width = 36.0
-
 pub view Switches(id: RoadId, road: Road) {
   for position, upgrade in road.upgrades key position {
     which = UpgradeId { road: id, position }
     label = labels.all.get((:switch, :upgrade(which))) else continue
-    width = if label.is_shown { label.size().0 } else { bare_width }
+    width = if label.is_shown { label.size().0 } else { bare_switch_width }
     <g
       class="switch"
-      transform="{label.transform()} translate({-width / 2.0} -15)"
+      transform="{label.transform()} translate({-width / 2.0} 0)"
       role="switch"
       tabindex="0"
       aria-checked={upgrade.is_on}
@@ -29,11 +28,17 @@ pub view Switches(id: RoadId, road: Road) {
       on.keydown.enter={document.toggle(which)}
       on.keydown.space.prevent={document.toggle(which)}
     >
-      <rect class="plate" y="2" width={width} height="26" rx="13"/>
-      <rect class="track" x="6" y="8" width="24" height="14" rx="7"/>
-      <circle cx="13" cy="15" r="5"/>
+      <rect
+        class="plate"
+        y={-switch_height / 2.0}
+        width={width}
+        height={switch_height}
+        rx={switch_height / 2.0}
+      />
+      <rect class="track" x="6" y="-7" width="24" height="14" rx="7"/>
+      <circle cx="13" r="5"/>
       if label.is_shown {
-        <text x="36" y="19.5" font-size={label.kind.font}>{label.text}</text>
+        <text x={bare_switch_width} y="4.5" font-size={label.kind.font}>{label.text}</text>
       }
     </g>
   }
