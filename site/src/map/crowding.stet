@@ -34,16 +34,16 @@ pub fn Patch.overlaps(self, other: Patch) -> Bool {
 }
 
 // The patches are filed by the squares of a grid, so that each is compared only with those near it.
-pub type Crowd { square_size: F64, squares: Map<(Int, Int), List<Patch>> }
+type Crowd { square_size: F64, squares: Map<(Int, Int), List<Patch>> }
 
-pub fn Crowd.new(square_size: F64) -> Crowd { Crowd { square_size, squares: Map() } }
+fn Crowd.new(square_size: F64) -> Crowd { Crowd { square_size, squares: Map() } }
 
-pub fn Crowd.has_room_for(self, patch: Patch) -> Bool {
+fn Crowd.has_room_for(self, patch: Patch) -> Bool {
   not @squares_under(patch)
     .any(square => @squares.get(square) is some(near) and near.any(other => other.overlaps(patch)))
 }
 
-pub fn Crowd.add(edit self, patch: Patch) {
+fn Crowd.add(edit self, patch: Patch) {
   for square in @squares_under(patch) { @squares.get_or_insert(square, []).push(patch) }
 }
 
@@ -63,6 +63,47 @@ fn Crowd.squares_under(self, patch: Patch) -> List<(Int, Int)> {
 
 fn Crowd.square_at(self, distance: F64) -> Int {
   (distance / @square_size).floor().to_int() else panic("the map has edges")
+}
+
+// What a label keeps clear of. None may touch another.
+pub type Berth =
+  | over_grounds  // It may lie on a stand or a mill.
+  | off_grounds  // It may not.
+  | wide  // Nor may this, and two of these have clear space between them, however they slant.
+
+// What's taken on the map: its stands and mills, its labels, and the bounds of those with a wide
+// berth.
+pub type Space { grounds: Crowd, labels: Crowd, wide_bounds: Crowd, wide_margin: F64 }
+
+// These are in pixels. A square is about as wide as a label.
+const square_pixels = 80.0
+const wide_margin_pixels = 1.0
+
+pub fn Space.new(grounds: [Patch], scale: F64) -> Space {
+  empty = Crowd(square_pixels / scale)
+  var space = Space {
+    grounds: empty,
+    labels: empty,
+    wide_bounds: empty,
+    wide_margin: wide_margin_pixels / scale,
+  }
+
+  for patch in grounds { space.grounds.add(patch) }
+  space
+}
+
+// Takes this patch for a label, or returns false if there's no room for it.
+pub fn Space.reserve(edit self, patch: Patch, berth: Berth) -> Bool {
+  if not @labels.has_room_for(patch) { return false }
+  if berth is not :over_grounds and not @grounds.has_room_for(patch) { return false }
+  if berth is :wide {
+    bounds = patch.bounds(margin: @wide_margin)
+    if not @wide_bounds.has_room_for(bounds) { return false }
+    @wide_bounds.add(bounds)
+  }
+
+  @labels.add(patch)
+  true
 }
 
 // About how wide some text is, in ems. The fonts vary from one device to the next, so this is meant

@@ -17,3 +17,17 @@ test "a crowd has room just where comparing every patch finds some" (spots: List
     earlier.push(next)
   }
 }
+
+test "a label's berth says whether it may lie on a ground, or close beside another" {
+  (berth, may_be_on_ground, may_be_close) = each(
+    (Berth.over_grounds, true, true),
+    (Berth.off_grounds, false, true),
+    (Berth.wide, false, false),
+  )
+  ground = patch(0.0, 500.0, 0.0)
+  var space = Space([ground], 1.0)
+  expect space.reserve(ground, berth) == may_be_on_ground
+  expect space.reserve(patch(0.0, 0.0, 45.0), :wide)
+  expect not space.reserve(patch(10.0, 0.0, 45.0), berth)
+  expect space.reserve(patch(20.0, 0.0, 45.0), berth) == may_be_close
+}

@@ -7,7 +7,7 @@ import ../state/document
 import ../state/viewing
 import ../words
 import ./camera
-import ./crowding { Crowd, Patch, ems }
+import ./crowding { Berth, Patch, Space, ems }
 import ./geometry { Curve, Point, bridge_offset }
 import ./layout { curve_of, position }
 import ./sizes {
@@ -56,17 +56,17 @@ const plate_spare_height = 9.0
 
 // Where two labels collide, the one whose kind is listed later is dropped. `font` and `height` are
 // in the map's units. `least` is the font's smallest size in pixels, and a symbol has none.
-pub table Kind  | font: F64 | height: F64   | least: F64 {
-  stand_name    | 17.0      | 19.0          | 11.0
-  count         | 14.0      | 22.0          | 10.5
-  no_route      | 13.0      | 22.0          | 10.0
-  bridge        | 13.0      | bridge_width  | 0.0
-  year          | 13.0      | 22.0          | 10.0
-  switch        | 13.0      | switch_height | 0.0
-  mill_name     | 17.0      | 19.0          | 10.0
-  harvest       | 14.0      | 15.0          | 10.0
-  junction_name | 14.0      | 15.0          | 10.0
-  road_name     | 12.5      | 13.0          | 10.0
+pub table Kind  | font: F64 | height: F64   | least: F64 | berth: Berth {
+  stand_name    | 17.0      | 19.0          | 11.0       | :wide
+  count         | 14.0      | 22.0          | 10.5       | :wide
+  no_route      | 13.0      | 22.0          | 10.0       | :over_grounds
+  bridge        | 13.0      | bridge_width  | 0.0        | :over_grounds
+  year          | 13.0      | 22.0          | 10.0       | :over_grounds
+  switch        | 13.0      | switch_height | 0.0        | :over_grounds
+  mill_name     | 17.0      | 19.0          | 10.0       | :off_grounds
+  harvest       | 14.0      | 15.0          | 10.0       | :off_grounds
+  junction_name | 14.0      | 15.0          | 10.0       | :off_grounds
+  road_name     | 12.5      | 13.0          | 10.0       | :off_grounds
 }
 
 pub type Owner = place(PlaceId) | road(RoadId) | upgrade(UpgradeId)
@@ -124,37 +124,31 @@ fn height(kind: Kind) -> F64 {
 }
 
 fn thin_out(take labels: List<Label>) -> Map<(Kind, Owner), Label> {
-  square_size = 80.0 / @scale
-  grounds = grounds_crowd(square_size)
-  var written = Crowd(square_size)
-  var foremost = Crowd(square_size)
+  var space = Space(grounds(), @scale)
   var placed = Map<(Kind, Owner), Label>()
   labels.sort_by(label => Int(label.kind))
   for edit label in labels {
-    may_be_on_a_place = label.kind is :no_route | :bridge | :year | :switch
-    is_orphan = label.kind is :harvest and not placed[(:stand_name, label.owner)].is_shown
-
-    // These have clear space between them, however they slant.
-    is_foremost = label.kind is :stand_name | :count
-    for shift in shifts(label.slack) {
-      patch = label.patch.slid(shift)
-      if is_orphan or not written.has_room_for(patch) { continue }
-      if not may_be_on_a_place and not grounds.has_room_for(patch) { continue }
-      if is_foremost {
-        bounds = patch.bounds(margin: 1.0 / @scale)
-        if not foremost.has_room_for(bounds) { continue }
-        foremost.add(bounds)
-      }
-
-      written.add(patch)
-      (label.patch, label.is_shown) = (patch, true)
-      break
-    }
-
+    if not is_orphan(label, placed) { label.find_room(edit space) }
     placed[(label.kind, label.owner)] = label
   }
 
   placed
+}
+
+// A harvest is dropped with its stand's name.
+fn is_orphan(label: Label, placed: Map<(Kind, Owner), Label>) -> Bool {
+  label.kind is :harvest and not placed[(:stand_name, label.owner)].is_shown
+}
+
+// Shows the label at the first spot on its line that's free, if there is one.
+fn Label.find_room(edit self, edit space: Space) {
+  for shift in shifts(@slack) {
+    patch = @patch.slid(shift)
+    if space.reserve(patch, @kind.berth) {
+      (@patch, @is_shown) = (patch, true)
+      return
+    }
+  }
 }
 
 fn shifts(slack: (F64, F64)) -> List<F64> {
@@ -162,16 +156,16 @@ fn shifts(slack: (F64, F64)) -> List<F64> {
 }
 
 // The stands and mills, which would hide part of a label.
-fn grounds_crowd(square_size: F64) -> Crowd {
-  var crowd = Crowd(square_size)
-  if @scale < speck_scale { return crowd }
+fn grounds() -> List<Patch> {
+  var patches = List<Patch>()
+  if @scale < speck_scale { return patches }
   for id, place in document.plan.places {
     if place.kind is :junction { continue }
     (across, down) = if place.kind is :mill { mill_core } else { stand_core }
-    crowd.add(Patch { center: position(id), width: across, height: down })
+    patches.push(Patch { center: position(id), width: across, height: down })
   }
 
-  crowd
+  patches
 }
 
 fn list_all() -> List<Label> {
