@@ -1,14 +1,15 @@
 import sim
 import tasks
 import ../fixtures {
-  add, connect, empty_plan, every_choice, plan_with_few_upgrades, proposed, random_estate,
-  shared_bridge_plan, stand, upgrades_by_valley,
+  add, connect, empty_plan, plan_with_few_upgrades, proposed, random_estate, shared_bridge_plan,
+  stand,
 }
 import ../outcome { Outcome }
 import ../payback { appraise_all }
 import ../places
 import ../roads
 import ../units { PlaceId }
+import ./slow_models { every_choice, upgrades_by_valley }
 
 test "two weak bridges in a row pay only together" {
   var plan = empty_plan()

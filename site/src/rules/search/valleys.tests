@@ -1,8 +1,8 @@
 import ../fixtures {
   add, connect, empty_plan, forked_valleys, propose_way, proposed, random_estate, stand,
-  upgrades_by_valley,
 }
 import ../units { RoadId }
+import ./slow_models { upgrades_by_valley }
 
 fn upgrade_counts(plan: Plan, limit: Int) -> List<Int> {
   outermost(plan, limit).map(valley => Int(valley.upgrade_ids(plan).size))
