@@ -1,5 +1,6 @@
 import test_tabs { BrowserTab, becomes_true, css, open_blank_tab, open_tab, role, wait }
-import ./reading { enter, loads, open_with, totals }
+import ./driving { enter, open_panel, open_with, show_panel, store_plan }
+import ./reading { loads, saved_text, storage_key, totals }
 import ./rules/example
 import ./rules/fixtures { add, connect, grid_plan, proposed, shared_bridge_plan, small, stand }
 import ./rules/formats
@@ -31,12 +32,12 @@ test "every panel fits a phone" {
   tab = open_tab("/")
   tab.resize(390, 800)
   for name in ["Upgrades", "Stands", "Roads", "Years", "Trucks"] {
-    tab.click(role(:tab, name))
+    show_panel(tab, name)
     expect not tab.overflows_horizontally(css("html, aside, .results"))
   }
 
   for name in ["High Saddle", "River Road"] {
-    tab.press_in("{name} on the map", "enter")
+    show_panel(tab, name)
     expect not tab.overflows_horizontally(css("html, aside"))
   }
 }
@@ -50,7 +51,7 @@ test "a plan of a hundred places and twenty upgrades gets an answer" {
   set_time_limit(120s)
   tab = open_blank_tab()
   tab.set_reduced_motion(true)
-  tab.store(:local, "timber-haul-plan", formats.write_plan(grid_plan(10, 20)))
+  tab.store(:local, storage_key, formats.write_plan(grid_plan(10, 20)))
   tab.visit("/")
   expect becomes_true(60s, () => tab.is_visible("Use this mix"))
   expect tab.is_visible("Best found (too many combinations to try them all)")
@@ -73,7 +74,7 @@ test "the largest entries give exact figures" {
   }
 
   tab = open_blank_tab()
-  tab.store(:local, "timber-haul-plan", formats.write_plan(plan))
+  tab.store(:local, storage_key, formats.write_plan(plan))
   tab.visit("/")
 
   // Each load costs 999.99 + 2 × 6,000 × 1,000, and sealing saves it 2 × 1,000 × 999.
@@ -83,7 +84,7 @@ test "the largest entries give exact figures" {
 
   // That's (10,002,989,987,000 + 1,000,000,000) ÷ 999,999.
   tab.click("Use this mix")
-  tab.press_in("Stand 1 on the map", "enter")
+  show_panel(tab, "Stand 1")
   expect tab.texts(css(".costing b.figure")) == ["$10,003,999.99", "$1,000,000,000"]
 }
 
@@ -100,7 +101,7 @@ test "however a field comes to be left or taken away, what was typed in it is ke
   (width, height) = each((1280, 800), (800, 1280))
   tab = open_tab("/")
   tab.resize(width, height)
-  tab.press_in("River Road on the map", "enter")
+  show_panel(tab, "River Road")
   tab.type("Bridge limit", "12")
   match each(0..5) {
     0 => tab.resize(height, width)
@@ -128,13 +129,7 @@ test "whatever a double click removes, one Undo brings it all back" {
     "Delete Road 3",
     "Remove Small",
   )
-  if button == "Remove Small" {
-    tab.click(role(:tab, "Trucks"))
-    tab.click(css("summary", showing: "Small"))
-  } else {
-    tab.press_in("Road 3 on the map", "enter")
-  }
-
+  show_panel(tab, if button == "Remove Small" { "Small" } else { "Road 3" })
   tab.double_click(button)
   tab.click("Undo")
   expect tab.is_disabled("Undo")
@@ -150,22 +145,16 @@ test "nothing that was being typed lands in a plan that another tab has opened" 
     ("River Road", "Price"),
     ("Trucks", "Timber is worth"),
   )
-  tab = open_tab("/")
-  if item == "Trucks" {
-    tab.click(role(:tab, item))
-  } else {
-    tab.press_in("{item} on the map", "enter")
-  }
-
+  tab = open_panel(item)
   tab.type(field, "99")
 
   // This has the same fields under the same ids, so the panel stays open.
   var other = grid_plan(3, 0)
   other.roads[RoadId(6)].bridge = 20
   other.roads[RoadId(6)].upgrades.push(proposed(:strengthen(50), 1))
-  tab.store(:unsent, "timber-haul-plan", formats.write_plan(other))
+  store_plan(tab, other)
   tab.press_in(field, "enter")
-  expect tab.stored(:unsent, "timber-haul-plan") == formats.write_plan(other)
+  expect saved_text(tab) == formats.write_plan(other)
 }
 
 test "a name of 100 letters fits a phone, and stays whole in the files" {
@@ -174,7 +163,7 @@ test "a name of 100 letters fits a phone, and stays whole in the files" {
   tab = open_tab("/")
   tab.resize(390, 800)
   for name in ["Owl Spur", "River Road"] {
-    tab.press_in("{name} on the map", "enter")
+    show_panel(tab, name)
     enter(tab, "Name", long)
     expect not tab.overflows_horizontally(css("html, aside"))
   }
@@ -207,13 +196,13 @@ test "with every name as long as it can be, nothing spills from any panel or cro
   tab.set_frame_rate(1)
   tab.resize(390, 800)
   for name in ["Upgrades", "Stands", "Roads", "Years", "Trucks"] {
-    tab.click(role(:tab, name))
+    show_panel(tab, name)
     expect_fits_a_phone(tab)
   }
 
   names = plan.roads.values().map(road => road.name) + plan.places.values().map(place => place.name)
   for name in names {
-    tab.press_in("{name} on the map", "enter")
+    show_panel(tab, name)
     expect tab.texts(css("aside h2")) == [name]
     expect_fits_a_phone(tab)
   }

@@ -1,5 +1,6 @@
 import test_tabs { BrowserTab, TabStorageArea, becomes_true, css, open_blank_tab, open_tab, role }
-import ./reading { click_at, enter, example_totals, loads, open_with, totals }
+import ./driving { click_at, enter, open_file, open_with, show_panel }
+import ./reading { example_totals, loads, saved_plan, storage_key, totals }
 import ./rules/fixtures { dated_plan }
 
 with test_tabs
@@ -9,7 +10,7 @@ test "a plan is drawn on a blank map" {
   tab.click("New")
   tab.click("Blank map")
   expect totals(tab) == "$0 $0 $0 $0" and tab.has_text(css("aside"), "Nothing is proposed yet.")
-  tab.click(role(:tab, "Roads"))
+  show_panel(tab, "Roads")
   expect tab.is_visible("There are no roads on the map yet.")
 
   click_at(tab, 200.0, 300.0)
@@ -34,15 +35,13 @@ test "a downloaded plan opens in another browser" {
   [plan, result] = tab.downloads() else panic("both files are downloaded")
   expect result.body.contains("797740,63000,0,860740")
   other = open_tab("/", browser: "other")
-  other.add_file("plan.json", "application/json", plan.body)
-  other.type(css("input[type=file]"), "plan.json")
+  open_file(other, plan.text())
   expect totals(other) == "$797,740 $63,000 $0 $860,740"
 }
 
 test "a file that isn't a plan changes nothing" {
   tab = open_tab("/")
-  tab.add_file("notes.json", "application/json", `{"notes": []}`.bytes)
-  tab.type(css("input[type=file]"), "notes.json")
+  open_file(tab, `{"notes": []}`)
   expect tab.is_visible("That file isn't a haul plan, so nothing has changed.")
   expect totals(tab) == example_totals
 }
@@ -65,7 +64,7 @@ test "the planner is asked before their work is replaced, and can still undo tha
 
 test "the page says so if the saved plan can't be read" {
   tab = open_tab("/")
-  tab.store(each(TabStorageArea.unsent, TabStorageArea.local), "timber-haul-plan", "damaged")
+  tab.store(each(TabStorageArea.unsent, TabStorageArea.local), storage_key, "damaged")
   tab.reload()
   expect tab.is_visible(
     "The plan that was saved in this browser couldn't be read, so this is the example. You can still get its text from Download."
@@ -91,8 +90,7 @@ test "the planner is asked before their trucks are replaced, though the map is b
   tab = open_tab("/")
   tab.click("New")
   tab.click("Blank map")
-  tab.click(role(:tab, "Trucks"))
-  tab.click(css("summary", showing: "Semi"))
+  show_panel(tab, "Semi")
   enter(tab, "Payload", "31")
   tab.click("New")
   tab.click("Example plantation")
@@ -112,8 +110,7 @@ test "whatever the planner entered, and whatever replaces it, it stays unless th
   tab = open_with(plan)
   choice = each("Blank map", "Example plantation", "Open")
   if choice == "Open" {
-    tab.add_file("plan.json", "application/json", formats.write_plan(fixtures.empty_plan()).bytes)
-    tab.type(css("input[type=file]"), "plan.json")
+    open_file(tab, formats.write_plan(fixtures.empty_plan()))
   } else {
     tab.click("New")
     tab.click(choice)
@@ -146,14 +143,13 @@ test "each edit is saved where a crash won't take it" {
   tab = open_tab("/")
   for (step, count) in [("Gravel Gully Track", 1), ("Undo", 0), ("Redo", 1)] {
     tab.click(step)
-    saved = formats.read_plan(tab.stored(:unsent, "timber-haul-plan") else "")
-    expect saved.map(plan => plan.switched_on().size) == count
+    expect saved_plan(tab).switched_on().size == count
   }
 }
 
 test "a plan that an earlier version saved is opened, until it's edited or replaced" {
   tab = open_blank_tab()
-  tab.store(:local, "timber-haul-plan", formats.write_plan(fixtures.shared_bridge_plan()))
+  tab.store(:local, storage_key, formats.write_plan(fixtures.shared_bridge_plan()))
   tab.visit("/")
   expect totals(tab) == "$850 $0 $0 $850"
   is_replaced = each(false, true)
@@ -170,8 +166,7 @@ test "a plan that an earlier version saved is opened, until it's edited or repla
 test "a file with no trucks is refused, and changes nothing" {
   tab = open_tab("/")
   file = formats.write_plan(Plan { ..example.plantation(), trucks: [] })
-  tab.add_file("plan.json", "application/json", file.bytes)
-  tab.type(css("input[type=file]"), "plan.json")
+  open_file(tab, file)
   expect totals(tab) == example_totals and tab.is_disabled("Undo")
   expect tab.stored_keys(:unsent).is_empty()
   expect tab.is_visible("That file has no trucks, so nothing has changed.")
@@ -199,7 +194,7 @@ fn download_unreadable(tab: BrowserTab) -> List<Text> {
 test "a saved plan that can't be read can be downloaded, even after an edit and a reload" {
   tab = open_tab("/")
   expect download_unreadable(tab) == []
-  tab.store(:unsent, "timber-haul-plan", "damaged")
+  tab.store(:unsent, storage_key, "damaged")
   tab.reload()
   expect download_unreadable(tab) == ["damaged"]
   tab.click("Gravel Gully Track")
@@ -211,10 +206,10 @@ test "a saved plan that can't be read can be downloaded, even after an edit and 
 test "whatever can't be read, and wherever it was saved, Download has each text just as it was" {
   set_time_limit(5m)
   (area, key, first) = each(
-    (TabStorageArea.unsent, "timber-haul-plan", "\u{feff} \{\"Tōtara\r\n"),
-    (TabStorageArea.local, "timber-haul-plan", "cut off\n"),
+    (TabStorageArea.unsent, storage_key, "\u{feff} \{\"Tōtara\r\n"),
+    (TabStorageArea.local, storage_key, "cut off\n"),
     // An earlier version of the page moved it here at the first edit.
-    (TabStorageArea.local, "timber-haul-plan.unread", "[1, 2"),
+    (TabStorageArea.local, "{storage_key}.unread", "[1, 2"),
   )
   tab = open_tab("/")
   tab.set_frame_rate(1)
@@ -224,7 +219,7 @@ test "whatever can't be read, and wherever it was saved, Download has each text 
   expect download_unreadable(tab) == [first]
 
   second = formats.write_plan(Plan { ..example.plantation(), trucks: [] })
-  tab.store(:unsent, "timber-haul-plan", second)
+  tab.store(:unsent, storage_key, second)
   for step in ["New", "Blank map"] { tab.click(step) }
   tab.reload()
   expect download_unreadable(tab).sorted() == [Text(first), second].sorted()
@@ -235,11 +230,6 @@ test "whatever can't be read, and wherever it was saved, Download has each text 
   expect download_unreadable(tab) == []
 }
 
-fn open_file(tab: BrowserTab, text: Str) {
-  tab.add_file("plan.json", "application/json", text.bytes)
-  tab.type(css("input[type=file]"), "plan.json")
-}
-
 test "a plan from before there were years opens with the figures that it had" {
   var file = formats.write_plan(example.plantation())
   for field in [`,"year":1`, `,"upkeep":0`, `,"interest":0.0`] { file = file.replace(field, "") }
@@ -247,7 +237,7 @@ test "a plan from before there were years opens with the figures that it had" {
 
   tab = open_with(dated_plan())
   if each(false, true) {
-    tab.store(:unsent, "timber-haul-plan", file)
+    tab.store(:unsent, storage_key, file)
     tab.reload()
   } else {
     open_file(tab, file)
@@ -256,7 +246,7 @@ test "a plan from before there were years opens with the figures that it had" {
 
   expect totals(tab) == example_totals
   expect becomes_true(5s, () => tab.is_visible("Cut the total by $114,424"))
-  tab.click(role(:tab, "Years"))
+  show_panel(tab, "Years")
   expect tab.texts(css("tbody tr:has(b)")) == [
     "Year 1 66,900 t 2,872 loads Haul $774,406 Upgrades $0 Timber lost $143,500 $917,906 Factor 1.0000",
   ]
@@ -266,7 +256,7 @@ test "an upgrade's year and upkeep outlast a reload, a download and a split" {
   set_time_limit(120s)
   expected = "$564,952 $69,826 $0 $634,778"
   tab = open_with(dated_plan())
-  tab.press_in("Gully Track on the map", "enter")
+  show_panel(tab, "Gully Track")
   enter(tab, "Ready in year", "2")
   enter(tab, "Upkeep", "2,000")
   tab.click("Gravel Gully Track")
@@ -281,8 +271,7 @@ test "an upgrade's year and upkeep outlast a reload, a download and a split" {
 
   other.click("Junction")
   other.press_in("Gully Track on the map", "enter")
-  plan =
-    formats.read_plan(other.stored(:unsent, "timber-haul-plan") else "") else panic("it's saved")
+  plan = saved_plan(other)
   parts = plan.switched_on().map(id => plan.upgrade(id))
   expect parts.map(one => one.year) == [2, 2] and parts.sum(one => one.upkeep) == 2000
 }
@@ -298,7 +287,7 @@ test "a file with a stand in year 31 is refused, and changes nothing" {
 test "in the spreadsheet, a name isn't run as a formula, and keeps its commas and quotes" {
   tab = open_tab("/")
   for (stand, name) in [("Owl Spur", "=1+1"), ("Long Flat", `Long, "Low" Flat`)] {
-    tab.press_in("{stand} on the map", "enter")
+    show_panel(tab, stand)
     enter(tab, "Name", name)
   }
 

@@ -1,18 +1,16 @@
-// Helpers for the page tests, which read figures back and fill in fields.
-import test_tabs { BrowserTab, css, open_tab }
+// Helpers that read back what the page shows and saves. Those that act on it are in driving.tests.
+import test_tabs { BrowserTab, css }
 import ./rules/formats
 import ./rules/places { Spot }
 import ./rules/plan { Plan }
 
-pub fn open_with(plan: Plan) -> BrowserTab {
-  tab = open_tab("/")
-  tab.store(:unsent, "timber-haul-plan", formats.write_plan(plan))
-  tab.reload()
-  tab
-}
+// This isn't taken from the page's code, since changing it there would lose every saved plan.
+pub const storage_key = "timber-haul-plan"
+
+pub fn saved_text(tab: BrowserTab) -> Text? { tab.stored(:unsent, storage_key) }
 
 pub fn saved_plan(tab: BrowserTab) -> Plan {
-  text = tab.stored(:unsent, "timber-haul-plan") else panic("nothing has been saved")
+  text = saved_text(tab) else panic("nothing has been saved")
   formats.read_plan(text) else panic("the saved plan can't be read")
 }
 
@@ -33,38 +31,22 @@ pub fn middle_of(tab: BrowserTab, name: Str) -> (F64, F64) {
   (box.x + box.width / 2.0 - frame.x, box.y + box.height / 2.0 - frame.y)
 }
 
-pub fn enter(tab: BrowserTab, field: Str, text: Str) {
-  tab.type(field, text)
-  tab.press("enter")
+pub data Transform { x: F64, y: F64, scale: F64 }
+
+// The map and its labels are each translated first, and scaled last.
+pub fn transform_of(tab: BrowserTab, target: Str) -> Transform {
+  text = tab.attribute(target, "transform") else panic("it's placed")
+  numbers =
+    text.replace("(", " ").replace(")", " ").split(' ').list().filter_map(word => word.to_float())
+  [x, y, .., scale] = numbers else panic("it's translated and scaled")
+  Transform { x, y, scale }
 }
 
-pub fn click_at(tab: BrowserTab, x: F64, y: F64) {
-  tab.point_at(the_map, x, y)
-  tab.pointer_down()
-  tab.pointer_up()
-}
+// How the map is panned and zoomed.
+pub fn map_transform(tab: BrowserTab) -> Transform { transform_of(tab, css("#map > g")) }
 
 // Where a spot of the plan is drawn, in pixels from the map's corner.
 pub fn pixel_of(tab: BrowserTab, spot: Spot) -> (F64, F64) {
-  transform = tab.attribute(css("#map > g"), "transform") else panic("the map is placed")
-  numbers = transform
-    .replace("(", " ")
-    .replace(")", " ")
-    .split(' ')
-    .list()
-    .filter_map(word => word.to_float())
-  (numbers[0] + F64(spot.x) * numbers[2], numbers[1] + F64(spot.y) * numbers[2])
-}
-
-pub fn click_spot(tab: BrowserTab, spot: Spot) {
-  (x, y) = pixel_of(tab, spot)
-  click_at(tab, x, y)
-}
-
-// Clicks as a hand does, so that the page is drawn again between the press and the release.
-pub fn press_slowly(tab: BrowserTab, target: Str) {
-  tab.hover(target)
-  _ = tab.bounding_box(target)  // The simulated browser has no layout to move.
-  tab.pointer_down()
-  tab.pointer_up()
+  placed = map_transform(tab)
+  (placed.x + F64(spot.x) * placed.scale, placed.y + F64(spot.y) * placed.scale)
 }

@@ -1,5 +1,6 @@
 import test_tabs { BoundingBox, BrowserTab, css }
-import ../reading { click_at, middle_of, open_with, the_map }
+import ../driving { click_at, drag_by, open_file, open_with }
+import ../reading { map_transform, middle_of, the_map }
 import ../rules/example
 import ../rules/formats
 import ../rules/plan { Plan }
@@ -37,8 +38,7 @@ test "Undo and Redo show the whole plan at a New or an Open, and keep the view a
   tab.click("Gravel Gully Track")
   is_opened = each(false, true)
   if is_opened {
-    tab.add_file("plan.json", "application/json", formats.write_plan(wide_plan()).bytes)
-    tab.type(css("input[type=file]"), "plan.json")
+    open_file(tab, formats.write_plan(wide_plan()))
   } else {
     for step in ["New", "Example plantation"] { tab.click(step) }
   }
@@ -48,11 +48,11 @@ test "Undo and Redo show the whole plan at a New or an Open, and keep the view a
   for (button, key) in [("Undo", "ctrl+z"), ("Redo", "ctrl+shift+z")] {
     for is_replacement in [false, true, false] {
       for _ in 0..2 { tab.press_in(the_map, "+") }
-      before = tab.attribute(css("#map > g"), "transform")
+      before = map_transform(tab)
       expect places_in_view(tab) < 12
       if is_opened { tab.press(key) } else { tab.click(button) }
       expect (places_in_view(tab) == 12) == is_replacement
-      expect (tab.attribute(css("#map > g"), "transform") != before) == is_replacement
+      expect (map_transform(tab) != before) == is_replacement
     }
   }
 }
@@ -65,11 +65,6 @@ test "Tab brings a place that's outside a zoomed map into view" {
   expect is_inside(tab.bounding_box("Kestrel Sawmill on the map"), tab.bounding_box(the_map))
 }
 
-fn zoom_of(tab: BrowserTab) -> Text? {
-  transform = try tab.attribute(css("#map > g"), "transform")
-  Text(try transform.cut_text("scale").1)
-}
-
 test "every road, place and switch is in view while it has the focus, at the same zoom" {
   set_time_limit(5m)
   (pixels, key, start) = each((1280, "tab", the_map), (390, "shift+tab", "Zoom in"))
@@ -77,8 +72,8 @@ test "every road, place and switch is in view while it has the focus, at the sam
   tab.set_frame_rate(1)
   tab.resize(pixels, 800)
   for _ in 0..3 { tab.click("Zoom in") }
-  zoom = zoom_of(tab)
-  expect zoom is not none and places_in_view(tab) < 12
+  zoom = map_transform(tab).scale
+  expect places_in_view(tab) < 12
   window = BoundingBox { x: 0.0, y: 0.0, width: F64(pixels), height: 800.0 }
   tab.focus(start)
   for _ in 0..13 + 12 + 6 {
@@ -97,7 +92,7 @@ test "every road, place and switch is in view while it has the focus, at the sam
     }
 
     expect is_inside(box, frame) and is_inside(box, window)
-    expect zoom_of(tab) == zoom
+    expect map_transform(tab).scale == zoom
   }
 }
 
@@ -108,9 +103,7 @@ test "the view stays still for a mark that's in view, or one that's pressed" {
   expect middle_of(tab, "Fern Hollow") == (x, y)
 
   // This pans the stand halfway off the edge.
-  tab.point_at(the_map, x, 120.0)
-  tab.pointer_down()
-  tab.point_at(the_map, 2.0, 120.0)
+  drag_by(tab, (x, 120.0), 2.0 - x, 0.0)
   tab.pointer_up()
   before = middle_of(tab, "Fern Hollow")
   click_at(tab, 5.0, y)

@@ -1,9 +1,9 @@
 import random
 import test_tabs { BrowserTab, css, open_tab }
-import ../reading { enter, example_totals, loads, open_with, totals }
+import ../driving { enter, open_with, store_plan }
+import ../reading { example_totals, loads, map_transform, totals, transform_of }
 import ../rules/example
 import ../rules/fixtures { connect, crowded_plan, dated_plan, empty_plan, stand }
-import ../rules/formats
 import ../rules/outcome { Outcome }
 import ../rules/places { Spot }
 import ../rules/units { Name, PlaceId }
@@ -14,21 +14,16 @@ const names_and_counts = css(".stand .name, .signs .loads text")
 
 fn expect_legible(tab: BrowserTab) {
   // A slanting count's box is taller than its text, so this works the font's size out too.
-  zoom = scale_in(tab.attribute(css("#map > g"), "transform"))
+  zoom = map_transform(tab).scale
   for (mark, font) in [(".stand .name", 17.0), (".loads", 14.0)] {
     first = css("#map > g > :nth-child(1 of :has({mark})) {mark}")
-    expect font * zoom * scale_in(tab.attribute(first, "transform")) >= 10.0
+    expect font * zoom * transform_of(tab, first).scale >= 10.0
   }
 
   boxes = tab.bounding_boxes(names_and_counts)
   for i, box in boxes {
     expect box.height >= 10.0 and not boxes[..i].any(other => other.overlaps(box))
   }
-}
-
-fn scale_in(transform: Text?) -> F64 {
-  rest = (transform else "").cut_text("scale(").1 else panic("it has a scale")
-  rest.cut(')').0.to_float() else panic("a scale is a number")
 }
 
 test "on a phone, all the example's names and counts are legible and apart" {
@@ -136,7 +131,7 @@ test "whatever its letters, a name is drawn at every width, and not across the m
   for _ in 0..40 {
     for id in [mill, pines, fork] { plan.places[id].name = odd_name(edit dice) }
     plan.roads[road].name = odd_name(edit dice)
-    tab.store(:unsent, "timber-haul-plan", formats.write_plan(plan))
+    store_plan(tab, plan)
     expect tab.count(css(".place .name:not(:empty), .junction + :not(:empty)")) == 3
     expect tab.bounding_boxes(css("#map text")).all(box => box.width < F64(width) * 0.6)
   }

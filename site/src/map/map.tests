@@ -1,5 +1,6 @@
 import test_tabs { css, open_tab, wait }
-import ../reading { enter, loads, open_with, totals }
+import ../driving { enter, open_with, show_panel }
+import ../reading { loads, totals }
 import ../rules/fixtures { dated_plan, dated_plan_with, gully_gravel, river_bridge }
 
 with test_tabs
@@ -101,7 +102,7 @@ test "the map shows years just while one of them isn't 1" {
 
   tab = open_tab("/", browser: "other")
   before = loads(tab)
-  tab.press_in("Saddle Track on the map", "enter")
+  show_panel(tab, "Saddle Track")
   enter(tab, "Ready in year", "5")
   expect tab.texts(css(".switch"))[..2] == ["Gravel · yr 5", "Gravel · yr 1"]
   tab.type("Year on the map", "Year 5")

@@ -1,17 +1,11 @@
-import test_tabs { BrowserTab, css, open_tab }
-import ../reading { click_at, example_totals, middle_of, pixel_of, the_map, totals }
+import test_tabs { css, open_tab }
+import ../driving { click_at, drag_by }
+import ../reading { example_totals, middle_of, pixel_of, saved_text, the_map, totals }
 import ../rules/places { Spot }
 
 with test_tabs
 
 const quarry = "Quarry on the map"
-
-fn drag_by(tab: BrowserTab, from: (F64, F64), dx: F64, dy: F64) {
-  tab.point_at(the_map, from.0, from.1)
-  tab.pointer_down()
-  tab.point_at(the_map, from.0 + dx / 2.0, from.1 + dy / 2.0)
-  tab.point_at(the_map, from.0 + dx, from.1 + dy)
-}
 
 fn is_near(a: (F64, F64), b: (F64, F64)) -> Bool { (a.0 - b.0).hypot(a.1 - b.1) < 1.0 }
 
@@ -127,11 +121,11 @@ test "whatever comes between two moves by key, Undo takes back just the second" 
     else => open_tab("/").click("Build Skyline Link")
   }
 
-  before = tab.stored(:unsent, "timber-haul-plan")
+  before = saved_text(tab)
   for _ in 0..2 { tab.press_in(quarry, "down") }
-  expect tab.stored(:unsent, "timber-haul-plan") != before
+  expect saved_text(tab) != before
   tab.click("Undo")
-  expect tab.stored(:unsent, "timber-haul-plan") == before
+  expect saved_text(tab) == before
 }
 
 test "a stand that's dragged onto a road doesn't join it" {

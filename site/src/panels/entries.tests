@@ -1,25 +1,12 @@
-import test_tabs { BrowserTab, css, open_blank_tab, open_tab, role, wait }
-import ../reading {
-  click_at, enter, example_totals, pixel_of, press_slowly, saved_plan, the_map, totals,
-}
+import test_tabs { BrowserTab, css, open_blank_tab, open_tab, wait }
+import ../driving { click_at, enter, open_panel, press_at, press_slowly, show_panel, store_plan }
+import ../reading { example_totals, pixel_of, saved_plan, the_map, totals }
 import ../rules/example
-import ../rules/formats
 import ../rules/places { Spot }
 import ../rules/plan { Plan }
 import ../rules/units { PlaceId }
 
 with test_tabs
-
-fn open_panel(name: Str) -> BrowserTab {
-  tab = open_tab("/")
-  if name is "Trucks" | "Years" {
-    tab.click(role(:tab, name))
-  } else {
-    tab.press_in("{name} on the map", "enter")
-  }
-
-  tab
-}
 
 test "every number that's refused says what its field takes, and changes nothing" {
   set_time_limit(5m)
@@ -61,7 +48,7 @@ test "a number may have the decimal mark of the planner's language" {
   tab = open_blank_tab()
   tab.set_language("de")
   tab.visit("/")
-  tab.press_in("River Road on the map", "enter")
+  show_panel(tab, "River Road")
   enter(tab, "Length", "9,5")
   expect tab.is_visible("River Road · 9.5 km")
 }
@@ -72,12 +59,12 @@ test "Escape drops an entry, though its field stays on the page" {
     ("Trucks", "Timber is worth", "3", "35.00"),
     ("Years", "Interest rate", "9", "0.0"),
   ] {
-    tab.click(role(:tab, panel))
+    show_panel(tab, panel)
     tab.type(field, entry)
     tab.press("escape")
-    tab.click(role(:tab, "Stands"))
+    show_panel(tab, "Stands")
     expect totals(tab) == example_totals and tab.is_disabled("Undo")
-    tab.click(role(:tab, panel))
+    show_panel(tab, panel)
     expect tab.value(field) == saved
   }
 
@@ -93,10 +80,9 @@ test "Escape drops an entry, though its field stays on the page" {
 // hand, Escape leaves the panel open.
 test "in every field, Escape brings back what's saved, and a later entry still counts" {
   set_time_limit(5m)
-  panel = each("Owl Spur", "Quarry", "Alder Pulp Mill", "River Road", "Years", "Trucks")
+  panel = each("Owl Spur", "Quarry", "Alder Pulp Mill", "River Road", "Years", "Semi")
   tab = open_panel(panel)
   tab.set_frame_rate(1)
-  if panel == "Trucks" { tab.click(css("summary", showing: "Semi")) }
   fields = tab.texts(css("aside label:has(input:not([type=checkbox]))"))
   expect not fields.is_empty()
   for field in fields {
@@ -141,42 +127,19 @@ test "in every list, Escape drops the choice that the arrow keys had reached" {
   }
 }
 
-// It presses and lets go at one point of the window, give or take a mouse's wobble.
-fn press_at(tab: BrowserTab, x: F64, y: F64, is_finger: Bool) {
-  corner = tab.bounding_box(css("body"))
-  if is_finger {
-    tab.finger_down(css("body"), x - corner.x, y - corner.y)
-    return tab.finger_up()
-  }
-
-  tab.point_at(css("body"), x - corner.x, y - corner.y)
-  tab.pointer_down()
-  tab.point_at(css("body"), x - corner.x + 1.0, y - corner.y)
-  tab.pointer_up()
-}
-
 // The plan and the panel that are left by an entry and then a press.
 fn after_pressing(
   tab: BrowserTab,
+  panel: Str,
   field: Str,
   entry: Str,
   control: Str,
   is_finger: Bool,
   presses_enter: Bool,
 ) -> (Plan, List<Text>) {
-  tab.store(:unsent, "timber-haul-plan", formats.write_plan(example.plantation()))
+  store_plan(tab, example.plantation())
   wait(10s)  // Any toast goes, and the next press isn't half of a double click.
-  if field == "Interest rate" {
-    tab.press_in(the_map, "escape")
-    tab.press("escape")
-    tab.click(role(:tab, "Years"))
-  } else {
-    tab.press_in(
-      "{if field.starts_with("Harvest") { "High Saddle" } else { "River Road" }} on the map",
-      "enter",
-    )
-  }
-
+  show_panel(tab, panel)
   tab.type(field, entry)
   if presses_enter {
     tab.press("enter")
@@ -201,22 +164,22 @@ const map_controls: List<Text> = ["Gravel Gully Track, on the map", "Quarry on t
 
 test "whatever an entry moves, a click or a tap after it does what it would after Enter" {
   set_time_limit(5m)
-  (field, entry, controls) = each(
-    ("Name", "The long and winding road that leads down to the river", road_controls),
-    ("Upkeep", "2000", road_controls),
-    ("Ready in year", "6", road_controls),
-    ("Price", "-1", road_controls),
-    ("Bridge limit", "50", road_controls),
-    ("Harvest", "0", ["Saddle Track", "Back to the plan"]),
-    ("Interest rate", "7", map_controls),
+  (panel, field, entry, controls) = each(
+    ("River Road", "Name", "The long and winding road that leads down to the river", road_controls),
+    ("River Road", "Upkeep", "2000", road_controls),
+    ("River Road", "Ready in year", "6", road_controls),
+    ("River Road", "Price", "-1", road_controls),
+    ("River Road", "Bridge limit", "50", road_controls),
+    ("High Saddle", "Harvest", "0", ["Saddle Track", "Back to the plan"]),
+    ("Years", "Interest rate", "7", map_controls),
   )
   tab = open_tab("/")
   tab.set_frame_rate(1)
   tab.resize(1280, 1000)
   for control in controls {
-    expected = after_pressing(tab, field, entry, control, false, true)
+    expected = after_pressing(tab, panel, field, entry, control, false, true)
     for is_finger in [false, true] {
-      expect after_pressing(tab, field, entry, control, is_finger, false) == expected
+      expect after_pressing(tab, panel, field, entry, control, is_finger, false) == expected
     }
   }
 }
@@ -273,10 +236,9 @@ test "each field takes its limit, and keeps that when it refuses the next value"
       "whole dollars, from 0 to a billion",
       "$917,906",
     ),
-    ("Trucks", "Handling", "1000", "1000.01", "$0 to $1,000, in whole cents", "$1,046,644"),
+    ("Semi", "Handling", "1000", "1000.01", "$0 to $1,000, in whole cents", "$1,046,644"),
   )
   tab = open_panel(panel)
-  if panel == "Trucks" { tab.click(css("summary", showing: "Semi")) }
   enter(tab, field, limit)
   expect totals(tab).ends_with(total) and not tab.is_visible("Dismiss")
   enter(tab, field, beyond)
@@ -292,7 +254,7 @@ test "spare zeros are refused" {
   enter(tab, "Length", "12.5")
   expect totals(tab).ends_with("$929,158")
 
-  tab.press_in("River Road on the map", "enter")
+  show_panel(tab, "River Road")
   enter(tab, "Price", "90000.00")
   expect tab.is_visible("Price: enter whole dollars, from 0 to a billion.")
   expect tab.value("Price") == "95000"

@@ -1,17 +1,11 @@
-import test_tabs { BrowserTab, css, open_tab, role }
-import ../reading { enter, example_totals, totals }
+import test_tabs { css }
+import ../driving { enter, open_panel, show_panel }
+import ../reading { example_totals, totals }
 
 with test_tabs
 
-fn open_truck(name: Str) -> BrowserTab {
-  tab = open_tab("/")
-  tab.click(role(:tab, "Trucks"))
-  tab.click(css("summary", showing: name))
-  tab
-}
-
 test "a truck that's made too heavy for a bridge is taken off it" {
-  tab = open_truck("Rigid")
+  tab = open_panel("Rigid")
   enter(tab, "Empty weight", "11")
   expect totals(tab) == example_totals
   enter(tab, "Payload", "14.1")
@@ -21,7 +15,7 @@ test "a truck that's made too heavy for a bridge is taken off it" {
 
 test "each rate prices its own part of a haul" {
   // Only Long Flat goes by B-double: 210 loads, over 9.5 km of gravel and 9 km of seal.
-  tab = open_truck("B-double")
+  tab = open_panel("B-double")
   enter(tab, "Handling", "100")
   expect totals(tab).starts_with("$772,306")
   enter(tab, "On gravel", "3.10")
@@ -35,15 +29,15 @@ test "each rate prices its own part of a haul" {
 }
 
 test "the timber's value sets the loss, and so whether a road to it pays" {
-  tab = open_truck("Semi")
+  tab = open_panel("Semi")
   enter(tab, "Timber is worth", "20")
   expect totals(tab) == "$774,406 $0 $82,000 $856,406"
-  tab.click(role(:tab, "Upgrades"))
+  show_panel(tab, "Upgrades")
   expect tab.texts(css(".pays label")) == ["65 t bridge on River Road"]
 }
 
 test "trucks can be copied and removed, but one has to stay" {
-  tab = open_truck("Rigid")
+  tab = open_panel("Rigid")
   tab.click("Copy Rigid")
   for name in ["Rigid", "Semi", "B-double"] { tab.click("Remove {name}") }
   expect tab.texts(css("summary")) == ["Truck 1 Carries 14 t · 24 t on a bridge"]
@@ -51,13 +45,13 @@ test "trucks can be copied and removed, but one has to stay" {
 }
 
 test "a double click removes one truck" {
-  tab = open_truck("Rigid")
+  tab = open_panel("Rigid")
   tab.double_click("Remove Rigid")
   expect tab.texts(css("summary b")) == ["Semi", "B-double"]
 }
 
 test "one truck's half-typed weight doesn't land on another, when a second tab removes a truck" {
-  (first, second) = (open_truck("Semi"), open_truck("Rigid"))
+  (first, second) = (open_panel("Semi"), open_panel("Rigid"))
   first.type("Payload", "24")
   second.click("Remove Rigid")
   first.press("enter")
@@ -65,7 +59,7 @@ test "one truck's half-typed weight doesn't land on another, when a second tab r
 }
 
 test "the planner is told how to load a truck lighter" {
-  expect open_truck("Semi").is_visible(
+  expect open_panel("Semi").is_visible(
     "Trucks are weighed full. To load one lighter for a bridge, copy it and lower its payload."
   )
 }

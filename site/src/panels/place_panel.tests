@@ -1,8 +1,8 @@
 import test_tabs { BrowserTab, becomes_true, css, open_tab }
-import ../reading { enter, example_totals, open_with, totals }
+import ../driving { enter, open_panel, open_with, show_panel, store_plan }
+import ../reading { example_totals, totals }
 import ../rules/example
 import ../rules/fixtures { dated_plan_with, gully_gravel, river_bridge }
-import ../rules/formats
 import ../rules/roads { Upgrade }
 
 with test_tabs
@@ -87,8 +87,7 @@ test "an entry that's left half done goes to its own stand" {
 }
 
 test "deleting a junction takes its roads, and Undo brings them back" {
-  tab = open_tab("/")
-  tab.press_in("Old Camp on the map", "enter")
+  tab = open_panel("Old Camp")
   expect tab.is_visible("Passing through: 1,700 loads")
   tab.click("Delete Old Camp")
   expect tab.is_visible("Deleted Old Camp and 4 roads.")
@@ -98,8 +97,7 @@ test "deleting a junction takes its roads, and Undo brings them back" {
 }
 
 test "a stand crosses a new bridge only from the year when it's ready" {
-  tab = open_tab("/")
-  tab.press_in("River Road on the map", "enter")
+  tab = open_panel("River Road")
   tab.click("65 t bridge on River Road")
   enter(tab, "Ready in year", "7")
   tab.click("Owl Spur on the map")
@@ -145,7 +143,7 @@ test "a stand names the upgrades that it pays for, and has no figures if it's st
   tab = open_tab("/")
   tab.click("Black Gully on the map")
   expect costing(tab) == ""
-  tab.press_in("Gully Track on the map", "enter")
+  show_panel(tab, "Gully Track")
   tab.click("Gravel Gully Track")
   tab.click("Black Gully on the map")
   expect tab.texts(css(".costing li"))
@@ -210,6 +208,6 @@ test "a stand's open panel follows another tab that withdraws its upgrade" {
   tab.click("Owl Spur on the map")
   expect costing(tab) == "$10.20 $45,291 $45,291"
   plan.roads[river_bridge.road].upgrades = []
-  tab.store(:unsent, "timber-haul-plan", formats.write_plan(plan))
+  store_plan(tab, plan)
   expect costing(tab) == "$11.81 $0"
 }

@@ -1,22 +1,17 @@
-import test_tabs { BrowserTab, css, open_tab }
-import ../reading { enter, example_totals, press_slowly, totals }
+import test_tabs { css }
+import ../driving { enter, open_panel, press_slowly }
+import ../reading { example_totals, totals }
 
 with test_tabs
 
-fn open_road(name: Str) -> BrowserTab {
-  tab = open_tab("/")
-  tab.press_in("{name} on the map", "enter")
-  tab
-}
-
 test "a road lists the stands that use it" {
-  tab = open_road("Flat Road")
+  tab = open_panel("Flat Road")
   expect tab.is_visible("Traffic: 1,371 loads")
   expect tab.texts(css(".hauls button")) == ["High Saddle", "Cloud Ridge", "Long Flat"]
 }
 
 test "a longer road costs more for each load over it" {
-  tab = open_road("Spur Road")
+  tab = open_panel("Spur Road")
   enter(tab, "Length", "11.5")
 
   // Owl Spur's 1,172 loads go from $165.20 to $170 each.
@@ -27,7 +22,7 @@ test "a longer road costs more for each load over it" {
 }
 
 test "a bridge that's rated below the lightest truck sends its traffic round" {
-  tab = open_road("River Road")
+  tab = open_panel("River Road")
   enter(tab, "Bridge limit", "24")
   expect totals(tab) == example_totals
   enter(tab, "Bridge limit", "23.9")
@@ -38,13 +33,13 @@ test "a bridge that's rated below the lightest truck sends its traffic round" {
 }
 
 test "a road that's turned to dirt loses its traffic in the rains" {
-  tab = open_road("Ridge Road")
+  tab = open_panel("Ridge Road")
   tab.type("Surface", "Dirt")
   expect tab.is_visible("Traffic: 0 loads") and tab.is_visible("18,600 t has no route")
 }
 
 test "a stronger bridge can be proposed, priced, switched on and withdrawn" {
-  tab = open_road("Fern Track")
+  tab = open_panel("Fern Track")
   expect tab.texts(css(".offers button")) == ["Not built yet", "Gravel", "Seal"]
   tab.click("Crosses a bridge")
   tab.click("43 t bridge")
@@ -61,14 +56,14 @@ test "a stronger bridge can be proposed, priced, switched on and withdrawn" {
 }
 
 test "taking a bridge away stops the charge for strengthening it" {
-  tab = open_road("River Road")
+  tab = open_panel("River Road")
   tab.click("65 t bridge on River Road")
   tab.click("Crosses a bridge")
   expect totals(tab) == "$652,720 $0 $143,500 $796,220"
 }
 
 test "a road that isn't built yet carries nothing" {
-  tab = open_road("Fern Track")
+  tab = open_panel("Fern Track")
   tab.click("Not built yet")
   expect tab.is_visible("Traffic: 0 loads") and tab.value("Price") == "60000"
   tab.click("It's already built")
@@ -76,7 +71,7 @@ test "a road that isn't built yet carries nothing" {
 }
 
 test "a road in the best mix can be deleted" {
-  tab = open_road("Gully Track")
+  tab = open_panel("Gully Track")
   tab.click("Delete Gully Track")
   expect tab.is_visible("Best of all 32 combinations") and tab.count(css(".road")) == 12
 }
@@ -98,7 +93,7 @@ test "a click that follows an entry saves it, and does its own job" {
     ),
     ("Upkeep", "2000", "Withdraw: 65 t bridge", List<Text>()),
   )
-  tab = open_road("River Road")
+  tab = open_panel("River Road")
   tab.type(field, entry)
   press_slowly(tab, button)
   expect tab.texts(css(".quotes li > small:not(.who), .bars span:last-of-type")) == expected

@@ -1,12 +1,12 @@
 import test_tabs { BrowserTab, css, open_tab, role }
-import ../reading { enter, example_totals, open_with, totals }
+import ../driving { enter, open_panel, open_with, show_panel }
+import ../reading { example_totals, totals }
 import ../rules/fixtures { dated_plan, dated_plan_with, gully_gravel }
 
 with test_tabs
 
 test "the table of stands has each one's truck, distance, loads, cost and cost a tonne" {
-  tab = open_tab("/")
-  tab.click(role(:tab, "Stands"))
+  tab = open_panel("Stands")
   expect tab.texts(css("tbody tr:has(button)")) == [
     "High Saddle 18,000 t · dry Semi 56 km 643 $264,916 $14.72",
     "Cloud Ridge 14,500 t · rains Semi 55 km 518 $198,290 $13.68",
@@ -25,7 +25,7 @@ fn costs_a_tonne(tab: BrowserTab) -> Text {
 test "the stands sort by their cost a tonne, which follows a switch and Undo" {
   tab = open_tab("/")
   tab.click("Gravel Gully Track")
-  tab.click(role(:tab, "Stands"))
+  show_panel(tab, "Stands")
   tab.click("Cost a tonne")
   expect costs_a_tonne(tab) == "$5.77 $7.26 $11.81 $13.68 $14.72 $21.06"
   tab.click("Cost a tonne")
@@ -41,7 +41,7 @@ test "the table of stands fits a phone with nothing cut short, even with years" 
   set_time_limit(120s)
   tab = open_with(dated_plan_with(gully_gravel, 2, upkeep: 2000))
   tab.resize(390, 800)
-  tab.click(role(:tab, "Stands"))
+  show_panel(tab, "Stands")
   expect costs_a_tonne(tab) == "$14.72 $13.68 $11.81 $25.56 $7.26 $5.77"
   for heading in ["Truck", "Loads", "Cost", "Cost a tonne"] {
     tab.click(heading)
@@ -52,7 +52,7 @@ test "the table of stands fits a phone with nothing cut short, even with years" 
 test "the table of roads begins with the busiest, and splits the loads by season" {
   tab = open_tab("/")
   tab.click("65 t bridge on River Road")
-  tab.click(role(:tab, "Roads"))
+  show_panel(tab, "Roads")
   rows = tab.texts(css("tbody tr:has(button)"))
   expect rows[..3] == [
     "River Road Gravel · 65 t bridge 1,034 0 1,034",
@@ -65,8 +65,7 @@ test "the table of roads begins with the busiest, and splits the loads by season
 }
 
 test "a row opens its road, and going back returns to the table" {
-  tab = open_tab("/")
-  tab.click(role(:tab, "Roads"))
+  tab = open_panel("Roads")
   tab.click("Mill Road")
   expect tab.value("Length") == "7.0"
   tab.click("Back to the plan")
@@ -76,7 +75,7 @@ test "a row opens its road, and going back returns to the table" {
 test "the table of years has each one's payments, and fits a phone" {
   tab = open_with(dated_plan())
   tab.resize(390, 800)
-  tab.click(role(:tab, "Years"))
+  show_panel(tab, "Years")
   expect tab.texts(css("tbody tr:has(b)")) == [
     "Year 1 8,800 t 210 loads Haul $50,799 Upgrades $0 Timber lost $0 $50,799 Factor 1.0000",
     "Year 2 9,200 t 329 loads Haul $66,787 Upgrades $0 Timber lost $0 $61,838 Factor 0.9259",
@@ -94,7 +93,7 @@ test "the table of years has each one's payments, and fits a phone" {
 
 test "the rate is range-checked, can be undone, and is kept by Blank map" {
   tab = open_with(dated_plan())
-  tab.click(role(:tab, "Years"))
+  show_panel(tab, "Years")
   enter(tab, "Interest rate", "25.1")
   expect tab.is_visible("Interest rate: enter 0 to 25%, in tenths.") and tab.is_disabled("Undo")
   enter(tab, "Interest rate", "0")
@@ -106,14 +105,13 @@ test "the rate is range-checked, can be undone, and is kept by Blank map" {
 }
 
 test "once any year isn't 1, every stand shows its own" {
-  tab = open_tab("/")
-  tab.press_in("Camp Road on the map", "enter")
+  tab = open_panel("Camp Road")
   enter(tab, "Ready in year", "2")
   expect tab.texts(css(".hauls small"))
     == ["Semi · 18,000 t · dry · year 1", "Semi · 14,500 t · rains · year 1"]
 
   dated = open_with(dated_plan())
-  dated.click(role(:tab, "Stands"))
+  show_panel(dated, "Stands")
   expect dated.texts(css("tbody tr:has(button)"))[0]
     == "High Saddle 18,000 t · dry · year 9 Semi 56 km 643 $264,916 $14.72"
 }

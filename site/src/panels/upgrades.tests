@@ -1,10 +1,10 @@
-import test_tabs { BrowserTab, becomes_true, css, open_tab, role, wait }
-import ../reading { enter, example_totals, loads, open_with, totals }
+import test_tabs { BrowserTab, becomes_true, css, open_tab, wait }
+import ../driving { enter, open_with, show_panel, store_plan }
+import ../reading { example_totals, loads, the_map, totals }
 import ../rules/example
 import ../rules/fixtures {
   add, dated_plan, dated_plan_with, forked_valleys, river_bridge, propose_way, stand, two_ways_plan,
 }
-import ../rules/formats
 import ../rules/plan { Plan }
 import ../rules/units { PlaceId }
 
@@ -82,7 +82,7 @@ test "the bars are in proportion to the saving and the price" {
 test "when nothing pays, the advice is to build nothing" {
   tab = open_tab("/")
   for road in ["River Road", "Gully Track"] {
-    tab.press_in("{road} on the map", "enter")
+    show_panel(tab, road)
     enter(tab, "Price", "900000")
   }
 
@@ -97,7 +97,7 @@ test "when nothing pays, the advice is to build nothing" {
 test "the advice follows a road's deletion in another tab" {
   (first, second) = (open_tab("/"), open_tab("/"))
   expect becomes_true(5s, () => first.is_visible("Cut the total by $114,424"))
-  second.press_in("Gully Track on the map", "enter")
+  show_panel(second, "Gully Track")
   second.click("Delete Gully Track")
 
   // Gravel on that road gained $57,166 by itself.
@@ -153,9 +153,9 @@ test "the advice says how much timber its mix abandons" {
   expect becomes_true(5s, () => tab.is_visible("Cut the total by $114,424"))
   expect not tab.has_text(css(".best"), "no route")
 
-  tab.click(role(:tab, "Trucks"))
+  show_panel(tab, "Trucks")
   enter(tab, "Timber is worth", "20")
-  tab.click(role(:tab, "Upgrades"))
+  show_panel(tab, "Upgrades")
   expect becomes_true(5s, () => tab.is_visible("Cut the total by $57,258"))
   expect tab.texts(css(".best .stranded")) == ["4,100 t is left with no route."]
   tab.click("Use this mix")
@@ -197,7 +197,7 @@ test "with dates and interest, the bridge loses until it's put off to Owl Spur's
     "Gravel Gully Track In mix Gains $40,019 Ready in year 1 Saves $103,019 Costs $63,000 For Black Gully Repaid in year 3",
   ]
 
-  tab.press_in("River Road on the map", "enter")
+  show_panel(tab, "River Road")
   enter(tab, "Ready in year", "6")
   expect tab.texts(css(".quotes .verdict, .quotes .bars, .quotes .who b"))
     == ["Gains $11,144", "Saves $75,801 Costs $64,657", "Repaid in year 9"]
@@ -222,7 +222,7 @@ test "the figures are called values today just when there's interest" {
     "These totals are values today, at 8% interest.",
     "The best mix, savings, costs and gains are values today, at 8% interest.",
   ]
-  tab.press_in("River Road on the map", "enter")
+  show_panel(tab, "River Road")
   expect tab.is_visible("Savings, costs and gains are values today, at 8% interest.")
   expect open_with(Plan { ..dated_plan(), interest: 0 }).count(css(".basis")) == 0
 }
@@ -262,7 +262,7 @@ test "a mix is named whenever its card has room" {
 }
 
 fn rename(tab: BrowserTab, item: Str, name: Str) {
-  tab.press_in("{item} on the map", "enter")
+  show_panel(tab, item)
   enter(tab, "Name", name)
   tab.click("Back to the plan")
 }
@@ -279,15 +279,14 @@ test "the advice outlasts new names and a move, and still follows a stand's tonn
   always(
     () => not tab.is_visible("Searching…"),
     () => {
-      tab.click(role(:tab, "Trucks"))
-      tab.click(css("summary", showing: "Semi"))
+      show_panel(tab, "Semi")
       enter(tab, "Name", "Artic")
-      tab.click(role(:tab, "Upgrades"))
+      show_panel(tab, "Upgrades")
       rename(tab, "Owl Spur", "Owl Knob")
       rename(tab, "Gully Track", "Creek Way")
       tab.hover("High Saddle on the map")
       tab.pointer_down()
-      tab.point_at(reading.the_map, 60.0, 200.0)
+      tab.point_at(the_map, 60.0, 200.0)
       tab.pointer_up()
     },
   )
@@ -298,7 +297,7 @@ test "the advice outlasts new names and a move, and still follows a stand's tonn
   ]
 
   // Gravel on that road gained $57,166 by itself.
-  tab.press_in("Black Gully on the map", "enter")
+  show_panel(tab, "Black Gully")
   enter(tab, "Harvest", "0")
   tab.click("Back to the plan")
   expect becomes_true(5s, () => tab.is_visible("Cut the total by $57,258"))
@@ -319,12 +318,9 @@ test "of all the names and spots in a plan, none restarts the search, and a figu
   }
 
   wait(1s)
-  always(
-    () => tab.texts(css(".best strong")) == advice,
-    () => tab.store(:unsent, "timber-haul-plan", formats.write_plan(plan)),
-  )
+  always(() => tab.texts(css(".best strong")) == advice, () => store_plan(tab, plan))
 
   wait(1s)
-  tab.store(:unsent, "timber-haul-plan", formats.write_plan(Plan { ..plan, timber_value: 50 }))
+  store_plan(tab, Plan { ..plan, timber_value: 50 })
   expect tab.is_visible("Searching…")
 }

@@ -1,5 +1,6 @@
 import test_tabs { open_blank_tab }
-import ../reading { enter, example_totals, the_map, totals }
+import ../driving { enter, show_panel }
+import ../reading { example_totals, the_map, totals }
 
 with test_tabs
 
@@ -9,7 +10,7 @@ test "Undo keeps 200 steps, and an edit leaves nothing to redo" {
   tab.set_reduced_motion(true)  // Moving trucks would slow each of these 400 steps.
   tab.visit("/")
   tab.set_frame_rate(1)
-  tab.press_in("Owl Spur on the map", "enter")
+  show_panel(tab, "Owl Spur")
   for tonnes in 1..=201 { enter(tab, "Harvest", "{tonnes}") }
   tab.focus(the_map)
   for _ in 0..199 { tab.press("ctrl+z") }

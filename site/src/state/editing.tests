@@ -1,12 +1,9 @@
 import random
 import test_tabs { BrowserTab, css, open_tab }
+import ../driving { click_at, click_spot, enter, open_panel, open_with, show_panel, store_plan }
 import ../map/geometry { Curve, Point }
-import ../reading {
-  click_at, click_spot, enter, example_totals, middle_of, open_with, pixel_of, saved_plan, the_map,
-  totals,
-}
+import ../reading { example_totals, middle_of, pixel_of, saved_plan, the_map, totals }
 import ../rules/fixtures { connect, empty_plan }
-import ../rules/formats
 import ../rules/places { Spot }
 import ../rules/plan { Plan }
 import ../rules/roads { Upgrade }
@@ -114,8 +111,7 @@ test "a junction that's put on a road joins it" {
 }
 
 test "a plan outlasts a reload after the mill that its stands were bound for is deleted" {
-  tab = open_tab("/")
-  tab.press_in("Kestrel Sawmill on the map", "enter")
+  tab = open_panel("Kestrel Sawmill")
   tab.click("Delete Kestrel Sawmill")
   before = totals(tab)
   tab.reload()
@@ -215,7 +211,7 @@ test "a junction on a crossing joins both roads, as one step to undo" {
   expect parts.sorted()
     == ["Black Gully 11.3", "Long Flat 9.9", "Quarry 3.1", "Three Ways 5.9 bridged"]
 
-  tab.press_in("Black Gully on the map", "enter")
+  show_panel(tab, "Black Gully")
   expect tab.texts(css(".sent")) == ["B-double 63 t loaded 98 loads · 21.4 km $26,468 Sent"]
   expect tab.is_visible("Route to Kestrel Sawmill")
   tab.click("Undo")
@@ -304,7 +300,7 @@ test "however a place is put on the map, each road that it's on is joined or nam
   tab.set_frame_rate(1)
   for round in 0..15 {
     before = tangle(edit dice)
-    tab.store(:unsent, "timber-haul-plan", formats.write_plan(before))
+    store_plan(tab, before)
     tab.click(["Stand", "Junction", "Mill"][round % 3])
     (x, y) = pixel_of(tab, Spot { x: dice.below(61) - 30, y: dice.below(61) - 30 })
     match way {
@@ -347,8 +343,7 @@ test "however a place is put on the map, each road that it's on is joined or nam
 }
 
 test "a road of 0.1 km is left whole, and the page says why" {
-  tab = open_tab("/")
-  tab.press_in("Valley Highway on the map", "enter")
+  tab = open_panel("Valley Highway")
   enter(tab, "Length", "0.1")
   tab.click("Junction")
   click_spot(tab, Spot { x: 684, y: 559 })
@@ -358,8 +353,7 @@ test "a road of 0.1 km is left whole, and the page says why" {
 }
 
 test "a new stand is cut in year 1, in the season that the map shows" {
-  tab = open_tab("/")
-  tab.press_in("Owl Spur on the map", "enter")
+  tab = open_panel("Owl Spur")
   enter(tab, "Harvest year", "5")
   tab.type("Year on the map", "Year 5")
   tab.click("Rains")
