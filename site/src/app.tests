@@ -20,6 +20,17 @@ test "the first visit shows what the example costs on today's roads" {
   ]
 }
 
+test "the example in README.md runs as shown" {
+  tab = open_tab("/")
+  expect totals(tab).ends_with("$143,500 $917,906")
+  tab.click("65 t bridge on River Road, on the map")
+  expect totals(tab).ends_with("$891,220")
+  expect becomes_true(5s, () => tab.is_visible("Use this mix"))
+  tab.click("Use this mix")
+  expect totals(tab).ends_with("$803,482")
+  expect tab.is_checked("Gravel Midland Track") and tab.is_checked("Gravel Gully Track")
+}
+
 test "the help opens and closes" {
   tab = open_tab("/")
   tab.click("Help")
