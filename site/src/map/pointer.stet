@@ -18,7 +18,7 @@ data Press { target: Target = :ground, anchor: Anchor = Anchor {}, grip: Grip = 
 
 var pointers = Pointers.new()
 
-// It's kept once it's over, since a click comes later still.
+// The latest press. It's kept once it's over, since its click comes later still.
 var latest = Press {}
 
 // A press bubbles up through its mark before the map hears it. The mark leaves its target here, and

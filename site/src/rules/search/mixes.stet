@@ -71,7 +71,7 @@ pub proof fn same_switches_cost_the_same(plan: Plan, tried: [UpgradeId], chosen:
   }
 }
 
-// So the best mix of a bare plan is the best of the plan itself.
+// The page searches a bare plan. By this, its best mix is the best of the plan itself.
 pub proof fn names_and_spots_change_no_total(plan: Plan, chosen: [UpgradeId]) {
   require total_with(plan, chosen) returns _ and total_with(plan.bare(), chosen) returns _
   claim total_with(plan.bare(), chosen) == total_with(plan, chosen)
